@@ -1,0 +1,93 @@
+// Sequences of bits, read and written a machine word at a time.
+//
+// The first bit of a sequence is the highest bit of its first byte. So a word that's loaded
+// big-endian has the earliest bit on top and the latest at the bottom, just as a shift register
+// holds them.
+
+// A number of bits, or a position among them. The limit is what the largest list of bytes holds.
+pub const max_count = 1 << 59
+pub type Count = Int where 0 <= it <= max_count
+
+// A number of bits that fits in a word.
+pub type Width = Int where 0 <= it <= 64
+
+// The first `size` bits of `bytes`. Any others in the last byte aren't part of the sequence.
+pub data Bits { bytes: [u8], size: Count } where bytes.size == (size + 7) / 8
+
+pub fn Bits.of(bytes: [u8]) -> Bits { Bits { bytes, size: 8 * bytes.size } }
+
+pub inline fn Bits.bit(self, at: Int) -> u64 {
+  require 0 <= at < @size
+
+  u64((@bytes[at / 8] >> (7 - at % 8)) & 1)
+}
+
+// Returns the `width` bits that start at `at`, as a number whose lowest bit is the last of them.
+pub inline fn Bits.field(self, at: Int, width: Width) -> u64 {
+  require 0 <= at, at <= @size - width
+
+  top_bits(word_at(@bytes, at), width)
+}
+
+pub inline fn top_bits(word: u64, width: Width) -> u64 {
+  if width == 0 { 0 } else { word >> (64 - width) }
+}
+
+// Returns the 64 bits that start at bit `at`, with zeros for any past the end.
+inline fn word_at(bytes: [u8], at: Int) -> u64 {
+  require 0 <= at, at / 8 <= bytes.size
+
+  first = at / 8
+  if first + 9 <= bytes.size { return shifted_word(bytes[first..first + 9], at % 8) }
+  var padded = [u8(0); 9]
+  padded[..bytes.size - first].copy_from(bytes[first..])
+  shifted_word(padded, at % 8)
+}
+
+inline fn shifted_word(bytes: [u8], shift: Int) -> u64 {
+  require bytes.size == 9, 0 <= shift < 8
+
+  (bytes.load_be64(0) <<% shift) | (u64(bytes[8]) >> (8 - shift))
+}
+
+// Collects bits. Those that don't yet fill a word wait at the top of `pending`.
+pub type Writer { bytes: List<u8> = [], pending: u64 = 0, pending_size: Int = 0 }
+  where 0 <= pending_size < 64
+
+pub fn Writer.new() -> Writer { Writer {} }
+
+// Appends the lowest `width` bits of `value`, highest first.
+pub inline fn Writer.put(edit self, value: u64, width: Width) {
+  if width == 0 { return }
+  aligned = value <<% (64 - width)
+  room = 64 - @pending_size
+  @pending |= aligned >> @pending_size
+  if width < room {
+    @pending_size += width
+    return
+  }
+
+  @bytes.put_be64(@pending)
+  @pending = if room == 64 { 0 } else { aligned <<% room }
+  @pending_size = width - room
+}
+
+// Appends the bits of `source` from `start` up to `end`.
+pub fn Writer.put_range(edit self, source: Bits, start: Count, end: Count) {
+  require start <= end <= source.size
+
+  var at: Int = start
+  while end - at >= 64 {
+    @put(source.field(at, 64), 64)
+    at += 64
+  }
+
+  @put(source.field(at, end - at), end - at)
+}
+
+// Returns what was written, with zeros filling the last byte.
+pub fn Writer.finish(take self) -> List<u8> {
+  var bytes = take @bytes
+  bytes.extend(@pending.be_bytes()[..(@pending_size + 7) / 8])
+  bytes
+}

@@ -1,0 +1,26 @@
+// Slow and obvious versions, a bit at a time, for the tests to compare the real code with. They
+// call none of it.
+
+pub fn to_bytes(flags: [Bool]) -> List<u8> {
+  var bytes = List.filled((flags.size + 7) / 8, u8(0))
+  for at, flag in flags {
+    if flag { bytes[at / 8] |= u8(128) >> (at % 8) }
+  }
+
+  bytes
+}
+
+pub fn from_bytes(bytes: [u8]) -> List<Bool> {
+  List.filled_by(8 * bytes.size, at => bytes[at / 8] & (u8(128) >> (at % 8)) != 0)
+}
+
+// Returns the lowest `width` bits of a number, highest first.
+pub fn from_number(number: u64, width: Int) -> List<Bool> {
+  List.filled_by(width, at => (number >> (width - 1 - at)) & 1 == 1)
+}
+
+pub fn to_number(flags: [Bool]) -> u64 {
+  var number = u64(0)
+  for flag in flags { number = 2 * number + u64(Int(flag)) }
+  number
+}
