@@ -24,3 +24,20 @@ pub fn to_number(flags: [Bool]) -> u64 {
   for flag in flags { number = 2 * number + u64(Int(flag)) }
   number
 }
+
+// Returns the first `count` bits of the register with these taps and this starting state.
+pub fn play(taps: u64, state: u64, count: Int) -> List<Bool> {
+  length = taps.bit_width()
+  var flags = from_number(state, length)
+  while flags.size < count {
+    var next = false
+    for k in 0..length {
+      if (taps >> k) & 1 == 1 and flags[flags.size - 1 - k] { next = not next }
+    }
+
+    flags.push(next)
+  }
+
+  flags.truncate(count)
+  flags
+}
