@@ -41,3 +41,28 @@ pub fn play(taps: u64, state: u64, count: Int) -> List<Bool> {
   flags.truncate(count)
   flags
 }
+
+// Whether each bit from `start` on is the XOR of the earlier ones that the taps select.
+pub fn follows(flags: [Bool], taps: u64, start: Int) -> Bool {
+  for at in start..flags.size {
+    var next = false
+    for k in 0..taps.bit_width() {
+      if (taps >> k) & 1 == 1 and flags[at - 1 - k] { next = not next }
+    }
+
+    if next != flags[at] { return false }
+  }
+
+  true
+}
+
+// Finds the length of the shortest register that plays the bits, by trying every one.
+pub fn shortest_length(flags: [Bool]) -> Int {
+  for length in 0..flags.size {
+    for taps in 0..1 << length {
+      if follows(flags, u64(taps), length) { return length }
+    }
+  }
+
+  flags.size
+}
