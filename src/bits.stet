@@ -56,6 +56,8 @@ pub type Writer { bytes: List<u8> = [], pending: u64 = 0, pending_size: Int = 0 
 
 pub fn Writer.new() -> Writer { Writer {} }
 
+pub fn Writer.size(self) -> Int { 8 * @bytes.size + @pending_size }
+
 // Appends the lowest `width` bits of `value`, highest first.
 pub inline fn Writer.put(edit self, value: u64, width: Width) {
   if width == 0 { return }

@@ -66,3 +66,8 @@ pub fn shortest_length(flags: [Bool]) -> Int {
 
   flags.size
 }
+
+// Reads a text of 0s and 1s, which may have spaces between them.
+pub fn from_digits(digits: Str) -> List<Bool> {
+  digits.bytes.filter(digit => digit != ' ').map(digit => digit == '1')
+}
