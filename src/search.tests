@@ -1,0 +1,77 @@
+import random
+import ./plain
+
+// Returns every match in the recording, having checked that each plays the bits that it replaces.
+fn matches_in(flags: [Bool]) -> List<Match> {
+  bytes = plain.to_bytes(flags)
+  var all = List<Match>(), done: Count = 0
+  while next_match(Bits { bytes, size: flags.size }, done) is some(found) {
+    Register { taps, state } = found.played.register
+    expect found.start >= done
+    expect plain.play(taps, state, found.played.count) == flags[found.start..found.end()]
+    all.push(found)
+    done = found.end()
+  }
+
+  all
+}
+
+fn noise(edit rng: random.Rng, count: Size) -> List<Bool> {
+  List.filled_by(count, _ => rng.chance(0.5))
+}
+
+fn run_of(flag: Bool, count: Size) -> List<Bool> { List.filled(count, flag) }
+
+test "noise has no matches" {
+  var rng = random.new(1)
+  expect matches_in(noise(edit rng, 20_000)) == []
+  expect matches_in([]) == []
+}
+
+test "a register of any length is found whole, wherever it begins in noise" {
+  var rng = random.new(2)
+  for length in 1..=64 {
+    for lead in [0, 1, 30, 63, 64, 100, 127, 128, 200] {
+      taps = (rng.next() | (1 << 63)) >> (64 - length)
+      sound = plain.play(taps, rng.next() >> (64 - length), 400)
+      flags = noise(edit rng, lead) + sound + noise(edit rng, 50)
+      expect matches_in(flags).any(found => {
+        found.start <= lead
+          and found.end() >= lead + 400
+          and found.played.register.length() <= length
+      })
+    }
+  }
+}
+
+test "the register is the shortest that plays its stretch" (taps: u8, state: u8) {
+  flags = plain.play(u64(taps), u64(state), 100)
+  found = matches_in(flags)
+  expect found.size == 1 and found[0].played.count == 100
+  expect found[0].played.register.length() == plain.shortest_length(flags)
+}
+
+test "a low square wave is one stretch, and not many silences" {
+  half = each(20, 40, 63)
+  found = matches_in(List.filled_by(2000, at => at / half % 2 == 0))
+  expect found.size == 1 and found[0].played.count == 2000
+  expect found[0].played.register.length() == half + 1
+}
+
+test "a short run is taken as well as the longer one that follows it" {
+  found = matches_in(run_of(true, 30) + run_of(false, 200))
+  expect found.map(each_match => (each_match.start, each_match.end())) == [(0, 30), (30, 230)]
+}
+
+test "a stretch is only replaced if that saves a bit" {
+  // A silence of 16 to 31 bits takes 17 to write.
+  expect matches_in(run_of(false, 17)) == []
+  expect matches_in(run_of(false, 18)).size == 1
+}
+
+test "a register of 65 bits is out of reach" {
+  var rng = random.new(3)
+  var flags = noise(edit rng, 65)
+  for at in 65..2000 { flags.push(flags[at - 65] != flags[at - 47]) }
+  expect matches_in(flags) == []
+}
