@@ -29,6 +29,17 @@ pub inline fn Bits.field(self, at: Int, width: Width) -> u64 {
   top_bits(word_at(@bytes, at), width)
 }
 
+// Whether `piece` is the same as the bits that start at `at`, which is the start of a byte.
+pub fn Bits.has_at(self, at: Count, piece: Bits) -> Bool {
+  require at % 8 == 0
+
+  if piece.size > @size - at { return false }
+  whole = piece.size / 8
+  rest = piece.size % 8
+  @bytes[at / 8..at / 8 + whole] == piece.bytes[..whole]
+    and @field(at + 8 * whole, rest) == piece.field(8 * whole, rest)
+}
+
 pub inline fn top_bits(word: u64, width: Width) -> u64 {
   if width == 0 { 0 } else { word >> (64 - width) }
 }
@@ -92,4 +103,21 @@ pub fn Writer.finish(take self) -> List<u8> {
   var bytes = take @bytes
   bytes.extend(@pending.be_bytes()[..(@pending_size + 7) / 8])
   bytes
+}
+
+// A stream is passed on in pieces of about this many bytes, so that it never has to fit in memory.
+const piece_bytes = 1 << 16
+
+// Passes on the whole words that have been written and forgets them, if they make up a piece.
+pub inline fn Writer.drain_if_full<E>(edit self, emit: fn(Bits) fails E) {
+  if @bytes.size < piece_bytes { return }
+  emit(Bits.of(@bytes))
+  @bytes.clear()
+}
+
+// Passes on the last piece of a stream, which is the only one that may end partway through a byte.
+pub fn Writer.drain<E>(take self, emit: fn(Bits) fails E) {
+  size = @size()
+  bytes = @finish()
+  emit(Bits { bytes, size })
 }

@@ -71,3 +71,27 @@ pub fn shortest_length(flags: [Bool]) -> Int {
 pub fn from_digits(digits: Str) -> List<Bool> {
   digits.bytes.filter(digit => digit != ' ').map(digit => digit == '1')
 }
+
+// Unpacks a well-formed body, following the description at the top of stretches.stet.
+pub fn unpack_body(body: [u8]) -> List<Bool> {
+  flags = from_bytes(body)
+  var recording = List<Bool>(), at = 0
+  while flags.size - at >= 8 {
+    kind = Int(to_number(flags[at..at + 7]))
+    width = Int(to_number(flags[at + 7..at + 13]))
+    count = Int(to_number([true] + flags[at + 13..at + 13 + width]))
+    at += 13 + width
+    if kind == 127 {
+      recording += flags[at..at + count]
+      at += count
+    } else if kind == 0 {
+      recording += List.filled(count, false)
+    } else {
+      taps = to_number([true] + flags[at..at + kind - 1])
+      recording += play(taps, to_number(flags[at + kind - 1..at + 2 * kind - 1]), count)
+      at += 2 * kind - 1
+    }
+  }
+
+  recording
+}

@@ -1,0 +1,78 @@
+// Packs a whole recording into a file, and plays it back from one.
+import ./bits { Bits, Count, Writer }
+import ./envelope
+import ./search
+import ./stretches { Malformed, Stretch }
+
+// An archivist may throw the original away. So the file is played back before it's returned.
+pub fn pack(recording: Bits) -> List<u8> {
+  file = envelope.seal(pack_body(recording))
+  if not plays_back(file, recording) { panic("the packed file doesn't play the recording back") }
+  file
+}
+
+fn pack_body(recording: Bits) -> List<u8> {
+  var body = Writer.new(), done: Count = 0
+  while search.next_match(recording, done) is some(found) {
+    stretches.put_kept(edit body, recording, done, found.start)
+    stretches.put_played(edit body, found.played)
+    done = found.end()
+  }
+
+  stretches.put_kept(edit body, recording, done, recording.size)
+  body.finish()
+}
+
+fn plays_back(file: [u8], recording: Bits) -> Bool {
+  packed = open(file) catch _ { return false }
+  var at: Count = 0, is_same = true
+  packed.play(piece => {
+    is_same = is_same and recording.has_at(at, piece)
+    at += piece.size
+  })
+
+  is_same and at == recording.size
+}
+
+// A file that has passed every check, so that playing it can't stop halfway. `size` is the number
+// of bits that it plays.
+pub type Packed { body: Bits, pub readonly size: Count }
+
+pub fn open(file: [u8]) -> Packed fails envelope.Refusal | Malformed {
+  body = Bits.of(envelope.open(file))
+  var size: Count = 0, at: Count = 0
+  loop {
+    start = at
+    stretch = stretches.read(body, edit at) else break
+    size = Count.of(size + stretch.count()) else fail Malformed { at: start }
+  }
+
+  Packed { body, size }
+}
+
+pub inline fn Packed.each_stretch<E>(self, visit: fn(Stretch) fails E) {
+  var at: Count = 0
+  loop {
+    next = stretches.read(@body, edit at) catch _ { panic("`open` has read every stretch") }
+    visit(next else break)
+  }
+}
+
+// Passes the recording to `emit` in pieces. Only the last may end partway through a byte.
+pub fn Packed.play<E>(self, emit: fn(Bits) fails E) {
+  var output = Writer.new()
+  @each_stretch(stretch => {
+    match stretch {
+      :kept(kept) => {
+        output.put_range(@body, kept.start, kept.start + kept.count)
+        output.drain_if_full(emit)
+      }
+      :played(played) => played.register.play(played.count, (word, width) => {
+        output.put(word, width)
+        output.drain_if_full(emit)
+      })
+    }
+  })
+
+  output.drain(emit)
+}

@@ -1,0 +1,97 @@
+import random
+import ./plain
+import ./register { Register }
+import ./stretches { Played }
+
+fn packed(flags: [Bool]) -> List<u8> {
+  bytes = plain.to_bytes(flags)
+  pack(Bits { bytes, size: flags.size })
+}
+
+fn unpacked(file: [u8]) -> List<Bool> {
+  var flags = List<Bool>()
+  open(file).play(piece => { flags += plain.from_bytes(piece.bytes)[..piece.size] })
+  flags
+}
+
+type Part =
+  | noise(seed: u8, count: u8)
+  | run(flag: Bool, count: u8)
+  | register(taps: u64, state: u64, length: bits.Width, count: u8)
+
+fn recording_of(parts: [Part]) -> List<Bool> {
+  parts.flat_map(part => match part {
+    :noise(seed, count) => {
+      var rng = random.new(seed)
+      List.filled_by(count, _ => rng.chance(0.5))
+    }
+    :run(flag, count) => List.filled(count, flag)
+    :register(taps, state, length, count) => {
+      plain.play(bits.top_bits(taps | (1 << 63), length), state, 2 * Int(count))
+    }
+  })
+}
+
+test "a mix of registers, runs and noise comes back exactly" (parts: List<Part>) {
+  flags = recording_of(parts)
+  file = packed(flags)
+  expect open(file).size == flags.size
+  expect unpacked(file) == flags
+  expect plain.unpack_body(envelope.open(file)) == flags
+}
+
+test "silence and noise of every small size come back exactly" {
+  var rng = random.new(1)
+  for size in 0..300 {
+    silence = List.filled(size, false)
+    noise = List.filled_by(size, _ => rng.chance(0.5))
+    expect unpacked(packed(silence)) == silence
+    expect unpacked(packed(noise)) == noise
+    expect packed(noise).size <= (size + 7) / 8 + 12
+  }
+}
+
+test "the bits after a recording's end don't affect its file" {
+  expect pack(Bits { bytes: [0, 0, 0, 0b0001_1111], size: 27 }) == packed(List.filled(27, false))
+}
+
+test "a recording of several pieces comes back exactly" {
+  var rng = random.new(2)
+  bytes = rng.bytes(70_000) + List.filled(140_000, u8(0x5c)) + rng.bytes(3)
+  file = pack(Bits.of(bytes))
+  expect file.size < 70_040
+
+  var pieces = List<List<u8>>()
+  open(file).play(piece => pieces.push(piece.bytes))
+  expect pieces.size >= 3 and pieces.join([]) == bytes
+}
+
+test "a long stretch of a full word's register takes 29 bytes" {
+  expect packed(plain.play(0xd800_0000_0000_0000, 12_345, 10_001)).size == 29
+}
+
+test "the check before saving rejects a file that plays anything else" {
+  file = pack(Bits { bytes: [1, 0], size: 12 })
+  expect plays_back(file, Bits { bytes: [1, 0], size: 12 })
+  expect not plays_back(file, Bits { bytes: [1, 0], size: each(11, 13) })
+  expect not plays_back(file, Bits { bytes: [1, 0x10], size: 12 })
+  expect not plays_back(file[1..], Bits { bytes: [1, 0], size: 12 })
+}
+
+test "stretches that add up to more than any recording are refused" {
+  longest = Played { register: Register { taps: 0, state: 0 }, count: bits.max_count }
+  var body = Writer.new()
+  stretches.put_played(edit body, longest)
+  stretches.put_played(edit body, longest)
+  file = envelope.seal(body.finish())
+  expect open(file) fails Malformed { at: 72 }
+}
+
+// Damage seldom gets past the checksum, so these bodies are given a correct one.
+test "any body is either refused or played at the size that it states" (body: List<u8>) {
+  file = envelope.seal(body)
+  size = open(file).size catch Malformed(_) { return }
+  if size <= 10_000 {
+    expect unpacked(file) == plain.unpack_body(body) and unpacked(file).size == size
+  }
+}
