@@ -3,6 +3,7 @@ import cli
 import io
 import system
 import ./bits { Bits, Count }
+import ./cabinet
 import ./envelope
 import ./packing
 import ./stretches
@@ -13,6 +14,7 @@ data Options { command: Command }
 type Command =
   | pack(file: cli.FileOrDash, Pack)      // pack a recording
   | unpack(file: cli.FileOrDash, Unpack)  // play a packed file back
+  | make(sound: cabinet.Sound, Make)      // make up a sound, such as thunder or engine
 
 data Pack {
   out: cli.FileOrDash,  // where to write
@@ -23,9 +25,16 @@ data Unpack {
   out: cli.FileOrDash,  // where to write
 }
 
+data Make {
+  out: cli.FileOrDash,  // where to write
+  bits: Count?,         // repeat or cut the sound to this length
+  seed: Int = 0,        // choose another variation
+}
+
 Options is cli.Cli { command as "COMMAND" }
 Pack is cli.Cli { out as "-o --out" }
 Unpack is cli.Cli { out as "-o --out" }
+Make is cli.Cli { out as "-o --out" }
 
 // The command line asks for something that can't be done.
 data Misuse { message: Text }
@@ -59,15 +68,29 @@ fn unpack(file: cli.FileOrDash, options: Unpack) {
   bytes = read_input(file)
   packed = packing.open(bytes)
   io.save_or_print(options.out.path(), add => packed.play(piece => add(piece.bytes)))
-  if packed.size % 8 != 0 {
-    io.print_error("anc: the recording has {packed.size} bits, so zeros fill its last byte")
-  }
+  note_padding(packed.size)
+}
+
+fn make(sound: cabinet.Sound, options: Make) {
+  size = options.bits else cabinet.natural_size(sound, options.seed)
+  io.save_or_print(options.out.path(), add => {
+    cabinet.perform(sound, options.seed, size, piece => add(piece.bytes))
+  })
+
+  note_padding(size)
+}
+
+fn note_padding(size: Count) {
+  if size % 8 == 0 { return }
+  bit_count = size.with_noun("bit", "bits")
+  io.print_error("anc: the recording has {bit_count}, so zeros fill its last byte")
 }
 
 fn run(command: Command) {
   match command {
     :pack(file, options) => pack(file, options)
     :unpack(file, options) => unpack(file, options)
+    :make(sound, options) => make(sound, options)
   }
 }
 

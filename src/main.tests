@@ -83,9 +83,22 @@ test "mistakes on the command line" with scenarios {
   })
 }
 
+test "a sound is made up, packed and unpacked" with scenarios {
+  with_tool(() => {
+    expect run_command("make wind --seed 5 -o wind") == CommandResult {}
+    expect run_command("pack wind -o packed") == CommandResult {}
+    expect run_command("unpack packed -o back") == CommandResult {}
+    expect read_file_bytes("wind") is some(wind) and wind.size == 4000
+    expect read_file_bytes("packed") is some(packed) and packed.size <= 28
+    expect read_file_bytes("back") == read_file_bytes("wind")
+    expect run_command("make kazoo -o kazoo").exit_code == 2
+  })
+}
+
 table Writing | arguments: Str {
   pack        | "pack in -o old"
   unpack      | "unpack packed -o old"
+  make        | "make coin -o old"
 }
 
 test "whatever fails, the output is the old file or the new one" (command: Writing) with scenarios {

@@ -31,6 +31,9 @@ round_trip noise 10000017
 head -c 10000000 /dev/zero > silence
 round_trip silence 14
 
+"$PROGRAM" make attract --bits 80000000 -o attract
+round_trip attract 800000
+
 head -c 5000000 noise.anc > short.anc
 expect_refusal short.anc truncated
 
