@@ -5,6 +5,7 @@ import system
 import ./bits { Bits, Count }
 import ./cabinet
 import ./envelope
+import ./formats { Format }
 import ./packing
 import ./stretches
 
@@ -19,22 +20,25 @@ type Command =
 data Pack {
   out: cli.FileOrDash,  // where to write
   bits: Count?,         // the recording's length, if it ends partway through its last byte
-}
+  text: Bool,           // read a text of 0s and 1s
+} where not (text and bits is not none), "a text gives its own length, so leave out --bits"
 
 data Unpack {
   out: cli.FileOrDash,  // where to write
+  format: Format = :raw,
 }
 
 data Make {
   out: cli.FileOrDash,  // where to write
-  bits: Count?,         // repeat or cut the sound to this length
-  seed: Int = 0,        // choose another variation
+  format: Format = :raw,
+  bits: Count?,   // repeat or cut the sound to this length
+  seed: Int = 0,  // choose another variation
 }
 
 Options is cli.Cli { command as "COMMAND" }
 Pack is cli.Cli { out as "-o --out" }
-Unpack is cli.Cli { out as "-o --out" }
-Make is cli.Cli { out as "-o --out" }
+Unpack is cli.Cli { out as "-o --out", format as "--format" }
+Make is cli.Cli { out as "-o --out", format as "--format" }
 
 // The command line asks for something that can't be done.
 data Misuse { message: Text }
@@ -47,9 +51,10 @@ fn check_distinct(file: cli.FileOrDash, out: cli.FileOrDash) {
   }
 }
 
-fn pack(file: cli.FileOrDash, options: Pack) {
-  check_distinct(file, options.out)
+// Returns the bytes that hold the recording, and its number of bits.
+fn read_recording(file: cli.FileOrDash, options: Pack) -> (List<u8>, Count) {
   bytes = read_input(file)
+  if options.text { return formats.parse_text(bytes) }
   size = options.bits else (8 * bytes.size)
 
   // Packing just a part of the file would let a mistyped length lose the rest.
@@ -59,6 +64,32 @@ fn pack(file: cli.FileOrDash, options: Pack) {
     fail Misuse { message: "--bits {size} needs {byte_count}, but the input has {bytes.size}" }
   }
 
+  (bytes, size)
+}
+
+// Writes the `size` bits that `play` emits.
+fn write_recording(
+  out: cli.FileOrDash,
+  format: Format,
+  size: Count,
+  play: fn(fn(Bits) fails io.Error) fails io.Error,
+) {
+  header = format.header(size)
+  io.save_or_print(out.path(), add => {
+    add(header)
+    play(piece => format.write(piece, add))
+    add(format.trailer(size))
+  })
+
+  if format is :raw and size % 8 != 0 {
+    bit_count = size.with_noun("bit", "bits")
+    io.print_error("anc: the recording has {bit_count}, so zeros fill its last byte")
+  }
+}
+
+fn pack(file: cli.FileOrDash, options: Pack) {
+  check_distinct(file, options.out)
+  (bytes, size) = read_recording(file, options)
   packed = packing.pack(Bits { bytes, size })
   io.save_or_print(options.out.path(), add => add(packed))
 }
@@ -67,23 +98,14 @@ fn unpack(file: cli.FileOrDash, options: Unpack) {
   check_distinct(file, options.out)
   bytes = read_input(file)
   packed = packing.open(bytes)
-  io.save_or_print(options.out.path(), add => packed.play(piece => add(piece.bytes)))
-  note_padding(packed.size)
+  write_recording(options.out, options.format, packed.size, emit => packed.play(emit))
 }
 
 fn make(sound: cabinet.Sound, options: Make) {
   size = options.bits else cabinet.natural_size(sound, options.seed)
-  io.save_or_print(options.out.path(), add => {
-    cabinet.perform(sound, options.seed, size, piece => add(piece.bytes))
+  write_recording(options.out, options.format, size, emit => {
+    cabinet.perform(sound, options.seed, size, emit)
   })
-
-  note_padding(size)
-}
-
-fn note_padding(size: Count) {
-  if size % 8 == 0 { return }
-  bit_count = size.with_noun("bit", "bits")
-  io.print_error("anc: the recording has {bit_count}, so zeros fill its last byte")
 }
 
 fn run(command: Command) {
@@ -106,6 +128,8 @@ fn main() -> u8 {
       stretches.Malformed(malformed) => {
         report(1, "the stretch at bit {malformed.at} of the file's body is malformed")
       }
+      formats.NotADigit(found) => report(1, "byte {found.at} of the text isn't 0, 1 or white space")
+      formats.TooLongForWav(_) => report(2, "the recording is too long for a WAV file")
       Misuse(misuse) => report(2, misuse.message)
       io.Error(error) => report(2, "{error}")
     }

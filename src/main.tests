@@ -95,6 +95,29 @@ test "a sound is made up, packed and unpacked" with scenarios {
   })
 }
 
+test "a text of any length comes back the same" (flags: List<Bool>) with scenarios {
+  text = flags.map(flag => if flag { "1" } else { "0" }).join("") + "\n"
+  with_tool(() => {
+    expect run_command("pack --text - -o packed", input: text) == CommandResult {}
+    expect run_command("unpack packed --format text -o -") == CommandResult { stdout: text }
+  })
+}
+
+test "the formats, and what each refuses" with scenarios {
+  with_tool(() => {
+    expect run_command("make coin --bits 10 --format text -o -").stdout == "1111000011\n"
+    expect run_command("make coin --bits 10 --format wav -o coin.wav") == CommandResult {}
+    expect read_file_bytes("coin.wav") is some(wav) and wav.size == 54
+    expect run_command("make coin --bits 5000000000 --format wav -o old")
+      == failure(2, "the recording is too long for a WAV file")
+    expect run_command("pack --text in -o old")
+      == failure(1, "byte 0 of the text isn't 0, 1 or white space")
+    expect run_command("pack --text --bits 1 - -o old", input: "1")
+      == failure(2, "a text gives its own length, so leave out --bits (see --help)")
+    expect read_file("old") == "precious"
+  })
+}
+
 table Writing | arguments: Str {
   pack        | "pack in -o old"
   unpack      | "unpack packed -o old"
