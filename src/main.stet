@@ -6,6 +6,7 @@ import ./bits { Bits, Count }
 import ./cabinet
 import ./envelope
 import ./formats { Format }
+import ./listing
 import ./packing
 import ./stretches
 
@@ -15,6 +16,7 @@ data Options { command: Command }
 type Command =
   | pack(file: cli.FileOrDash, Pack)      // pack a recording
   | unpack(file: cli.FileOrDash, Unpack)  // play a packed file back
+  | show(file: cli.FileOrDash)            // list a packed file's stretches
   | make(sound: cabinet.Sound, Make)      // make up a sound, such as thunder or engine
 
 data Pack {
@@ -101,6 +103,12 @@ fn unpack(file: cli.FileOrDash, options: Unpack) {
   write_recording(options.out, options.format, packed.size, emit => packed.play(emit))
 }
 
+fn show(file: cli.FileOrDash) {
+  bytes = read_input(file)
+  packed = packing.open(bytes)
+  io.with_stdout(add => listing.write(packed, add))
+}
+
 fn make(sound: cabinet.Sound, options: Make) {
   size = options.bits else cabinet.natural_size(sound, options.seed)
   write_recording(options.out, options.format, size, emit => {
@@ -112,6 +120,7 @@ fn run(command: Command) {
   match command {
     :pack(file, options) => pack(file, options)
     :unpack(file, options) => unpack(file, options)
+    :show(file) => show(file)
     :make(sound, options) => make(sound, options)
   }
 }

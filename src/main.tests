@@ -69,6 +69,7 @@ test "a damaged file is refused, and nothing is written" with scenarios {
   with_tool(() => {
     expect run_command("unpack - -o -", input: file) == failure(1, message)
     expect run_command("unpack - -o old", input: file) == failure(1, message)
+    expect run_command("show -", input: file) == failure(1, message)
     expect read_file("old") == "precious"
   })
 }
@@ -115,6 +116,22 @@ test "the formats, and what each refuses" with scenarios {
     expect run_command("pack --text --bits 1 - -o old", input: "1")
       == failure(2, "a text gives its own length, so leave out --bits (see --help)")
     expect read_file("old") == "precious"
+  })
+}
+
+test "show lists each kind of stretch" with scenarios {
+  text = "100010011010111".repeat(10) + "0".repeat(100) + "1101"
+  listed = """
+         start       bits  played by
+             0        150  4-bit register, taps c, state 8
+           150        100  silence
+           250          4  no register: kept as it is
+
+    """
+
+  with_tool(() => {
+    expect run_command("pack --text - -o packed", input: text) == CommandResult {}
+    expect run_command("show packed") == CommandResult { stdout: listed }
   })
 }
 

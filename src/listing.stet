@@ -1,0 +1,32 @@
+// Describes a packed file's stretches, one on each line.
+import ./bits { Count }
+import ./packing { Packed }
+import ./register { Register }
+import ./stretches { Stretch }
+
+pub fn write<E>(packed: Packed, add: fn([u8]) fails E) {
+  add(row("start", "bits", "played by"))
+  var start: Count = 0
+  packed.each_stretch(stretch => {
+    add(row("{start}", "{stretch.count()}", describe(stretch)))
+    start += stretch.count()
+  })
+}
+
+fn row(start: Str, count: Str, source: Str) -> Text {
+  "{start.pad_start(10)} {count.pad_start(10)}  {source}\n"
+}
+
+fn describe(stretch: Stretch) -> Text {
+  match stretch {
+    :kept(_) => "no register: kept as it is"
+    :played(played) => describe_register(played.register)
+  }
+}
+
+fn describe_register(register: Register) -> Text {
+  length = register.length()
+  if length == 0 { return "silence" }
+  digits = length.ceil_div(4)
+  "{length}-bit register, taps {register.taps.hex(digits)}, state {register.state.hex(digits)}"
+}
