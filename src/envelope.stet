@@ -18,6 +18,8 @@ pub table Refusal | message: Str {
 }
 
 pub fn seal(body: [u8]) -> List<u8> {
+  claim result.size <= body.size + magic.size + leb128.max_size + checksum_size
+
   var file = List<u8>()
   file.extend(magic)
   leb128.put(edit file, u64(body.size))
@@ -28,6 +30,8 @@ pub fn seal(body: [u8]) -> List<u8> {
 
 // Returns the body of an intact file.
 pub fn open(file: [u8]) -> [u8] fails Refusal {
+  claim never panics
+
   if not magic.starts_with(file.first_items(magic.size)) { fail :not_packed }
   if file.size < magic.size { fail :truncated }
   var start = magic.size
@@ -40,4 +44,55 @@ pub fn open(file: [u8]) -> [u8] fails Refusal {
   if u64(end - start) > size { fail :trailing_bytes }
   if file.load_le32(end) != crc.crc32(0, file[..end]) { fail :bad_checksum }
   file[start..end]
+}
+
+pub proof fn a_sealed_body_opens(body: [u8]) {
+  claim opened(seal(body)) is some(found) and found == body
+}
+
+// Of a file that opens, no shorter part does.
+pub proof fn truncation_is_refused(file: [u8], size: Size) {
+  require opened(file) is not none, size < file.size
+
+  claim opened(file[..size]) is none
+
+  // If the shorter part holds the whole varint, it states the same size, and has too few bytes.
+  if size >= magic.size {
+    whole = file[magic.size..]
+    part = file[..size][magic.size..]
+    varint_ends_alike(whole, part, 0)
+    varint_reads_alike(whole, part, leb128.end(part, 0))
+  }
+}
+
+// Whichever byte of a file is changed, in its header, its body or its checksum, it no longer opens.
+pub proof fn a_changed_byte_is_refused(file: [u8], damaged: [u8], at: Size, byte: u8) {
+  require opened(file) is not none, at < file.size, byte != file[at]
+  require damaged == file.with_item_at(at, byte)
+
+  claim opened(damaged) is none
+
+  if at < file.size - checksum_size {
+    crc.crc32_shows_change(0, file[..file.size - checksum_size], at, byte)
+  }
+}
+
+proof fn varint_ends_alike(whole: [u8], part: [u8], at: Int) {
+  require 0 <= at, part.size <= whole.size, part == whole[..part.size]
+
+  claim if leb128.end(part, at) > 0 { leb128.end(whole, at) == leb128.end(part, at) }
+
+  if at < part.size { varint_ends_alike(whole, part, at + 1) }
+}
+
+proof fn varint_reads_alike(whole: [u8], part: [u8], size: Int) {
+  require 0 <= size <= part.size <= whole.size, part == whole[..part.size]
+
+  claim leb128.value(whole, size) == leb128.value(part, size)
+
+  if size > 0 { varint_reads_alike(whole, part, size - 1) }
+}
+
+fn opened(file: [u8]) -> [u8]? {
+  open(file) catch _ { none }
 }
