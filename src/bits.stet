@@ -41,6 +41,8 @@ pub fn Bits.has_at(self, at: Count, piece: Bits) -> Bool {
 }
 
 pub inline fn top_bits(word: u64, width: Width) -> u64 {
+  claim result.bit_width() <= width by bits
+
   if width == 0 { 0 } else { word >> (64 - width) }
 }
 

@@ -23,15 +23,19 @@ fn pack_body(recording: Bits) -> List<u8> {
   body.finish()
 }
 
+type Mismatch {}
+
 fn plays_back(file: [u8], recording: Bits) -> Bool {
   packed = open(file) catch _ { return false }
-  var at: Count = 0, is_same = true
+  var at: Count = 0
   packed.play(piece => {
-    is_same = is_same and recording.has_at(at, piece)
+    if at % 8 != 0 or not recording.has_at(at, piece) { fail Mismatch {} }
     at += piece.size
-  })
+  }) catch _ {
+    return false
+  }
 
-  is_same and at == recording.size
+  at == recording.size
 }
 
 // A file that has passed every check, so that playing it can't stop halfway. `size` is the number
@@ -39,6 +43,9 @@ fn plays_back(file: [u8], recording: Bits) -> Bool {
 pub type Packed { body: Bits, pub readonly size: Count }
 
 pub fn open(file: [u8]) -> Packed fails envelope.Refusal | Malformed {
+  claim never panics
+  claim terminates
+
   body = Bits.of(envelope.open(file))
   var size: Count = 0, at: Count = 0
   loop {
@@ -53,13 +60,17 @@ pub fn open(file: [u8]) -> Packed fails envelope.Refusal | Malformed {
 pub inline fn Packed.each_stretch<E>(self, visit: fn(Stretch) fails E) {
   var at: Count = 0
   loop {
-    next = stretches.read(@body, edit at) catch _ { panic("`open` has read every stretch") }
+    next = stretches.read(@body, edit at) catch _ { second_reading_failed() }
     visit(next else break)
   }
 }
 
+fn second_reading_failed() -> never { panic("a stretch that `open` accepted can't be read again") }
+
 // Passes the recording to `emit` in pieces. Only the last may end partway through a byte.
 pub fn Packed.play<E>(self, emit: fn(Bits) fails E) {
+  claim never panics except [second_reading_failed]
+
   var output = Writer.new()
   @each_stretch(stretch => {
     match stretch {

@@ -75,6 +75,11 @@ fn put_header(edit body: Writer, kind: Size, count: Length) {
 pub fn read(body: Bits, edit at: Count) -> Stretch? fails Malformed {
   require at <= body.size
 
+  claim never panics
+  claim old at <= at <= body.size
+  claim if succeeds and result is not none { at > old at }
+  claim if succeeds and result is some(:kept(kept)) { kept.start + kept.count <= body.size }
+
   left = body.size - at
   if left < 8 and body.field(at, left) == 0 { return none }
   start = at
@@ -103,6 +108,8 @@ fn read_fields(body: Bits, edit at: Count) -> Stretch? {
 }
 
 inline fn read_field(body: Bits, edit at: Count, width: Width) -> u64? {
+  claim if result is some(field) { field.bit_width() <= width }
+
   if width > body.size - at { return none }
   field = body.field(at, width)
   at += width
@@ -110,7 +117,9 @@ inline fn read_field(body: Bits, edit at: Count, width: Width) -> u64? {
 }
 
 inline fn with_leading_one(lower: u64, width: Width) -> u64 {
-  require width < 64
+  require width < 64, lower.bit_width() <= width
+
+  claim result.bit_width() == width + 1 by bits
 
   lower | (u64(1) << width)
 }
