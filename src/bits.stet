@@ -73,6 +73,8 @@ pub fn Writer.size(self) -> Int { 8 * @bytes.size + @pending_size }
 
 // Appends the lowest `width` bits of `value`, highest first.
 pub inline fn Writer.put(edit self, value: u64, width: Width) {
+  claim @size() == old @size() + width
+
   if width == 0 { return }
   aligned = value <<% (64 - width)
   room = 64 - @pending_size
@@ -91,8 +93,12 @@ pub inline fn Writer.put(edit self, value: u64, width: Width) {
 pub fn Writer.put_range(edit self, source: Bits, start: Count, end: Count) {
   require start <= end <= source.size
 
+  claim @size() == old @size() + (end - start)
+
   var at: Int = start
   while end - at >= 64 {
+    invariant @size() == old @size() + (at - start)
+
     @put(source.field(at, 64), 64)
     at += 64
   }
@@ -102,6 +108,8 @@ pub fn Writer.put_range(edit self, source: Bits, start: Count, end: Count) {
 
 // Returns what was written, with zeros filling the last byte.
 pub fn Writer.finish(take self) -> List<u8> {
+  claim result.size == (old @size() + 7) / 8
+
   var bytes = take @bytes
   bytes.extend(@pending.be_bytes()[..(@pending_size + 7) / 8])
   bytes

@@ -6,14 +6,24 @@ import ./stretches { Malformed, Stretch }
 
 // An archivist may throw the original away. So the file is played back before it's returned.
 pub fn pack(recording: Bits) -> List<u8> {
+  claim plays_back(result, recording)
+
+  // Whatever the recording holds, it grows by only a few bytes.
+  claim result.size <= recording.bytes.size + 27
+
   file = envelope.seal(pack_body(recording))
   if not plays_back(file, recording) { panic("the packed file doesn't play the recording back") }
   file
 }
 
 fn pack_body(recording: Bits) -> List<u8> {
+  // Only the last stretch's header can make the body larger than the recording.
+  claim result.size <= recording.bytes.size + 9
+
   var body = Writer.new(), done: Count = 0
   while search.next_match(recording, done) is some(found) {
+    invariant body.size() <= done <= recording.size
+
     stretches.put_kept(edit body, recording, done, found.start)
     stretches.put_played(edit body, found.played)
     done = found.end()

@@ -26,14 +26,22 @@ pub fn Match.saving(self, done: Count) -> Int {
   @played.count - @played.packed_size() - gap_header
 }
 
+pub spec fn is_worth_taking(found: Match, recording: Bits, done: Count) -> Bool {
+  done <= found.start and found.end() <= recording.size and found.saving(done) > 0
+}
+
 // Returns the next stretch from `done` on that's worth replacing with its register.
 pub simd fn next_match(recording: Bits, done: Count) -> Match? {
   require done <= recording.size
+
+  claim if result is some(found) { is_worth_taking(found, recording, done) }
 
   var at: Count = done
   while at < recording.size {
     var massey = Massey.new(), best: Match? = none
     while at < recording.size and not massey.is_settled() {
+      invariant if best is some(found) { is_worth_taking(found, recording, done) }
+
       bit = recording.bit(at)
 
       // A wrong prediction is the end of these taps, and the last chance to weigh them.
@@ -69,6 +77,8 @@ inline fn candidate(recording: Bits, done: Count, massey: Massey, at: Count, end
 
 fn reach_back(recording: Bits, done: Count, taps: u64, known_start: Count, end: Count) -> Match {
   require done <= known_start, known_start + taps.bit_width() < end <= recording.size
+
+  claim done <= result.start and result.end() == end
 
   length = taps.bit_width()
   var start = known_start

@@ -45,11 +45,18 @@ pub fn Played.packed_size(self) -> Int {
   header_size(@count) + taps_width(@register.length()) + @register.length()
 }
 
+// The number of bits that it takes to keep `count` bits as they are.
+pub spec fn kept_size(count: Count) -> Int {
+  if count == 0 { 0 } else { header_size(count) + count }
+}
+
 fn count_width(count: Length) -> Width { u64(count).bit_width() - 1 }
 
 fn taps_width(length: Width) -> Width { max(length - 1, 0) }
 
 pub fn put_played(edit body: Writer, played: Played) {
+  claim body.size() == old body.size() + played.packed_size()
+
   length = played.register.length()
   put_header(edit body, length, played.count)
   body.put(played.register.taps, taps_width(length))
@@ -59,6 +66,8 @@ pub fn put_played(edit body: Writer, played: Played) {
 // Writes the recording's bits from `start` up to `end` as they are, if there are any.
 pub fn put_kept(edit body: Writer, recording: Bits, start: Count, end: Count) {
   require start <= end <= recording.size
+
+  claim body.size() == old body.size() + kept_size(end - start)
 
   if start == end { return }
   put_header(edit body, kept_kind, end - start)
