@@ -17,6 +17,9 @@ pub type Massey {
   // taps changes their prediction for the next bit, and for none before.
   correction: u64 = 1,
 } where 0 <= seen <= complexity + max_length
+  // While the register fits in a word, so do both polynomials.
+  claim @taps.bit_width() <= @complexity <= @seen
+  claim @correction.bit_width() <= @seen + 1 - @complexity
 
 pub fn Massey.new() -> Massey { Massey {} }
 
@@ -32,14 +35,39 @@ pub inline fn Massey.discrepancy(self, bit: u64) -> u64 { bit ^ register.next_bi
 pub inline fn Massey.push(edit self, bit: u64) {
   require bit <= 1, not @is_settled()
 
+  claim @seen == old @seen + 1
+
   is_wrong = @discrepancy(bit)
   grows = is_wrong & u64(Int(2 * @complexity <= @seen))
-  grown_mask = u64(0) -% grows
   self = Massey {
-    taps: @taps ^ (@correction & (u64(0) -% is_wrong)),
+    taps: add(@taps, choose(is_wrong, @correction, 0)),
     complexity: @complexity + Int(grows) * (@seen + 1 - 2 * @complexity),
     seen: @seen + 1,
     history: (@history <<% 1) | bit,
-    correction: (((@taps & grown_mask) | (@correction & ~grown_mask)) <<% 1) | grows,
+    correction: times_x(choose(grows, @taps, @correction), grows),
   }
+}
+
+inline fn choose(flag: u64, if_one: u64, if_zero: u64) -> u64 {
+  require flag <= 1
+
+  claim result == if flag == 1 { if_one } else { if_zero } by bits
+
+  mask = u64(0) -% flag
+  (if_one & mask) | (if_zero & ~mask)
+}
+
+inline fn add(first: u64, second: u64) -> u64 {
+  claim result.bit_width() <= max(first.bit_width(), second.bit_width()) by bits
+
+  first ^ second
+}
+
+// A term above x^64 is dropped, but a correction only gets one once the algorithm has settled.
+inline fn times_x(polynomial: u64, constant_term: u64) -> u64 {
+  require constant_term <= 1
+
+  claim result.bit_width() <= polynomial.bit_width() + 1 by bits
+
+  (polynomial <<% 1) | constant_term
 }

@@ -17,6 +17,8 @@ pub fn pack(recording: Bits) -> List<u8> {
 }
 
 fn pack_body(recording: Bits) -> List<u8> {
+  claim never panics
+
   // Only the last stretch's header can make the body larger than the recording.
   claim result.size <= recording.bytes.size + 9
 

@@ -54,6 +54,8 @@ pub inline fn predicts(taps: u64, recording: Bits, at: Int) -> Bool {
 pub simd fn predicts_until(taps: u64, recording: Bits, start: Count) -> Count {
   require taps.bit_width() <= start <= recording.size
 
+  claim start <= result <= recording.size
+
   // Most tries fail within a few bits, long before a Stepper would pay.
   var at: Int = start
   while at < recording.size and at - start < stepper_cost {

@@ -34,12 +34,14 @@ pub spec fn is_worth_taking(found: Match, recording: Bits, done: Count) -> Bool 
 pub simd fn next_match(recording: Bits, done: Count) -> Match? {
   require done <= recording.size
 
+  claim never panics
   claim if result is some(found) { is_worth_taking(found, recording, done) }
 
   var at: Count = done
   while at < recording.size {
     var massey = Massey.new(), best: Match? = none
     while at < recording.size and not massey.is_settled() {
+      invariant done <= at - massey.seen
       invariant if best is some(found) { is_worth_taking(found, recording, done) }
 
       bit = recording.bit(at)
