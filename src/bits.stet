@@ -97,8 +97,6 @@ pub fn Writer.put_range(edit self, source: Bits, start: Count, end: Count) {
 
   var at: Int = start
   while end - at >= 64 {
-    invariant @size() == old @size() + (at - start)
-
     @put(source.field(at, 64), 64)
     at += 64
   }

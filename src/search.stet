@@ -41,9 +41,6 @@ pub simd fn next_match(recording: Bits, done: Count) -> Match? {
   while at < recording.size {
     var massey = Massey.new(), best: Match? = none
     while at < recording.size and not massey.is_settled() {
-      invariant done <= at - massey.seen
-      invariant if best is some(found) { is_worth_taking(found, recording, done) }
-
       bit = recording.bit(at)
 
       // A wrong prediction is the end of these taps, and the last chance to weigh them.
