@@ -51,7 +51,7 @@ pub inline fn predicts(taps: u64, recording: Bits, at: Int) -> Bool {
 }
 
 // Returns the first position from `start` on that the taps don't predict, or the recording's end.
-pub simd fn predicts_until(taps: u64, recording: Bits, start: Count) -> Count {
+pub fn predicts_until(taps: u64, recording: Bits, start: Count) -> Count {
   require taps.bit_width() <= start <= recording.size
 
   claim start <= result <= recording.size

@@ -31,7 +31,7 @@ pub spec fn is_worth_taking(found: Match, recording: Bits, done: Count) -> Bool 
 }
 
 // Returns the next stretch from `done` on that's worth replacing with its register.
-pub simd fn next_match(recording: Bits, done: Count) -> Match? {
+pub fn next_match(recording: Bits, done: Count) -> Match? {
   require done <= recording.size
 
   claim never panics
