@@ -87,8 +87,11 @@ pub fn Packed.play<E>(self, emit: fn(Bits) fails E) {
   @each_stretch(stretch => {
     match stretch {
       :kept(kept) => {
-        output.put_range(@body, kept.start, kept.start + kept.count)
-        output.drain_if_full(emit)
+        end = kept.start + kept.count
+        for start in kept.start..end by 8 * bits.piece_bytes {
+          output.put_range(@body, start, min(start + 8 * bits.piece_bytes, end))
+          output.drain_if_full(emit)
+        }
       }
       :played(played) => played.register.play(played.count, (word, width) => {
         output.put(word, width)

@@ -57,13 +57,14 @@ test "the bits after a recording's end don't affect its file" {
 
 test "a recording of several pieces comes back exactly" {
   var rng = random.new(2)
-  bytes = rng.bytes(70_000) + List.filled(140_000, u8(0x5c)) + rng.bytes(3)
+  bytes = rng.bytes(200_000) + List.filled(140_000, u8(0x5c)) + rng.bytes(3)
   file = pack(Bits.of(bytes))
-  expect file.size < 70_040
+  expect file.size < 200_040
 
   var pieces = List<List<u8>>()
   open(file).play(piece => pieces.push(piece.bytes))
-  expect pieces.size >= 3 and pieces.join([]) == bytes
+  expect pieces.join([]) == bytes
+  expect pieces.all(piece => piece.size <= 2 * bits.piece_bytes)
 }
 
 test "a long stretch of a full word's register takes 29 bytes" {
