@@ -34,6 +34,19 @@ round_trip silence 14
 "$PROGRAM" make attract --bits 80000000 -o attract
 round_trip attract 800000
 
+# The slowest input that we know of has a cut every 30 bits or so.
+awk 'BEGIN {
+  zeros = "0000000000000000000000000000000000000000"
+  ones = "1111111111111111111111111111111111111111"
+  for (i = 0; i < 140000; i++) print substr(zeros, 1, 18 + rand() * 23) substr(ones, 1, 18 + rand() * 23)
+}' > runs.txt
+"$PROGRAM" pack --text runs.txt -o runs.txt.anc
+"$PROGRAM" unpack runs.txt.anc --format text -o runs.txt.back
+{ tr -d '\n' < runs.txt; echo; } | cmp - runs.txt.back
+"$PROGRAM" unpack runs.txt.anc -o tenth 2> err
+for _ in 1 2 3 4 5 6 7 8 9 10; do cat tenth; done | head -c 10000000 > runs
+round_trip runs 9000000
+
 head -c 5000000 noise.anc > short.anc
 expect_refusal short.anc truncated
 
