@@ -11,3 +11,14 @@
 5. A long stretch from a register of up to 64 bits is stored as the shortest register that plays it.
 6. Tens of millions of bits pack in seconds, and unpack faster.
 7. A command that fails leaves my files as they were.
+
+## Other rules
+- Raw output fills a last partial byte with zeros, and says on standard error how many bits there are. To pack it again, give that number as `--bits`.
+- `pack --bits N` has to end in the input's last byte, so that a mistyped length can't drop the rest. The bits after it in that byte aren't kept. It can't be given with `--text`.
+- A text may have ASCII white space anywhere, which isn't kept. It's written as one line.
+- A register is used only if it saves at least a bit, counting the header of any kept stretch before it. The cuts are chosen greedily, so they aren't always the best, and a stretch of under a few hundred bits that follows noise can be missed.
+- A packed file is also refused if anything follows its checksum, or if a stretch breaks the format. A recording has at most 2^59 bits.
+- A few bytes can stand for an enormous recording, and `unpack` writes all of it. `show` gives the lengths without playing them.
+- `-o` is required, and replaces an existing file, unless that's the input. A `-` means standard input or output.
+- WAV is only written, never read. It's mono, with 8,000 eight-bit samples a second, and a recording too long for its 4 GiB limit is refused.
+- A sound and a seed always give the same bits. The seed is 0 unless it's given.
