@@ -1,6 +1,7 @@
 import random
 import ./plain
 import ./register { Register }
+import ./samples
 import ./stretches { Played }
 
 fn packed(flags: [Bool]) -> List<u8> {
@@ -14,30 +15,24 @@ fn unpacked(file: [u8]) -> List<Bool> {
   flags
 }
 
-type Part =
-  | noise(seed: u8, count: u8)
-  | run(flag: Bool, count: u8)
-  | register(taps: u64, state: u64, length: bits.Width, count: u8)
-
-fn recording_of(parts: [Part]) -> List<Bool> {
-  parts.flat_map(part => match part {
-    :noise(seed, count) => {
-      var rng = random.new(seed)
-      List.filled_by(count, _ => rng.chance(0.5))
-    }
-    :run(flag, count) => List.filled(count, flag)
-    :register(taps, state, length, count) => {
-      plain.play(bits.top_bits(taps | (1 << 63), length), state, 2 * Int(count))
-    }
-  })
-}
-
-test "a mix of registers, runs and noise comes back exactly" (parts: List<Part>) {
-  flags = recording_of(parts)
+test "a mix of registers, runs and noise comes back exactly" (parts: List<samples.Part>) {
+  flags = samples.recording_of(parts)
   file = packed(flags)
   expect open(file).size == flags.size
   expect unpacked(file) == flags
   expect plain.unpack_body(envelope.open(file)) == flags
+  expect envelope.open(file) == plain.pack_body(flags)
+}
+
+test "each kind of recording is cut where the plain version cuts it" (
+  kind: samples.Kind,
+  seed: u16,
+  size: u16,
+) {
+  flags = samples.of_kind(kind, seed, size)
+  file = packed(flags)
+  expect envelope.open(file) == plain.pack_body(flags)
+  expect unpacked(file) == flags
 }
 
 test "silence and noise of every small size come back exactly" {

@@ -95,3 +95,106 @@ pub fn unpack_body(body: [u8]) -> List<Bool> {
 
   recording
 }
+
+// Berlekamp-Massey as the textbooks give it. Bit k of a polynomial is its coefficient of x^(k + 1).
+pub data Massey {
+  taps: u64 = 0,
+  complexity: Int = 0,
+  seen: Int = 0,
+  history: u64 = 0,
+  correction: u64 = 1,
+}
+
+pub fn Massey.is_settled(self) -> Bool { @seen >= @complexity + 64 }
+
+pub fn Massey.is_wrong(self, flag: Bool) -> Bool {
+  ((@taps & @history).count_ones() % 2 == 1) != flag
+}
+
+pub fn Massey.push(edit self, flag: Bool) {
+  before = @taps
+  is_wrong = @is_wrong(flag)
+  if is_wrong { @taps ^= @correction }
+  if is_wrong and 2 * @complexity <= @seen {
+    @complexity = @seen + 1 - @complexity
+    @correction = (before <<% 1) | 1
+  } else {
+    @correction = @correction <<% 1
+  }
+
+  @history = (@history <<% 1) | u64(Int(flag))
+  @seen += 1
+}
+
+// These taps play the bits from `start` up to `end`.
+data Found { taps: u64, start: Int, end: Int }
+
+fn header(kind: Int, count: Int) -> List<Bool> {
+  width = u64(count).bit_width() - 1
+  from_number(u64(kind), 7) + from_number(u64(width), 6) + from_number(u64(count), width)
+}
+
+fn kept(flags: [Bool]) -> List<Bool> {
+  if flags.is_empty() { [] } else { header(127, flags.size) + flags }
+}
+
+fn played(flags: [Bool], found: Found) -> List<Bool> {
+  length = found.taps.bit_width()
+  header(length, found.end - found.start)
+    + from_number(found.taps, max(length - 1, 0))
+    + flags[found.start..found.start + length]
+}
+
+fn saving(flags: [Bool], found: Found, done: Int) -> Int {
+  gap_header = if found.start > done { header(127, found.start - done).size } else { 0 }
+  found.end - found.start - played(flags, found).size - gap_header
+}
+
+fn predicts(flags: [Bool], taps: u64, at: Int) -> Bool {
+  var next = false, left = taps
+  while left != 0 {
+    next = next != flags[at - 1 - left.trailing_zeros()]
+    left &= left - 1
+  }
+
+  next == flags[at]
+}
+
+// Weighs the taps that `massey` holds at `at`, for as far as they predict in both directions.
+fn weigh(flags: [Bool], done: Int, massey: Massey, at: Int, best: Found?) -> Found? {
+  length = massey.taps.bit_width()
+  var start = at - massey.seen + massey.complexity - length, end = at
+  while end < flags.size and predicts(flags, massey.taps, end) { end += 1 }
+  if end - start - 2 * length < 12 { return best }
+  while start > done and predicts(flags, massey.taps, start - 1 + length) { start -= 1 }
+
+  later = Found { taps: massey.taps, start, end }
+  earlier = best else return if saving(flags, later, done) > 0 { later } else { none }
+  to_beat = saving(flags, earlier, done)
+  if to_beat > max(earlier.end - later.start, 0) { return earlier }
+  if saving(flags, later, done) > to_beat { later } else { earlier }
+}
+
+// Chooses the cuts that search.stet describes, and returns the body of the packed file.
+pub fn pack_body(flags: [Bool]) -> List<u8> {
+  var body = List<Bool>(), done = 0, at = 0
+  while at < flags.size {
+    var massey = Massey {}, best: Found? = none
+    while at < flags.size and not massey.is_settled() {
+      evidence = massey.seen - massey.complexity - massey.taps.bit_width()
+      if evidence >= 12 and massey.is_wrong(flags[at]) {
+        best = weigh(flags, done, massey, at, best)
+      }
+
+      massey.push(flags[at])
+      at += 1
+    }
+
+    if weigh(flags, done, massey, at, best) is some(found) {
+      body += kept(flags[done..found.start]) + played(flags, found)
+      (done, at) = (found.end, found.end)
+    }
+  }
+
+  to_bytes(body + kept(flags[done..]))
+}

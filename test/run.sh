@@ -34,6 +34,13 @@ round_trip silence 14
 "$PROGRAM" make attract --bits 80000000 -o attract
 round_trip attract 800000
 
+# The first version of the program packed this dump to a file with the same checksum.
+for sound in attract static laser silence wind static; do
+  "$PROGRAM" make "$sound" --bits 40000008 -o -
+done > dump
+round_trip dump 12000000
+[ "$(cksum < dump.anc)" = "4000869510 11456625" ] || fail "the dump was cut in other places"
+
 # The slowest input that we know of has a cut every 30 bits or so.
 awk 'BEGIN {
   zeros = "0000000000000000000000000000000000000000"

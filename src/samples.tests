@@ -1,0 +1,79 @@
+// Recordings for the tests, of all the kinds that the search treats differently.
+import random
+import ./cabinet
+import ./plain
+
+pub type Part =
+  | noise(seed: u8, count: u8)
+  | run(flag: Bool, count: u8)
+  | register(taps: u64, state: u64, length: u8, count: u8)
+
+pub fn recording_of(parts: [Part]) -> List<Bool> {
+  parts.flat_map(part => match part {
+    :noise(seed, count) => {
+      var rng = random.new(seed)
+      noise(edit rng, count)
+    }
+    :run(flag, count) => List.filled(count, flag)
+    :register(taps, state, length, count) => {
+      plain.play(with_length(taps, length % 65), state, 2 * Int(count))
+    }
+  })
+}
+
+pub fn with_length(taps: u64, length: Int) -> u64 {
+  if length == 0 { 0 } else { (taps | (1 << 63)) >> (64 - length) }
+}
+
+pub fn noise(edit rng: random.Rng, count: Size) -> List<Bool> {
+  plain.from_bytes(rng.bytes((count + 7) / 8))[..count]
+}
+
+pub fn drawn(edit rng: random.Rng, count: Size) -> List<Bool> {
+  plain.play(with_length(rng.next(), rng.between(0, 64)), rng.next(), count)
+}
+
+pub fn performed(sound: cabinet.Sound, seed: Int, count: Size) -> List<Bool> {
+  var flags = List<Bool>()
+  cabinet.perform(sound, seed, count, piece => {
+    flags += plain.from_bytes(piece.bytes)[..piece.size]
+  })
+
+  flags
+}
+
+pub type Kind =
+  | medley
+  | laser
+  | registers
+  | worn
+  | static
+  | short_runs
+  | barely_worth_it
+  | long_notes
+
+// Returns `count` bits of one kind of recording.
+pub fn of_kind(kind: Kind, seed: Int, count: Size) -> List<Bool> {
+  var rng = random.new(seed), flags = List<Bool>()
+  while flags.size < count {
+    flags += match kind {
+      :medley => performed(:attract, seed, count)
+      :laser => performed(:laser, seed, count)
+      :registers => drawn(edit rng, rng.between(200, 800))
+      :worn => performed(:thunder, seed, count).map(flag => flag != rng.chance(0.003))
+      :static => noise(edit rng, count)
+      :short_runs => List.filled(rng.between(10, 70), flags.last() != true)
+      :barely_worth_it => noise(edit rng, rng.between(0, 4000)) + barely_worth_it(edit rng)
+      :long_notes => drawn(edit rng, rng.between(2000, 12_000)) + noise(edit rng, rng.below(3))
+    }
+  }
+
+  flags.truncate(count)
+  flags
+}
+
+// In noise, whether such a stretch is taken depends on just where the search's runs begin.
+fn barely_worth_it(edit rng: random.Rng) -> List<Bool> {
+  length = rng.between(0, 1 << rng.between(0, 6))
+  plain.play(with_length(rng.next(), length), rng.next(), 2 * length + rng.between(35, 70))
+}
