@@ -57,7 +57,8 @@ inline fn word_at(bytes: [u8], at: Int) -> u64 {
   shifted_word(padded, at % 8)
 }
 
-inline fn shifted_word(bytes: [u8], shift: Int) -> u64 {
+// Returns the 64 bits that start `shift` bits into the nine bytes.
+pub inline fn shifted_word(bytes: [u8], shift: Int) -> u64 {
   require bytes.size == 9, 0 <= shift < 8
 
   (bytes.load_be64(0) <<% shift) | (u64(bytes[8]) >> (8 - shift))

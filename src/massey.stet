@@ -1,8 +1,25 @@
 // The Berlekamp-Massey algorithm, which keeps the shortest register that plays all the bits it has
-// been given. Its polynomials are words laid out like a register's taps: bit k is the coefficient
-// of x^(k + 1), and the constant term is left out.
+// seen. Its polynomials are words laid out like a register's taps: bit k is the coefficient of
+// x^(k + 1), and the constant term is left out.
+//
+// Beside each polynomial it keeps the errors that it makes in the rest of a window of 128 bits.
+// Adding two polynomials adds their errors, so it never has to work out a prediction, and it goes
+// straight from one wrong bit to the next.
 import ./bits { Width }
 import ./register { max_length }
+
+// The algorithm always settles within this many bits.
+pub const window = 2 * max_length
+
+// A 1 for each wrong prediction, with the next bit's on top of `near`.
+data Errors { near: u64, far: u64 }
+
+// Drops the first `count` + 1 bits.
+inline fn Errors.past(self, count: Int) -> Errors {
+  require 0 <= count < 64
+
+  Errors { near: ((@near <<% 1) <<% count) | (@far >> (63 - count)), far: (@far <<% 1) <<% count }
+}
 
 pub type Massey {
   pub readonly taps: u64 = 0,
@@ -10,64 +27,53 @@ pub type Massey {
   // The length of the shortest register. If that's more than the taps reach, the difference is a
   // number of opening bits that follow no pattern and affect nothing after them.
   pub readonly complexity: Width = 0,
-  pub readonly seen: Int = 0,
-  history: u64 = 0,
+  seen: Int = 0,
+  errors: Errors,
 
   // The polynomial from before the register last grew, times x for each bit since. Adding it to the
   // taps changes their prediction for the next bit, and for none before.
   correction: u64 = 1,
-} where 0 <= seen <= complexity + max_length
-  // While the register fits in a word, so do both polynomials.
-  claim @taps.bit_width() <= @complexity <= @seen
-  claim @correction.bit_width() <= @seen + 1 - @complexity
 
-pub fn Massey.new() -> Massey { Massey {} }
+  // What adding the correction does to the predictions after that one.
+  correction_errors: Errors,
+} where complexity <= seen <= complexity + max_length
 
-// Whether one wrong prediction would now need a register that's too long for a word. From here on
-// the taps can't change, so all that's left is to see how far they hold. It takes at most 128 bits
-// to get here.
-pub inline fn Massey.is_settled(self) -> Bool { @seen >= @complexity + max_length }
+// The window's first bit is on top of `first`. With no taps yet, every 1 is an error.
+pub inline fn Massey.new(first: u64, second: u64) -> Massey {
+  errors = Errors { near: first, far: second }
+  Massey { errors, correction_errors: errors }
+}
 
-// Returns 1 if the taps predict the wrong bit, and 0 otherwise.
-pub inline fn Massey.discrepancy(self, bit: u64) -> u64 { bit ^ register.next_bit(@taps, @history) }
+// From this bit of the window on, a wrong prediction would need a register that's too long for a
+// word. So once the taps have held this far they can't change, and all that's left is to see how
+// much further they hold.
+pub inline fn Massey.settles_at(self) -> Int { @complexity + max_length }
 
-// In noise, a prediction is wrong half the time. So this chooses by masks, and not by branches.
-pub inline fn Massey.push(edit self, bit: u64) {
-  require bit <= 1, not @is_settled()
+// Returns the next bit of the window that the taps get wrong. It's only known if it's before
+// `known_until`.
+pub inline fn Massey.next_error(self) -> Int { @seen + @errors.near.leading_zeros() }
 
-  claim @seen == old @seen + 1
+pub inline fn Massey.known_until(self) -> Int { min(@seen + 64, window) }
 
-  is_wrong = @discrepancy(bit)
-  grows = is_wrong & u64(Int(2 * @complexity <= @seen))
+// Changes the taps so that they play the next wrong bit too. In noise, the register grows at half
+// of those. So this chooses between values, and doesn't branch.
+pub inline fn Massey.correct(edit self) {
+  require @next_error() < @settles_at()
+
+  right_bits = @errors.near.leading_zeros()
+  seen = @seen + right_bits + 1
+  errors = @errors.past(right_bits)
+  correction = @correction <<% right_bits
+  grows = 2 * @complexity < seen
   self = Massey {
-    taps: add(@taps, choose(is_wrong, @correction, 0)),
-    complexity: @complexity + Int(grows) * (@seen + 1 - 2 * @complexity),
-    seen: @seen + 1,
-    history: (@history <<% 1) | bit,
-    correction: times_x(choose(grows, @taps, @correction), grows),
+    taps: @taps ^ correction,
+    complexity: if grows { seen - @complexity } else { @complexity },
+    seen,
+    errors: Errors {
+      near: errors.near ^ @correction_errors.near,
+      far: errors.far ^ @correction_errors.far,
+    },
+    correction: if grows { (@taps <<% 1) | 1 } else { correction <<% 1 },
+    correction_errors: if grows { errors } else { @correction_errors },
   }
-}
-
-inline fn choose(flag: u64, if_one: u64, if_zero: u64) -> u64 {
-  require flag <= 1
-
-  claim result == if flag == 1 { if_one } else { if_zero } by bits
-
-  mask = u64(0) -% flag
-  (if_one & mask) | (if_zero & ~mask)
-}
-
-inline fn add(first: u64, second: u64) -> u64 {
-  claim result.bit_width() <= max(first.bit_width(), second.bit_width()) by bits
-
-  first ^ second
-}
-
-// A term above x^64 is dropped, but a correction only gets one once the algorithm has settled.
-inline fn times_x(polynomial: u64, constant_term: u64) -> u64 {
-  require constant_term <= 1
-
-  claim result.bit_width() <= polynomial.bit_width() + 1 by bits
-
-  (polynomial <<% 1) | constant_term
 }

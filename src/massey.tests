@@ -1,13 +1,11 @@
 import random
 import ./plain
 
+// Returns the algorithm once it has settled, or has seen all of the bits.
 fn fed(flags: [Bool]) -> Massey {
-  var massey = Massey.new()
-  for flag in flags {
-    if massey.is_settled() { break }
-    massey.push(u64(Int(flag)))
-  }
-
+  padded = flags + List.filled(window, false)
+  var massey = Massey.new(plain.to_number(padded[..64]), plain.to_number(padded[64..window]))
+  while massey.next_error() < min(massey.settles_at(), flags.size) { massey.correct() }
   massey
 }
 
@@ -28,7 +26,7 @@ test "it recovers a register of any length, or a shorter one that plays the same
     taps = (rng.next() | (1 << 63)) >> (64 - length)
     flags = plain.play(taps, rng.next() >> (64 - length), 300)
     massey = fed(flags)
-    expect massey.is_settled() and massey.complexity <= length
+    expect massey.next_error() >= massey.settles_at() and massey.complexity <= length
     expect plain.follows(flags, massey.taps, massey.complexity)
   }
 }
@@ -45,6 +43,16 @@ test "it recovers the exact taps of a full word" {
 test "its register plays whatever it has seen" (bytes: [u8; 16]) {
   flags = plain.from_bytes(bytes)
   massey = fed(flags)
-  expect massey.is_settled()
-  expect plain.follows(flags[..massey.seen], massey.taps, massey.complexity)
+  expect plain.follows(flags[..massey.settles_at()], massey.taps, massey.complexity)
+}
+
+test "it holds the same taps as the textbook's version, at every bit" (bytes: [u8; 16], seen: u8) {
+  flags = plain.from_bytes(bytes).first_items(seen % 129)
+  var expected = plain.Massey {}
+  for flag in flags {
+    if not expected.is_settled() { expected.push(flag) }
+  }
+
+  massey = fed(flags)
+  expect (massey.taps, massey.complexity) == (expected.taps, expected.complexity)
 }

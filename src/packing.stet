@@ -1,6 +1,7 @@
 // Packs a whole recording into a file, and plays it back from one.
 import ./bits { Bits, Count, Writer }
 import ./envelope
+import ./excerpt { Excerpt }
 import ./search
 import ./stretches { Malformed, Stretch }
 
@@ -9,7 +10,7 @@ pub fn pack(recording: Bits) -> List<u8> {
   claim plays_back(result, recording)
 
   // Whatever the recording holds, it grows by only a few bytes.
-  claim result.size <= recording.bytes.size + 27
+  tested claim result.size <= recording.bytes.size + 27
 
   file = envelope.seal(pack_body(recording))
   if not plays_back(file, recording) { panic("the packed file doesn't play the recording back") }
@@ -17,15 +18,14 @@ pub fn pack(recording: Bits) -> List<u8> {
 }
 
 fn pack_body(recording: Bits) -> List<u8> {
-  claim never panics
+  tested claim never panics
 
   // Only the last stretch's header can make the body larger than the recording.
-  claim result.size <= recording.bytes.size + 9
+  tested claim result.size <= recording.bytes.size + 9
 
+  whole = Excerpt.of(recording)
   var body = Writer.new(), done: Count = 0
-  while search.next_match(recording, done) is some(found) {
-    invariant body.size() <= done <= recording.size
-
+  while search.next_match(whole, done) is some(found) {
     stretches.put_kept(edit body, recording, done, found.start)
     stretches.put_played(edit body, found.played)
     done = found.end()

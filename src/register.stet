@@ -2,7 +2,7 @@
 //
 // A register's next bit is the XOR of some of the bits that it played before. Bit k of `taps`
 // selects the one that it played k + 1 steps ago, which is bit k of its `history`.
-import ./bits { Bits, Count, Width }
+import ./bits { Count, Width }
 
 pub const max_length = 64
 
@@ -40,43 +40,6 @@ pub inline fn Register.play<E>(self, count: Count, put: fn(u64, Width) fails E) 
   }
 
   put(bits.top_bits(stepper.next_word(history), left), left)
-}
-
-// Whether the recording's bit at `at` is the one that the taps give for the bits before it.
-pub inline fn predicts(taps: u64, recording: Bits, at: Int) -> Bool {
-  require taps.bit_width() <= at < recording.size
-
-  length = taps.bit_width()
-  next_bit(taps, recording.field(at - length, length)) == recording.bit(at)
-}
-
-// Returns the first position from `start` on that the taps don't predict, or the recording's end.
-pub fn predicts_until(taps: u64, recording: Bits, start: Count) -> Count {
-  require taps.bit_width() <= start <= recording.size
-
-  claim start <= result <= recording.size
-
-  // Most tries fail within a few bits, long before a Stepper would pay.
-  var at: Int = start
-  while at < recording.size and at - start < stepper_cost {
-    if not predicts(taps, recording, at) { return at }
-    at += 1
-  }
-
-  if recording.size - at >= 64 {
-    stepper = Stepper.new(taps)
-    var history = recording.field(at - 64, 64)
-    while recording.size - at >= 64 {
-      word = recording.field(at, 64)
-      errors = stepper.next_word(history) ^ word
-      if errors != 0 { return at + errors.leading_zeros() }
-      history = word
-      at += 64
-    }
-  }
-
-  while at < recording.size and predicts(taps, recording, at) { at += 1 }
-  at
 }
 
 // Advances a register 64 steps at once. The next 64 bits are a linear function of the last 64, so

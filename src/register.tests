@@ -37,18 +37,3 @@ test "one step of a word is 64 steps of a bit" (taps: u64, history: u64) {
   for _ in 0..64 { expected = (expected <<% 1) | next_bit(taps, expected) }
   expect Stepper.new(taps).next_word(history) == expected
 }
-
-test "prediction stops at a flipped bit, wherever it is" {
-  taps = each(u64(0), 1, 0b1100, 0xd800_0000_0000_0001)
-  length = taps.bit_width()
-  flags = plain.play(taps, taps, 421)
-  intact = plain.to_bytes(flags)
-  expect predicts_until(taps, Bits { bytes: intact, size: 421 }, length) == 421
-
-  for at in length..flags.size {
-    var flipped = copy flags
-    flipped[at] = not flipped[at]
-    bytes = plain.to_bytes(flipped)
-    expect predicts_until(taps, Bits { bytes, size: 421 }, length) == at
-  }
-}

@@ -5,8 +5,10 @@
 // If none saves anything, the algorithm starts afresh where it stopped. So noise is passed over
 // just once, and a register is found by any run that starts inside it, even if the run before
 // missed its opening.
-import ./bits { Bits, Count }
+import ./bits { Count }
+import ./excerpt { Excerpt }
 import ./massey { Massey }
+import ./prediction
 import ./register { Register }
 import ./stretches { Played }
 
@@ -26,62 +28,77 @@ pub fn Match.saving(self, done: Count) -> Int {
   @played.count - @played.packed_size() - gap_header
 }
 
-pub spec fn is_worth_taking(found: Match, recording: Bits, done: Count) -> Bool {
+pub spec fn is_worth_taking(found: Match, recording: Excerpt, done: Count) -> Bool {
   done <= found.start and found.end() <= recording.size and found.saving(done) > 0
 }
 
 // Returns the next stretch from `done` on that's worth replacing with its register.
-pub fn next_match(recording: Bits, done: Count) -> Match? {
+pub simd fn next_match(recording: Excerpt, done: Count) -> Match? {
   require done <= recording.size
 
-  claim never panics
-  claim if result is some(found) { is_worth_taking(found, recording, done) }
+  tested claim never panics
+  tested claim if result is some(found) { is_worth_taking(found, recording, done) }
 
   var at: Count = done
   while at < recording.size {
-    var massey = Massey.new(), best: Match? = none
-    while at < recording.size and not massey.is_settled() {
-      bit = recording.bit(at)
-
-      // A wrong prediction is the end of these taps, and the last chance to weigh them.
-      if (evidence(massey) >= min_evidence) & (massey.discrepancy(bit) == 1) {
-        best = better(best, candidate(recording, done, massey, at, at), done)
-      }
-
-      massey.push(bit)
-      at += 1
-    }
-
-    end = register.predicts_until(massey.taps, recording, at)
-    if evidence(massey) + (end - at) >= min_evidence {
-      best = better(best, candidate(recording, done, massey, at, end), done)
-    }
-
-    if best is not none { return best }
+    if run(recording, done, edit at) is some(found) { return found }
   }
 
   none
 }
 
-inline fn evidence(massey: Massey) -> Int {
-  massey.seen - massey.complexity - massey.taps.bit_width()
+// Runs Berlekamp-Massey from `at` until it settles, and returns its best match. If there's none, it
+// moves `at` to where it stopped.
+inline fn run(recording: Excerpt, done: Count, edit at: Count) -> Match? {
+  var massey = Massey.new(recording.word(at), recording.word(at + 64)), best: Match? = none
+  left = recording.size - at
+  while massey.next_error() < min(massey.settles_at(), left) {
+    // A wrong prediction is the end of these taps, and the last chance to weigh them.
+    if evidence(massey, massey.next_error()) >= min_evidence {
+      best = better(best, candidate(recording, done, massey, at, at + massey.next_error()), done)
+    }
+
+    massey.correct()
+  }
+
+  end = if massey.next_error() < massey.known_until() or massey.known_until() >= left {
+    at + min(massey.next_error(), left)
+  } else {
+    prediction.holds_until(massey.taps, recording, at + massey.known_until(), recording.size)
+  }
+
+  if evidence(massey, end - at) >= min_evidence {
+    best = better(best, candidate(recording, done, massey, at, end), done)
+  }
+
+  if best is none { at += min(massey.settles_at(), left) }
+  best
 }
 
-// Returns the match for the taps that `massey` holds at `at`, which are known to predict up to
+// How many more bits the taps have predicted than there are taps, if they hold for `seen` bits.
+inline fn evidence(massey: Massey, seen: Int) -> Int {
+  seen - massey.complexity - massey.taps.bit_width()
+}
+
+// Returns the match for the taps of the run that began at `at`, which are known to predict up to
 // `end`. It reaches back as far as they predict, but not past `done`.
-inline fn candidate(recording: Bits, done: Count, massey: Massey, at: Count, end: Count) -> Match {
-  first_predicted = at - massey.seen + massey.complexity
-  reach_back(recording, done, massey.taps, first_predicted - massey.taps.bit_width(), end)
-}
-
-fn reach_back(recording: Bits, done: Count, taps: u64, known_start: Count, end: Count) -> Match {
-  require done <= known_start, known_start + taps.bit_width() < end <= recording.size
-
-  claim done <= result.start and result.end() == end
-
+inline fn candidate(
+  recording: Excerpt,
+  done: Count,
+  massey: Massey,
+  at: Count,
+  end: Count,
+) -> Match {
+  taps = massey.taps
   length = taps.bit_width()
-  var start = known_start
-  while start > done and register.predicts(taps, recording, start - 1 + length) { start -= 1 }
+
+  // If the taps predicted the last of the opening bits, the complexity would be less.
+  start = if massey.complexity > length {
+    at + massey.complexity - length
+  } else {
+    prediction.holds_from(taps, recording, done + length, at + length) - length
+  }
+
   state = recording.field(start, length)
   Match { start, played: Played { register: Register { taps, state }, count: end - start } }
 }
@@ -89,7 +106,7 @@ fn reach_back(recording: Bits, done: Count, taps: u64, known_start: Count, end: 
 // Chooses between the best match so far and one that ends later. The first that saves anything
 // isn't always the one to take: a low square wave looks like a series of short silences, until the
 // register is long enough to play it all.
-fn better(best: Match?, later: Match, done: Count) -> Match? {
+inline fn better(best: Match?, later: Match, done: Count) -> Match? {
   earlier = best else return if later.saving(done) > 0 { later } else { none }
 
   // If there's room for both, the later one will be found again by the next search.

@@ -1,11 +1,13 @@
 import random
+import ./bits { Bits }
 import ./plain
 
 // Returns every match in the recording, having checked that each plays the bits that it replaces.
 fn matches_in(flags: [Bool]) -> List<Match> {
   bytes = plain.to_bytes(flags)
+  recording = Excerpt.of(Bits { bytes, size: flags.size })
   var all = List<Match>(), done: Count = 0
-  while next_match(Bits { bytes, size: flags.size }, done) is some(found) {
+  while next_match(recording, done) is some(found) {
     Register { taps, state } = found.played.register
     expect found.start >= done
     expect plain.play(taps, state, found.played.count) == flags[found.start..found.end()]
