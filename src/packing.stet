@@ -2,8 +2,8 @@
 import ./bits { Bits, Count, Writer }
 import ./envelope
 import ./excerpt { Excerpt }
-import ./search
 import ./stretches { Malformed, Stretch }
+import ./survey { Survey }
 
 // An archivist may throw the original away. So the file is played back before it's returned.
 pub fn pack(recording: Bits) -> List<u8> {
@@ -24,11 +24,11 @@ fn pack_body(recording: Bits) -> List<u8> {
   tested claim result.size <= recording.bytes.size + 9
 
   whole = Excerpt.of(recording)
-  var body = Writer.new(), done: Count = 0
-  while search.next_match(whole, done) is some(found) {
+  var body = Writer.new(), survey = Survey.new(), done: Count = 0, at: Count = 0
+  while survey.next_match(whole, done, edit at) is some(found) {
     stretches.put_kept(edit body, recording, done, found.start)
     stretches.put_played(edit body, found.played)
-    done = found.end()
+    (done, at) = (found.end(), found.end())
   }
 
   stretches.put_kept(edit body, recording, done, recording.size)

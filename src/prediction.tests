@@ -1,10 +1,5 @@
-import ./bits { Bits }
 import ./plain
-
-fn excerpt_of(flags: [Bool]) -> Excerpt {
-  bytes = plain.to_bytes(flags)
-  Excerpt.of(Bits { bytes, size: flags.size })
-}
+import ./samples { excerpt_of }
 
 test "prediction stops at a flipped bit, wherever it is" {
   taps = each(u64(0), 1, 0b1100, 0xd800_0000_0000_0001)

@@ -1,6 +1,8 @@
 // Recordings for the tests, of all the kinds that the search treats differently.
 import random
+import ./bits { Bits }
 import ./cabinet
+import ./excerpt { Excerpt }
 import ./plain
 
 pub type Part =
@@ -76,4 +78,9 @@ pub fn of_kind(kind: Kind, seed: Int, count: Size) -> List<Bool> {
 fn barely_worth_it(edit rng: random.Rng) -> List<Bool> {
   length = rng.between(0, 1 << rng.between(0, 6))
   plain.play(with_length(rng.next(), length), rng.next(), 2 * length + rng.between(35, 70))
+}
+
+pub fn excerpt_of(flags: [Bool]) -> Excerpt {
+  bytes = plain.to_bytes(flags)
+  Excerpt.of(Bits { bytes, size: flags.size })
 }

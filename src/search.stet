@@ -5,6 +5,7 @@
 // If none saves anything, the algorithm starts afresh where it stopped. So noise is passed over
 // just once, and a register is found by any run that starts inside it, even if the run before
 // missed its opening.
+import hint
 import ./bits { Count }
 import ./excerpt { Excerpt }
 import ./massey { Massey }
@@ -14,7 +15,12 @@ import ./stretches { Played }
 
 // A register is only weighed once it has predicted this many more bits than it has taps. That
 // seldom happens in noise, and it's still fewer bits than a stretch's header takes.
-const min_evidence = 12
+pub const min_evidence = 12
+
+// A register that holds for this many bits saves far more than any that ends within a run, so
+// there's no need to follow it further to choose between them. Nor does one ever reach back so far,
+// since an earlier run would have found it.
+pub const reach = 2048
 
 // A register that plays the recording's bits from `start` on.
 pub data Match { start: Count, played: Played }
@@ -32,26 +38,43 @@ pub spec fn is_worth_taking(found: Match, recording: Excerpt, done: Count) -> Bo
   done <= found.start and found.end() <= recording.size and found.saving(done) > 0
 }
 
-// Returns the next stretch from `done` on that's worth replacing with its register.
-pub simd fn next_match(recording: Excerpt, done: Count) -> Match? {
-  require done <= recording.size
+// Returns the next stretch from `done` on that's worth replacing with its register, if a run that
+// begins before `limit` finds one. `at` is where the next run begins, and moves past those that
+// find nothing.
+pub simd fn next_match(recording: Excerpt, done: Count, edit at: Count, limit: Count) -> Match? {
+  require done <= at, limit <= recording.size
 
   tested claim never panics
   tested claim if result is some(found) { is_worth_taking(found, recording, done) }
 
-  var at: Count = done
-  while at < recording.size {
-    if run(recording, done, edit at) is some(found) { return found }
+  while at < limit {
+    Match { start, played } = run(recording, done, edit at) else continue
+    var end = start + played.count
+    if end == at + reach {
+      end = prediction.holds_until(played.register.taps, recording, end, recording.size)
+    }
+
+    return Match { start, played: Played { ..played, count: end - start } }
   }
 
   none
 }
 
-// Runs Berlekamp-Massey from `at` until it settles, and returns its best match. If there's none, it
-// moves `at` to where it stopped.
+// Returns how many bits the run from `start` takes, if it finds nothing when the last match is at
+// least `reach` bits back. A longer gap only makes a match cost more.
+pub simd fn quiet_length(recording: Excerpt, start: Count) -> Int? {
+  require reach <= start < recording.size
+
+  hint.no_inline()
+  var at: Count = start
+  if run(recording, start - reach, edit at) is none { at - start } else { none }
+}
+
+// Runs Berlekamp-Massey from `at` until it settles, and returns its best match, as far as `reach`.
+// If there's none, it moves `at` to where it stopped.
 inline fn run(recording: Excerpt, done: Count, edit at: Count) -> Match? {
   var massey = Massey.new(recording.word(at), recording.word(at + 64)), best: Match? = none
-  left = recording.size - at
+  left = min(recording.size - at, reach)
   while massey.next_error() < min(massey.settles_at(), left) {
     // A wrong prediction is the end of these taps, and the last chance to weigh them.
     if evidence(massey, massey.next_error()) >= min_evidence {
@@ -64,7 +87,7 @@ inline fn run(recording: Excerpt, done: Count, edit at: Count) -> Match? {
   end = if massey.next_error() < massey.known_until() or massey.known_until() >= left {
     at + min(massey.next_error(), left)
   } else {
-    prediction.holds_until(massey.taps, recording, at + massey.known_until(), recording.size)
+    prediction.holds_until(massey.taps, recording, at + massey.known_until(), at + left)
   }
 
   if evidence(massey, end - at) >= min_evidence {
@@ -96,7 +119,7 @@ inline fn candidate(
   start = if massey.complexity > length {
     at + massey.complexity - length
   } else {
-    prediction.holds_from(taps, recording, done + length, at + length) - length
+    prediction.holds_from(taps, recording, max(done, at - reach) + length, at + length) - length
   }
 
   state = recording.field(start, length)

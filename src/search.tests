@@ -6,13 +6,13 @@ import ./plain
 fn matches_in(flags: [Bool]) -> List<Match> {
   bytes = plain.to_bytes(flags)
   recording = Excerpt.of(Bits { bytes, size: flags.size })
-  var all = List<Match>(), done: Count = 0
-  while next_match(recording, done) is some(found) {
+  var all = List<Match>(), done: Count = 0, at: Count = 0
+  while next_match(recording, done, edit at, flags.size) is some(found) {
     Register { taps, state } = found.played.register
     expect found.start >= done
     expect plain.play(taps, state, found.played.count) == flags[found.start..found.end()]
     all.push(found)
-    done = found.end()
+    (done, at) = (found.end(), found.end())
   }
 
   all
