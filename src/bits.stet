@@ -64,6 +64,19 @@ pub inline fn shifted_word(bytes: [u8], shift: Int) -> u64 {
   (bytes.load_be64(0) <<% shift) | (u64(bytes[8]) >> (8 - shift))
 }
 
+// Fills `target` with the bits that start `shift` bits into `source`.
+pub simd fn copy_shifted(source: [u8], shift: Int, edit target: [u8]) {
+  require source.size == target.size + 1, 0 <= shift < 8
+
+  for at in 0..target.size { target[at] = shifted_byte(source[at], source[at + 1], shift) }
+}
+
+inline fn shifted_byte(first: u8, second: u8, shift: Int) -> u8 {
+  require 0 <= shift < 8
+
+  (first <<% shift) | ((second >> 1) >> (7 - shift))
+}
+
 // Collects bits. Those that don't yet fill a word wait at the top of `pending`.
 pub type Writer { bytes: List<u8> = [], pending: u64 = 0, pending_size: Int = 0 }
   where 0 <= pending_size < 64

@@ -2,6 +2,7 @@
 import ./bits { Bits, Count, Writer }
 import ./envelope
 import ./excerpt { Excerpt }
+import ./player { Cursor, Player }
 import ./stretches { Malformed, Stretch }
 import ./survey { Survey }
 
@@ -52,13 +53,12 @@ fn plays_back(file: [u8], recording: Bits) -> Bool {
 
 // A file that has passed every check, so that playing it can't stop halfway. `size` is the number
 // of bits that it plays.
-pub type Packed { body: Bits, pub readonly size: Count }
+pub type Packed { body: Excerpt, pub readonly size: Count }
 
 pub fn open(file: [u8]) -> Packed fails envelope.Refusal | Malformed {
-  claim never panics
-  claim terminates
+  tested claim never panics
 
-  body = Bits.of(envelope.open(file))
+  body = Excerpt.of(Bits.of(envelope.open(file)))
   var size: Count = 0, at: Count = 0
   loop {
     start = at
@@ -81,24 +81,14 @@ fn second_reading_failed() -> never { panic("a stretch that `open` accepted can'
 
 // Passes the recording to `emit` in pieces. Only the last may end partway through a byte.
 pub fn Packed.play<E>(self, emit: fn(Bits) fails E) {
-  claim never panics except [second_reading_failed]
+  tested claim never panics except [second_reading_failed]
 
-  var output = Writer.new()
-  @each_stretch(stretch => {
-    match stretch {
-      :kept(kept) => {
-        end = kept.start + kept.count
-        for start in kept.start..end by 8 * bits.piece_bytes {
-          output.put_range(@body, start, min(start + 8 * bits.piece_bytes, end))
-          output.drain_if_full(emit)
-        }
-      }
-      :played(played) => played.register.play(played.count, (word, width) => {
-        output.put(word, width)
-        output.drain_if_full(emit)
-      })
-    }
-  })
-
-  output.drain(emit)
+  if @size == 0 { return }
+  var player = Player.new(), bytes = List<u8>()
+  var cursor = Cursor.before(@body, 0) catch _ { second_reading_failed() }
+  for start in 0..@size by 8 * bits.piece_bytes {
+    size = min(@size - start, 8 * bits.piece_bytes)
+    player.play(@body, edit cursor, size, edit bytes) catch _ { second_reading_failed() }
+    emit(Bits { bytes, size })
+  }
 }

@@ -14,67 +14,33 @@ pub fn Register.length(self) -> Width { @taps.bit_width() }
 
 pub inline fn next_bit(taps: u64, history: u64) -> u64 { u64((taps & history).count_ones() & 1) }
 
-// Building a Stepper takes about as long as playing this many bits one at a time.
-const stepper_cost = 128
+// Returns the register as it is once it has played `count` bits, in time that goes by the count's
+// number of digits.
+//
+// One step is a linear map that the register's own polynomial sends to zero. So `count` steps are
+// x^count modulo that polynomial, which is a sum of fewer steps than the register has bits.
+pub fn Register.after(self, count: Count) -> Register {
+  length = @length()
+  if length == 0 or count == 0 { return self }
 
-// Passes the register's first `count` bits to `put`, in the low bits of one word after another.
-pub inline fn Register.play<E>(self, count: Count, put: fn(u64, Width) fails E) {
-  require count >= @length()
-
-  put(@state, @length())
-  var history = @state, left: Int = count - @length()
-  if left < stepper_cost {
-    for _ in 0..left {
-      history = (history <<% 1) | next_bit(@taps, history)
-      put(history, 1)
-    }
-
-    return
+  // Here a polynomial's highest term, x^(length - 1), is in bit 0, as it is in the taps.
+  var power = u64(1) << (length - 1)
+  for digit in reverse 0..u64(count).bit_width() {
+    power = evaluate(power, length, power, sum => times_x(sum, @taps))
+    if (count >> digit) & 1 == 1 { power = times_x(power, @taps) }
   }
 
-  stepper = Stepper.new(@taps)
-  while left >= 64 {
-    history = stepper.next_word(history)
-    put(history, 64)
-    left -= 64
-  }
-
-  put(bits.top_bits(stepper.next_word(history), left), left)
+  history = evaluate(power, length, @state, sum => (sum <<% 1) | next_bit(@taps, sum))
+  Register { taps: @taps, state: bits.top_bits(history <<% (64 - length), length) }
 }
 
-// Advances a register 64 steps at once. The next 64 bits are a linear function of the last 64, so
-// they're the XOR of what each group of four bits would lead to by itself.
-type Stepper { by_nibble: [[u64; 16]; 16] }
-
-fn Stepper.new(taps: u64) -> Stepper {
-  // This is what plays after a single 1 is fed into a silent register, starting with that 1.
-  var impulse = u64(1)
-  for _ in 1..64 { impulse = (impulse <<% 1) | next_bit(taps, impulse) }
-
-  // A 1 in bit k of the history feeds an impulse in at once if it's tapped. From the next step on,
-  // it acts as a 1 in bit k + 1 does.
-  var by_bit = [u64(0); 65]
-  for k in reverse 0..64 {
-    by_bit[k] = (((taps >> k) & 1) * impulse) ^ (by_bit[k + 1] >> 1)
-  }
-
-  var by_nibble = [[u64(0); 16]; 16]
-  for place in 0..16 {
-    for k in 0..4 {
-      for lower in 0..1 << k {
-        by_nibble[place][(1 << k) + lower] = by_nibble[place][lower] ^ by_bit[4 * place + k]
-      }
-    }
-  }
-
-  Stepper { by_nibble }
+inline fn times_x(polynomial: u64, taps: u64) -> u64 {
+  (polynomial >> 1) ^ ((polynomial & 1) * taps)
 }
 
-inline fn Stepper.next_word(self, history: u64) -> u64 {
-  var word = u64(0)
-  for place in 0..16 {
-    word ^= @by_nibble[place][Int((history >> (4 * place)) & 15)]
-  }
-
-  word
+// Applies a polynomial in `step` to `start`, by Horner's rule.
+inline fn evaluate(polynomial: u64, length: Width, start: u64, step: fn(u64) -> u64) -> u64 {
+  var sum = u64(0)
+  for k in 0..length { sum = step(sum) ^ (((polynomial >> k) & 1) * start) }
+  sum
 }

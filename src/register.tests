@@ -1,39 +1,26 @@
-import random
 import ./plain
+import ./samples
 
-fn played(register: Register, count: Count) -> List<Bool> {
-  var flags = List<Bool>()
-  register.play(count, (word, width) => { flags += plain.from_number(word, width) })
-  flags
-}
-
-test "a register of four bits, worked by hand" {
-  // Each bit is the XOR of those three and four steps back, which repeats after 15 steps.
-  period = plain.from_number(0b100_0100_1101_0111, 15)
-  expect played(Register { taps: 0b1100, state: 0b1000 }, 30) == period + period
-}
-
-test "no taps play silence, and one tap holds its bit" {
-  expect played(Register { taps: 0, state: 0 }, 300) == List.filled(300, false)
-  expect played(Register { taps: 1, state: 1 }, 300) == List.filled(300, true)
-}
-
-test "a register of every length plays what the plain version does" {
-  var rng = random.new(1)
-  for length in 1..=max_length {
-    taps = (rng.next() | (1 << 63)) >> (64 - length)
-    state = rng.next() >> (64 - length)
-
-    // These lie on either side of the change to whole words, and of a word's end.
-    for extra in [0, 1, 127, 128, 129, 191, 192, 500] {
-      count = length + extra
-      expect played(Register { taps, state }, count) == plain.play(taps, state, count)
-    }
+fn drawn(taps: u64, state: u64, length: u8) -> Register {
+  Register {
+    taps: samples.with_length(taps, length % 65),
+    state: bits.top_bits(state, length % 65),
   }
 }
 
-test "one step of a word is 64 steps of a bit" (taps: u64, history: u64) {
-  var expected = history
-  for _ in 0..64 { expected = (expected <<% 1) | next_bit(taps, expected) }
-  expect Stepper.new(taps).next_word(history) == expected
+test "a jump lands where playing does" (taps: u64, state: u64, length: u8, count: u8) {
+  register = drawn(taps, state, length)
+  flags = plain.play(register.taps, register.state, 3 * Int(count) + register.length())
+  expect register.after(3 * Int(count)).state == plain.to_number(flags[3 * Int(count)..])
+}
+
+test "two long jumps are the same as one" (
+  taps: u64,
+  state: u64,
+  length: u8,
+  first: Count,
+  second: Count,
+) {
+  register = drawn(taps, state, length)
+  expect register.after(first / 2).after(second / 2) == register.after(first / 2 + second / 2)
 }

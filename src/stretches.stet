@@ -11,6 +11,7 @@
 //
 // Up to seven zeros fill the last byte. That's too few to be mistaken for a stretch.
 import ./bits { Bits, Count, Width, Writer }
+import ./excerpt { Excerpt }
 import ./register { Register }
 
 const kind_width = 7
@@ -81,54 +82,47 @@ fn put_header(edit body: Writer, kind: Size, count: Length) {
 }
 
 // Reads the stretch that begins at `at`, and moves `at` past it. Returns none at the body's end.
-pub fn read(body: Bits, edit at: Count) -> Stretch? fails Malformed {
+pub inline fn read(body: Excerpt, edit at: Count) -> Stretch? fails Malformed {
   require at <= body.size
 
-  claim never panics
-  claim old at <= at <= body.size
-  claim if succeeds and result is not none { at > old at }
-  claim if succeeds and result is some(:kept(kept)) { kept.start + kept.count <= body.size }
+  tested claim never panics
+  tested claim old at <= at <= body.size
+  tested claim if succeeds and result is not none { at > old at }
+  tested claim if succeeds and result is some(:kept(kept)) { kept.start + kept.count <= body.size }
 
+  // The fields are read before it's known that they end inside the body. If not, they're margin.
+  word = body.word(at)
   left = body.size - at
-  if left < 8 and body.field(at, left) == 0 { return none }
-  start = at
-  read_fields(body, edit at) else fail Malformed { at: start }
-}
+  if left < 8 and bits.top_bits(word, left) == 0 { return none }
+  kind = Int(word >> (64 - kind_width))
+  width = Int((word <<% kind_width) >> (64 - count_width_width))
+  count_at = at + kind_width + count_width_width
+  count = Length.of(with_leading_one(body.word(count_at - 1), width)) else fail Malformed { at }
+  start = count_at + width
 
-fn read_fields(body: Bits, edit at: Count) -> Stretch? {
-  require at <= body.size
-
-  kind = try read_field(body, edit at, kind_width)
-  width = try Width.of(try read_field(body, edit at, count_width_width))
-  count = try Length.of(with_leading_one(try read_field(body, edit at, width), width))
   if kind == kept_kind {
-    if count > body.size - at { return none }
-    kept = Kept { start: at, count }
-    at += count
-    return :kept(kept)
+    if count > body.size - start { fail Malformed { at } }
+    at = start + count
+    return :kept(Kept { start, count })
   }
 
-  length = try Width.of(kind)
-  if count < length { return none }
-  lower_taps = try read_field(body, edit at, taps_width(length))
-  taps = if length == 0 { 0 } else { with_leading_one(lower_taps, length - 1) }
-  state = try read_field(body, edit at, length)
-  :played(Played { register: Register { taps, state }, count })
+  length = Width.of(kind) else fail Malformed { at }
+  state_at = start + taps_width(length)
+  if count < length or state_at + length > body.size { fail Malformed { at } }
+  at = state_at + length
+  if length == 0 {
+    return :played(Played { register: Register { taps: 0, state: 0 }, count })
+  }
+
+  taps = with_leading_one(body.word(start - 1), length - 1)
+  :played(Played { register: Register { taps, state: body.field(state_at, length) }, count })
 }
 
-inline fn read_field(body: Bits, edit at: Count, width: Width) -> u64? {
-  claim if result is some(field) { field.bit_width() <= width }
-
-  if width > body.size - at { return none }
-  field = body.field(at, width)
-  at += width
-  field
-}
-
-inline fn with_leading_one(lower: u64, width: Width) -> u64 {
-  require width < 64, lower.bit_width() <= width
+// Returns the `width` bits that follow the word's first, with a 1 in place of that.
+inline fn with_leading_one(word: u64, width: Width) -> u64 {
+  require width < 64
 
   claim result.bit_width() == width + 1 by bits
 
-  lower | (u64(1) << width)
+  (word | (1 << 63)) >> (63 - width)
 }

@@ -4,7 +4,8 @@ fn body_of(digits: Str) -> List<u8> { plain.to_bytes(plain.from_digits(digits)) 
 
 fn read_all(body: [u8]) -> List<Stretch> {
   var all = List<Stretch>(), at: Count = 0
-  while read(Bits.of(body), edit at) is some(stretch) { all.push(stretch) }
+  whole = Excerpt.of(Bits.of(body))
+  while read(whole, edit at) is some(stretch) { all.push(stretch) }
   all
 }
 

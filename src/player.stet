@@ -1,0 +1,160 @@
+// Plays a body's stretches into a buffer, starting from any bit of any of them.
+import hint
+import ./bits { Bits, Count }
+import ./excerpt { Excerpt }
+import ./register { Register, max_length }
+import ./stepper { Stepper }
+import ./stretches { Malformed, Stretch }
+
+// A place in a recording. It's `offset` bits into a stretch, and the one after that begins at bit
+// `next` of the body.
+pub data Cursor { stretch: Stretch, offset: Count, next: Count } where offset <= stretch.count()
+
+// Returns the place where the stretch at this bit of the body begins.
+pub fn Cursor.before(body: Excerpt, start: Count) -> Cursor fails Malformed {
+  var next: Count = start
+  stretch = stretches.read(body, edit next) else fail Malformed { at: start }
+  Cursor { stretch, offset: 0, next }
+}
+
+// Stretches are written a word at a time, so each may run this far past its end.
+const overrun_bytes = 16
+
+// A cabinet has only a few registers, so the last stepper of each length is kept.
+pub type Player { steppers: List<Stepper> }
+
+pub fn Player.new() -> Player {
+  Player { steppers: List.filled(max_length + 1, Stepper.new()) }
+}
+
+// Replaces `output` with the next `count` bits, and moves the cursor past them. Zeros fill the last
+// byte. It fails if the body has fewer bits to play.
+pub fn Player.play(
+  edit self,
+  body: Excerpt,
+  edit cursor: Cursor,
+  count: Count,
+  edit output: List<u8>,
+) fails Malformed {
+  size = (count + 7) / 8
+  output.truncate(size + overrun_bytes)
+  output.grow_to(size + overrun_bytes, 0)
+  cursor = fill(edit @steppers, body, cursor, count, edit output)
+  output.truncate(size)
+  if count % 8 != 0 { output[size - 1] &= ~(u8(0xff) >> (count % 8)) }
+}
+
+simd fn fill(
+  edit steppers: [Stepper],
+  body: Excerpt,
+  from: Cursor,
+  count: Count,
+  edit output: [u8],
+) -> Cursor fails Malformed {
+  var at = min(from.stretch.count() - from.offset, count), next: Count = from.next
+  put_part(edit steppers, body, from.stretch, from.offset, at, edit output, 0)
+  if at == count { return Cursor { ..from, offset: from.offset + count } }
+
+  loop {
+    stretch = stretches.read(body, edit next) else fail Malformed { at: next }
+    if stretch.count() >= count - at {
+      put_part(edit steppers, body, stretch, 0, count - at, edit output, at)
+      return Cursor { stretch, offset: count - at, next }
+    }
+
+    match stretch {
+      :kept(kept) => put_kept(body, kept.start, kept.count, edit output, at)
+      :played(played) => put_played(edit steppers, played.register, played.count, edit output, at)
+    }
+
+    at += stretch.count()
+  }
+}
+
+// Writes `count` bits from partway through a stretch.
+simd fn put_part(
+  edit steppers: [Stepper],
+  body: Excerpt,
+  stretch: Stretch,
+  offset: Count,
+  count: Count,
+  edit output: [u8],
+  at: Count,
+) {
+  hint.no_inline()
+  match stretch {
+    :kept(kept) => put_kept(body, kept.start + offset, count, edit output, at)
+    :played(played) =>
+      put_played(edit steppers, played.register.after(offset), count, edit output, at)
+  }
+}
+
+inline fn put_played(
+  edit steppers: [Stepper],
+  register: Register,
+  count: Count,
+  edit output: [u8],
+  at: Count,
+) {
+  length = register.length()
+  if length == 0 {
+    put_words(edit output, at, 64, () => 0)
+    if count > 64 { output[at / 8 + 8..(at + count + 7) / 8].fill(0) }
+    return
+  }
+
+  put_words(edit output, at, 64, () => register.state << (64 - length))
+  if count <= length { return }
+
+  edit stepper = steppers[length]
+  if stepper.taps != register.taps { stepper.set(register.taps) }
+  if length <= 32 {
+    put_steps(stepper, 8, register.state, edit output, at + length, count - length)
+  } else {
+    put_steps(stepper, 16, register.state, edit output, at + length, count - length)
+  }
+}
+
+inline fn put_steps(
+  stepper: Stepper,
+  places: Int,
+  state: u64,
+  edit output: [u8],
+  at: Count,
+  count: Count,
+) {
+  var history = state
+  put_words(edit output, at, count, () => {
+    history = stepper.next_word(history, places)
+    history
+  })
+}
+
+inline fn put_kept(body: Excerpt, start: Count, count: Count, edit output: [u8], at: Count) {
+  put_words(edit output, at, 64, () => body.word(start))
+  if count <= 64 { return }
+
+  // The rest is copied by whole bytes of the output.
+  lead = 8 - at % 8
+  size = (count - lead + 7) / 8
+  bits.copy_shifted(
+    body.bytes_at(start + lead, size + 1),
+    (start + lead) % 8,
+    edit output[at / 8 + 1..][..size],
+  )
+}
+
+// Writes enough words to hold `count` bits, and keeps the bits before `at`.
+inline fn put_words(edit output: [u8], at: Count, count: Count, next_word: fn() -> u64) {
+  shift = at & 7
+  word_count = (count + 63) >> 6
+  edit target = output[at >> 3..][..8 * word_count + 1]
+  var carried = (u64(target[0]) << 56) & ~(~u64(0) >> shift)
+  for k in 0..word_count {
+    word = next_word()
+    target.store_be64(8 * k, carried | (word >> shift))
+    carried = (word <<% 1) <<% (63 - shift)
+  }
+
+  target[8 * word_count] = u8(carried >> 56)
+}

@@ -1,0 +1,118 @@
+// Advances a register 64 steps at once. The next 64 bits are a linear function of the last 64, so
+// they're the XOR of what each group of four bits would lead to by itself.
+//
+// A recording may have a new register every few hundred bits, so the table has to be quick to
+// build.
+import ./register
+
+// The groups past the register's length lead to nothing, and are all zeros.
+pub type Stepper { pub readonly taps: u64 = 0, by_nibble: [[u64; 16]; 16] = [[0; 16]; 16] }
+
+pub fn Stepper.new() -> Stepper { Stepper {} }
+
+// Only the groups that the register has are built, so it can't be shorter than the last one.
+pub inline fn Stepper.set(edit self, taps: u64) {
+  require taps.bit_width() >= @taps.bit_width()
+
+  @taps = taps
+  response = impulse(taps)
+  var later = u64(0)
+  for place in reverse 0..(taps.bit_width() + 3) / 4 {
+    // A 1 in bit k of the history feeds an impulse in at once if it's tapped. From the next step
+    // on, it acts as a 1 in bit k + 1 does.
+    var by_bit = [u64(0); 4]
+    tapped = taps >> (4 * place)
+    for k in reverse 0..4 {
+      later = (response & (u64(0) -% ((tapped >> k) & 1))) ^ (later >> 1)
+      by_bit[k] = later
+    }
+
+    var lower = [u64(0); 8]
+    for k in 0..3 {
+      for nibble in 0..8 { lower[nibble] ^= by_bit[k] & has_bit[k][nibble] }
+    }
+
+    for nibble in 0..8 { @by_nibble[place][nibble] = lower[nibble] }
+    for nibble in 0..8 { @by_nibble[place][8 + nibble] = lower[nibble] ^ by_bit[3] }
+  }
+}
+
+const yes = ~u64(0)
+
+const has_bit: [[u64; 8]; 3] = [
+  [0, yes, 0, yes, 0, yes, 0, yes],
+  [0, 0, yes, yes, 0, 0, yes, yes],
+  [0, 0, 0, 0, yes, yes, yes, yes],
+]
+
+// Returns the 64 bits that follow `history`. The register has at most `places` groups of four bits.
+pub inline fn Stepper.next_word(self, history: u64, places: Int) -> u64 {
+  require places is 8 | 16
+
+  // The sums are paired off, so that each load doesn't wait for all those before it.
+  low = @sum_of_four(history, 0) ^ @sum_of_four(history, 4)
+  if places == 8 { low } else { low ^ (@sum_of_four(history, 8) ^ @sum_of_four(history, 12)) }
+}
+
+inline fn Stepper.sum_of_four(self, history: u64, first: Int) -> u64 {
+  (@entry(history, first) ^ @entry(history, first + 1))
+    ^ (@entry(history, first + 2) ^ @entry(history, first + 3))
+}
+
+inline fn Stepper.entry(self, history: u64, place: Int) -> u64 {
+  @by_nibble[place][Int((history >> (4 * place)) & 15)]
+}
+
+// Returns what plays after a single 1 is fed into a silent register, starting with that 1.
+//
+// That's the power series 1 / C(x), where C is the taps' polynomial. Over GF(2), C(x)^2 is C(x^2),
+// so the series is C(x) * C(x^2) * C(x^4) / C(x^8). The last factor has only eight terms in a word.
+inline fn impulse(taps: u64) -> u64 {
+  polynomial = (taps <<% 1) | 1
+  squared = spread(polynomial)
+  by_four = times(eighth_powers[Int(taps & 127)], spread(squared))
+  by_two = times(by_four, squared)
+  series = times(by_two & every_fourth, polynomial)
+    ^ (times((by_two >> 2) & every_fourth, polynomial) <<% 2)
+  series.reverse_bits()
+}
+
+// 1 / C(x^8), for each choice of the seven nearest taps.
+const eighth_powers: [u64; 128] = eighth_power_table()
+
+fn eighth_power_table() -> [u64; 128] {
+  var table = [u64(1); 128]
+  for taps in 0..128 {
+    var history = u64(1)
+    for step in 1..8 {
+      history = (history <<% 1) | register.next_bit(u64(taps), history)
+      table[taps] |= (history & 1) << (8 * step)
+    }
+  }
+
+  table
+}
+
+// Moves bit k to bit 2k, which squares a polynomial.
+inline fn spread(polynomial: u64) -> u64 {
+  var word = polynomial & 0xffff_ffff
+  word = (word | (word << 16)) & 0x0000_ffff_0000_ffff
+  word = (word | (word << 8)) & 0x00ff_00ff_00ff_00ff
+  word = (word | (word << 4)) & 0x0f0f_0f0f_0f0f_0f0f
+  word = (word | (word << 2)) & 0x3333_3333_3333_3333
+  (word | (word << 1)) & 0x5555_5555_5555_5555
+}
+
+const every_fourth: u64 = 0x1111_1111_1111_1111
+
+// Multiplies two polynomials, and drops the terms from x^64 on. The first has only every fourth
+// term, so an integer product's carries fall in the gaps, and can be masked off.
+inline fn times(sparse: u64, polynomial: u64) -> u64 {
+  var product = u64(0)
+  for k in 0..4 {
+    mask = every_fourth << k
+    product |= (sparse *% (polynomial & mask)) & mask
+  }
+
+  product
+}
