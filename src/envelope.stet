@@ -9,6 +9,7 @@ import leb128
 
 const magic: [u8; 4] = ['A', 'N', 'C', '1']
 const checksum_size = 4
+pub const max_header_size = magic.size + leb128.max_size
 
 pub table Refusal | message: Str {
   not_packed      | "this isn't a packed recording"
@@ -28,20 +29,33 @@ pub fn seal(body: [u8]) -> List<u8> {
   file
 }
 
-// Returns the body of an intact file.
+// Returns where the body starts and ends, in a file of this size that begins with `head`.
+pub fn locate_body(head: [u8], file_size: Size) -> (Size, Size) fails Refusal {
+  require head.size == min(file_size, max_header_size)
+
+  claim never panics
+  claim if succeeds {
+    result.0 <= head.size and result.0 <= result.1 == file_size - checksum_size
+  }
+
+  if not magic.starts_with(head.first_items(magic.size)) { fail :not_packed }
+  if head.size < magic.size { fail :truncated }
+  var start = magic.size
+  size = leb128.read(head, edit start) else {
+    fail if head.size < max_header_size { :truncated } else { :not_packed }
+  }
+
+  end = file_size - checksum_size
+  if end < start or u64(end - start) < size { fail :truncated }
+  if u64(end - start) > size { fail :trailing_bytes }
+  (start, end)
+}
+
+// Returns the body of an intact file. This is the check that `unpacking.open` makes in pieces.
 pub fn open(file: [u8]) -> [u8] fails Refusal {
   claim never panics
 
-  if not magic.starts_with(file.first_items(magic.size)) { fail :not_packed }
-  if file.size < magic.size { fail :truncated }
-  var start = magic.size
-  size = leb128.read(file, edit start) else {
-    fail if file.size - magic.size < leb128.max_size { :truncated } else { :not_packed }
-  }
-
-  end = file.size - checksum_size
-  if end < start or u64(end - start) < size { fail :truncated }
-  if u64(end - start) > size { fail :trailing_bytes }
+  (start, end) = locate_body(file.first_items(max_header_size), file.size)
   if file.load_le32(end) != crc.crc32(0, file[..end]) { fail :bad_checksum }
   file[start..end]
 }

@@ -1,8 +1,8 @@
 // Describes a packed file's stretches, one on each line.
 import ./bits { Count }
-import ./packing { Packed }
 import ./register { Register }
 import ./stretches { Stretch }
+import ./unpacking { Packed }
 
 pub fn write<E>(packed: Packed, add: fn([u8]) fails E) {
   add(row("start", "bits", "played by"))

@@ -1,4 +1,4 @@
-// The command line. This is the only module that reads or writes files.
+// The command line.
 import cli
 import io
 import system
@@ -8,7 +8,9 @@ import ./envelope
 import ./formats { Format }
 import ./listing
 import ./packing
+import ./source { Source }
 import ./stretches
+import ./unpacking
 
 // Packs one-bit recordings by finding the feedback registers that play them.
 data Options { command: Command }
@@ -70,11 +72,11 @@ fn read_recording(file: cli.FileOrDash, options: Pack) -> (List<u8>, Count) {
 }
 
 // Writes the `size` bits that `play` emits.
-fn write_recording(
+fn write_recording<E>(
   out: cli.FileOrDash,
   format: Format,
   size: Count,
-  play: fn(fn(Bits) fails io.Error) fails io.Error,
+  play: fn(fn(Bits) fails io.Error) fails E | io.Error,
 ) {
   header = format.header(size)
   io.save_or_print(out.path(), add => {
@@ -98,14 +100,12 @@ fn pack(file: cli.FileOrDash, options: Pack) {
 
 fn unpack(file: cli.FileOrDash, options: Unpack) {
   check_distinct(file, options.out)
-  bytes = read_input(file)
-  packed = packing.open(bytes)
-  write_recording(options.out, options.format, packed.size, emit => packed.play(emit))
+  packed = unpacking.open(Source.open(file.path()))
+  write_recording(options.out, options.format, packed.size(), emit => packed.play(emit))
 }
 
 fn show(file: cli.FileOrDash) {
-  bytes = read_input(file)
-  packed = packing.open(bytes)
+  packed = unpacking.open(Source.open(file.path()))
   io.with_stdout(add => listing.write(packed, add))
 }
 
@@ -139,6 +139,7 @@ fn main() -> u8 {
       }
       formats.NotADigit(found) => report(1, "byte {found.at} of the text isn't 0, 1 or white space")
       formats.TooLongForWav(_) => report(2, "the recording is too long for a WAV file")
+      source.Changed(_) => report(2, "the input changed while it was being read")
       Misuse(misuse) => report(2, misuse.message)
       io.Error(error) => report(2, "{error}")
     }

@@ -1,14 +1,15 @@
-// Packs a whole recording into a file, and plays it back from one.
+// Packs a whole recording into a file.
 import ./bits { Bits, Count, Writer }
 import ./envelope
 import ./excerpt { Excerpt }
-import ./player { Cursor, Player }
-import ./stretches { Malformed, Stretch }
+import ./source { Source }
+import ./stretches
 import ./survey { Survey }
+import ./unpacking
 
 // An archivist may throw the original away. So the file is played back before it's returned.
 pub fn pack(recording: Bits) -> List<u8> {
-  claim plays_back(result, recording)
+  claim if succeeds { plays_back returned true }
 
   // Whatever the recording holds, it grows by only a few bytes.
   tested claim result.size <= recording.bytes.size + 27
@@ -39,7 +40,7 @@ fn pack_body(recording: Bits) -> List<u8> {
 type Mismatch {}
 
 fn plays_back(file: [u8], recording: Bits) -> Bool {
-  packed = open(file) catch _ { return false }
+  packed = unpacking.open(Source.of(file)) catch _ { return false }
   var at: Count = 0
   packed.play(piece => {
     if at % 8 != 0 or not recording.has_at(at, piece) { fail Mismatch {} }
@@ -49,46 +50,4 @@ fn plays_back(file: [u8], recording: Bits) -> Bool {
   }
 
   at == recording.size
-}
-
-// A file that has passed every check, so that playing it can't stop halfway. `size` is the number
-// of bits that it plays.
-pub type Packed { body: Excerpt, pub readonly size: Count }
-
-pub fn open(file: [u8]) -> Packed fails envelope.Refusal | Malformed {
-  tested claim never panics
-
-  body = Excerpt.of(Bits.of(envelope.open(file)))
-  var size: Count = 0, at: Count = 0
-  loop {
-    start = at
-    stretch = stretches.read(body, edit at) else break
-    size = Count.of(size + stretch.count()) else fail Malformed { at: start }
-  }
-
-  Packed { body, size }
-}
-
-pub inline fn Packed.each_stretch<E>(self, visit: fn(Stretch) fails E) {
-  var at: Count = 0
-  loop {
-    next = stretches.read(@body, edit at) catch _ { second_reading_failed() }
-    visit(next else break)
-  }
-}
-
-fn second_reading_failed() -> never { panic("a stretch that `open` accepted can't be read again") }
-
-// Passes the recording to `emit` in pieces. Only the last may end partway through a byte.
-pub fn Packed.play<E>(self, emit: fn(Bits) fails E) {
-  tested claim never panics except [second_reading_failed]
-
-  if @size == 0 { return }
-  var player = Player.new(), bytes = List<u8>()
-  var cursor = Cursor.before(@body, 0) catch _ { second_reading_failed() }
-  for start in 0..@size by 8 * bits.piece_bytes {
-    size = min(@size - start, 8 * bits.piece_bytes)
-    player.play(@body, edit cursor, size, edit bytes) catch _ { second_reading_failed() }
-    emit(Bits { bytes, size })
-  }
 }

@@ -1,13 +1,13 @@
 import random
 import ./plain
-import ./register { Register }
 import ./samples
-import ./stretches { Played }
 
 fn packed(flags: [Bool]) -> List<u8> {
   bytes = plain.to_bytes(flags)
   pack(Bits { bytes, size: flags.size })
 }
+
+fn open(file: [u8]) -> unpacking.Packed { unpacking.open(Source.of(file)) }
 
 fn unpacked(file: [u8]) -> List<Bool> {
   var flags = List<Bool>()
@@ -18,7 +18,7 @@ fn unpacked(file: [u8]) -> List<Bool> {
 test "a mix of registers, runs and noise comes back exactly" (parts: List<samples.Part>) {
   flags = samples.recording_of(parts)
   file = packed(flags)
-  expect open(file).size == flags.size
+  expect open(file).size() == flags.size
   expect unpacked(file) == flags
   expect plain.unpack_body(envelope.open(file)) == flags
   expect envelope.open(file) == plain.pack_body(flags)
@@ -57,7 +57,8 @@ test "a recording of several pieces comes back exactly" {
   expect file.size < 200_040
 
   var pieces = List<List<u8>>()
-  open(file).play(piece => pieces.push(piece.bytes))
+  sizes = unpacking.Sizes { piece: 8 * bits.piece_bytes }
+  unpacking.open(Source.of(file), sizes).play(piece => pieces.push(piece.bytes))
   expect pieces.join([]) == bytes
   expect pieces.all(piece => piece.size <= 2 * bits.piece_bytes)
 }
@@ -72,22 +73,4 @@ test "the check before saving rejects a file that plays anything else" {
   expect not plays_back(file, Bits { bytes: [1, 0], size: each(11, 13) })
   expect not plays_back(file, Bits { bytes: [1, 0x10], size: 12 })
   expect not plays_back(file[1..], Bits { bytes: [1, 0], size: 12 })
-}
-
-test "stretches that add up to more than any recording are refused" {
-  longest = Played { register: Register { taps: 0, state: 0 }, count: bits.max_count }
-  var body = Writer.new()
-  stretches.put_played(edit body, longest)
-  stretches.put_played(edit body, longest)
-  file = envelope.seal(body.finish())
-  expect open(file) fails Malformed { at: 72 }
-}
-
-// Damage seldom gets past the checksum, so these bodies are given a correct one.
-test "any body is either refused or played at the size that it states" (body: List<u8>) {
-  file = envelope.seal(body)
-  size = open(file).size catch Malformed(_) { return }
-  if size <= 10_000 {
-    expect unpacked(file) == plain.unpack_body(body) and unpacked(file).size == size
-  }
 }

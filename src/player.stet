@@ -17,6 +17,14 @@ pub fn Cursor.before(body: Excerpt, start: Count) -> Cursor fails Malformed {
   Cursor { stretch, offset: 0, next }
 }
 
+// Returns the first bit of the body that's needed to play on from here.
+pub fn Cursor.body_position(self) -> Count {
+  match @stretch {
+    :kept(kept) => kept.start + @offset
+    :played(_) => @next
+  }
+}
+
 // Stretches are written a word at a time, so each may run this far past its end.
 const overrun_bytes = 16
 

@@ -42,7 +42,7 @@ pub spec fn is_worth_taking(found: Match, recording: Excerpt, done: Count) -> Bo
 // begins before `limit` finds one. `at` is where the next run begins, and moves past those that
 // find nothing.
 pub simd fn next_match(recording: Excerpt, done: Count, edit at: Count, limit: Count) -> Match? {
-  require done <= at, limit <= recording.size
+  require done <= at, recording.start <= at, limit <= recording.end, recording.end == recording.size
 
   tested claim never panics
   tested claim if result is some(found) { is_worth_taking(found, recording, done) }
@@ -63,7 +63,7 @@ pub simd fn next_match(recording: Excerpt, done: Count, edit at: Count, limit: C
 // Returns how many bits the run from `start` takes, if it finds nothing when the last match is at
 // least `reach` bits back. A longer gap only makes a match cost more.
 pub simd fn quiet_length(recording: Excerpt, start: Count) -> Int? {
-  require reach <= start < recording.size
+  require reach <= start, recording.start <= start < recording.end
 
   hint.no_inline()
   var at: Count = start

@@ -83,7 +83,7 @@ fn put_header(edit body: Writer, kind: Size, count: Length) {
 
 // Reads the stretch that begins at `at`, and moves `at` past it. Returns none at the body's end.
 pub inline fn read(body: Excerpt, edit at: Count) -> Stretch? fails Malformed {
-  require at <= body.size
+  require body.start <= at <= body.end
 
   tested claim never panics
   tested claim old at <= at <= body.size

@@ -1,0 +1,46 @@
+// An input that can be read a piece at a time, in any order and from several cores.
+import io
+
+type Store = in_memory(List<u8>) | in_file(io.File)
+
+// It's the `size` bytes of the store that begin at `offset`.
+pub type Source { store: Store, offset: Size = 0, pub readonly size: Size }
+
+// The input no longer holds what was read from it earlier.
+pub data Changed {}
+
+// A small file is read whole. So is one under /proc or /sys, whose stated size isn't its real one.
+const max_whole_size = 1 << 16
+
+pub fn Source.of(take bytes: List<u8>) -> Source {
+  size = bytes.size
+  Source { store: :in_memory(bytes), size }
+}
+
+// Opens a file, or else standard input. A stream can only be read once, so it's held in memory.
+pub fn Source.open(path: Path?) -> Source {
+  file = io.open(path else return Source.of(io.stdin().read_all()))
+  stat = file.stat()
+  if stat.kind is not :file or stat.size <= max_whole_size {
+    return Source.of(file.into_reader().read_all())
+  }
+
+  Source { store: :in_file(file), size: stat.size }
+}
+
+pub fn Source.read(self, start: Size, end: Size) -> List<u8> {
+  require start <= end <= @size
+
+  match @store {
+    :in_memory(bytes) => copy bytes[@offset + start..@offset + end]
+    :in_file(file) => file.read_exact(@offset + start, end - start) else fail Changed {}
+  }
+}
+
+// Leaves out all but the bytes from `start` up to `end`.
+pub fn Source.narrow(edit self, start: Size, end: Size) {
+  require start <= end <= @size
+
+  @offset += start
+  @size = end - start
+}

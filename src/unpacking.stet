@@ -1,0 +1,146 @@
+// Checks a packed file, and plays it back on all cores.
+//
+// The file is read twice, so that it never has to fit in memory. The first reading checks all of
+// it, and notes where each piece of the recording begins. The second plays the pieces.
+import cores
+import crc
+import ./bits { Bits, Count }
+import ./envelope
+import ./excerpt { Excerpt, Sequence }
+import ./player { Cursor, Player }
+import ./source { Changed, Source }
+import ./stretches { Malformed, Stretch }
+
+// How many bits are handled at a time. The tests use small sizes.
+pub data Sizes {
+  piece: Count = 8 << 18,  // of the recording, for one core to play
+  block: Count = 8 << 14,  // of the body, with a checksum of its own
+} where piece > 0, piece % 8 == 0, block > 0, block % 8 == 0
+
+const blocks_per_read = 16
+const pieces_per_core = 2
+
+// A stretch in which at least one piece begins, with its position in the recording.
+data Mark { start: Count, cursor: Cursor }
+
+// What the first reading has found so far.
+type Index {
+  at: Count = 0,    // in the body
+  size: Count = 0,  // of the recording
+  marks: List<Mark> = [],
+
+  // The checksum of the file up to the start of each block, and up to the end of the last.
+  checksums: List<u32>,
+
+  // A damaged file is likely to break the format too, and its checksum is the better reason to
+  // give.
+  fault: Malformed? = none,
+}
+
+// A file that has passed every check, so that playing it can't stop halfway unless it's changed.
+pub type Packed { body: Sequence, index: Index, sizes: Sizes }
+
+// The number of bits that it plays.
+pub fn Packed.size(self) -> Count { @index.size }
+
+pub fn open(take file: Source, sizes: Sizes = Sizes {}) -> Packed {
+  head = file.read(0, min(file.size, envelope.max_header_size))
+  (start, end) = envelope.locate_body(head, file.size)
+  checksum = file.read(end, file.size).load_le32(0)
+  file.narrow(start, end)
+  body = Sequence.of(file)
+
+  step = blocks_per_read * sizes.block
+  index = cores.fold(
+    List.filled_by(body.size.ceil_div(step), k => k * step),
+    :in_order,
+    Index { checksums: [crc.crc32(0, head[..start])] },
+    at => body.excerpt(at, min(at + step, body.size)),
+    (edit so_far, take part) => so_far.add(part, sizes),
+  )
+
+  if index.checksums.last() != checksum { fail envelope.Refusal.bad_checksum }
+  if index.fault is some(fault) { fail fault }
+  Packed { body, index, sizes }
+}
+
+fn Index.add(edit self, part: Excerpt, sizes: Sizes) {
+  for start in part.start..part.end by sizes.block {
+    block = part.bytes_at(start, min(part.end - start, sizes.block) / 8)
+    @checksums.push(crc.crc32(@checksums[@checksums.size - 1], block))
+  }
+
+  if @fault is none {
+    @scan(part, sizes.piece) catch fault { @fault = fault }
+  }
+}
+
+// Reads the stretches that begin in this part of the body.
+simd fn Index.scan(edit self, part: Excerpt, piece_size: Count) fails Malformed {
+  var at: Count = @at, size: Count = @size, next_piece = size.round_up(piece_size)
+  while at < part.end {
+    start = at
+    stretch = stretches.read(part, edit at) else break
+    end = Count.of(size + stretch.count()) else fail Malformed { at: start }
+    if end > next_piece {
+      @marks.push(Mark { start: size, cursor: Cursor.before(part, start) })
+      next_piece = end.round_up(piece_size)
+    }
+
+    size = end
+  }
+
+  (@at, @size) = (at, size)
+}
+
+// Passes the recording to `emit` in pieces. Only the last may end partway through a byte.
+pub fn Packed.play<E>(self, emit: fn(Bits) fails E) {
+  batch_size = pieces_per_core * cores.count() * @sizes.piece
+  for first in 0..@size() by batch_size {
+    count = min(@size() - first, batch_size).ceil_div(@sizes.piece)
+    starts = List.filled_by(count, k => first + k * @sizes.piece)
+    for k, bytes in cores.map(starts, start => @play_piece(start)) {
+      emit(Bits { bytes, size: min(@size() - starts[k], @sizes.piece) })
+    }
+  }
+}
+
+fn Packed.play_piece(self, start: Count) -> List<u8> {
+  end = min(start + @sizes.piece, @size())
+  var cursor = @cursor_at(start), player = Player.new(), bytes = List<u8>()
+  body_end = if end < @size() { @cursor_at(end).body_position() } else { @body.size }
+  part = @read_again(cursor.body_position(), body_end)
+  player.play(part, edit cursor, end - start, edit bytes) catch _ { second_reading_failed() }
+  bytes
+}
+
+// `at` is the start of a piece.
+fn Packed.cursor_at(self, at: Count) -> Cursor {
+  mark = @index.marks[@index.marks.partition_point(each_mark => each_mark.start <= at) - 1]
+  Cursor { ..mark.cursor, offset: at - mark.start }
+}
+
+// Reads the blocks that hold these bits of the body, and sees that they're the ones that were
+// checked.
+fn Packed.read_again(self, start: Count, end: Count) -> Excerpt {
+  first = start / @sizes.block
+  last = end.ceil_div(@sizes.block)
+  part = @body.excerpt(first * @sizes.block, min(last * @sizes.block, @body.size))
+  checksum =
+    crc.crc32(@index.checksums[first], part.bytes_at(part.start, (part.end - part.start) / 8))
+  if checksum != @index.checksums[last] { fail Changed {} }
+  part
+}
+
+pub fn Packed.each_stretch<E>(self, visit: fn(Stretch) fails E) {
+  var at: Count = 0
+  while at < @body.size {
+    part = @read_again(at, min(at + blocks_per_read * @sizes.block, @body.size))
+    while at < part.end {
+      next = stretches.read(part, edit at) catch _ { second_reading_failed() }
+      visit(next else return)
+    }
+  }
+}
+
+fn second_reading_failed() -> never { panic("a stretch that `open` accepted can't be read again") }

@@ -1,0 +1,94 @@
+import ./bits { Writer }
+import ./plain
+import ./register { Register }
+import ./samples
+import ./stretches { Played }
+
+fn small(piece: u8, block: u8) -> Sizes {
+  Sizes { piece: 8 * (1 + Int(piece)), block: 8 * (1 + block % 8) }
+}
+
+fn unpacked(file: [u8], sizes: Sizes = Sizes {}) -> List<Bool> {
+  var flags = List<Bool>()
+  open(Source.of(file), sizes)
+    .play(piece => { flags += plain.from_bytes(piece.bytes)[..piece.size] })
+  flags
+}
+
+test "a recording comes back the same in pieces of any size" (
+  parts: List<samples.Part>,
+  piece: u8,
+  block: u8,
+) {
+  flags = samples.recording_of(parts)
+  file = envelope.seal(plain.pack_body(flags))
+  expect unpacked(file, small(piece, block)) == flags
+
+  var size = 0
+  open(Source.of(file), small(piece, block)).each_stretch(stretch => { size += stretch.count() })
+  expect size == flags.size
+}
+
+fn refusal_of_whole(file: [u8]) -> envelope.Refusal? {
+  _ = envelope.open(file) catch refusal { return refusal }
+  none
+}
+
+test "a file that's read in pieces is refused for the same reason as a whole one" (
+  parts: List<samples.Part>,
+  at: u16,
+  flipped: u8,
+  cut: Bool,
+) {
+  var file = envelope.seal(plain.pack_body(samples.recording_of(parts)))
+  place = Int(at) % file.size
+  if cut { file.truncate(place) } else { file[place] ^= max(flipped, 1) }
+  expected = refusal_of_whole(file) else panic("the damage should show")
+  _ = open(Source.of(file), small(0, 0)) catch envelope.Refusal(refusal) {
+    expect refusal == expected
+    return
+  }
+
+  panic("the file was accepted")
+}
+
+test "a body that changes after it has been checked isn't played" {
+  body = plain.pack_body(samples.of_kind(:registers, 1, 5000))
+  var packed = open(Source.of(envelope.seal(body)), small(20, 7)), changed = copy body
+
+  // The first stretch isn't read again to be played, since the first reading kept it.
+  changed[each(30, body.size / 2, body.size - 1)] ^= 1
+  packed.body = Sequence.of(Source.of(changed))
+  expect packed.play(_ => {}) fails Changed {}
+  expect packed.each_stretch(_ => {}) fails Changed {}
+}
+
+test "stretches that add up to more than any recording are refused" {
+  longest = Played { register: Register { taps: 0, state: 0 }, count: bits.max_count }
+  var body = Writer.new()
+  stretches.put_played(edit body, longest)
+  stretches.put_played(edit body, longest)
+  file = envelope.seal(body.finish())
+  expect open(Source.of(file)) fails Malformed { at: 72 }
+}
+
+// Damage seldom gets past the checksum, so these bodies are given a correct one.
+test "any body is either refused or played at the size that it states" (body: List<u8>) {
+  file = envelope.seal(body)
+  size = open(Source.of(file)).size() catch Malformed(_) { return }
+  if size <= 10_000 {
+    expect unpacked(file) == plain.unpack_body(body) and unpacked(file).size == size
+  }
+}
+
+test "a piece far into an enormous stretch is played at once" {
+  var body = Writer.new()
+  stretches.put_played(edit body, Played {
+    register: Register { taps: 0b1100, state: 0b1000 },
+    count: bits.max_count,
+  })
+
+  packed = open(Source.of(envelope.seal(body.finish())), small(14, 0))
+  expect packed.size() == bits.max_count
+  expect packed.play_piece(120 << 50) == plain.to_bytes(plain.play(0b1100, 0b1000, 120))
+}
