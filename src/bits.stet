@@ -29,17 +29,6 @@ pub inline fn Bits.field(self, at: Int, width: Width) -> u64 {
   top_bits(word_at(@bytes, at), width)
 }
 
-// Whether `piece` is the same as the bits that start at `at`, which is the start of a byte.
-pub fn Bits.has_at(self, at: Count, piece: Bits) -> Bool {
-  require at % 8 == 0
-
-  if piece.size > @size - at { return false }
-  whole = piece.size / 8
-  rest = piece.size % 8
-  @bytes[at / 8..at / 8 + whole] == piece.bytes[..whole]
-    and @field(at + 8 * whole, rest) == piece.field(8 * whole, rest)
-}
-
 pub inline fn top_bits(word: u64, width: Width) -> u64 {
   claim result.bit_width() <= width by bits
 
@@ -69,6 +58,19 @@ pub simd fn copy_shifted(source: [u8], shift: Int, edit target: [u8]) {
   require source.size == target.size + 1, 0 <= shift < 8
 
   for at in 0..target.size { target[at] = shifted_byte(source[at], source[at + 1], shift) }
+}
+
+// Whether `target` is the same as the bits that start `shift` bits into `source`.
+pub simd fn is_shifted(source: [u8], shift: Int, target: [u8]) -> Bool {
+  require source.size == target.size + 1, 0 <= shift < 8
+
+  if shift == 0 { return source[..target.size] == target }
+  var differences: u8 = 0
+  for at in 0..target.size {
+    differences |= target[at] ^ shifted_byte(source[at], source[at + 1], shift)
+  }
+
+  differences == 0
 }
 
 inline fn shifted_byte(first: u8, second: u8, shift: Int) -> u8 {
@@ -110,6 +112,18 @@ pub fn Writer.put_range(edit self, source: Bits, start: Count, end: Count) {
   claim @size() == old @size() + (end - start)
 
   var at: Int = start
+  if end - start >= long_range {
+    // Once the pending word is full, whole bytes can be copied straight into the list.
+    lead = 64 - @pending_size
+    @put(source.field(at, lead), lead)
+    at += lead
+    size = (end - at) / 8 - 1
+    filled = @bytes.size
+    @bytes.grow_by(size, 0)
+    copy_shifted(source.bytes[at / 8..][..size + 1], at % 8, edit @bytes[filled..])
+    at += 8 * size
+  }
+
   while end - at >= 64 {
     @put(source.field(at, 64), 64)
     at += 64
@@ -117,6 +131,8 @@ pub fn Writer.put_range(edit self, source: Bits, start: Count, end: Count) {
 
   @put(source.field(at, end - at), end - at)
 }
+
+const long_range = 256
 
 // Returns what was written, with zeros filling the last byte.
 pub fn Writer.finish(take self) -> List<u8> {

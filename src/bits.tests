@@ -28,21 +28,12 @@ test "a writer joins the low bits of its values" (fields: List<(u64, Width)>) {
   expect writer.finish() == plain.to_bytes(expected)
 }
 
-test "a range is copied at any alignment" (lead: Width, start: u8, size: u8) {
+test "a range is copied at any alignment" (lead: Width, start: u8, size: u16) {
   var rng = random.new(2), writer = Writer.new()
-  bytes = rng.bytes(64)
-  end = Int(start) + size
+  bytes = rng.bytes(160)
+  end = Int(start) + size % 1000
   writer.put(0, lead)
   writer.put_range(Bits.of(bytes), start, end)
   expected = List.filled(lead, false) + plain.from_bytes(bytes)[start..end]
   expect writer.finish() == plain.to_bytes(expected)
-}
-
-test "a piece is compared up to its last bit, and no further" {
-  bytes: List<u8> = [1, 2, 0b1010_1111]
-  whole = Bits { bytes, size: 20 }
-  expect whole.has_at(8, Bits { bytes: [2, 0b1010_0000], size: 12 })
-  expect not whole.has_at(8, Bits { bytes: [2, 0b1011_0000], size: 12 })
-  expect not whole.has_at(8, Bits { bytes: [3, 0b1010_0000], size: 12 })
-  expect not whole.has_at(8, Bits { bytes: [2, 0b1010_1000], size: 13 })
 }

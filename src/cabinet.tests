@@ -1,16 +1,7 @@
-import ./packing
 import ./plain
+import ./samples { performed }
 
-fn performed(sound: Sound, seed: Int, size: Count) -> List<Bool> {
-  var flags = List<Bool>()
-  perform(sound, seed, size, piece => { flags += plain.from_bytes(piece.bytes)[..piece.size] })
-  flags
-}
-
-fn packed_size(flags: [Bool]) -> Int {
-  bytes = plain.to_bytes(flags)
-  packing.pack(Bits { bytes, size: flags.size }).size
-}
+fn packed_size(flags: [Bool]) -> Int { samples.packed(flags).size }
 
 test "a coin begins with a tone of 1,000 Hz" {
   expect performed(:coin, 0, 19) == plain.from_digits("1111 0000 1111 0000 111")

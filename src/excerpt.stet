@@ -2,7 +2,7 @@
 //
 // It has a margin on either side, so that the hot loops can read whole words and vectors without
 // testing for an end. Where a margin lies outside the sequence, its bits mean nothing.
-import ./bits { Bits, Count, Width }
+import ./bits { Bits, Count, Width, Writer }
 import ./source { Source }
 
 pub const margin_bytes = 512
@@ -15,14 +15,14 @@ pub type Excerpt {
   pub readonly size: Count,
 } where start <= end <= size, bytes.size == (end + 7) / 8 - start / 8 + 2 * margin_bytes
 
-pub fn Excerpt.of(whole: Bits) -> Excerpt {
+pub fn Excerpt.of(whole: Bits) -> Excerpt { Excerpt.of_start(whole, whole.size) }
+
+// The first bits of a sequence that has `size`.
+pub fn Excerpt.of_start(first: Bits, size: Count) -> Excerpt {
+  require first.size <= size
+
   margin = [u8(0); margin_bytes]
-  Excerpt {
-    bytes: concat([margin, whole.bytes, margin]),
-    start: 0,
-    end: whole.size,
-    size: whole.size,
-  }
+  Excerpt { bytes: concat([margin, first.bytes, margin]), start: 0, end: first.size, size }
 }
 
 // A sequence of bits that's read from a source when it's needed.
@@ -58,4 +58,29 @@ pub inline fn Excerpt.field(self, at: Int, width: Width) -> u64 {
   claim result.bit_width() <= width
 
   bits.top_bits(@word(at), width)
+}
+
+// Appends the bits from `start` up to `end`.
+pub inline fn Excerpt.copy_to(self, edit writer: Writer, start: Count, end: Count) {
+  require start <= end
+
+  if end - start <= 64 { return writer.put(@field(start, end - start), end - start) }
+  bytes = @bytes_at(start, (end + 7) / 8 - start / 8)
+  writer.put_range(Bits.of(bytes), start % 8, start % 8 + (end - start))
+}
+
+// Whether the bits that start at `at` are the same as those of `other`, less its first `lead`.
+pub fn Excerpt.has_at(self, at: Count, other: Bits, lead: Count = 0) -> Bool {
+  require lead <= other.size
+
+  if other.size - lead > @size - at { return false }
+
+  // The bits on either side of the other's whole bytes are compared as numbers.
+  first = min(lead.round_up(8), other.size)
+  last = max(other.size.round_down(8), first)
+  whole = other.bytes[first / 8..last / 8]
+  shifted = at - lead + first
+  @field(at, first - lead) == other.field(lead, first - lead)
+    and bits.is_shifted(@bytes_at(shifted, whole.size + 1), shifted % 8, whole)
+    and @field(at - lead + last, other.size - last) == other.field(last, other.size - last)
 }

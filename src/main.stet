@@ -5,9 +5,11 @@ import system
 import ./bits { Bits, Count }
 import ./cabinet
 import ./envelope
+import ./excerpt { Sequence }
 import ./formats { Format }
 import ./listing
 import ./packing
+import ./section
 import ./source { Source }
 import ./stretches
 import ./unpacking
@@ -47,28 +49,29 @@ Make is cli.Cli { out as "-o --out", format as "--format" }
 // The command line asks for something that can't be done.
 data Misuse { message: Text }
 
-fn read_input(file: cli.FileOrDash) -> List<u8> { io.reader_or_stdin(file.path()).read_all() }
-
 fn check_distinct(file: cli.FileOrDash, out: cli.FileOrDash) {
   if file.path() is some(from) and out.path() is some(to) and io.is_same_file(from, to) {
     fail Misuse { message: "the output would replace the input" }
   }
 }
 
-// Returns the bytes that hold the recording, and its number of bits.
-fn read_recording(file: cli.FileOrDash, options: Pack) -> (List<u8>, Count) {
-  bytes = read_input(file)
-  if options.text { return formats.parse_text(bytes) }
-  size = options.bits else (8 * bytes.size)
+fn open_recording(file: cli.FileOrDash, options: Pack) -> Sequence {
+  if options.text {
+    (bytes, size) = formats.parse_text(io.reader_or_stdin(file.path()).read_all())
+    return Sequence { source: Source.of(bytes), size }
+  }
+
+  input = Source.open(file.path())
+  size = options.bits else (8 * input.size)
 
   // Packing just a part of the file would let a mistyped length lose the rest.
   needed = (size + 7) / 8
-  if needed != bytes.size {
+  if needed != input.size {
     byte_count = needed.with_noun("byte", "bytes")
-    fail Misuse { message: "--bits {size} needs {byte_count}, but the input has {bytes.size}" }
+    fail Misuse { message: "--bits {size} needs {byte_count}, but the input has {input.size}" }
   }
 
-  (bytes, size)
+  Sequence { source: input, size }
 }
 
 // Writes the `size` bits that `play` emits.
@@ -93,8 +96,13 @@ fn write_recording<E>(
 
 fn pack(file: cli.FileOrDash, options: Pack) {
   check_distinct(file, options.out)
-  (bytes, size) = read_recording(file, options)
-  packed = packing.pack(Bits { bytes, size })
+  recording = open_recording(file, options)
+  packed = packing.pack(recording) catch section.Mismatch(_) {
+    // Parts of the input are read more than once, so the fault may not be ours.
+    recording.source.check_unchanged()
+    panic("the packed file doesn't play the recording back")
+  }
+
   io.save_or_print(options.out.path(), add => add(packed))
 }
 

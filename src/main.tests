@@ -3,6 +3,7 @@ import server/scenarios {
   CommandResult, check_all_or_nothing, check_concurrent, read_file, read_file_bytes, run_command,
   write_file,
 }
+import ./samples
 
 // Its first 40 bytes repeat, and the rest have no pattern.
 const sample = "abababababababababababababababababababab, and then some words"
@@ -15,7 +16,7 @@ fn failure(exit_code: Int, message: Str) -> CommandResult {
   CommandResult { exit_code, stderr: "anc: {message}\n" }
 }
 
-fn packed_sample() -> List<u8> { packing.pack(Bits.of(sample.bytes)) }
+fn packed_sample() -> List<u8> { samples.packed_bytes(sample.bytes, 8 * sample.size) }
 
 test "a file is packed and unpacked" with scenarios {
   with_tool(() => {

@@ -1,53 +1,147 @@
-// Packs a whole recording into a file.
-import ./bits { Bits, Count, Writer }
+// Packs a recording on all cores, with the same cuts as one search from start to finish would make.
+//
+// Each core drafts a piece of the recording, as if a match had ended just where the piece begins.
+// That's seldom so. But once two searches end a match at the same bit they agree from then on, and
+// that usually happens within a stretch or two. So the real search goes through the pieces in
+// order, only as far into each as it takes to meet the draft, and then takes the rest of that.
+import cores
+import ./bits { Count, Writer }
+import ./body { Body }
 import ./envelope
-import ./excerpt { Excerpt }
-import ./source { Source }
-import ./stretches
+import ./excerpt { Excerpt, Sequence }
+import ./search { Match }
+import ./section { Section }
+import ./stretches { Played }
 import ./survey { Survey }
-import ./unpacking
 
-// An archivist may throw the original away. So the file is played back before it's returned.
-pub fn pack(recording: Bits) -> List<u8> {
-  claim if succeeds { plays_back returned true }
+// How many bits of the recording are read at a time. The tests use small sizes.
+pub data Sizes {
+  piece: Count = 8 << 20,  // for a draft
+  step: Count = 8 << 14,   // for the real search
+} where piece > 0, step > 0
 
-  // Whatever the recording holds, it grows by only a few bytes.
-  tested claim result.size <= recording.bytes.size + 27
+pub fn pack(recording: Sequence, sizes: Sizes = Sizes {}) -> List<u8> {
+  var packer = cores.fold(
+    List.filled_by(recording.size.ceil_div(sizes.piece), k => k * sizes.piece),
+    :in_order,
+    Packer { body: Body.new() },
+    start => Draft.new(recording.excerpt(start, min(start + sizes.piece, recording.size))),
+    (edit so_far, take draft) => so_far.catch_up(recording, draft, sizes),
+  )
 
-  file = envelope.seal(pack_body(recording))
-  if not plays_back(file, recording) { panic("the packed file doesn't play the recording back") }
-  file
+  packer.body.keep(recording, recording.size)
+  envelope.seal((take packer.body).finish())
 }
 
-fn pack_body(recording: Bits) -> List<u8> {
-  tested claim never panics
+// What a search found in one excerpt. Its next run begins at `at`.
+data Cuts {
+  section: Section,
+  at: Count,
 
-  // Only the last stretch's header can make the body larger than the recording.
-  tested claim result.size <= recording.bytes.size + 9
+  // That run finds this match, which was left out since it or the gap before it isn't all in the
+  // excerpt.
+  left_out: Match?,
+}
 
-  whole = Excerpt.of(recording)
-  var body = Writer.new(), survey = Survey.new(), done: Count = 0, at: Count = 0
-  while survey.next_match(whole, done, edit at) is some(found) {
-    stretches.put_kept(edit body, recording, done, found.start)
-    stretches.put_played(edit body, found.played)
+// Searches an excerpt from its start. It stops early after a match whose end `is_enough` accepts.
+fn cut<E>(
+  part: Excerpt,
+  start: Count,
+  edit survey: Survey,
+  is_enough: fn(Count) -> Bool fails E,
+) -> Cuts {
+  var written = Writer.new(), done = start, at: Count = part.start, left_out: Match? = none
+  while survey.next_match(part, done, edit at) is some(found) {
+    if done < part.start or search.may_go_on(found, part) {
+      left_out = found
+      break
+    }
+
+    stretches.put_kept(edit written, part, done, found.start)
+    stretches.put_played(edit written, found.played)
     (done, at) = (found.end(), found.end())
+    if is_enough(done) { break }
   }
 
-  stretches.put_kept(edit body, recording, done, recording.size)
-  body.finish()
+  section =
+    Section.checked(written, start, done, (position, played) => part.has_at(position, played))
+  Cuts { section, at, left_out }
 }
 
-type Mismatch {}
+data Draft { section: Section, at: Count, end: Count, survey: Survey }
 
-fn plays_back(file: [u8], recording: Bits) -> Bool {
-  packed = unpacking.open(Source.of(file)) catch _ { return false }
-  var at: Count = 0
-  packed.play(piece => {
-    if at % 8 != 0 or not recording.has_at(at, piece) { fail Mismatch {} }
-    at += piece.size
-  }) catch _ {
-    return false
+fn Draft.new(piece: Excerpt) -> Draft {
+  var survey = Survey.new()
+  Cuts { section, at, .. } = cut(piece, piece.start, edit survey, _ => false)
+  Draft { section, at, end: piece.end, survey }
+}
+
+// The real search. Its next run begins at `at`.
+data Packer { body: Body, at: Count = 0 }
+
+// Goes on to the end of the draft's piece, or further if a match does.
+fn Packer.catch_up(edit self, recording: Sequence, take draft: Draft, sizes: Sizes) {
+  var Draft { section, at, end, survey } = take draft
+  while @at < end {
+    if @at == @body.done and meets(edit section, @at) {
+      @body.add(section)
+      @at = at
+      break
+    }
+
+    @search(recording, end, edit survey, sizes, done => meets(edit section, done))
   }
 
-  at == recording.size
+  while @at < end { @search(recording, end, edit survey, sizes, _ => false) }
+}
+
+// Whether the draft's search began afresh at this bit too. If so, the section now starts there.
+fn meets(edit section: Section, done: Count) -> Bool {
+  section.drop_before(done)
+  section.start == done and section.follows_match
+}
+
+fn Packer.search<E>(
+  edit self,
+  recording: Sequence,
+  end: Count,
+  edit survey: Survey,
+  sizes: Sizes,
+  is_enough: fn(Count) -> Bool fails E,
+) {
+  part = recording.excerpt(@at, min(@at + sizes.step, end))
+  cuts = cut(part, @body.done, edit survey, is_enough)
+  @body.add(cuts.section)
+  @at = cuts.at
+  if cuts.left_out is some(found) {
+    @add_match(
+      recording,
+      if search.may_go_on(found, part) { extended(found, recording, sizes) } else { found },
+    )
+  }
+}
+
+// Follows a match for as long as it holds, reading more at a time as it goes.
+fn extended(found: Match, recording: Sequence, sizes: Sizes) -> Match {
+  var end: Count = found.end(), step = sizes.step
+  while end < recording.size {
+    part = recording.excerpt(end, min(end + step, recording.size))
+    end = search.holds_through(found.played.register.taps, part)
+    if end < part.end { break }
+    step = min(2 * step, max(sizes.piece / 4, 1))
+  }
+
+  Match { ..found, played: Played { ..found.played, count: end - found.start } }
+}
+
+// Adds a match and the gap before it, either of which may be of any length.
+fn Packer.add_match(edit self, recording: Sequence, found: Match) {
+  @body.keep(recording, found.start)
+  var written = Writer.new()
+  stretches.put_played(edit written, found.played)
+  @body.add(Section.checked(written, found.start, found.end(), (position, played) => {
+    recording.excerpt(position, position + played.size).has_at(position, played)
+  }))
+
+  @at = found.end()
 }

@@ -1,11 +1,8 @@
 import random
 import ./plain
-import ./samples
-
-fn packed(flags: [Bool]) -> List<u8> {
-  bytes = plain.to_bytes(flags)
-  pack(Bits { bytes, size: flags.size })
-}
+import ./samples { packed, packed_bytes }
+import ./source { Source }
+import ./unpacking
 
 fn open(file: [u8]) -> unpacking.Packed { unpacking.open(Source.of(file)) }
 
@@ -47,13 +44,13 @@ test "silence and noise of every small size come back exactly" {
 }
 
 test "the bits after a recording's end don't affect its file" {
-  expect pack(Bits { bytes: [0, 0, 0, 0b0001_1111], size: 27 }) == packed(List.filled(27, false))
+  expect packed_bytes([0, 0, 0, 0b0001_1111], 27) == packed(List.filled(27, false))
 }
 
 test "a recording of several pieces comes back exactly" {
   var rng = random.new(2)
   bytes = rng.bytes(200_000) + List.filled(140_000, u8(0x5c)) + rng.bytes(3)
-  file = pack(Bits.of(bytes))
+  file = packed_bytes(bytes, 8 * bytes.size)
   expect file.size < 200_040
 
   var pieces = List<List<u8>>()
@@ -67,10 +64,39 @@ test "a long stretch of a full word's register takes 29 bytes" {
   expect packed(plain.play(0xd800_0000_0000_0000, 12_345, 10_001)).size == 29
 }
 
-test "the check before saving rejects a file that plays anything else" {
-  file = pack(Bits { bytes: [1, 0], size: 12 })
-  expect plays_back(file, Bits { bytes: [1, 0], size: 12 })
-  expect not plays_back(file, Bits { bytes: [1, 0], size: each(11, 13) })
-  expect not plays_back(file, Bits { bytes: [1, 0x10], size: 12 })
-  expect not plays_back(file[1..], Bits { bytes: [1, 0], size: 12 })
+test "the cuts don't depend on the size of the pieces" (
+  kind: samples.Kind,
+  seed: u16,
+  size: u16,
+  piece: u16,
+  step: u16,
+) {
+  flags = samples.of_kind(kind, seed, size / 2)
+  expect packed(flags, Sizes { piece: 100 + piece % 8000, step: 50 + step % 3000 }) == packed(flags)
+}
+
+test "nor do they with tiny pieces" (parts: List<samples.Part>, piece: u8, step: u8) {
+  flags = samples.recording_of(parts)
+  sizes = Sizes { piece: 1 + Int(piece), step: 1 + Int(step) }
+  expect envelope.open(packed(flags, sizes)) == plain.pack_body(flags)
+}
+
+test "the real search follows a draft's survey through noise" {
+  var rng = random.new(3), bytes = List<u8>()
+  for seed in 0..3 {
+    bytes += rng.bytes(60_000) + plain.to_bytes(samples.of_kind(:barely_worth_it, seed, 20_000))
+  }
+
+  size = 8 * bytes.size
+  expect packed_bytes(bytes, size, Sizes { piece: 8 * 70_000 }) == packed_bytes(bytes, size)
+}
+
+test "whatever a recording holds, it grows by only a few bytes" (
+  parts: List<samples.Part>,
+  kind: samples.Kind,
+  seed: u16,
+  size: u8,
+) {
+  flags = samples.recording_of(parts) + samples.of_kind(kind, seed, 10 * Int(size))
+  expect packed(flags).size <= (flags.size + 7) / 8 + 27
 }

@@ -2,8 +2,10 @@
 import random
 import ./bits { Bits }
 import ./cabinet
-import ./excerpt { Excerpt }
+import ./excerpt { Excerpt, Sequence }
+import ./packing
 import ./plain
+import ./source { Source }
 
 pub type Part =
   | noise(seed: u8, count: u8)
@@ -83,4 +85,16 @@ fn barely_worth_it(edit rng: random.Rng) -> List<Bool> {
 pub fn excerpt_of(flags: [Bool]) -> Excerpt {
   bytes = plain.to_bytes(flags)
   Excerpt.of(Bits { bytes, size: flags.size })
+}
+
+pub fn packed_bytes(
+  bytes: [u8],
+  size: bits.Count,
+  sizes: packing.Sizes = packing.Sizes {},
+) -> List<u8> {
+  packing.pack(Sequence { source: Source.of(bytes), size }, sizes)
+}
+
+pub fn packed(flags: [Bool], sizes: packing.Sizes = packing.Sizes {}) -> List<u8> {
+  packed_bytes(plain.to_bytes(flags), flags.size, sizes)
 }

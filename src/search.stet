@@ -40,9 +40,9 @@ pub spec fn is_worth_taking(found: Match, recording: Excerpt, done: Count) -> Bo
 
 // Returns the next stretch from `done` on that's worth replacing with its register, if a run that
 // begins before `limit` finds one. `at` is where the next run begins, and moves past those that
-// find nothing.
+// find nothing. The match is only followed a little past the excerpt's end.
 pub simd fn next_match(recording: Excerpt, done: Count, edit at: Count, limit: Count) -> Match? {
-  require done <= at, recording.start <= at, limit <= recording.end, recording.end == recording.size
+  require done <= at, recording.start <= at, limit <= recording.end
 
   tested claim never panics
   tested claim if result is some(found) { is_worth_taking(found, recording, done) }
@@ -51,13 +51,25 @@ pub simd fn next_match(recording: Excerpt, done: Count, edit at: Count, limit: C
     Match { start, played } = run(recording, done, edit at) else continue
     var end = start + played.count
     if end == at + reach {
-      end = prediction.holds_until(played.register.taps, recording, end, recording.size)
+      end = prediction.holds_until(played.register.taps, recording, end, horizon(recording))
     }
 
     return Match { start, played: Played { ..played, count: end - start } }
   }
 
   none
+}
+
+inline fn horizon(recording: Excerpt) -> Count { min(recording.end + reach, recording.size) }
+
+// Whether the match ends only because there's no more of the recording in this excerpt.
+pub inline fn may_go_on(found: Match, recording: Excerpt) -> Bool {
+  found.end() == horizon(recording) and found.end() < recording.size
+}
+
+// Returns the first position in the excerpt that the taps don't predict, or else its end.
+pub simd fn holds_through(taps: u64, recording: Excerpt) -> Count {
+  prediction.holds_until(taps, recording, recording.start, recording.end)
 }
 
 // Returns how many bits the run from `start` takes, if it finds nothing when the last match is at

@@ -1,7 +1,7 @@
 // An input that can be read a piece at a time, in any order and from several cores.
 import io
 
-type Store = in_memory(List<u8>) | in_file(io.File)
+type Store = in_memory(List<u8>) | in_file(io.File, opened: io.Stat)
 
 // It's the `size` bytes of the store that begin at `offset`.
 pub type Source { store: Store, offset: Size = 0, pub readonly size: Size }
@@ -25,7 +25,7 @@ pub fn Source.open(path: Path?) -> Source {
     return Source.of(file.into_reader().read_all())
   }
 
-  Source { store: :in_file(file), size: stat.size }
+  Source { store: :in_file(file, stat), size: stat.size }
 }
 
 pub fn Source.read(self, start: Size, end: Size) -> List<u8> {
@@ -33,7 +33,14 @@ pub fn Source.read(self, start: Size, end: Size) -> List<u8> {
 
   match @store {
     :in_memory(bytes) => copy bytes[@offset + start..@offset + end]
-    :in_file(file) => file.read_exact(@offset + start, end - start) else fail Changed {}
+    :in_file(file, _) => file.read_exact(@offset + start, end - start) else fail Changed {}
+  }
+}
+
+// Fails if the file has been written to since it was opened.
+pub fn Source.check_unchanged(self) {
+  if @store is :in_file(file, opened) and file.stat().modified != opened.modified {
+    fail Changed {}
   }
 }
 

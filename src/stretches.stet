@@ -10,7 +10,7 @@
 //   L bits      the starting state
 //
 // Up to seven zeros fill the last byte. That's too few to be mistaken for a stretch.
-import ./bits { Bits, Count, Width, Writer }
+import ./bits { Count, Width, Writer }
 import ./excerpt { Excerpt }
 import ./register { Register }
 
@@ -65,15 +65,17 @@ pub fn put_played(edit body: Writer, played: Played) {
 }
 
 // Writes the recording's bits from `start` up to `end` as they are, if there are any.
-pub fn put_kept(edit body: Writer, recording: Bits, start: Count, end: Count) {
-  require start <= end <= recording.size
+pub inline fn put_kept(edit body: Writer, recording: Excerpt, start: Count, end: Count) {
+  require start <= end
 
   claim body.size() == old body.size() + kept_size(end - start)
 
   if start == end { return }
-  put_header(edit body, kept_kind, end - start)
-  body.put_range(recording, start, end)
+  put_kept_header(edit body, end - start)
+  recording.copy_to(edit body, start, end)
 }
+
+pub fn put_kept_header(edit body: Writer, count: Length) { put_header(edit body, kept_kind, count) }
 
 fn put_header(edit body: Writer, kind: Size, count: Length) {
   body.put(u64(kind), kind_width)

@@ -1,3 +1,4 @@
+import ./bits { Bits }
 import ./plain
 
 fn body_of(digits: Str) -> List<u8> { plain.to_bytes(plain.from_digits(digits)) }
@@ -15,8 +16,8 @@ test "the format, worked by hand" {
   recording = body_of("0010 1000")
   var writer = Writer.new()
   put_played(edit writer, noise)
-  put_kept(edit writer, Bits.of(recording), 2, 5)
-  put_kept(edit writer, Bits.of(recording), 5, 5)
+  put_kept(edit writer, Excerpt.of(Bits.of(recording)), 2, 5)
+  put_kept(edit writer, Excerpt.of(Bits.of(recording)), 5, 5)
   put_played(edit writer, silence)
 
   body = body_of("0000100 000100 0101 100 1000   1111111 000001 1 101   0000000 000000")

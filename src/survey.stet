@@ -28,7 +28,7 @@ pub type Survey { first_block: Count = 0, crossings: List<Crossing?> = [], is_ma
 pub fn Survey.new() -> Survey { Survey {} }
 
 // Returns the next stretch from `done` on that's worth replacing, just as the search would by
-// itself. `at` is where the next run begins.
+// itself. `at` is where the next run begins, and may skip far past the excerpt's end.
 pub inline fn Survey.next_match(
   edit self,
   recording: Excerpt,
@@ -37,12 +37,13 @@ pub inline fn Survey.next_match(
 ) -> Match? {
   require done <= at
 
-  while at < recording.size {
+  while at < recording.end {
     next_block = (max(at, done + patience) / block_bits + 1) * block_bits
-    if search.next_match(recording, done, edit at, min(next_block, recording.size)) is some(found) {
+    if search.next_match(recording, done, edit at, min(next_block, recording.end)) is some(found) {
       return found
     }
 
+    if at >= recording.end { break }
     if not @is_made { self = make(recording, at) }
     at = @follow(at)
   }
@@ -69,10 +70,10 @@ fn exit_of(at: Count, crossing: Crossing) -> Count {
 // A lane has a share of the blocks, which ends at `share_end`. After that it's in the next lane's.
 data Lane { at: Count, share_end: Count }
 
-// Surveys the rest of the recording, from a run that's the first in its block.
+// Surveys the rest of the excerpt, from a run that's the first in its block.
 fn make(recording: Excerpt, start: Count) -> Survey {
   first_block = start / block_bits
-  count = max((recording.size - glance.bits_read) / block_bits - first_block, 0)
+  count = max(min(recording.end, recording.size - glance.bits_read) / block_bits - first_block, 0)
   end = (first_block + count) * block_bits
   var survey = Survey { first_block, crossings: List.filled(count, none), is_made: true }
 

@@ -1,0 +1,74 @@
+// Joins the parts of a packed file's body, in order, and checks each as it's added.
+import ./bits { Bits, Count, Writer }
+import ./excerpt { Excerpt, Sequence }
+import ./section { Mismatch, Section }
+import ./stretches
+
+// This many kept bits are copied at a time.
+const piece_size = 8 << 18
+
+// It has the recording up to `done`. The bits that don't yet fill a byte are the lowest of `tail`.
+pub type Body {
+  bytes: List<u8> = [],
+  pub readonly done: Count = 0,
+  tail: u64 = 0,
+  tail_size: Int = 0,
+} where 0 <= tail_size < 8
+
+pub fn Body.new() -> Body { Body {} }
+
+pub fn Body.add(edit self, section: Section) {
+  if section.start != @done { fail Mismatch {} }
+  @append(section.body, section.first, section.body.size)
+  @done = section.end
+}
+
+// Keeps the recording as it is, from `done` up to `end`. That can be any amount, so it's copied a
+// piece at a time, and not made into a Section.
+pub fn Body.keep(edit self, recording: Sequence, end: Count) {
+  require @done <= end <= recording.size
+
+  if end == @done { return }
+  var writer = Writer.new()
+  stretches.put_kept_header(edit writer, end - @done)
+  size = writer.size()
+  bytes = writer.finish()
+  header = Excerpt.of_start(Bits { bytes, size }, size + (end - @done))
+  var at: Count = 0
+  found = stretches.read(header, edit at) catch _ { none }
+  if found != :kept(stretches.Kept { start: size, count: end - @done }) { fail Mismatch {} }
+
+  @append(header, 0, size)
+  for start in @done..end by piece_size {
+    piece = recording.excerpt(start, min(start + piece_size, end))
+    @append(piece, piece.start, piece.end)
+  }
+
+  @done = end
+}
+
+// Copies the bits from `start` up to `end`, and compares the copy with them.
+fn Body.append(edit self, source: Excerpt, start: Count, end: Count) {
+  var writer = Writer.new()
+  writer.put(@tail, @tail_size)
+  source.copy_to(edit writer, start, end)
+  size = writer.size()
+  bytes = writer.finish()
+
+  joined = Bits { bytes, size }
+  is_intact = size == @tail_size + (end - start)
+    and joined.field(0, @tail_size) == @tail
+    and source.has_at(start, joined, @tail_size)
+  if not is_intact { fail Mismatch {} }
+
+  @bytes.extend(bytes[..size / 8])
+  @tail_size = size % 8
+  @tail = joined.field(size - @tail_size, @tail_size)
+}
+
+// Returns the body, with zeros filling its last byte.
+pub fn Body.finish(take self) -> List<u8> {
+  var bytes = take @bytes
+  if @tail_size > 0 { bytes.push(u8(@tail << (8 - @tail_size))) }
+  bytes
+}
