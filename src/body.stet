@@ -1,6 +1,7 @@
 // Joins the parts of a packed file's body, in order, and checks each as it's added.
 import ./bits { Bits, Count, Writer }
 import ./excerpt { Excerpt, Sequence }
+import ./sealer { Sealer }
 import ./section { Mismatch, Section }
 import ./stretches
 
@@ -8,14 +9,10 @@ import ./stretches
 const piece_size = 8 << 18
 
 // It has the recording up to `done`. The bits that don't yet fill a byte are the lowest of `tail`.
-pub type Body {
-  bytes: List<u8> = [],
-  pub readonly done: Count = 0,
-  tail: u64 = 0,
-  tail_size: Int = 0,
-} where 0 <= tail_size < 8
+pub type Body { sealer: Sealer, pub readonly done: Count = 0, tail: u64 = 0, tail_size: Int = 0 }
+  where 0 <= tail_size < 8
 
-pub fn Body.new() -> Body { Body {} }
+pub fn Body.new(take sealer: Sealer) -> Body { Body { sealer } }
 
 pub fn Body.add(edit self, section: Section) {
   if section.start != @done { fail Mismatch {} }
@@ -61,14 +58,14 @@ fn Body.append(edit self, source: Excerpt, start: Count, end: Count) {
     and source.has_at(start, joined, @tail_size)
   if not is_intact { fail Mismatch {} }
 
-  @bytes.extend(bytes[..size / 8])
+  @sealer.add(bytes[..size / 8])
   @tail_size = size % 8
   @tail = joined.field(size - @tail_size, @tail_size)
 }
 
-// Returns the body, with zeros filling its last byte.
-pub fn Body.finish(take self) -> List<u8> {
-  var bytes = take @bytes
-  if @tail_size > 0 { bytes.push(u8(@tail << (8 - @tail_size))) }
-  bytes
+// Fills the last byte with zeros.
+pub fn Body.finish(take self) -> Sealer {
+  var sealer = take @sealer
+  if @tail_size > 0 { sealer.add([u8(@tail << (8 - @tail_size))]) }
+  sealer
 }

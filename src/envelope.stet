@@ -6,6 +6,7 @@
 //   4 bytes   the CRC-32 of everything before it, lowest byte first
 import crc
 import leb128
+import ./checksums
 
 const magic: [u8; 4] = ['A', 'N', 'C', '1']
 const checksum_size = 4
@@ -18,12 +19,23 @@ pub table Refusal | message: Str {
   bad_checksum    | "the file fails its checksum"
 }
 
+pub fn header(body_size: Size) -> List<u8> {
+  var bytes = List<u8>()
+  bytes.extend(magic)
+  leb128.put(edit bytes, u64(body_size))
+  bytes
+}
+
+// Returns what follows a body, given its size and its own CRC-32.
+pub fn trailer(body_size: Size, body_checksum: u32) -> [u8; checksum_size] {
+  checksums.joined(crc.crc32(0, header(body_size)), body_checksum, body_size).le_bytes()
+}
+
+// Returns the file for a body. This is what a Sealer writes in pieces.
 pub fn seal(body: [u8]) -> List<u8> {
   claim result.size <= body.size + magic.size + leb128.max_size + checksum_size
 
-  var file = List<u8>()
-  file.extend(magic)
-  leb128.put(edit file, u64(body.size))
+  var file = header(body.size)
   file.extend(body)
   file.put_le32(crc.crc32(0, file))
   file

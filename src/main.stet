@@ -1,5 +1,6 @@
 // The command line.
 import cli
+import file_changes
 import io
 import system
 import ./bits { Bits, Count }
@@ -9,6 +10,7 @@ import ./excerpt { Sequence }
 import ./formats { Format }
 import ./listing
 import ./packing
+import ./sealer { Sealer }
 import ./section
 import ./source { Source }
 import ./stretches
@@ -74,6 +76,16 @@ fn open_recording(file: cli.FileOrDash, options: Pack) -> Sequence {
   Sequence { source: input, size }
 }
 
+// Returns the output's path if it's an ordinary file or a new one. Only such a file can be written
+// out of order, or without waiting.
+fn ordinary_path(out: cli.FileOrDash) -> Path? {
+  path = try out.path()
+
+  // If the path can't be looked at, saving to it will say why.
+  stat = io.stat_no_follow(path) catch _ { return none }
+  if stat is some(found) and found.kind is not :file { none } else { path }
+}
+
 // Writes the `size` bits that `play` emits.
 fn write_recording<E>(
   out: cli.FileOrDash,
@@ -88,6 +100,10 @@ fn write_recording<E>(
     add(format.trailer(size))
   })
 
+  warn_of_padding(format, size)
+}
+
+fn warn_of_padding(format: Format, size: Count) {
   if format is :raw and size % 8 != 0 {
     bit_count = size.with_noun("bit", "bits")
     io.print_error("anc: the recording has {bit_count}, so zeros fill its last byte")
@@ -97,19 +113,40 @@ fn write_recording<E>(
 fn pack(file: cli.FileOrDash, options: Pack) {
   check_distinct(file, options.out)
   recording = open_recording(file, options)
-  packed = packing.pack(recording) catch section.Mismatch(_) {
+  write_packed(recording, options.out) catch section.Mismatch(_) {
     // Parts of the input are read more than once, so the fault may not be ours.
     recording.source.check_unchanged()
     panic("the packed file doesn't play the recording back")
   }
+}
 
-  io.save_or_print(options.out.path(), add => add(packed))
+fn write_packed(recording: Sequence, out: cli.FileOrDash) {
+  path = ordinary_path(out) else {
+    sealer = packing.pack(recording, Sealer.in_memory())
+    return io.save_or_print(out.path(), add => sealer.write_held(add))
+  }
+
+  file_changes.save_by_writer(path, (edit writer) => {
+    sealer = Sealer.onto(writer.take(), packing.max_body_size(recording))
+    writer = packing.pack(recording, sealer).finish_file()
+  })
 }
 
 fn unpack(file: cli.FileOrDash, options: Unpack) {
   check_distinct(file, options.out)
   packed = unpacking.open(Source.open(file.path()))
-  write_recording(options.out, options.format, packed.size(), emit => packed.play(emit))
+  format = options.format
+  path = ordinary_path(options.out)
+    else return write_recording(options.out, format, packed.size(), emit => packed.play(emit))
+
+  header = format.header(packed.size())
+  file_changes.save_by_writer(path, (edit writer) => {
+    writer.add(header)
+    packed.play_overlapped(piece => format.write(piece, bytes => writer.add(bytes)))
+    writer.add(format.trailer(packed.size()))
+  })
+
+  warn_of_padding(format, packed.size())
 }
 
 fn show(file: cli.FileOrDash) {

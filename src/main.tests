@@ -1,4 +1,5 @@
 // These tests run the real main on a simulated machine.
+import random
 import server/scenarios {
   CommandResult, check_all_or_nothing, check_concurrent, read_file, read_file_bytes, run_command,
   write_file,
@@ -24,6 +25,32 @@ test "a file is packed and unpacked" with scenarios {
     expect read_file_bytes("packed") is some(packed) and packed.size < sample.size
     expect run_command("unpack packed -o back") == CommandResult {}
     expect read_file("back") == sample
+  })
+}
+
+// A header grows a byte at a body of 128 bytes, and again at 16,384. An input of over 64 KB is read
+// in pieces.
+test "a file is sealed the same way, whenever its header's size becomes known" with scenarios {
+  (noise_size, silence_size) = each(
+    (0, 0),
+    (100, 0),
+    (100, 100),
+    (200, 0),
+    (200, 70_000),
+    (16_379, 0),
+    (16_381, 0),
+    (70_000, 0),
+  )
+  var rng = random.new(1)
+  bytes = List.filled(silence_size, u8(0)) + rng.bytes(noise_size)
+  with_tool(() => {
+    write_file("recording", bytes)
+    expect run_command("pack recording -o packed") == CommandResult {}
+    file = read_file_bytes("packed") else []
+    expect file == envelope.seal(envelope.open(file))
+    expect file == samples.packed_bytes(bytes, 8 * bytes.size)
+    expect run_command("unpack packed -o back") == CommandResult {}
+    expect read_file_bytes("back") == bytes
   })
 }
 

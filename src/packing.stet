@@ -7,8 +7,8 @@
 import cores
 import ./bits { Count, Writer }
 import ./body { Body }
-import ./envelope
 import ./excerpt { Excerpt, Sequence }
+import ./sealer { Sealer }
 import ./search { Match }
 import ./section { Section }
 import ./stretches { Played }
@@ -20,17 +20,22 @@ pub data Sizes {
   step: Count = 8 << 14,   // for the real search
 } where piece > 0, step > 0
 
-pub fn pack(recording: Sequence, sizes: Sizes = Sizes {}) -> List<u8> {
+// Every match pays for itself and for the header before it. So only the last stretch's header can
+// make the body larger than the recording.
+pub fn max_body_size(recording: Sequence) -> Size { recording.source.size + 9 }
+
+// Adds the recording's packed body to the sealer.
+pub fn pack(recording: Sequence, take sealer: Sealer, sizes: Sizes = Sizes {}) -> Sealer {
   var packer = cores.fold(
     List.filled_by(recording.size.ceil_div(sizes.piece), k => k * sizes.piece),
     :in_order,
-    Packer { body: Body.new() },
+    Packer { body: Body.new(sealer) },
     start => Draft.new(recording.excerpt(start, min(start + sizes.piece, recording.size))),
     (edit so_far, take draft) => so_far.catch_up(recording, draft, sizes),
   )
 
   packer.body.keep(recording, recording.size)
-  envelope.seal((take packer.body).finish())
+  (take packer.body).finish()
 }
 
 // What a search found in one excerpt. Its next run begins at `at`.

@@ -1,4 +1,5 @@
 import random
+import ./envelope
 import ./plain
 import ./samples { packed, packed_bytes }
 import ./source { Source }

@@ -5,6 +5,7 @@ import ./cabinet
 import ./excerpt { Excerpt, Sequence }
 import ./packing
 import ./plain
+import ./sealer { Sealer }
 import ./source { Source }
 
 pub type Part =
@@ -92,7 +93,10 @@ pub fn packed_bytes(
   size: bits.Count,
   sizes: packing.Sizes = packing.Sizes {},
 ) -> List<u8> {
-  packing.pack(Sequence { source: Source.of(bytes), size }, sizes)
+  var file = List<u8>()
+  recording = Sequence { source: Source.of(bytes), size }
+  packing.pack(recording, Sealer.in_memory(), sizes).write_held(part => file.extend(part))
+  file
 }
 
 pub fn packed(flags: [Bool], sizes: packing.Sizes = packing.Sizes {}) -> List<u8> {

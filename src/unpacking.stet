@@ -2,11 +2,12 @@
 //
 // The file is read twice, so that it never has to fit in memory. The first reading checks all of
 // it, and notes where each piece of the recording begins. The second plays the pieces.
-import cores
 import crc
+import parallel
 import ./bits { Bits, Count }
 import ./envelope
 import ./excerpt { Excerpt, Sequence }
+import ./pipeline
 import ./player { Cursor, Player }
 import ./source { Changed, Source }
 import ./stretches { Malformed, Stretch }
@@ -18,7 +19,7 @@ pub data Sizes {
 } where piece > 0, piece % 8 == 0, block > 0, block % 8 == 0
 
 const blocks_per_read = 16
-const pieces_per_core = 2
+const pieces_at_once = 12
 
 // A stretch in which at least one piece begins, with its position in the recording.
 data Mark { start: Count, cursor: Cursor }
@@ -29,16 +30,20 @@ type Index {
   size: Count = 0,  // of the recording
   marks: List<Mark> = [],
 
-  // The checksum of the file up to the start of each block, and up to the end of the last.
-  checksums: List<u32>,
-
   // A damaged file is likely to break the format too, and its checksum is the better reason to
   // give.
   fault: Malformed? = none,
 }
 
 // A file that has passed every check, so that playing it can't stop halfway unless it's changed.
-pub type Packed { body: Sequence, index: Index, sizes: Sizes }
+pub type Packed {
+  body: Sequence,
+  index: Index,
+  sizes: Sizes,
+
+  // The checksum of the file up to the start of each block, and up to the end of the last.
+  checksums: List<u32>,
+}
 
 // The number of bits that it plays.
 pub fn Packed.size(self) -> Count { @index.size }
@@ -50,26 +55,35 @@ pub fn open(take file: Source, sizes: Sizes = Sizes {}) -> Packed {
   file.narrow(start, end)
   body = Sequence.of(file)
 
-  step = blocks_per_read * sizes.block
-  index = cores.fold(
-    List.filled_by(body.size.ceil_div(step), k => k * step),
-    :in_order,
-    Index { checksums: [crc.crc32(0, head[..start])] },
-    at => body.excerpt(at, min(at + step, body.size)),
-    (edit so_far, take part) => so_far.add(part, sizes),
-  )
+  var index = Index {}, checksums: List<u32> = [crc.crc32(0, head[..start])]
+  var part = body.excerpt(0, 0)
+  loop {
+    // One core reads the next part, while another scans this one.
+    (next, _) = parallel.both_complete(
+      () => read_part(body, part.end, sizes, edit checksums),
+      () => index.add(part, sizes),
+    )
 
-  if index.checksums.last() != checksum { fail envelope.Refusal.bad_checksum }
+    if next.start == body.size { break }
+    part = next
+  }
+
+  if checksums.last() != checksum { fail envelope.Refusal.bad_checksum }
   if index.fault is some(fault) { fail fault }
-  Packed { body, index, sizes }
+  Packed { body, index, sizes, checksums }
+}
+
+fn read_part(body: Sequence, start: Count, sizes: Sizes, edit checksums: List<u32>) -> Excerpt {
+  part = body.excerpt(start, min(start + blocks_per_read * sizes.block, body.size))
+  for at in part.start..part.end by sizes.block {
+    block = part.bytes_at(at, min(part.end - at, sizes.block) / 8)
+    checksums.push(crc.crc32(checksums[checksums.size - 1], block))
+  }
+
+  part
 }
 
 fn Index.add(edit self, part: Excerpt, sizes: Sizes) {
-  for start in part.start..part.end by sizes.block {
-    block = part.bytes_at(start, min(part.end - start, sizes.block) / 8)
-    @checksums.push(crc.crc32(@checksums[@checksums.size - 1], block))
-  }
-
   if @fault is none {
     @scan(part, sizes.piece) catch fault { @fault = fault }
   }
@@ -93,25 +107,47 @@ simd fn Index.scan(edit self, part: Excerpt, piece_size: Count) fails Malformed 
   (@at, @size) = (at, size)
 }
 
-// Passes the recording to `emit` in pieces. Only the last may end partway through a byte.
+// Some of a recording's bits. Only the last piece may end partway through a byte.
+pub data Piece { bytes: List<u8>, size: Count } where bytes.size == (size + 7) / 8
+
+pub fn Piece.bits(self) -> Bits { Bits { bytes: @bytes, size: @size } }
+
+// Passes the recording to `emit` in pieces. The other cores wait while it's called.
 pub fn Packed.play<E>(self, emit: fn(Bits) fails E) {
-  batch_size = pieces_per_core * cores.count() * @sizes.piece
-  for first in 0..@size() by batch_size {
-    count = min(@size() - first, batch_size).ceil_div(@sizes.piece)
-    starts = List.filled_by(count, k => first + k * @sizes.piece)
-    for k, bytes in cores.map(starts, start => @play_piece(start)) {
-      emit(Bits { bytes, size: min(@size() - starts[k], @sizes.piece) })
-    }
+  for first in 0..@piece_count() by pieces_at_once {
+    count = min(@piece_count() - first, pieces_at_once)
+    jobs = List.filled_by(count, k => @job(first + k))
+    for piece in parallel.map(jobs, job => job.play()) { emit(piece.bits()) }
   }
 }
 
-fn Packed.play_piece(self, start: Count) -> List<u8> {
+// Does the same while the other cores go on playing. So `emit` can't wait, as a write to a pipe
+// might.
+pub fn Packed.play_overlapped<E>(self, emit: nonblocking fn(Bits) fails E) {
+  pipeline.run(@piece_count(), pieces_at_once, k => @job(k), (take piece) => emit(piece.bits()))
+}
+
+fn Packed.piece_count(self) -> Count { @size().ceil_div(@sizes.piece) }
+
+// All that's needed to play one piece.
+data Job { part: Excerpt, cursor: Cursor, size: Count }
+
+fn Packed.job(self, piece: Count) -> Job {
+  start = piece * @sizes.piece
   end = min(start + @sizes.piece, @size())
-  var cursor = @cursor_at(start), player = Player.new(), bytes = List<u8>()
+  cursor = @cursor_at(start)
   body_end = if end < @size() { @cursor_at(end).body_position() } else { @body.size }
-  part = @read_again(cursor.body_position(), body_end)
-  player.play(part, edit cursor, end - start, edit bytes) catch _ { second_reading_failed() }
-  bytes
+  Job { part: @read_again(cursor.body_position(), body_end), cursor, size: end - start }
+}
+
+fn Job.play(self) -> Piece {
+  var cursor = @cursor, player = Player.new(), bytes = List<u8>()
+  player.play(@part, edit cursor, @size, edit bytes) catch _ { second_reading_failed() }
+  Piece { bytes, size: @size }
+}
+
+Job is pipeline.Job {
+  fn run(take self) -> Piece { @play() }
 }
 
 // `at` is the start of a piece.
@@ -126,9 +162,8 @@ fn Packed.read_again(self, start: Count, end: Count) -> Excerpt {
   first = start / @sizes.block
   last = end.ceil_div(@sizes.block)
   part = @body.excerpt(first * @sizes.block, min(last * @sizes.block, @body.size))
-  checksum =
-    crc.crc32(@index.checksums[first], part.bytes_at(part.start, (part.end - part.start) / 8))
-  if checksum != @index.checksums[last] { fail Changed {} }
+  checksum = crc.crc32(@checksums[first], part.bytes_at(part.start, (part.end - part.start) / 8))
+  if checksum != @checksums[last] { fail Changed {} }
   part
 }
 

@@ -24,8 +24,13 @@ test "a recording comes back the same in pieces of any size" (
   file = envelope.seal(plain.pack_body(flags))
   expect unpacked(file, small(piece, block)) == flags
 
+  packed = open(Source.of(file), small(piece, block))
+  var collected = List<Bool>()
+  packed.play_overlapped(played => { collected += plain.from_bytes(played.bytes)[..played.size] })
+  expect collected == flags
+
   var size = 0
-  open(Source.of(file), small(piece, block)).each_stretch(stretch => { size += stretch.count() })
+  packed.each_stretch(stretch => { size += stretch.count() })
   expect size == flags.size
 }
 
@@ -90,5 +95,5 @@ test "a piece far into an enormous stretch is played at once" {
 
   packed = open(Source.of(envelope.seal(body.finish())), small(14, 0))
   expect packed.size() == bits.max_count
-  expect packed.play_piece(120 << 50) == plain.to_bytes(plain.play(0b1100, 0b1000, 120))
+  expect packed.job(1 << 50).play().bytes == plain.to_bytes(plain.play(0b1100, 0b1000, 120))
 }
