@@ -53,6 +53,13 @@ pub inline fn Excerpt.bytes_at(self, at: Int, count: Size) -> [u8] {
 // Returns the 64 bits that start at `at`, with the first on top.
 pub inline fn Excerpt.word(self, at: Int) -> u64 { bits.shifted_word(@bytes_at(at, 9), at & 7) }
 
+pub const short_word_size = 57
+
+// Like `word`, and quicker, but only the first `short_word_size` bits are sure to be there.
+pub inline fn Excerpt.short_word(self, at: Int) -> u64 {
+  @bytes_at(at, 8).load_be64(0) <<% (at & 7)
+}
+
 // Returns the `width` bits that start at `at`, as a number whose lowest bit is the last of them.
 pub inline fn Excerpt.field(self, at: Int, width: Width) -> u64 {
   claim result.bit_width() <= width

@@ -64,18 +64,31 @@ simd fn fill(
   if at == count { return Cursor { ..from, offset: from.offset + count } }
 
   loop {
-    stretch = stretches.read(body, edit next) else fail Malformed { at: next }
-    if stretch.count() >= count - at {
+    header = stretches.read_header(body, next) else fail Malformed { at: next }
+    next = header.end
+    if header.count >= count - at {
+      stretch = header.stretch(body)
       put_part(edit steppers, body, stretch, 0, count - at, edit output, at)
       return Cursor { stretch, offset: count - at, next }
     }
 
-    match stretch {
-      :kept(kept) => put_kept(body, kept.start, kept.count, edit output, at)
-      :played(played) => put_played(edit steppers, played.register, played.count, edit output, at)
+    if header.is_kept() {
+      put_kept(body, header.start, header.count, edit output, at)
+    } else if header.kind == 0 {
+      put_silence(header.count, edit output, at)
+    } else {
+      put_played(
+        edit steppers,
+        header.kind,
+        header.taps(body),
+        header.opening(body),
+        header.count,
+        edit output,
+        at,
+      )
     }
 
-    at += stretch.count()
+    at += header.count
   }
 }
 
@@ -92,34 +105,42 @@ simd fn put_part(
   hint.no_inline()
   match stretch {
     :kept(kept) => put_kept(body, kept.start + offset, count, edit output, at)
-    :played(played) =>
-      put_played(edit steppers, played.register.after(offset), count, edit output, at)
+    :played(played) if played.register.taps == 0 => put_silence(count, edit output, at)
+    :played(played) => {
+      Register { taps, state } = played.register.after(offset)
+      length = taps.bit_width()
+      put_played(edit steppers, length, taps, state << (64 - length), count, edit output, at)
+    }
   }
 }
 
+inline fn put_silence(count: Count, edit output: [u8], at: Count) {
+  put_words(edit output, at, 64, () => 0)
+  if count > 64 { output[at / 8 + 8..(at + count + 7) / 8].fill(0) }
+}
+
+// The register's state is on top of `opening`.
 inline fn put_played(
   edit steppers: [Stepper],
-  register: Register,
+  length: Int,
+  taps: u64,
+  opening: u64,
   count: Count,
   edit output: [u8],
   at: Count,
 ) {
-  length = register.length()
-  if length == 0 {
-    put_words(edit output, at, 64, () => 0)
-    if count > 64 { output[at / 8 + 8..(at + count + 7) / 8].fill(0) }
-    return
-  }
+  require 1 <= length <= max_length
 
-  put_words(edit output, at, 64, () => register.state << (64 - length))
+  put_words(edit output, at, 64, () => opening)
   if count <= length { return }
 
   edit stepper = steppers[length]
-  if stepper.taps != register.taps { stepper.set(register.taps) }
+  if stepper.taps != taps { stepper.set(taps) }
+  state = opening >> (64 - length)
   if length <= 32 {
-    put_steps(stepper, 8, register.state, edit output, at + length, count - length)
+    put_steps(stepper, 8, state, edit output, at + length, count - length)
   } else {
-    put_steps(stepper, 16, register.state, edit output, at + length, count - length)
+    put_steps(stepper, 16, state, edit output, at + length, count - length)
   }
 }
 

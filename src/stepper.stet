@@ -108,11 +108,12 @@ const every_fourth: u64 = 0x1111_1111_1111_1111
 // Multiplies two polynomials, and drops the terms from x^64 on. The first has only every fourth
 // term, so an integer product's carries fall in the gaps, and can be masked off.
 inline fn times(sparse: u64, polynomial: u64) -> u64 {
-  var product = u64(0)
-  for k in 0..4 {
-    mask = every_fourth << k
-    product |= (sparse *% (polynomial & mask)) & mask
-  }
+  times_class(sparse, polynomial, every_fourth)
+    | times_class(sparse, polynomial, every_fourth << 1)
+    | times_class(sparse, polynomial, every_fourth << 2)
+    | times_class(sparse, polynomial, every_fourth << 3)
+}
 
-  product
+inline fn times_class(sparse: u64, polynomial: u64, mask: u64) -> u64 {
+  (sparse *% (polynomial & mask)) & mask
 }

@@ -10,13 +10,15 @@
 //   L bits      the starting state
 //
 // Up to seven zeros fill the last byte. That's too few to be mistaken for a stretch.
+import hint
 import ./bits { Count, Width, Writer }
 import ./excerpt { Excerpt }
-import ./register { Register }
+import ./register { Register, max_length }
 
 const kind_width = 7
 const kept_kind = 127
 const count_width_width = 6
+const fixed_width = kind_width + count_width_width
 
 // The number of bits that a stretch plays. No stretch is empty.
 pub type Length = Count where it >= 1
@@ -39,7 +41,7 @@ pub fn Stretch.count(self) -> Length {
 pub data Malformed { at: Count }
 
 // The number of bits that come before a stretch's register or its kept bits.
-pub fn header_size(count: Length) -> Int { kind_width + count_width_width + count_width(count) }
+pub fn header_size(count: Length) -> Int { fixed_width + count_width(count) }
 
 // The number of bits that the stretch takes in the body.
 pub fn Played.packed_size(self) -> Int {
@@ -83,8 +85,64 @@ fn put_header(edit body: Writer, kind: Size, count: Length) {
   body.put(u64(count), count_width(count))
 }
 
+// What a stretch's first fields say. The rest of it is the bits from `start` up to `end`.
+pub data Header { kind: Int, count: Length, start: Count, end: Count }
+
+// Checks the stretch that begins at `at`, and returns its header, or none at the body's end.
+pub inline fn read_header(body: Excerpt, at: Count) -> Header? fails Malformed {
+  require body.start <= at <= body.end
+
+  tested claim never panics
+  tested claim if succeeds and result is some(header) {
+    at < header.start <= header.end <= body.size
+  }
+
+  // The fields are read before it's known that they end inside the body. If not, they're margin.
+  word = body.short_word(at)
+  left = body.size - at
+  if left < 8 and bits.top_bits(word, left) == 0 { return none }
+  kind = Int(word >> (64 - kind_width))
+  width = Int((word >> (64 - fixed_width)) & 63)
+  if width > excerpt.short_word_size - fixed_width {
+    return read_long_header(body, at, kind, width)
+  }
+
+  checked_header(body, at, kind, width, with_leading_one(word <<% (fixed_width - 1), width))
+}
+
+inline fn read_long_header(body: Excerpt, at: Count, kind: Int, width: Width) -> Header
+    fails Malformed {
+  hint.cold_path()
+  count = with_leading_one(body.word(at + fixed_width - 1), width)
+  if count > bits.max_count { fail Malformed { at } }
+  checked_header(body, at, kind, width, count)
+}
+
+inline fn checked_header(body: Excerpt, at: Count, kind: Int, width: Width, stated: u64) -> Header
+    fails Malformed {
+  count = Int(stated)
+  start = at + fixed_width + width
+  var end = start + max(2 * kind - 1, 0)
+  if kind > min(count, max_length) {
+    if kind != kept_kind { fail Malformed { at } }
+    end = start + count
+  }
+
+  if end > body.size { fail Malformed { at } }
+  Header { kind, count, start, end }
+}
+
+pub inline fn Header.is_kept(self) -> Bool { @kind == kept_kind }
+
+// Returns the taps of a stretch that isn't kept or silent, and then its state, on top of a word.
+pub inline fn Header.taps(self, body: Excerpt) -> u64 {
+  with_leading_one(body.word(@start - 1), @kind - 1)
+}
+
+pub inline fn Header.opening(self, body: Excerpt) -> u64 { body.word(@end - @kind) }
+
 // Reads the stretch that begins at `at`, and moves `at` past it. Returns none at the body's end.
-pub inline fn read(body: Excerpt, edit at: Count) -> Stretch? fails Malformed {
+pub fn read(body: Excerpt, edit at: Count) -> Stretch? fails Malformed {
   require body.start <= at <= body.end
 
   tested claim never panics
@@ -92,32 +150,18 @@ pub inline fn read(body: Excerpt, edit at: Count) -> Stretch? fails Malformed {
   tested claim if succeeds and result is not none { at > old at }
   tested claim if succeeds and result is some(:kept(kept)) { kept.start + kept.count <= body.size }
 
-  // The fields are read before it's known that they end inside the body. If not, they're margin.
-  word = body.word(at)
-  left = body.size - at
-  if left < 8 and bits.top_bits(word, left) == 0 { return none }
-  kind = Int(word >> (64 - kind_width))
-  width = Int((word <<% kind_width) >> (64 - count_width_width))
-  count_at = at + kind_width + count_width_width
-  count = Length.of(with_leading_one(body.word(count_at - 1), width)) else fail Malformed { at }
-  start = count_at + width
+  header = try read_header(body, at)
+  at = header.end
+  header.stretch(body)
+}
 
-  if kind == kept_kind {
-    if count > body.size - start { fail Malformed { at } }
-    at = start + count
-    return :kept(Kept { start, count })
-  }
-
-  length = Width.of(kind) else fail Malformed { at }
-  state_at = start + taps_width(length)
-  if count < length or state_at + length > body.size { fail Malformed { at } }
-  at = state_at + length
-  if length == 0 {
-    return :played(Played { register: Register { taps: 0, state: 0 }, count })
-  }
-
-  taps = with_leading_one(body.word(start - 1), length - 1)
-  :played(Played { register: Register { taps, state: body.field(state_at, length) }, count })
+pub fn Header.stretch(self, body: Excerpt) -> Stretch {
+  if @is_kept() { return :kept(Kept { start: @start, count: @count }) }
+  taps = if @kind == 0 { 0 } else { @taps(body) }
+  :played(Played {
+    register: Register { taps, state: bits.top_bits(@opening(body), @kind) },
+    count: @count,
+  })
 }
 
 // Returns the `width` bits that follow the word's first, with a 1 in place of that.

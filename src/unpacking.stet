@@ -89,22 +89,31 @@ fn Index.add(edit self, part: Excerpt, sizes: Sizes) {
   }
 }
 
-// Reads the stretches that begin in this part of the body.
-simd fn Index.scan(edit self, part: Excerpt, piece_size: Count) fails Malformed {
-  var at: Count = @at, size: Count = @size, next_piece = size.round_up(piece_size)
-  while at < part.end {
-    start = at
-    stretch = stretches.read(part, edit at) else break
-    end = Count.of(size + stretch.count()) else fail Malformed { at: start }
-    if end > next_piece {
-      @marks.push(Mark { start: size, cursor: Cursor.before(part, start) })
-      next_piece = end.round_up(piece_size)
-    }
+// Checks the stretches that begin in this part of the body.
+fn Index.scan(edit self, part: Excerpt, piece_size: Count) fails Malformed {
+  loop {
+    (@at, @size) = pass_over(part, @at, @size, min(@size.round_up(piece_size), bits.max_count))
+    if @at >= part.end { return }
+    header = stretches.read_header(part, @at) else return
+    end = Count.of(@size + header.count) else fail Malformed { at: @at }
+    cursor = Cursor { stretch: header.stretch(part), offset: 0, next: header.end }
+    @marks.push(Mark { start: @size, cursor })
+    (@at, @size) = (header.end, end)
+  }
+}
 
-    size = end
+// Passes over the stretches that end by `limit` in the recording. Returns where the next one
+// begins, in the body and in the recording.
+simd fn pass_over(part: Excerpt, start: Count, position: Count, limit: Count) -> (Count, Count)
+    fails Malformed {
+  var at: Count = start, room: Count = limit - position
+  while at < part.end {
+    header = stretches.read_header(part, at) else break
+    if header.count > room { break }
+    (at, room) = (header.end, room - header.count)
   }
 
-  (@at, @size) = (at, size)
+  (at, limit - room)
 }
 
 // Some of a recording's bits. Only the last piece may end partway through a byte.
