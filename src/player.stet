@@ -134,13 +134,24 @@ inline fn put_played(
   put_words(edit output, at, 64, () => opening)
   if count <= length { return }
 
-  edit stepper = steppers[length]
-  if stepper.taps != taps { stepper.set(taps) }
-  state = opening >> (64 - length)
-  if length <= 32 {
-    put_steps(stepper, 8, state, edit output, at + length, count - length)
+  var history = opening >> (64 - length)
+  if taps.count_ones() == 2 {
+    return put_words(edit output, at + length, count - length, () => {
+      history = stepper.next_word_of_two_taps(taps, history)
+      history
+    })
+  }
+
+  edit table = steppers[length]
+  if table.taps != taps { table.set(taps) }
+  if length <= 16 {
+    put_steps(table, 4, history, edit output, at + length, count - length)
+  } else if length <= 32 {
+    put_steps(table, 8, history, edit output, at + length, count - length)
+  } else if length <= 48 {
+    put_steps(table, 12, history, edit output, at + length, count - length)
   } else {
-    put_steps(stepper, 16, state, edit output, at + length, count - length)
+    put_steps(table, 16, history, edit output, at + length, count - length)
   }
 }
 

@@ -47,11 +47,14 @@ const has_bit: [[u64; 8]; 3] = [
 
 // Returns the 64 bits that follow `history`. The register has at most `places` groups of four bits.
 pub inline fn Stepper.next_word(self, history: u64, places: Int) -> u64 {
-  require places is 8 | 16
+  require places is 4 | 8 | 12 | 16
 
   // The sums are paired off, so that each load doesn't wait for all those before it.
-  low = @sum_of_four(history, 0) ^ @sum_of_four(history, 4)
-  if places == 8 { low } else { low ^ (@sum_of_four(history, 8) ^ @sum_of_four(history, 12)) }
+  var word = @sum_of_four(history, 0)
+  if places > 4 { word ^= @sum_of_four(history, 4) }
+  if places > 8 { word ^= @sum_of_four(history, 8) }
+  if places > 12 { word ^= @sum_of_four(history, 12) }
+  word
 }
 
 inline fn Stepper.sum_of_four(self, history: u64, first: Int) -> u64 {
@@ -61,6 +64,22 @@ inline fn Stepper.sum_of_four(self, history: u64, first: Int) -> u64 {
 
 inline fn Stepper.entry(self, history: u64, place: Int) -> u64 {
   @by_nibble[place][Int((history >> (4 * place)) & 15)]
+}
+
+// Returns the 64 bits that follow `history`, for a register with just two taps, which most real
+// ones are. That needs no table. What the history feeds in is multiplied by 1 / C(x), which is
+// C(x) * C(x^2) * C(x^4) and so on, and few of those factors reach into one word.
+pub inline fn next_word_of_two_taps(taps: u64, history: u64) -> u64 {
+  require taps != 0
+
+  var near = taps.trailing_zeros(), far = taps.bit_width() - 1
+  var word = (history <<% (63 - near)) ^ (history <<% (63 - far))
+  loop {
+    halved = word >> 1
+    word ^= (halved >> near) ^ (halved >> far)
+    if near >= 31 { return word }
+    (near, far) = (2 * near + 1, min(2 * far + 1, 63))
+  }
 }
 
 // Returns what plays after a single 1 is fed into a silent register, starting with that 1.

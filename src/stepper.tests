@@ -14,8 +14,9 @@ test "one step of a word is 64 steps of a bit" (
     expected = (expected <<% 1) | register.next_bit(taps, expected)
   }
 
-  expect stepper.next_word(history, 16) == expected
-  if taps.bit_width() <= 32 { expect stepper.next_word(history, 8) == expected }
+  for places in [4, 8, 12, 16] {
+    if taps.bit_width() <= 4 * places { expect stepper.next_word(history, places) == expected }
+  }
 }
 
 test "the impulse is what a register plays from a single 1" (drawn: u64) {
@@ -26,4 +27,18 @@ test "the impulse is what a register plays from a single 1" (drawn: u64) {
   }
 
   expect impulse(taps) == expected
+}
+
+test "so is one step with any two taps" (history: u64) {
+  for far in 1..64 {
+    for near in 0..far {
+      taps = (u64(1) << near) | (u64(1) << far)
+      var expected = history
+      for _ in 0..64 {
+        expected = (expected <<% 1) | register.next_bit(taps, expected)
+      }
+
+      expect next_word_of_two_taps(taps, history) == expected
+    }
+  }
 }
