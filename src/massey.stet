@@ -18,7 +18,7 @@ data Errors { near: u64, far: u64 }
 inline fn Errors.past(self, count: Int) -> Errors {
   require 0 <= count < 64
 
-  Errors { near: ((@near <<% 1) <<% count) | (@far >> (63 - count)), far: (@far <<% 1) <<% count }
+  Errors { near: ((@near <<% 1) <<% count) | (@far >> (count ^ 63)), far: (@far <<% 1) <<% count }
 }
 
 pub type Massey {
@@ -27,7 +27,9 @@ pub type Massey {
   // The length of the shortest register. If that's more than the taps reach, the difference is a
   // number of opening bits that follow no pattern and affect nothing after them.
   pub readonly complexity: Width = 0,
-  seen: Int = 0,
+
+  // How many bits it has seen beyond that length. When the register grows, the two change places.
+  predicted: Width = 0,
   errors: Errors,
 
   // The polynomial from before the register last grew, times x for each bit since. Adding it to the
@@ -36,7 +38,7 @@ pub type Massey {
 
   // What adding the correction does to the predictions after that one.
   correction_errors: Errors,
-} where complexity <= seen <= complexity + max_length
+}
 
 // The window's first bit is on top of `first`. With no taps yet, every 1 is an error.
 pub inline fn Massey.new(first: u64, second: u64) -> Massey {
@@ -44,36 +46,46 @@ pub inline fn Massey.new(first: u64, second: u64) -> Massey {
   Massey { errors, correction_errors: errors }
 }
 
-// From this bit of the window on, a wrong prediction would need a register that's too long for a
-// word. So once the taps have held this far they can't change, and all that's left is to see how
-// much further they hold.
+inline fn Massey.seen(self) -> Int { @complexity + @predicted }
+
+// How many bits the taps predict before they get one wrong.
+inline fn Massey.streak(self) -> Int { @predicted + @errors.near.leading_zeros() }
+
+// Whether the next wrong prediction would need a register that's too long for a word. If so the
+// taps can't change, and all that's left is to see how far they hold.
+pub inline fn Massey.is_settled(self) -> Bool { @streak() >= max_length }
+
+// The bit of the window from which that's so, if the taps hold that far.
 pub inline fn Massey.settles_at(self) -> Int { @complexity + max_length }
 
 // Returns the next bit of the window that the taps get wrong. It's only known if it's before
 // `known_until`.
-pub inline fn Massey.next_error(self) -> Int { @seen + @errors.near.leading_zeros() }
+pub inline fn Massey.next_error(self) -> Int { @complexity + @streak() }
 
-pub inline fn Massey.known_until(self) -> Int { min(@seen + 64, window) }
+pub inline fn Massey.known_until(self) -> Int { min(@seen() + 64, window) }
+
+// How many more bits the taps predict than there are taps, before they get one wrong.
+pub inline fn Massey.evidence(self) -> Int { @streak() - @taps.bit_width() }
 
 // Changes the taps so that they play the next wrong bit too. In noise, the register grows at half
 // of those. So this chooses between values, and doesn't branch.
 pub inline fn Massey.correct(edit self) {
-  require @next_error() < @settles_at()
+  require not @is_settled()
 
   right_bits = @errors.near.leading_zeros()
-  seen = @seen + right_bits + 1
+  predicted = @streak() + 1
   errors = @errors.past(right_bits)
   correction = @correction <<% right_bits
-  grows = 2 * @complexity < seen
+  grows = @complexity < predicted
   self = Massey {
     taps: @taps ^ correction,
-    complexity: if grows { seen - @complexity } else { @complexity },
-    seen,
+    complexity: if grows { predicted } else { @complexity },
+    predicted: if grows { @complexity } else { predicted },
     errors: Errors {
       near: errors.near ^ @correction_errors.near,
       far: errors.far ^ @correction_errors.far,
     },
-    correction: if grows { (@taps <<% 1) | 1 } else { correction <<% 1 },
+    correction: if grows { 2 *% @taps +% 1 } else { correction <<% 1 },
     correction_errors: if grows { errors } else { @correction_errors },
   }
 }

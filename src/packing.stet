@@ -49,7 +49,7 @@ data Cuts {
 }
 
 // Searches an excerpt from its start. It stops early after a match whose end `is_enough` accepts.
-fn cut<E>(
+simd fn cut<E>(
   part: Excerpt,
   start: Count,
   edit survey: Survey,

@@ -8,9 +8,9 @@
 import hint
 import ./bits { Count }
 import ./excerpt { Excerpt }
-import ./massey { Massey }
+import ./massey { Massey, window }
 import ./prediction
-import ./register { Register }
+import ./register { Register, max_length }
 import ./stretches { Played }
 
 // A register is only weighed once it has predicted this many more bits than it has taps. That
@@ -87,9 +87,14 @@ pub simd fn quiet_length(recording: Excerpt, start: Count) -> Int? {
 inline fn run(recording: Excerpt, done: Count, edit at: Count) -> Match? {
   var massey = Massey.new(recording.word(at), recording.word(at + 64)), best: Match? = none
   left = min(recording.size - at, reach)
-  while massey.next_error() < min(massey.settles_at(), left) {
+  loop {
+    // This is the hot loop. Near the recording's end, each wrong bit has to be looked at below.
+    to_stop = if left < window { -max_length } else { min_evidence }
+    while not massey.is_settled() and massey.evidence() < to_stop { massey.correct() }
+    if massey.is_settled() or massey.next_error() >= left { break }
+
     // A wrong prediction is the end of these taps, and the last chance to weigh them.
-    if evidence(massey, massey.next_error()) >= min_evidence {
+    if massey.evidence() >= min_evidence {
       best = better(best, candidate(recording, done, massey, at, at + massey.next_error()), done)
     }
 
@@ -102,17 +107,12 @@ inline fn run(recording: Excerpt, done: Count, edit at: Count) -> Match? {
     prediction.holds_until(massey.taps, recording, at + massey.known_until(), at + left)
   }
 
-  if evidence(massey, end - at) >= min_evidence {
+  if massey.evidence() + (end - at - massey.next_error()) >= min_evidence {
     best = better(best, candidate(recording, done, massey, at, end), done)
   }
 
   if best is none { at += min(massey.settles_at(), left) }
   best
-}
-
-// How many more bits the taps have predicted than there are taps, if they hold for `seen` bits.
-inline fn evidence(massey: Massey, seen: Int) -> Int {
-  seen - massey.complexity - massey.taps.bit_width()
 }
 
 // Returns the match for the taps of the run that began at `at`, which are known to predict up to

@@ -57,13 +57,18 @@ fn count_width(count: Length) -> Width { u64(count).bit_width() - 1 }
 
 fn taps_width(length: Width) -> Width { max(length - 1, 0) }
 
-pub fn put_played(edit body: Writer, played: Played) {
+pub inline fn put_played(edit body: Writer, played: Played) {
   claim body.size() == old body.size() + played.packed_size()
 
+  Register { taps, state } = played.register
   length = played.register.length()
   put_header(edit body, length, played.count)
-  body.put(played.register.taps, taps_width(length))
-  body.put(played.register.state, length)
+  if length <= 32 {
+    body.put((taps << length) | state, taps_width(length) + length)
+  } else {
+    body.put(taps, taps_width(length))
+    body.put(state, length)
+  }
 }
 
 // Writes the recording's bits from `start` up to `end` as they are, if there are any.
@@ -79,10 +84,15 @@ pub inline fn put_kept(edit body: Writer, recording: Excerpt, start: Count, end:
 
 pub fn put_kept_header(edit body: Writer, count: Length) { put_header(edit body, kept_kind, count) }
 
-fn put_header(edit body: Writer, kind: Size, count: Length) {
-  body.put(u64(kind), kind_width)
-  body.put(u64(count_width(count)), count_width_width)
-  body.put(u64(count), count_width(count))
+inline fn put_header(edit body: Writer, kind: Size, count: Length) {
+  width = count_width(count)
+  fixed = u64((kind << count_width_width) | width)
+  if width <= 64 - fixed_width {
+    body.put((fixed <<% width) | (u64(count) ^ (u64(1) << width)), fixed_width + width)
+  } else {
+    body.put(fixed, fixed_width)
+    body.put(u64(count), width)
+  }
 }
 
 // What a stretch's first fields say. The rest of it is the bits from `start` up to `end`.
