@@ -9,7 +9,7 @@ import ./bits { Count, Writer }
 import ./body { Body }
 import ./excerpt { Excerpt, Sequence }
 import ./sealer { Sealer }
-import ./search { Match }
+import ./search { Match, Memo }
 import ./section { Section }
 import ./stretches { Played }
 import ./survey { Survey }
@@ -56,7 +56,8 @@ simd fn cut<E>(
   is_enough: fn(Count) -> Bool fails E,
 ) -> Cuts {
   var written = Writer.new(), done = start, at: Count = part.start, left_out: Match? = none
-  while survey.next_match(part, done, edit at) is some(found) {
+  var memo = Memo.new()
+  while survey.next_match(part, done, edit at, edit memo) is some(found) {
     if done < part.start or search.may_go_on(found, part) {
       left_out = found
       break

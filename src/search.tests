@@ -1,13 +1,15 @@
 import random
 import ./bits { Bits }
+import ./envelope
 import ./plain
+import ./samples
 
 // Returns every match in the recording, having checked that each plays the bits that it replaces.
 fn matches_in(flags: [Bool]) -> List<Match> {
   bytes = plain.to_bytes(flags)
   recording = Excerpt.of(Bits { bytes, size: flags.size })
-  var all = List<Match>(), done: Count = 0, at: Count = 0
-  while next_match(recording, done, edit at, flags.size) is some(found) {
+  var all = List<Match>(), done: Count = 0, at: Count = 0, memo = Memo.new()
+  while next_match(recording, done, edit at, flags.size, edit memo) is some(found) {
     Register { taps, state } = found.played.register
     expect found.start >= done
     expect plain.play(taps, state, found.played.count) == flags[found.start..found.end()]
@@ -76,4 +78,17 @@ test "a register of 65 bits is out of reach" {
   var flags = noise(edit rng, 65)
   for at in 65..2000 { flags.push(flags[at - 65] != flags[at - 47]) }
   expect matches_in(flags) == []
+}
+
+test "a window that comes round again is cut the same, whatever follows it" (seed: u16) {
+  var rng = random.new(seed), flags = List<Bool>()
+  notes = List.filled_by(
+    3,
+    _ => samples.of_kind(:short_runs, rng.below(99), 60) + samples.drawn(edit rng, 300),
+  )
+  for _ in 0..20 {
+    flags += run_of(true, 200) + notes[rng.below(3)][..rng.between(100, 360)]
+  }
+
+  expect envelope.open(samples.packed(flags)) == plain.pack_body(flags)
 }

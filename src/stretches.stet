@@ -43,10 +43,12 @@ pub data Malformed { at: Count }
 // The number of bits that come before a stretch's register or its kept bits.
 pub fn header_size(count: Length) -> Int { fixed_width + count_width(count) }
 
-// The number of bits that the stretch takes in the body.
-pub fn Played.packed_size(self) -> Int {
-  header_size(@count) + taps_width(@register.length()) + @register.length()
+// The number of bits that a stretch takes in the body, if a register of this length plays it.
+pub fn played_size(length: Width, count: Length) -> Int {
+  header_size(count) + taps_width(length) + length
 }
+
+pub fn Played.packed_size(self) -> Int { played_size(@register.length(), @count) }
 
 // The number of bits that it takes to keep `count` bits as they are.
 pub spec fn kept_size(count: Count) -> Int {

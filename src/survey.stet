@@ -10,7 +10,7 @@
 import ./bits { Count }
 import ./excerpt { Excerpt }
 import ./glance { lanes }
-import ./search { Match }
+import ./search { Match, Memo }
 
 const block_bits = 1 << 12
 
@@ -34,12 +34,14 @@ pub inline fn Survey.next_match(
   recording: Excerpt,
   done: Count,
   edit at: Count,
+  edit memo: Memo,
 ) -> Match? {
   require done <= at
 
   while at < recording.end {
     next_block = (max(at, done + patience) / block_bits + 1) * block_bits
-    if search.next_match(recording, done, edit at, min(next_block, recording.end)) is some(found) {
+    if search.next_match(recording, done, edit at, min(next_block, recording.end), edit memo)
+        is some(found) {
       return found
     }
 

@@ -3,8 +3,8 @@ import ./bits { Bits }
 import ./samples
 
 fn surveyed_matches(recording: Excerpt) -> List<Match> {
-  var all = List<Match>(), survey = Survey.new(), done: Count = 0, at: Count = 0
-  while survey.next_match(recording, done, edit at) is some(found) {
+  var all = List<Match>(), survey = Survey.new(), done: Count = 0, at: Count = 0, memo = Memo.new()
+  while survey.next_match(recording, done, edit at, edit memo) is some(found) {
     all.push(found)
     (done, at) = (found.end(), found.end())
   }
@@ -13,8 +13,8 @@ fn surveyed_matches(recording: Excerpt) -> List<Match> {
 }
 
 fn searched_matches(recording: Excerpt) -> List<Match> {
-  var all = List<Match>(), done: Count = 0, at: Count = 0
-  while search.next_match(recording, done, edit at, recording.size) is some(found) {
+  var all = List<Match>(), done: Count = 0, at: Count = 0, memo = Memo.new()
+  while search.next_match(recording, done, edit at, recording.size, edit memo) is some(found) {
     all.push(found)
     (done, at) = (found.end(), found.end())
   }
@@ -39,10 +39,11 @@ test "the search's path through noise is mostly found, and each crossing is a tr
   recording = Excerpt.of(Bits.of(bytes))
   survey = make(recording, block_bits)
 
-  var at: Count = block_bits, known = 0
+  var at: Count = block_bits, known = 0, memo = Memo.new()
   while at < recording.size - block_bits {
     start = at
-    expect search.next_match(recording, 0, edit at, (at / block_bits + 1) * block_bits) is none
+    expect search.next_match(recording, 0, edit at, (at / block_bits + 1) * block_bits, edit memo)
+      is none
     if survey.crossing_from(start) is some(crossing) {
       expect exit_of(start, crossing) == at
       known += 1
