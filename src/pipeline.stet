@@ -7,7 +7,7 @@ import parallel
 pub trait Job {
   type Output: Owned + Copy
 
-  run(take self) -> Self.Output
+  run(self) -> Self.Output
 }
 
 // Makes `count` jobs, runs them, and passes their outputs to `finish` in order. No more than
@@ -16,11 +16,11 @@ pub fn run<J: Job + Owned + Copy, E>(
   count: Int,
   at_once: Int,
   make: nonblocking fn(Size) -> J fails E,
-  finish: nonblocking fn(take J.Output) fails E,
+  finish: nonblocking fn(J.Output) fails E,
 ) {
-  var no_slots = List<List<J.Output>>()
+  var no_slots = List<List<Frozen<J.Output>>>()
   _ = parallel.run_ahead(
-    next: (k, _) => if k < count { make(k) } else { none },
+    next: (k, _) => if k < count { Frozen.of(make(k)) } else { none },
     planner: (),
     plan: (take planner, job) => (planner, [Step { job }]),
     edit no_slots,
@@ -30,19 +30,20 @@ pub fn run<J: Job + Owned + Copy, E>(
   )
 }
 
-// A step that needs nothing from any other.
-data Step<J: Job> { job: J }
+// A step that needs nothing from any other. Steps and their values get copied, so the bulk of each
+// is Frozen.
+data Step<J: Job + Owned> { job: Frozen<J> }
 
 Step<J> is parallel.Step {
-  fn reads(self, _stage: Size, _slot: Size, _earlier: [J.Output?]) -> Size? { none }
+  fn reads(self, _stage: Size, _slot: Size, _earlier: [Frozen<J.Output>?]) -> Size? { none }
   fn writes(self, _slot: Size) -> Bool { false }
 
   fn run(
     take self,
     _stage: Size,
     take _work: ()?,
-    take _inputs: List<J.Output?>,
-  ) -> (J.Output, ()?) {
-    ((take @job).run(), none)
+    take _inputs: List<Frozen<J.Output>?>,
+  ) -> (Frozen<J.Output>, ()?) {
+    (Frozen.of(@job.run()), none)
   }
 }

@@ -134,10 +134,10 @@ inline fn checked_header(body: Excerpt, at: Count, kind: Int, width: Width, stat
     fails Malformed {
   count = Int(stated)
   start = at + fixed_width + width
-  var end = start + max(2 * kind - 1, 0)
-  if kind > min(count, max_length) {
-    if kind != kept_kind { fail Malformed { at } }
-    end = start + count
+  var end = start - 1 + 2 * kind
+  if (kind == 0) | (kind > min(count, max_length)) {
+    if kind != 0 and kind != kept_kind { fail Malformed { at } }
+    end = if kind == 0 { start } else { start + count }
   }
 
   if end > body.size { fail Malformed { at } }

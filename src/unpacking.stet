@@ -19,7 +19,7 @@ pub data Sizes {
 } where piece > 0, piece % 8 == 0, block > 0, block % 8 == 0
 
 const blocks_per_read = 16
-const pieces_at_once = 12
+const pieces_at_once = 8
 
 // A stretch in which at least one piece begins, with its position in the recording.
 data Mark { start: Count, cursor: Cursor }
@@ -133,7 +133,7 @@ pub fn Packed.play<E>(self, emit: fn(Bits) fails E) {
 // Does the same while the other cores go on playing. So `emit` can't wait, as a write to a pipe
 // might.
 pub fn Packed.play_overlapped<E>(self, emit: nonblocking fn(Bits) fails E) {
-  pipeline.run(@piece_count(), pieces_at_once, k => @job(k), (take piece) => emit(piece.bits()))
+  pipeline.run(@piece_count(), pieces_at_once, k => @job(k), piece => emit(piece.bits()))
 }
 
 fn Packed.piece_count(self) -> Count { @size().ceil_div(@sizes.piece) }
@@ -156,7 +156,7 @@ fn Job.play(self) -> Piece {
 }
 
 Job is pipeline.Job {
-  fn run(take self) -> Piece { @play() }
+  fn run(self) -> Piece { @play() }
 }
 
 // `at` is the start of a piece.
