@@ -50,6 +50,9 @@ pub inline fn Excerpt.bytes_at(self, at: Int, count: Size) -> [u8] {
   @bytes[first..first + count]
 }
 
+// Returns the bytes of an excerpt that starts and ends between bytes.
+pub fn Excerpt.whole_bytes(self) -> [u8] { @bytes_at(@start, (@end - @start) / 8) }
+
 // Returns the 64 bits that start at `at`, with the first on top.
 pub inline fn Excerpt.word(self, at: Int) -> u64 { bits.shifted_word(@bytes_at(at, 9), at & 7) }
 
