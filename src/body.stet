@@ -6,7 +6,7 @@ import ./section { Mismatch, Section }
 import ./stretches
 
 // This many kept bits are copied at a time.
-const piece_size = 8 << 18
+const piece_size = 8 << 16
 
 // It has the recording up to `done`. The bits that don't yet fill a byte are the lowest of `tail`.
 pub type Body { sealer: Sealer, pub readonly done: Count = 0, tail: u64 = 0, tail_size: Int = 0 }

@@ -16,7 +16,7 @@ import ./survey { Survey }
 
 // How many bits of the recording are read at a time. The tests use small sizes.
 pub data Sizes {
-  piece: Count = 8 << 20,  // for a draft
+  piece: Count = 8 << 21,  // for a draft, at most
   step: Count = 8 << 14,   // for the real search
 } where piece > 0, step > 0
 
@@ -26,16 +26,23 @@ pub fn max_body_size(recording: Sequence) -> Size { recording.source.size + 9 }
 
 // Adds the recording's packed body to the sealer.
 pub fn pack(recording: Sequence, take sealer: Sealer, sizes: Sizes = Sizes {}) -> Sealer {
+  piece = piece_size(recording, sizes)
   var packer = cores.fold(
-    List.filled_by(recording.size.ceil_div(sizes.piece), k => k * sizes.piece),
+    List.filled_by(recording.size.ceil_div(piece), k => k * piece),
     :in_order,
     Packer { body: Body.new(sealer) },
-    start => Draft.new(recording.excerpt(start, min(start + sizes.piece, recording.size))),
+    start => Draft.new(recording.excerpt(start, min(start + piece, recording.size))),
     (edit so_far, take draft) => so_far.catch_up(recording, draft, sizes),
   )
 
   packer.body.keep(recording, recording.size)
   (take packer.body).finish()
+}
+
+// A survey of noise wastes less in a large piece, but a short recording needs enough of them to
+// keep the cores busy.
+fn piece_size(recording: Sequence, sizes: Sizes) -> Count {
+  min(max(recording.size.ceil_div(16), 8 << 18), sizes.piece)
 }
 
 // What a search found in one excerpt. Its next run begins at `at`.
@@ -134,7 +141,7 @@ fn extended(found: Match, recording: Sequence, sizes: Sizes) -> Match {
     part = recording.excerpt(end, min(end + step, recording.size))
     end = search.holds_through(found.played.register.taps, part)
     if end < part.end { break }
-    step = min(2 * step, max(sizes.piece / 4, 1))
+    step = min(2 * step, max(sizes.piece / 8, 1))
   }
 
   Match { ..found, played: Played { ..found.played, count: end - found.start } }

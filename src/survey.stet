@@ -18,7 +18,7 @@ const block_bits = 1 << 12
 const patience = 1 << 14
 
 // With no more lanes busy than this, it's quicker to leave the rest to the search.
-const few_lanes = 2
+const few_lanes = 1
 
 // Where a path's first run in a block begins, and its first in the next, from each block's start.
 data Crossing { entry: u8, exit: u8 }
