@@ -84,8 +84,8 @@ pub proof fn truncation_is_refused(file: [u8], size: Size) {
 
   // If the shorter part holds the whole varint, it states the same size, and has too few bytes.
   if size >= magic.size {
-    whole = file[magic.size..]
-    part = file[..size][magic.size..]
+    whole = file.first_items(max_header_size)[magic.size..]
+    part = file[..size].first_items(max_header_size)[magic.size..]
     varint_ends_alike(whole, part, 0)
     varint_reads_alike(whole, part, leb128.end(part, 0))
   }

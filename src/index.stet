@@ -10,7 +10,7 @@ import ./player { Cursor }
 import ./stretches { Malformed }
 
 // The bits of a body from `start` up to `end` are well-formed stretches, which play `count` bits.
-pub data Leap { start: Count, end: Count, count: Count }
+pub data Leap { start: Count, end: Count, count: Count } where start < end
 
 const max_leap_stretches = 64
 
@@ -22,6 +22,8 @@ const max_likely_count = 1 << 20
 const max_guesses = 1000
 
 pub simd fn guess_leaps(part: Excerpt) -> List<Leap> {
+  claim never panics
+
   var leaps = List<Leap>(), start: Count = part.start, guesses = 0
   while start < part.end and guesses < max_guesses {
     var end: Count = start, count = 0, passed = 0
@@ -58,6 +60,10 @@ pub fn Index.new(piece_size: Count) -> Index { Index { piece_size } }
 
 // Checks the stretches that begin in the body's next part.
 pub fn Index.add(edit self, part: Excerpt, leaps: [Leap]) fails Malformed {
+  require part.start <= @at
+
+  claim never panics
+
   var next = 0, next_piece = @size.round_up(@piece_size)
   while @at < part.end {
     while next < leaps.size and leaps[next].start < @at { next += 1 }

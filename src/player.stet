@@ -1,5 +1,4 @@
 // Plays a body's stretches into a buffer, starting from any bit of any of them.
-import hint
 import ./bits { Bits, Count }
 import ./excerpt { Excerpt }
 import ./register { Register, max_length }
@@ -102,7 +101,6 @@ simd fn put_part(
   edit output: [u8],
   at: Count,
 ) {
-  hint.no_inline()
   match stretch {
     :kept(kept) => put_kept(body, kept.start + offset, count, edit output, at)
     :played(played) if played.register.taps == 0 => put_silence(count, edit output, at)

@@ -11,7 +11,8 @@ const block_words = 8
 pub inline fn holds_until(taps: u64, recording: Excerpt, start: Count, limit: Count) -> Count {
   require start <= limit
 
-  tested claim start <= result <= limit
+  claim result <= limit
+  tested claim start <= result
 
   var at = start & ~7, wanted = ~u64(0) >> (start & 7)
   while at < limit {
@@ -69,7 +70,7 @@ inline fn block_errors(taps: u64, recording: Excerpt, at: Int, wanted: u64) -> [
 pub inline fn holds_from(taps: u64, recording: Excerpt, limit: Count, end: Count) -> Count {
   require limit <= end
 
-  tested claim limit <= result <= end
+  claim limit <= result <= end
 
   var at: Int = end
   while at > limit {

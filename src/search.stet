@@ -5,7 +5,6 @@
 // If none saves anything, the algorithm starts afresh where it stopped. So noise is passed over
 // just once, and a register is found by any run that starts inside it, even if the run before
 // missed its opening.
-import hint
 import ./bits { Count, Width }
 import ./excerpt { Excerpt }
 import ./massey { Massey, window }
@@ -124,7 +123,6 @@ pub simd fn holds_through(taps: u64, recording: Excerpt) -> Count {
 pub simd fn quiet_length(recording: Excerpt, start: Count) -> Int? {
   require reach <= start <= recording.size - window, recording.start <= start < recording.end
 
-  hint.no_inline()
   done = start - reach
   settled = settle(recording, done, start, recording.word(start), recording.word(start + 64))
   if best_of_run(recording, done, start, settled) is not none { return none }

@@ -10,7 +10,6 @@
 //   L bits      the starting state
 //
 // Up to seven zeros fill the last byte. That's too few to be mistaken for a stretch.
-import hint
 import ./bits { Count, Width, Writer }
 import ./excerpt { Excerpt }
 import ./register { Register, max_length }
@@ -104,10 +103,8 @@ pub data Header { kind: Int, count: Length, start: Count, end: Count }
 pub inline fn read_header(body: Excerpt, at: Count) -> Header? fails Malformed {
   require body.start <= at <= body.end
 
-  tested claim never panics
-  tested claim if succeeds and result is some(header) {
-    at < header.start <= header.end <= body.size
-  }
+  claim never panics
+  claim if succeeds and result is some(header) { at < header.start <= header.end <= body.size }
 
   // The fields are read before it's known that they end inside the body. If not, they're margin.
   word = body.short_word(at)
@@ -124,7 +121,6 @@ pub inline fn read_header(body: Excerpt, at: Count) -> Header? fails Malformed {
 
 inline fn read_long_header(body: Excerpt, at: Count, kind: Int, width: Width) -> Header
     fails Malformed {
-  hint.cold_path()
   count = with_leading_one(body.word(at + fixed_width - 1), width)
   if count > bits.max_count { fail Malformed { at } }
   checked_header(body, at, kind, width, count)
@@ -157,10 +153,10 @@ pub inline fn Header.opening(self, body: Excerpt) -> u64 { body.word(@end - @kin
 pub fn read(body: Excerpt, edit at: Count) -> Stretch? fails Malformed {
   require body.start <= at <= body.end
 
-  tested claim never panics
-  tested claim old at <= at <= body.size
-  tested claim if succeeds and result is not none { at > old at }
-  tested claim if succeeds and result is some(:kept(kept)) { kept.start + kept.count <= body.size }
+  claim never panics
+  claim old at <= at <= body.size
+  claim if succeeds and result is not none { at > old at }
+  claim if succeeds and result is some(:kept(kept)) { kept.start + kept.count <= body.size }
 
   header = try read_header(body, at)
   at = header.end
