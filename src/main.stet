@@ -122,13 +122,23 @@ fn pack(file: cli.FileOrDash, options: Pack) {
 
 fn write_packed(recording: Sequence, out: cli.FileOrDash) {
   path = ordinary_path(out) else {
-    sealer = packing.pack(recording, Sealer.in_memory())
-    return io.save_or_print(out.path(), add => sealer.write_held(add))
+    packed = packing.pack(recording, Sealer.in_memory())
+    return io.save_or_print(out.path(), add => packed.write_held(add))
   }
 
+  save_packed(recording, path, packing.likely_body_size(recording))
+}
+
+// If the guess at the body's size turns out wrong, it starts again with the right one.
+fn save_packed(recording: Sequence, path: Path, likely_size: Size) {
+  try_to_save(recording, path, likely_size) catch sealer.WrongGuess(actual) {
+    try_to_save(recording, path, actual.size) catch sealer.WrongGuess(_) { fail source.Changed {} }
+  }
+}
+
+fn try_to_save(recording: Sequence, path: Path, likely_size: Size) {
   file_changes.save_by_writer(path, (edit writer) => {
-    sealer = Sealer.onto(writer.take(), packing.max_body_size(recording))
-    writer = packing.pack(recording, sealer).finish_file()
+    writer = packing.pack(recording, Sealer.onto(writer.take(), likely_size)).finish_file()
   })
 }
 

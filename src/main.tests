@@ -185,3 +185,11 @@ test "two commands with one output act as if one ran after the other" (
     check_concurrent(first.arguments, second.arguments)
   })
 }
+
+test "packing starts again if it guessed the body's size wrongly"
+    with Fs, Disk, FileInfo, FileControl = system.FakeDisk.new() {
+  var rng = random.new(1)
+  bytes = rng.bytes(300)
+  save_packed(Sequence.of(Source.of(bytes)), "packed", 10)
+  expect io.read("packed") == samples.packed_bytes(bytes, 8 * bytes.size)
+}

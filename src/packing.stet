@@ -5,8 +5,10 @@
 // that usually happens within a stretch or two. So the real search goes through the pieces in
 // order, only as far into each as it takes to meet the draft, and then takes the rest of that.
 import cores
+import random
 import ./bits { Count, Writer }
 import ./body { Body }
+import ./envelope
 import ./excerpt { Excerpt, Sequence }
 import ./sealer { Sealer }
 import ./search { Match, Memo }
@@ -20,17 +22,41 @@ pub data Sizes {
   step: Count = 8 << 14,   // for the real search
 } where piece > 0, step > 0
 
-// Every match pays for itself and for the header before it. So only the last stretch's header can
-// make the body larger than the recording.
-pub fn max_body_size(recording: Sequence) -> Size { recording.source.size + 9 }
+// Returns a size whose header is likely to be as long as the body's, unless the body is so small
+// that a Sealer holds it.
+pub fn likely_body_size(recording: Sequence) -> Size {
+  // Every match pays for itself and for the header before it. So only the last stretch's header can
+  // make the body larger than the recording.
+  largest = recording.source.size + 9
+  if envelope.header(largest).size <= envelope.header(sealer.max_held).size { return largest }
+  max(estimated_body_size(recording, 512, 8 << 13), sealer.max_held)
+}
 
-// Adds the recording's packed body to the sealer.
-pub fn pack(recording: Sequence, take sealer: Sealer, sizes: Sizes = Sizes {}) -> Sealer {
+// Packs one sample from each of `count` equal parts of the recording.
+fn estimated_body_size(recording: Sequence, count: Size, sample_size: Count) -> Size {
+  require count > 0, 0 < sample_size <= recording.size / count
+
+  part_size = recording.size / count
+  packed_sizes = cores.map(List.filled_by(count, k => k), k => {
+    // Samples at even steps could all fall on the same sound, in a recording that repeats.
+    var rng = random.new(k)
+    start = k * part_size + rng.between(0, part_size - sample_size)
+    sample = recording.excerpt(start, start + sample_size)
+    var survey = Survey.new()
+    Cuts { section, left_out, .. } = cut(sample, start, edit survey, _ => false)
+    section.body.size + max((left_out?.start else sample.end) - section.end, 0)
+  })
+
+  packed_sizes.sum() * (part_size / sample_size) / 8
+}
+
+// Adds the recording's packed body to `output`, and returns that.
+pub fn pack(recording: Sequence, take output: Sealer, sizes: Sizes = Sizes {}) -> Sealer {
   piece = piece_size(recording, sizes)
   var packer = cores.fold(
     List.filled_by(recording.size.ceil_div(piece), k => k * piece),
     :in_order,
-    Packer { body: Body.new(sealer) },
+    Packer { body: Body.new(output) },
     start => Draft.new(recording.excerpt(start, min(start + piece, recording.size))),
     (edit so_far, take draft) => so_far.catch_up(recording, draft, sizes),
   )

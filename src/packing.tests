@@ -101,3 +101,10 @@ test "whatever a recording holds, it grows by only a few bytes" (
   flags = samples.recording_of(parts) + samples.of_kind(kind, seed, 10 * Int(size))
   expect packed(flags).size <= (flags.size + 7) / 8 + 27
 }
+
+test "samples give the size of a mixed body to within a tenth" {
+  flags = samples.Kind.all.flat_map(kind => samples.of_kind(kind, 1, 100_000))
+  recording = Sequence.of(Source.of(plain.to_bytes(flags)))
+  actual = packed(flags).size
+  expect (estimated_body_size(recording, 40, 10_000) - actual).abs() < actual / 10
+}

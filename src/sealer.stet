@@ -1,11 +1,17 @@
 // Puts a body in its envelope as it arrives, so that a packed file needn't be held in memory.
 //
 // The header gives the body's size, so it's written last, in room that was left for it. How much
-// room it takes depends on that size. So the body is held back until it's so large that its header
-// is as long as the largest body's would be.
+// room it takes depends on that size, which has to be guessed. A small body is held until it's
+// complete, so it does no harm to guess too high for one.
 import crc
 import file_changes
 import ./envelope
+
+// A body that outgrows this has a header of the same length until it has 256 MB.
+pub const max_held = 1 << 21
+
+// The body has `size` bytes, and its header doesn't fit the room that was left.
+pub data WrongGuess { size: Size }
 
 pub type Sealer {
   // With no file, all of the body is held.
@@ -20,15 +26,15 @@ pub type Sealer {
 
 pub fn Sealer.in_memory() -> Sealer { Sealer { file: none, header_room: 0 } }
 
-// The body will have no more than `max_size` bytes.
-pub fn Sealer.onto(take file: file_changes.Writer, max_size: Size) -> Sealer {
-  Sealer { file, header_room: envelope.header(max_size).size }
+pub fn Sealer.onto(take file: file_changes.Writer, likely_size: Size) -> Sealer {
+  Sealer { file, header_room: envelope.header(likely_size).size }
 }
 
 pub fn Sealer.add(edit self, bytes: [u8]) {
   @size += bytes.size
   @checksum = crc.crc32(@checksum, bytes)
-  if edit @file is some(file) and envelope.header(@size).size >= @header_room {
+  is_large = @size >= max_held or envelope.header(@size).size >= @header_room
+  if is_large and edit @file is some(file) {
     if @is_holding {
       file.add(List.filled(@header_room, u8(0)))
       file.add(replace(edit @held, []))
@@ -59,7 +65,7 @@ pub fn Sealer.finish_file(take self) -> file_changes.Writer {
   }
 
   header = envelope.header(@size)
-  if header.size != @header_room { panic("the body is larger than it could be") }
+  if header.size != @header_room { fail WrongGuess { size: @size } }
   file.add(envelope.trailer(@size, @checksum))
   file.rewrite(0, header)
   file

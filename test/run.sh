@@ -41,6 +41,14 @@ done > dump
 round_trip dump 12000000
 [ "$(cksum < dump.anc)" = "4000869510 11456625" ] || fail "the dump was cut in other places"
 
+# Past 256 MB, the packed size has to be estimated. The silence at the end takes no room on the disk.
+cp dump long
+truncate -s 300000000 long
+timeout 20 "$PROGRAM" pack long -o long.anc
+[ "$(cksum < long.anc)" = "979801207 11456631" ] || fail "the long dump was packed differently"
+"$PROGRAM" unpack long.anc -o - | cmp - long
+rm long
+
 # The slowest input that we know of has a cut every 30 bits or so.
 awk 'BEGIN {
   zeros = "0000000000000000000000000000000000000000"
