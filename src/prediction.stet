@@ -11,11 +11,12 @@ const block_words = 8
 pub inline fn holds_until(taps: u64, recording: Excerpt, start: Count, limit: Count) -> Count {
   require start <= limit
 
-  claim result <= limit
-  tested claim start <= result
+  claim start <= result <= limit
 
-  var at = start & ~7, wanted = ~u64(0) >> (start & 7)
+  var at = start - start % 8, wanted = without_first(start % 8)
   while at < limit {
+    invariant at + wanted.leading_zeros() >= start
+
     errors = block_errors(taps, recording, at, wanted)
     var wrong_words: u8 = 0
     for k in 0..block_words {
@@ -48,6 +49,8 @@ const past_first_word: [u64; block_words] = [
 // Returns a 1 for each wrong prediction in the block that begins at `at`, the start of a byte. In
 // the first word, only the `wanted` bits count.
 inline fn block_errors(taps: u64, recording: Excerpt, at: Int, wanted: u64) -> [u64; block_words] {
+  claim result[0].leading_zeros() >= wanted.leading_zeros()
+
   bytes = recording.bytes_at(at - 64, 8 * block_words + 8)
   var before = [u64(0); block_words], errors = [u64(0); block_words], halved = [u64(0); block_words]
   for k in 0..block_words { before[k] = bytes.load_be64(8 * k) }
@@ -61,8 +64,22 @@ inline fn block_errors(taps: u64, recording: Excerpt, at: Int, wanted: u64) -> [
     for k in 0..block_words { errors[k] ^= (halved[k] >> tap) ^ (before[k] <<% (63 - tap)) }
   }
 
-  for k in 0..block_words { errors[k] &= wanted | past_first_word[k] }
+  for k in 0..block_words { errors[k] = masked(errors[k], wanted | past_first_word[k]) }
   errors
+}
+
+inline fn without_first(count: Int) -> u64 {
+  require 0 <= count < 64
+
+  claim result.leading_zeros() == count by bits
+
+  ~u64(0) >> count
+}
+
+inline fn masked(word: u64, mask: u64) -> u64 {
+  claim result.leading_zeros() >= mask.leading_zeros() by bits
+
+  word & mask
 }
 
 // Returns the first position from which the taps predict every bit up to `end`, but no less than
