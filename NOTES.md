@@ -20,7 +20,9 @@
 - A packed file is also refused if anything follows its checksum, or if a stretch breaks the format. A recording has at most 2^59 bits.
 - A few bytes can stand for an enormous recording, and `unpack` writes all of it. `show` gives the lengths without playing them.
 - `-o` is required, and replaces an existing file, unless that's the input. A `-` means standard input or output.
-- An input file of over 64 KB is read more than once, so it shouldn't be written to meanwhile. If it's cut short, or `unpack` or `show` finds that a part has changed, the command stops with exit code 2. An output file is then left as it was, but a pipe may already have had the earlier part. What's added to the input after it's opened isn't read.
+- An input file of over 64 KB is read in pieces, so it shouldn't be written to meanwhile. If it's written to or added to during `pack`, or `unpack` or `show` finds that a part has changed, the command stops with exit code 2. An output file is then left as it was, but `unpack` may already have sent the earlier part down a pipe.
+- `pack` goes by the file's size and modification time. So it misses a write that changes neither, such as one through a memory mapping, or one that was already under way when it opened the file.
+- A text, a smaller file and a file on standard input are read whole, and read again if they're rewritten meanwhile.
 - For a recording of over 256 MB, `pack` estimates the packed size from samples. If that's close to 256 MB or 32 GB and the estimate falls on the wrong side, it packs a second time. The file is the same either way.
 - WAV is only written, never read. It's mono, with 8,000 eight-bit samples a second, and a recording too long for its 4 GiB limit is refused.
 - A sound and a seed always give the same bits. The seed is 0 unless it's given.

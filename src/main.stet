@@ -59,7 +59,7 @@ fn check_distinct(file: cli.FileOrDash, out: cli.FileOrDash) {
 
 fn open_recording(file: cli.FileOrDash, options: Pack) -> Sequence {
   if options.text {
-    (bytes, size) = formats.parse_text(io.reader_or_stdin(file.path()).read_all())
+    (bytes, size) = formats.parse_text(source.read_whole(file.path()))
     return Sequence { source: Source.of(bytes), size }
   }
 

@@ -1,5 +1,6 @@
 // These tests run the real main on a simulated machine.
 import random
+import sim
 import server/scenarios {
   CommandResult, check_all_or_nothing, check_concurrent, read_file, read_file_bytes, run_command,
   write_file,
@@ -192,4 +193,45 @@ test "packing starts again if it guessed the body's size wrongly"
   bytes = rng.bytes(300)
   save_packed(Sequence.of(Source.of(bytes)), "packed", 10)
   expect io.read("packed") == samples.packed_bytes(bytes, 8 * bytes.size)
+}
+
+table Reading | arguments: Str {
+  to_a_file   | "pack changing -o old"
+  to_a_pipe   | "pack changing -o -"
+  of_a_text   | "pack --text changing -o old"
+}
+
+test "an input that's overwritten during a pack is never saved half old and half new"
+    with scenarios {
+  command = each(Reading.all)
+
+  // The two differ at both ends, which are read at different times if they're far enough apart.
+  var rng = random.new(1)
+  middle = List.filled_by(each(1, 3000), _ => "0".repeat(rng.between(50, 150)) + "1").join("")
+  (earlier, later) = ("0{middle}0", "1{middle}1")
+  with_tool(() => {
+    var whole_versions = List<(CommandResult, List<u8>?)>()
+    for text in [earlier, later] {
+      write_file("changing", text)
+      whole_versions.push((run_command(command.arguments), read_file_bytes("old")))
+    }
+
+    refusal = (failure(2, "the input changed while it was being read"), copy "precious".bytes)
+    for operation in 1..100 {
+      write_file("changing", earlier)
+      write_file("old", "precious")
+      (ended, writing) = sim.pause_at_file_operation(
+        operation,
+        1m,
+        () => run_command(command.arguments),
+        _ => write_file("changing", later),
+      )
+
+      outcome = (ended, read_file_bytes("old"))
+      expect whole_versions.has(outcome) or outcome == refusal
+      if writing is none { return }
+    }
+
+    panic("some of its file operations weren't tried")
+  })
 }

@@ -13,6 +13,7 @@ import ./excerpt { Excerpt, Sequence }
 import ./sealer { Sealer }
 import ./search { Match, Memo }
 import ./section { Section }
+import ./source { Source }
 import ./stretches { Played }
 import ./survey { Survey }
 
@@ -52,6 +53,12 @@ fn estimated_body_size(recording: Sequence, count: Size, sample_size: Count) -> 
 
 // Adds the recording's packed body to `output`, and returns that.
 pub fn pack(recording: Sequence, take output: Sealer, sizes: Sizes = Sizes {}) -> Sealer {
+  // Each part is compared with the reading that it was packed from. So only this shows that the
+  // parts are of one recording.
+  claim if succeeds {
+    after Source.read returned _ { Source.check_unchanged returned _ }
+  }
+
   piece = piece_size(recording, sizes)
   var packer = cores.fold(
     List.filled_by(recording.size.ceil_div(piece), k => k * piece),
@@ -62,6 +69,7 @@ pub fn pack(recording: Sequence, take output: Sealer, sizes: Sizes = Sizes {}) -
   )
 
   packer.body.keep(recording, recording.size)
+  recording.source.check_unchanged()
   (take packer.body).finish()
 }
 

@@ -2,7 +2,6 @@ import random
 import ./envelope
 import ./plain
 import ./samples { packed, packed_bytes }
-import ./source { Source }
 import ./unpacking
 
 fn open(file: [u8]) -> unpacking.Packed { unpacking.open(Source.of(file)) }

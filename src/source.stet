@@ -17,13 +17,18 @@ pub fn Source.of(take bytes: List<u8>) -> Source {
   Source { store: :in_memory(bytes), size }
 }
 
+// Returns all of a file, or else of standard input. A file that's rewritten meanwhile is read
+// again.
+pub fn read_whole(path: Path?) -> List<u8> {
+  if path is some(name) { return io.open(name).read_all() }
+  if io.open_stdin() is some(file) { file.read_all() } else { io.read_stdin() }
+}
+
 // Opens a file, or else standard input. A stream can only be read once, so it's held in memory.
 pub fn Source.open(path: Path?) -> Source {
-  file = io.open(path else return Source.of(io.stdin().read_all()))
+  file = io.open(path else return Source.of(read_whole(none)))
   stat = file.stat()
-  if stat.kind is not :file or stat.size <= max_whole_size {
-    return Source.of(file.into_reader().read_all())
-  }
+  if stat.kind is not :file or stat.size <= max_whole_size { return Source.of(file.read_all()) }
 
   Source { store: :in_file(file, stat), size: stat.size }
 }
@@ -39,9 +44,9 @@ pub fn Source.read(self, start: Size, end: Size) -> List<u8> {
 
 // Fails if the file has been written to since it was opened.
 pub fn Source.check_unchanged(self) {
-  if @store is :in_file(file, opened) and file.stat().modified != opened.modified {
-    fail Changed {}
-  }
+  :in_file(file, opened) = @store else return
+  now = file.stat()
+  if now.modified != opened.modified or now.size != opened.size { fail Changed {} }
 }
 
 // Leaves out all but the bytes from `start` up to `end`.
