@@ -1,5 +1,3 @@
-import crc
-
 test "joining checksums is the same as joining their bytes" (
   first: List<u8>,
   second: List<u8>,
