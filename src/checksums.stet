@@ -8,15 +8,13 @@ const one: u32 = 1 << 31
 const x_to_the_8: u32 = one >> 8
 
 // Returns the checksum of two series of bytes, one after the other, from the checksum of each. Each
-// byte of the second multiplies the first's by x^8.
-pub fn joined(first: u32, second: u32, second_size: Size) -> u32 {
+// byte of the second multiplies the first's by x^8. Only proofs need the second's `bytes`.
+pub fn joined(first: u32, second: u32, second_size: Size, bytes: ProofOnly<List<u8>>) -> u32 {
+  proved require second == crc.crc32_of(0, bytes) and second_size == bytes.size
+
   claim never panics
   claim terminates
-  claim every bytes: List<u8> {
-    if bytes.size == second_size and crc.crc32_of(0, bytes) == second {
-      result == crc.crc32_of(first, bytes)
-    }
-  }
+  claim result == crc.crc32_of(first, bytes)
 
   var shifted = first, factor = x_to_the_8, left: Size = second_size
   spec var step = 8, done = 0
@@ -42,12 +40,7 @@ pub fn joined(first: u32, second: u32, second_size: Size) -> u32 {
     left /= 2
   }
 
-  prove every bytes: List<u8> {
-    crc.crc32_of(first, bytes) == times_x_to_the(first, 8 * bytes.size) ^ crc.crc32_of(0, bytes)
-  } by {
-    start_is_shifted(first, bytes)
-  }
-
+  proof start_is_shifted(first, bytes)
   shifted ^ second
 }
 

@@ -4,6 +4,8 @@
 //   a varint  the size of the body in bytes, as LEB128
 //   the body
 //   4 bytes   the CRC-32 of everything before it, lowest byte first
+part proofs/envelope
+
 import crc
 import leb128
 import ./checksums
@@ -19,7 +21,45 @@ pub table Refusal | message: Str {
   bad_checksum    | "the file fails its checksum"
 }
 
+// The file for a body, as the table above has it.
+pub spec fn sealed(body: [u8]) -> [u8] {
+  checked = header_for(body.size) + body
+  checked + bytes_of(crc.crc32_of(0, checked))
+}
+
+pub spec fn header_for(body_size: Int) -> [u8] { magic + leb128.encoding(max(body_size, 0)) }
+
+pub spec fn bytes_of(checksum: u32) -> [u8] {
+  [u8.wrap(checksum), u8.wrap(checksum >> 8), u8.wrap(checksum >> 16), u8.wrap(checksum >> 24)]
+}
+
+// Whether the file has the size that it states, and passes its checksum.
+pub spec fn is_intact(file: [u8]) -> Bool {
+  end = file.size - checksum_size
+  has_stated_size(file[..min(file.size, max_header_size)], file.size)
+    and file[end..] == bytes_of(crc.crc32_of(0, file[..end]))
+}
+
+pub spec fn has_stated_size(head: [u8], file_size: Int) -> Bool {
+  head.size >= magic.size
+    and head[..magic.size] == magic
+    and leb128.end(head[magic.size..], 0) > 0
+    and file_size == body_start(head) + leb128.first(head[magic.size..]) + checksum_size
+}
+
+pub spec fn body_start(head: [u8]) -> Int {
+  magic.size + leb128.end(head[min(magic.size, head.size)..], 0)
+}
+
+pub spec fn body_of(file: [u8]) -> [u8] {
+  require is_intact(file)
+
+  file[body_start(file[..min(file.size, max_header_size)])..file.size - checksum_size]
+}
+
 pub fn header(body_size: Size) -> List<u8> {
+  claim result == header_for(body_size)
+
   var bytes = List<u8>()
   bytes.extend(magic)
   leb128.put(edit bytes, u64(body_size))
@@ -27,13 +67,22 @@ pub fn header(body_size: Size) -> List<u8> {
 }
 
 // Returns what follows a body, given its size and its own CRC-32.
-pub fn trailer(body_size: Size, body_checksum: u32) -> [u8; checksum_size] {
-  checksums.joined(crc.crc32(0, header(body_size)), body_checksum, body_size).le_bytes()
+pub fn trailer(
+  body_size: Size,
+  body_checksum: u32,
+  body: ProofOnly<List<u8>>,
+) -> [u8; checksum_size] {
+  proved require body_size == body.size and body_checksum == crc.crc32_of(0, body)
+
+  claim sealed(body) == header_for(body_size) + body + result
+
+  proof crc.crc32_of_concatenation(0, header_for(body_size), body)
+  checksums.joined(crc.crc32(0, header(body_size)), body_checksum, body_size, body).le_bytes()
 }
 
 // Returns the file for a body. This is what a Sealer writes in pieces.
 pub fn seal(body: [u8]) -> List<u8> {
-  claim result.size <= body.size + magic.size + leb128.max_size + checksum_size
+  claim result == sealed(body)
 
   var file = header(body.size)
   file.extend(body)
@@ -46,8 +95,11 @@ pub fn locate_body(head: [u8], file_size: Size) -> (Size, Size) fails Refusal {
   require head.size == min(file_size, max_header_size)
 
   claim never panics
+  claim succeeds == has_stated_size(head, file_size)
   claim if succeeds {
-    result.0 <= head.size and result.0 <= result.1 == file_size - checksum_size
+    result.0 == body_start(head)
+      and result.0 <= head.size
+      and result.0 <= result.1 == file_size - checksum_size
   }
 
   if not magic.starts_with(head.first_items(magic.size)) { fail :not_packed }
@@ -66,59 +118,10 @@ pub fn locate_body(head: [u8], file_size: Size) -> (Size, Size) fails Refusal {
 // Returns the body of an intact file. This is the check that `unpacking.open` makes in pieces.
 pub fn open(file: [u8]) -> [u8] fails Refusal {
   claim never panics
+  claim succeeds == is_intact(file)
+  claim if succeeds { result == body_of(file) }
 
   (start, end) = locate_body(file.first_items(max_header_size), file.size)
   if file.load_le32(end) != crc.crc32(0, file[..end]) { fail :bad_checksum }
   file[start..end]
-}
-
-pub proof fn a_sealed_body_opens(body: [u8]) {
-  claim opened(seal(body)) is some(found) and found == body
-}
-
-// Of a file that opens, no shorter part does.
-pub proof fn truncation_is_refused(file: [u8], size: Size) {
-  require opened(file) is not none, size < file.size
-
-  claim opened(file[..size]) is none
-
-  // If the shorter part holds the whole varint, it states the same size, and has too few bytes.
-  if size >= magic.size {
-    whole = file.first_items(max_header_size)[magic.size..]
-    part = file[..size].first_items(max_header_size)[magic.size..]
-    varint_ends_alike(whole, part, 0)
-    varint_reads_alike(whole, part, leb128.end(part, 0))
-  }
-}
-
-// Whichever byte of a file is changed, in its header, its body or its checksum, it no longer opens.
-pub proof fn a_changed_byte_is_refused(file: [u8], damaged: [u8], at: Size, byte: u8) {
-  require opened(file) is not none, at < file.size, byte != file[at]
-  require damaged == file.with_item_at(at, byte)
-
-  claim opened(damaged) is none
-
-  if at < file.size - checksum_size {
-    crc.crc32_shows_change(0, file[..file.size - checksum_size], at, byte)
-  }
-}
-
-proof fn varint_ends_alike(whole: [u8], part: [u8], at: Int) {
-  require 0 <= at, part.size <= whole.size, part == whole[..part.size]
-
-  claim if leb128.end(part, at) > 0 { leb128.end(whole, at) == leb128.end(part, at) }
-
-  if at < part.size { varint_ends_alike(whole, part, at + 1) }
-}
-
-proof fn varint_reads_alike(whole: [u8], part: [u8], size: Int) {
-  require 0 <= size <= part.size <= whole.size, part == whole[..part.size]
-
-  claim leb128.value(whole, size) == leb128.value(part, size)
-
-  if size > 0 { varint_reads_alike(whole, part, size - 1) }
-}
-
-fn opened(file: [u8]) -> [u8]? {
-  open(file) catch _ { none }
 }

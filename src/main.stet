@@ -138,7 +138,8 @@ fn save_packed(recording: Sequence, path: Path, likely_size: Size) {
 
 fn try_to_save(recording: Sequence, path: Path, likely_size: Size) {
   file_changes.save_by_writer(path, (edit writer) => {
-    writer = packing.pack(recording, Sealer.onto(writer.take(), likely_size)).finish_file()
+    packed = packing.pack(recording, Sealer.onto(writer.take(), likely_size))
+    writer = packed.finish_file().into_writer()
   })
 }
 

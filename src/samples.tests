@@ -93,10 +93,8 @@ pub fn packed_bytes(
   size: bits.Count,
   sizes: packing.Sizes = packing.Sizes {},
 ) -> List<u8> {
-  var file = List<u8>()
   recording = Sequence { source: Source.of(bytes), size }
-  packing.pack(recording, Sealer.in_memory(), sizes).write_held(part => file.extend(part))
-  file
+  packing.pack(recording, Sealer.in_memory(), sizes).held_file()
 }
 
 pub fn packed(flags: [Bool], sizes: packing.Sizes = packing.Sizes {}) -> List<u8> {

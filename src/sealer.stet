@@ -6,6 +6,7 @@
 import crc
 import file_changes
 import ./envelope
+import ./output { Output }
 
 // A body that outgrows this has a header of the same length until it has 256 MB.
 pub const max_held = 1 << 21
@@ -15,36 +16,59 @@ pub data WrongGuess { size: Size }
 
 pub type Sealer {
   // With no file, all of the body is held.
-  file: file_changes.Writer?,
+  file: Output?,
   held: List<u8> = [],
-  is_holding: Bool = true,
+  pub readonly is_holding: Bool = true,
 
   header_room: Size,
-  size: Size = 0,
+  pub readonly size: Size = 0,
   checksum: u32 = 0,
+
+  // All that has been added.
+  pub readonly body: ProofOnly<List<u8>> = proof_only([]),
 }
+  claim @size == @body.size and @checksum == crc.crc32_of(0, @body)
+  claim if @is_holding { @held == @body }
+  claim if @file is some(file) {
+    file.contents == if @is_holding { [] } else { repeated_byte(0, @header_room) + @body }
+  }
+
+pub spec fn Sealer.has_file(self) -> Bool { @file is not none }
 
 pub fn Sealer.in_memory() -> Sealer { Sealer { file: none, header_room: 0 } }
 
 pub fn Sealer.onto(take file: file_changes.Writer, likely_size: Size) -> Sealer {
-  Sealer { file, header_room: envelope.header(likely_size).size }
+  Sealer { file: Output.new(file), header_room: envelope.header(likely_size).size }
 }
 
 pub fn Sealer.add(edit self, bytes: [u8]) {
-  @size += bytes.size
-  @checksum = crc.crc32(@checksum, bytes)
-  is_large = @size >= max_held or envelope.header(@size).size >= @header_room
-  if is_large and edit @file is some(file) {
+  claim if succeeds {
+    @body == old @body + bytes and @has_file() == old @has_file()
+  }
+
+  claim if old (@is_holding and not @has_file()) { succeeds and @is_holding }
+
+  size: Size = @size + bytes.size
+  is_large = not @is_holding or size >= max_held or envelope.header(size).size >= @header_room
+
+  // The file is only put back once it's up to date, so a failure can't leave it half written.
+  if is_large and @file.take() is some(taken) {
+    var file = taken
     if @is_holding {
       file.add(List.filled(@header_room, u8(0)))
-      file.add(replace(edit @held, []))
-      @is_holding = false
+      file.add(@held)
     }
 
     file.add(bytes)
+    (@file, @held, @is_holding) = (file, [], false)
   } else {
     @held.extend(bytes)
   }
+
+  proof crc.crc32_of_concatenation(0, @body, bytes)
+  @size = size
+  @checksum = crc.crc32(@checksum, bytes)
+  @body = proof_only(@body + bytes)
 }
 
 // Passes on the whole of a packed file that has been held.
@@ -53,11 +77,25 @@ pub fn Sealer.write_held<E>(self, add: fn([u8]) fails E) {
 
   add(envelope.header(@size))
   add(@held)
-  add(envelope.trailer(@size, @checksum))
+  add(envelope.trailer(@size, @checksum, @body))
 }
 
-// Completes the packed file, and gives back the writer that `onto` took.
-pub fn Sealer.finish_file(take self) -> file_changes.Writer {
+// What `write_held` passes on is the right file. A claim can't name a closure's calls, so this
+// collects them.
+pub fn Sealer.held_file(self) -> List<u8> {
+  require @is_holding
+
+  claim result == envelope.sealed(@body)
+
+  var file = List<u8>()
+  @write_held(part => file.extend(part))
+  file
+}
+
+// Completes the packed file, which has the writer that `onto` took.
+pub fn Sealer.finish_file(take self) -> Output {
+  claim if succeeds { result.contents == envelope.sealed(@body) }
+
   var file = @file.take() else panic("this sealer has no file")
   if @is_holding {
     @write_held(bytes => file.add(bytes))
@@ -66,7 +104,9 @@ pub fn Sealer.finish_file(take self) -> file_changes.Writer {
 
   header = envelope.header(@size)
   if header.size != @header_room { fail WrongGuess { size: @size } }
-  file.add(envelope.trailer(@size, @checksum))
-  file.rewrite(0, header)
+  trailer = envelope.trailer(@size, @checksum, @body)
+  file.add(trailer)
+  prove file.contents[header.size..] == @body + trailer
+  file.overwrite_start(header)
   file
 }

@@ -7,7 +7,7 @@ fn saved(body: [u8], likely_size: Size) -> List<u8> {
   file_changes.save_by_writer("file", (edit writer) => {
     var sealer = Sealer.onto(writer.take(), likely_size)
     for part in body.chunks(1 + body.size / 7) { sealer.add(part) }
-    writer = sealer.finish_file()
+    writer = sealer.finish_file().into_writer()
   })
 
   io.read("file")

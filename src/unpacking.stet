@@ -31,7 +31,8 @@ pub type Packed { body: Sequence, index: Index, block_checksums: List<u32>, size
 pub fn Packed.size(self) -> Count { @index.size }
 
 // What one core finds in its part of the body.
-data Reading { part: Excerpt, checksum: u32, block_checksums: List<u32>, leaps: List<Leap> }
+type Reading { part: Excerpt, checksum: u32, block_checksums: List<u32>, leaps: List<Leap> }
+  claim @checksum == crc.crc32_of(0, @part.whole_bytes())
 
 fn Reading.new(take part: Excerpt, sizes: Sizes) -> Reading {
   checksum = crc.crc32(0, part.whole_bytes())
@@ -53,7 +54,8 @@ data Findings {
 }
 
 fn Findings.add(edit self, reading: Reading) {
-  @checksum = checksums.joined(@checksum, reading.checksum, reading.part.whole_bytes().size)
+  bytes = reading.part.whole_bytes()
+  @checksum = checksums.joined(@checksum, reading.checksum, bytes.size, proof_only(bytes))
   @block_checksums.extend(reading.block_checksums)
   if @fault is none {
     @index.add(reading.part, reading.leaps) catch fault { @fault = fault }
