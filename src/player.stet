@@ -7,10 +7,13 @@ import ./stretches { Malformed, Stretch }
 
 // A place in a recording. It's `offset` bits into a stretch, and the one after that begins at bit
 // `next` of the body.
-pub data Cursor { stretch: Stretch, offset: Count, next: Count } where offset <= stretch.count()
+pub data Cursor { stretch: Stretch, offset: Count, next: Count }
+  where offset <= stretch.count(), if stretch is :kept(kept) { kept.start + kept.count == next }
 
 // Returns the place where the stretch at this bit of the body begins.
 pub fn Cursor.before(body: Excerpt, start: Count) -> Cursor fails Malformed {
+  require body.start <= start <= body.end
+
   var next: Count = start
   stretch = stretches.read(body, edit next) else fail Malformed { at: start }
   Cursor { stretch, offset: 0, next }
@@ -27,15 +30,25 @@ pub fn Cursor.body_position(self) -> Count {
 // Stretches are written a word at a time, so each may run this far past its end.
 const overrun_bytes = 16
 
+spec fn has_room(output: [u8], at: Int, count: Int) -> Bool {
+  output.size >= (at + count + 7) / 8 + overrun_bytes
+}
+
 // A cabinet has only a few registers, so the last stepper of each length is kept.
 pub type Player { steppers: List<Stepper> }
+  claim has_each_length(@steppers)
+
+spec fn has_each_length(steppers: [Stepper]) -> Bool {
+  steppers.size == max_length + 1
+    and every length, stepper in steppers { stepper.taps.bit_width() <= length }
+}
 
 pub fn Player.new() -> Player {
   Player { steppers: List.filled(max_length + 1, Stepper.new()) }
 }
 
 // Replaces `output` with the next `count` bits, and moves the cursor past them. Zeros fill the last
-// byte. It fails if the body has fewer bits to play.
+// byte. It fails if this part of the body doesn't have that many to play from there.
 pub fn Player.play(
   edit self,
   body: Excerpt,
@@ -43,6 +56,11 @@ pub fn Player.play(
   count: Count,
   edit output: List<u8>,
 ) fails Malformed {
+  // That's so whatever the body holds, and whatever the cursor is.
+  claim never panics
+  claim terminates
+  claim if succeeds { output.size == (count + 7) / 8 }
+
   size = (count + 7) / 8
   output.truncate(size + overrun_bytes)
   output.grow_to(size + overrun_bytes, 0)
@@ -58,11 +76,22 @@ simd fn fill(
   count: Count,
   edit output: [u8],
 ) -> Cursor fails Malformed {
+  proved require has_each_length(steppers) and output.size == (count + 7) / 8 + overrun_bytes
+
+  claim never panics
+  claim terminates
+  claim has_each_length(steppers)
+
   var at = min(from.stretch.count() - from.offset, count), next: Count = from.next
+  if from.body_position() < body.start { fail Malformed { at: next } }
   put_part(edit steppers, body, from.stretch, from.offset, at, edit output, 0)
   if at == count { return Cursor { ..from, offset: from.offset + count } }
 
   loop {
+    invariant 0 <= at < count and body.start <= next and has_each_length(steppers)
+    decreases count - at
+
+    if next > body.end { fail Malformed { at: next } }
     header = stretches.read_header(body, next) else fail Malformed { at: next }
     next = header.end
     if header.count >= count - at {
@@ -72,6 +101,7 @@ simd fn fill(
     }
 
     if header.is_kept() {
+      if next > body.end { fail Malformed { at: next } }
       put_kept(body, header.start, header.count, edit output, at)
     } else if header.kind == 0 {
       put_silence(header.count, edit output, at)
@@ -100,9 +130,23 @@ simd fn put_part(
   count: Count,
   edit output: [u8],
   at: Count,
-) {
+) fails Malformed {
+  proved require has_each_length(steppers) and has_room(output, at, count)
+  proved require offset + count <= stretch.count()
+  proved require if stretch is :kept(kept) {
+    body.start <= kept.start + offset and kept.start + kept.count <= bits.max_count
+  }
+
+  claim never panics
+  claim terminates
+  claim has_each_length(steppers)
+
   match stretch {
-    :kept(kept) => put_kept(body, kept.start + offset, count, edit output, at)
+    :kept(kept) => {
+      start = kept.start + offset
+      if start + count > body.end { fail Malformed { at: kept.start } }
+      put_kept(body, start, count, edit output, at)
+    }
     :played(played) if played.register.taps == 0 => put_silence(count, edit output, at)
     :played(played) => {
       Register { taps, state } = played.register.after(offset)
@@ -128,6 +172,11 @@ inline fn put_played(
   at: Count,
 ) {
   require 1 <= length <= max_length
+  proved require has_each_length(steppers) and taps.bit_width() == length
+  proved require has_room(output, at, count)
+
+  claim never panics
+  claim has_each_length(steppers)
 
   put_words(edit output, at, 64, () => opening)
   if count <= length { return }

@@ -20,6 +20,9 @@ pub inline fn next_bit(taps: u64, history: u64) -> u64 { u64((taps & history).co
 // One step is a linear map that the register's own polynomial sends to zero. So `count` steps are
 // x^count modulo that polynomial, which is a sum of fewer steps than the register has bits.
 pub fn Register.after(self, count: Count) -> Register {
+  claim never panics
+  claim result.taps == @taps
+
   length = @length()
   if length == 0 or count == 0 { return self }
 

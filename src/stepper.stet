@@ -14,6 +14,9 @@ pub fn Stepper.new() -> Stepper { Stepper {} }
 pub inline fn Stepper.set(edit self, taps: u64) {
   require taps.bit_width() >= @taps.bit_width()
 
+  claim never panics
+  claim @taps == taps
+
   @taps = taps
   response = impulse(taps)
   var later = u64(0)
@@ -71,6 +74,9 @@ inline fn Stepper.entry(self, history: u64, place: Int) -> u64 {
 // C(x) * C(x^2) * C(x^4) and so on, and few of those factors reach into one word.
 pub inline fn next_word_of_two_taps(taps: u64, history: u64) -> u64 {
   require taps != 0
+
+  claim never panics
+  claim terminates
 
   var near = taps.trailing_zeros(), far = taps.bit_width() - 1
   var word = (history <<% (63 - near)) ^ (history <<% (63 - far))

@@ -97,14 +97,28 @@ inline fn put_header(edit body: Writer, kind: Size, count: Length) {
 }
 
 // What a stretch's first fields say. The rest of it is the bits from `start` up to `end`.
-pub data Header { kind: Int, count: Length, start: Count, end: Count }
+pub type Header {
+  pub readonly kind: Int,
+  pub readonly count: Length,
+  pub readonly start: Count,
+  pub readonly end: Count,
+}
+  claim @kind == kept_kind or 0 <= @kind <= min(@count, max_length)
+  claim @end == @start + if @kind == kept_kind { @count } else { max(2 * @kind - 1, 0) }
+
+// A count is less than 2^60, so at most 59 bits of it are written.
+pub const max_header_size = fixed_width + 59
 
 // Checks the stretch that begins at `at`, and returns its header, or none at the body's end.
 pub inline fn read_header(body: Excerpt, at: Count) -> Header? fails Malformed {
   require body.start <= at <= body.end
 
   claim never panics
-  claim if succeeds and result is some(header) { at < header.start <= header.end <= body.size }
+  claim if succeeds and result is some(header) {
+    at < header.start <= at + max_header_size and header.end <= body.size
+  }
+
+  claim if succeeds and result is none { body.size - at < 8 }
 
   // The fields are read before it's known that they end inside the body. If not, they're margin.
   word = body.short_word(at)
@@ -119,14 +133,14 @@ pub inline fn read_header(body: Excerpt, at: Count) -> Header? fails Malformed {
   checked_header(body, at, kind, width, with_leading_one(word <<% (fixed_width - 1), width))
 }
 
-inline fn read_long_header(body: Excerpt, at: Count, kind: Int, width: Width) -> Header
+inline fn read_long_header(body: Excerpt, at: Count, kind: Size, width: Width) -> Header
     fails Malformed {
   count = with_leading_one(body.word(at + fixed_width - 1), width)
   if count > bits.max_count { fail Malformed { at } }
   checked_header(body, at, kind, width, count)
 }
 
-inline fn checked_header(body: Excerpt, at: Count, kind: Int, width: Width, stated: u64) -> Header
+inline fn checked_header(body: Excerpt, at: Count, kind: Size, width: Width, stated: u64) -> Header
     fails Malformed {
   count = Int(stated)
   start = at + fixed_width + width
@@ -156,7 +170,7 @@ pub fn read(body: Excerpt, edit at: Count) -> Stretch? fails Malformed {
   claim never panics
   claim old at <= at <= body.size
   claim if succeeds and result is not none { at > old at }
-  claim if succeeds and result is some(:kept(kept)) { kept.start + kept.count <= body.size }
+  claim if succeeds and result is some(:kept(kept)) { kept.start + kept.count == at }
 
   header = try read_header(body, at)
   at = header.end
@@ -164,6 +178,13 @@ pub fn read(body: Excerpt, edit at: Count) -> Stretch? fails Malformed {
 }
 
 pub fn Header.stretch(self, body: Excerpt) -> Stretch {
+  proved require body.start < @start <= body.end + max_header_size
+
+  claim never panics
+  claim result.count() == @count
+  claim (result is :kept(_)) == @is_kept()
+  claim if result is :kept(kept) { kept.start == @start }
+
   if @is_kept() { return :kept(Kept { start: @start, count: @count }) }
   taps = if @kind == 0 { 0 } else { @taps(body) }
   :played(Played {
