@@ -36,6 +36,10 @@ pub fn Sequence.of(take source: Source) -> Sequence {
 pub fn Sequence.excerpt(self, start: Count, end: Count) -> Excerpt {
   require start <= end <= @size
 
+  claim if succeeds {
+    result.start == start and result.end == end and result.size == @size
+  }
+
   first = start / 8 - margin_bytes
   last = (end + 7) / 8 + margin_bytes
   var bytes = @source.read(max(first, 0), min(last, @source.size))
@@ -49,6 +53,8 @@ pub inline fn Excerpt.bytes_at(self, at: Int, count: Size) -> [u8] {
   first = (at >> 3) - ((@start >> 3) - margin_bytes)
   @bytes[first..first + count]
 }
+
+pub spec fn Excerpt.is_whole_bytes(self) -> Bool { @start % 8 == 0 and @end % 8 == 0 }
 
 // Returns the bytes of an excerpt that starts and ends between bytes.
 pub fn Excerpt.whole_bytes(self) -> [u8] { @bytes_at(@start, (@end - @start) / 8) }

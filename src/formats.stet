@@ -30,6 +30,8 @@ pub fn parse_text(text: [u8]) -> (List<u8>, Count) {
 
 // Returns what comes before the pieces of a recording of this size.
 pub fn Format.header(self, size: Count) -> List<u8> {
+  claim never panics
+
   match self {
     :raw | :text => []
     :wav => wav_header(size)
@@ -37,6 +39,8 @@ pub fn Format.header(self, size: Count) -> List<u8> {
 }
 
 pub fn Format.write<E>(self, piece: Bits, add: fn([u8]) fails E) {
+  claim never panics
+
   match self {
     :raw => add(piece.bytes)
     :text => write_byte_per_bit(piece, '0', '1', add)

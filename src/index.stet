@@ -23,9 +23,13 @@ const max_guesses = 1000
 
 pub simd fn guess_leaps(part: Excerpt) -> List<Leap> {
   claim never panics
+  claim terminates
+  claim every leap in result { leap.end <= part.size }
 
   var leaps = List<Leap>(), start: Count = part.start, guesses = 0
   while start < part.end and guesses < max_guesses {
+    decreases (part.size - start, max_guesses - guesses)
+
     var end: Count = start, count = 0, passed = 0
     while passed < max_leap_stretches and end < part.end {
       header = (stretches.read_header(part, end) catch _ { none }) else break
@@ -48,24 +52,71 @@ pub simd fn guess_leaps(part: Excerpt) -> List<Leap> {
 // A stretch in which at least one piece begins, with its position in the recording.
 data Mark { start: Count, cursor: Cursor }
 
+spec fn Mark.end(self) -> Int { @start + @cursor.stretch.count() }
+
 // The body has been checked up to `at`, and that much of it plays `size` bits.
 pub type Index {
-  piece_size: Count,
+  pub readonly piece_size: Count,
+  pub readonly body_size: Count,
   at: Count = 0,
   pub readonly size: Count = 0,
   marks: List<Mark> = [],
 } where piece_size > 0
+  claim @at <= @body_size and are_in_order(@marks, @at, @size)
+  claim mark_every_piece(@marks, @size, @piece_size)
 
-pub fn Index.new(piece_size: Count) -> Index { Index { piece_size } }
+// They're in the same order in the body as in the recording.
+spec fn are_in_order(marks: [Mark], at: Int, size: Int) -> Bool {
+  (every mark in marks {
+    mark.cursor.offset == 0 and mark.cursor.next <= at and mark.end() <= size
+  })
+    and every j in 0..marks.size {
+      every i in 0..j {
+        marks[i].end() <= marks[j].start and marks[i].cursor.next <= marks[j].cursor.body_position()
+      }
+    }
+}
+
+// No piece begins before the first mark, between two, or after the last.
+spec fn mark_every_piece(marks: [Mark], size: Int, piece_size: Int) -> Bool {
+  require piece_size > 0
+
+  size <= piece_after(marks, marks.size, piece_size)
+    and every k in 0..marks.size { marks[k].start <= piece_after(marks, k, piece_size) }
+}
+
+// Where the first piece begins that comes after the first `count` marks.
+spec fn piece_after(marks: [Mark], count: Int, piece_size: Int) -> Int {
+  require piece_size > 0, 0 <= count <= marks.size
+
+  if count == 0 { 0 } else { marks[count - 1].end().round_up(piece_size) }
+}
+
+pub fn Index.new(piece_size: Count, body_size: Count) -> Index { Index { piece_size, body_size } }
+
+// Whether every stretch that begins before this bit has been checked.
+pub spec fn Index.has_checked(self, end: Int) -> Bool { end <= @at or @body_size - @at < 8 }
 
 // Checks the stretches that begin in the body's next part.
 pub fn Index.add(edit self, part: Excerpt, leaps: [Leap]) fails Malformed {
-  require part.start <= @at
+  proved require part.size == @body_size
+    and part.start + 8 <= part.size
+    and @has_checked(part.start)
+  proved require every leap in leaps { leap.end <= part.size }
 
   claim never panics
+  claim terminates
+  claim @piece_size == old @piece_size and @body_size == old @body_size
+  claim if succeeds { @has_checked(part.end) }
 
   var next = 0, next_piece = @size.round_up(@piece_size)
+  prove next_piece == piece_after(@marks, @marks.size, @piece_size)
   while @at < part.end {
+    invariant part.start <= @at <= @body_size and are_in_order(@marks, @at, @size)
+    invariant mark_every_piece(@marks, @size, @piece_size)
+    invariant next_piece == piece_after(@marks, @marks.size, @piece_size)
+    decreases part.size - @at
+
     while next < leaps.size and leaps[next].start < @at { next += 1 }
     if leaps.get(next) is some(leap)
         and leap.start == @at
@@ -90,6 +141,30 @@ pub fn Index.add(edit self, part: Excerpt, leaps: [Leap]) fails Malformed {
 pub fn Index.cursor_at(self, position: Count) -> Cursor {
   require position < @size, position % @piece_size == 0
 
-  mark = @marks[@marks.partition_point(each_mark => each_mark.start <= position) - 1]
+  claim never panics
+  claim result.next <= @body_size
+
+  mark = @marks[@mark_at(position)]
   Cursor { ..mark.cursor, offset: position - mark.start }
+}
+
+// Returns the index of the mark whose stretch has this position, which is the start of a piece.
+fn Index.mark_at(self, position: Count) -> Int {
+  require position < @size, position % @piece_size == 0
+
+  claim never panics
+  claim 0 <= result < @marks.size and @marks[result].start <= position < @marks[result].end()
+
+  after = @marks.partition_point(mark => mark.start <= position)
+  prove if after < @marks.size { position < piece_after(@marks, after, @piece_size) }
+  after - 1
+}
+
+pub proof fn pieces_are_in_order(index: Index, first: Count, second: Count) {
+  require first <= second < index.size
+  require first % index.piece_size == 0, second % index.piece_size == 0
+
+  claim index.cursor_at(first).body_position() <= index.cursor_at(second).body_position()
+
+  prove index.mark_at(first) <= index.mark_at(second)
 }

@@ -4,7 +4,7 @@ import ./source
 
 fn index_of(body: [u8], part_size: Size, piece_size: Count, with_leaps: Bool) -> Index {
   whole = excerpt.Sequence.of(source.Source.of(body))
-  var index = Index.new(piece_size)
+  var index = Index.new(piece_size, whole.size)
   for start in 0..whole.size by part_size {
     part = whole.excerpt(start, min(start + part_size, whole.size))
     index.add(part, if with_leaps { guess_leaps(part) } else { [] })

@@ -1,15 +1,12 @@
 // Describes a packed file's stretches, one on each line.
-import ./bits { Count }
 import ./register { Register }
 import ./stretches { Stretch }
 import ./unpacking { Packed }
 
 pub fn write<E>(packed: Packed, add: fn([u8]) fails E) {
   add(row("start", "bits", "played by"))
-  var start: Count = 0
-  packed.each_stretch(stretch => {
+  packed.each_stretch((start, stretch) => {
     add(row("{start}", "{stretch.count()}", describe(stretch)))
-    start += stretch.count()
   })
 }
 

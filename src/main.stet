@@ -143,9 +143,15 @@ fn try_to_save(recording: Sequence, path: Path, likely_size: Size) {
   })
 }
 
+fn open_packed(file: cli.FileOrDash) -> unpacking.Packed {
+  claim never panics except [unpacking.parts_were_mixed_up]
+
+  unpacking.open(Source.open(file.path()))
+}
+
 fn unpack(file: cli.FileOrDash, options: Unpack) {
   check_distinct(file, options.out)
-  packed = unpacking.open(Source.open(file.path()))
+  packed = open_packed(file)
   format = options.format
   path = ordinary_path(options.out)
     else return write_recording(options.out, format, packed.size(), emit => packed.play(emit))
@@ -161,7 +167,9 @@ fn unpack(file: cli.FileOrDash, options: Unpack) {
 }
 
 fn show(file: cli.FileOrDash) {
-  packed = unpacking.open(Source.open(file.path()))
+  claim never panics except [unpacking.parts_were_mixed_up]
+
+  packed = open_packed(file)
   io.with_stdout(add => listing.write(packed, add))
 }
 

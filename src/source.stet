@@ -1,10 +1,16 @@
 // An input that can be read a piece at a time, in any order and from several cores.
 import io
+import ./bits
 
 type Store = in_memory(List<u8>) | in_file(io.File, opened: io.Stat)
 
 // It's the `size` bytes of the store that begin at `offset`.
 pub type Source { store: Store, offset: Size = 0, pub readonly size: Size }
+  claim @offset + @size <= max_size
+  claim if @store is :in_memory(bytes) { @offset + @size <= bytes.size }
+
+// A sparse file can state a size whose bits couldn't be counted. This leaves room for a header.
+pub const max_size = bits.max_count / 16
 
 // The input no longer holds what was read from it earlier.
 pub data Changed {}
@@ -30,11 +36,14 @@ pub fn Source.open(path: Path?) -> Source {
   stat = file.stat()
   if stat.kind is not :file or stat.size <= max_whole_size { return Source.of(file.read_all()) }
 
+  if stat.size > max_size { fail file.error(:too_large) }
   Source { store: :in_file(file, stat), size: stat.size }
 }
 
 pub fn Source.read(self, start: Size, end: Size) -> List<u8> {
   require start <= end <= @size
+
+  claim if succeeds { result.size == end - start }
 
   match @store {
     :in_memory(bytes) => copy bytes[@offset + start..@offset + end]

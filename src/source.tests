@@ -22,3 +22,10 @@ test "a file that's cut short while it's open is noticed" {
   expect source.read(40, 60) fails Changed {}
   expect source.check_unchanged() fails Changed {}
 }
+
+test "a sparse file whose bits can't be counted is refused" {
+  io.save("large", large())
+  stat = io.open("large").stat()
+  Disk.stat_file.answer_next(:ok(io.Stat { ..stat, size: each(max_size + 1, Int.max_value()) }))
+  expect Source.open("large") fails io.Error { reason: :too_large, .. }
+}

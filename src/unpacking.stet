@@ -19,50 +19,69 @@ import ./stretches { Malformed, Stretch }
 pub data Sizes {
   piece: Count = 8 << 18,  // of the recording, for one core to play
   block: Count = 8 << 14,  // of the body, with a checksum of its own
-} where piece > 0, piece % 8 == 0, block > 0, block % 8 == 0
+} where piece > 0, piece % 8 == 0, 0 < block <= 8 << 20, block % 8 == 0
 
 const blocks_per_read = 16
 const pieces_at_once = 8
 
 // A file that has passed every check, so that playing it can't stop halfway unless it's changed.
 pub type Packed { body: Sequence, index: Index, block_checksums: List<u32>, sizes: Sizes }
+  claim @index.piece_size == @sizes.piece and @index.body_size == @body.size and @body.size % 8 == 0
 
 // The number of bits that it plays.
 pub fn Packed.size(self) -> Count { @index.size }
 
 // What one core finds in its part of the body.
 type Reading { part: Excerpt, checksum: u32, block_checksums: List<u32>, leaps: List<Leap> }
+  claim @part.is_whole_bytes() and @part.start < @part.end
   claim @checksum == crc.crc32_of(0, @part.whole_bytes())
+  claim every leap in @leaps { leap.end <= @part.size }
 
-fn Reading.new(take part: Excerpt, sizes: Sizes) -> Reading {
+fn Reading.new(body: Sequence, start: Count, sizes: Sizes) -> Reading {
+  if start >= body.size or start % 8 != 0 or body.size % 8 != 0 { parts_were_mixed_up() }
+  part = body.excerpt(start, min(start + blocks_per_read * sizes.block, body.size))
   checksum = crc.crc32(0, part.whole_bytes())
   block_checksums = checksums_of_blocks(part, sizes)
   leaps = index.guess_leaps(part)
   Reading { part, checksum, block_checksums, leaps }
 }
 
+// A proof of no panics isn't told which items `cores.fold` hands out, or in what order.
+pub fn parts_were_mixed_up() -> never { panic("the cores mixed up the parts of a file") }
+
 fn checksums_of_blocks(part: Excerpt, sizes: Sizes) -> List<u32> {
   part.whole_bytes().chunks(sizes.block / 8).map(block => crc.crc32(0, block))
 }
 
-// What has been found in the file so far.
-data Findings {
+// What has been found in the file, up to bit `done` of its body.
+type Findings {
+  done: Count = 0,
   checksum: u32,
   block_checksums: List<u32> = [],
   index: Index,
   fault: Malformed? = none,
 }
+  claim @fault is not none or @index.has_checked(@done)
 
 fn Findings.add(edit self, reading: Reading) {
-  bytes = reading.part.whole_bytes()
+  claim terminates
+  claim @index.piece_size == old @index.piece_size and @index.body_size == old @index.body_size
+
+  part = reading.part
+  if part.start != @done or part.size != @index.body_size { parts_were_mixed_up() }
+  bytes = part.whole_bytes()
   @checksum = checksums.joined(@checksum, reading.checksum, bytes.size, proof_only(bytes))
   @block_checksums.extend(reading.block_checksums)
   if @fault is none {
-    @index.add(reading.part, reading.leaps) catch fault { @fault = fault }
+    @index.add(part, reading.leaps) catch fault { @fault = fault }
   }
+
+  @done = part.end
 }
 
 pub fn open(take file: Source, sizes: Sizes = Sizes {}) -> Packed {
+  claim never panics except [parts_were_mixed_up]
+
   head = file.read(0, min(file.size, envelope.max_header_size))
   (start, end) = envelope.locate_body(head, file.size)
   stated = file.read(end, file.size).load_le32(0)
@@ -70,39 +89,54 @@ pub fn open(take file: Source, sizes: Sizes = Sizes {}) -> Packed {
   body = Sequence.of(file)
 
   step = blocks_per_read * sizes.block
-  Findings { checksum, block_checksums, index: found, fault } = cores.fold(
-    List.filled_by(body.size.ceil_div(step), k => k * step),
+  found = cores.fold(
+    List.filled_by(body.size.ceil_div(step), k => Count(k * step)),
     :in_order,
-    Findings { checksum: crc.crc32(0, head[..start]), index: Index.new(sizes.piece) },
-    at => Reading.new(body.excerpt(at, min(at + step, body.size)), sizes),
+    Findings { checksum: crc.crc32(0, head[..start]), index: Index.new(sizes.piece, body.size) },
+    at => Reading.new(body, at, sizes),
     (edit so_far, take reading) => so_far.add(reading),
   )
 
+  // A header that runs over a part's end was read apart from the bytes that the checksum covers.
+  body.source.check_unchanged()
+
   // A damaged file is likely to break the format too, but its checksum is the better reason to
   // give.
-  if checksum != stated { fail envelope.Refusal.bad_checksum }
-  if fault is some(malformed) { fail malformed }
-  Packed { body, index: found, block_checksums, sizes }
+  if found.checksum != stated { fail envelope.Refusal.bad_checksum }
+  if found.fault is some(malformed) { fail malformed }
+  Packed { body, index: take found.index, block_checksums: take found.block_checksums, sizes }
 }
 
 // Some of a recording's bits. Only the last piece may end partway through a byte.
 pub data Piece { bytes: List<u8>, size: Count } where bytes.size == (size + 7) / 8
 
-pub fn Piece.bits(self) -> Bits { Bits { bytes: @bytes, size: @size } }
+// A piece that can't be played isn't the one that was checked, even if it has the same checksum.
+fn bits_of(played: Piece?) -> Bits fails Changed {
+  piece = played else fail Changed {}
+  Bits { bytes: piece.bytes, size: piece.size }
+}
 
 // Passes the recording to `emit` in pieces. The other cores wait while it's called.
 pub fn Packed.play<E>(self, emit: fn(Bits) fails E) {
+  claim never panics
+
   for first in 0..@piece_count() by pieces_at_once {
     count = min(@piece_count() - first, pieces_at_once)
     jobs = List.filled_by(count, k => @job(first + k))
-    for piece in parallel.map(jobs, job => job.play()) { emit(piece.bits()) }
+    for piece in play_all(jobs) { emit(bits_of(piece)) }
   }
 }
 
+fn play_all(jobs: [Job]) -> List<Piece?> {
+  claim never panics
+
+  parallel.map(jobs, job => job.play())
+}
+
 // Does the same while the other cores go on playing. So `emit` can't wait, as a write to a pipe
-// might.
+// might. No claim can cover a pipeline that reads a file, but its jobs are those of `play`.
 pub fn Packed.play_overlapped<E>(self, emit: nonblocking fn(Bits) fails E) {
-  pipeline.run(@piece_count(), pieces_at_once, k => @job(k), piece => emit(piece.bits()))
+  pipeline.run(@piece_count(), pieces_at_once, k => @job(k), piece => emit(bits_of(piece)))
 }
 
 fn Packed.piece_count(self) -> Count { @size().ceil_div(@sizes.piece) }
@@ -111,42 +145,62 @@ fn Packed.piece_count(self) -> Count { @size().ceil_div(@sizes.piece) }
 data Job { part: Excerpt, cursor: Cursor, size: Count }
 
 fn Packed.job(self, piece: Count) -> Job {
+  require piece < @piece_count()
+
+  claim never panics
+
   start = piece * @sizes.piece
   end = min(start + @sizes.piece, @size())
   cursor = @index.cursor_at(start)
+  proof if end < @size() { index.pieces_are_in_order(@index, start, end) }
   body_end = if end < @size() { @index.cursor_at(end).body_position() } else { @body.size }
   Job { part: @read_again(cursor.body_position(), body_end), cursor, size: end - start }
 }
 
-fn Job.play(self) -> Piece {
+fn Job.play(self) -> Piece? {
+  claim terminates
+
   var cursor = @cursor, player = Player.new(), bytes = List<u8>()
-  player.play(@part, edit cursor, @size, edit bytes) catch _ { second_reading_failed() }
+  player.play(@part, edit cursor, @size, edit bytes) catch _ { return none }
   Piece { bytes, size: @size }
 }
 
 Job is pipeline.Job {
-  fn run(self) -> Piece { @play() }
+  fn run(self) -> Piece? { @play() }
 }
 
 // Reads the blocks that hold these bits of the body, and sees that they're the ones that were
 // checked.
 fn Packed.read_again(self, start: Count, end: Count) -> Excerpt {
+  require start <= end <= @body.size
+
+  claim never panics
+  claim if succeeds {
+    result.start <= start and end <= result.end and result.size == @body.size
+  }
+
   first = start / @sizes.block
   last = end.ceil_div(@sizes.block)
   part = @body.excerpt(first * @sizes.block, min(last * @sizes.block, @body.size))
-  if checksums_of_blocks(part, @sizes) != @block_checksums[first..last] { fail Changed {} }
+  for k, checksum in checksums_of_blocks(part, @sizes) {
+    if @block_checksums.get(first + k) != checksum { fail Changed {} }
+  }
+
   part
 }
 
-pub fn Packed.each_stretch<E>(self, visit: fn(Stretch) fails E) {
-  var at: Count = 0
+// Passes each stretch to `visit`, with its position in the recording.
+pub fn Packed.each_stretch<E>(self, visit: fn(Count, Stretch) fails E) {
+  var at: Count = 0, position: Count = 0
   while at < @body.size {
     part = @read_again(at, min(at + blocks_per_read * @sizes.block, @body.size))
     while at < part.end {
-      next = stretches.read(part, edit at) catch _ { second_reading_failed() }
-      visit(next else return)
+      invariant part.start <= at
+
+      stretch = (stretches.read(part, edit at) catch _ { fail Changed {} }) else return
+      if stretch.count() > @size() - position { fail Changed {} }
+      visit(position, stretch)
+      position += stretch.count()
     }
   }
 }
-
-fn second_reading_failed() -> never { panic("a stretch that `open` accepted can't be read again") }

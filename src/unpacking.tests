@@ -1,3 +1,6 @@
+import io
+import system { FakeDisk }
+import tasks
 import ./bits { Writer }
 import ./plain
 import ./register { Register }
@@ -30,7 +33,11 @@ test "a recording comes back the same in pieces of any size" (
   expect collected == flags
 
   var size = 0
-  packed.each_stretch(stretch => { size += stretch.count() })
+  packed.each_stretch((start, stretch) => {
+    expect start == size
+    size += stretch.count()
+  })
+
   expect size == flags.size
 }
 
@@ -65,7 +72,30 @@ test "a body that changes after it has been checked isn't played" {
   changed[each(30, body.size / 2, body.size - 1)] ^= 1
   packed.body = Sequence.of(Source.of(changed))
   expect packed.play(_ => {}) fails Changed {}
-  expect packed.each_stretch(_ => {}) fails Changed {}
+  expect packed.each_stretch((_, _) => {}) fails Changed {}
+}
+
+test "a change that keeps each block's checksum is reported if it breaks the format" {
+  body = plain.pack_body(samples.of_kind(:registers, 1, 5000))
+  var packed = open(Source.of(envelope.seal(body)), small(20, 7))
+
+  // This reads as a kept stretch that's far too long, and as a silence that is.
+  forged = each([u8(0xfe), 0x80], [u8(0), 0xf0]) + List.filled(body.size - 2, u8(0xfe))
+  packed.body = Sequence.of(Source.of(forged))
+  packed.block_checksums = checksums_of_blocks(Excerpt.of(Bits.of(forged)), packed.sizes)
+  expect packed.play(_ => {}) fails Changed {}
+  expect packed.play_overlapped(_ => {}) fails Changed {}
+  expect packed.each_stretch((_, _) => {}) fails Changed {}
+}
+
+test "a file that's written to before it has been checked is refused"
+    with Fs, Disk, FileInfo, FileControl = FakeDisk.new() {
+  file = envelope.seal(plain.pack_body(samples.of_kind(:static, 1, 8 * 66_000)))
+  io.save("packed", file)
+  opened = Source.open("packed")
+  _ = tasks.sleep(1s)
+  io.open_to_write("packed").write_at(100, file[100..200])
+  expect open(opened) fails Changed {}
 }
 
 test "stretches that add up to more than any recording are refused" {
@@ -95,5 +125,5 @@ test "a piece far into an enormous stretch is played at once" {
 
   packed = open(Source.of(envelope.seal(body.finish())), small(14, 0))
   expect packed.size() == bits.max_count
-  expect packed.job(1 << 50).play().bytes == plain.to_bytes(plain.play(0b1100, 0b1000, 120))
+  expect packed.job(1 << 50).play()?.bytes == plain.to_bytes(plain.play(0b1100, 0b1000, 120))
 }
