@@ -40,6 +40,12 @@ pub fn Sequence.excerpt(self, start: Count, end: Count) -> Excerpt {
     result.start == start and result.end == end and result.size == @size
   }
 
+  claim every contents: List<u8> {
+    if succeeds and source.reads_agree_with(contents) {
+      appears_at(contents, result.own_bytes(), @source.offset + start / 8)
+    }
+  }
+
   first = start / 8 - margin_bytes
   last = (end + 7) / 8 + margin_bytes
   var bytes = @source.read(max(first, 0), min(last, @source.size))
@@ -56,8 +62,8 @@ pub inline fn Excerpt.bytes_at(self, at: Int, count: Size) -> [u8] {
 
 pub spec fn Excerpt.is_whole_bytes(self) -> Bool { @start % 8 == 0 and @end % 8 == 0 }
 
-// Returns the bytes of an excerpt that starts and ends between bytes.
-pub fn Excerpt.whole_bytes(self) -> [u8] { @bytes_at(@start, (@end - @start) / 8) }
+// Returns the bytes that hold its bits, without the margins.
+pub fn Excerpt.own_bytes(self) -> [u8] { @bytes[margin_bytes..@bytes.size - margin_bytes] }
 
 // Returns the 64 bits that start at `at`, with the first on top.
 pub inline fn Excerpt.word(self, at: Int) -> u64 { bits.shifted_word(@bytes_at(at, 9), at & 7) }

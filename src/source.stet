@@ -5,7 +5,7 @@ import ./bits
 type Store = in_memory(List<u8>) | in_file(io.File, opened: io.Stat)
 
 // It's the `size` bytes of the store that begin at `offset`.
-pub type Source { store: Store, offset: Size = 0, pub readonly size: Size }
+pub type Source { store: Store, pub readonly offset: Size = 0, pub readonly size: Size }
   claim @offset + @size <= max_size
   claim if @store is :in_memory(bytes) { @offset + @size <= bytes.size }
 
@@ -21,6 +21,18 @@ const max_whole_size = 1 << 16
 pub fn Source.of(take bytes: List<u8>) -> Source {
   size = bytes.size
   Source { store: :in_memory(bytes), size }
+}
+
+// Whether every read so far has agreed with these contents of the whole store. Another program may
+// write to a file, so a claim about what's read has to suppose that.
+pub spec fn reads_agree_with(contents: [u8]) -> Bool {
+  every Source.read(from, start, _) returned bytes {
+    appears_at(contents, bytes, from.offset + start)
+  }
+}
+
+pub spec fn Source.holds(self, contents: [u8]) -> Bool {
+  @offset == 0 and @size == contents.size and reads_agree_with(contents)
 }
 
 // Returns all of a file, or else of standard input. A file that's rewritten meanwhile is read
@@ -44,6 +56,12 @@ pub fn Source.read(self, start: Size, end: Size) -> List<u8> {
   require start <= end <= @size
 
   claim if succeeds { result.size == end - start }
+  claim if @store is :in_memory(bytes) { succeeds and appears_at(bytes, result, @offset + start) }
+  claim every contents: List<u8> {
+    if succeeds and @store is :in_file(file, _) and io.holds(file.name, contents) and start < end {
+      appears_at(contents, result, @offset + start)
+    }
+  }
 
   match @store {
     :in_memory(bytes) => copy bytes[@offset + start..@offset + end]

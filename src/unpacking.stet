@@ -34,13 +34,24 @@ pub fn Packed.size(self) -> Count { @index.size }
 // What one core finds in its part of the body.
 type Reading { part: Excerpt, checksum: u32, block_checksums: List<u32>, leaps: List<Leap> }
   claim @part.is_whole_bytes() and @part.start < @part.end
-  claim @checksum == crc.crc32_of(0, @part.whole_bytes())
+  claim @checksum == crc.crc32_of(0, @part.own_bytes())
   claim every leap in @leaps { leap.end <= @part.size }
 
 fn Reading.new(body: Sequence, start: Count, sizes: Sizes) -> Reading {
+  claim if succeeds {
+    result.part.start == start
+      and result.part.end == min(start + blocks_per_read * sizes.block, body.size)
+  }
+
+  claim every contents: List<u8> {
+    if succeeds and source.reads_agree_with(contents) {
+      appears_at(contents, result.part.own_bytes(), body.source.offset + start / 8)
+    }
+  }
+
   if start >= body.size or start % 8 != 0 or body.size % 8 != 0 { parts_were_mixed_up() }
   part = body.excerpt(start, min(start + blocks_per_read * sizes.block, body.size))
-  checksum = crc.crc32(0, part.whole_bytes())
+  checksum = crc.crc32(0, part.own_bytes())
   block_checksums = checksums_of_blocks(part, sizes)
   leaps = index.guess_leaps(part)
   Reading { part, checksum, block_checksums, leaps }
@@ -50,7 +61,7 @@ fn Reading.new(body: Sequence, start: Count, sizes: Sizes) -> Reading {
 pub fn parts_were_mixed_up() -> never { panic("the cores mixed up the parts of a file") }
 
 fn checksums_of_blocks(part: Excerpt, sizes: Sizes) -> List<u32> {
-  part.whole_bytes().chunks(sizes.block / 8).map(block => crc.crc32(0, block))
+  part.own_bytes().chunks(sizes.block / 8).map(block => crc.crc32(0, block))
 }
 
 // What has been found in the file, up to bit `done` of its body.
@@ -60,17 +71,23 @@ type Findings {
   block_checksums: List<u32> = [],
   index: Index,
   fault: Malformed? = none,
+  seen: ProofOnly<List<u8>>,
 }
+  claim @checksum == crc.crc32_of(0, @seen)
   claim @fault is not none or @index.has_checked(@done)
 
 fn Findings.add(edit self, reading: Reading) {
   claim terminates
+  claim reading.part.start == old @done
+  claim @seen == old @seen + reading.part.own_bytes() and @done == reading.part.end
   claim @index.piece_size == old @index.piece_size and @index.body_size == old @index.body_size
 
   part = reading.part
   if part.start != @done or part.size != @index.body_size { parts_were_mixed_up() }
-  bytes = part.whole_bytes()
+  bytes = part.own_bytes()
   @checksum = checksums.joined(@checksum, reading.checksum, bytes.size, proof_only(bytes))
+  proof crc.crc32_of_concatenation(0, @seen, bytes)
+  @seen = proof_only(@seen + bytes)
   @block_checksums.extend(reading.block_checksums)
   if @fault is none {
     @index.add(part, reading.leaps) catch fault { @fault = fault }
@@ -79,23 +96,55 @@ fn Findings.add(edit self, reading: Reading) {
   @done = part.end
 }
 
+// Reads the body on all cores.
+fn read_through(body: Sequence, header: [u8], sizes: Sizes) -> Findings {
+  claim if succeeds { result.done == body.size }
+  claim if succeeds {
+    result.index.piece_size == sizes.piece and result.index.body_size == body.size
+  }
+
+  claim every contents: List<u8> {
+    if succeeds
+        and source.reads_agree_with(contents)
+        and header.is_prefix_of(contents)
+        and header.size == body.source.offset {
+      result.seen.is_prefix_of(contents)
+    }
+  }
+
+  claim if succeeds { 8 * result.seen.size == 8 * header.size + result.done }
+
+  step = blocks_per_read * sizes.block
+  cores.fold(
+    List.filled_by(body.size.ceil_div(step), k => Count(k * step)),
+    :in_order,
+    Findings {
+      checksum: crc.crc32(0, header),
+      index: Index.new(sizes.piece, body.size),
+      seen: proof_only(header),
+    },
+    at => Reading.new(body, at, sizes),
+    (edit so_far, take reading) => so_far.add(reading),
+  )
+}
+
 pub fn open(take file: Source, sizes: Sizes = Sizes {}) -> Packed {
   claim never panics except [parts_were_mixed_up]
+
+  // It opens only an intact file, and never calls one of those damaged.
+  claim every contents: List<u8> {
+    if file.holds(contents) {
+      (if succeeds { envelope.is_intact(contents) })
+        and if fails envelope.Refusal(_) { not envelope.is_intact(contents) }
+    }
+  }
 
   head = file.read(0, min(file.size, envelope.max_header_size))
   (start, end) = envelope.locate_body(head, file.size)
   stated = file.read(end, file.size).load_le32(0)
   file.narrow(start, end)
   body = Sequence.of(file)
-
-  step = blocks_per_read * sizes.block
-  found = cores.fold(
-    List.filled_by(body.size.ceil_div(step), k => Count(k * step)),
-    :in_order,
-    Findings { checksum: crc.crc32(0, head[..start]), index: Index.new(sizes.piece, body.size) },
-    at => Reading.new(body, at, sizes),
-    (edit so_far, take reading) => so_far.add(reading),
-  )
+  found = read_through(body, head[..start], sizes)
 
   // A header that runs over a part's end was read apart from the bytes that the checksum covers.
   body.source.check_unchanged()
