@@ -39,6 +39,9 @@ pub type Massey {
   // What adding the correction does to the predictions after that one.
   correction_errors: Errors,
 }
+  // While the register fits in a word, so do both polynomials.
+  claim @taps.bit_width() <= @complexity
+  claim @correction.bit_width() <= @predicted + 1
 
 // The window's first bit is on top of `first`. With no taps yet, every 1 is an error.
 pub inline fn Massey.new(first: u64, second: u64) -> Massey {
@@ -72,20 +75,44 @@ pub inline fn Massey.evidence(self) -> Int { @streak() - @taps.bit_width() }
 pub inline fn Massey.correct(edit self) {
   require not @is_settled()
 
+  claim @seen() == old @next_error() + 1
+
   right_bits = @errors.near.leading_zeros()
   predicted = @streak() + 1
   errors = @errors.past(right_bits)
-  correction = @correction <<% right_bits
+  correction = times_x_to_the(@correction, right_bits)
   grows = @complexity < predicted
   self = Massey {
-    taps: @taps ^ correction,
+    taps: sum(@taps, correction),
     complexity: if grows { predicted } else { @complexity },
     predicted: if grows { @complexity } else { predicted },
     errors: Errors {
       near: errors.near ^ @correction_errors.near,
       far: errors.far ^ @correction_errors.far,
     },
-    correction: if grows { 2 *% @taps +% 1 } else { correction <<% 1 },
+    correction: if grows { with_constant_term(@taps) } else { times_x_to_the(correction, 1) },
     correction_errors: if grows { errors } else { @correction_errors },
   }
+}
+
+inline fn sum(first: u64, second: u64) -> u64 {
+  claim result.bit_width() <= max(first.bit_width(), second.bit_width()) by bits
+
+  first ^ second
+}
+
+// A term above x^64 is dropped, but a correction only gets one once the algorithm has settled.
+inline fn times_x_to_the(polynomial: u64, power: Int) -> u64 {
+  require 0 <= power < 64
+
+  claim result.bit_width() <= polynomial.bit_width() + power by bits
+
+  polynomial <<% power
+}
+
+// Returns the taps' whole polynomial, times x.
+inline fn with_constant_term(taps: u64) -> u64 {
+  claim result.bit_width() <= taps.bit_width() + 1 by bits
+
+  2 *% taps +% 1
 }
