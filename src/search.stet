@@ -42,12 +42,42 @@ pub spec fn is_worth_taking(found: Match, recording: Excerpt, done: Count) -> Bo
 // Taps that play the bits from `start` up to `end`, counting from where their run began.
 data Candidate { taps: u64, start: Int, end: Int, saving: Int }
 
+// Whether it's a stretch with the saving that it states, for a run that begins `gap` bits after the
+// last match and has `left` bits to look at.
+spec fn Candidate.is_weighed(self, gap: Int, left: Int) -> Bool {
+  length = @taps.bit_width()
+  count = @end - @start
+  -min(gap, reach) <= @start <= max_length
+    and @end <= min(left, reach)
+    and count > length
+    and gap + @start <= bits.max_count
+    and @saving == count - stretches.played_size(length, count) - gap_header_size(gap + @start)
+}
+
+spec fn gap_header_size(gap: Count) -> Int {
+  if gap > 0 { stretches.header_size(gap) } else { 0 }
+}
+
+spec fn is_good(best: Candidate?, gap: Int, left: Int) -> Bool {
+  if best is some(found) { found.is_weighed(gap, left) and found.saving > 0 } else { true }
+}
+
 // How a run stands once it has settled, and the best of the taps that it held on the way.
 data Settled { taps: u64, complexity: Int, next_error: Int, known_until: Int, best: Candidate? }
+
+spec fn Settled.is_sound(self, gap: Int, left: Int) -> Bool {
+  @taps.bit_width() <= @complexity <= max_length
+    and 0 <= @next_error <= window + 64
+    and 0 <= @known_until <= window
+    and is_good(@best, gap, min(left, window))
+}
 
 // A cabinet plays the same few sounds again and again. A run that directly follows a match can't
 // reach back, so how it settles depends on its window alone, and can be remembered.
 pub type Memo { slots: List<Slot?> } where slots.size == 1 << slot_bits
+  claim every slot in @slots {
+    if slot is some(known) { known.settled.is_sound(0, window) }
+  }
 
 data Slot { first: u64, second: u64, settled: Settled }
 
@@ -56,6 +86,11 @@ const slot_bits = 10
 pub fn Memo.new() -> Memo { Memo { slots: List.filled(1 << slot_bits, none) } }
 
 inline fn Memo.settle(edit self, recording: Excerpt, done: Count, at: Count) -> Settled {
+  proved require done <= at and recording.start <= at < recording.end
+
+  claim never panics
+  claim result.is_sound(at - done, recording.size - at)
+
   first = recording.word(at)
   second = recording.word(at + 64)
   hash = (first ^ second.rotate_left(29)) *% 0x9e37_79b9_7f4a_7c15
@@ -82,10 +117,20 @@ pub simd fn next_match(
 ) -> Match? {
   require done <= at, recording.start <= at, limit <= recording.end
 
-  tested claim never panics
-  tested claim if result is some(found) { is_worth_taking(found, recording, done) }
+  claim never panics
+  claim if result is some(found) { is_worth_taking(found, recording, done) }
+  claim if result is some(found) {
+    at - reach <= found.start <= at + max_length
+      and at < limit
+      and found.end() <= horizon(recording)
+  }
+
+  claim old at <= at and (at == old at or at < limit + window)
+  claim if result is none { at >= limit }
 
   while at < limit {
+    invariant old at <= at and (at == old at or at < limit + window)
+
     settled = memo.settle(recording, done, at)
     best = best_of_run(recording, done, at, settled) else {
       at = min(at + settled.complexity + max_length, recording.size)
@@ -99,6 +144,7 @@ pub simd fn next_match(
       prediction.holds_until(best.taps, recording, at + reach, horizon(recording))
     }
 
+    proof a_longer_stretch_saves_more(best.end - best.start, end - start)
     register = Register { taps: best.taps, state: recording.field(start, best.taps.bit_width()) }
     return Match { start, played: Played { register, count: end - start } }
   }
@@ -106,7 +152,15 @@ pub simd fn next_match(
   none
 }
 
-inline fn horizon(recording: Excerpt) -> Count { min(recording.end + reach, recording.size) }
+proof fn a_longer_stretch_saves_more(count: Length, more: Length) {
+  require count <= more
+
+  claim count - stretches.header_size(count) <= more - stretches.header_size(more)
+
+  if count < more { a_longer_stretch_saves_more(count, more - 1) }
+}
+
+pub inline fn horizon(recording: Excerpt) -> Count { min(recording.end + reach, recording.size) }
 
 // Whether the match ends only because there's no more of the recording in this excerpt.
 pub inline fn may_go_on(found: Match, recording: Excerpt) -> Bool {
@@ -115,6 +169,9 @@ pub inline fn may_go_on(found: Match, recording: Excerpt) -> Bool {
 
 // Returns the first position in the excerpt that the taps don't predict, or else its end.
 pub simd fn holds_through(taps: u64, recording: Excerpt) -> Count {
+  claim never panics
+  claim recording.start <= result <= recording.end
+
   prediction.holds_until(taps, recording, recording.start, recording.end)
 }
 
@@ -122,6 +179,9 @@ pub simd fn holds_through(taps: u64, recording: Excerpt) -> Count {
 // least `reach` bits back. A longer gap only makes a match cost more.
 pub simd fn quiet_length(recording: Excerpt, start: Count) -> Int? {
   require reach <= start <= recording.size - window, recording.start <= start < recording.end
+
+  claim never panics
+  claim if result is some(length) { 0 < length <= window }
 
   done = start - reach
   settled = settle(recording, done, start, recording.word(start), recording.word(start + 64))
@@ -131,9 +191,16 @@ pub simd fn quiet_length(recording: Excerpt, start: Count) -> Int? {
 
 // Runs Berlekamp-Massey from `at` until it settles, or the recording ends.
 inline fn settle(recording: Excerpt, done: Count, at: Count, first: u64, second: u64) -> Settled {
+  proved require done <= at and recording.start <= at < recording.end
+
+  claim never panics
+  claim result.is_sound(at - done, recording.size - at)
+
   var massey = Massey.new(first, second), best: Candidate? = none
   left = recording.size - at
   loop {
+    invariant is_good(best, at - done, min(left, window))
+
     // This is the hot loop. Near the recording's end, each wrong bit has to be looked at below.
     to_stop = if left < window { -max_length } else { min_evidence }
     while not massey.is_settled() and massey.evidence() < to_stop { massey.correct() }
@@ -159,6 +226,12 @@ inline fn settle(recording: Excerpt, done: Count, at: Count, first: u64, second:
 
 // Follows a run's last taps as far as `reach`, and returns its best candidate.
 inline fn best_of_run(recording: Excerpt, done: Count, at: Count, settled: Settled) -> Candidate? {
+  proved require done <= at and recording.start <= at < recording.end
+  proved require settled.is_sound(at - done, recording.size - at)
+
+  claim never panics
+  claim is_good(result, at - done, recording.size - at)
+
   Settled { taps, complexity, next_error, known_until, best } = settled
   left = min(recording.size - at, reach)
   end = if next_error < known_until or known_until >= left {
@@ -181,6 +254,13 @@ inline fn candidate(
   complexity: Int,
   end: Int,
 ) -> Candidate {
+  proved require done <= at and recording.start <= at < recording.end
+  proved require taps.bit_width() <= complexity <= max_length
+  proved require complexity < end <= min(recording.size - at, reach)
+
+  claim never panics
+  claim result.end == end and result.is_weighed(at - done, end)
+
   length = taps.bit_width()
 
   // If the taps predicted the last of the opening bits, the complexity would be less.
