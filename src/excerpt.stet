@@ -33,6 +33,10 @@ pub fn Sequence.of(take source: Source) -> Sequence {
   Sequence { source, size }
 }
 
+// The cores take a sequence's parts from `cores.fold`. A proof that they don't panic isn't told
+// which parts that hands out, or in what order, so they check.
+pub fn parts_were_mixed_up() -> never { panic("the cores mixed up the parts of a file") }
+
 pub fn Sequence.excerpt(self, start: Count, end: Count) -> Excerpt {
   require start <= end <= @size
 
@@ -86,6 +90,8 @@ pub inline fn Excerpt.field(self, at: Int, width: Width) -> u64 {
 pub inline fn Excerpt.copy_to(self, edit writer: Writer, start: Count, end: Count) {
   require start <= end
 
+  claim writer.size() == old writer.size() + (end - start)
+
   if end - start <= 64 { return writer.put(@field(start, end - start), end - start) }
   bytes = @bytes_at(start, (end + 7) / 8 - start / 8)
   writer.put_range(Bits.of(bytes), start % 8, start % 8 + (end - start))
@@ -94,6 +100,9 @@ pub inline fn Excerpt.copy_to(self, edit writer: Writer, start: Count, end: Coun
 // Whether the bits that start at `at` are the same as those of `other`, less its first `lead`.
 pub fn Excerpt.has_at(self, at: Count, other: Bits, lead: Count = 0) -> Bool {
   require lead <= other.size
+  proved require @start <= at and at + (other.size - lead) <= @end + 4 * margin_bytes
+
+  claim never panics
 
   if other.size - lead > @size - at { return false }
 

@@ -44,6 +44,11 @@ type Runs {
 // weighed once they've held for `min_evidence` bits more than twice that. If they don't, it can't
 // reach back, so it needs some 40 bits of evidence, and its furthest tap is far below the middle.
 pub inline fn quiet_lengths(recording: Excerpt, starts: [Count; lanes]) -> [i32; lanes] {
+  proved require every start in starts { recording.start <= start < recording.end }
+
+  claim never panics
+  claim every length in result { length <= window }
+
   var runs = Runs.new(recording, starts)
 
   // Fewer words are needed as the window is used up.

@@ -10,7 +10,7 @@ import ./excerpt { Sequence }
 import ./formats { Format }
 import ./listing
 import ./packing
-import ./sealer { Sealer }
+import ./sealer
 import ./section
 import ./source { Source }
 import ./stretches
@@ -122,7 +122,7 @@ fn pack(file: cli.FileOrDash, options: Pack) {
 
 fn write_packed(recording: Sequence, out: cli.FileOrDash) {
   path = ordinary_path(out) else {
-    packed = packing.pack(recording, Sealer.in_memory())
+    packed = packing.pack_in_memory(recording)
     return io.save_or_print(out.path(), add => packed.write_held(add))
   }
 
@@ -138,13 +138,12 @@ fn save_packed(recording: Sequence, path: Path, likely_size: Size) {
 
 fn try_to_save(recording: Sequence, path: Path, likely_size: Size) {
   file_changes.save_by_writer(path, (edit writer) => {
-    packed = packing.pack(recording, Sealer.onto(writer.take(), likely_size))
-    writer = packed.finish_file().into_writer()
+    writer = packing.pack_onto(recording, writer.take(), likely_size).into_writer()
   })
 }
 
 fn open_packed(file: cli.FileOrDash) -> unpacking.Packed {
-  claim never panics except [unpacking.parts_were_mixed_up]
+  claim never panics except [excerpt.parts_were_mixed_up]
 
   unpacking.open(Source.open(file.path()))
 }
@@ -167,7 +166,7 @@ fn unpack(file: cli.FileOrDash, options: Unpack) {
 }
 
 fn show(file: cli.FileOrDash) {
-  claim never panics except [unpacking.parts_were_mixed_up]
+  claim never panics except [excerpt.parts_were_mixed_up]
 
   packed = open_packed(file)
   io.with_stdout(add => listing.write(packed, add))

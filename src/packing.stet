@@ -5,12 +5,14 @@
 // that usually happens within a stretch or two. So the real search goes through the pieces in
 // order, only as far into each as it takes to meet the draft, and then takes the rest of that.
 import cores
+import file_changes
 import random
 import ./bits { Count, Writer }
 import ./body { Body }
 import ./envelope
-import ./excerpt { Excerpt, Sequence }
-import ./sealer { Sealer }
+import ./excerpt { Excerpt, Sequence, parts_were_mixed_up }
+import ./output { Output }
+import ./sealer { Sealer, too_large_to_count }
 import ./search { Match, Memo }
 import ./section { Section }
 import ./source { Source }
@@ -51,26 +53,84 @@ fn estimated_body_size(recording: Sequence, count: Size, sample_size: Count) -> 
   packed_sizes.sum() * (part_size / sample_size) / 8
 }
 
-// Adds the recording's packed body to `output`, and returns that.
-pub fn pack(recording: Sequence, take output: Sealer, sizes: Sizes = Sizes {}) -> Sealer {
+// What's promised of the file that a recording is packed to.
+pub spec fn is_file_for(file: [u8], recording: Sequence) -> Bool {
+  // Whatever the recording holds, it grows by only a few bytes.
+  envelope.is_intact(file) and file.size <= recording.source.size + 27
+}
+
+// Writes the packed file to a new writer. `likely_size` is a guess at the size of its body.
+pub fn pack_onto(
+  recording: Sequence,
+  take writer: file_changes.Writer,
+  likely_size: Size,
+) -> Output {
+  claim never panics except [parts_were_mixed_up, too_large_to_count]
+  claim if succeeds { is_file_for(result.contents, recording) }
+
+  packed = pack(recording, Sealer.onto(writer, likely_size), Sizes {})
+  proof {
+    envelope.a_sealed_body_opens(packed.body)
+    envelope.an_envelope_is_small(packed.body)
+  }
+
+  packed.finish_file()
+}
+
+// Returns a Sealer that holds the packed file.
+pub fn pack_in_memory(recording: Sequence, sizes: Sizes = Sizes {}) -> Sealer {
+  claim never panics except [parts_were_mixed_up, too_large_to_count]
+  claim if succeeds {
+    result.is_holding and is_file_for(envelope.sealed(result.body), recording)
+  }
+
+  packed = pack(recording, Sealer.in_memory(), sizes)
+  proof {
+    envelope.a_sealed_body_opens(packed.body)
+    envelope.an_envelope_is_small(packed.body)
+  }
+
+  packed
+}
+
+// Adds the recording's packed body to `empty`, and returns that.
+fn pack(recording: Sequence, take empty: Sealer, sizes: Sizes) -> Sealer {
+  proved require empty.size == 0
+
+  claim never panics except [parts_were_mixed_up, too_large_to_count]
+  claim if succeeds { result.goes_where(empty) }
+
+  // Only the last stretch's header can make the body larger than the recording.
+  claim if succeeds { result.size <= recording.source.size + 9 }
+
   // Each part is compared with the reading that it was packed from. So only this shows that the
   // parts are of one recording.
   claim if succeeds {
     after Source.read returned _ { Source.check_unchanged returned _ }
   }
 
-  piece = piece_size(recording, sizes)
-  var packer = cores.fold(
-    List.filled_by(recording.size.ceil_div(piece), k => k * piece),
-    :in_order,
-    Packer { body: Body.new(output) },
-    start => Draft.new(recording.excerpt(start, min(start + piece, recording.size))),
-    (edit so_far, take draft) => so_far.catch_up(recording, draft, sizes),
-  )
-
+  var packer = pack_matches(recording, empty, sizes)
   packer.body.keep(recording, recording.size)
   recording.source.check_unchanged()
   (take packer.body).finish()
+}
+
+// Packs the recording up to the end of its last match.
+fn pack_matches(recording: Sequence, take empty: Sealer, sizes: Sizes) -> Packer {
+  proved require empty.size == 0
+
+  claim never panics except [parts_were_mixed_up, too_large_to_count]
+  claim if succeeds { result.body.size() <= result.body.done <= recording.size }
+  claim if succeeds { result.body.sealer.goes_where(empty) }
+
+  piece = piece_size(recording, sizes)
+  cores.fold(
+    List.filled_by(recording.size.ceil_div(piece), k => Count(k * piece)),
+    :in_order,
+    Packer { body: Body.new(empty) },
+    start => Draft.new(recording, start, piece),
+    (edit so_far, take draft) => so_far.catch_up(recording, draft, sizes),
+  )
 }
 
 // A survey of noise wastes less in a large piece, but a short recording needs enough of them to
@@ -96,9 +156,25 @@ simd fn cut<E>(
   edit survey: Survey,
   is_enough: fn(Count) -> Bool fails E,
 ) -> Cuts {
+  proved require start <= part.start
+
+  claim never panics
+  claim if succeeds {
+    result.section.start == start and result.section.is_no_larger()
+  }
+
+  claim if succeeds { result.section.end <= min(result.at, part.size) }
+  claim if succeeds and result.left_out is some(found) {
+    search.is_worth_taking(found, part.size, result.section.end)
+  }
+
   var written = Writer.new(), done = start, at: Count = part.start, left_out: Match? = none
   var memo = Memo.new()
   while survey.next_match(part, done, edit at, edit memo) is some(found) {
+    invariant start <= done <= at and part.start <= at and written.size() <= done - start
+    invariant done == start or (part.start <= start and done <= search.horizon(part))
+    invariant left_out is none
+
     if done < part.start or search.may_go_on(found, part) {
       left_out = found
       break
@@ -115,21 +191,41 @@ simd fn cut<E>(
   Cuts { section, at, left_out }
 }
 
-data Draft { section: Section, at: Count, end: Count, survey: Survey }
+type Draft { section: Section, at: Count, end: Count, survey: Survey }
+  claim @section.end <= @at
 
-fn Draft.new(piece: Excerpt) -> Draft {
+fn Draft.new(recording: Sequence, start: Count, size: Count) -> Draft {
+  claim never panics except [parts_were_mixed_up]
+
+  if start > recording.size { parts_were_mixed_up() }
+  piece = recording.excerpt(start, min(start + size, recording.size))
   var survey = Survey.new()
   Cuts { section, at, .. } = cut(piece, piece.start, edit survey, _ => false)
   Draft { section, at, end: piece.end, survey }
 }
 
 // The real search. Its next run begins at `at`.
-data Packer { body: Body, at: Count = 0 }
+type Packer { body: Body, at: Count = 0 }
+  claim @body.done <= @at
+
+// Whether it has added only stretches that pay for themselves since `earlier`.
+spec fn Packer.follows(self, earlier: Packer, recording: Sequence) -> Bool {
+  @body.done <= recording.size
+    and @body.size() - @body.done <= earlier.body.size() - earlier.body.done
+    and @body.sealer.goes_where(earlier.body.sealer)
+}
 
 // Goes on to the end of the draft's piece, or further if a match does.
 fn Packer.catch_up(edit self, recording: Sequence, take draft: Draft, sizes: Sizes) {
+  claim never panics except [parts_were_mixed_up, too_large_to_count]
+  claim if succeeds { @follows(old self, recording) }
+
   var Draft { section, at, end, survey } = take draft
+  if max(max(end, section.end), @body.done) > recording.size { parts_were_mixed_up() }
   while @at < end {
+    invariant @follows(old self, recording) and section.end <= min(at, recording.size)
+    invariant @body.done <= @at
+
     if @at == @body.done and meets(edit section, @at) {
       @body.add(section)
       @at = at
@@ -139,13 +235,21 @@ fn Packer.catch_up(edit self, recording: Sequence, take draft: Draft, sizes: Siz
     @search(recording, end, edit survey, sizes, done => meets(edit section, done))
   }
 
-  while @at < end { @search(recording, end, edit survey, sizes, _ => false) }
+  while @at < end {
+    invariant @follows(old self, recording)
+
+    @search(recording, end, edit survey, sizes, _ => false)
+  }
 }
 
 // Whether the draft's search began afresh at this bit too. If so, the section now starts there.
 fn meets(edit section: Section, done: Count) -> Bool {
+  claim section.end == old section.end
+  claim if succeeds and result { section.is_no_larger() }
+
+  // What follows a match always pays for itself, but it's quicker to see that than to prove it.
   section.drop_before(done)
-  section.start == done and section.follows_match
+  section.start == done and section.follows_match and section.is_no_larger()
 }
 
 fn Packer.search<E>(
@@ -156,6 +260,10 @@ fn Packer.search<E>(
   sizes: Sizes,
   is_enough: fn(Count) -> Bool fails E,
 ) {
+  proved require @at < end <= recording.size
+
+  claim if succeeds { @follows(old self, recording) }
+
   part = recording.excerpt(@at, min(@at + sizes.step, end))
   cuts = cut(part, @body.done, edit survey, is_enough)
   @body.add(cuts.section)
@@ -170,6 +278,18 @@ fn Packer.search<E>(
 
 // Follows a match for as long as it holds, reading more at a time as it goes.
 fn extended(found: Match, recording: Sequence, sizes: Sizes) -> Match {
+  proved require found.end() <= recording.size
+
+  claim never panics
+  claim if succeeds {
+    result.start == found.start and result.end() <= recording.size
+  }
+
+  claim if succeeds {
+    result.played.count - result.played.packed_size()
+      >= found.played.count - found.played.packed_size()
+  }
+
   var end: Count = found.end(), step = sizes.step
   while end < recording.size {
     part = recording.excerpt(end, min(end + step, recording.size))
@@ -178,17 +298,22 @@ fn extended(found: Match, recording: Sequence, sizes: Sizes) -> Match {
     step = min(2 * step, max(sizes.piece / 8, 1))
   }
 
+  proof search.a_longer_stretch_saves_more(found.played.count, end - found.start)
   Match { ..found, played: Played { ..found.played, count: end - found.start } }
 }
 
 // Adds a match and the gap before it, either of which may be of any length.
 fn Packer.add_match(edit self, recording: Sequence, found: Match) {
+  proved require search.is_worth_taking(found, recording.size, @body.done)
+
+  claim never panics except [too_large_to_count]
+  claim if succeeds { @follows(old self, recording) }
+
+  @at = found.end()
   @body.keep(recording, found.start)
   var written = Writer.new()
   stretches.put_played(edit written, found.played)
   @body.add(Section.checked(written, found.start, found.end(), (position, played) => {
     recording.excerpt(position, position + played.size).has_at(position, played)
   }))
-
-  @at = found.end()
 }

@@ -5,7 +5,6 @@ import ./cabinet
 import ./excerpt { Excerpt, Sequence }
 import ./packing
 import ./plain
-import ./sealer { Sealer }
 import ./source { Source }
 
 pub type Part =
@@ -94,7 +93,7 @@ pub fn packed_bytes(
   sizes: packing.Sizes = packing.Sizes {},
 ) -> List<u8> {
   recording = Sequence { source: Source.of(bytes), size }
-  packing.pack(recording, Sealer.in_memory(), sizes).held_file()
+  packing.pack_in_memory(recording, sizes).held_file()
 }
 
 pub fn packed(flags: [Bool], sizes: packing.Sizes = packing.Sizes {}) -> List<u8> {

@@ -35,20 +35,29 @@ pub type Sealer {
 
 pub spec fn Sealer.has_file(self) -> Bool { @file is not none }
 
+// Whether it still has its file, or is still in memory, as it was.
+pub spec fn Sealer.goes_where(self, earlier: Sealer) -> Bool {
+  @has_file() == earlier.has_file() and if earlier.is_in_memory() { @is_in_memory() } else { true }
+}
+
+pub spec fn Sealer.is_in_memory(self) -> Bool { @is_holding and not @has_file() }
+
 pub fn Sealer.in_memory() -> Sealer { Sealer { file: none, header_room: 0 } }
 
 pub fn Sealer.onto(take file: file_changes.Writer, likely_size: Size) -> Sealer {
   Sealer { file: Output.new(file), header_room: envelope.header(likely_size).size }
 }
 
+pub fn too_large_to_count() -> never { panic("a packed file has over 2^56 bytes") }
+
 pub fn Sealer.add(edit self, bytes: [u8]) {
   claim if succeeds {
     @body == old @body + bytes and @has_file() == old @has_file()
   }
 
-  claim if old (@is_holding and not @has_file()) { succeeds and @is_holding }
+  claim never panics except [too_large_to_count]
 
-  size: Size = @size + bytes.size
+  size = Size.of(@size + bytes.size) else too_large_to_count()
   is_large = not @is_holding or size >= max_held or envelope.header(size).size >= @header_room
 
   // The file is only put back once it's up to date, so a failure can't leave it half written.
@@ -94,6 +103,9 @@ pub fn Sealer.held_file(self) -> List<u8> {
 
 // Completes the packed file, which has the writer that `onto` took.
 pub fn Sealer.finish_file(take self) -> Output {
+  proved require @has_file()
+
+  claim never panics
   claim if succeeds { result.contents == envelope.sealed(@body) }
 
   var file = @file.take() else panic("this sealer has no file")

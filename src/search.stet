@@ -33,9 +33,9 @@ inline fn saving(length: Width, count: Length, gap: Count) -> Int {
   count - stretches.played_size(length, count) - gap_header
 }
 
-pub spec fn is_worth_taking(found: Match, recording: Excerpt, done: Count) -> Bool {
+pub spec fn is_worth_taking(found: Match, recording_size: Count, done: Count) -> Bool {
   done <= found.start
-    and found.end() <= recording.size
+    and found.end() <= recording_size
     and stretches.kept_size(found.start - done) + found.played.packed_size() < found.end() - done
 }
 
@@ -118,7 +118,7 @@ pub simd fn next_match(
   require done <= at, recording.start <= at, limit <= recording.end
 
   claim never panics
-  claim if result is some(found) { is_worth_taking(found, recording, done) }
+  claim if result is some(found) { is_worth_taking(found, recording.size, done) }
   claim if result is some(found) {
     at - reach <= found.start <= at + max_length
       and at < limit
@@ -152,7 +152,7 @@ pub simd fn next_match(
   none
 }
 
-proof fn a_longer_stretch_saves_more(count: Length, more: Length) {
+pub proof fn a_longer_stretch_saves_more(count: Length, more: Length) {
   require count <= more
 
   claim count - stretches.header_size(count) <= more - stretches.header_size(more)

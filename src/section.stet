@@ -20,6 +20,12 @@ pub type Section {
   // Whether the search began afresh at `start`, as it does after each match.
   pub readonly follows_match: Bool = true,
 }
+  claim @body.start == 0 and @first <= @body.end == @body.size and @start <= @end
+
+// The number of bits that it takes in a body.
+pub fn Section.packed_size(self) -> Int { @body.size - @first }
+
+pub fn Section.is_no_larger(self) -> Bool { @packed_size() <= @end - @start }
 
 // This many bits are played and compared at a time.
 const piece_size = 8 << 16
@@ -32,6 +38,10 @@ pub fn Section.checked<E>(
   is_recorded: fn(Count, Bits) -> Bool fails E,
 ) -> Section fails Mismatch | E {
   require start <= end
+
+  claim if succeeds {
+    result.start == start and result.end == end and result.packed_size() == written.size()
+  }
 
   size = written.size()
   bytes = written.finish()
@@ -55,8 +65,12 @@ pub fn Section.checked<E>(
 
 // Drops the stretches that begin before this position in the recording.
 pub fn Section.drop_before(edit self, position: Count) fails Mismatch {
+  claim never panics
+  claim @end == old @end
+
   while @start < min(position, @end) {
     stretch = (stretches.read(@body, edit @first) catch _ { none }) else fail Mismatch {}
+    if stretch.count() > @end - @start { fail Mismatch {} }
     @start += stretch.count()
     @follows_match = stretch is :played(_)
   }

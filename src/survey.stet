@@ -10,6 +10,7 @@
 import ./bits { Count }
 import ./excerpt { Excerpt }
 import ./glance { lanes }
+import ./massey { window }
 import ./search { Match, Memo }
 
 const block_bits = 1 << 12
@@ -21,9 +22,11 @@ const patience = 1 << 14
 const few_lanes = 1
 
 // Where a path's first run in a block begins, and its first in the next, from each block's start.
-data Crossing { entry: u8, exit: u8 }
+data Crossing { entry: u8, exit: u8 } where exit < window
 
 pub type Survey { first_block: Count = 0, crossings: List<Crossing?> = [], is_made: Bool = false }
+  claim @crossings.is_empty()
+    or (@first_block + @crossings.size) * block_bits + window <= bits.max_count
 
 pub fn Survey.new() -> Survey { Survey {} }
 
@@ -36,9 +39,21 @@ pub inline fn Survey.next_match(
   edit at: Count,
   edit memo: Memo,
 ) -> Match? {
-  require done <= at
+  require done <= at, recording.start <= at
+
+  claim never panics
+  claim old at <= at
+  claim if result is some(found) {
+    search.is_worth_taking(found, recording.size, done) and at < recording.end
+  }
+
+  claim if result is some(found) {
+    found.start <= recording.end + window and found.end() <= search.horizon(recording)
+  }
 
   while at < recording.end {
+    invariant old at <= at
+
     next_block = (max(at, done + patience) / block_bits + 1) * block_bits
     if search.next_match(recording, done, edit at, min(next_block, recording.end), edit memo)
         is some(found) {
@@ -55,6 +70,9 @@ pub inline fn Survey.next_match(
 
 // Returns where the path from `start` first enters a block that it isn't known to cross.
 fn Survey.follow(self, start: Count) -> Count {
+  claim never panics
+  claim start <= result
+
   var at = start
   while @crossing_from(at) is some(crossing) { at = exit_of(at, crossing) }
   at
@@ -70,10 +88,39 @@ fn exit_of(at: Count, crossing: Crossing) -> Count {
 }
 
 // A lane has a share of the blocks, which ends at `share_end`. After that it's in the next lane's.
-data Lane { at: Count, share_end: Count }
+data Lane { at: Count, share_end: Int }
+
+spec fn Lane.is_within(self, start: Int, end: Int) -> Bool {
+  start <= @at < end and @at % block_bits < window
+}
+
+spec fn next_block_after(at: Int) -> Int { (at / block_bits + 1) * block_bits }
+
+// Whether every run from here to the block's end has all that it reads.
+spec fn can_cross(recording: Excerpt, at: Int) -> Bool {
+  max(recording.start, search.reach) <= at
+    and next_block_after(at) <= min(recording.end, recording.size - glance.bits_read)
+}
+
+spec fn are_crossing(recording: Excerpt, starts: [Count], busy: [Lane]) -> Bool {
+  starts.size >= busy.size
+    and (every start in starts { can_cross(recording, start) })
+    and every k, lane in busy { starts[k] / block_bits == lane.at / block_bits }
+}
+
+spec fn are_exits(exits: [Count?], busy: [Lane]) -> Bool {
+  exits.size >= busy.size and every k, lane in busy {
+    if exits[k] is some(exit) { 0 <= exit - next_block_after(lane.at) < window }
+  }
+}
 
 // Surveys the rest of the excerpt, from a run that's the first in its block.
 fn make(recording: Excerpt, start: Count) -> Survey {
+  proved require max(recording.start, search.reach) <= start < recording.end
+    and start % block_bits < window
+
+  claim never panics
+
   first_block = start / block_bits
   count = max(min(recording.end, recording.size - glance.bits_read) / block_bits - first_block, 0)
   end = (first_block + count) * block_bits
@@ -82,6 +129,8 @@ fn make(recording: Excerpt, start: Count) -> Survey {
   var busy = List<Lane>()
   share = count.ceil_div(lanes) * block_bits
   for k in 0..lanes {
+    invariant busy.size <= k and every lane in busy { lane.is_within(start, end) }
+
     at = first_block * block_bits + k * share
     if at < end {
       busy.push(Lane { at: max(at, start), share_end: at + share })
@@ -89,9 +138,19 @@ fn make(recording: Excerpt, start: Count) -> Survey {
   }
 
   while busy.size > few_lanes {
+    invariant busy.size <= lanes and every lane in busy { lane.is_within(start, end) }
+    invariant survey.first_block == first_block and survey.crossings.size == count
+
     exits = cross_blocks(recording, busy)
+    spec crossed = busy
     var kept = 0
     for k in 0..busy.size {
+      invariant kept <= k
+        and busy.size == crossed.size
+        and every lane in busy { lane.is_within(start, end) }
+      invariant every later in k..busy.size { busy[later] == crossed[later] }
+      invariant survey.first_block == first_block and survey.crossings.size == count
+
       Lane { at, share_end } = busy[k]
       next_block = (at / block_bits + 1) * block_bits
       if exits[k] is some(exit) {
@@ -117,18 +176,28 @@ fn make(recording: Excerpt, start: Count) -> Survey {
 // Takes each lane to its first run in the next block, or gives none if it finds a match on the way.
 simd fn cross_blocks(recording: Excerpt, busy: [Lane]) -> [Count?; lanes] {
   require 1 <= busy.size <= lanes
+  proved require every lane in busy { can_cross(recording, lane.at) }
+
+  claim never panics
+  claim are_exits(result, busy)
 
   var exits: [Count?; lanes] = [none; lanes], starts: [Count; lanes] = [busy[0].at; lanes]
-  var moving: u32 = 0
   for k, lane in busy {
+    invariant every start in starts { can_cross(recording, start) }
+    invariant every earlier in 0..k { starts[earlier] == busy[earlier].at }
+
     starts[k] = lane.at
-    moving |= u32(1) << k
   }
 
+  var moving = u16((1 << busy.size) - 1)
   while moving != 0 {
+    invariant are_crossing(recording, starts, busy) and are_exits(exits, busy)
+
     lengths = glance.quiet_lengths(recording, starts)
     var left = moving
     while left != 0 {
+      invariant are_crossing(recording, starts, busy) and are_exits(exits, busy)
+
       k = left.trailing_zeros()
       left &= left - 1
       at = starts[k]
@@ -142,7 +211,7 @@ simd fn cross_blocks(recording: Excerpt, busy: [Lane]) -> [Count?; lanes] {
         starts[k] = at + length
       } else {
         if length > 0 { exits[k] = at + length }
-        moving &= ~(u32(1) << k)
+        moving &= ~(u16(1) << k)
       }
     }
   }

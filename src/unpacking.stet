@@ -8,7 +8,7 @@ import parallel
 import ./bits { Bits, Count }
 import ./checksums
 import ./envelope
-import ./excerpt { Excerpt, Sequence }
+import ./excerpt { Excerpt, Sequence, parts_were_mixed_up }
 import ./index { Index, Leap }
 import ./pipeline
 import ./player { Cursor, Player }
@@ -56,9 +56,6 @@ fn Reading.new(body: Sequence, start: Count, sizes: Sizes) -> Reading {
   leaps = index.guess_leaps(part)
   Reading { part, checksum, block_checksums, leaps }
 }
-
-// A proof of no panics isn't told which items `cores.fold` hands out, or in what order.
-pub fn parts_were_mixed_up() -> never { panic("the cores mixed up the parts of a file") }
 
 fn checksums_of_blocks(part: Excerpt, sizes: Sizes) -> List<u32> {
   part.own_bytes().chunks(sizes.block / 8).map(block => crc.crc32(0, block))
