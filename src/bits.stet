@@ -3,6 +3,7 @@
 // The first bit of a sequence is the highest bit of its first byte. So a word that's loaded
 // big-endian has the earliest bit on top and the latest at the bottom, just as a shift register
 // holds them.
+part proofs/bits
 
 // A number of bits, or a position among them. The limit is what the largest list of bytes holds.
 pub const max_count = 1 << 59
@@ -10,6 +11,11 @@ pub type Count = Int where 0 <= it <= max_count
 
 // A number of bits that fits in a word.
 pub type Width = Int where 0 <= it <= 64
+
+// The lowest `width` bits of a word.
+pub spec fn lowest(word: u64, width: Int) -> u64 {
+  if width >= 64 { word } else { word & ~(~u64(0) <<% max(width, 0)) }
+}
 
 // The first `size` bits of `bytes`. Any others in the last byte aren't part of the sequence.
 pub data Bits { bytes: [u8], size: Count } where bytes.size == (size + 7) / 8

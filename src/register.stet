@@ -2,7 +2,9 @@
 //
 // A register's next bit is the XOR of some of the bits that it played before. Bit k of `taps`
 // selects the one that it played k + 1 steps ago, which is bit k of its `history`.
-import ./bits { Count, Width }
+part proofs/register
+
+import ./bits { Count, Width, lowest }
 
 pub const max_length = 64
 
@@ -12,7 +14,32 @@ pub data Register { taps: u64, state: u64 } where state.bit_width() <= taps.bit_
 
 pub fn Register.length(self) -> Width { @taps.bit_width() }
 
-pub inline fn next_bit(taps: u64, history: u64) -> u64 { u64((taps & history).count_ones() & 1) }
+// The register that goes a bit at a time, which the fast code claims to agree with.
+pub spec fn is_odd(word: u64) -> Bool {
+  opaque
+  word.count_ones() % 2 == 1
+}
+
+pub spec fn step(taps: u64, history: u64) -> u64 {
+  (history <<% 1) | (if is_odd(taps & history) { 1 } else { 0 })
+}
+
+pub spec fn stepped(taps: u64, history: u64, count: Int) -> u64 {
+  decreases count
+
+  if count <= 0 { history } else { step(taps, stepped(taps, history, count - 1)) }
+}
+
+// What it plays at this position is at the top of its state by then.
+pub spec fn Register.bit(self, at: Int) -> Bool {
+  has_bit(stepped(@taps, @state, at), @length() - 1)
+}
+
+pub inline fn next_bit(taps: u64, history: u64) -> u64 {
+  claim result == if is_odd(taps & history) { 1 } else { 0 }
+
+  u64((taps & history).count_ones() & 1)
+}
 
 // Returns the register as it is once it has played `count` bits, in time that goes by the count's
 // number of digits.
@@ -21,19 +48,34 @@ pub inline fn next_bit(taps: u64, history: u64) -> u64 { u64((taps & history).co
 // x^count modulo that polynomial, which is a sum of fewer steps than the register has bits.
 pub fn Register.after(self, count: Count) -> Register {
   claim never panics
-  claim result.taps == @taps
+  claim result.taps == @taps and result.state == lowest(stepped(@taps, @state, count), @length())
 
   length = @length()
+  proof bits.all_of_it(@state, length)
   if length == 0 or count == 0 { return self }
 
   // Here a polynomial's highest term, x^(length - 1), is in bit 0, as it is in the taps.
   var power = u64(1) << (length - 1)
+  prove count >> u64(count).bit_width() == 0
   for digit in reverse 0..u64(count).bit_width() {
-    power = evaluate(power, length, power, sum => times_x(sum, @taps))
+    invariant power == x_to_the(count >> digit, @taps)
+
+    proof squaring_doubles(@taps, count >> (digit + 1))
+    prove count >> digit == 2 * (count >> (digit + 1)) + ((count >> digit) & 1)
+    power = squared(power, @taps)
     if (count >> digit) & 1 == 1 { power = times_x(power, @taps) }
   }
 
-  history = evaluate(power, length, @state, sum => (sum <<% 1) | next_bit(@taps, sum))
+  // This applies that polynomial to the state, by Horner's rule.
+  var history = u64(0)
+  for k in 0..length {
+    invariant history == partial_jump(power, @state, @taps, k)
+
+    history = ((history <<% 1) | next_bit(@taps, history)) ^ term(power, k, @state)
+  }
+
+  proof a_jump_lands(self, count)
+  prove bits.top_bits(history <<% (64 - length), length) == lowest(history, length) by bits
   Register { taps: @taps, state: bits.top_bits(history <<% (64 - length), length) }
 }
 
@@ -41,9 +83,23 @@ inline fn times_x(polynomial: u64, taps: u64) -> u64 {
   (polynomial >> 1) ^ ((polynomial & 1) * taps)
 }
 
-// Applies a polynomial in `step` to `start`, by Horner's rule.
-inline fn evaluate(polynomial: u64, length: Width, start: u64, step: fn(u64) -> u64) -> u64 {
+inline fn squared(polynomial: u64, taps: u64) -> u64 {
+  claim result == partial_product(polynomial, polynomial, taps, taps.bit_width())
+
   var sum = u64(0)
-  for k in 0..length { sum = step(sum) ^ (((polynomial >> k) & 1) * start) }
+  for k in 0..taps.bit_width() {
+    invariant sum == partial_product(polynomial, polynomial, taps, k)
+
+    sum = times_x(sum, taps) ^ term(polynomial, k, polynomial)
+  }
+
   sum
+}
+
+inline fn term(polynomial: u64, k: Int, value: u64) -> u64 {
+  require 0 <= k < 64
+
+  claim result == if has_bit(polynomial, k) { value } else { 0 }
+
+  ((polynomial >> k) & 1) * value
 }
