@@ -17,6 +17,15 @@ pub spec fn lowest(word: u64, width: Int) -> u64 {
   if width >= 64 { word } else { word & ~(~u64(0) <<% max(width, 0)) }
 }
 
+pub spec fn bit_at(bytes: [u8], at: Int) -> Bool {
+  0 <= at < 8 * bytes.size and has_bit(bytes[at / 8], 7 - at % 8)
+}
+
+// Whether the top `count` bits of `word` are those that start at `at`.
+pub spec fn begins_with(word: u64, count: Int, bytes: [u8], at: Int) -> Bool {
+  every k in 0..count { has_bit(word, 63 - k) == bit_at(bytes, at + k) }
+}
+
 // The first `size` bits of `bytes`. Any others in the last byte aren't part of the sequence.
 pub data Bits { bytes: [u8], size: Count } where bytes.size == (size + 7) / 8
 
@@ -56,6 +65,9 @@ inline fn word_at(bytes: [u8], at: Int) -> u64 {
 pub inline fn shifted_word(bytes: [u8], shift: Int) -> u64 {
   require bytes.size == 9, 0 <= shift < 8
 
+  claim begins_with(result, 64, bytes, shift)
+
+  proof a_load_has_its_bits(bytes, 0)
   (bytes.load_be64(0) <<% shift) | (u64(bytes[8]) >> (8 - shift))
 }
 

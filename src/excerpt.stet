@@ -15,6 +15,16 @@ pub type Excerpt {
   pub readonly size: Count,
 } where start <= end <= size, bytes.size == (end + 7) / 8 - start / 8 + 2 * margin_bytes
 
+// The bit at this position, which may be in a margin.
+pub spec fn Excerpt.bit(self, at: Int) -> Bool {
+  bits.bit_at(@bytes, at - 8 * (@start / 8 - margin_bytes))
+}
+
+// Whether the top `count` bits of `word` are those that start at `at`.
+pub spec fn Excerpt.has_word(self, at: Int, word: u64, count: Int) -> Bool {
+  every k in 0..count { has_bit(word, 63 - k) == @bit(at + k) }
+}
+
 pub fn Excerpt.of(whole: Bits) -> Excerpt { Excerpt.of_start(whole, whole.size) }
 
 // The first bits of a sequence that has `size`.
@@ -60,6 +70,9 @@ pub fn Sequence.excerpt(self, start: Count, end: Count) -> Excerpt {
 
 // Returns `count` bytes, from the one that holds bit `at`.
 pub inline fn Excerpt.bytes_at(self, at: Int, count: Size) -> [u8] {
+  claim result.size == count
+  claim every k in 0..8 * count { bits.bit_at(result, k) == @bit(8 * (at >> 3) + k) }
+
   first = (at >> 3) - ((@start >> 3) - margin_bytes)
   @bytes[first..first + count]
 }
@@ -70,13 +83,21 @@ pub spec fn Excerpt.is_whole_bytes(self) -> Bool { @start % 8 == 0 and @end % 8 
 pub fn Excerpt.own_bytes(self) -> [u8] { @bytes[margin_bytes..@bytes.size - margin_bytes] }
 
 // Returns the 64 bits that start at `at`, with the first on top.
-pub inline fn Excerpt.word(self, at: Int) -> u64 { bits.shifted_word(@bytes_at(at, 9), at & 7) }
+pub inline fn Excerpt.word(self, at: Int) -> u64 {
+  claim @has_word(at, result, 64)
+
+  bits.shifted_word(@bytes_at(at, 9), at & 7)
+}
 
 pub const short_word_size = 57
 
 // Like `word`, and quicker, but only the first `short_word_size` bits are sure to be there.
 pub inline fn Excerpt.short_word(self, at: Int) -> u64 {
-  @bytes_at(at, 8).load_be64(0) <<% (at & 7)
+  claim @has_word(at, result, short_word_size)
+
+  bytes = @bytes_at(at, 8)
+  proof bits.a_load_has_its_bits(bytes, 0)
+  bytes.load_be64(0) <<% (at & 7)
 }
 
 // Returns the `width` bits that start at `at`, as a number whose lowest bit is the last of them.

@@ -35,6 +35,26 @@ pub spec fn Register.bit(self, at: Int) -> Bool {
   has_bit(stepped(@taps, @state, at), @length() - 1)
 }
 
+// A register's history `count` bits into `word`, which follows the 64 bits `before`.
+pub spec fn history_in(before: u64, word: u64, count: Int) -> u64 {
+  if count <= 0 { return before }
+  if count >= 64 { word } else { (before <<% count) | (word >> (64 - count)) }
+}
+
+// Whether `errors` has a 1 for just those bits of `word` that the taps predict wrongly.
+pub spec fn are_errors(errors: u64, taps: u64, before: u64, word: u64) -> Bool {
+  every k in 0..64 {
+    has_bit(errors, 63 - k) == (has_bit(word, 63 - k) != is_odd(taps & history_in(before, word, k)))
+  }
+}
+
+// What one tap predicts for each bit of `word`.
+pub spec fn delayed(before: u64, word: u64, tap: Int) -> u64 {
+  require 0 <= tap < 64
+
+  ((word >> 1) >> tap) ^ (before <<% (63 - tap))
+}
+
 pub inline fn next_bit(taps: u64, history: u64) -> u64 {
   claim result == if is_odd(taps & history) { 1 } else { 0 }
 

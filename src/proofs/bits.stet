@@ -31,3 +31,17 @@ pub proof fn all_of_it(word: u64, width: Int) {
 
   claim lowest(word, width) == word by bits
 }
+
+pub proof fn a_load_has_its_bits(bytes: [u8], first: Int) {
+  require 0 <= first, first + 8 <= bytes.size
+
+  claim begins_with(bytes.load_be64(first), 64, bytes, 8 * first)
+}
+
+pub proof fn a_slice_has_its_bits(bytes: [u8], first: Int, last: Int) {
+  require 0 <= first <= last <= bytes.size
+
+  claim every k in 0..8 * (last - first) {
+    bit_at(bytes[first..last], k) == bit_at(bytes, 8 * first + k)
+  }
+}

@@ -132,6 +132,51 @@ pub proof fn plays_on(register: Register, later: Register, count: Int, at: Int) 
   steps_add(register.taps, register.state, count, at)
 }
 
+pub proof fn errors_of_no_taps(before: u64, word: u64) {
+  claim are_errors(word, 0, before, word)
+
+  parity_of_one_tap(0, 0)
+}
+
+pub proof fn errors_of_one_more_tap(errors: u64, taps: u64, before: u64, word: u64, tap: Int) {
+  require 0 <= tap < 64, are_errors(errors, taps, before, word)
+
+  spec more = taps ^ (u64(1) <<% tap)
+  claim are_errors(errors ^ delayed(before, word, tap), more, before, word)
+
+  prove every k in 0..64 {
+    has_bit(errors ^ delayed(before, word, tap), 63 - k)
+      == (has_bit(word, 63 - k) != is_odd(more & history_in(before, word, k)))
+  } by {
+    history = history_in(before, word, k)
+    prove more & history == (taps & history) ^ ((u64(1) <<% tap) & history)
+    parity_is_linear(taps & history, (u64(1) <<% tap) & history)
+    parity_of_one_tap(history, tap)
+    a_tap_is_a_delay(before, word, tap, k)
+  }
+}
+
+proof fn a_tap_is_a_delay(before: u64, word: u64, tap: Int, k: Int) {
+  require 0 <= tap < 64, 0 <= k < 64
+
+  claim has_bit(delayed(before, word, tap), 63 - k) == has_bit(history_in(before, word, k), tap)
+
+  history_has_bits(before, word, k)
+}
+
+pub proof fn history_has_bits(before: u64, word: u64, count: Int) {
+  require 0 <= count < 64
+
+  claim every place in 0..64 {
+    has_bit(history_in(before, word, count), place)
+      == if place < count {
+        has_bit(word, 64 - count + place)
+      } else {
+        has_bit(before, place - count)
+      }
+  }
+}
+
 // The rest is about `after`. Multiplying a polynomial by x is the transpose of a step.
 
 spec fn times_x_to_the(polynomial: u64, taps: u64, power: Int) -> u64 {
