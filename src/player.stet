@@ -210,6 +210,8 @@ inline fn put_steps(
   at: Count,
   count: Count,
 ) {
+  proved require stepper.taps.bit_width() <= 4 * places
+
   var history = state
   put_words(edit output, at, count, () => {
     history = stepper.next_word(history, places)

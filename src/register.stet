@@ -25,6 +25,8 @@ pub spec fn step(taps: u64, history: u64) -> u64 {
 }
 
 pub spec fn stepped(taps: u64, history: u64, count: Int) -> u64 {
+  opaque
+
   decreases count
 
   if count <= 0 { history } else { step(taps, stepped(taps, history, count - 1)) }
@@ -43,6 +45,7 @@ pub spec fn history_in(before: u64, word: u64, count: Int) -> u64 {
 
 // Whether `errors` has a 1 for just those bits of `word` that the taps predict wrongly.
 pub spec fn are_errors(errors: u64, taps: u64, before: u64, word: u64) -> Bool {
+  opaque
   every k in 0..64 {
     has_bit(errors, 63 - k) == (has_bit(word, 63 - k) != is_odd(taps & history_in(before, word, k)))
   }

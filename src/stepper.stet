@@ -3,12 +3,19 @@
 //
 // A recording may have a new register every few hundred bits, so the table has to be quick to
 // build.
-import ./register
+part proofs/impulse, proofs/stepper
+
+import ./bits { lowest }
+import ./register { stepped }
 
 // The groups past the register's length lead to nothing, and are all zeros.
 pub type Stepper { pub readonly taps: u64 = 0, by_nibble: [[u64; 16]; 16] = [[0; 16]; 16] }
+  claim every place in 0..16 { is_row(@by_nibble[place], @taps, place) }
 
-pub fn Stepper.new() -> Stepper { Stepper {} }
+pub fn Stepper.new() -> Stepper {
+  prove every place in 0..16 { is_row([0; 16], 0, place) } by { nothing_follows_old_bits(0, place) }
+  Stepper {}
+}
 
 // Only the groups that the register has are built, so it can't be shorter than the last one.
 pub inline fn Stepper.set(edit self, taps: u64) {
@@ -17,32 +24,66 @@ pub inline fn Stepper.set(edit self, taps: u64) {
   claim never panics
   claim @taps == taps
 
+  spec places = (taps.bit_width() + 3) / 4
+  prove every place in places..16 { is_row(@by_nibble[place], taps, place) } by {
+    nothing_follows_old_bits(@taps, place)
+    nothing_follows_old_bits(taps, place)
+  }
+
+  proof nothing_follows_old_bits(taps, places)
   @taps = taps
   response = impulse(taps)
   var later = u64(0)
   for place in reverse 0..(taps.bit_width() + 3) / 4 {
+    invariant later == response_to(taps, 4 * place)
+    invariant every built in place..16 { is_row(@by_nibble[built], taps, built) }
+
     // A 1 in bit k of the history feeds an impulse in at once if it's tapped. From the next step
     // on, it acts as a 1 in bit k + 1 does.
     var by_bit = [u64(0); 4]
     tapped = taps >> (4 * place)
     for k in reverse 0..4 {
-      later = (response & (u64(0) -% ((tapped >> k) & 1))) ^ (later >> 1)
+      invariant later == response_to(taps, 4 * place + k)
+      invariant every done in k..4 { by_bit[done] == response_to(taps, 4 * place + done) }
+
+      proof one_bit_nearer(taps, 4 * place + k)
+      prove has_bit(tapped, k) == has_bit(taps, 4 * place + k)
+      later = if_set(tapped, k, response) ^ (later >> 1)
       by_bit[k] = later
     }
 
-    var lower = [u64(0); 8]
-    for k in 0..3 {
-      for nibble in 0..8 { lower[nibble] ^= by_bit[k] & has_bit[k][nibble] }
+    fill_row(edit @by_nibble[place], by_bit)
+    prove every nibble in 0..16 {
+      @by_nibble[place][nibble] == stepped(taps, u64(nibble) <<% (4 * place), 64)
+    } by {
+      a_nibble_is_its_bits(taps, place, by_bit, nibble)
     }
-
-    for nibble in 0..8 { @by_nibble[place][nibble] = lower[nibble] }
-    for nibble in 0..8 { @by_nibble[place][8 + nibble] = lower[nibble] ^ by_bit[3] }
   }
+}
+
+inline fn if_set(word: u64, place: Int, value: u64) -> u64 {
+  require 0 <= place < 64
+
+  claim result == if has_bit(word, place) { value } else { 0 }
+
+  value & (u64(0) -% ((word >> place) & 1))
+}
+
+inline fn fill_row(edit row: [u64; 16], by_bit: [u64; 4]) {
+  claim every nibble in 0..16 { row[nibble] == sum_for(nibble, by_bit) }
+
+  var lower = [u64(0); 8]
+  for k in 0..3 {
+    for nibble in 0..8 { lower[nibble] ^= by_bit[k] & with_bit[k][nibble] }
+  }
+
+  for nibble in 0..8 { row[nibble] = lower[nibble] }
+  for nibble in 0..8 { row[8 + nibble] = lower[nibble] ^ by_bit[3] }
 }
 
 const yes = ~u64(0)
 
-const has_bit: [[u64; 8]; 3] = [
+const with_bit: [[u64; 8]; 3] = [
   [0, yes, 0, yes, 0, yes, 0, yes],
   [0, 0, yes, yes, 0, 0, yes, yes],
   [0, 0, 0, 0, yes, yes, yes, yes],
@@ -51,6 +92,11 @@ const has_bit: [[u64; 8]; 3] = [
 // Returns the 64 bits that follow `history`. The register has at most `places` groups of four bits.
 pub inline fn Stepper.next_word(self, history: u64, places: Int) -> u64 {
   require places is 4 | 8 | 12 | 16
+  proved require @taps.bit_width() <= 4 * places
+
+  claim result == stepped(@taps, history, 64)
+
+  proof all_groups(@taps, history)
 
   // The sums are paired off, so that each load doesn't wait for all those before it.
   var word = @sum_of_four(history, 0)
@@ -61,11 +107,20 @@ pub inline fn Stepper.next_word(self, history: u64, places: Int) -> u64 {
 }
 
 inline fn Stepper.sum_of_four(self, history: u64, first: Int) -> u64 {
+  proved require first is 0 | 4 | 8 | 12
+
+  claim result == stepped(@taps, groups(history, first, 4), 64)
+
+  proof four_groups(@taps, history, first)
   (@entry(history, first) ^ @entry(history, first + 1))
     ^ (@entry(history, first + 2) ^ @entry(history, first + 3))
 }
 
 inline fn Stepper.entry(self, history: u64, place: Int) -> u64 {
+  proved require 0 <= place < 16
+
+  claim result == stepped(@taps, groups(history, place, 1), 64)
+
   @by_nibble[place][Int((history >> (4 * place)) & 15)]
 }
 
@@ -74,16 +129,43 @@ inline fn Stepper.entry(self, history: u64, place: Int) -> u64 {
 // C(x) * C(x^2) * C(x^4) and so on, and few of those factors reach into one word.
 pub inline fn next_word_of_two_taps(taps: u64, history: u64) -> u64 {
   require taps != 0
+  proved require taps.count_ones() == 2
 
   claim never panics
   claim terminates
+  claim result == stepped(taps, history, 64)
 
   var near = taps.trailing_zeros(), far = taps.bit_width() - 1
   var word = (history <<% (63 - near)) ^ (history <<% (63 - far))
+  spec (nearest, furthest, fed) = (near, far, word)
+  proof two_bits(taps)
   loop {
+    invariant 0 <= near <= far < 64
+    invariant by_two_taps(word, nearest, furthest) == by_two_taps(fed, near, far)
+
+    proof {
+      down_is_a_shift(word, near)
+      down_is_a_shift(word, far)
+      factors_commute(word, near, far, nearest, furthest)
+      a_factor_squared(fed, near, far)
+    }
+
+    spec expected = by_two_taps(word, near, far)
     halved = word >> 1
     word ^= (halved >> near) ^ (halved >> far)
-    if near >= 31 { return word }
+    prove word == expected
+    if near >= 31 {
+      proof {
+        down_is_a_shift(fed, 63)
+        prove down(fed, 63) == 0
+        prove by_two_taps(word, nearest, furthest) == by_two_taps(fed, 63, 63)
+        prove by_two_taps(fed, 63, 63) == fed
+        two_taps_are_played(history, word, nearest, furthest)
+      }
+
+      return word
+    }
+
     (near, far) = (2 * near + 1, min(2 * far + 1, 63))
   }
 }
@@ -93,12 +175,21 @@ pub inline fn next_word_of_two_taps(taps: u64, history: u64) -> u64 {
 // That's the power series 1 / C(x), where C is the taps' polynomial. Over GF(2), C(x)^2 is C(x^2),
 // so the series is C(x) * C(x^2) * C(x^4) / C(x^8). The last factor has only eight terms in a word.
 inline fn impulse(taps: u64) -> u64 {
+  claim result == stepped(taps, 1, 63)
+
   polynomial = (taps <<% 1) | 1
+  proof the_table_inverts(Int(taps & 127))
   squared = spread(polynomial)
   by_four = times(eighth_powers[Int(taps & 127)], spread(squared))
   by_two = times(by_four, squared)
   series = times(by_two & every_fourth, polynomial)
     ^ (times((by_two >> 2) & every_fourth, polynomial) <<% 2)
+  proof {
+    even_terms_split(by_two, polynomial)
+    the_series_inverts(taps)
+    the_inverse_is_the_impulse(taps, series)
+  }
+
   series.reverse_bits()
 }
 
@@ -120,6 +211,9 @@ fn eighth_power_table() -> [u64; 128] {
 
 // Moves bit k to bit 2k, which squares a polynomial.
 inline fn spread(polynomial: u64) -> u64 {
+  claim result & ~every_other == 0
+  claim if polynomial & ~every_other == 0 { result & ~every_fourth == 0 }
+
   var word = polynomial & 0xffff_ffff
   word = (word | (word << 16)) & 0x0000_ffff_0000_ffff
   word = (word | (word << 8)) & 0x00ff_00ff_00ff_00ff
@@ -128,17 +222,34 @@ inline fn spread(polynomial: u64) -> u64 {
   (word | (word << 1)) & 0x5555_5555_5555_5555
 }
 
+const every_other: u64 = 0x5555_5555_5555_5555
 const every_fourth: u64 = 0x1111_1111_1111_1111
 
 // Multiplies two polynomials, and drops the terms from x^64 on. The first has only every fourth
 // term, so an integer product's carries fall in the gaps, and can be masked off.
 inline fn times(sparse: u64, polynomial: u64) -> u64 {
-  times_class(sparse, polynomial, every_fourth)
-    | times_class(sparse, polynomial, every_fourth << 1)
-    | times_class(sparse, polynomial, every_fourth << 2)
-    | times_class(sparse, polynomial, every_fourth << 3)
+  proved require sparse & ~every_fourth == 0
+
+  claim result == product(sparse, polynomial)
+  claim if polynomial & ~every_fourth == 0 { result & ~every_fourth == 0 }
+  claim if polynomial & ~every_other == 0 { result & ~every_other == 0 }
+
+  proof four_classes(sparse, polynomial)
+  times_class(sparse, polynomial, 0)
+    | times_class(sparse, polynomial, 1)
+    | times_class(sparse, polynomial, 2)
+    | times_class(sparse, polynomial, 3)
 }
 
-inline fn times_class(sparse: u64, polynomial: u64, mask: u64) -> u64 {
+inline fn times_class(sparse: u64, polynomial: u64, class: Int) -> u64 {
+  require 0 <= class < 4
+  proved require sparse & ~every_fourth == 0
+
+  spec part = polynomial & (every_fourth << class)
+  claim result == product(sparse, part) and result & ~(every_fourth << class) == 0
+  claim if part == 0 { result == 0 }
+
+  proof carries_fall_in_the_gaps(sparse, part, class)
+  mask = every_fourth << class
   (sparse *% (polynomial & mask)) & mask
 }

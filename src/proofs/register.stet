@@ -43,6 +43,12 @@ pub proof fn steps_are_linear(taps: u64, first: u64, second: u64, count: Int) {
   }
 }
 
+pub proof fn zero_stays_zero(taps: u64, count: Int) {
+  claim stepped(taps, 0, count) == 0
+
+  steps_are_linear(taps, 0, 0, count)
+}
+
 // A bit moves up the history by one at each step.
 pub proof fn history_moves_up(taps: u64, history: u64, count: Int, place: Int) {
   require 0 <= count, 0 <= place, place + count < 64
@@ -175,6 +181,33 @@ pub proof fn history_has_bits(before: u64, word: u64, count: Int) {
         has_bit(before, place - count)
       }
   }
+}
+
+// Where there are no errors, the word is what the register plays.
+pub proof fn no_errors_are_steps(
+  errors: u64,
+  taps: u64,
+  before: u64,
+  word: u64,
+  from: Int,
+  to: Int,
+) {
+  require 0 <= from <= to <= 64, are_errors(errors, taps, before, word)
+  require every k in from..to { not has_bit(errors, 63 - k) }
+
+  claim history_in(before, word, to) == stepped(taps, history_in(before, word, from), to - from)
+
+  if from < to {
+    no_errors_are_steps(errors, taps, before, word, from, to - 1)
+    history_takes_a_bit(before, word, to - 1)
+  }
+}
+
+proof fn history_takes_a_bit(before: u64, word: u64, k: Int) {
+  require 0 <= k < 64
+
+  claim history_in(before, word, k + 1)
+    == (history_in(before, word, k) <<% 1) | (if has_bit(word, 63 - k) { 1 } else { 0 }) by bits
 }
 
 // The rest is about `after`. Multiplying a polynomial by x is the transpose of a step.
