@@ -20,6 +20,15 @@ pub spec fn Excerpt.bit(self, at: Int) -> Bool {
   bits.bit_at(@bytes, at - 8 * (@start / 8 - margin_bytes))
 }
 
+pub spec fn Excerpt.flags(self, start: Int, end: Int) -> [Bool] {
+  opaque
+
+  claim result.size == max(end - start, 0)
+  claim every k in 0..result.size { result[k] == @bit(start + k) }
+
+  range_list(start, end).map(at => @bit(at))
+}
+
 // Whether the top `count` bits of `word` are those that start at `at`.
 pub spec fn Excerpt.has_word(self, at: Int, word: u64, count: Int) -> Bool {
   every k in 0..count { has_bit(word, 63 - k) == @bit(at + k) }
@@ -102,7 +111,7 @@ pub inline fn Excerpt.short_word(self, at: Int) -> u64 {
 
 // Returns the `width` bits that start at `at`, as a number whose lowest bit is the last of them.
 pub inline fn Excerpt.field(self, at: Int, width: Width) -> u64 {
-  claim result.bit_width() <= width
+  claim result.bit_width() <= width and bits.digits(result, width) == @flags(at, at + width)
 
   bits.top_bits(@word(at), width)
 }
@@ -112,9 +121,11 @@ pub inline fn Excerpt.copy_to(self, edit writer: Writer, start: Count, end: Coun
   require start <= end
 
   claim writer.size() == old writer.size() + (end - start)
+  claim writer.flags() == old writer.flags() + @flags(start, end)
 
   if end - start <= 64 { return writer.put(@field(start, end - start), end - start) }
   bytes = @bytes_at(start, (end + 7) / 8 - start / 8)
+  prove bits.flags_of(bytes, start % 8, start % 8 + (end - start)) == @flags(start, end)
   writer.put_range(Bits.of(bytes), start % 8, start % 8 + (end - start))
 }
 
@@ -124,6 +135,10 @@ pub fn Excerpt.has_at(self, at: Count, other: Bits, lead: Count = 0) -> Bool {
   proved require @start <= at and at + (other.size - lead) <= @end + 4 * margin_bytes
 
   claim never panics
+  claim if result {
+    at + other.size - lead <= @size
+      and every k in lead..other.size { bits.bit_at(other.bytes, k) == @bit(at - lead + k) }
+  }
 
   if other.size - lead > @size - at { return false }
 
@@ -132,6 +147,7 @@ pub fn Excerpt.has_at(self, at: Count, other: Bits, lead: Count = 0) -> Bool {
   last = max(other.size.round_down(8), first)
   whole = other.bytes[first / 8..last / 8]
   shifted = at - lead + first
+  proof bits.a_slice_has_its_bits(other.bytes, first / 8, last / 8)
   @field(at, first - lead) == other.field(lead, first - lead)
     and bits.is_shifted(@bytes_at(shifted, whole.size + 1), shifted % 8, whole)
     and @field(at - lead + last, other.size - last) == other.field(last, other.size - last)

@@ -45,3 +45,78 @@ pub proof fn a_slice_has_its_bits(bytes: [u8], first: Int, last: Int) {
     bit_at(bytes[first..last], k) == bit_at(bytes, 8 * first + k)
   }
 }
+
+proof fn shifted_bytes_have_shifted_bits(source: [u8], shift: Int, target: [u8]) {
+  require source.size == target.size + 1, 0 <= shift < 8
+  require every at in 0..target.size {
+    target[at] == shifted_byte(source[at], source[at + 1], shift)
+  }
+
+  claim every k in 0..8 * target.size { bit_at(target, k) == bit_at(source, shift + k) }
+
+  prove every k in 0..8 * target.size { bit_at(target, k) == bit_at(source, shift + k) } by {
+    a_shifted_byte_has_bits(source[k / 8], source[k / 8 + 1], shift, k % 8)
+  }
+}
+
+proof fn a_shifted_byte_has_bits(first: u8, second: u8, shift: Int, k: Int) {
+  require 0 <= shift < 8, 0 <= k < 8
+
+  claim has_bit(shifted_byte(first, second, shift), 7 - k)
+    == if k + shift < 8 { has_bit(first, 7 - k - shift) } else { has_bit(second, 15 - k - shift) }
+}
+
+pub proof fn bytes_are_appended(first: [u8], second: [u8]) {
+  claim flags_of(first + second, 0, 8 * (first.size + second.size))
+    == flags_of(first, 0, 8 * first.size) + flags_of(second, 0, 8 * second.size)
+
+  a_slice_has_its_bits(first + second, 0, first.size)
+  a_slice_has_its_bits(first + second, first.size, first.size + second.size)
+}
+
+proof fn a_word_is_appended(earlier: [u8], bytes: [u8], word: u64) {
+  require bytes.size == earlier.size + 8,
+    bytes[..earlier.size] == earlier,
+    bytes.load_be64(earlier.size) == word
+
+  claim flags_of(bytes, 0, 8 * bytes.size)
+    == flags_of(earlier, 0, 8 * earlier.size) + digits(word, 64)
+
+  a_slice_has_its_bits(bytes, 0, earlier.size)
+  a_load_has_its_bits(bytes, earlier.size)
+}
+
+proof fn a_field_is_added(pending: u64, size: Int, value: u64, width: Int) {
+  require 0 <= size < 64, 0 < width <= 64, every k in size..64 { not has_bit(pending, 63 - k) }
+
+  spec aligned = value <<% (64 - width)
+  claim every k in 0..64 {
+    has_bit(pending | (aligned >> size), 63 - k)
+      == if k < size { has_bit(pending, 63 - k) } else { has_bit(value, width - 1 - (k - size)) }
+  }
+
+  claim size == 0 or every k in 0..64 {
+    has_bit(aligned <<% (64 - size), 63 - k) == has_bit(value, width - 1 - (k + 64 - size))
+  }
+
+  prove every k in 0..64 { has_bit(aligned, 63 - k) == has_bit(value, width - 1 - k) }
+  prove every k in 0..64 {
+    has_bit(aligned >> size, 63 - k) == has_bit(aligned, 63 - (k - size))
+  }
+
+  prove size == 0 or every k in 0..64 {
+    has_bit(aligned <<% (64 - size), 63 - k) == has_bit(aligned, 63 - (k + 64 - size))
+  }
+}
+
+proof fn the_last_bytes(bytes: [u8], pending: u64, last: [u8], size: Int) {
+  require 0 <= size < 64, last == pending.be_bytes()[..(size + 7) / 8]
+
+  claim flags_of(bytes + last, 0, 8 * bytes.size + size)
+    == flags_of(bytes, 0, 8 * bytes.size) + digits(pending, 64)[..size]
+
+  prove every k in 0..size { bit_at(last, k) == has_bit(pending, 63 - k) } by { cases k / 8 }
+
+  a_slice_has_its_bits(bytes + last, 0, bytes.size)
+  a_slice_has_its_bits(bytes + last, bytes.size, bytes.size + last.size)
+}
