@@ -2,10 +2,11 @@
 //
 // It has a margin on either side, so that the hot loops can read whole words and vectors without
 // testing for an end. Where a margin lies outside the sequence, its bits mean nothing.
-import ./bits { Bits, Count, Width, Writer }
+import ./bits { Bits, Count, Flags, Width, Writer }
 import ./source { Source }
 
 pub const margin_bytes = 512
+const margin_bits = 8 * margin_bytes
 
 // It's the bits from `start` up to `end`, of a sequence that has `size`.
 pub type Excerpt {
@@ -29,6 +30,17 @@ pub spec fn Excerpt.flags(self, start: Int, end: Int) -> [Bool] {
   range_list(start, end).map(at => @bit(at))
 }
 
+// Whether it's a part of this sequence, margins and all.
+pub spec fn Excerpt.shows(self, whole: Flags) -> Bool {
+  whole.all.size == @size
+    and every at in max(@start - margin_bits, 0)..min(@end + margin_bits, @size) {
+      whole.all[at] == @bit(at)
+    }
+}
+
+// The sequence, if this is all of it.
+pub spec fn Excerpt.everything(self) -> Flags { Flags { all: @flags(0, @size) } }
+
 // Whether the top `count` bits of `word` are those that start at `at`.
 pub spec fn Excerpt.has_word(self, at: Int, word: u64, count: Int) -> Bool {
   every k in 0..count { has_bit(word, 63 - k) == @bit(at + k) }
@@ -36,9 +48,21 @@ pub spec fn Excerpt.has_word(self, at: Int, word: u64, count: Int) -> Bool {
 
 pub fn Excerpt.of(whole: Bits) -> Excerpt { Excerpt.of_start(whole, whole.size) }
 
+pub fn Excerpt.of_written(take writer: Writer) -> Excerpt {
+  claim result.start == 0 and result.end == result.size == writer.size()
+  claim result.everything().all == writer.flags()
+
+  size = writer.size()
+  bytes = writer.finish()
+  Excerpt.of(Bits { bytes, size })
+}
+
 // The first bits of a sequence that has `size`.
 pub fn Excerpt.of_start(first: Bits, size: Count) -> Excerpt {
   require first.size <= size
+
+  claim result.start == 0 and result.end == first.size and result.size == size
+  claim result.flags(0, first.size) == first.flags()
 
   margin = [u8(0); margin_bytes]
   Excerpt { bytes: concat([margin, first.bytes, margin]), start: 0, end: first.size, size }

@@ -89,7 +89,11 @@ spec fn mark_every_piece(marks: [Mark], size: Int, piece_size: Int) -> Bool {
 spec fn piece_after(marks: [Mark], count: Int, piece_size: Int) -> Int {
   require piece_size > 0, 0 <= count <= marks.size
 
-  if count == 0 { 0 } else { marks[count - 1].end().round_up(piece_size) }
+  if count == 0 {
+    0
+  } else {
+    (marks[count - 1].end() + piece_size - 1) / piece_size * piece_size
+  }
 }
 
 pub fn Index.new(piece_size: Count, body_size: Count) -> Index { Index { piece_size, body_size } }

@@ -58,6 +58,18 @@ pub spec fn delayed(before: u64, word: u64, tap: Int) -> u64 {
   ((word >> 1) >> tap) ^ (before <<% (63 - tap))
 }
 
+// The first `count` bits that a register plays.
+pub spec fn sound(taps: u64, state: u64, count: Int) -> [Bool] {
+  opaque
+
+  claim result.size == max(count, 0)
+  claim every at in 0..result.size {
+    result[at] == has_bit(stepped(taps, state, at), taps.bit_width() - 1)
+  }
+
+  range_list(0, count).map(at => has_bit(stepped(taps, state, at), taps.bit_width() - 1))
+}
+
 pub inline fn next_bit(taps: u64, history: u64) -> u64 {
   claim result == if is_odd(taps & history) { 1 } else { 0 }
 

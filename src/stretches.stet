@@ -10,8 +10,11 @@
 //   L bits      the starting state
 //
 // Up to seven zeros fill the last byte. That's too few to be mistaken for a stretch.
-import ./bits { Count, Width, Writer }
+part proofs/stretches
+
+import ./bits { Count, Flags, Width, Writer, digits, number }
 import ./excerpt { Excerpt }
+import ./format { Parsed, Stored }
 import ./register { Register, max_length }
 
 const kind_width = 7
@@ -33,6 +36,19 @@ pub fn Stretch.count(self) -> Length {
   match self {
     :played(played) => played.count
     :kept(kept) => kept.count
+  }
+}
+
+pub spec fn Played.stored(self) -> Stored { :played(@register.taps, @register.state, @count) }
+
+// What it stands for, in this body.
+pub spec fn Stretch.stored(self, body: Flags) -> Stored {
+  match self {
+    :played(played) => played.stored()
+    :kept(kept) => {
+      end = min(kept.start + kept.count, body.all.size)
+      :kept(body.all[min(kept.start, end)..end])
+    }
   }
 }
 
@@ -58,17 +74,31 @@ fn count_width(count: Length) -> Width { u64(count).bit_width() - 1 }
 
 fn taps_width(length: Width) -> Width { max(length - 1, 0) }
 
+// Whether the body is the earlier one and then just this stretch.
+pub spec fn has_added(body: [Bool], earlier: [Bool], stored: Stored) -> Bool {
+  earlier.is_prefix_of(body)
+    and format.first_in(body[earlier.size..]) == Parsed { stored, size: body.size - earlier.size }
+}
+
 pub inline fn put_played(edit body: Writer, played: Played) {
   claim body.size() == old body.size() + played.packed_size()
+  claim has_added(body.flags(), old body.flags(), played.stored())
 
   Register { taps, state } = played.register
   length = played.register.length()
   put_header(edit body, length, played.count)
   if length <= 32 {
+    proof bits.digits_join(taps, taps_width(length), state, length)
     body.put((taps << length) | state, taps_width(length) + length)
   } else {
     body.put(taps, taps_width(length))
     body.put(state, length)
+  }
+
+  proof {
+    a_register_parses(played)
+    prove body.flags()[old body.size()..]
+      == header_flags(length, played.count) + register_flags(played.register)
   }
 }
 
@@ -77,18 +107,43 @@ pub inline fn put_kept(edit body: Writer, recording: Excerpt, start: Count, end:
   require start <= end
 
   claim body.size() == old body.size() + kept_size(end - start)
+  claim start == end
+    or has_added(body.flags(), old body.flags(), :kept(recording.flags(start, end)))
 
   if start == end { return }
   put_kept_header(edit body, end - start)
   recording.copy_to(edit body, start, end)
+  proof {
+    kept_bits_parse(end - start, recording.flags(start, end))
+    prove body.flags()[old body.size()..]
+      == kept_header_flags(end - start) + recording.flags(start, end)
+  }
 }
 
-pub fn put_kept_header(edit body: Writer, count: Length) { put_header(edit body, kept_kind, count) }
+pub spec fn kept_header_flags(count: Length) -> [Bool] { header_flags(kept_kind, count) }
+
+pub fn put_kept_header(edit body: Writer, count: Length) {
+  claim body.flags() == old body.flags() + kept_header_flags(count)
+
+  put_header(edit body, kept_kind, count)
+}
 
 inline fn put_header(edit body: Writer, kind: Size, count: Length) {
+  proved require kind <= kept_kind
+
+  claim body.flags() == old body.flags() + header_flags(kind, count)
+
   width = count_width(count)
-  fixed = u64((kind << count_width_width) | width)
+  fixed = (u64(kind) << count_width_width) | u64(width)
+  proof bits.digits_join(u64(kind), kind_width, u64(width), count_width_width)
   if width <= 64 - fixed_width {
+    proof {
+      rest = u64(count) ^ (u64(1) << width)
+      prove rest.bit_width() <= width by bits
+      prove digits(rest, width) == digits(u64(count), width)
+      bits.digits_join(fixed, fixed_width, rest, width)
+    }
+
     body.put((fixed <<% width) | (u64(count) ^ (u64(1) << width)), fixed_width + width)
   } else {
     body.put(fixed, fixed_width)
@@ -109,6 +164,21 @@ pub type Header {
 // A count is less than 2^60, so at most 59 bits of it are written.
 pub const max_header_size = fixed_width + 59
 
+// Whether these are the fields at this bit of the body.
+pub spec fn Header.is_stated(self, body: Excerpt, at: Int) -> Bool {
+  states(body, at, @kind, @start - at - fixed_width, u64(@count))
+}
+
+pub spec fn Header.stored(self, body: Excerpt, whole: Flags) -> Stored {
+  if @is_kept() {
+    return Stretch.kept(Kept { start: @start, count: @count }).stored(whole)
+  }
+
+  if @kind == 0 { return :played(0, 0, @count) }
+  taps = number([true] + body.flags(@start, @end - @kind))
+  :played(taps, number(body.flags(@end - @kind, @end)), @count)
+}
+
 // Checks the stretch that begins at `at`, and returns its header, or none at the body's end.
 pub inline fn read_header(body: Excerpt, at: Count) -> Header? fails Malformed {
   require body.start <= at <= body.end
@@ -120,28 +190,78 @@ pub inline fn read_header(body: Excerpt, at: Count) -> Header? fails Malformed {
 
   claim if succeeds and result is none { body.size - at < 8 }
 
+  // It finds a stretch just where the format has one.
+  claim every whole: Flags {
+    if body.shows(whole) {
+      if succeeds and result is some(header) {
+        format.first_in(whole.all[at..])
+          == Parsed { stored: header.stored(body, whole), size: header.end - at }
+      } else {
+        format.first_in(whole.all[at..]) is none
+      }
+    }
+  }
+
   // The fields are read before it's known that they end inside the body. If not, they're margin.
   word = body.short_word(at)
   left = body.size - at
   if left < 8 and bits.top_bits(word, left) == 0 { return none }
   kind = Int(word >> (64 - kind_width))
   width = Int((word >> (64 - fixed_width)) & 63)
+  prove digits(u64(kind), 7) == body.flags(at, at + 7)
+  prove digits(u64(width), 6) == body.flags(at + 7, at + 13)
   if width > excerpt.short_word_size - fixed_width {
     return read_long_header(body, at, kind, width)
   }
 
+  prove body.has_word(at + fixed_width - 1, word <<% (fixed_width - 1), width + 1)
   checked_header(body, at, kind, width, with_leading_one(word <<% (fixed_width - 1), width))
 }
 
 inline fn read_long_header(body: Excerpt, at: Count, kind: Size, width: Width) -> Header
     fails Malformed {
+  proved require body.start <= at <= body.end and kind <= kept_kind and width < 64
+  proved require digits(u64(kind), 7) == body.flags(at, at + 7)
+  proved require digits(u64(width), 6) == body.flags(at + 7, at + 13)
+
   count = with_leading_one(body.word(at + fixed_width - 1), width)
-  if count > bits.max_count { fail Malformed { at } }
+  if count > bits.max_count {
+    proof a_huge_count_is_refused(body, at, kind, width, count)
+
+    fail Malformed { at }
+  }
+
   checked_header(body, at, kind, width, count)
 }
 
 inline fn checked_header(body: Excerpt, at: Count, kind: Size, width: Width, stated: u64) -> Header
     fails Malformed {
+  proved require body.start <= at <= body.end and stated <= bits.max_count
+  proved require states(body, at, kind, width, stated)
+
+  claim if succeeds {
+    result.start == at + fixed_width + width and result.end <= body.size
+  }
+
+  claim every whole: Flags {
+    if body.shows(whole) {
+      if succeeds {
+        format.first_in(whole.all[at..])
+          == Parsed { stored: result.stored(body, whole), size: result.end - at }
+      } else {
+        format.first_in(whole.all[at..]) is none
+      }
+    }
+  }
+
+  prove every whole: Flags {
+    if body.shows(whole) and not is_allowed(kind, stated, body.size - (at + 13 + width)) {
+      format.first_in(whole.all[at..]) is none
+    }
+  } by {
+    a_refusal_is_right(body, whole, at, kind, width, stated)
+  }
+
   count = Int(stated)
   start = at + fixed_width + width
   var end = start - 1 + 2 * kind
@@ -151,17 +271,41 @@ inline fn checked_header(body: Excerpt, at: Count, kind: Size, width: Width, sta
   }
 
   if end > body.size { fail Malformed { at } }
-  Header { kind, count, start, end }
+  header = Header { kind, count, start, end }
+  prove every whole: Flags {
+    if body.shows(whole) {
+      format.first_in(whole.all[at..])
+        == Parsed { stored: header.stored(body, whole), size: end - at }
+    }
+  } by {
+    a_header_parses(body, whole, at, header)
+  }
+
+  header
 }
 
 pub inline fn Header.is_kept(self) -> Bool { @kind == kept_kind }
 
 // Returns the taps of a stretch that isn't kept or silent, and then its state, on top of a word.
 pub inline fn Header.taps(self, body: Excerpt) -> u64 {
-  with_leading_one(body.word(@start - 1), @kind - 1)
+  proved require 1 <= @kind <= max_length
+
+  claim result.bit_width() == @kind and result == number([true] + body.flags(@start, @end - @kind))
+
+  taps = with_leading_one(body.word(@start - 1), @kind - 1)
+  proof bits.has_a_leading_one(body.flags(@start, @end - @kind), taps)
+  taps
 }
 
-pub inline fn Header.opening(self, body: Excerpt) -> u64 { body.word(@end - @kind) }
+pub inline fn Header.opening(self, body: Excerpt) -> u64 {
+  proved require @kind <= max_length
+
+  claim bits.top_bits(result, @kind) == number(body.flags(@end - @kind, @end))
+
+  word = body.word(@end - @kind)
+  proof bits.is_the_number(body.flags(@end - @kind, @end), bits.top_bits(word, @kind))
+  word
+}
 
 // Reads the stretch that begins at `at`, and moves `at` past it. Returns none at the body's end.
 pub fn read(body: Excerpt, edit at: Count) -> Stretch? fails Malformed {
@@ -171,6 +315,16 @@ pub fn read(body: Excerpt, edit at: Count) -> Stretch? fails Malformed {
   claim old at <= at <= body.size
   claim if succeeds and result is not none { at > old at }
   claim if succeeds and result is some(:kept(kept)) { kept.start + kept.count == at }
+  claim every whole: Flags {
+    if body.shows(whole) {
+      if succeeds and result is some(stretch) {
+        format.first_in(whole.all[old at..])
+          == Parsed { stored: stretch.stored(whole), size: at - old at }
+      } else {
+        format.first_in(whole.all[old at..]) is none
+      }
+    }
+  }
 
   header = try read_header(body, at)
   at = header.end
@@ -184,6 +338,7 @@ pub fn Header.stretch(self, body: Excerpt) -> Stretch {
   claim result.count() == @count
   claim (result is :kept(_)) == @is_kept()
   claim if result is :kept(kept) { kept.start == @start }
+  claim every whole: Flags { result.stored(whole) == @stored(body, whole) }
 
   if @is_kept() { return :kept(Kept { start: @start, count: @count }) }
   taps = if @kind == 0 { 0 } else { @taps(body) }
@@ -198,6 +353,7 @@ inline fn with_leading_one(word: u64, width: Width) -> u64 {
   require width < 64
 
   claim result.bit_width() == width + 1 by bits
+  claim every k in 0..width { has_bit(result, width - 1 - k) == has_bit(word, 62 - k) }
 
   (word | (1 << 63)) >> (63 - width)
 }

@@ -120,3 +120,52 @@ proof fn the_last_bytes(bytes: [u8], pending: u64, last: [u8], size: Int) {
   a_slice_has_its_bits(bytes + last, 0, bytes.size)
   a_slice_has_its_bits(bytes + last, bytes.size, bytes.size + last.size)
 }
+
+pub proof fn a_number_fits(flags: [Bool]) {
+  require flags.size <= 64
+
+  claim number(flags).bit_width() <= flags.size
+
+  lowest_has_bits(number(flags), flags.size)
+  same_bits(lowest(number(flags), flags.size), number(flags))
+  the_lowest_fit(number(flags), flags.size)
+}
+
+proof fn the_lowest_fit(word: u64, width: Int) {
+  require 0 <= width <= 64
+
+  claim lowest(word, width).bit_width() <= width by bits
+}
+
+pub proof fn is_the_number(flags: [Bool], value: u64) {
+  require value.bit_width() <= flags.size <= 64, flags == digits(value, flags.size)
+
+  claim number(flags) == value
+
+  all_of_it(value, flags.size)
+  lowest_has_bits(value, flags.size)
+  same_bits(number(flags), value)
+}
+
+pub proof fn has_a_leading_one(flags: [Bool], value: u64) {
+  require value.bit_width() == flags.size + 1, flags == digits(value, flags.size)
+
+  claim number([true] + flags) == value
+
+  prove has_bit(value, value.bit_width() - 1) by bits
+
+  is_the_number([true] + flags, value)
+}
+
+pub proof fn digits_join(high: u64, high_width: Int, low: u64, low_width: Int) {
+  require 0 <= high_width, low.bit_width() <= low_width < 64, high_width + low_width <= 64
+
+  claim digits((high <<% low_width) | low, high_width + low_width)
+    == digits(high, high_width) + digits(low, low_width)
+
+  all_of_it(low, low_width)
+  lowest_has_bits(low, low_width)
+  prove every place in 0..64 {
+    has_bit(high <<% low_width, place) == has_bit(high, place - low_width)
+  }
+}

@@ -1,0 +1,84 @@
+// What a body means, for claims. This follows the table at the top of stretches.stet a bit at a
+// time, and calls none of the code that reads or writes one.
+part proofs/format
+
+import ./bits { number }
+import ./register
+
+pub spec type Stored = played(taps: u64, state: u64, count: Int) | kept(List<Bool>)
+
+// A stretch that takes `size` bits of a body.
+pub spec data Parsed { stored: Stored, size: Int }
+
+// Returns the stretch that the bits begin with, unless it breaks the rules.
+pub spec fn first_in(body: [Bool]) -> Parsed? {
+  opaque
+
+  claim if result is some(parsed) { 13 <= parsed.size <= body.size }
+
+  if body.size < 13 or body.size < header_size_in(body) { return none }
+  (kind, start, count) = (kind_in(body), header_size_in(body), count_in(body))
+  if count > 1 << 59 { return none }
+  if kind == 127 {
+    if start + count > body.size { return none }
+    return Parsed { stored: :kept(body[start..start + count]), size: start + count }
+  }
+
+  if kind == 0 { return Parsed { stored: :played(0, 0, count), size: start } }
+  end = start + 2 * kind - 1
+  if kind > min(count, 64) or end > body.size { return none }
+  taps = number([true] + body[start..end - kind])
+  Parsed { stored: :played(taps, number(body[end - kind..end]), count), size: end }
+}
+
+pub spec fn kind_in(body: [Bool]) -> Int {
+  require body.size >= 13
+
+  number(body[..7])
+}
+
+pub spec fn header_size_in(body: [Bool]) -> Int {
+  require body.size >= 13
+
+  claim 13 <= result < 13 + 64 by { bits.a_number_fits(body[7..13]) }
+
+  13 + Int(number(body[7..13]))
+}
+
+pub spec fn count_in(body: [Bool]) -> Int {
+  require body.size >= 13, body.size >= header_size_in(body)
+
+  number([true] + body[13..header_size_in(body)])
+}
+
+pub spec fn Stored.sound(self) -> [Bool] {
+  match self {
+    :played(taps, state, count) => register.sound(taps, state, count)
+    :kept(flags) => flags
+  }
+}
+
+// What the stretches play, up to the first that breaks the rules.
+pub spec fn decoded(body: [Bool]) -> [Bool] {
+  opaque
+
+  decreases body.size
+
+  parsed = first_in(body) else return []
+  parsed.stored.sound() + decoded(body[parsed.size..])
+}
+
+// What's left of the body then.
+pub spec fn leftover(body: [Bool]) -> [Bool] {
+  opaque
+
+  decreases body.size
+
+  parsed = first_in(body) else return body
+  leftover(body[parsed.size..])
+}
+
+// Whether the body is whole stretches, which play just this recording.
+pub spec fn plays(body: [Bool], recording: [Bool]) -> Bool {
+  decoded(body) == recording and leftover(body).is_empty()
+}

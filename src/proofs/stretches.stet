@@ -1,0 +1,196 @@
+// Why the code that reads and writes a stretch follows format.stet.
+part of stretches
+
+// A register reads back as it was written, at any bit of a body and whatever comes after it.
+pub fn a_register_reads_back(take body: Writer, played: Played, after: bits.Bits) -> Bool {
+  claim succeeds and result
+
+  var at: Count = body.size()
+  put_played(edit body, played)
+  end = body.size()
+  spec written = body.flags()[at..]
+  whole = finished(body, after)
+  proof {
+    rest = after.flags()
+    format.whatever_follows(written, rest)
+    prove whole.everything().all[at..] == written + rest
+    prove whole.shows(whole.everything())
+  }
+
+  read(whole, edit at) == :played(played) and at == end
+}
+
+// So do kept bits.
+pub fn kept_bits_read_back(
+  take body: Writer,
+  recording: Excerpt,
+  start: Count,
+  end: Count,
+  after: bits.Bits,
+) -> ProofOnly<Bool> {
+  require start < end
+
+  claim succeeds and result
+
+  var at: Count = body.size()
+  put_kept(edit body, recording, start, end)
+  spec written = body.flags()[at..]
+  whole = finished(body, after)
+  proof {
+    rest = after.flags()
+    format.whatever_follows(written, rest)
+    prove whole.everything().all[at..] == written + rest
+    prove whole.shows(whole.everything())
+  }
+
+  :kept(kept) = (read(whole, edit at) else return proof_only(false)) else return proof_only(false)
+  proof_only(whole.flags(kept.start, kept.start + kept.count) == recording.flags(start, end))
+}
+
+fn finished(take body: Writer, after: bits.Bits) -> Excerpt {
+  claim result.start == 0 and result.end == result.size
+  claim result.everything().all == body.flags() + after.flags()
+
+  body.put_range(after, 0, after.size)
+  Excerpt.of_written(body)
+}
+
+spec fn header_flags(kind: Int, count: Length) -> [Bool] {
+  require 0 <= kind < 128
+
+  width = count_width(count)
+  digits(u64(kind), 7) + digits(u64(width), 6) + digits(u64(count), width)
+}
+
+proof fn a_header_reads_back(kind: Int, count: Length, rest: [Bool]) {
+  require 0 <= kind < 128
+
+  spec body = header_flags(kind, count) + rest
+  claim format.kind_in(body) == kind and format.header_size_in(body) == header_size(count)
+  claim format.count_in(body) == count
+
+  width = count_width(count)
+  bits.is_the_number(body[..7], u64(kind))
+  bits.is_the_number(body[7..13], u64(width))
+  bits.has_a_leading_one(body[13..13 + width], u64(count))
+}
+
+pub proof fn kept_bits_parse(count: Length, flags: [Bool]) {
+  require flags.size == count
+
+  spec body = kept_header_flags(count) + flags
+  claim format.first_in(body) == Parsed { stored: :kept(flags), size: body.size }
+
+  a_header_reads_back(kept_kind, count, flags)
+  prove body[header_size(count)..header_size(count) + count] == flags
+  unfold format.first_in(body)
+}
+
+spec fn register_flags(register: Register) -> [Bool] {
+  digits(register.taps, taps_width(register.length())) + digits(register.state, register.length())
+}
+
+proof fn a_register_parses(played: Played) {
+  spec body = header_flags(played.register.length(), played.count) + register_flags(played.register)
+  claim format.first_in(body) == Parsed { stored: played.stored(), size: body.size }
+
+  length = played.register.length()
+  start = header_size(played.count)
+  a_header_reads_back(length, played.count, register_flags(played.register))
+  if length > 0 {
+    end = start + 2 * length - 1
+    bits.has_a_leading_one(body[start..end - length], played.register.taps)
+    bits.is_the_number(body[end - length..end], played.register.state)
+  }
+
+  unfold format.first_in(body)
+}
+
+// What the fields at `at` say, given the words that `read_header` finds them in.
+spec fn states(body: Excerpt, at: Int, kind: Int, width: Int, count: u64) -> Bool {
+  0 <= kind < 128
+    and 0 <= width < 64
+    and count.bit_width() == width + 1
+    and digits(u64(kind), 7) == body.flags(at, at + 7)
+    and digits(u64(width), 6) == body.flags(at + 7, at + 13)
+    and digits(count, width) == body.flags(at + 13, at + 13 + width)
+}
+
+proof fn the_fields_parse(body: Excerpt, whole: Flags, at: Int, kind: Int, width: Int, count: u64) {
+  require body.shows(whole), body.start <= at <= body.end, states(body, at, kind, width, count)
+
+  spec rest = whole.all[at..]
+  claim if rest.size >= 13 {
+    format.kind_in(rest) == kind and format.header_size_in(rest) == 13 + width
+  }
+
+  claim if rest.size >= 13 + width { format.count_in(rest) == count }
+
+  if rest.size >= 13 {
+    prove rest[..7] == body.flags(at, at + 7) and rest[7..13] == body.flags(at + 7, at + 13)
+    bits.is_the_number(rest[..7], u64(kind))
+    bits.is_the_number(rest[7..13], u64(width))
+  }
+
+  if rest.size >= 13 + width {
+    prove rest[13..13 + width] == body.flags(at + 13, at + 13 + width)
+    bits.has_a_leading_one(rest[13..13 + width], count)
+  }
+}
+
+proof fn a_header_parses(body: Excerpt, whole: Flags, at: Int, header: Header) {
+  require body.shows(whole), body.start <= at <= body.end, header.end <= body.size
+  require header.is_stated(body, at)
+
+  claim format.first_in(whole.all[at..])
+    == Parsed { stored: header.stored(body, whole), size: header.end - at }
+
+  rest = whole.all[at..]
+  (start, end, kind) = (header.start - at, header.end - at, header.kind)
+  the_fields_parse(body, whole, at, kind, start - 13, u64(header.count))
+  if header.is_kept() {
+    prove rest[start..end] == whole.all[header.start..header.end]
+  } else if kind > 0 {
+    prove rest[start..end - kind] == body.flags(header.start, header.end - kind)
+    prove rest[end - kind..end] == body.flags(header.end - kind, header.end)
+  }
+
+  unfold format.first_in(rest)
+}
+
+// A header that the code refuses is one that the format does.
+proof fn a_refusal_is_right(
+  body: Excerpt,
+  whole: Flags,
+  at: Int,
+  kind: Int,
+  width: Int,
+  count: u64,
+) {
+  require body.shows(whole), body.start <= at <= body.end, states(body, at, kind, width, count)
+  require not is_allowed(kind, count, body.size - (at + 13 + width))
+
+  claim format.first_in(whole.all[at..]) is none
+
+  the_fields_parse(body, whole, at, kind, width, count)
+  unfold format.first_in(whole.all[at..])
+}
+
+spec fn is_allowed(kind: Int, count: u64, room: Int) -> Bool {
+  count <= bits.max_count
+    and (if kind == kept_kind {
+      count <= room
+    } else {
+      kind <= min(Int(count), 64) and max(2 * kind - 1, 0) <= room
+    })
+}
+
+proof fn a_huge_count_is_refused(body: Excerpt, at: Int, kind: Int, width: Int, count: u64) {
+  require body.start <= at <= body.end, states(body, at, kind, width, count), count > bits.max_count
+
+  claim every whole: Flags {
+    if body.shows(whole) { format.first_in(whole.all[at..]) is none }
+  } by {
+    a_refusal_is_right(body, whole, at, kind, width, count)
+  }
+}
