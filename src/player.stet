@@ -1,18 +1,64 @@
 // Plays a body's stretches into a buffer, starting from any bit of any of them.
-import ./bits { Bits, Count }
+part proofs/player
+
+import ./bits { Bits, Count, Flags, digits }
 import ./excerpt { Excerpt }
-import ./register { Register, max_length }
+import ./format { Parsed }
+import ./register { Register, max_length, stepped }
 import ./stepper { Stepper }
-import ./stretches { Malformed, Stretch }
+import ./stretches { Malformed, Played, Stretch }
 
 // A place in a recording. It's `offset` bits into a stretch, and the one after that begins at bit
 // `next` of the body.
 pub data Cursor { stretch: Stretch, offset: Count, next: Count }
   where offset <= stretch.count(), if stretch is :kept(kept) { kept.start + kept.count == next }
 
+// What's left to play of its stretch, in this body.
+pub spec fn Cursor.rest_of_stretch(self, whole: Flags) -> [Bool] {
+  sound = @stretch.stored(whole).sound()
+  sound[min(@offset, sound.size)..]
+}
+
+// What's left to play of the recording.
+pub spec fn Cursor.rest(self, whole: Flags) -> [Bool] {
+  @rest_of_stretch(whole) + format.decoded(whole.all[min(@next, whole.all.size)..])
+}
+
+// Whether the recording from `from` on is `played`, then `unplayed`, and then the stretches from
+// bit `next` of the body.
+pub spec fn has_played(
+  whole: Flags,
+  from: Cursor,
+  played: [Bool],
+  unplayed: [Bool],
+  next: Int,
+) -> Bool {
+  from.next <= next <= whole.all.size
+    and from.rest(whole) == played + unplayed + format.decoded(whole.all[next..])
+    and format.leftover(whole.all[from.next..]) == format.leftover(whole.all[next..])
+}
+
+// Whether `sound` has been written at bit `at`, and the bits before that are as they were.
+spec fn is_put(before: [u8], after: [u8], at: Int, sound: [Bool]) -> Bool {
+  after.size == before.size
+    and at + sound.size <= 8 * after.size
+    and (every k in 0..at { bits.bit_at(after, k) == bits.bit_at(before, k) })
+    and every k in 0..sound.size { bits.bit_at(after, at + k) == sound[k] }
+}
+
 // Returns the place where the stretch at this bit of the body begins.
 pub fn Cursor.before(body: Excerpt, start: Count) -> Cursor fails Malformed {
   require body.start <= start <= body.end
+
+  claim if succeeds { result.next <= body.size }
+  claim every whole: Flags {
+    if succeeds and body.shows(whole) {
+      result.rest(whole) == format.decoded(whole.all[start..])
+        and format.leftover(whole.all[result.next..]) == format.leftover(whole.all[start..])
+    }
+  } by {
+    format.one_stretch(whole.all[start..])
+  }
 
   var next: Count = start
   stretch = stretches.read(body, edit next) else fail Malformed { at: start }
@@ -61,10 +107,38 @@ pub fn Player.play(
   claim terminates
   claim if succeeds { output.size == (count + 7) / 8 }
 
+  // It plays just what the format says.
+  claim every whole: Flags {
+    if succeeds and body.shows(whole) and old cursor.next <= body.size {
+      has_played(
+        whole,
+        old cursor,
+        bits.flags_of(output, 0, count),
+        cursor.rest_of_stretch(whole),
+        cursor.next,
+      )
+    }
+  }
+
+  claim if succeeds {
+    every at in count..8 * output.size { not bits.bit_at(output, at) }
+  }
+
   size = (count + 7) / 8
   output.truncate(size + overrun_bytes)
   output.grow_to(size + overrun_bytes, 0)
   cursor = fill(edit @steppers, body, cursor, count, edit output)
+  cut_to(edit output, count)
+}
+
+inline fn cut_to(edit output: List<u8>, count: Count) {
+  proved require output.size >= (count + 7) / 8
+
+  claim output.size == (count + 7) / 8
+  claim bits.flags_of(output, 0, count) == bits.flags_of(old output, 0, count)
+  claim every at in count..8 * output.size { not bits.bit_at(output, at) }
+
+  size = (count + 7) / 8
   output.truncate(size)
   if count % 8 != 0 { output[size - 1] &= ~(u8(0xff) >> (count % 8)) }
 }
@@ -81,43 +155,115 @@ simd fn fill(
   claim never panics
   claim terminates
   claim has_each_length(steppers)
+  claim every whole: Flags {
+    if succeeds and body.shows(whole) and from.next <= body.size {
+      has_played(
+        whole,
+        from,
+        bits.flags_of(output, 0, count),
+        result.rest_of_stretch(whole),
+        result.next,
+      )
+    }
+  }
 
   var at = min(from.stretch.count() - from.offset, count), next: Count = from.next
   if from.body_position() < body.start { fail Malformed { at: next } }
   put_part(edit steppers, body, from.stretch, from.offset, at, edit output, 0)
+  prove every whole: Flags {
+    if body.shows(whole) and from.next <= body.size {
+      from.rest_of_stretch(whole)
+        == bits.flags_of(output, 0, at) + from.rest_of_stretch(whole)[at..]
+    }
+  }
+
   if at == count { return Cursor { ..from, offset: from.offset + count } }
 
   loop {
     invariant 0 <= at < count and body.start <= next and has_each_length(steppers)
+    invariant every whole: Flags {
+      if body.shows(whole) and from.next <= body.size {
+        has_played(whole, from, bits.flags_of(output, 0, at), [], next)
+      }
+    }
+
     decreases count - at
 
     if next > body.end { fail Malformed { at: next } }
     header = stretches.read_header(body, next) else fail Malformed { at: next }
+    spec (before, start) = (output, next)
     next = header.end
     if header.count >= count - at {
       stretch = header.stretch(body)
       put_part(edit steppers, body, stretch, 0, count - at, edit output, at)
-      return Cursor { stretch, offset: count - at, next }
+      cursor = Cursor { stretch, offset: count - at, next }
+      prove every whole: Flags {
+        if body.shows(whole) and from.next <= body.size {
+          has_played(
+            whole,
+            from,
+            bits.flags_of(output, 0, count),
+            cursor.rest_of_stretch(whole),
+            next,
+          )
+        }
+      } by {
+        parsed = Parsed { stored: stretch.stored(whole), size: next - start }
+        one_more_stretch(whole, from, before, output, at, start, parsed, count - at)
+      }
+
+      return cursor
     }
 
-    if header.is_kept() {
-      if next > body.end { fail Malformed { at: next } }
-      put_kept(body, header.start, header.count, edit output, at)
-    } else if header.kind == 0 {
-      put_silence(header.count, edit output, at)
-    } else {
-      put_played(
-        edit steppers,
-        header.kind,
-        header.taps(body),
-        header.opening(body),
-        header.count,
-        edit output,
-        at,
-      )
+    put_whole(edit steppers, body, header, edit output, at)
+    prove every whole: Flags {
+      if body.shows(whole) and from.next <= body.size {
+        has_played(whole, from, bits.flags_of(output, 0, at + header.count), [], next)
+      }
+    } by {
+      parsed = Parsed { stored: header.stored(body, whole), size: next - start }
+      one_more_stretch(whole, from, before, output, at, start, parsed, header.count)
     }
 
     at += header.count
+  }
+}
+
+// Writes all of a stretch, straight from the body.
+inline fn put_whole(
+  edit steppers: [Stepper],
+  body: Excerpt,
+  header: stretches.Header,
+  edit output: [u8],
+  at: Count,
+) fails Malformed {
+  proved require has_each_length(steppers) and has_room(output, at, header.count)
+  proved require body.start < header.start <= body.end + stretches.max_header_size
+
+  claim never panics
+  claim has_each_length(steppers)
+  claim every whole: Flags {
+    if succeeds and body.shows(whole) and header.end <= body.size {
+      header.stored(body, whole).sound().size == header.count
+        and is_put(old output, output, at, header.stored(body, whole).sound())
+    }
+  }
+
+  if header.is_kept() {
+    if header.end > body.end { fail Malformed { at: header.start } }
+    put_kept(body, header.start, header.count, edit output, at)
+  } else if header.kind == 0 {
+    put_silence(header.count, edit output, at)
+  } else {
+    put_played(
+      edit steppers,
+      header.kind,
+      header.taps(body),
+      header.opening(body),
+      header.count,
+      edit output,
+      at,
+    )
   }
 }
 
@@ -140,6 +286,14 @@ simd fn put_part(
   claim never panics
   claim terminates
   claim has_each_length(steppers)
+  claim every whole: Flags {
+    if succeeds
+        and body.shows(whole)
+        and (stretch is not :kept(kept) or kept.start + kept.count <= body.size) {
+      stretch.stored(whole).sound().size == stretch.count()
+        and is_put(old output, output, at, stretch.stored(whole).sound()[offset..offset + count])
+    }
+  }
 
   match stretch {
     :kept(kept) => {
@@ -149,16 +303,34 @@ simd fn put_part(
     }
     :played(played) if played.register.taps == 0 => put_silence(count, edit output, at)
     :played(played) => {
-      Register { taps, state } = played.register.after(offset)
+      later = played.register.after(offset)
+      Register { taps, state } = later
       length = taps.bit_width()
+      proof a_jump_plays_on(played, later, offset, count)
+      prove bits.top_bits(state << (64 - length), length) == state
       put_played(edit steppers, length, taps, state << (64 - length), count, edit output, at)
     }
   }
 }
 
 inline fn put_silence(count: Count, edit output: [u8], at: Count) {
-  put_words(edit output, at, 64, () => 0)
-  if count > 64 { output[at / 8 + 8..(at + count + 7) / 8].fill(0) }
+  proved require has_room(output, at, count)
+
+  claim is_put(old output, output, at, register.sound(0, 0, count))
+
+  put_word(edit output, at, 0)
+  if count <= 64 { return }
+  spec middle = output
+  output[at / 8 + 8..(at + count + 7) / 8].fill(0)
+  proof bytes_are_put(
+    old output,
+    middle,
+    output,
+    at,
+    at / 8 + 8,
+    (at + count + 7) / 8,
+    register.sound(0, 0, count),
+  )
 }
 
 // The register's state is on top of `opening`.
@@ -177,73 +349,173 @@ inline fn put_played(
 
   claim never panics
   claim has_each_length(steppers)
+  claim is_put(old output, output, at, register.sound(taps, bits.top_bits(opening, length), count))
 
-  put_words(edit output, at, 64, () => opening)
+  state = bits.top_bits(opening, length)
+  proof state_comes_first(taps, state, count)
+  put_word(edit output, at, opening)
   if count <= length { return }
 
-  var history = opening >> (64 - length)
+  (start, left) = (at + length, count - length)
   if taps.count_ones() == 2 {
-    return put_words(edit output, at + length, count - length, () => {
-      history = stepper.next_word_of_two_taps(taps, history)
-      history
+    return put_steps(proof_only(taps), state, edit output, start, left, history => {
+      stepper.next_word_of_two_taps(taps, history)
     })
   }
 
   edit table = steppers[length]
   if table.taps != taps { table.set(taps) }
   if length <= 16 {
-    put_steps(table, 4, history, edit output, at + length, count - length)
+    put_table_steps(table, 4, state, edit output, start, left)
   } else if length <= 32 {
-    put_steps(table, 8, history, edit output, at + length, count - length)
+    put_table_steps(table, 8, state, edit output, start, left)
   } else if length <= 48 {
-    put_steps(table, 12, history, edit output, at + length, count - length)
+    put_table_steps(table, 12, state, edit output, start, left)
   } else {
-    put_steps(table, 16, history, edit output, at + length, count - length)
+    put_table_steps(table, 16, state, edit output, start, left)
   }
 }
 
-inline fn put_steps(
-  stepper: Stepper,
+inline fn put_table_steps(
+  table: Stepper,
   places: Int,
   state: u64,
   edit output: [u8],
   at: Count,
   count: Count,
 ) {
-  proved require stepper.taps.bit_width() <= 4 * places
+  proved require (places is 4 | 8 | 12 | 16) and table.taps.bit_width() <= 4 * places
+  proved require has_room(output, at, count)
 
-  var history = state
-  put_words(edit output, at, count, () => {
-    history = stepper.next_word(history, places)
-    history
-  })
+  claim is_put(old output, output, at, following(table.taps, state, count))
+
+  put_steps(
+    proof_only(table.taps),
+    state,
+    edit output,
+    at,
+    count,
+    history => table.next_word(history, places),
+  )
 }
 
 inline fn put_kept(body: Excerpt, start: Count, count: Count, edit output: [u8], at: Count) {
-  put_words(edit output, at, 64, () => body.word(start))
+  proved require has_room(output, at, count)
+
+  claim is_put(old output, output, at, body.flags(start, start + count))
+
+  put_word(edit output, at, body.word(start))
   if count <= 64 { return }
 
   // The rest is copied by whole bytes of the output.
   lead = 8 - at % 8
   size = (count - lead + 7) / 8
+  spec middle = output
   bits.copy_shifted(
     body.bytes_at(start + lead, size + 1),
     (start + lead) % 8,
     edit output[at / 8 + 1..][..size],
   )
+
+  proof bytes_are_put(
+    old output,
+    middle,
+    output,
+    at,
+    at / 8 + 1,
+    at / 8 + 1 + size,
+    body.flags(start, start + count),
+  )
 }
 
-// Writes enough words to hold `count` bits, and keeps the bits before `at`.
-inline fn put_words(edit output: [u8], at: Count, count: Count, next_word: fn() -> u64) {
+inline fn put_word(edit output: [u8], at: Count, word: u64) {
+  proved require has_room(output, at, 0)
+
+  claim is_put(old output, output, at, digits(word, 64))
+
+  shift = at & 7
+  edit target = output[at >> 3..][..9]
+  spec lead = bits.flags_of(target, 0, shift)
+  carried = store_word(edit target, 0, shift, first_bits(target, shift), word, proof_only(lead))
+  store_last(edit target, 1, carried, proof_only(shift), proof_only(lead + digits(word, 64)))
+  proof a_part_is_put(old output, output, at >> 3, (at >> 3) + 9, shift, digits(word, 64))
+}
+
+// Writes the `count` bits that follow `state`, and the rest of their last word.
+inline fn put_steps(
+  taps: ProofOnly<u64>,
+  state: u64,
+  edit output: [u8],
+  at: Count,
+  count: Count,
+  next_word: fn(u64) -> u64,
+) {
+  proved require has_room(output, at, count)
+  proved require every history: u64 { next_word(history) == stepped(taps, history, 64) }
+
+  claim is_put(old output, output, at, following(taps, state, count))
+
   shift = at & 7
   word_count = (count + 63) >> 6
   edit target = output[at >> 3..][..8 * word_count + 1]
-  var carried = (u64(target[0]) << 56) & ~(~u64(0) >> shift)
+  spec lead = bits.flags_of(target, 0, shift)
+  spec sound = following(taps, state, 64 * word_count)
+  var history = state, carried = first_bits(target, shift)
   for k in 0..word_count {
-    word = next_word()
-    target.store_be64(8 * k, carried | (word >> shift))
-    carried = (word <<% 1) <<% (63 - shift)
+    invariant history == stepped(taps, state, 64 * k)
+    invariant holds(target, k, carried, shift, lead + sound[..64 * k])
+    invariant output[..at >> 3] == (old output)[..at >> 3]
+
+    proof a_word_follows(taps, state, k, 64 * word_count)
+    history = next_word(history)
+    carried =
+      store_word(edit target, k, shift, carried, history, proof_only(lead + sound[..64 * k]))
+    prove lead + sound[..64 * (k + 1)] == lead + sound[..64 * k] + digits(history, 64)
   }
 
-  target[8 * word_count] = u8(carried >> 56)
+  store_last(edit target, word_count, carried, proof_only(shift), proof_only(lead + sound))
+  proof a_part_is_put(old output, output, at >> 3, (at >> 3) + 8 * word_count + 1, shift, sound)
+}
+
+// Returns the first `count` bits on top of a word.
+inline fn first_bits(target: [u8], count: Int) -> u64 {
+  require 0 <= count < 8, target.size > 0
+
+  claim carries(result, count, bits.flags_of(target, 0, count))
+
+  (u64(target[0]) << 56) & ~(~u64(0) >> count)
+}
+
+// Stores the `shift` carried bits and then the word, and returns the bits that don't fit.
+inline fn store_word(
+  edit target: [u8],
+  k: Int,
+  shift: Int,
+  carried: u64,
+  word: u64,
+  so_far: ProofOnly<List<Bool>>,
+) -> u64 {
+  proved require 0 <= shift < 8
+    and 8 * k + 8 <= target.size
+    and holds(target, k, carried, shift, so_far)
+
+  claim holds(target, k + 1, result, shift, so_far + digits(word, 64))
+
+  target.store_be64(8 * k, carried | (word >> shift))
+  proof a_word_is_stored(old target, target, k, carried, shift, so_far, word)
+  (word <<% 1) <<% (63 - shift)
+}
+
+inline fn store_last(
+  edit target: [u8],
+  k: Int,
+  carried: u64,
+  shift: ProofOnly<Int>,
+  all: ProofOnly<List<Bool>>,
+) {
+  proved require shift < 8 and 8 * k < target.size and holds(target, k, carried, shift, all)
+
+  claim every at in 0..all.size { bits.bit_at(target, at) == all[at] }
+
+  target[8 * k] = u8(carried >> 56)
 }

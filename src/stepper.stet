@@ -92,9 +92,8 @@ const with_bit: [[u64; 8]; 3] = [
 // Returns the 64 bits that follow `history`. The register has at most `places` groups of four bits.
 pub inline fn Stepper.next_word(self, history: u64, places: Int) -> u64 {
   require places is 4 | 8 | 12 | 16
-  proved require @taps.bit_width() <= 4 * places
 
-  claim result == stepped(@taps, history, 64)
+  claim if @taps.bit_width() <= 4 * places { result == stepped(@taps, history, 64) }
 
   proof all_groups(@taps, history)
 
@@ -129,16 +128,15 @@ inline fn Stepper.entry(self, history: u64, place: Int) -> u64 {
 // C(x) * C(x^2) * C(x^4) and so on, and few of those factors reach into one word.
 pub inline fn next_word_of_two_taps(taps: u64, history: u64) -> u64 {
   require taps != 0
-  proved require taps.count_ones() == 2
 
   claim never panics
   claim terminates
-  claim result == stepped(taps, history, 64)
+  claim if taps.count_ones() == 2 { result == stepped(taps, history, 64) }
 
   var near = taps.trailing_zeros(), far = taps.bit_width() - 1
   var word = (history <<% (63 - near)) ^ (history <<% (63 - far))
   spec (nearest, furthest, fed) = (near, far, word)
-  proof two_bits(taps)
+  proof if taps.count_ones() == 2 { two_bits(taps) }
   loop {
     invariant 0 <= near <= far < 64
     invariant by_two_taps(word, nearest, furthest) == by_two_taps(fed, near, far)
