@@ -6,7 +6,7 @@ import ./bits { Bits, Count, Flags, Width, Writer }
 import ./source { Source }
 
 pub const margin_bytes = 512
-const margin_bits = 8 * margin_bytes
+pub const margin_bits = 8 * margin_bytes
 
 // It's the bits from `start` up to `end`, of a sequence that has `size`.
 pub type Excerpt {
@@ -71,6 +71,13 @@ pub fn Excerpt.of_start(first: Bits, size: Count) -> Excerpt {
 // A sequence of bits that's read from a source when it's needed.
 pub data Sequence { source: Source, size: Count } where source.size == (size + 7) / 8
 
+// Its bits, if its source's store has these contents.
+pub spec fn Sequence.bits_in(self, contents: [u8]) -> Flags {
+  claim result.all.size == @size
+
+  Flags { all: bits.flags_of(contents, 8 * @source.offset, 8 * @source.offset + @size) }
+}
+
 pub fn Sequence.of(take source: Source) -> Sequence {
   size = 8 * source.size
   Sequence { source, size }
@@ -90,6 +97,7 @@ pub fn Sequence.excerpt(self, start: Count, end: Count) -> Excerpt {
   claim every contents: List<u8> {
     if succeeds and source.reads_agree_with(contents) {
       appears_at(contents, result.own_bytes(), @source.offset + start / 8)
+        and result.shows(@bits_in(contents))
     }
   }
 
@@ -156,7 +164,7 @@ pub inline fn Excerpt.copy_to(self, edit writer: Writer, start: Count, end: Coun
 // Whether the bits that start at `at` are the same as those of `other`, less its first `lead`.
 pub fn Excerpt.has_at(self, at: Count, other: Bits, lead: Count = 0) -> Bool {
   require lead <= other.size
-  proved require @start <= at and at + (other.size - lead) <= @end + 4 * margin_bytes
+  proved require @start <= at and at + (other.size - lead) <= @end + margin_bits / 2
 
   claim never panics
   claim if result {

@@ -78,6 +78,16 @@ pub spec fn leftover(body: [Bool]) -> [Bool] {
   leftover(body[parsed.size..])
 }
 
+// Whether these bytes are a body for just this recording: its stretches, and up to seven zeros.
+pub spec fn is_body_for(bytes: [u8], recording: [Bool]) -> Bool {
+  body = bits.flags_of(bytes, 0, 8 * bytes.size)
+  decoded(body) == recording and is_padding(leftover(body))
+}
+
+pub spec fn is_padding(flags: [Bool]) -> Bool {
+  flags.size < 8 and every flag in flags { not flag }
+}
+
 // Whether the body is whole stretches, which play just this recording.
 pub spec fn plays(body: [Bool], recording: [Bool]) -> Bool {
   decoded(body) == recording and leftover(body).is_empty()

@@ -7,10 +7,11 @@
 import cores
 import file_changes
 import random
-import ./bits { Count, Writer }
+import ./bits { Count, Flags, Writer }
 import ./body { Body }
 import ./envelope
 import ./excerpt { Excerpt, Sequence, parts_were_mixed_up }
+import ./format
 import ./output { Output }
 import ./sealer { Sealer, too_large_to_count }
 import ./search { Match, Memo }
@@ -55,8 +56,20 @@ fn estimated_body_size(recording: Sequence, count: Size, sample_size: Count) -> 
 
 // What's promised of the file that a recording is packed to.
 pub spec fn is_file_for(file: [u8], recording: Sequence) -> Bool {
-  // Whatever the recording holds, it grows by only a few bytes.
-  envelope.is_intact(file) and file.size <= recording.source.size + 27
+  envelope.is_intact(file)
+    // Whatever the recording holds, it grows by only a few bytes.
+    and file.size <= recording.source.size + 27
+    // An archivist may throw the original away.
+    and plays_back(envelope.body_of(file), recording)
+}
+
+// Whether a body plays just the bits of the input, supposing that it held still while it was read.
+spec fn plays_back(body: [u8], recording: Sequence) -> Bool {
+  every contents: List<u8> {
+    if source.reads_agree_with(contents) {
+      format.is_body_for(body, recording.bits_in(contents).all)
+    }
+  }
 }
 
 // Writes the packed file to a new writer. `likely_size` is a guess at the size of its body.
@@ -98,7 +111,9 @@ fn pack(recording: Sequence, take empty: Sealer, sizes: Sizes) -> Sealer {
   proved require empty.size == 0
 
   claim never panics except [parts_were_mixed_up, too_large_to_count]
-  claim if succeeds { result.goes_where(empty) }
+  claim if succeeds {
+    result.goes_where(empty) and plays_back(result.body, recording)
+  }
 
   // Only the last stretch's header can make the body larger than the recording.
   claim if succeeds { result.size <= recording.source.size + 9 }
@@ -122,6 +137,11 @@ fn pack_matches(recording: Sequence, take empty: Sealer, sizes: Sizes) -> Packer
   claim never panics except [parts_were_mixed_up, too_large_to_count]
   claim if succeeds { result.body.size() <= result.body.done <= recording.size }
   claim if succeeds { result.body.sealer.goes_where(empty) }
+  claim every contents: List<u8> {
+    if succeeds and source.reads_agree_with(contents) {
+      result.body.is_of(recording.bits_in(contents))
+    }
+  }
 
   piece = piece_size(recording, sizes)
   cores.fold(
@@ -164,6 +184,10 @@ simd fn cut<E>(
   }
 
   claim if succeeds { result.section.end <= min(result.at, part.size) }
+  claim every whole: Flags {
+    if succeeds and part.shows(whole) { result.section.is_of(whole) }
+  }
+
   claim if succeeds and result.left_out is some(found) {
     search.is_worth_taking(found, part.size, result.section.end)
   }
@@ -186,8 +210,7 @@ simd fn cut<E>(
     if is_enough(done) { break }
   }
 
-  section =
-    Section.checked(written, start, done, (position, played) => part.has_at(position, played))
+  section = Section.checked(written, start, done, part)
   Cuts { section, at, left_out }
 }
 
@@ -196,6 +219,12 @@ type Draft { section: Section, at: Count, end: Count, survey: Survey }
 
 fn Draft.new(recording: Sequence, start: Count, size: Count) -> Draft {
   claim never panics except [parts_were_mixed_up]
+
+  claim every contents: List<u8> {
+    if succeeds and source.reads_agree_with(contents) {
+      result.section.is_of(recording.bits_in(contents))
+    }
+  }
 
   if start > recording.size { parts_were_mixed_up() }
   piece = recording.excerpt(start, min(start + size, recording.size))
@@ -215,16 +244,37 @@ spec fn Packer.follows(self, earlier: Packer, recording: Sequence) -> Bool {
     and @body.sealer.goes_where(earlier.body.sealer)
 }
 
+// Whether its body still plays the recording, if it did `earlier`.
+spec fn Packer.still_plays(self, earlier: Packer, recording: Sequence) -> Bool {
+  every contents: List<u8> {
+    if source.reads_agree_with(contents) and earlier.body.is_of(recording.bits_in(contents)) {
+      @body.is_of(recording.bits_in(contents))
+    }
+  }
+}
+
 // Goes on to the end of the draft's piece, or further if a match does.
 fn Packer.catch_up(edit self, recording: Sequence, take draft: Draft, sizes: Sizes) {
   claim never panics except [parts_were_mixed_up, too_large_to_count]
   claim if succeeds { @follows(old self, recording) }
+  claim every contents: List<u8> {
+    if succeeds
+        and source.reads_agree_with(contents)
+        and (old self).body.is_of(recording.bits_in(contents))
+        and draft.section.is_of(recording.bits_in(contents)) {
+      @body.is_of(recording.bits_in(contents))
+    }
+  }
 
+  spec drafted = draft.section
   var Draft { section, at, end, survey } = take draft
   if max(max(end, section.end), @body.done) > recording.size { parts_were_mixed_up() }
   while @at < end {
     invariant @follows(old self, recording) and section.end <= min(at, recording.size)
-    invariant @body.done <= @at
+    invariant @body.done <= @at and @still_plays(old self, recording)
+    invariant every whole: Flags {
+      if drafted.is_of(whole) { section.is_of(whole) }
+    }
 
     if @at == @body.done and meets(edit section, @at) {
       @body.add(section)
@@ -235,8 +285,9 @@ fn Packer.catch_up(edit self, recording: Sequence, take draft: Draft, sizes: Siz
     @search(recording, end, edit survey, sizes, done => meets(edit section, done))
   }
 
+  spec caught_up = self
   while @at < end {
-    invariant @follows(old self, recording)
+    invariant @follows(old self, recording) and @still_plays(caught_up, recording)
 
     @search(recording, end, edit survey, sizes, _ => false)
   }
@@ -245,6 +296,10 @@ fn Packer.catch_up(edit self, recording: Sequence, take draft: Draft, sizes: Siz
 // Whether the draft's search began afresh at this bit too. If so, the section now starts there.
 fn meets(edit section: Section, done: Count) -> Bool {
   claim section.end == old section.end
+  claim every whole: Flags {
+    if succeeds and (old section).is_of(whole) { section.is_of(whole) }
+  }
+
   claim if succeeds and result { section.is_no_larger() }
 
   // What follows a match always pays for itself, but it's quicker to see that than to prove it.
@@ -262,7 +317,9 @@ fn Packer.search<E>(
 ) {
   proved require @at < end <= recording.size
 
-  claim if succeeds { @follows(old self, recording) }
+  claim if succeeds {
+    @follows(old self, recording) and @still_plays(old self, recording)
+  }
 
   part = recording.excerpt(@at, min(@at + sizes.step, end))
   cuts = cut(part, @body.done, edit survey, is_enough)
@@ -307,13 +364,13 @@ fn Packer.add_match(edit self, recording: Sequence, found: Match) {
   proved require search.is_worth_taking(found, recording.size, @body.done)
 
   claim never panics except [too_large_to_count]
-  claim if succeeds { @follows(old self, recording) }
+  claim if succeeds {
+    @follows(old self, recording) and @still_plays(old self, recording)
+  }
 
   @at = found.end()
   @body.keep(recording, found.start)
   var written = Writer.new()
   stretches.put_played(edit written, found.played)
-  @body.add(Section.checked(written, found.start, found.end(), (position, played) => {
-    recording.excerpt(position, position + played.size).has_at(position, played)
-  }))
+  @body.add(Section.checked_in_pieces(written, found.start, found.end(), recording))
 }

@@ -2,9 +2,11 @@
 //
 // An archivist may throw the original away. So a register gets into a packed file only as part of a
 // Section, and the only way to make one is to play it and compare every bit.
-import ./bits { Bits, Count, Writer }
-import ./excerpt { Excerpt }
+import ./bits { Bits, Count, Flags, Writer }
+import ./excerpt { Excerpt, Sequence }
+import ./format
 import ./player { Cursor, Player }
+import ./source
 import ./stretches
 
 // What was written doesn't play the recording back.
@@ -22,6 +24,13 @@ pub type Section {
 }
   claim @body.start == 0 and @first <= @body.end == @body.size and @start <= @end
 
+pub spec fn Section.flags(self) -> [Bool] { @body.flags(@first, @body.size) }
+
+// Whether its stretches play its part of this recording.
+pub spec fn Section.is_of(self, recording: Flags) -> Bool {
+  @end <= recording.all.size and format.plays(@flags(), recording.all[@start..@end])
+}
+
 // The number of bits that it takes in a body.
 pub fn Section.packed_size(self) -> Int { @body.size - @first }
 
@@ -30,48 +39,191 @@ pub fn Section.is_no_larger(self) -> Bool { @packed_size() <= @end - @start }
 // This many bits are played and compared at a time.
 const piece_size = 8 << 16
 
-// `is_recorded` tells whether the recording has these bits at this position.
-pub fn Section.checked<E>(
+// Checks stretches against an excerpt that has all that they should play.
+pub fn Section.checked(
   take written: Writer,
   start: Count,
   end: Count,
-  is_recorded: fn(Count, Bits) -> Bool fails E,
-) -> Section fails Mismatch | E {
+  recording: Excerpt,
+) -> Section fails Mismatch {
   require start <= end
+  proved require start == end
+    or recording.start <= start and end <= recording.end + excerpt.margin_bits / 2
+  proved require end <= recording.size
 
+  claim never panics
   claim if succeeds {
     result.start == start and result.end == end and result.packed_size() == written.size()
   }
 
-  size = written.size()
-  bytes = written.finish()
-  body = Excerpt.of(Bits { bytes, size })
-  if start == end {
-    if size != 0 { fail Mismatch {} }
-    return Section { body, start, end }
+  claim every whole: Flags {
+    if succeeds and recording.shows(whole) { result.is_of(whole) }
   }
 
-  var player = Player.new(), played = List<u8>()
-  var cursor = Cursor.before(body, 0) catch _ { fail Mismatch {} }
-  for at in start..end by piece_size {
-    count = min(end - at, piece_size)
-    player.play(body, edit cursor, count, edit played) catch _ { fail Mismatch {} }
-    if not is_recorded(at, Bits { bytes: played, size: count }) { fail Mismatch {} }
+  body = Excerpt.of_written(written)
+  if start == end { return Section.empty(body, start) }
+  var playback = Playback.new(body), at = start
+  while at < end {
+    invariant start <= at <= end and playback.body.size == old written.size()
+    invariant playback.has_played(recording.flags(start, at))
+
+    next = min(at + piece_size, end)
+    playback.compare(recording, at, next, proof_only(recording.flags(start, at)))
+    prove recording.flags(start, next) == recording.flags(start, at) + recording.flags(at, next)
+    at = next
   }
 
-  if cursor.next != size or cursor.offset != cursor.stretch.count() { fail Mismatch {} }
-  Section { body, start, end }
+  section = playback.finish(start, end, proof_only(recording.flags(start, end)))
+  prove every whole: Flags {
+    if recording.shows(whole) { whole.all[start..end] == recording.flags(start, end) }
+  }
+
+  section
+}
+
+// Checks stretches that may play any amount, reading the recording a piece at a time.
+pub fn Section.checked_in_pieces(
+  take written: Writer,
+  start: Count,
+  end: Count,
+  recording: Sequence,
+) -> Section {
+  require start < end <= recording.size
+
+  claim never panics
+  claim if succeeds {
+    result.start == start and result.end == end and result.packed_size() == written.size()
+  }
+
+  claim every contents: List<u8> {
+    if succeeds and source.reads_agree_with(contents) { result.is_of(recording.bits_in(contents)) }
+  }
+
+  var playback = Playback.new(Excerpt.of_written(written)), at = start
+  spec var sound: List<Bool> = []
+  while at < end {
+    invariant start <= at <= end
+      and playback.body.size == old written.size()
+      and playback.has_played(sound)
+    invariant every contents: List<u8> {
+      if source.reads_agree_with(contents) { sound == recording.bits_in(contents).all[start..at] }
+    }
+
+    piece = recording.excerpt(at, min(at + piece_size, end))
+    playback.compare(piece, at, piece.end, proof_only(sound))
+    spec sound += piece.flags(at, piece.end)
+    at = piece.end
+  }
+
+  playback.finish(start, end, proof_only(sound))
+}
+
+fn Section.empty(take body: Excerpt, at: Count) -> Section fails Mismatch {
+  proved require body.start == 0 and body.end == body.size
+
+  claim if succeeds {
+    result.start == at and result.end == at and result.packed_size() == body.size
+  }
+
+  claim if succeeds { format.plays(result.flags(), []) }
+
+  if body.size != 0 { fail Mismatch {} }
+  proof format.no_stretch(body.flags(0, 0))
+  Section { body, start: at, end: at }
+}
+
+// A body that's being played and compared.
+type Playback {
+  body: Excerpt,
+  cursor: Cursor,
+  player: Player = Player.new(),
+  played: List<u8> = [],
+}
+  claim @body.start == 0 and @body.end == @body.size
+
+spec fn Playback.has_played(self, sound: [Bool]) -> Bool {
+  whole = @body.everything()
+  @cursor.next <= @body.size
+    and format.decoded(whole.all) == sound + @cursor.rest(whole)
+    and format.leftover(whole.all) == format.leftover(whole.all[@cursor.next..])
+}
+
+fn Playback.new(take body: Excerpt) -> Playback fails Mismatch {
+  proved require body.start == 0 and body.end == body.size
+
+  claim if succeeds { result.body == body and result.has_played([]) }
+
+  prove body.shows(body.everything())
+  cursor = Cursor.before(body, 0) catch _ { fail Mismatch {} }
+  Playback { body, cursor }
+}
+
+// Plays as many bits as there are from `start` up to `end`, and compares them with the recording's.
+fn Playback.compare(
+  edit self,
+  recording: Excerpt,
+  start: Count,
+  end: Count,
+  so_far: ProofOnly<List<Bool>>,
+) fails Mismatch {
+  proved require recording.start <= start <= end <= recording.end + excerpt.margin_bits / 2
+  proved require @has_played(so_far)
+
+  claim never panics
+  claim @body == old @body
+  claim if succeeds { @has_played(so_far + recording.flags(start, end)) }
+
+  prove @body.shows(@body.everything())
+  @player.play(@body, edit @cursor, end - start, edit @played) catch _ { fail Mismatch {} }
+  if not recording.has_at(start, Bits { bytes: @played, size: end - start }) { fail Mismatch {} }
+  prove bits.flags_of(@played, 0, end - start) == recording.flags(start, end)
+}
+
+fn Playback.finish(take self, start: Count, end: Count, sound: ProofOnly<List<Bool>>) -> Section
+    fails Mismatch {
+  proved require start <= end and @has_played(sound)
+
+  claim if succeeds {
+    result.start == start and result.end == end and result.packed_size() == @body.size
+  }
+
+  claim if succeeds { format.plays(result.flags(), sound) }
+
+  if @cursor.next != @body.size or @cursor.offset != @cursor.stretch.count() { fail Mismatch {} }
+  proof format.no_stretch(@body.everything().all[@body.size..])
+  Section { body: take @body, start, end }
 }
 
 // Drops the stretches that begin before this position in the recording.
 pub fn Section.drop_before(edit self, position: Count) fails Mismatch {
   claim never panics
   claim @end == old @end
+  claim every whole: Flags {
+    if succeeds and (old self).is_of(whole) { @is_of(whole) }
+  }
 
   while @start < min(position, @end) {
-    stretch = (stretches.read(@body, edit @first) catch _ { none }) else fail Mismatch {}
-    if stretch.count() > @end - @start { fail Mismatch {} }
-    @start += stretch.count()
-    @follows_match = stretch is :played(_)
+    invariant every whole: Flags {
+      if (old self).is_of(whole) { @is_of(whole) }
+    }
+
+    @drop_first()
   }
+}
+
+fn Section.drop_first(edit self) fails Mismatch {
+  claim never panics
+  claim @end == old @end
+  claim every whole: Flags {
+    if succeeds and (old self).is_of(whole) { @is_of(whole) }
+  }
+
+  prove @body.shows(@body.everything()) and @flags() == @body.everything().all[@first..]
+  proof format.one_stretch(@flags())
+  stretch = (stretches.read(@body, edit @first) catch _ { none }) else fail Mismatch {}
+  if stretch.count() > @end - @start { fail Mismatch {} }
+  prove stretch.stored(@body.everything()).sound().size == stretch.count()
+  @start += stretch.count()
+  @follows_match = stretch is :played(_)
+  prove @flags() == (old self).flags()[@first - old @first..]
 }

@@ -58,3 +58,12 @@ pub proof fn stretches_join(first: [Bool], second: [Bool]) {
     prove first + second == second
   }
 }
+
+pub proof fn a_single_stretch(body: [Bool], stored: Stored) {
+  require first_in(body) == Parsed { stored, size: body.size }
+
+  claim plays(body, stored.sound())
+
+  one_stretch(body)
+  no_stretch(body[body.size..])
+}
