@@ -78,10 +78,15 @@ pub spec fn leftover(body: [Bool]) -> [Bool] {
   leftover(body[parsed.size..])
 }
 
-// Whether these bytes are a body for just this recording: its stretches, and up to seven zeros.
+// Whether it's stretches that play no more than a recording can have, and then up to seven zeros.
+pub spec fn is_well_formed(body: [Bool]) -> Bool {
+  is_padding(leftover(body)) and decoded(body).size <= 1 << 59
+}
+
+// Whether these bytes are a body for just this recording.
 pub spec fn is_body_for(bytes: [u8], recording: [Bool]) -> Bool {
   body = bits.flags_of(bytes, 0, 8 * bytes.size)
-  decoded(body) == recording and is_padding(leftover(body))
+  is_well_formed(body) and decoded(body) == recording
 }
 
 pub spec fn is_padding(flags: [Bool]) -> Bool {
@@ -91,4 +96,12 @@ pub spec fn is_padding(flags: [Bool]) -> Bool {
 // Whether the body is whole stretches, which play just this recording.
 pub spec fn plays(body: [Bool], recording: [Bool]) -> Bool {
   decoded(body) == recording and leftover(body).is_empty()
+}
+
+// Whether the body has whole stretches from `start` up to `end`, which play `count` bits.
+pub spec fn skips(body: [Bool], start: Int, end: Int, count: Int) -> Bool {
+  0 <= start <= end <= body.size
+    and 0 <= count <= decoded(body[start..]).size
+    and decoded(body[start..])[count..] == decoded(body[end..])
+    and leftover(body[start..]) == leftover(body[end..])
 }

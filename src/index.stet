@@ -4,13 +4,20 @@
 // bits don't look like the start of a series of stretches. So each core guesses where one begins in
 // its own part, and checks on from there. The pass in order takes a leap only if it arrives at the
 // very bit where that began, so a wrong guess costs time and nothing else.
-import ./bits { Count }
+part proofs/index
+
+import ./bits { Count, Flags }
 import ./excerpt { Excerpt }
+import ./format
 import ./player { Cursor }
 import ./stretches { Malformed }
 
 // The bits of a body from `start` up to `end` are well-formed stretches, which play `count` bits.
 pub data Leap { start: Count, end: Count, count: Count } where start < end
+
+pub spec fn are_true(leaps: [Leap], body: Flags) -> Bool {
+  every leap in leaps { format.skips(body.all, leap.start, leap.end, leap.count) }
+}
 
 const max_leap_stretches = 64
 
@@ -25,15 +32,27 @@ pub simd fn guess_leaps(part: Excerpt) -> List<Leap> {
   claim never panics
   claim terminates
   claim every leap in result { leap.end <= part.size }
+  claim every body: Flags {
+    if part.shows(body) { are_true(result, body) }
+  }
 
   var leaps = List<Leap>(), start: Count = part.start, guesses = 0
   while start < part.end and guesses < max_guesses {
+    invariant every body: Flags {
+      if part.shows(body) { are_true(leaps, body) }
+    }
+
     decreases (part.size - start, max_guesses - guesses)
 
     var end: Count = start, count = 0, passed = 0
     while passed < max_leap_stretches and end < part.end {
+      invariant every body: Flags {
+        if part.shows(body) { format.skips(body.all, start, end, count) }
+      }
+
       header = (stretches.read_header(part, end) catch _ { none }) else break
       if header.count > max_likely_count { break }
+      proof skips_one_more(part, header, start, end, count)
       (end, count, passed) = (header.end, count + header.count, passed + 1)
     }
 
@@ -96,7 +115,23 @@ spec fn piece_after(marks: [Mark], count: Int, piece_size: Int) -> Int {
   }
 }
 
-pub fn Index.new(piece_size: Count, body_size: Count) -> Index { Index { piece_size, body_size } }
+// Whether its size is right for this body so far, and each mark plays on from the right place.
+pub spec fn Index.is_of(self, body: Flags) -> Bool {
+  body.all.size == @body_size and format.skips(body.all, 0, @at, @size) and are_right(@marks, body)
+}
+
+spec fn are_right(marks: [Mark], body: Flags) -> Bool {
+  every mark in marks { mark.cursor.is_at(mark.start, body) }
+}
+
+pub fn Index.new(piece_size: Count, body_size: Count) -> Index {
+  claim result.piece_size == piece_size and result.body_size == body_size and result.has_checked(0)
+  claim every body: Flags {
+    if body.all.size == body_size { result.is_of(body) }
+  }
+
+  Index { piece_size, body_size }
+}
 
 // Whether every stretch that begins before this bit has been checked.
 pub spec fn Index.has_checked(self, end: Int) -> Bool { end <= @at or @body_size - @at < 8 }
@@ -112,6 +147,11 @@ pub fn Index.add(edit self, part: Excerpt, leaps: [Leap]) fails Malformed {
   claim terminates
   claim @piece_size == old @piece_size and @body_size == old @body_size
   claim if succeeds { @has_checked(part.end) }
+  claim every body: Flags {
+    if part.shows(body) and are_true(leaps, body) and (old self).is_of(body) {
+      if succeeds { @is_of(body) } else { not format.is_well_formed(body.all) }
+    }
+  }
 
   var next = 0, next_piece = @size.round_up(@piece_size)
   prove next_piece == piece_after(@marks, @marks.size, @piece_size)
@@ -119,20 +159,37 @@ pub fn Index.add(edit self, part: Excerpt, leaps: [Leap]) fails Malformed {
     invariant part.start <= @at <= @body_size and are_in_order(@marks, @at, @size)
     invariant mark_every_piece(@marks, @size, @piece_size)
     invariant next_piece == piece_after(@marks, @marks.size, @piece_size)
+    invariant every body: Flags {
+      if part.shows(body) and are_true(leaps, body) and (old self).is_of(body) {
+        format.skips(body.all, 0, @at, @size) and are_right(@marks, body)
+      }
+    }
+
     decreases part.size - @at
 
     while next < leaps.size and leaps[next].start < @at { next += 1 }
     if leaps.get(next) is some(leap)
         and leap.start == @at
         and @size + leap.count <= min(next_piece, bits.max_count) {
+      prove every body: Flags {
+        if are_true(leaps, body) and format.skips(body.all, 0, @at, @size) {
+          format.skips(body.all, 0, leap.end, @size + leap.count)
+        }
+      } by {
+        format.skips_add(body.all, 0, @at, leap.end, @size, leap.count)
+      }
+
       (@at, @size) = (leap.end, @size + leap.count)
       continue
     }
 
+    proof a_bad_stretch_spoils_the_body(@at, @size)
     header = stretches.read_header(part, @at) else return
+    proof skips_one_more(part, header, 0, @at, @size)
     end = Count.of(@size + header.count) else fail Malformed { at: @at }
     if end > next_piece {
       cursor = Cursor { stretch: header.stretch(part), offset: 0, next: header.end }
+      proof a_mark_is_right(cursor, @at, @size)
       @marks.push(Mark { start: @size, cursor })
       next_piece = end.round_up(@piece_size)
     }
@@ -147,9 +204,14 @@ pub fn Index.cursor_at(self, position: Count) -> Cursor {
 
   claim never panics
   claim result.next <= @body_size
+  claim every body: Flags {
+    if @is_of(body) { result.is_at(position, body) }
+  }
 
   mark = @marks[@mark_at(position)]
-  Cursor { ..mark.cursor, offset: position - mark.start }
+  cursor = Cursor { ..mark.cursor, offset: position - mark.start }
+  proof a_cursor_moves_on(mark, cursor)
+  cursor
 }
 
 // Returns the index of the mark whose stretch has this position, which is the start of a piece.
@@ -162,13 +224,4 @@ fn Index.mark_at(self, position: Count) -> Int {
   after = @marks.partition_point(mark => mark.start <= position)
   prove if after < @marks.size { position < piece_after(@marks, after, @piece_size) }
   after - 1
-}
-
-pub proof fn pieces_are_in_order(index: Index, first: Count, second: Count) {
-  require first <= second < index.size
-  require first % index.piece_size == 0, second % index.piece_size == 0
-
-  claim index.cursor_at(first).body_position() <= index.cursor_at(second).body_position()
-
-  prove index.mark_at(first) <= index.mark_at(second)
 }

@@ -24,6 +24,15 @@ pub spec fn Cursor.rest(self, whole: Flags) -> [Bool] {
   @rest_of_stretch(whole) + format.decoded(whole.all[min(@next, whole.all.size)..])
 }
 
+// Whether it's at this position of the body's recording.
+pub spec fn Cursor.is_at(self, position: Int, whole: Flags) -> Bool {
+  opaque
+  recording = format.decoded(whole.all)
+  @next <= whole.all.size
+    and 0 <= position <= recording.size
+    and @rest(whole) == recording[position..]
+}
+
 // Whether the recording from `from` on is `played`, then `unplayed`, and then the stretches from
 // bit `next` of the body.
 pub spec fn has_played(

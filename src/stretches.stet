@@ -190,6 +190,12 @@ pub inline fn read_header(body: Excerpt, at: Count) -> Header? fails Malformed {
 
   claim if succeeds and result is none { body.size - at < 8 }
 
+  claim every whole: Flags {
+    if body.shows(whole) {
+      (succeeds and result is none) == format.is_padding(whole.all[at..])
+    }
+  }
+
   // It finds a stretch just where the format has one.
   claim every whole: Flags {
     if body.shows(whole) {
@@ -205,6 +211,14 @@ pub inline fn read_header(body: Excerpt, at: Count) -> Header? fails Malformed {
   // The fields are read before it's known that they end inside the body. If not, they're margin.
   word = body.short_word(at)
   left = body.size - at
+  prove every whole: Flags {
+    if body.shows(whole) and left < 8 {
+      format.is_padding(whole.all[at..]) == (bits.top_bits(word, left) == 0)
+    }
+  } by {
+    padding_is_zero(whole.all[at..], bits.top_bits(word, left))
+  }
+
   if left < 8 and bits.top_bits(word, left) == 0 { return none }
   kind = Int(word >> (64 - kind_width))
   width = Int((word >> (64 - fixed_width)) & 63)

@@ -2,13 +2,16 @@
 //
 // The file is read twice, so that it never has to fit in memory. The first reading checks all of
 // it, and notes where each piece of the recording begins. The second plays the pieces.
+part proofs/unpacking
+
 import cores
 import crc
 import parallel
-import ./bits { Bits, Count }
+import ./bits { Bits, Count, Flags }
 import ./checksums
 import ./envelope
 import ./excerpt { Excerpt, Sequence, parts_were_mixed_up }
+import ./format
 import ./index { Index, Leap }
 import ./pipeline
 import ./player { Cursor, Player }
@@ -28,6 +31,15 @@ const pieces_at_once = 8
 pub type Packed { body: Sequence, index: Index, block_checksums: List<u32>, sizes: Sizes }
   claim @index.piece_size == @sizes.piece and @index.body_size == @body.size and @body.size % 8 == 0
 
+// Whether it was opened from a file with these contents.
+pub spec fn Packed.is_of(self, contents: [u8]) -> Bool {
+  @index.is_of(@body.bits_in(contents)) and @index.size == @recording_in(contents).size
+}
+
+pub spec fn Packed.recording_in(self, contents: [u8]) -> [Bool] {
+  format.decoded(@body.bits_in(contents).all)
+}
+
 // The number of bits that it plays.
 pub fn Packed.size(self) -> Count { @index.size }
 
@@ -36,6 +48,10 @@ type Reading { part: Excerpt, checksum: u32, block_checksums: List<u32>, leaps: 
   claim @part.is_whole_bytes() and @part.start < @part.end
   claim @checksum == crc.crc32_of(0, @part.own_bytes())
   claim every leap in @leaps { leap.end <= @part.size }
+
+spec fn Reading.is_of(self, body: Flags) -> Bool {
+  @part.shows(body) and index.are_true(@leaps, body)
+}
 
 fn Reading.new(body: Sequence, start: Count, sizes: Sizes) -> Reading {
   claim if succeeds {
@@ -46,6 +62,7 @@ fn Reading.new(body: Sequence, start: Count, sizes: Sizes) -> Reading {
   claim every contents: List<u8> {
     if succeeds and source.reads_agree_with(contents) {
       appears_at(contents, result.part.own_bytes(), body.source.offset + start / 8)
+        and result.is_of(body.bits_in(contents))
     }
   }
 
@@ -73,9 +90,17 @@ type Findings {
   claim @checksum == crc.crc32_of(0, @seen)
   claim @fault is not none or @index.has_checked(@done)
 
+spec fn Findings.is_of(self, body: Flags) -> Bool {
+  if @fault is none { @index.is_of(body) } else { not format.is_well_formed(body.all) }
+}
+
 fn Findings.add(edit self, reading: Reading) {
   claim terminates
   claim reading.part.start == old @done
+  claim every body: Flags {
+    if (old self).is_of(body) and reading.is_of(body) { @is_of(body) }
+  }
+
   claim @seen == old @seen + reading.part.own_bytes() and @done == reading.part.end
   claim @index.piece_size == old @index.piece_size and @index.body_size == old @index.body_size
 
@@ -96,6 +121,10 @@ fn Findings.add(edit self, reading: Reading) {
 // Reads the body on all cores.
 fn read_through(body: Sequence, header: [u8], sizes: Sizes) -> Findings {
   claim if succeeds { result.done == body.size }
+  claim every contents: List<u8> {
+    if succeeds and source.reads_agree_with(contents) { result.is_of(body.bits_in(contents)) }
+  }
+
   claim if succeeds {
     result.index.piece_size == sizes.piece and result.index.body_size == body.size
   }
@@ -136,12 +165,43 @@ pub fn open(take file: Source, sizes: Sizes = Sizes {}) -> Packed {
     }
   }
 
+  // It never calls a well-formed body malformed, and what it opens is that body's recording.
+  claim every contents: List<u8> {
+    if file.holds(contents) and envelope.is_intact(contents) {
+      stored = envelope.body_of(contents)
+      flags = bits.flags_of(stored, 0, 8 * stored.size)
+      (if fails Malformed(_) { not format.is_well_formed(flags) })
+        and if succeeds {
+          result.is_of(contents) and result.recording_in(contents) == format.decoded(flags)
+        }
+    }
+  }
+
+  spec whole_file = file
   head = file.read(0, min(file.size, envelope.max_header_size))
   (start, end) = envelope.locate_body(head, file.size)
   stated = file.read(end, file.size).load_le32(0)
   file.narrow(start, end)
   body = Sequence.of(file)
   found = read_through(body, head[..start], sizes)
+
+  prove every contents: List<u8> {
+    if whole_file.holds(contents) and envelope.is_intact(contents) {
+      body.bits_in(contents).all
+        == bits.flags_of(envelope.body_of(contents), 0, 8 * envelope.body_of(contents).size)
+    }
+  } by {
+    prove contents[..min(contents.size, envelope.max_header_size)] == head
+    bits.a_slice_has_its_bits(contents, start, end)
+  }
+
+  prove every contents: List<u8> {
+    if found.fault is none and found.is_of(body.bits_in(contents)) {
+      found.index.size == format.decoded(body.bits_in(contents).all).size
+    }
+  } by {
+    index.all_is_counted(found.index, body.bits_in(contents))
+  }
 
   // A header that runs over a part's end was read apart from the bytes that the checksum covers.
   body.source.check_unchanged()
@@ -194,6 +254,16 @@ fn Packed.job(self, piece: Count) -> Job {
   require piece < @piece_count()
 
   claim never panics
+  claim if succeeds {
+    result.size == min(@sizes.piece, @size() - piece * @sizes.piece)
+  }
+
+  claim every contents: List<u8> {
+    if succeeds and source.reads_agree_with(contents) and @is_of(contents) {
+      result.part.shows(@body.bits_in(contents))
+        and result.cursor.is_at(piece * @sizes.piece, @body.bits_in(contents))
+    }
+  }
 
   start = piece * @sizes.piece
   end = min(start + @sizes.piece, @size())
@@ -205,6 +275,12 @@ fn Packed.job(self, piece: Count) -> Job {
 
 fn Job.play(self) -> Piece? {
   claim terminates
+  claim if result is some(piece) { piece.size == @size }
+  claim every body: Flags {
+    if result is some(piece) and @part.shows(body) and @cursor.next <= @part.size {
+      bits.flags_of(piece.bytes, 0, piece.size).is_prefix_of(@cursor.rest(body))
+    }
+  }
 
   var cursor = @cursor, player = Player.new(), bytes = List<u8>()
   player.play(@part, edit cursor, @size, edit bytes) catch _ { return none }
@@ -223,6 +299,10 @@ fn Packed.read_again(self, start: Count, end: Count) -> Excerpt {
   claim never panics
   claim if succeeds {
     result.start <= start and end <= result.end and result.size == @body.size
+  }
+
+  claim every contents: List<u8> {
+    if succeeds and source.reads_agree_with(contents) { result.shows(@body.bits_in(contents)) }
   }
 
   first = start / @sizes.block

@@ -67,3 +67,22 @@ pub proof fn a_single_stretch(body: [Bool], stored: Stored) {
   one_stretch(body)
   no_stretch(body[body.size..])
 }
+
+pub proof fn skips_add(body: [Bool], start: Int, middle: Int, end: Int, first: Int, second: Int) {
+  claim if skips(body, start, middle, first) and skips(body, middle, end, second) {
+    skips(body, start, end, first + second)
+  }
+}
+
+pub proof fn skips_a_stretch(body: [Bool], at: Int) {
+  require 0 <= at <= body.size
+
+  claim if first_in(body[at..]) is some(parsed) {
+    skips(body, at, at + parsed.size, parsed.stored.sound().size)
+  }
+
+  one_stretch(body[at..])
+  if first_in(body[at..]) is some(parsed) {
+    prove body[at..][parsed.size..] == body[at + parsed.size..]
+  }
+}

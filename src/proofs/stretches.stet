@@ -194,3 +194,12 @@ proof fn a_huge_count_is_refused(body: Excerpt, at: Int, kind: Int, width: Int, 
     a_refusal_is_right(body, whole, at, kind, width, count)
   }
 }
+
+proof fn padding_is_zero(flags: [Bool], value: u64) {
+  require value.bit_width() <= flags.size < 8, flags == digits(value, flags.size)
+
+  claim format.is_padding(flags) == (value == 0)
+
+  bits.is_the_number(flags, value)
+  if format.is_padding(flags) { bits.is_the_number(flags, 0) }
+}
