@@ -5,6 +5,8 @@
 // If none saves anything, the algorithm starts afresh where it stopped. So noise is passed over
 // just once, and a register is found by any run that starts inside it, even if the run before
 // missed its opening.
+part proofs/search
+
 import ./bits { Count, Width }
 import ./excerpt { Excerpt }
 import ./massey { Massey, window }
@@ -39,44 +41,30 @@ pub spec fn is_worth_taking(found: Match, recording_size: Count, done: Count) ->
     and stretches.kept_size(found.start - done) + found.played.packed_size() < found.end() - done
 }
 
+// Whether no shorter register plays the bits that the match stands for.
+pub spec fn is_shortest(found: Match, recording: Excerpt) -> Bool {
+  opaque
+  every other: Register {
+    if other.length() < found.played.register.length() {
+      register.sound(other.taps, other.state, found.played.count)
+        != recording.flags(found.start, found.end())
+    }
+  }
+}
+
 // Taps that play the bits from `start` up to `end`, counting from where their run began.
 data Candidate { taps: u64, start: Int, end: Int, saving: Int }
 
-// Whether it's a stretch with the saving that it states, for a run that begins `gap` bits after the
-// last match and has `left` bits to look at.
-spec fn Candidate.is_weighed(self, gap: Int, left: Int) -> Bool {
-  length = @taps.bit_width()
-  count = @end - @start
-  -min(gap, reach) <= @start <= max_length
-    and @end <= min(left, reach)
-    and count > length
-    and gap + @start <= bits.max_count
-    and @saving == count - stretches.played_size(length, count) - gap_header_size(gap + @start)
-}
-
-spec fn gap_header_size(gap: Count) -> Int {
-  if gap > 0 { stretches.header_size(gap) } else { 0 }
-}
-
-spec fn is_good(best: Candidate?, gap: Int, left: Int) -> Bool {
-  if best is some(found) { found.is_weighed(gap, left) and found.saving > 0 } else { true }
-}
-
 // How a run stands once it has settled, and the best of the taps that it held on the way.
 data Settled { taps: u64, complexity: Int, next_error: Int, known_until: Int, best: Candidate? }
-
-spec fn Settled.is_sound(self, gap: Int, left: Int) -> Bool {
-  @taps.bit_width() <= @complexity <= max_length
-    and 0 <= @next_error <= window + 64
-    and 0 <= @known_until <= window
-    and is_good(@best, gap, min(left, window))
-}
 
 // A cabinet plays the same few sounds again and again. A run that directly follows a match can't
 // reach back, so how it settles depends on its window alone, and can be remembered.
 pub type Memo { slots: List<Slot?> } where slots.size == 1 << slot_bits
   claim every slot in @slots {
-    if slot is some(known) { known.settled.is_sound(0, window) }
+    if slot is some(known) {
+      known.settled.is_sound(massey.window_of(known.first, known.second), 0, window)
+    }
   }
 
 data Slot { first: u64, second: u64, settled: Settled }
@@ -89,10 +77,11 @@ inline fn Memo.settle(edit self, recording: Excerpt, done: Count, at: Count) -> 
   proved require done <= at and recording.start <= at < recording.end
 
   claim never panics
-  claim result.is_sound(at - done, recording.size - at)
+  claim result.is_sound(recording.flags(at, at + window), at - done, recording.size - at)
 
   first = recording.word(at)
   second = recording.word(at + 64)
+  prove massey.window_of(first, second) == recording.flags(at, at + window)
   hash = (first ^ second.rotate_left(29)) *% 0x9e37_79b9_7f4a_7c15
   edit slot = @slots[Int(hash >> (64 - slot_bits))]
   is_by_itself = at == done and recording.size - at >= window
@@ -119,6 +108,7 @@ pub simd fn next_match(
 
   claim never panics
   claim if result is some(found) { is_worth_taking(found, recording.size, done) }
+  claim if result is some(found) { is_shortest(found, recording) }
   claim if result is some(found) {
     at - reach <= found.start <= at + max_length
       and at < limit
@@ -145,19 +135,13 @@ pub simd fn next_match(
     }
 
     proof a_longer_stretch_saves_more(best.end - best.start, end - start)
-    register = Register { taps: best.taps, state: recording.field(start, best.taps.bit_width()) }
-    return Match { start, played: Played { register, count: end - start } }
+    state = recording.field(start, best.taps.bit_width())
+    played = Played { register: Register { taps: best.taps, state }, count: end - start }
+    proof the_match_is_shortest(best, Match { start, played }, recording, at)
+    return Match { start, played }
   }
 
   none
-}
-
-pub proof fn a_longer_stretch_saves_more(count: Length, more: Length) {
-  require count <= more
-
-  claim count - stretches.header_size(count) <= more - stretches.header_size(more)
-
-  if count < more { a_longer_stretch_saves_more(count, more - 1) }
 }
 
 pub inline fn horizon(recording: Excerpt) -> Count { min(recording.end + reach, recording.size) }
@@ -184,42 +168,54 @@ pub simd fn quiet_length(recording: Excerpt, start: Count) -> Int? {
   claim if result is some(length) { 0 < length <= window }
 
   done = start - reach
-  settled = settle(recording, done, start, recording.word(start), recording.word(start + 64))
+  (first, second) = (recording.word(start), recording.word(start + 64))
+  prove massey.window_of(first, second) == recording.flags(start, start + window)
+  settled = settle(recording, done, start, first, second)
   if best_of_run(recording, done, start, settled) is not none { return none }
   settled.complexity + max_length
 }
 
 // Runs Berlekamp-Massey from `at` until it settles, or the recording ends.
 inline fn settle(recording: Excerpt, done: Count, at: Count, first: u64, second: u64) -> Settled {
+  proved require massey.window_of(first, second) == recording.flags(at, at + window)
   proved require done <= at and recording.start <= at < recording.end
 
   claim never panics
-  claim result.is_sound(at - done, recording.size - at)
+  claim result.is_sound(recording.flags(at, at + window), at - done, recording.size - at)
 
-  var massey = Massey.new(first, second), best: Candidate? = none
+  var run = Massey.new(first, second), best: Candidate? = none
   left = recording.size - at
   loop {
-    invariant is_good(best, at - done, min(left, window))
+    invariant run.flags == recording.flags(at, at + window) and run.seen() <= left
+    invariant is_good(best, run.flags, at - done, min(left, window))
 
     // This is the hot loop. Near the recording's end, each wrong bit has to be looked at below.
     to_stop = if left < window { -max_length } else { min_evidence }
-    while not massey.is_settled() and massey.evidence() < to_stop { massey.correct() }
-    if massey.is_settled() or massey.next_error() >= left { break }
+    while not run.is_settled() and run.evidence() < to_stop {
+      invariant run.flags == recording.flags(at, at + window) and run.seen() <= left
+
+      run.correct()
+    }
+
+    if run.is_settled() or run.next_error() >= left { break }
 
     // A wrong prediction is the end of these taps, and the last chance to weigh them.
-    if massey.evidence() >= min_evidence {
-      later = candidate(recording, done, at, massey.taps, massey.complexity, massey.next_error())
+    if run.evidence() >= min_evidence {
+      proof massey.more_bits_need_as_much(run.flags, run.complexity, run.seen(), run.next_error())
+      later = candidate(recording, done, at, run.taps, run.complexity, run.next_error())
       best = better(best, later)
     }
 
-    massey.correct()
+    run.correct()
   }
 
+  spec known = min(min(run.next_error(), run.known_until()), left)
+  proof massey.more_bits_need_as_much(run.flags, run.complexity, run.seen(), known)
   Settled {
-    taps: massey.taps,
-    complexity: massey.complexity,
-    next_error: massey.next_error(),
-    known_until: massey.known_until(),
+    taps: run.taps,
+    complexity: run.complexity,
+    next_error: run.next_error(),
+    known_until: run.known_until(),
     best,
   }
 }
@@ -227,10 +223,10 @@ inline fn settle(recording: Excerpt, done: Count, at: Count, first: u64, second:
 // Follows a run's last taps as far as `reach`, and returns its best candidate.
 inline fn best_of_run(recording: Excerpt, done: Count, at: Count, settled: Settled) -> Candidate? {
   proved require done <= at and recording.start <= at < recording.end
-  proved require settled.is_sound(at - done, recording.size - at)
+  proved require settled.is_sound(recording.flags(at, at + window), at - done, recording.size - at)
 
   claim never panics
-  claim is_good(result, at - done, recording.size - at)
+  claim is_good(result, recording.flags(at, at + window), at - done, recording.size - at)
 
   Settled { taps, complexity, next_error, known_until, best } = settled
   left = min(recording.size - at, reach)
@@ -241,6 +237,12 @@ inline fn best_of_run(recording: Excerpt, done: Count, at: Count, settled: Settl
   }
 
   if end - complexity - taps.bit_width() < min_evidence { return best }
+  proof massey.more_bits_need_as_much(
+    recording.flags(at, at + window),
+    complexity,
+    min(min(next_error, known_until), recording.size - at),
+    min(end, window),
+  )
   better(best, candidate(recording, done, at, taps, complexity, end))
 }
 
@@ -260,6 +262,7 @@ inline fn candidate(
 
   claim never panics
   claim result.end == end and result.is_weighed(at - done, end)
+  claim result.taps == taps and max(result.start, 0) + taps.bit_width() == complexity
 
   length = taps.bit_width()
 

@@ -51,6 +51,8 @@ pub inline fn Survey.next_match(
     found.start <= recording.end + window and found.end() <= search.horizon(recording)
   }
 
+  claim if result is some(found) { search.is_shortest(found, recording) }
+
   while at < recording.end {
     invariant old at <= at
 
