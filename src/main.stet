@@ -16,6 +16,15 @@ import ./source { Source }
 import ./stretches
 import ./unpacking
 
+// A file is only written by the calls that put a finished one in place of the old.
+claim never uses files except [
+  files.read,
+  io.save_or_print,
+  file_changes.save_by_writer,
+  file_changes.Writer.add,
+  file_changes.Writer.rewrite,
+]
+
 // Packs one-bit recordings by finding the feedback registers that play them.
 data Options { command: Command }
 
@@ -149,6 +158,10 @@ fn open_packed(file: cli.FileOrDash) -> unpacking.Packed {
 }
 
 fn unpack(file: cli.FileOrDash, options: Unpack) {
+  // Nothing is written until all of the file has been checked.
+  claim before io.save_or_print(_, _) { unpacking.open returned _ }
+  claim before file_changes.save_by_writer(_, _, _) { unpacking.open returned _ }
+
   check_distinct(file, options.out)
   packed = open_packed(file)
   format = options.format

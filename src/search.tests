@@ -48,6 +48,22 @@ test "a register of any length is found whole, wherever it begins in noise" {
   }
 }
 
+// A match that began earlier may hold for a while, and one run may then be spent on the join.
+test "a long stretch is found, whatever comes before it" (
+  parts: List<samples.Part>,
+  taps: u64,
+  state: u64,
+  length: u8,
+) {
+  lead = samples.recording_of(parts)
+  flags = lead + plain.play(samples.with_length(taps, length % 65), state, 1000)
+  expect matches_in(flags).any(found => {
+    found.start <= lead.size + window
+      and found.end() == flags.size
+      and found.played.register.length() <= (if found.start < lead.size { 64 } else { length % 65 })
+  })
+}
+
 test "the register is the shortest that plays its stretch" (taps: u8, state: u8) {
   flags = plain.play(u64(taps), u64(state), 100)
   found = matches_in(flags)

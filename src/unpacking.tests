@@ -116,6 +116,25 @@ test "any body is either refused or played at the size that it states" (body: Li
   }
 }
 
+// Random bytes are seldom a body at all, so these start from a real one.
+test "a forged body is refused, or played as the plain version plays it, in pieces of any size" (
+  parts: List<samples.Part>,
+  flips: List<u16>,
+  piece: u8,
+  block: u8,
+) {
+  var body = plain.pack_body(samples.recording_of(parts) + [true])
+  for at in flips.first_items(3) { body[Int(at / 8) % body.size] ^= u8(1) << (at % 8) }
+  packed = open(Source.of(envelope.seal(body)), small(piece, block)) catch Malformed(_) { return }
+
+  // A forged count can be enormous, so the two ends stand for the rest.
+  for number in [0, packed.piece_count() - 1] { expect packed.play_piece(number) is not none }
+  if packed.size() > 20_000 { return }
+  var collected = List<Bool>()
+  packed.play_overlapped(played => { collected += plain.from_bytes(played.bytes)[..played.size] })
+  expect collected == plain.unpack_body(body)
+}
+
 test "a piece far into an enormous stretch is played at once" {
   var body = Writer.new()
   stretches.put_played(edit body, Played {

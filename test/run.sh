@@ -70,3 +70,12 @@ expect_refusal changed.anc checksum
 
 cat noise silence | "$PROGRAM" pack - -o - | "$PROGRAM" unpack - -o - > piped
 cat noise silence | cmp - piped
+
+# Standard input may be a file, and a named input may be a pipe.
+"$PROGRAM" pack - -o redirected.anc < attract
+cmp attract.anc redirected.anc
+mkfifo fifo
+cat attract > fifo &
+timeout 20 "$PROGRAM" pack fifo -o fifo.anc
+wait
+cmp attract.anc fifo.anc
