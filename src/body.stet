@@ -1,7 +1,7 @@
 // Joins the parts of a packed file's body, in order, and checks each as it's added.
 import ./bits { Bits, Count, Flags, Writer }
 import ./excerpt { Excerpt, Sequence }
-import ./format
+import ./meaning
 import ./sealer { Sealer }
 import ./section { Mismatch, Section }
 import ./source
@@ -29,7 +29,7 @@ spec fn Body.flags(self) -> [Bool] {
 // Whether what has been written plays this recording up to `done`.
 pub spec fn Body.is_of(self, recording: Flags) -> Bool {
   opaque
-  @done <= recording.all.size and format.plays(@flags(), recording.all[..@done])
+  @done <= recording.all.size and meaning.plays(@flags(), recording.all[..@done])
 }
 
 pub fn Body.new(take empty: Sealer) -> Body {
@@ -39,7 +39,7 @@ pub fn Body.new(take empty: Sealer) -> Body {
   claim every recording: Flags { result.is_of(recording) }
 
   body = Body { sealer: empty }
-  proof format.no_stretch(body.flags())
+  proof meaning.no_stretch(body.flags())
   body
 }
 
@@ -48,10 +48,10 @@ proof fn goes_on(earlier: Body, later: Body, added: [Bool], recording: Flags) {
   claim if earlier.is_of(recording)
       and earlier.done <= later.done <= recording.all.size
       and later.flags() == earlier.flags() + added
-      and format.plays(added, recording.all[earlier.done..later.done]) {
+      and meaning.plays(added, recording.all[earlier.done..later.done]) {
     later.is_of(recording)
   } by {
-    format.stretches_join(earlier.flags(), added)
+    meaning.stretches_join(earlier.flags(), added)
     prove recording.all[..later.done]
       == recording.all[..earlier.done] + recording.all[earlier.done..later.done]
   }
@@ -129,7 +129,7 @@ pub fn Body.keep(edit self, recording: Sequence, end: Count) {
 
   proof {
     stretches.kept_bits_parse(end - @done, kept)
-    format.a_single_stretch(header_flags + kept, :kept(kept))
+    meaning.a_single_stretch(header_flags + kept, :kept(kept))
   }
 
   @done = end
@@ -187,7 +187,7 @@ pub fn Body.finish(take self) -> Sealer {
 
   claim every whole: Flags {
     if succeeds and @is_of(whole) and @done == whole.all.size {
-      format.is_body_for(result.body, whole.all)
+      meaning.is_body_for(result.body, whole.all)
     }
   }
 
@@ -203,8 +203,8 @@ pub fn Body.finish(take self) -> Sealer {
 
   proof {
     prove bits.flags_of(filled.body, 0, 8 * filled.size) == written + padding
-    format.no_stretch(padding)
-    if format.leftover(written).is_empty() { format.stretches_join(written, padding) }
+    meaning.no_stretch(padding)
+    if meaning.leftover(written).is_empty() { meaning.stretches_join(written, padding) }
   }
 
   filled

@@ -95,6 +95,7 @@ pub fn locate_body(head: [u8], file_size: Size) -> (Size, Size) fails Refusal {
   require head.size == min(file_size, max_header_size)
 
   claim never panics
+  claim terminates
   claim succeeds == has_stated_size(head, file_size)
   claim if succeeds {
     result.0 == body_start(head)

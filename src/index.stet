@@ -8,7 +8,7 @@ part proofs/index
 
 import ./bits { Count, Flags }
 import ./excerpt { Excerpt }
-import ./format
+import ./meaning
 import ./player { Cursor }
 import ./stretches { Malformed }
 
@@ -16,7 +16,7 @@ import ./stretches { Malformed }
 pub data Leap { start: Count, end: Count, count: Count } where start < end
 
 pub spec fn are_true(leaps: [Leap], body: Flags) -> Bool {
-  every leap in leaps { format.skips(body.all, leap.start, leap.end, leap.count) }
+  every leap in leaps { meaning.skips(body.all, leap.start, leap.end, leap.count) }
 }
 
 const max_leap_stretches = 64
@@ -47,7 +47,7 @@ pub simd fn guess_leaps(part: Excerpt) -> List<Leap> {
     var end: Count = start, count = 0, passed = 0
     while passed < max_leap_stretches and end < part.end {
       invariant every body: Flags {
-        if part.shows(body) { format.skips(body.all, start, end, count) }
+        if part.shows(body) { meaning.skips(body.all, start, end, count) }
       }
 
       header = (stretches.read_header(part, end) catch _ { none }) else break
@@ -71,8 +71,6 @@ pub simd fn guess_leaps(part: Excerpt) -> List<Leap> {
 // A stretch in which at least one piece begins, with its position in the recording.
 data Mark { start: Count, cursor: Cursor }
 
-spec fn Mark.end(self) -> Int { @start + @cursor.stretch.count() }
-
 // The body has been checked up to `at`, and that much of it plays `size` bits.
 pub type Index {
   pub readonly piece_size: Count,
@@ -84,44 +82,9 @@ pub type Index {
   claim @at <= @body_size and are_in_order(@marks, @at, @size)
   claim mark_every_piece(@marks, @size, @piece_size)
 
-// They're in the same order in the body as in the recording.
-spec fn are_in_order(marks: [Mark], at: Int, size: Int) -> Bool {
-  (every mark in marks {
-    mark.cursor.offset == 0 and mark.cursor.next <= at and mark.end() <= size
-  })
-    and every j in 0..marks.size {
-      every i in 0..j {
-        marks[i].end() <= marks[j].start and marks[i].cursor.next <= marks[j].cursor.body_position()
-      }
-    }
-}
-
-// No piece begins before the first mark, between two, or after the last.
-spec fn mark_every_piece(marks: [Mark], size: Int, piece_size: Int) -> Bool {
-  require piece_size > 0
-
-  size <= piece_after(marks, marks.size, piece_size)
-    and every k in 0..marks.size { marks[k].start <= piece_after(marks, k, piece_size) }
-}
-
-// Where the first piece begins that comes after the first `count` marks.
-spec fn piece_after(marks: [Mark], count: Int, piece_size: Int) -> Int {
-  require piece_size > 0, 0 <= count <= marks.size
-
-  if count == 0 {
-    0
-  } else {
-    (marks[count - 1].end() + piece_size - 1) / piece_size * piece_size
-  }
-}
-
 // Whether its size is right for this body so far, and each mark plays on from the right place.
 pub spec fn Index.is_of(self, body: Flags) -> Bool {
-  body.all.size == @body_size and format.skips(body.all, 0, @at, @size) and are_right(@marks, body)
-}
-
-spec fn are_right(marks: [Mark], body: Flags) -> Bool {
-  every mark in marks { mark.cursor.is_at(mark.start, body) }
+  body.all.size == @body_size and meaning.skips(body.all, 0, @at, @size) and are_right(@marks, body)
 }
 
 pub fn Index.new(piece_size: Count, body_size: Count) -> Index {
@@ -149,7 +112,7 @@ pub fn Index.add(edit self, part: Excerpt, leaps: [Leap]) fails Malformed {
   claim if succeeds { @has_checked(part.end) }
   claim every body: Flags {
     if part.shows(body) and are_true(leaps, body) and (old self).is_of(body) {
-      if succeeds { @is_of(body) } else { not format.is_well_formed(body.all) }
+      if succeeds { @is_of(body) } else { not meaning.is_well_formed(body.all) }
     }
   }
 
@@ -161,7 +124,7 @@ pub fn Index.add(edit self, part: Excerpt, leaps: [Leap]) fails Malformed {
     invariant next_piece == piece_after(@marks, @marks.size, @piece_size)
     invariant every body: Flags {
       if part.shows(body) and are_true(leaps, body) and (old self).is_of(body) {
-        format.skips(body.all, 0, @at, @size) and are_right(@marks, body)
+        meaning.skips(body.all, 0, @at, @size) and are_right(@marks, body)
       }
     }
 
@@ -172,11 +135,11 @@ pub fn Index.add(edit self, part: Excerpt, leaps: [Leap]) fails Malformed {
         and leap.start == @at
         and @size + leap.count <= min(next_piece, bits.max_count) {
       prove every body: Flags {
-        if are_true(leaps, body) and format.skips(body.all, 0, @at, @size) {
-          format.skips(body.all, 0, leap.end, @size + leap.count)
+        if are_true(leaps, body) and meaning.skips(body.all, 0, @at, @size) {
+          meaning.skips(body.all, 0, leap.end, @size + leap.count)
         }
       } by {
-        format.skips_add(body.all, 0, @at, leap.end, @size, leap.count)
+        meaning.skips_add(body.all, 0, @at, leap.end, @size, leap.count)
       }
 
       (@at, @size) = (leap.end, @size + leap.count)

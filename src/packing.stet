@@ -11,7 +11,7 @@ import ./bits { Count, Flags, Writer }
 import ./body { Body }
 import ./envelope
 import ./excerpt { Excerpt, Sequence, parts_were_mixed_up }
-import ./format
+import ./meaning
 import ./output { Output }
 import ./sealer { Sealer, too_large_to_count }
 import ./search { Match, Memo }
@@ -67,7 +67,7 @@ pub spec fn is_file_for(file: [u8], recording: Sequence) -> Bool {
 spec fn plays_back(body: [u8], recording: Sequence) -> Bool {
   every contents: List<u8> {
     if source.reads_agree_with(contents) {
-      format.is_body_for(body, recording.bits_in(contents).all)
+      meaning.is_body_for(body, recording.bits_in(contents).all)
     }
   }
 }

@@ -3,7 +3,7 @@ part proofs/player
 
 import ./bits { Bits, Count, Flags, digits }
 import ./excerpt { Excerpt }
-import ./format { Parsed }
+import ./meaning { Parsed }
 import ./register { Register, max_length, stepped }
 import ./stepper { Stepper }
 import ./stretches { Malformed, Played, Stretch }
@@ -21,13 +21,13 @@ pub spec fn Cursor.rest_of_stretch(self, whole: Flags) -> [Bool] {
 
 // What's left to play of the recording.
 pub spec fn Cursor.rest(self, whole: Flags) -> [Bool] {
-  @rest_of_stretch(whole) + format.decoded(whole.all[min(@next, whole.all.size)..])
+  @rest_of_stretch(whole) + meaning.decoded(whole.all[min(@next, whole.all.size)..])
 }
 
 // Whether it's at this position of the body's recording.
 pub spec fn Cursor.is_at(self, position: Int, whole: Flags) -> Bool {
   opaque
-  recording = format.decoded(whole.all)
+  recording = meaning.decoded(whole.all)
   @next <= whole.all.size
     and 0 <= position <= recording.size
     and @rest(whole) == recording[position..]
@@ -43,8 +43,8 @@ pub spec fn has_played(
   next: Int,
 ) -> Bool {
   from.next <= next <= whole.all.size
-    and from.rest(whole) == played + unplayed + format.decoded(whole.all[next..])
-    and format.leftover(whole.all[from.next..]) == format.leftover(whole.all[next..])
+    and from.rest(whole) == played + unplayed + meaning.decoded(whole.all[next..])
+    and meaning.leftover(whole.all[from.next..]) == meaning.leftover(whole.all[next..])
 }
 
 // Whether `sound` has been written at bit `at`, and the bits before that are as they were.
@@ -62,11 +62,11 @@ pub fn Cursor.before(body: Excerpt, start: Count) -> Cursor fails Malformed {
   claim if succeeds { result.next <= body.size }
   claim every whole: Flags {
     if succeeds and body.shows(whole) {
-      result.rest(whole) == format.decoded(whole.all[start..])
-        and format.leftover(whole.all[result.next..]) == format.leftover(whole.all[start..])
+      result.rest(whole) == meaning.decoded(whole.all[start..])
+        and meaning.leftover(whole.all[result.next..]) == meaning.leftover(whole.all[start..])
     }
   } by {
-    format.one_stretch(whole.all[start..])
+    meaning.one_stretch(whole.all[start..])
   }
 
   var next: Count = start

@@ -51,9 +51,7 @@ pub fn Sealer.onto(take file: file_changes.Writer, likely_size: Size) -> Sealer 
 pub fn too_large_to_count() -> never { panic("a packed file has over 2^56 bytes") }
 
 pub fn Sealer.add(edit self, bytes: [u8]) {
-  claim if succeeds {
-    @body == old @body + bytes and @has_file() == old @has_file()
-  }
+  claim if succeeds { @body == old @body + bytes and @goes_where(old self) }
 
   claim never panics except [too_large_to_count]
 

@@ -4,7 +4,7 @@
 // Section, and the only way to make one is to play it and compare every bit.
 import ./bits { Bits, Count, Flags, Writer }
 import ./excerpt { Excerpt, Sequence }
-import ./format
+import ./meaning
 import ./player { Cursor, Player }
 import ./source
 import ./stretches
@@ -28,7 +28,7 @@ pub spec fn Section.flags(self) -> [Bool] { @body.flags(@first, @body.size) }
 
 // Whether its stretches play its part of this recording.
 pub spec fn Section.is_of(self, recording: Flags) -> Bool {
-  @end <= recording.all.size and format.plays(@flags(), recording.all[@start..@end])
+  @end <= recording.all.size and meaning.plays(@flags(), recording.all[@start..@end])
 }
 
 // The number of bits that it takes in a body.
@@ -125,10 +125,10 @@ fn Section.empty(take body: Excerpt, at: Count) -> Section fails Mismatch {
     result.start == at and result.end == at and result.packed_size() == body.size
   }
 
-  claim if succeeds { format.plays(result.flags(), []) }
+  claim if succeeds { meaning.plays(result.flags(), []) }
 
   if body.size != 0 { fail Mismatch {} }
-  proof format.no_stretch(body.flags(0, 0))
+  proof meaning.no_stretch(body.flags(0, 0))
   Section { body, start: at, end: at }
 }
 
@@ -144,8 +144,8 @@ type Playback {
 spec fn Playback.has_played(self, sound: [Bool]) -> Bool {
   whole = @body.everything()
   @cursor.next <= @body.size
-    and format.decoded(whole.all) == sound + @cursor.rest(whole)
-    and format.leftover(whole.all) == format.leftover(whole.all[@cursor.next..])
+    and meaning.decoded(whole.all) == sound + @cursor.rest(whole)
+    and meaning.leftover(whole.all) == meaning.leftover(whole.all[@cursor.next..])
 }
 
 fn Playback.new(take body: Excerpt) -> Playback fails Mismatch {
@@ -187,10 +187,10 @@ fn Playback.finish(take self, start: Count, end: Count, sound: ProofOnly<List<Bo
     result.start == start and result.end == end and result.packed_size() == @body.size
   }
 
-  claim if succeeds { format.plays(result.flags(), sound) }
+  claim if succeeds { meaning.plays(result.flags(), sound) }
 
   if @cursor.next != @body.size or @cursor.offset != @cursor.stretch.count() { fail Mismatch {} }
-  proof format.no_stretch(@body.everything().all[@body.size..])
+  proof meaning.no_stretch(@body.everything().all[@body.size..])
   Section { body: take @body, start, end }
 }
 
@@ -219,7 +219,7 @@ fn Section.drop_first(edit self) fails Mismatch {
   }
 
   prove @body.shows(@body.everything()) and @flags() == @body.everything().all[@first..]
-  proof format.one_stretch(@flags())
+  proof meaning.one_stretch(@flags())
   stretch = (stretches.read(@body, edit @first) catch _ { none }) else fail Mismatch {}
   if stretch.count() > @end - @start { fail Mismatch {} }
   prove stretch.stored(@body.everything()).sound().size == stretch.count()

@@ -14,7 +14,7 @@ part proofs/stretches
 
 import ./bits { Count, Flags, Width, Writer, digits, number }
 import ./excerpt { Excerpt }
-import ./format { Parsed, Stored }
+import ./meaning { Parsed, Stored }
 import ./register { Register, max_length }
 
 const kind_width = 7
@@ -77,7 +77,7 @@ fn taps_width(length: Width) -> Width { max(length - 1, 0) }
 // Whether the body is the earlier one and then just this stretch.
 pub spec fn has_added(body: [Bool], earlier: [Bool], stored: Stored) -> Bool {
   earlier.is_prefix_of(body)
-    and format.first_in(body[earlier.size..]) == Parsed { stored, size: body.size - earlier.size }
+    and meaning.first_in(body[earlier.size..]) == Parsed { stored, size: body.size - earlier.size }
 }
 
 pub inline fn put_played(edit body: Writer, played: Played) {
@@ -192,7 +192,7 @@ pub inline fn read_header(body: Excerpt, at: Count) -> Header? fails Malformed {
 
   claim every whole: Flags {
     if body.shows(whole) {
-      (succeeds and result is none) == format.is_padding(whole.all[at..])
+      (succeeds and result is none) == meaning.is_padding(whole.all[at..])
     }
   }
 
@@ -200,10 +200,10 @@ pub inline fn read_header(body: Excerpt, at: Count) -> Header? fails Malformed {
   claim every whole: Flags {
     if body.shows(whole) {
       if succeeds and result is some(header) {
-        format.first_in(whole.all[at..])
+        meaning.first_in(whole.all[at..])
           == Parsed { stored: header.stored(body, whole), size: header.end - at }
       } else {
-        format.first_in(whole.all[at..]) is none
+        meaning.first_in(whole.all[at..]) is none
       }
     }
   }
@@ -213,7 +213,7 @@ pub inline fn read_header(body: Excerpt, at: Count) -> Header? fails Malformed {
   left = body.size - at
   prove every whole: Flags {
     if body.shows(whole) and left < 8 {
-      format.is_padding(whole.all[at..]) == (bits.top_bits(word, left) == 0)
+      meaning.is_padding(whole.all[at..]) == (bits.top_bits(word, left) == 0)
     }
   } by {
     padding_is_zero(whole.all[at..], bits.top_bits(word, left))
@@ -260,17 +260,17 @@ inline fn checked_header(body: Excerpt, at: Count, kind: Size, width: Width, sta
   claim every whole: Flags {
     if body.shows(whole) {
       if succeeds {
-        format.first_in(whole.all[at..])
+        meaning.first_in(whole.all[at..])
           == Parsed { stored: result.stored(body, whole), size: result.end - at }
       } else {
-        format.first_in(whole.all[at..]) is none
+        meaning.first_in(whole.all[at..]) is none
       }
     }
   }
 
   prove every whole: Flags {
     if body.shows(whole) and not is_allowed(kind, stated, body.size - (at + 13 + width)) {
-      format.first_in(whole.all[at..]) is none
+      meaning.first_in(whole.all[at..]) is none
     }
   } by {
     a_refusal_is_right(body, whole, at, kind, width, stated)
@@ -288,7 +288,7 @@ inline fn checked_header(body: Excerpt, at: Count, kind: Size, width: Width, sta
   header = Header { kind, count, start, end }
   prove every whole: Flags {
     if body.shows(whole) {
-      format.first_in(whole.all[at..])
+      meaning.first_in(whole.all[at..])
         == Parsed { stored: header.stored(body, whole), size: end - at }
     }
   } by {
@@ -332,10 +332,10 @@ pub fn read(body: Excerpt, edit at: Count) -> Stretch? fails Malformed {
   claim every whole: Flags {
     if body.shows(whole) {
       if succeeds and result is some(stretch) {
-        format.first_in(whole.all[old at..])
+        meaning.first_in(whole.all[old at..])
           == Parsed { stored: stretch.stored(whole), size: at - old at }
       } else {
-        format.first_in(whole.all[old at..]) is none
+        meaning.first_in(whole.all[old at..]) is none
       }
     }
   }

@@ -11,8 +11,8 @@ import ./bits { Bits, Count, Flags }
 import ./checksums
 import ./envelope
 import ./excerpt { Excerpt, Sequence, parts_were_mixed_up }
-import ./format
 import ./index { Index, Leap }
+import ./meaning
 import ./pipeline
 import ./player { Cursor, Player }
 import ./source { Changed, Source }
@@ -37,7 +37,7 @@ pub spec fn Packed.is_of(self, contents: [u8]) -> Bool {
 }
 
 pub spec fn Packed.recording_in(self, contents: [u8]) -> [Bool] {
-  format.decoded(@body.bits_in(contents).all)
+  meaning.decoded(@body.bits_in(contents).all)
 }
 
 // The number of bits that it plays.
@@ -91,17 +91,31 @@ type Findings {
   claim @fault is not none or @index.has_checked(@done)
 
 spec fn Findings.is_of(self, body: Flags) -> Bool {
-  if @fault is none { @index.is_of(body) } else { not format.is_well_formed(body.all) }
+  if @fault is none { @index.is_of(body) } else { not meaning.is_well_formed(body.all) }
+}
+
+// Whether it has seen just the first bytes of this file, whose body begins at byte `start`.
+spec fn Findings.has_seen(self, contents: [u8], start: Int) -> Bool {
+  opaque
+  @seen.is_prefix_of(contents) and 8 * @seen.size == 8 * start + @done
 }
 
 fn Findings.add(edit self, reading: Reading) {
   claim terminates
-  claim reading.part.start == old @done
+  claim reading.part.start == old @done and @done == reading.part.end
   claim every body: Flags {
     if (old self).is_of(body) and reading.is_of(body) { @is_of(body) }
   }
 
-  claim @seen == old @seen + reading.part.own_bytes() and @done == reading.part.end
+  claim every contents: List<u8> {
+    every start: Size {
+      if (old self).has_seen(contents, start)
+          and appears_at(contents, reading.part.own_bytes(), start + old @done / 8) {
+        @has_seen(contents, start)
+      }
+    }
+  }
+
   claim @index.piece_size == old @index.piece_size and @index.body_size == old @index.body_size
 
   part = reading.part
@@ -134,11 +148,9 @@ fn read_through(body: Sequence, header: [u8], sizes: Sizes) -> Findings {
         and source.reads_agree_with(contents)
         and header.is_prefix_of(contents)
         and header.size == body.source.offset {
-      result.seen.is_prefix_of(contents)
+      result.has_seen(contents, body.source.offset)
     }
   }
-
-  claim if succeeds { 8 * result.seen.size == 8 * header.size + result.done }
 
   step = blocks_per_read * sizes.block
   cores.fold(
@@ -170,9 +182,9 @@ pub fn open(take file: Source, sizes: Sizes = Sizes {}) -> Packed {
     if file.holds(contents) and envelope.is_intact(contents) {
       stored = envelope.body_of(contents)
       flags = bits.flags_of(stored, 0, 8 * stored.size)
-      (if fails Malformed(_) { not format.is_well_formed(flags) })
+      (if fails Malformed(_) { not meaning.is_well_formed(flags) })
         and if succeeds {
-          result.is_of(contents) and result.recording_in(contents) == format.decoded(flags)
+          result.is_of(contents) and result.recording_in(contents) == meaning.decoded(flags)
         }
     }
   }
@@ -197,7 +209,7 @@ pub fn open(take file: Source, sizes: Sizes = Sizes {}) -> Packed {
 
   prove every contents: List<u8> {
     if found.fault is none and found.is_of(body.bits_in(contents)) {
-      found.index.size == format.decoded(body.bits_in(contents).all).size
+      found.index.size == meaning.decoded(body.bits_in(contents).all).size
     }
   } by {
     index.all_is_counted(found.index, body.bits_in(contents))

@@ -1,6 +1,43 @@
 // Why each mark is at the right place in the body.
 part of index
 
+spec fn Mark.end(self) -> Int { @start + @cursor.stretch.count() }
+
+// The marks are in the same order in the body as in the recording.
+spec fn are_in_order(marks: [Mark], at: Int, size: Int) -> Bool {
+  (every mark in marks {
+    mark.cursor.offset == 0 and mark.cursor.next <= at and mark.end() <= size
+  })
+    and every j in 0..marks.size {
+      every i in 0..j {
+        marks[i].end() <= marks[j].start and marks[i].cursor.next <= marks[j].cursor.body_position()
+      }
+    }
+}
+
+// No piece begins before the first mark, between two, or after the last.
+spec fn mark_every_piece(marks: [Mark], size: Int, piece_size: Int) -> Bool {
+  require piece_size > 0
+
+  size <= piece_after(marks, marks.size, piece_size)
+    and every k in 0..marks.size { marks[k].start <= piece_after(marks, k, piece_size) }
+}
+
+// Where the first piece begins that comes after the first `count` marks.
+spec fn piece_after(marks: [Mark], count: Int, piece_size: Int) -> Int {
+  require piece_size > 0, 0 <= count <= marks.size
+
+  if count == 0 {
+    0
+  } else {
+    (marks[count - 1].end() + piece_size - 1) / piece_size * piece_size
+  }
+}
+
+spec fn are_right(marks: [Mark], body: Flags) -> Bool {
+  every mark in marks { mark.cursor.is_at(mark.start, body) }
+}
+
 pub proof fn pieces_are_in_order(index: Index, first: Count, second: Count) {
   require first <= second < index.size
   require first % index.piece_size == 0, second % index.piece_size == 0
@@ -12,9 +49,9 @@ pub proof fn pieces_are_in_order(index: Index, first: Count, second: Count) {
 
 pub proof fn all_is_counted(index: Index, body: Flags) {
   claim if index.is_of(body) and index.has_checked(index.body_size) {
-    index.size == format.decoded(body.all).size
+    index.size == meaning.decoded(body.all).size
   } by {
-    format.no_stretch(body.all[index.at..])
+    meaning.no_stretch(body.all[index.at..])
     prove body.all[0..] == body.all
   }
 }
@@ -30,25 +67,25 @@ proof fn skips_one_more(
 
   claim every body: Flags {
     if part.shows(body)
-        and format.first_in(body.all[at..])
-          == format.Parsed { stored: header.stored(part, body), size: header.end - at }
-        and format.skips(body.all, start, at, count) {
-      format.skips(body.all, start, header.end, count + header.count)
+        and meaning.first_in(body.all[at..])
+          == meaning.Parsed { stored: header.stored(part, body), size: header.end - at }
+        and meaning.skips(body.all, start, at, count) {
+      meaning.skips(body.all, start, header.end, count + header.count)
     }
   } by {
-    format.skips_a_stretch(body.all, at)
+    meaning.skips_a_stretch(body.all, at)
     prove header.stored(part, body).sound().size == header.count
-    format.skips_add(body.all, start, at, header.end, count, header.count)
+    meaning.skips_add(body.all, start, at, header.end, count, header.count)
   }
 }
 
 proof fn a_bad_stretch_spoils_the_body(at: Count, size: Count) {
   claim every body: Flags {
-    if format.skips(body.all, 0, at, size) and format.first_in(body.all[at..]) is none {
-      format.leftover(body.all) == body.all[at..]
+    if meaning.skips(body.all, 0, at, size) and meaning.first_in(body.all[at..]) is none {
+      meaning.leftover(body.all) == body.all[at..]
     }
   } by {
-    format.one_stretch(body.all[at..])
+    meaning.one_stretch(body.all[at..])
     prove body.all[0..] == body.all
   }
 }
@@ -57,13 +94,13 @@ proof fn a_mark_is_right(cursor: Cursor, at: Count, size: Count) {
   require cursor.offset == 0
 
   claim every body: Flags {
-    if format.skips(body.all, 0, at, size)
-        and format.first_in(body.all[at..])
-          == format.Parsed { stored: cursor.stretch.stored(body), size: cursor.next - at } {
+    if meaning.skips(body.all, 0, at, size)
+        and meaning.first_in(body.all[at..])
+          == meaning.Parsed { stored: cursor.stretch.stored(body), size: cursor.next - at } {
       cursor.is_at(size, body)
     }
   } by {
-    format.one_stretch(body.all[at..])
+    meaning.one_stretch(body.all[at..])
     prove body.all[0..] == body.all
       and body.all[at..][cursor.next - at..] == body.all[cursor.next..]
   }

@@ -169,13 +169,13 @@ proof fn one_more_stretch(
   count: Int,
 ) {
   require has_played(whole, from, bits.flags_of(before, 0, at), [], next), 0 <= at
-  require format.first_in(whole.all[next..]) == parsed
+  require meaning.first_in(whole.all[next..]) == parsed
 
   spec sound = parsed.stored.sound()
   claim if 0 <= count <= sound.size and is_put(before, after, at, sound[..count]) {
     has_played(whole, from, bits.flags_of(after, 0, at + count), sound[count..], next + parsed.size)
   } by {
-    format.one_stretch(whole.all[next..])
+    meaning.one_stretch(whole.all[next..])
     prove whole.all[next..][parsed.size..] == whole.all[next + parsed.size..]
     prove bits.flags_of(after, 0, at + count) == bits.flags_of(before, 0, at) + sound[..count]
     prove sound == sound[..count] + sound[count..]

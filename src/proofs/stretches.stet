@@ -1,4 +1,4 @@
-// Why the code that reads and writes a stretch follows format.stet.
+// Why the code that reads and writes a stretch follows meaning.stet.
 part of stretches
 
 // A register reads back as it was written, at any bit of a body and whatever comes after it.
@@ -12,7 +12,7 @@ pub fn a_register_reads_back(take body: Writer, played: Played, after: bits.Bits
   whole = finished(body, after)
   proof {
     rest = after.flags()
-    format.whatever_follows(written, rest)
+    meaning.whatever_follows(written, rest)
     prove whole.everything().all[at..] == written + rest
     prove whole.shows(whole.everything())
   }
@@ -38,7 +38,7 @@ pub fn kept_bits_read_back(
   whole = finished(body, after)
   proof {
     rest = after.flags()
-    format.whatever_follows(written, rest)
+    meaning.whatever_follows(written, rest)
     prove whole.everything().all[at..] == written + rest
     prove whole.shows(whole.everything())
   }
@@ -66,8 +66,8 @@ proof fn a_header_reads_back(kind: Int, count: Length, rest: [Bool]) {
   require 0 <= kind < 128
 
   spec body = header_flags(kind, count) + rest
-  claim format.kind_in(body) == kind and format.header_size_in(body) == header_size(count)
-  claim format.count_in(body) == count
+  claim meaning.kind_in(body) == kind and meaning.header_size_in(body) == header_size(count)
+  claim meaning.count_in(body) == count
 
   width = count_width(count)
   bits.is_the_number(body[..7], u64(kind))
@@ -79,11 +79,11 @@ pub proof fn kept_bits_parse(count: Length, flags: [Bool]) {
   require flags.size == count
 
   spec body = kept_header_flags(count) + flags
-  claim format.first_in(body) == Parsed { stored: :kept(flags), size: body.size }
+  claim meaning.first_in(body) == Parsed { stored: :kept(flags), size: body.size }
 
   a_header_reads_back(kept_kind, count, flags)
   prove body[header_size(count)..header_size(count) + count] == flags
-  unfold format.first_in(body)
+  unfold meaning.first_in(body)
 }
 
 spec fn register_flags(register: Register) -> [Bool] {
@@ -92,7 +92,7 @@ spec fn register_flags(register: Register) -> [Bool] {
 
 proof fn a_register_parses(played: Played) {
   spec body = header_flags(played.register.length(), played.count) + register_flags(played.register)
-  claim format.first_in(body) == Parsed { stored: played.stored(), size: body.size }
+  claim meaning.first_in(body) == Parsed { stored: played.stored(), size: body.size }
 
   length = played.register.length()
   start = header_size(played.count)
@@ -103,7 +103,7 @@ proof fn a_register_parses(played: Played) {
     bits.is_the_number(body[end - length..end], played.register.state)
   }
 
-  unfold format.first_in(body)
+  unfold meaning.first_in(body)
 }
 
 // What the fields at `at` say, given the words that `read_header` finds them in.
@@ -121,10 +121,10 @@ proof fn the_fields_parse(body: Excerpt, whole: Flags, at: Int, kind: Int, width
 
   spec rest = whole.all[at..]
   claim if rest.size >= 13 {
-    format.kind_in(rest) == kind and format.header_size_in(rest) == 13 + width
+    meaning.kind_in(rest) == kind and meaning.header_size_in(rest) == 13 + width
   }
 
-  claim if rest.size >= 13 + width { format.count_in(rest) == count }
+  claim if rest.size >= 13 + width { meaning.count_in(rest) == count }
 
   if rest.size >= 13 {
     prove rest[..7] == body.flags(at, at + 7) and rest[7..13] == body.flags(at + 7, at + 13)
@@ -142,7 +142,7 @@ proof fn a_header_parses(body: Excerpt, whole: Flags, at: Int, header: Header) {
   require body.shows(whole), body.start <= at <= body.end, header.end <= body.size
   require header.is_stated(body, at)
 
-  claim format.first_in(whole.all[at..])
+  claim meaning.first_in(whole.all[at..])
     == Parsed { stored: header.stored(body, whole), size: header.end - at }
 
   rest = whole.all[at..]
@@ -155,7 +155,7 @@ proof fn a_header_parses(body: Excerpt, whole: Flags, at: Int, header: Header) {
     prove rest[end - kind..end] == body.flags(header.end - kind, header.end)
   }
 
-  unfold format.first_in(rest)
+  unfold meaning.first_in(rest)
 }
 
 // A header that the code refuses is one that the format does.
@@ -170,10 +170,10 @@ proof fn a_refusal_is_right(
   require body.shows(whole), body.start <= at <= body.end, states(body, at, kind, width, count)
   require not is_allowed(kind, count, body.size - (at + 13 + width))
 
-  claim format.first_in(whole.all[at..]) is none
+  claim meaning.first_in(whole.all[at..]) is none
 
   the_fields_parse(body, whole, at, kind, width, count)
-  unfold format.first_in(whole.all[at..])
+  unfold meaning.first_in(whole.all[at..])
 }
 
 spec fn is_allowed(kind: Int, count: u64, room: Int) -> Bool {
@@ -189,7 +189,7 @@ proof fn a_huge_count_is_refused(body: Excerpt, at: Int, kind: Int, width: Int, 
   require body.start <= at <= body.end, states(body, at, kind, width, count), count > bits.max_count
 
   claim every whole: Flags {
-    if body.shows(whole) { format.first_in(whole.all[at..]) is none }
+    if body.shows(whole) { meaning.first_in(whole.all[at..]) is none }
   } by {
     a_refusal_is_right(body, whole, at, kind, width, count)
   }
@@ -198,8 +198,8 @@ proof fn a_huge_count_is_refused(body: Excerpt, at: Int, kind: Int, width: Int, 
 proof fn padding_is_zero(flags: [Bool], value: u64) {
   require value.bit_width() <= flags.size < 8, flags == digits(value, flags.size)
 
-  claim format.is_padding(flags) == (value == 0)
+  claim meaning.is_padding(flags) == (value == 0)
 
   bits.is_the_number(flags, value)
-  if format.is_padding(flags) { bits.is_the_number(flags, 0) }
+  if meaning.is_padding(flags) { bits.is_the_number(flags, 0) }
 }

@@ -1,6 +1,6 @@
 // What a body means, for claims. This follows the table at the top of stretches.stet a bit at a
 // time, and calls none of the code that reads or writes one.
-part proofs/format
+part proofs/meaning
 
 import ./bits { number }
 import ./register

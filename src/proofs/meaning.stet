@@ -1,5 +1,5 @@
 // Stretches can be read one at a time, and joined.
-part of format
+part of meaning
 
 pub proof fn one_stretch(body: [Bool]) {
   claim if first_in(body) is some(parsed) {
