@@ -17,7 +17,7 @@
 - `pack --bits N` has to end in the input's last byte, so that a mistyped length can't drop the rest. The bits after it in that byte aren't kept. It can't be given with `--text`.
 - A text may have ASCII white space anywhere, which isn't kept. It's written as one line.
 - A register is used only if it saves at least a bit, counting the header of any kept stretch before it. The cuts are chosen greedily, so they aren't always the best, and a stretch of under a few hundred bits that follows noise can be missed.
-- A packed file is also refused if anything follows its checksum, or if a stretch breaks the format. A recording has at most 2^59 bits.
+- A packed file is also refused if anything follows its checksum, or if a stretch breaks the format. A recording has at most 2^59 bits, and an input file of over 2^55 bytes is refused with exit code 2.
 - A few bytes can stand for an enormous recording, and `unpack` writes all of it. `show` gives the lengths without playing them.
 - `-o` is required, and replaces an existing file, unless that's the input. A `-` means standard input or output.
 - An input file of over 64 KB is read in pieces, so it shouldn't be written to meanwhile. If it's written to or added to during `pack`, or `unpack` or `show` finds that a part has changed, the command stops with exit code 2. An output file is then left as it was, but `unpack` may already have sent the earlier part down a pipe.
