@@ -144,10 +144,6 @@ pub simd fn is_shifted(source: [u8], shift: Int, target: [u8]) -> Bool {
   if shift == 0 { return source[..target.size] == target }
   var differences: u8 = 0
   for at in 0..target.size {
-    invariant differences != 0 or every done in 0..at {
-      target[done] == shifted_byte(source[done], source[done + 1], shift)
-    }
-
     differences |= target[at] ^ shifted_byte(source[at], source[at + 1], shift)
   }
 
@@ -242,12 +238,7 @@ inline fn Writer.put_bytes(edit self, source: [u8], at: Count, size: Size) {
   filled = @bytes.size
   @bytes.grow_by(size, 0)
   copy_shifted(source[at / 8..][..size + 1], at % 8, edit @bytes[filled..])
-  proof {
-    a_slice_has_its_bits(source, at / 8, at / 8 + size + 1)
-    a_slice_has_its_bits(@bytes, filled, @bytes.size)
-    bytes_are_appended(old @bytes, @bytes[filled..])
-    prove flags_of(@bytes[filled..], 0, 8 * size) == flags_of(source, at, at + 8 * size)
-  }
+  proof a_slice_has_its_bits(source, at / 8, at / 8 + size + 1)
 }
 
 // Returns what was written, with zeros filling the last byte.

@@ -39,7 +39,6 @@ pub fn Body.new(take empty: Sealer) -> Body {
   claim every recording: Flags { result.is_of(recording) }
 
   body = Body { sealer: empty }
-  proof meaning.no_stretch(body.flags())
   body
 }
 
@@ -52,8 +51,6 @@ proof fn goes_on(earlier: Body, later: Body, added: [Bool], recording: Flags) {
     later.is_of(recording)
   } by {
     meaning.stretches_join(earlier.flags(), added)
-    prove recording.all[..later.done]
-      == recording.all[..earlier.done] + recording.all[earlier.done..later.done]
   }
 }
 
@@ -114,8 +111,6 @@ pub fn Body.keep(edit self, recording: Sequence, end: Count) {
   spec var kept: List<Bool> = []
   spec header_flags = stretches.kept_header_flags(end - @done)
   while start < end {
-    invariant @done == old @done <= start <= end and @sealer.goes_where(old @sealer)
-    invariant @size() == old @size() + size + (start - @done)
     invariant kept.size == start - @done and @flags() == (old self).flags() + (header_flags + kept)
     invariant every contents: List<u8> {
       if source.reads_agree_with(contents) { kept == recording.bits_in(contents).all[@done..start] }
@@ -165,13 +160,7 @@ fn Body.append(edit self, from: Excerpt, start: Count, end: Count) {
     and from.has_at(start, joined, @tail_size)
   if not is_intact { fail Mismatch {} }
 
-  proof {
-    bits.bytes_are_appended(@sealer.body, bytes[..size / 8])
-    bits.a_slice_has_its_bits(bytes, 0, size / 8)
-    prove joined.flags()
-      == bits.flags_of(bytes[..size / 8], 0, 8 * (size / 8))
-        + bits.flags_of(bytes, size - size % 8, size)
-  }
+  proof bits.bytes_are_appended(@sealer.body, bytes[..size / 8])
 
   @sealer.add(bytes[..size / 8])
   @tail_size = size % 8
@@ -202,8 +191,6 @@ pub fn Body.finish(take self) -> Sealer {
   }
 
   proof {
-    prove bits.flags_of(filled.body, 0, 8 * filled.size) == written + padding
-    meaning.no_stretch(padding)
     if meaning.leftover(written).is_empty() { meaning.stretches_join(written, padding) }
   }
 

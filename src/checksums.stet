@@ -18,7 +18,6 @@ pub fn joined(first: u32, second: u32, second_size: Size, bytes: ProofOnly<List<
 
   var shifted = first, factor = x_to_the_8, left: Size = second_size
   spec var step = 8, done = 0
-  proof one_times_x_to_the_8()
   while left > 0 {
     invariant step > 0 and done >= 0 and done + left * step == 8 * second_size
     invariant shifted == times_x_to_the(first, done) and factor == times_x_to_the(one, step)

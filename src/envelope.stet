@@ -76,7 +76,6 @@ pub fn trailer(
 
   claim sealed(body) == header_for(body_size) + body + result
 
-  proof crc.crc32_of_concatenation(0, header_for(body_size), body)
   checksums.joined(crc.crc32(0, header(body_size)), body_checksum, body_size, body).le_bytes()
 }
 

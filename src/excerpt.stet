@@ -157,7 +157,6 @@ pub inline fn Excerpt.copy_to(self, edit writer: Writer, start: Count, end: Coun
 
   if end - start <= 64 { return writer.put(@field(start, end - start), end - start) }
   bytes = @bytes_at(start, (end + 7) / 8 - start / 8)
-  prove bits.flags_of(bytes, start % 8, start % 8 + (end - start)) == @flags(start, end)
   writer.put_range(Bits.of(bytes), start % 8, start % 8 + (end - start))
 }
 
@@ -179,7 +178,6 @@ pub fn Excerpt.has_at(self, at: Count, other: Bits, lead: Count = 0) -> Bool {
   last = max(other.size.round_down(8), first)
   whole = other.bytes[first / 8..last / 8]
   shifted = at - lead + first
-  proof bits.a_slice_has_its_bits(other.bytes, first / 8, last / 8)
   @field(at, first - lead) == other.field(lead, first - lead)
     and bits.is_shifted(@bytes_at(shifted, whole.size + 1), shifted % 8, whole)
     and @field(at - lead + last, other.size - last) == other.field(last, other.size - last)

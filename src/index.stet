@@ -46,10 +46,6 @@ pub simd fn guess_leaps(part: Excerpt) -> List<Leap> {
 
     var end: Count = start, count = 0, passed = 0
     while passed < max_leap_stretches and end < part.end {
-      invariant every body: Flags {
-        if part.shows(body) { meaning.skips(body.all, start, end, count) }
-      }
-
       header = (stretches.read_header(part, end) catch _ { none }) else break
       if header.count > max_likely_count { break }
       proof skips_one_more(part, header, start, end, count)
@@ -134,14 +130,6 @@ pub fn Index.add(edit self, part: Excerpt, leaps: [Leap]) fails Malformed {
     if leaps.get(next) is some(leap)
         and leap.start == @at
         and @size + leap.count <= min(next_piece, bits.max_count) {
-      prove every body: Flags {
-        if are_true(leaps, body) and meaning.skips(body.all, 0, @at, @size) {
-          meaning.skips(body.all, 0, leap.end, @size + leap.count)
-        }
-      } by {
-        meaning.skips_add(body.all, 0, @at, leap.end, @size, leap.count)
-      }
-
       (@at, @size) = (leap.end, @size + leap.count)
       continue
     }
@@ -173,7 +161,6 @@ pub fn Index.cursor_at(self, position: Count) -> Cursor {
 
   mark = @marks[@mark_at(position)]
   cursor = Cursor { ..mark.cursor, offset: position - mark.start }
-  proof a_cursor_moves_on(mark, cursor)
   cursor
 }
 
@@ -185,6 +172,5 @@ fn Index.mark_at(self, position: Count) -> Int {
   claim 0 <= result < @marks.size and @marks[result].start <= position < @marks[result].end()
 
   after = @marks.partition_point(mark => mark.start <= position)
-  prove if after < @marks.size { position < piece_after(@marks, after, @piece_size) }
   after - 1
 }

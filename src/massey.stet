@@ -95,7 +95,6 @@ pub inline fn Massey.new(first: u64, second: u64) -> Massey {
   claim result.flags == window_of(first, second) and result.seen() == 0
 
   errors = Errors { near: first, far: second }
-  proof the_start_is_right(errors, window_of(first, second))
   Massey { flags: proof_only(window_of(first, second)), errors, correction_errors: errors }
 }
 

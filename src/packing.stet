@@ -82,10 +82,7 @@ pub fn pack_onto(
   claim if succeeds { is_file_for(result.contents, recording) }
 
   packed = pack(recording, Sealer.onto(writer, likely_size), Sizes {})
-  proof {
-    envelope.a_sealed_body_opens(packed.body)
-    envelope.an_envelope_is_small(packed.body)
-  }
+  proof envelope.a_sealed_body_opens(packed.body)
 
   packed.finish_file()
 }
@@ -98,10 +95,7 @@ pub fn pack_in_memory(recording: Sequence, sizes: Sizes = Sizes {}) -> Sealer {
   }
 
   packed = pack(recording, Sealer.in_memory(), sizes)
-  proof {
-    envelope.a_sealed_body_opens(packed.body)
-    envelope.an_envelope_is_small(packed.body)
-  }
+  proof envelope.a_sealed_body_opens(packed.body)
 
   packed
 }
@@ -196,8 +190,6 @@ simd fn cut<E>(
   var memo = Memo.new()
   while survey.next_match(part, done, edit at, edit memo) is some(found) {
     invariant start <= done <= at and part.start <= at and written.size() <= done - start
-    invariant done == start or (part.start <= start and done <= search.horizon(part))
-    invariant left_out is none
 
     if done < part.start or search.may_go_on(found, part) {
       left_out = found
@@ -270,8 +262,8 @@ fn Packer.catch_up(edit self, recording: Sequence, take draft: Draft, sizes: Siz
   var Draft { section, at, end, survey } = take draft
   if max(max(end, section.end), @body.done) > recording.size { parts_were_mixed_up() }
   while @at < end {
-    invariant @follows(old self, recording) and section.end <= min(at, recording.size)
-    invariant @body.done <= @at and @still_plays(old self, recording)
+    // Whichever of the two searches a stretch came from, the body plays the recording so far.
+    invariant @still_plays(old self, recording)
     invariant every whole: Flags {
       if drafted.is_of(whole) { section.is_of(whole) }
     }
@@ -285,12 +277,7 @@ fn Packer.catch_up(edit self, recording: Sequence, take draft: Draft, sizes: Siz
     @search(recording, end, edit survey, sizes, done => meets(edit section, done))
   }
 
-  spec caught_up = self
-  while @at < end {
-    invariant @follows(old self, recording) and @still_plays(caught_up, recording)
-
-    @search(recording, end, edit survey, sizes, _ => false)
-  }
+  while @at < end { @search(recording, end, edit survey, sizes, _ => false) }
 }
 
 // Whether the draft's search began afresh at this bit too. If so, the section now starts there.
@@ -355,7 +342,6 @@ fn extended(found: Match, recording: Sequence, sizes: Sizes) -> Match {
     step = min(2 * step, max(sizes.piece / 8, 1))
   }
 
-  proof search.a_longer_stretch_saves_more(found.played.count, end - found.start)
   Match { ..found, played: Played { ..found.played, count: end - found.start } }
 }
 

@@ -65,8 +65,6 @@ pub fn Cursor.before(body: Excerpt, start: Count) -> Cursor fails Malformed {
       result.rest(whole) == meaning.decoded(whole.all[start..])
         and meaning.leftover(whole.all[result.next..]) == meaning.leftover(whole.all[start..])
     }
-  } by {
-    meaning.one_stretch(whole.all[start..])
   }
 
   var next: Count = start
@@ -179,17 +177,10 @@ simd fn fill(
   var at = min(from.stretch.count() - from.offset, count), next: Count = from.next
   if from.body_position() < body.start { fail Malformed { at: next } }
   put_part(edit steppers, body, from.stretch, from.offset, at, edit output, 0)
-  prove every whole: Flags {
-    if body.shows(whole) and from.next <= body.size {
-      from.rest_of_stretch(whole)
-        == bits.flags_of(output, 0, at) + from.rest_of_stretch(whole)[at..]
-    }
-  }
 
   if at == count { return Cursor { ..from, offset: from.offset + count } }
 
   loop {
-    invariant 0 <= at < count and body.start <= next and has_each_length(steppers)
     invariant every whole: Flags {
       if body.shows(whole) and from.next <= body.size {
         has_played(whole, from, bits.flags_of(output, 0, at), [], next)
@@ -316,7 +307,6 @@ simd fn put_part(
       Register { taps, state } = later
       length = taps.bit_width()
       proof a_jump_plays_on(played, later, offset, count)
-      prove bits.top_bits(state << (64 - length), length) == state
       put_played(edit steppers, length, taps, state << (64 - length), count, edit output, at)
     }
   }
@@ -329,17 +319,7 @@ inline fn put_silence(count: Count, edit output: [u8], at: Count) {
 
   put_word(edit output, at, 0)
   if count <= 64 { return }
-  spec middle = output
   output[at / 8 + 8..(at + count + 7) / 8].fill(0)
-  proof bytes_are_put(
-    old output,
-    middle,
-    output,
-    at,
-    at / 8 + 8,
-    (at + count + 7) / 8,
-    register.sound(0, 0, count),
-  )
 }
 
 // The register's state is on top of `opening`.
@@ -479,7 +459,6 @@ inline fn put_steps(
     history = next_word(history)
     carried =
       store_word(edit target, k, shift, carried, history, proof_only(lead + sound[..64 * k]))
-    prove lead + sound[..64 * (k + 1)] == lead + sound[..64 * k] + digits(history, 64)
   }
 
   store_last(edit target, word_count, carried, proof_only(shift), proof_only(lead + sound))

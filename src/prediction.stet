@@ -164,8 +164,6 @@ pub inline fn holds_from(taps: u64, recording: Excerpt, limit: Count, end: Count
 
   var at: Int = end
   while at > limit {
-    invariant at <= end and every position in at..end { predicts(taps, recording, position) }
-
     before = recording.word(at - 128)
     word = recording.word(at - 64)
     var errors = word, left = taps

@@ -91,7 +91,6 @@ pub fn Register.after(self, count: Count) -> Register {
 
   // Here a polynomial's highest term, x^(length - 1), is in bit 0, as it is in the taps.
   var power = u64(1) << (length - 1)
-  prove count >> u64(count).bit_width() == 0
   for digit in reverse 0..u64(count).bit_width() {
     invariant power == x_to_the(count >> digit, @taps)
 

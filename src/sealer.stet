@@ -72,7 +72,6 @@ pub fn Sealer.add(edit self, bytes: [u8]) {
     @held.extend(bytes)
   }
 
-  proof crc.crc32_of_concatenation(0, @body, bytes)
   @size = size
   @checksum = crc.crc32(@checksum, bytes)
   @body = proof_only(@body + bytes)
@@ -116,7 +115,6 @@ pub fn Sealer.finish_file(take self) -> Output {
   if header.size != @header_room { fail WrongGuess { size: @size } }
   trailer = envelope.trailer(@size, @checksum, @body)
   file.add(trailer)
-  prove file.contents[header.size..] == @body + trailer
   file.overwrite_start(header)
   file
 }

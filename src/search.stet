@@ -169,7 +169,6 @@ pub simd fn quiet_length(recording: Excerpt, start: Count) -> Int? {
 
   done = start - reach
   (first, second) = (recording.word(start), recording.word(start + 64))
-  prove massey.window_of(first, second) == recording.flags(start, start + window)
   settled = settle(recording, done, start, first, second)
   if best_of_run(recording, done, start, settled) is not none { return none }
   settled.complexity + max_length
@@ -191,11 +190,7 @@ inline fn settle(recording: Excerpt, done: Count, at: Count, first: u64, second:
 
     // This is the hot loop. Near the recording's end, each wrong bit has to be looked at below.
     to_stop = if left < window { -max_length } else { min_evidence }
-    while not run.is_settled() and run.evidence() < to_stop {
-      invariant run.flags == recording.flags(at, at + window) and run.seen() <= left
-
-      run.correct()
-    }
+    while not run.is_settled() and run.evidence() < to_stop { run.correct() }
 
     if run.is_settled() or run.next_error() >= left { break }
 

@@ -64,19 +64,15 @@ pub fn Section.checked(
   if start == end { return Section.empty(body, start) }
   var playback = Playback.new(body), at = start
   while at < end {
-    invariant start <= at <= end and playback.body.size == old written.size()
+    // All that has been played so far was the recording's.
     invariant playback.has_played(recording.flags(start, at))
 
     next = min(at + piece_size, end)
     playback.compare(recording, at, next, proof_only(recording.flags(start, at)))
-    prove recording.flags(start, next) == recording.flags(start, at) + recording.flags(at, next)
     at = next
   }
 
   section = playback.finish(start, end, proof_only(recording.flags(start, end)))
-  prove every whole: Flags {
-    if recording.shows(whole) { whole.all[start..end] == recording.flags(start, end) }
-  }
 
   section
 }
@@ -128,7 +124,6 @@ fn Section.empty(take body: Excerpt, at: Count) -> Section fails Mismatch {
   claim if succeeds { meaning.plays(result.flags(), []) }
 
   if body.size != 0 { fail Mismatch {} }
-  proof meaning.no_stretch(body.flags(0, 0))
   Section { body, start: at, end: at }
 }
 
@@ -153,7 +148,6 @@ fn Playback.new(take body: Excerpt) -> Playback fails Mismatch {
 
   claim if succeeds { result.body == body and result.has_played([]) }
 
-  prove body.shows(body.everything())
   cursor = Cursor.before(body, 0) catch _ { fail Mismatch {} }
   Playback { body, cursor }
 }
@@ -190,7 +184,6 @@ fn Playback.finish(take self, start: Count, end: Count, sound: ProofOnly<List<Bo
   claim if succeeds { meaning.plays(result.flags(), sound) }
 
   if @cursor.next != @body.size or @cursor.offset != @cursor.stretch.count() { fail Mismatch {} }
-  proof meaning.no_stretch(@body.everything().all[@body.size..])
   Section { body: take @body, start, end }
 }
 
@@ -202,13 +195,7 @@ pub fn Section.drop_before(edit self, position: Count) fails Mismatch {
     if succeeds and (old self).is_of(whole) { @is_of(whole) }
   }
 
-  while @start < min(position, @end) {
-    invariant every whole: Flags {
-      if (old self).is_of(whole) { @is_of(whole) }
-    }
-
-    @drop_first()
-  }
+  while @start < min(position, @end) { @drop_first() }
 }
 
 fn Section.drop_first(edit self) fails Mismatch {

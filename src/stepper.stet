@@ -36,6 +36,8 @@ pub inline fn Stepper.set(edit self, taps: u64) {
   var later = u64(0)
   for place in reverse 0..(taps.bit_width() + 3) / 4 {
     invariant later == response_to(taps, 4 * place)
+
+    // The rows are built from the furthest down.
     invariant every built in place..16 { is_row(@by_nibble[built], taps, built) }
 
     // A 1 in bit k of the history feeds an impulse in at once if it's tapped. From the next step
@@ -44,7 +46,6 @@ pub inline fn Stepper.set(edit self, taps: u64) {
     tapped = taps >> (4 * place)
     for k in reverse 0..4 {
       invariant later == response_to(taps, 4 * place + k)
-      invariant every done in k..4 { by_bit[done] == response_to(taps, 4 * place + done) }
 
       proof one_bit_nearer(taps, 4 * place + k)
       prove has_bit(tapped, k) == has_bit(taps, 4 * place + k)
@@ -142,8 +143,6 @@ pub inline fn next_word_of_two_taps(taps: u64, history: u64) -> u64 {
     invariant by_two_taps(word, nearest, furthest) == by_two_taps(fed, near, far)
 
     proof {
-      down_is_a_shift(word, near)
-      down_is_a_shift(word, far)
       factors_commute(word, near, far, nearest, furthest)
       a_factor_squared(fed, near, far)
     }
@@ -154,10 +153,7 @@ pub inline fn next_word_of_two_taps(taps: u64, history: u64) -> u64 {
     prove word == expected
     if near >= 31 {
       proof {
-        down_is_a_shift(fed, 63)
-        prove down(fed, 63) == 0
         prove by_two_taps(word, nearest, furthest) == by_two_taps(fed, 63, 63)
-        prove by_two_taps(fed, 63, 63) == fed
         two_taps_are_played(history, word, nearest, furthest)
       }
 
@@ -176,7 +172,6 @@ inline fn impulse(taps: u64) -> u64 {
   claim result == stepped(taps, 1, 63)
 
   polynomial = (taps <<% 1) | 1
-  proof the_table_inverts(Int(taps & 127))
   squared = spread(polynomial)
   by_four = times(eighth_powers[Int(taps & 127)], spread(squared))
   by_two = times(by_four, squared)

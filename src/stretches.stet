@@ -95,11 +95,7 @@ pub inline fn put_played(edit body: Writer, played: Played) {
     body.put(state, length)
   }
 
-  proof {
-    a_register_parses(played)
-    prove body.flags()[old body.size()..]
-      == header_flags(length, played.count) + register_flags(played.register)
-  }
+  proof a_register_parses(played)
 }
 
 // Writes the recording's bits from `start` up to `end` as they are, if there are any.
@@ -113,11 +109,7 @@ pub inline fn put_kept(edit body: Writer, recording: Excerpt, start: Count, end:
   if start == end { return }
   put_kept_header(edit body, end - start)
   recording.copy_to(edit body, start, end)
-  proof {
-    kept_bits_parse(end - start, recording.flags(start, end))
-    prove body.flags()[old body.size()..]
-      == kept_header_flags(end - start) + recording.flags(start, end)
-  }
+  proof kept_bits_parse(end - start, recording.flags(start, end))
 }
 
 pub spec fn kept_header_flags(count: Length) -> [Bool] { header_flags(kept_kind, count) }
@@ -141,7 +133,6 @@ inline fn put_header(edit body: Writer, kind: Size, count: Length) {
       rest = u64(count) ^ (u64(1) << width)
       prove rest.bit_width() <= width by bits
       prove digits(rest, width) == digits(u64(count), width)
-      bits.digits_join(fixed, fixed_width, rest, width)
     }
 
     body.put((fixed <<% width) | (u64(count) ^ (u64(1) << width)), fixed_width + width)

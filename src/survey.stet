@@ -131,8 +131,6 @@ fn make(recording: Excerpt, start: Count) -> Survey {
   var busy = List<Lane>()
   share = count.ceil_div(lanes) * block_bits
   for k in 0..lanes {
-    invariant busy.size <= k and every lane in busy { lane.is_within(start, end) }
-
     at = first_block * block_bits + k * share
     if at < end {
       busy.push(Lane { at: max(at, start), share_end: at + share })
@@ -141,7 +139,6 @@ fn make(recording: Excerpt, start: Count) -> Survey {
 
   while busy.size > few_lanes {
     invariant busy.size <= lanes and every lane in busy { lane.is_within(start, end) }
-    invariant survey.first_block == first_block and survey.crossings.size == count
 
     exits = cross_blocks(recording, busy)
     spec crossed = busy
@@ -151,7 +148,6 @@ fn make(recording: Excerpt, start: Count) -> Survey {
         and busy.size == crossed.size
         and every lane in busy { lane.is_within(start, end) }
       invariant every later in k..busy.size { busy[later] == crossed[later] }
-      invariant survey.first_block == first_block and survey.crossings.size == count
 
       Lane { at, share_end } = busy[k]
       next_block = (at / block_bits + 1) * block_bits
@@ -186,7 +182,6 @@ simd fn cross_blocks(recording: Excerpt, busy: [Lane]) -> [Count?; lanes] {
   var exits: [Count?; lanes] = [none; lanes], starts: [Count; lanes] = [busy[0].at; lanes]
   for k, lane in busy {
     invariant every start in starts { can_cross(recording, start) }
-    invariant every earlier in 0..k { starts[earlier] == busy[earlier].at }
 
     starts[k] = lane.at
   }
@@ -198,8 +193,6 @@ simd fn cross_blocks(recording: Excerpt, busy: [Lane]) -> [Count?; lanes] {
     lengths = glance.quiet_lengths(recording, starts)
     var left = moving
     while left != 0 {
-      invariant are_crossing(recording, starts, busy) and are_exits(exits, busy)
-
       k = left.trailing_zeros()
       left &= left - 1
       at = starts[k]

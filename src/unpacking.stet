@@ -122,7 +122,6 @@ fn Findings.add(edit self, reading: Reading) {
   if part.start != @done or part.size != @index.body_size { parts_were_mixed_up() }
   bytes = part.own_bytes()
   @checksum = checksums.joined(@checksum, reading.checksum, bytes.size, proof_only(bytes))
-  proof crc.crc32_of_concatenation(0, @seen, bytes)
   @seen = proof_only(@seen + bytes)
   @block_checksums.extend(reading.block_checksums)
   if @fault is none {
@@ -205,14 +204,6 @@ pub fn open(take file: Source, sizes: Sizes = Sizes {}) -> Packed {
   } by {
     prove contents[..min(contents.size, envelope.max_header_size)] == head
     bits.a_slice_has_its_bits(contents, start, end)
-  }
-
-  prove every contents: List<u8> {
-    if found.fault is none and found.is_of(body.bits_in(contents)) {
-      found.index.size == meaning.decoded(body.bits_in(contents).all).size
-    }
-  } by {
-    index.all_is_counted(found.index, body.bits_in(contents))
   }
 
   // A header that runs over a part's end was read apart from the bytes that the checksum covers.
@@ -333,8 +324,6 @@ pub fn Packed.each_stretch<E>(self, visit: fn(Count, Stretch) fails E) {
   while at < @body.size {
     part = @read_again(at, min(at + blocks_per_read * @sizes.block, @body.size))
     while at < part.end {
-      invariant part.start <= at
-
       stretch = (stretches.read(part, edit at) catch _ { fail Changed {} }) else return
       if stretch.count() > @size() - position { fail Changed {} }
       visit(position, stretch)

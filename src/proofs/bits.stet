@@ -22,8 +22,6 @@ pub proof fn same_low_bits(first: u64, second: u64, width: Int) {
   claim lowest(first, width) == lowest(second, width)
 
   lowest_has_bits(first, width)
-  lowest_has_bits(second, width)
-  same_bits(lowest(first, width), lowest(second, width))
 }
 
 pub proof fn all_of_it(word: u64, width: Int) {
@@ -53,25 +51,11 @@ proof fn shifted_bytes_have_shifted_bits(source: [u8], shift: Int, target: [u8])
   }
 
   claim every k in 0..8 * target.size { bit_at(target, k) == bit_at(source, shift + k) }
-
-  prove every k in 0..8 * target.size { bit_at(target, k) == bit_at(source, shift + k) } by {
-    a_shifted_byte_has_bits(source[k / 8], source[k / 8 + 1], shift, k % 8)
-  }
-}
-
-proof fn a_shifted_byte_has_bits(first: u8, second: u8, shift: Int, k: Int) {
-  require 0 <= shift < 8, 0 <= k < 8
-
-  claim has_bit(shifted_byte(first, second, shift), 7 - k)
-    == if k + shift < 8 { has_bit(first, 7 - k - shift) } else { has_bit(second, 15 - k - shift) }
 }
 
 pub proof fn bytes_are_appended(first: [u8], second: [u8]) {
   claim flags_of(first + second, 0, 8 * (first.size + second.size))
     == flags_of(first, 0, 8 * first.size) + flags_of(second, 0, 8 * second.size)
-
-  a_slice_has_its_bits(first + second, 0, first.size)
-  a_slice_has_its_bits(first + second, first.size, first.size + second.size)
 }
 
 proof fn a_word_is_appended(earlier: [u8], bytes: [u8], word: u64) {
@@ -82,7 +66,6 @@ proof fn a_word_is_appended(earlier: [u8], bytes: [u8], word: u64) {
   claim flags_of(bytes, 0, 8 * bytes.size)
     == flags_of(earlier, 0, 8 * earlier.size) + digits(word, 64)
 
-  a_slice_has_its_bits(bytes, 0, earlier.size)
   a_load_has_its_bits(bytes, earlier.size)
 }
 
@@ -115,26 +98,13 @@ proof fn the_last_bytes(bytes: [u8], pending: u64, last: [u8], size: Int) {
   claim flags_of(bytes + last, 0, 8 * bytes.size + size)
     == flags_of(bytes, 0, 8 * bytes.size) + digits(pending, 64)[..size]
 
-  prove every k in 0..size { bit_at(last, k) == has_bit(pending, 63 - k) } by { cases k / 8 }
-
-  a_slice_has_its_bits(bytes + last, 0, bytes.size)
-  a_slice_has_its_bits(bytes + last, bytes.size, bytes.size + last.size)
+  prove every k in 0..size { bit_at(last, k) == has_bit(pending, 63 - k) }
 }
 
 pub proof fn a_number_fits(flags: [Bool]) {
   require flags.size <= 64
 
   claim number(flags).bit_width() <= flags.size
-
-  lowest_has_bits(number(flags), flags.size)
-  same_bits(lowest(number(flags), flags.size), number(flags))
-  the_lowest_fit(number(flags), flags.size)
-}
-
-proof fn the_lowest_fit(word: u64, width: Int) {
-  require 0 <= width <= 64
-
-  claim lowest(word, width).bit_width() <= width by bits
 }
 
 pub proof fn is_the_number(flags: [Bool], value: u64) {
@@ -143,7 +113,6 @@ pub proof fn is_the_number(flags: [Bool], value: u64) {
   claim number(flags) == value
 
   all_of_it(value, flags.size)
-  lowest_has_bits(value, flags.size)
   same_bits(number(flags), value)
 }
 
@@ -151,8 +120,6 @@ pub proof fn has_a_leading_one(flags: [Bool], value: u64) {
   require value.bit_width() == flags.size + 1, flags == digits(value, flags.size)
 
   claim number([true] + flags) == value
-
-  prove has_bit(value, value.bit_width() - 1) by bits
 
   is_the_number([true] + flags, value)
 }
@@ -165,7 +132,4 @@ pub proof fn digits_join(high: u64, high_width: Int, low: u64, low_width: Int) {
 
   all_of_it(low, low_width)
   lowest_has_bits(low, low_width)
-  prove every place in 0..64 {
-    has_bit(high <<% low_width, place) == has_bit(high, place - low_width)
-  }
 }

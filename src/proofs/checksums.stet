@@ -15,10 +15,6 @@ spec fn partial_product(first: u32, second: u32, count: Int) -> u32 {
     ^ (if has_bit(first, count - 1) { second } else { 0 })
 }
 
-proof fn one_times_x_to_the_8() {
-  claim times_x_to_the(one, 8) == x_to_the_8 by { unfold Crc.shift_bits(one, generator, 8) 9 }
-}
-
 proof fn times_one(first: u32, count: Int) {
   require 1 <= count <= 32
 
@@ -33,18 +29,7 @@ proof fn times_x_commutes(first: u32, second: u32, count: Int) {
   claim partial_product(first, Crc.shift_one_bit(second, generator), count)
     == Crc.shift_one_bit(partial_product(first, second, count), generator)
 
-  if count > 0 {
-    times_x_commutes(first, second, count - 1)
-    times_x_is_linear(
-      Crc.shift_one_bit(partial_product(first, second, count - 1), generator),
-      second,
-    )
-  }
-}
-
-proof fn times_x_is_linear(first: u32, second: u32) {
-  claim Crc.shift_one_bit(first ^ second, generator)
-    == Crc.shift_one_bit(first, generator) ^ Crc.shift_one_bit(second, generator) by bits
+  if count > 0 { times_x_commutes(first, second, count - 1) }
 }
 
 proof fn times_a_power(first: u32, power: Int) {

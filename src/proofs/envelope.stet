@@ -7,10 +7,7 @@ pub proof fn a_sealed_body_opens(body: [u8]) {
 
   claim is_intact(sealed(body)) and body_of(sealed(body)) == body
 
-  file = sealed(body)
   varint_is_short(body.size, 9)
-  leb128.reads_back(stated_size(file), u64(body.size))
-  prove file[..file.size - checksum_size] == header_for(body.size) + body
 }
 
 // Of a file that's intact, no shorter part is.

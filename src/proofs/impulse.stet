@@ -38,7 +38,6 @@ proof fn product_by_lowest_term(first: u64, second: u64) {
     == (if has_bit(second, 0) { first } else { 0 }) ^ (product(first, second >> 1) <<% 1)
 
   product_is_linear(first, second & 1, (second >> 1) <<% 1)
-  prove second == (second & 1) ^ ((second >> 1) <<% 1)
   product_shifts(first, second >> 1)
   product_with_one(first)
 }
@@ -48,9 +47,7 @@ proof fn product_commutes(first: u64, second: u64) {
 
   claim product(first, second) == product(second, first)
 
-  if first == 0 {
-    product_with_one(second)
-  } else {
+  if first != 0 {
     product_commutes(first >> 1, second)
     product_by_lowest_term(second, first)
   }
@@ -97,8 +94,6 @@ proof fn product_shifts_by(first: u64, second: u64, count: Int) {
   if count > 0 {
     product_shifts_by(first, second, count - 1)
     product_shifts(first, second <<% (count - 1))
-    prove (second <<% (count - 1)) <<% 1 == second <<% count by bits
-    prove (product(first, second) <<% (count - 1)) <<% 1 == product(first, second) <<% count by bits
   }
 }
 
@@ -114,11 +109,9 @@ spec fn has_no_carries(counts: u64, class: Int) -> Bool {
 proof fn one_more_count(counts: u64, term: u64, class: Int) {
   require 0 <= class < 4, has_no_carries(counts, class), term & ~(every_fourth << class) == 0
 
-  claim has_no_carries(term +% (counts <<% 4), class) by { cases class }
+  claim has_no_carries(term +% (counts <<% 4), class)
   claim (term +% (counts <<% 4)) & (every_fourth << class)
-      == term ^ ((counts & (every_fourth << class)) <<% 4) by {
-    cases class
-  }
+    == term ^ ((counts & (every_fourth << class)) <<% 4)
 }
 
 proof fn carries_fall_in_the_gaps(sparse: u64, part: u64, class: Int) {
@@ -143,15 +136,6 @@ proof fn integer_product_by_lowest_group(sparse: u64, part: u64) {
 
   claim sparse *% part
     == (if has_bit(sparse, 0) { part } else { 0 }) +% (((sparse >> 4) *% part) <<% 4)
-
-  prove sparse == (sparse & 1) +% (sparse >> 4) *% 16
-  prove ((sparse >> 4) *% part) <<% 4 == ((sparse >> 4) *% part) *% 16
-
-  distributes(sparse & 1, sparse >> 4, part)
-}
-
-proof fn distributes(low: u64, high: u64, part: u64) {
-  claim (low +% high *% 16) *% part == low *% part +% (high *% part) *% 16
 }
 
 proof fn product_by_lowest_group(sparse: u64, part: u64) {
@@ -163,7 +147,6 @@ proof fn product_by_lowest_group(sparse: u64, part: u64) {
   prove sparse == (sparse & 1) ^ ((sparse >> 4) <<% 4)
 
   product_commutes(sparse, part)
-  product_commutes(sparse >> 4, part)
   product_is_linear(part, sparse & 1, (sparse >> 4) <<% 4)
   product_shifts_by(part, sparse >> 4, 4)
   product_with_one(part)
@@ -177,10 +160,7 @@ proof fn four_classes(sparse: u64, polynomial: u64) {
   claim product(sparse, polynomial)
     == product(sparse, a) ^ product(sparse, b) ^ product(sparse, c) ^ product(sparse, d)
 
-  prove polynomial == a ^ b ^ c ^ d
   product_is_linear(sparse, a, b)
-  product_is_linear(sparse, a ^ b, c)
-  product_is_linear(sparse, a ^ b ^ c, d)
 }
 
 proof fn even_terms_split(even: u64, polynomial: u64) {
@@ -193,8 +173,6 @@ proof fn even_terms_split(even: u64, polynomial: u64) {
   (low, high) = (even & every_fourth, (even >> 2) & every_fourth)
   prove even == low ^ (high <<% 2)
   product_commutes(even, polynomial)
-  product_commutes(low, polynomial)
-  product_commutes(high, polynomial)
   product_is_linear(polynomial, low, high <<% 2)
   product_shifts_by(polynomial, high, 2)
 }
@@ -208,8 +186,6 @@ fn inverts_all() -> Bool {
   }
 
   for near_taps in 0..128 {
-    invariant every earlier in 0..near_taps { inverts(earlier) }
-
     if not inverts(near_taps) { return false }
   }
 
@@ -228,9 +204,7 @@ proof fn the_table_inverts(near_taps: Int) {
   claim entry & ~every_fourth == 0
   claim product(entry, eighth_power) == 1
 
-  prove entry & ~every_fourth == 0 by { cases near_taps }
   prove is_table_right and inverts_all()
-  prove inverts(near_taps)
   carries_fall_in_the_gaps(entry, eighth_power, 0)
 }
 
@@ -241,9 +215,11 @@ proof fn the_series_inverts(taps: u64) {
   claim product(polynomial, product(by_two, polynomial)) == 1
 
   entry = eighth_powers[Int(taps & 127)]
+
+  // Each factor meets itself and is squared, until only C(x^8) is left to meet the table.
   twice_by(polynomial, by_two)
-  twice_by(spread(polynomial), by_four)
-  twice_by(spread(spread(polynomial)), entry)
+  twice_by(spread(polynomial), by_four)                                 // C(x^4)
+  twice_by(spread(spread(polynomial)), eighth_powers[Int(taps & 127)])  // C(x^8)
   prove spread(spread(spread(polynomial)))
     == spread(spread(spread(u64(2 * Int(taps & 127) + 1)))) by bits
   the_table_inverts(Int(taps & 127))
@@ -278,7 +254,6 @@ proof fn product_has_the_errors(taps: u64, series: u64, count: Int) {
       product_shifts_by(series, 1, count - 1)
       errors = (series ^ (product(series, nearer) <<% 1)).reverse_bits()
       register.errors_of_one_more_tap(errors, nearer, 0, word, count - 1)
-      reversed_delay(series, product(series, nearer), count - 1)
       prove product(series, near) == product(series, nearer) ^ (series <<% (count - 1))
       more = (series ^ (product(series, near) <<% 1)).reverse_bits()
       same_errors(errors ^ register.delayed(0, word, count - 1), nearer ^ bit, more, near, word)
@@ -290,14 +265,6 @@ proof fn same_errors(errors: u64, taps: u64, other_errors: u64, other_taps: u64,
   require register.are_errors(errors, taps, 0, word), errors == other_errors, taps == other_taps
 
   claim register.are_errors(other_errors, other_taps, 0, word)
-}
-
-proof fn reversed_delay(series: u64, sum: u64, tap: Int) {
-  require 0 <= tap < 64
-
-  claim (series ^ ((sum ^ (series <<% tap)) <<% 1)).reverse_bits()
-    == (series ^ (sum <<% 1)).reverse_bits()
-      ^ register.delayed(0, series.reverse_bits(), tap) by bits
 }
 
 proof fn the_inverse_is_the_impulse(taps: u64, series: u64) {
@@ -313,9 +280,7 @@ proof fn the_inverse_is_the_impulse(taps: u64, series: u64) {
   product_has_the_errors(taps, series, 64)
   prove lowest(taps, 64) == taps
   prove series ^ (product(series, taps) <<% 1) == 1
-  prove has_bit(series, 0)
   prove register.history_in(0, series.reverse_bits(), 1) == 1
   errors = (series ^ (product(series, lowest(taps, 64)) <<% 1)).reverse_bits()
-  prove errors == u64(1) << 63
   register.no_errors_are_steps(errors, lowest(taps, 64), 0, series.reverse_bits(), 1, 64)
 }

@@ -43,17 +43,6 @@ pub proof fn pieces_are_in_order(index: Index, first: Count, second: Count) {
   require first % index.piece_size == 0, second % index.piece_size == 0
 
   claim index.cursor_at(first).body_position() <= index.cursor_at(second).body_position()
-
-  prove index.mark_at(first) <= index.mark_at(second)
-}
-
-pub proof fn all_is_counted(index: Index, body: Flags) {
-  claim if index.is_of(body) and index.has_checked(index.body_size) {
-    index.size == meaning.decoded(body.all).size
-  } by {
-    meaning.no_stretch(body.all[index.at..])
-    prove body.all[0..] == body.all
-  }
 }
 
 proof fn skips_one_more(
@@ -72,10 +61,6 @@ proof fn skips_one_more(
         and meaning.skips(body.all, start, at, count) {
       meaning.skips(body.all, start, header.end, count + header.count)
     }
-  } by {
-    meaning.skips_a_stretch(body.all, at)
-    prove header.stored(part, body).sound().size == header.count
-    meaning.skips_add(body.all, start, at, header.end, count, header.count)
   }
 }
 
@@ -84,9 +69,6 @@ proof fn a_bad_stretch_spoils_the_body(at: Count, size: Count) {
     if meaning.skips(body.all, 0, at, size) and meaning.first_in(body.all[at..]) is none {
       meaning.leftover(body.all) == body.all[at..]
     }
-  } by {
-    meaning.one_stretch(body.all[at..])
-    prove body.all[0..] == body.all
   }
 }
 
@@ -99,22 +81,5 @@ proof fn a_mark_is_right(cursor: Cursor, at: Count, size: Count) {
           == meaning.Parsed { stored: cursor.stretch.stored(body), size: cursor.next - at } {
       cursor.is_at(size, body)
     }
-  } by {
-    meaning.one_stretch(body.all[at..])
-    prove body.all[0..] == body.all
-      and body.all[at..][cursor.next - at..] == body.all[cursor.next..]
-  }
-}
-
-proof fn a_cursor_moves_on(mark: Mark, cursor: Cursor) {
-  require mark.cursor.offset == 0,
-    cursor.stretch == mark.cursor.stretch,
-    cursor.next == mark.cursor.next
-
-  claim every body: Flags {
-    if mark.cursor.is_at(mark.start, body) { cursor.is_at(mark.start + cursor.offset, body) }
-  } by {
-    prove cursor.stretch.stored(body).sound().size == cursor.stretch.count()
-    prove cursor.rest(body) == mark.cursor.rest(body)[cursor.offset..]
   }
 }

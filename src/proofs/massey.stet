@@ -29,21 +29,12 @@ spec fn corrects(
     and every at in predicted + 1..seen { not prediction(correction, flags, at) }
 }
 
-proof fn prediction_by_nearest_tap(taps: u64, flags: [Bool], at: Int) {
-  claim prediction(taps, flags, at)
-    == ((has_bit(taps, 0) and flag_at(flags, at - 1)) != prediction(taps >> 1, flags, at - 1))
-  claim not prediction(0, flags, at)
-}
-
 proof fn predictions_add(first: u64, second: u64, flags: [Bool], at: Int) {
   decreases Int(first) + Int(second)
 
   claim prediction(first ^ second, flags, at)
     == (prediction(first, flags, at) != prediction(second, flags, at))
 
-  prediction_by_nearest_tap(first, flags, at)
-  prediction_by_nearest_tap(second, flags, at)
-  prediction_by_nearest_tap(first ^ second, flags, at)
   if first != 0 and second != 0 {
     predictions_add(first >> 1, second >> 1, flags, at - 1)
     prove (first ^ second) >> 1 == (first >> 1) ^ (second >> 1)
@@ -58,7 +49,6 @@ proof fn predictions_shift(taps: u64, shift: Int, flags: [Bool], at: Int) {
   if shift > 0 {
     predictions_shift(taps, shift - 1, flags, at - 1)
     shifts_back(taps, shift)
-    prediction_by_nearest_tap(taps <<% shift, flags, at)
   }
 }
 
@@ -66,20 +56,6 @@ proof fn shifts_back(taps: u64, shift: Int) {
   require 0 < shift < 64, taps.bit_width() + shift <= 64
 
   claim (taps <<% shift) >> 1 == taps <<% (shift - 1) and not has_bit(taps <<% shift, 0) by bits
-}
-
-proof fn the_start_is_right(errors: Errors, flags: [Bool]) {
-  require flags == bits.digits(errors.near, 64) + bits.digits(errors.far, 64)
-
-  claim errors.are_of(0, flags, 0) and corrects(1, errors, flags, 0, 0)
-  claim follows(0, flags, 0, 0) and needs(flags, 0, 0)
-
-  prove every at in 0..window {
-    not prediction(0, flags, at) and prediction(1, flags, at) == flag_at(flags, at - 1)
-  } by {
-    prediction_by_nearest_tap(1, flags, at)
-    prediction_by_nearest_tap(0, flags, at - 1)
-  }
 }
 
 proof fn the_next_error(errors: Errors, taps: u64, flags: [Bool], complexity: Int, seen: Int) {
@@ -94,9 +70,6 @@ proof fn the_next_error(errors: Errors, taps: u64, flags: [Bool], complexity: In
   claim follows(taps, flags, complexity, seen + right_bits)
     and is_wrong(taps, flags, seen + right_bits)
   claim errors.past(right_bits).are_of(taps, flags, seen + right_bits + 1)
-
-  prove has_bit(errors.near, 63 - right_bits) by bits
-  prove every k in 0..64 { k >= right_bits or not has_bit(errors.near, 63 - k) } by bits
 }
 
 // The correction keeps its effect, if it's moved on by a bit for each bit that's seen.
@@ -167,13 +140,6 @@ proof fn the_taps_will_correct(
     errors.are_of(taps, flags, wrong + 1)
 
   claim corrects(with_constant_term(taps), errors, flags, predicted + 1, complexity)
-
-  prove with_constant_term(taps) >> 1 == taps and has_bit(with_constant_term(taps), 0)
-  prove every at in 0..window + 1 {
-    prediction(with_constant_term(taps), flags, at) == is_wrong(taps, flags, at - 1)
-  } by {
-    prediction_by_nearest_tap(with_constant_term(taps), flags, at)
-  }
 }
 
 // What the first taps predict from the second's predictions.
@@ -193,8 +159,6 @@ proof fn through_the_nearest_tap(first: u64, second: u64, flags: [Bool], at: Int
       != through(first, second >> 1, flags, at - 1))
   claim not through(first, 0, flags, at)
 
-  prediction_by_nearest_tap(first, flags, at - 1)
-  prediction_by_nearest_tap(second, flags, at - 1)
   if first != 0 { through_the_nearest_tap(first >> 1, second, flags, at - 1) }
 }
 
@@ -213,9 +177,7 @@ proof fn through_right_predictions(first: u64, second: u64, flags: [Bool], from:
 
   claim through(first, second, flags, at) == prediction(first, flags, at)
 
-  prediction_by_nearest_tap(first, flags, at)
   if first != 0 {
-    prove (first >> 1).bit_width() == first.bit_width() - 1
     through_right_predictions(first >> 1, second, flags, from, at - 1)
   }
 }
@@ -233,6 +195,8 @@ proof fn the_register_has_to_grow(taps: u64, flags: [Bool], complexity: Int, wro
       not follows(other, flags, length, wrong + 1)
     }
   } by {
+    // Each register's prediction can be worked out through the other's, and the order doesn't
+    // matter.
     through_right_predictions(other, taps, flags, complexity, wrong)
     through_right_predictions(taps, other, flags, length, wrong)
     either_way_round(taps, other, flags, wrong)
@@ -243,12 +207,6 @@ pub proof fn more_bits_need_as_much(flags: [Bool], complexity: Int, seen: Int, m
   require needs(flags, complexity, seen), seen <= more
 
   claim needs(flags, complexity, more)
-
-  prove every other: u64 {
-    every length in other.bit_width()..complexity { not follows(other, flags, length, more) }
-  } by {
-    prove not follows(other, flags, length, seen)
-  }
 }
 
 proof fn a_prediction_is_a_parity(taps: u64, history: u64, flags: [Bool], at: Int) {
@@ -257,11 +215,7 @@ proof fn a_prediction_is_a_parity(taps: u64, history: u64, flags: [Bool], at: In
 
   claim prediction(taps, flags, at) == register.is_odd(taps & history)
 
-  prediction_by_nearest_tap(taps, flags, at)
-  register.parity_of_one_tap(0, 0)
   if taps != 0 {
-    prove (taps >> 1).bit_width() == taps.bit_width() - 1
-    prove every k in 0..63 { has_bit(history >> 1, k) == has_bit(history, k + 1) }
     a_prediction_is_a_parity(taps >> 1, history >> 1, flags, at - 1)
     register.parity_by_lowest_bit(taps & history)
     prove (taps & history) >> 1 == (taps >> 1) & (history >> 1)
@@ -284,12 +238,8 @@ pub proof fn what_plays_follows(
   prove every at in first + other.length()..end { not is_wrong(other.taps, flags, at) } by {
     steps = at - start - other.length()
     history = register.stepped(other.taps, other.state, steps)
-    prove every k in 0..other.length() { has_bit(history, k) == flag_at(flags, at - 1 - k) } by {
-      register.history_is_played(other, steps, k)
-    }
 
     a_prediction_is_a_parity(other.taps, history, flags, at)
-    register.parity_of_one_tap(0, 0)
     if other.taps != 0 { register.history_is_played(other, steps + 1, 0) }
   }
 }

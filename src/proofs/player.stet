@@ -23,7 +23,6 @@ proof fn a_word_follows(taps: u64, history: u64, words: Int, count: Int) {
     has_bit(word, 63 - k) == has_bit(stepped(taps, history, 64 * words + k + 1), 0)
   } by {
     register.history_moves_up(taps, stepped(taps, history, 64 * words + k + 1), 63 - k, 0)
-    register.steps_add(taps, history, 64 * words + k + 1, 63 - k)
   }
 }
 
@@ -89,8 +88,6 @@ proof fn a_word_is_stored(
   claim holds(after, words + 1, (word <<% 1) <<% (63 - shift), shift, flags + digits(word, 64))
 
   bits.a_load_has_its_bits(after, 8 * words)
-  bits.a_slice_has_its_bits(after, 0, 8 * words)
-  bits.a_slice_has_its_bits(before, 0, 8 * words)
   prove every k in 0..64 {
     has_bit(word >> shift, 63 - k) == has_bit(word, 63 - (k - shift))
   }
@@ -118,16 +115,7 @@ proof fn a_part_is_put(
 
   claim is_put(before, after, 8 * first + shift, sound)
 
-  bits.a_slice_has_its_bits(before, 0, first)
-  bits.a_slice_has_its_bits(after, 0, first)
   bits.a_slice_has_its_bits(before, first, last)
-  bits.a_slice_has_its_bits(after, first, last)
-  prove every k in 8 * first..8 * first + shift {
-    bits.bit_at(after, k) == bits.bit_at(before, k)
-  } by {
-    prove bits.bit_at(after[first..last], k - 8 * first)
-      == bits.bit_at(before[first..last], k - 8 * first)
-  }
 }
 
 // Whole bytes are written over the end of what was just put.
@@ -147,14 +135,6 @@ proof fn bytes_are_put(
   }
 
   claim is_put(before, after, at, sound)
-
-  bits.a_slice_has_its_bits(middle, 0, first)
-  bits.a_slice_has_its_bits(after, 0, first)
-  bits.a_slice_has_its_bits(after, first, last)
-  prove every k in 0..8 * first { bits.bit_at(after, k) == bits.bit_at(middle, k) }
-  prove every k in 8 * first - at..sound.size { bits.bit_at(after, at + k) == sound[k] } by {
-    prove bits.bit_at(after[first..last], at + k - 8 * first) == sound[k]
-  }
 }
 
 // The body's next stretch, or the first `count` bits of it, is put after what's been played.
@@ -175,9 +155,6 @@ proof fn one_more_stretch(
   claim if 0 <= count <= sound.size and is_put(before, after, at, sound[..count]) {
     has_played(whole, from, bits.flags_of(after, 0, at + count), sound[count..], next + parsed.size)
   } by {
-    meaning.one_stretch(whole.all[next..])
-    prove whole.all[next..][parsed.size..] == whole.all[next + parsed.size..]
     prove bits.flags_of(after, 0, at + count) == bits.flags_of(before, 0, at) + sound[..count]
-    prove sound == sound[..count] + sound[count..]
   }
 }

@@ -52,7 +52,6 @@ proof fn errors_are_wrong_predictions(
     has_bit(errors, 63 - (position - at)) == not predicts(taps, recording, position)
   } by {
     histories_agree(before, word, recording, at, position - at)
-    unfold predicts(taps, recording, position)
   }
 }
 
@@ -60,19 +59,6 @@ proof fn histories_agree(before: u64, word: u64, recording: Excerpt, at: Int, co
   require recording.has_word(at - 64, before, 64), recording.has_word(at, word, 64), 0 <= count < 64
 
   claim register.history_in(before, word, count) == history_at(recording, at + count, 64)
-
-  register.history_has_bits(before, word, count)
-  prove every place in 0..64 {
-    has_bit(register.history_in(before, word, count), place)
-      == recording.bit(at + count - 1 - place)
-  } by {
-    if place < count {
-      prove has_bit(word, 63 - (count - 1 - place)) == recording.bit(at + (count - 1 - place))
-    } else {
-      prove has_bit(before, 63 - (63 + count - place))
-        == recording.bit(at - 64 + (63 + count - place))
-    }
-  }
 
   bits.same_bits(register.history_in(before, word, count), history_at(recording, at + count, 64))
 }
@@ -105,9 +91,6 @@ proof fn up_to_an_error(errors: u64, taps: u64, recording: Excerpt, at: Int, ski
   claim every position in at + skipped..end { predicts(taps, recording, position) }
 
   prove errors == 0 or has_bit(errors, 63 - errors.leading_zeros()) by bits
-  prove every k in 0..64 { k >= errors.leading_zeros() or not has_bit(errors, 63 - k) } by bits
-  prove every k in 0..64 { has_bit(~u64(0) >> skipped, 63 - k) == (k >= skipped) } by bits
-  prove errors == 0 or has_bit(errors, 63 - (end - at))
 }
 
 proof fn no_error(
@@ -123,16 +106,7 @@ proof fn no_error(
 
   claim every position in at + skipped..at + 64 * words { predicts(taps, recording, position) }
 
-  if words > 0 {
-    no_error(errors, words - 1, taps, recording, at, skipped)
-    up_to_an_error(
-      errors[words - 1],
-      taps,
-      recording,
-      at + 64 * (words - 1),
-      if words == 1 { skipped } else { 0 },
-    )
-  }
+  if words > 0 { no_error(errors, words - 1, taps, recording, at, skipped) }
 }
 
 proof fn first_error(
@@ -152,8 +126,6 @@ proof fn first_error(
   claim at + skipped <= end and not predicts(taps, recording, end)
   claim every position in at + skipped..end { predicts(taps, recording, position) }
 
-  prove has_bit(wrong_words, first) by bits
-  prove every k in 0..8 { k >= first or not has_bit(wrong_words, k) } by bits
   no_error(errors, first, taps, recording, at, skipped)
   up_to_an_error(
     errors[first],
@@ -170,9 +142,4 @@ proof fn last_error(errors: u64, taps: u64, recording: Excerpt, end: Int) {
   spec start = end - errors.trailing_zeros()
   claim errors == 0 or not predicts(taps, recording, start - 1)
   claim every position in start..end { predicts(taps, recording, position) }
-
-  prove errors == 0 or has_bit(errors, errors.trailing_zeros()) by bits
-  prove every k in 0..64 { k >= errors.trailing_zeros() or not has_bit(errors, k) } by bits
-  prove every k in 0..64 { has_bit(~u64(0), k) } by bits
-  prove errors == 0 or has_bit(errors, 63 - (start - 1 - (end - 64)))
 }

@@ -27,10 +27,6 @@ pub proof fn steps_add(taps: u64, history: u64, first: Int, second: Int) {
 
 pub proof fn a_step_is_linear(taps: u64, first: u64, second: u64) {
   claim step(taps, first ^ second) == step(taps, first) ^ step(taps, second)
-
-  prove taps & (first ^ second) == (taps & first) ^ (taps & second)
-
-  parity_is_linear(taps & first, taps & second)
 }
 
 pub proof fn steps_are_linear(taps: u64, first: u64, second: u64, count: Int) {
@@ -43,11 +39,7 @@ pub proof fn steps_are_linear(taps: u64, first: u64, second: u64, count: Int) {
   }
 }
 
-pub proof fn zero_stays_zero(taps: u64, count: Int) {
-  claim stepped(taps, 0, count) == 0
-
-  steps_are_linear(taps, 0, 0, count)
-}
+pub proof fn zero_stays_zero(taps: u64, count: Int) { claim stepped(taps, 0, count) == 0 }
 
 // A bit moves up the history by one at each step.
 pub proof fn history_moves_up(taps: u64, history: u64, count: Int, place: Int) {
@@ -76,13 +68,9 @@ proof fn old_bits_are_not_tapped(taps: u64, history: u64, count: Int) {
 
   claim taps & (history <<% count) == 0
 
-  bits.lowest_has_bits(history, taps.bit_width())
   prove every place in 0..64 { not has_bit(taps & (history <<% count), place) } by {
     prove if place >= taps.bit_width() { not has_bit(taps, place) } by bits
-    prove has_bit(history <<% count, place) == has_bit(history, place - count)
   }
-
-  bits.same_bits(taps & (history <<% count), 0)
 }
 
 // The register has played `count` bits, so its history is the next ones that it plays.
@@ -98,7 +86,6 @@ pub proof fn history_is_played(register: Register, count: Int, place: Int) {
     steps_add(taps, state, count, ahead)
   } else {
     history_moves_up(taps, stepped(taps, state, count + ahead), -ahead, register.length() - 1)
-    steps_add(taps, state, count + ahead, -ahead)
   }
 }
 
@@ -138,11 +125,7 @@ pub proof fn plays_on(register: Register, later: Register, count: Int, at: Int) 
   steps_add(register.taps, register.state, count, at)
 }
 
-pub proof fn errors_of_no_taps(before: u64, word: u64) {
-  claim are_errors(word, 0, before, word)
-
-  parity_of_one_tap(0, 0)
-}
+pub proof fn errors_of_no_taps(before: u64, word: u64) { claim are_errors(word, 0, before, word) }
 
 pub proof fn errors_of_one_more_tap(errors: u64, taps: u64, before: u64, word: u64, tap: Int) {
   require 0 <= tap < 64, are_errors(errors, taps, before, word)
@@ -280,9 +263,6 @@ proof fn times_one(first: u64, taps: u64, count: Int) {
   if count > 1 {
     times_one(first, taps, count - 1)
     one_more_term(first, taps, taps.bit_width(), count)
-  } else {
-    prove partial_product(first, one(taps), taps, 0) == 0
-    prove lowest(first, 1) == (if has_bit(first, 0) { u64(1) } else { 0 })
   }
 }
 
@@ -296,7 +276,6 @@ proof fn one_more_term(first: u64, taps: u64, length: Int, count: Int) {
   (before, after) = (lowest(first, count - 1), lowest(first, count))
   top = if has_bit(first, count - 1) { u64(1) <<% (count - 1) } else { u64(0) }
   prove after == before ^ top by bits
-  prove before.bit_width() <= count - 1 by bits
   times_x_shifts_down(before, taps, length - count)
   shifts_are_linear(before, top, length - count)
   prove (u64(1) <<% (count - 1)) <<% (length - count) == u64(1) <<% (length - 1) by bits
@@ -347,8 +326,6 @@ proof fn times_x_is_a_step(polynomial: u64, taps: u64, history: u64) {
   if has_bit(polynomial, 0) {
     prove times_x(polynomial, taps) & history == ((polynomial >> 1) & history) ^ (taps & history)
     parity_is_linear((polynomial >> 1) & history, taps & history)
-  } else {
-    prove times_x(polynomial, taps) == polynomial >> 1
   }
 }
 
@@ -364,7 +341,7 @@ proof fn a_power_predicts(taps: u64, history: u64, power: Int) {
   } else {
     times_x_is_a_step(x_to_the(power - 1, taps), taps, history)
     a_power_predicts(taps, step(taps, history), power - 1)
-    prove stepped(taps, history, 1) == step(taps, history) by { unfold stepped(taps, history, 1) 2 }
+    prove stepped(taps, history, 1) == step(taps, history)
     steps_add(taps, history, 1, power - 1)
   }
 }
@@ -392,7 +369,7 @@ proof fn jump_is_a_sum(polynomial: u64, register: Register, count: Int, later: I
   } else {
     before = partial_jump(polynomial, state, taps, count - 1)
     jump_is_a_sum(polynomial, register, count - 1, later + 1)
-    prove stepped(taps, before, 1) == step(taps, before) by { unfold stepped(taps, before, 1) 2 }
+    prove stepped(taps, before, 1) == step(taps, before)
     steps_add(taps, before, 1, later)
     bits_played = window(register, later + count - 1)
     if has_bit(polynomial, count - 1) {

@@ -62,12 +62,7 @@ proof fn the_match_is_shortest(best: Candidate, found: Match, recording: Excerpt
     }
   } by {
     (first, end) = (max(best.start, 0), min(best.end, window))
-    sound = register.sound(other.taps, other.state, found.played.count)
-    prove every k in first..end { flags[k] == other.bit(k - best.start) } by {
-      prove sound[k - best.start] == recording.flags(found.start, found.end())[k - best.start]
-    }
 
     massey.what_plays_follows(other, flags, best.start, first, end)
-    unfold massey.needs(flags, first + best.taps.bit_width(), end)
   }
 }

@@ -26,16 +26,9 @@ proof fn nothing_follows_old_bits(taps: u64, place: Int) {
 
   if place < 16 {
     prove every nibble in 0..16 { stepped(taps, u64(nibble) <<% (4 * place), 64) == 0 } by {
-      shifted_past(u64(nibble), taps.bit_width(), 4 * place)
       register.old_bits_feed_nothing(taps, u64(nibble) <<% (4 * place), 64)
     }
   }
-}
-
-proof fn shifted_past(word: u64, width: Int, shift: Int) {
-  require 0 <= width <= shift < 64
-
-  claim lowest(word <<% shift, width) == 0 by bits
 }
 
 proof fn one_bit_nearer(taps: u64, place: Int) {
@@ -48,7 +41,6 @@ proof fn one_bit_nearer(taps: u64, place: Int) {
   bit = u64(1) <<% place
   moved = bit <<% 1
   fed = if has_bit(taps, place) { u64(1) } else { u64(0) }
-  register.parity_of_one_tap(taps, place)
   prove stepped(taps, bit, 1) == moved ^ fed by { unfold stepped(taps, bit, 1) 2 }
   register.steps_add(taps, bit, 1, 63)
   register.steps_are_linear(taps, moved, fed, 63)
@@ -56,9 +48,6 @@ proof fn one_bit_nearer(taps: u64, place: Int) {
   register.history_moves_up(taps, moved, 63, 0)
   prove stepped(taps, moved, 64) >> 1 == stepped(taps, moved, 63)
   prove if place < 63 { moved == u64(1) <<% (place + 1) } else { moved == 0 }
-  register.zero_stays_zero(taps, 64)
-  prove response_to(taps, place + 1) == stepped(taps, moved, 64)
-  prove response_to(taps, place) == stepped(taps, moved, 63) ^ stepped(taps, fed, 63)
 }
 
 spec fn sum_for(nibble: Int, by_bit: [u64; 4]) -> u64 {
@@ -81,19 +70,13 @@ proof fn a_nibble_is_its_bits(taps: u64, place: Int, by_bit: [u64; 4], nibble: I
   prove u64(nibble) <<% (4 * place) == a ^ b ^ c ^ d by bits
   register.zero_stays_zero(taps, 64)
   four_parts(taps, a, b, c, d)
-  prove stepped(taps, a, 64) == if nibble % 2 == 1 { by_bit[0] } else { 0 }
-  prove stepped(taps, b, 64) == if nibble / 2 % 2 == 1 { by_bit[1] } else { 0 }
-  prove stepped(taps, c, 64) == if nibble / 4 % 2 == 1 { by_bit[2] } else { 0 }
-  prove stepped(taps, d, 64) == if nibble / 8 % 2 == 1 { by_bit[3] } else { 0 }
 }
 
 proof fn four_parts(taps: u64, a: u64, b: u64, c: u64, d: u64) {
   claim stepped(taps, a ^ b ^ c ^ d, 64)
     == stepped(taps, a, 64) ^ stepped(taps, b, 64) ^ stepped(taps, c, 64) ^ stepped(taps, d, 64)
 
-  register.steps_are_linear(taps, a, b, 64)
   register.steps_are_linear(taps, a ^ b, c, 64)
-  register.steps_are_linear(taps, a ^ b ^ c, d, 64)
 }
 
 // The history's bits in these groups of four.
@@ -137,7 +120,6 @@ proof fn all_groups(taps: u64, history: u64) {
   prove every first in 0..16 {
     if taps.bit_width() <= 4 * first { stepped(taps, groups(history, first, 4), 64) == 0 }
   } by {
-    shifted_past(lowest(history >> (4 * first), 16), taps.bit_width(), 4 * first)
     register.old_bits_feed_nothing(taps, groups(history, first, 4), 64)
   }
 }
@@ -160,11 +142,7 @@ proof fn down_is_a_shift(word: u64, tap: Int) {
 }
 
 proof fn down_is_linear(first: u64, second: u64, tap: Int) {
-  claim down(first ^ second, tap) == down(first, tap) ^ down(second, tap) by {
-    unfold down(first ^ second, tap)
-    unfold down(first, tap)
-    unfold down(second, tap)
-  }
+  claim down(first ^ second, tap) == down(first, tap) ^ down(second, tap)
 }
 
 proof fn down_twice(word: u64, first: Int, second: Int) {
@@ -182,7 +160,6 @@ proof fn down_by_two_taps(word: u64, near: Int, far: Int, tap: Int) {
   down_is_linear(word, down(word, near), tap)
   down_is_linear(word ^ down(word, near), down(word, far), tap)
   down_twice(word, near, tap)
-  down_twice(word, far, tap)
 }
 
 proof fn factors_commute(word: u64, near: Int, far: Int, other_near: Int, other_far: Int) {
@@ -236,12 +213,9 @@ proof fn two_taps_are_played(history: u64, word: u64, near: Int, far: Int) {
   claim word == stepped(taps, history, 64)
 
   down_is_a_shift(word, near)
-  down_is_a_shift(word, far)
   with_near = word ^ register.delayed(history, word, near)
   register.errors_of_no_taps(history, word)
-  register.errors_of_one_more_tap(word, 0, history, word, near)
   register.errors_of_one_more_tap(with_near, u64(1) <<% near, history, word, far)
   cancels(word, down(word, near), down(word, far), history <<% (63 - near), history <<% (63 - far))
-  prove with_near ^ register.delayed(history, word, far) == 0
   register.no_errors_are_steps(0, taps, history, word, 0, 64)
 }

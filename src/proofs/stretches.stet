@@ -14,7 +14,6 @@ pub fn a_register_reads_back(take body: Writer, played: Played, after: bits.Bits
     rest = after.flags()
     meaning.whatever_follows(written, rest)
     prove whole.everything().all[at..] == written + rest
-    prove whole.shows(whole.everything())
   }
 
   read(whole, edit at) == :played(played) and at == end
@@ -40,7 +39,6 @@ pub fn kept_bits_read_back(
     rest = after.flags()
     meaning.whatever_follows(written, rest)
     prove whole.everything().all[at..] == written + rest
-    prove whole.shows(whole.everything())
   }
 
   :kept(kept) = (read(whole, edit at) else return proof_only(false)) else return proof_only(false)
@@ -82,8 +80,6 @@ pub proof fn kept_bits_parse(count: Length, flags: [Bool]) {
   claim meaning.first_in(body) == Parsed { stored: :kept(flags), size: body.size }
 
   a_header_reads_back(kept_kind, count, flags)
-  prove body[header_size(count)..header_size(count) + count] == flags
-  unfold meaning.first_in(body)
 }
 
 spec fn register_flags(register: Register) -> [Bool] {
@@ -102,8 +98,6 @@ proof fn a_register_parses(played: Played) {
     bits.has_a_leading_one(body[start..end - length], played.register.taps)
     bits.is_the_number(body[end - length..end], played.register.state)
   }
-
-  unfold meaning.first_in(body)
 }
 
 // What the fields at `at` say, given the words that `read_header` finds them in.
@@ -127,15 +121,11 @@ proof fn the_fields_parse(body: Excerpt, whole: Flags, at: Int, kind: Int, width
   claim if rest.size >= 13 + width { meaning.count_in(rest) == count }
 
   if rest.size >= 13 {
-    prove rest[..7] == body.flags(at, at + 7) and rest[7..13] == body.flags(at + 7, at + 13)
     bits.is_the_number(rest[..7], u64(kind))
     bits.is_the_number(rest[7..13], u64(width))
   }
 
-  if rest.size >= 13 + width {
-    prove rest[13..13 + width] == body.flags(at + 13, at + 13 + width)
-    bits.has_a_leading_one(rest[13..13 + width], count)
-  }
+  if rest.size >= 13 + width { bits.has_a_leading_one(rest[13..13 + width], count) }
 }
 
 proof fn a_header_parses(body: Excerpt, whole: Flags, at: Int, header: Header) {
@@ -148,14 +138,10 @@ proof fn a_header_parses(body: Excerpt, whole: Flags, at: Int, header: Header) {
   rest = whole.all[at..]
   (start, end, kind) = (header.start - at, header.end - at, header.kind)
   the_fields_parse(body, whole, at, kind, start - 13, u64(header.count))
-  if header.is_kept() {
-    prove rest[start..end] == whole.all[header.start..header.end]
-  } else if kind > 0 {
+  if not header.is_kept() and kind > 0 {
     prove rest[start..end - kind] == body.flags(header.start, header.end - kind)
     prove rest[end - kind..end] == body.flags(header.end - kind, header.end)
   }
-
-  unfold meaning.first_in(rest)
 }
 
 // A header that the code refuses is one that the format does.
@@ -173,7 +159,6 @@ proof fn a_refusal_is_right(
   claim meaning.first_in(whole.all[at..]) is none
 
   the_fields_parse(body, whole, at, kind, width, count)
-  unfold meaning.first_in(whole.all[at..])
 }
 
 spec fn is_allowed(kind: Int, count: u64, room: Int) -> Bool {
