@@ -25,6 +25,10 @@ claim never uses files except [
   file_changes.Writer.rewrite,
 ]
 
+// No command opens an input until it has seen that its output is another file.
+claim before Source.open(_) { check_distinct returned _ }
+claim before source.read_whole(_) { check_distinct returned _ }
+
 // Packs one-bit recordings by finding the feedback registers that play them.
 data Options { command: Command }
 

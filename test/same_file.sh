@@ -1,17 +1,73 @@
 #!/bin/sh
-# $PROGRAM mustn't write to the file that it's reading. It takes a real shell to redirect a stream.
+# $PROGRAM mustn't write to the file that it's reading, however each of them reaches it. It takes a
+# real shell to redirect a stream.
 set -eu
 
+failures=0
 fail() {
   echo "$1"
-  exit 1
+  failures=$((failures + 1))
 }
 
 "$PROGRAM" make thunder -o raw
+"$PROGRAM" make thunder --format text -o text
 "$PROGRAM" pack raw -o packed
+for file in a b; do
+  : > $file
+  ln $file $file.hard
+  ln -s $file $file.soft
+done
 
-cp packed file
-code=0
-"$PROGRAM" unpack - --format wav -o file < file 2> err || code=$?
-cmp -s packed file || fail "the input was replaced, with exit code $code"
-[ "$code" = 2 ] || fail "expected exit code 2, but got $code"
+# Each of these is a command line, in which @ stands for a file.
+inputs='@
+@.hard
+@.soft
+- < @
+- 0<> @
+/dev/stdin < @'
+
+outputs='-o @
+-o @.soft
+-o - >> @
+-o - 1<> @
+-o /dev/stdout >> @'
+
+# Runs a command from the file a, which starts as a copy of the original, to the file that's named.
+run() {
+  rm a a.hard && cp "$original" a && ln a a.hard && : > b
+  line="$command $(echo "$input" | sed s/@/a/) $(echo "$output" | sed "s/@/$1/")"
+  code=0
+  eval "\"\$PROGRAM\" $line" 2> err || code=$?
+  cmp -s "$original" a || fail "$line: the input was changed"
+}
+
+# Tries a command with each way to give its input, and each of these ways to give its output.
+try_all() {
+  command=$1 original=$2 expected=$3
+  IFS='
+'
+  for input in $inputs; do
+    for output in $4; do
+      run a
+      [ "$code $(cat err)" = "2 anc: the output would replace the input" ] ||
+        fail "$line: it wasn't refused"
+      run b
+      { [ "$code" = 0 ] && cmp -s "$expected" b; } || fail "$line: the output is wrong"
+    done
+  done
+}
+
+"$PROGRAM" unpack packed --format wav -o wav
+"$PROGRAM" show packed > listing
+"$PROGRAM" pack --text text -o packed_text
+
+try_all pack raw packed "$outputs"
+try_all "pack --text" text packed_text "$outputs"
+try_all "unpack --format wav" packed wav "$outputs"
+try_all show packed listing '>> @
+1<> @'
+
+# A device, such as a terminal, may be both streams.
+"$PROGRAM" pack - -o - < /dev/null > /dev/null || fail "one device was refused as both streams"
+
+[ $failures = 0 ] || { echo "$failures failures"; exit 1; }
