@@ -64,10 +64,20 @@ Make is cli.Cli { out as "-o --out", format as "--format" }
 // The command line asks for something that can't be done.
 data Misuse { message: Text }
 
-fn check_distinct(file: cli.FileOrDash, out: cli.FileOrDash) {
-  if file.path() is some(from) and out.path() is some(to) and io.is_same_file(from, to) {
+// Where there's no path, it's standard input or output, and either may be redirected to a file.
+fn check_distinct(from: Path?, to: Path?) {
+  input = look_at(from, "/dev/stdin") else return
+  output = look_at(to, "/dev/stdout") else return
+  if input.is_same_file(output) {
     fail Misuse { message: "the output would replace the input" }
   }
+}
+
+// Writing to a terminal, a pipe or a socket doesn't replace what's read from it.
+fn look_at(path: Path?, stream: Path) -> io.Stat? {
+  if path is some(name) { return io.stat(name) }
+  stat = try io.stat(stream)
+  if stat.kind is :file | :block_device { stat } else { none }
 }
 
 fn open_recording(file: cli.FileOrDash, options: Pack) -> Sequence {
@@ -124,7 +134,7 @@ fn warn_of_padding(format: Format, size: Count) {
 }
 
 fn pack(file: cli.FileOrDash, options: Pack) {
-  check_distinct(file, options.out)
+  check_distinct(file.path(), options.out.path())
   recording = open_recording(file, options)
   write_packed(recording, options.out) catch section.Mismatch(_) {
     // Parts of the input are read more than once, so the fault may not be ours.
@@ -166,7 +176,7 @@ fn unpack(file: cli.FileOrDash, options: Unpack) {
   claim before io.save_or_print(_, _) { unpacking.open returned _ }
   claim before file_changes.save_by_writer(_, _, _) { unpacking.open returned _ }
 
-  check_distinct(file, options.out)
+  check_distinct(file.path(), options.out.path())
   packed = open_packed(file)
   format = options.format
   path = ordinary_path(options.out)
@@ -185,6 +195,7 @@ fn unpack(file: cli.FileOrDash, options: Unpack) {
 fn show(file: cli.FileOrDash) {
   claim never panics except [excerpt.parts_were_mixed_up]
 
+  check_distinct(file.path(), none)
   packed = open_packed(file)
   io.with_stdout(add => listing.write(packed, add))
 }
