@@ -71,6 +71,10 @@ pub fn Source.read(self, start: Size, end: Size) -> List<u8> {
 
 // Fails if the file has been written to since it was opened.
 pub fn Source.check_unchanged(self) {
+  claim if succeeds and @store is :in_file(_, opened) {
+    any io.File.stat returned now { now.size == opened.size and now.modified == opened.modified }
+  }
+
   :in_file(file, opened) = @store else return
   now = file.stat()
   if now.modified != opened.modified or now.size != opened.size { fail Changed {} }
