@@ -1,10 +1,12 @@
 // These tests run the real main on a simulated machine.
+import codec
 import random
 import sim
 import server/scenarios {
   CommandResult, check_all_or_nothing, check_concurrent, read_file, read_file_bytes, run_command,
   write_file,
 }
+import ./plain
 import ./samples
 
 // Its first 40 bytes repeat, and the rest have no pattern.
@@ -161,6 +163,18 @@ test "show lists each kind of stretch" with scenarios {
   with_tool(() => {
     expect run_command("pack --text - -o packed", input: text) == CommandResult {}
     expect run_command("show packed") == CommandResult { stdout: listed }
+  })
+}
+
+// An archive has to stay readable, so this file is written out. It has each kind of stretch.
+test "a file that was packed earlier still plays" with scenarios {
+  hex = "414e43311b803cab00000000000000002468acf13579bde0068820e5e47f07402142e678"
+  file = codec.from_hex(hex) else panic("it's hex")
+  flags = plain.play(0xd800_0000_0000_0000, 0x0123_4567_89ab_cdef, 200)
+  opening = flags.map(flag => if flag { "1" } else { "0" }).join("")
+  text = opening + "0".repeat(100) + "100010011010111".repeat(10) + "1101\n"
+  with_tool(() => {
+    expect run_command("unpack - --format text -o -", input: file) == CommandResult { stdout: text }
   })
 }
 
