@@ -2,6 +2,9 @@
 
 ## Open questions about the spec
 - The spec doesn't say how a recording that ends partway through a byte is handed over, and a plain file can't say so itself. Here `pack` takes the length as `--bits N`, or reads a text of 0s and 1s. The packed file keeps the exact length.
+- Should `pack` read its input again, to be sure that it held still? It goes by the size and modification time. If another program writes through a memory mapping meanwhile, `pack` can exit with 0 and save a mix of old and new, or stop with 101 and save nothing. Comparing checksums from before and after would catch that, at the cost of two more readings.
+- Should `unpack` have a limit on what it writes? It has none, so a forged file of 18 bytes plays until the disk is full. A limit would also refuse some real recordings.
+- Should Ctrl-C remove the unfinished output? Now it stops at once and leaves a hidden file, which may be large. Removing it would need the work to pause and look for the signal.
 
 ## Rules that must always hold
 1. I get back exactly the bits that I packed, however many there were and whatever they held.
@@ -11,6 +14,7 @@
 5. A long stretch from a register of up to 64 bits is stored as the shortest register that plays it.
 6. Tens of millions of bits pack in seconds, and unpack faster.
 7. A command that fails leaves my files as they were.
+8. No command writes to the file that it's reading.
 
 ## Other rules
 - Raw output fills a last partial byte with zeros, and says on standard error how many bits there are. To pack it again, give that number as `--bits`.
@@ -19,7 +23,9 @@
 - A register is used only if it saves at least a bit, counting the header of any kept stretch before it. The cuts are chosen greedily, so they aren't always the best, and a stretch of under a few hundred bits that follows noise can be missed.
 - A packed file is also refused if anything follows its checksum, or if a stretch breaks the format. A recording has at most 2^59 bits, and an input file of over 2^55 bytes is refused with exit code 2.
 - A few bytes can stand for an enormous recording, and `unpack` writes all of it. `show` gives the lengths without playing them.
-- `-o` is required, and replaces an existing file, unless that's the input. A `-` means standard input or output.
+- `-o` is required, and replaces an existing file. A `-` means standard input or output.
+- If the output is the input, the command stops with exit code 2, whether the file is named, linked to or redirected. That includes `show`. It can't undo a shell's `>`, which empties the file first, or see through a pipe.
+- A command that's killed, as by Ctrl-C, leaves the old output, and a hidden file beside it whose name ends in `.saving~`. The next save to that output removes it.
 - An input file of over 64 KB is read in pieces, so it shouldn't be written to meanwhile. If it's written to or added to during `pack`, or `unpack` or `show` finds that a part has changed, the command stops with exit code 2. An output file is then left as it was, but `unpack` may already have sent the earlier part down a pipe.
 - `pack` goes by the file's size and modification time. So it misses a write that changes neither, such as one through a memory mapping, or one that was already under way when it opened the file.
 - A text, a smaller file and a file on standard input are read whole, and read again if they're rewritten meanwhile.

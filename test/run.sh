@@ -49,7 +49,7 @@ timeout 20 "$PROGRAM" pack long -o long.anc
 "$PROGRAM" unpack long.anc -o - | cmp - long
 rm long
 
-# The slowest input that we know of has a cut every 30 bits or so.
+# This input is slow because it has a cut every 30 bits or so.
 awk 'BEGIN {
   zeros = "0000000000000000000000000000000000000000"
   ones = "1111111111111111111111111111111111111111"
