@@ -1,33 +1,36 @@
 # Notes
 
 ## Open questions about the spec
-- The spec doesn't say how a recording that ends partway through a byte is handed over, and a plain file can't say so itself. Here `pack` takes the length as `--bits N`, or reads a text of 0s and 1s. The packed file keeps the exact length.
-- Should `pack` read its input again, to be sure that it held still? It goes by the size and modification time. If another program writes through a memory mapping meanwhile, `pack` can exit with 0 and save a mix of old and new, or stop with 101 and save nothing. Comparing checksums from before and after would catch that, at the cost of two more readings.
-- Should `unpack` have a limit on what it writes? It has none, so a forged file of 18 bytes plays until the disk is full. A limit would also refuse some real recordings.
-- Should Ctrl-C remove the unfinished output? Now it stops at once and leaves a hidden file, which may be large. Removing it would need the work to pause and look for the signal.
+- At a hold of several hundred, one tick is itself a silence or a run of ones of 400 samples, which the ticket would also have stored as a stretch of its own. Here the held register wins once it has played 32 ticks more than twice its length. So 36 equal runs are one square wave, and 35 are 35 stretches.
 
 ## Rules that must always hold
-1. I get back exactly the bits that I packed, however many there were and whatever they held.
+1. I get back exactly the bits that I packed, however many there were, whatever they held, and wherever in a tick a stretch begins or ends.
 2. A packed file that's cut short, or fails its checksum, is refused, and no part of it is played.
 3. No file, however it was made, crashes the unpacker.
 4. A recording with no pattern grows by only a few bytes.
-5. A long stretch from a register of up to 64 bits is stored as the shortest register that plays it.
+5. A long stretch from a register of up to 64 bits is stored as the shortest register that plays it, at whatever hold it was played. A tie goes to the smallest hold.
 6. Tens of millions of bits pack in seconds, and unpack faster.
 7. A command that fails leaves my files as they were.
 8. No command writes to the file that it's reading.
+9. The files that I've already packed still play, and show as they did.
 
 ## Other rules
+- A stretch of at least 400 ticks is stored as one stretch, wherever it lies. A neighbouring register or silence may take samples at its ends that it also plays. A recording that's nothing else packs to one stretch, in at most 48 bytes.
+- A tune of square-wave notes, each of at least 60 ticks and with a hold of 2 or more, takes at most one stretch a note.
+- With seed 0, no sound packs larger than it did before there were holds. Ten megabytes at any hold pack within about two seconds, and unpack faster.
+- `make --hold` refuses anything but 1 to 4,096, with exit code 2. Without `--bits`, it writes the whole sound, which is that many times as long.
+- A recording that ends partway through a byte is given by `--bits` or `--text`. The packed file keeps the exact length.
 - Raw output fills a last partial byte with zeros, and says on standard error how many bits there are. To pack it again, give that number as `--bits`.
 - `pack --bits N` has to end in the input's last byte, so that a mistyped length can't drop the rest. The bits after it in that byte aren't kept. It can't be given with `--text`.
 - A text may have ASCII white space anywhere, which isn't kept. It's written as one line.
-- A register is used only if it saves at least a bit, counting the header of any kept stretch before it. The cuts are chosen greedily, so they aren't always the best, and a stretch of under a few hundred bits that follows noise can be missed.
-- A packed file is also refused if anything follows its checksum, or if a stretch breaks the format. A recording has at most 2^59 bits, and an input file of over 2^55 bytes is refused with exit code 2.
-- A few bytes can stand for an enormous recording, and `unpack` writes all of it. `show` gives the lengths without playing them.
+- A register, held or not, is used only if it saves at least a bit, counting the header of any kept stretch before it. The cuts are chosen greedily, so they aren't always the best, and a stretch of under 400 ticks can be missed, or stored as a longer register with a hold of 1.
+- A packed file is also refused if anything follows its checksum, or if a stretch breaks the format, as by a hold or a first tick that's out of range. A recording has at most 2^59 bits, and an input file of over 2^55 bytes is refused with exit code 2.
+- A few bytes can stand for an enormous recording, and `unpack` writes all of it, with no limit. `show` gives the lengths without playing them.
 - `-o` is required, and replaces an existing file. A `-` means standard input or output.
 - If the output is the input, the command stops with exit code 2, whether the file is named, linked to or redirected. That includes `show`. It can't undo a shell's `>`, which empties the file first, or see through a pipe.
-- A command that's killed, as by Ctrl-C, leaves the old output, and a hidden file beside it whose name ends in `.saving~`. The next save to that output removes it.
+- A command that's killed, as by Ctrl-C, leaves the old output, and may leave a hidden file beside it whose name ends in `.saving~`. The next save to that output removes it.
 - An input file of over 64 KB is read in pieces, so it shouldn't be written to meanwhile. If it's written to or added to during `pack`, or `unpack` or `show` finds that a part has changed, the command stops with exit code 2. An output file is then left as it was, but `unpack` may already have sent the earlier part down a pipe.
-- `pack` goes by the file's size and modification time. So it misses a write that changes neither, such as one through a memory mapping, or one that was already under way when it opened the file.
+- `pack` goes by the file's size and modification time. So it misses a write that changes neither, such as one through a memory mapping, or one that was already under way when it opened the file. It may then save a mix of old and new, or stop with exit code 101 and save nothing.
 - A text, a smaller file and a file on standard input are read whole, and read again if they're rewritten meanwhile.
 - For a recording of over 256 MB, `pack` estimates the packed size from samples. If that's close to 256 MB or 32 GB and the estimate falls on the wrong side, it packs a second time. The file is the same either way.
 - WAV is only written, never read. It's mono, with 8,000 eight-bit samples a second, and a recording too long for its 4 GiB limit is refused.
