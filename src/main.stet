@@ -5,6 +5,7 @@ import io
 import system
 import ./bits { Bits, Count }
 import ./cabinet
+import ./divider { Hold }
 import ./envelope
 import ./excerpt { Sequence }
 import ./formats { Format }
@@ -52,8 +53,9 @@ data Unpack {
 data Make {
   out: cli.FileOrDash,  // where to write
   format: Format = :raw,
-  bits: Count?,   // repeat or cut the sound to this length
-  seed: Int = 0,  // choose another variation
+  bits: Count?,    // repeat or cut the sound to this length
+  seed: Int = 0,   // choose another variation
+  hold: Hold = 1,  // slow the sound, by writing each sample this many times
 }
 
 Options is cli.Cli { command as "COMMAND" }
@@ -201,9 +203,14 @@ fn show(file: cli.FileOrDash) {
 }
 
 fn make(sound: cabinet.Sound, options: Make) {
-  size = options.bits else cabinet.natural_size(sound, options.seed)
+  size = options.bits else (cabinet.natural_size(sound, options.seed) * options.hold)
   write_recording(options.out, options.format, size, emit => {
-    cabinet.perform(sound, options.seed, size, emit)
+    divider.slow(
+      options.hold,
+      size,
+      (count, add) => cabinet.perform(sound, options.seed, count, add),
+      emit,
+    )
   })
 }
 

@@ -127,6 +127,30 @@ test "a sound is made up, packed and unpacked" with scenarios {
   })
 }
 
+test "--hold writes each sample several times, and --bits counts what's written" with scenarios {
+  with_tool(() => {
+    expect run_command("make coin --hold 3 --bits 40 --format text -o -")
+      == CommandResult { stdout: "1111111111110000000000001111111111110000\n" }
+
+    for (hold, size) in [(1, 800), (2, 1_200_000), (65, 8000), (4096, 600_000), (7, 0)] {
+      expect run_command("make thunder --hold {hold} --bits {size} -o slow") == CommandResult {}
+      ticks = samples.performed(:thunder, 0, size / hold + 1)
+      expect read_file_bytes("slow") == plain.to_bytes(plain.held(ticks, hold)[..size])
+    }
+
+    expect run_command("make wind --hold 5 -o slow") == CommandResult {}
+    expect read_file_bytes("slow")?.size == 20_000
+  })
+}
+
+test "a hold that's out of range is refused" with scenarios {
+  hold = each("0", "-1", "4097", "1.5")
+  with_tool(() => {
+    ended = run_command("make coin --hold {hold} -o -")
+    expect ended.exit_code == 2 and ended.stdout == "" and ended.stderr.contains("hold")
+  })
+}
+
 test "a text of any length comes back the same" (flags: List<Bool>) with scenarios {
   text = flags.map(flag => if flag { "1" } else { "0" }).join("") + "\n"
   with_tool(() => {

@@ -42,6 +42,11 @@ pub fn play(taps: u64, state: u64, count: Int) -> List<Bool> {
   flags
 }
 
+// Repeats each tick `hold` times.
+pub fn held(ticks: [Bool], hold: Int) -> List<Bool> {
+  List.filled_by(ticks.size * hold, at => ticks[at / hold])
+}
+
 // Whether each bit from `start` on is the XOR of the earlier ones that the taps select.
 pub fn follows(flags: [Bool], taps: u64, start: Int) -> Bool {
   for at in start..flags.size {
