@@ -1,11 +1,37 @@
 // A clock divider, which lowers a register's pitch. Each bit that the register plays is a tick, and
 // the divider holds it for several samples, which are the bits of the recording.
 import ./bits { Bits, Count, Writer }
+import ./register { stepped }
 
 pub const max_hold = 4096
 
 // The number of samples that a tick lasts.
 pub type Hold = Int where 1 <= it <= max_hold
+
+// A stretch that begins partway through a tick has `missed` that many of its samples.
+pub data Divider { hold: Hold = 1, missed: Size = 0 } where missed < hold
+
+// The tick that a stretch's sample is part of.
+pub spec fn Divider.tick_at(self, at: Int) -> Int { (at + @missed) / @hold }
+
+// The first `count` samples that a register plays through it.
+pub spec fn Divider.sound(self, taps: u64, state: u64, count: Int) -> [Bool] {
+  opaque
+
+  claim result.size == max(count, 0)
+  claim if @hold == 1 { result == register.sound(taps, state, count) }
+
+  range_list(0, count).map(at => has_bit(stepped(taps, state, @tick_at(at)), taps.bit_width() - 1))
+}
+
+pub proof fn a_sample_is_its_tick(divider: Divider, taps: u64, state: u64, count: Int, at: Int) {
+  require 0 <= at < count
+
+  claim divider.sound(taps, state, count)[at]
+    == has_bit(stepped(taps, state, divider.tick_at(at)), taps.bit_width() - 1)
+
+  unfold divider.sound(taps, state, count)
+}
 
 // Passes `emit` the first `size` samples of a sound, with each of its bits held. `play` is asked
 // for as many bits as that takes.

@@ -1,4 +1,5 @@
 // Describes a packed file's stretches, one on each line.
+import ./divider { Divider }
 import ./register { Register }
 import ./stretches { Stretch }
 import ./unpacking { Packed }
@@ -17,7 +18,7 @@ fn row(start: Str, count: Str, source: Str) -> Text {
 fn describe(stretch: Stretch) -> Text {
   match stretch {
     :kept(_) => "no register: kept as it is"
-    :played(played) => describe_register(played.register)
+    :played(played) => describe_register(played.register) + describe_divider(played.divider)
   }
 }
 
@@ -26,4 +27,10 @@ fn describe_register(register: Register) -> Text {
   if length == 0 { return "silence" }
   digits = length.ceil_div(4)
   "{length}-bit register, taps {register.taps.hex(digits)}, state {register.state.hex(digits)}"
+}
+
+fn describe_divider(divider: Divider) -> Text {
+  Divider { hold, missed } = divider
+  if hold == 1 { return "" }
+  if missed == 0 { ", held for {hold}" } else { ", held for {hold}, the first for {hold - missed}" }
 }

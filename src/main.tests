@@ -202,6 +202,14 @@ test "a file that was packed earlier still plays" with scenarios {
   })
 }
 
+test "a file from before there were holds is shown as it was" with scenarios {
+  file = codec.from_hex("414e4331071e5556080000705d736f5b") else panic("it's hex")
+  with_tool(() => {
+    expect run_command("show -", input: file).stdout
+      == "     start       bits  played by\n         0       1707  15-bit register, taps 4100, state 0007\n"
+  })
+}
+
 table Writing | arguments: Str {
   pack        | "pack in -o old"
   unpack      | "unpack packed -o old"

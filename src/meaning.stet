@@ -3,9 +3,11 @@
 part proofs/meaning
 
 import ./bits { number }
-import ./register
+import ./divider { Divider }
 
-pub spec type Stored = played(taps: u64, state: u64, count: Int) | kept(List<Bool>)
+pub spec type Stored =
+  | played(taps: u64, state: u64, count: Int, divider: Divider)
+  | kept(List<Bool>)
 
 // A stretch that takes `size` bits of a body.
 pub spec data Parsed { stored: Stored, size: Int }
@@ -24,11 +26,44 @@ pub spec fn first_in(body: [Bool]) -> Parsed? {
     return Parsed { stored: :kept(body[start..start + count]), size: start + count }
   }
 
-  if kind == 0 { return Parsed { stored: :played(0, 0, count), size: start } }
-  end = start + 2 * kind - 1
-  if kind > min(count, 64) or end > body.size { return none }
-  taps = number([true] + body[start..end - kind])
-  Parsed { stored: :played(taps, number(body[end - kind..end]), count), size: end }
+  if kind == 0 {
+    return Parsed { stored: :played(0, 0, count, Divider {}), size: start }
+  }
+
+  if 97 <= kind <= 108 { return held_in(body, start, kind - 96, count) }
+  register_in(body, start, kind, count, Divider {})
+}
+
+// Returns the held stretch whose three fields of `width` bits begin at `start`.
+pub spec fn held_in(body: [Bool], start: Int, width: Int, count: Int) -> Parsed? {
+  opaque
+
+  require 0 <= start, 1 <= width <= 12
+
+  claim if result is some(parsed) { start <= parsed.size <= body.size }
+
+  if start + 3 * width > body.size { return none }
+  length = Int(number(body[start..start + width])) + 1
+  hold = Int(number(body[start + width..start + 2 * width])) + 1
+  missed = Int(number(body[start + 2 * width..start + 3 * width]))
+  if hold < 2 or hold > 4096 or missed >= hold { return none }
+  register_in(body, start + 3 * width, length, count, Divider { hold, missed })
+}
+
+// Returns the stretch whose taps begin at `start`.
+pub spec fn register_in(
+  body: [Bool],
+  start: Int,
+  length: Int,
+  count: Int,
+  divider: Divider,
+) -> Parsed? {
+  require 0 <= start, 1 <= length
+
+  end = start + 2 * length - 1
+  if length > min(count, 64) or end > body.size { return none }
+  taps = number([true] + body[start..end - length])
+  Parsed { stored: :played(taps, number(body[end - length..end]), count, divider), size: end }
 }
 
 pub spec fn kind_in(body: [Bool]) -> Int {
@@ -53,7 +88,7 @@ pub spec fn count_in(body: [Bool]) -> Int {
 
 pub spec fn Stored.sound(self) -> [Bool] {
   match self {
-    :played(taps, state, count) => register.sound(taps, state, count)
+    :played(taps, state, count, divider) => divider.sound(taps, state, count)
     :kept(flags) => flags
   }
 }

@@ -92,9 +92,19 @@ pub fn unpack_body(body: [u8]) -> List<Bool> {
     } else if kind == 0 {
       recording += List.filled(count, false)
     } else {
-      taps = to_number([true] + flags[at..at + kind - 1])
-      recording += play(taps, to_number(flags[at + kind - 1..at + 2 * kind - 1]), count)
-      at += 2 * kind - 1
+      var length = kind, hold = 1, missed = 0
+      if kind > 96 {
+        field = kind - 96
+        length = Int(to_number(flags[at..at + field])) + 1
+        hold = Int(to_number(flags[at + field..at + 2 * field])) + 1
+        missed = Int(to_number(flags[at + 2 * field..at + 3 * field]))
+        at += 3 * field
+      }
+
+      taps = to_number([true] + flags[at..at + length - 1])
+      state = to_number(flags[at + length - 1..at + 2 * length - 1])
+      recording += held(play(taps, state, count / hold + 2), hold)[missed..missed + count]
+      at += 2 * length - 1
     }
   }
 

@@ -2,9 +2,11 @@
 part proofs/player
 
 import ./bits { Bits, Count, Flags, digits }
+import ./divider { Divider, Hold }
 import ./excerpt { Excerpt }
 import ./meaning { Parsed }
 import ./register { Register, max_length, stepped }
+import ./spreading
 import ./stepper { Stepper }
 import ./stretches { Malformed, Played, Stretch }
 
@@ -254,6 +256,8 @@ inline fn put_whole(
     put_kept(body, header.start, header.count, edit output, at)
   } else if header.kind == 0 {
     put_silence(header.count, edit output, at)
+  } else if header.divider.hold > 1 {
+    put_part(edit steppers, body, header.stretch(body), 0, header.count, edit output, at)
   } else {
     put_played(
       edit steppers,
@@ -301,15 +305,138 @@ simd fn put_part(
       if start + count > body.end { fail Malformed { at: kept.start } }
       put_kept(body, start, count, edit output, at)
     }
+    :played(played) if played.divider.hold > 1 => {
+      put_held(edit steppers, played, offset, count, edit output, at)
+    }
     :played(played) if played.register.taps == 0 => put_silence(count, edit output, at)
     :played(played) => {
       later = played.register.after(offset)
       Register { taps, state } = later
       length = taps.bit_width()
-      proof a_jump_plays_on(played, later, offset, count)
+      proof a_jump_plays_on(played.register, played.count, later, offset, count)
       put_played(edit steppers, length, taps, state << (64 - length), count, edit output, at)
     }
   }
+}
+
+// Plays a held register's ticks by themselves, and then spreads them out.
+simd fn put_held(
+  edit steppers: [Stepper],
+  played: Played,
+  offset: Count,
+  count: Count,
+  edit output: [u8],
+  at: Count,
+) {
+  proved require has_each_length(steppers) and has_room(output, at, count)
+  proved require played.divider.hold > 1 and offset + count <= played.count
+
+  claim never panics
+  claim terminates
+  claim has_each_length(steppers)
+  claim is_put(old output, output, at, played.stored().sound()[offset..offset + count])
+
+  Divider { hold, missed } = played.divider
+  later = Divider { hold, missed: (offset + missed) % hold }
+  proof ticks_are_fewer(played.divider, offset)
+  proof ticks_are_fewer(later, count)
+  ticks = ticks_of(
+    edit steppers,
+    played.register,
+    (offset + missed) / hold,
+    (count + later.missed) / hold + 1,
+  )
+  put_ticks(ticks, later, count, edit output, at)
+  proof held_ticks_play_on(played, later, ticks, offset, count)
+}
+
+// Returns `count` of a register's bits, from `first` on.
+inline fn ticks_of(
+  edit steppers: [Stepper],
+  from: Register,
+  first: Count,
+  count: Count,
+) -> List<u8> {
+  proved require has_each_length(steppers) and from.length() > 0 and count <= bits.max_count / 2 + 2
+
+  claim never panics
+  claim has_each_length(steppers) and has_room(result, 0, count)
+  claim every k in 0..count { bits.bit_at(result, k) == from.bit(first + k) }
+
+  later = from.after(first)
+  Register { taps, state } = later
+  length = taps.bit_width()
+  var ticks = List.filled((count + 7) / 8 + overrun_bytes, u8(0))
+  proof a_jump_plays_on(from, first + count, later, first, count)
+  put_played(edit steppers, length, taps, state << (64 - length), count, edit ticks, 0)
+  ticks
+}
+
+// Writes `count` samples of these ticks.
+inline fn put_ticks(ticks: [u8], divider: Divider, count: Count, edit output: [u8], at: Count) {
+  proved require has_room(output, at, count) and has_room(ticks, 0, divider.tick_at(count) + 1)
+
+  claim never panics
+  claim terminates
+  claim is_put(old output, output, at, held(ticks, divider, count))
+
+  hold = divider.hold
+  group = if hold <= spreading.max_tabled_hold { min(64 / hold, 8) } else { 1 }
+  group_size = group * hold
+  spec sound = held(ticks, divider, count)
+
+  // The group that begins with `tick` has had `used` of its samples written.
+  var done = 0, tick = 0, used: Int = divider.missed
+  while done < count {
+    invariant 0 <= done and 0 <= tick and 0 <= used < group_size
+    invariant done + divider.missed == tick * hold + used
+    invariant is_put(old output, output, at, sound[..min(done, count)])
+    decreases count - done
+
+    size = min(group_size - used, 64)
+    proof ticks_are_in_order(divider, done, count)
+    proof a_tick_is_counted_on(divider, done, tick, used)
+    word = samples_of(ticks, hold, tick, used, proof_only(size))
+    spec before = output
+    put_word(edit output, at + done, word)
+    prove every k in 0..min(size, count - done) { has_bit(word, 63 - k) == sound[done + k] } by {
+      a_tick_is_counted_on(divider, done + k, tick, used + k)
+    }
+
+    proof more_is_put(old output, before, output, at, sound, done, min(done + size, count), word)
+    done += size
+    used += size
+    if used == group_size { (tick, used) = (tick + group, 0) }
+  }
+}
+
+// Returns `size` samples on top of a word, starting `used` samples after this tick does.
+inline fn samples_of(ticks: [u8], hold: Hold, tick: Int, used: Int, size: ProofOnly<Int>) -> u64 {
+  proved require 0 <= tick and tick / 8 + 9 <= ticks.size and 0 <= used and size > 0
+  proved require used + size
+    <= if hold <= spreading.max_tabled_hold { min(8 * hold, 64) } else { hold }
+
+  claim never panics
+  claim every k in 0..size {
+    has_bit(result, 63 - k) == bits.bit_at(ticks, tick + (used + k) / hold)
+  }
+
+  eight = u8(bits.top_bits(bits.shifted_word(ticks[tick >> 3..][..9], tick & 7), 8))
+  prove every k in 0..8 { has_bit(eight, 7 - k) == bits.bit_at(ticks, tick + k) }
+  if hold > spreading.max_tabled_hold {
+    prove every k in 0..size { (used + k) / hold == 0 }
+    return if eight >> 7 == 1 { ~u64(0) } else { 0 }
+  }
+
+  word = spreading.spread(eight, hold)
+  prove every k in 0..size {
+    has_bit(word <<% used, 63 - k) == bits.bit_at(ticks, tick + (used + k) / hold)
+  } by {
+    quotient_bound(used + k, hold, 8)
+    prove has_bit(word <<% used, 63 - k) == has_bit(word, 63 - (used + k))
+  }
+
+  word <<% used
 }
 
 inline fn put_silence(count: Count, edit output: [u8], at: Count) {

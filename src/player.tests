@@ -63,3 +63,28 @@ test "it fails if the body ends too soon" {
   expect played_in_pieces(body, 3, 8) == [false, false, false]
   expect played_in_pieces(body, 4, 8) fails Malformed { at: 14 }
 }
+
+test "a held register can begin, stop and go on anywhere in a tick" {
+  var rng = random.new(2)
+  for hold in List.filled_by(70, k => k + 2) + [127, 128, 129, 1000, 4095, 4096] {
+    length = rng.between(1, 64)
+    (taps, state) = (samples.with_length(rng.next(), length), rng.next() >> (64 - length))
+    (missed, count) = (rng.below(hold), 70 * hold + rng.below(hold))
+    sound = plain.held(plain.play(taps, state, 72), hold)[missed..missed + count]
+    var body = Writer.new()
+    for _ in 0..3 {
+      stretches.put_played(edit body, Played {
+        register: Register { taps, state },
+        count,
+        divider: Divider { hold, missed },
+      })
+    }
+
+    bytes = body.finish()
+    expected = sound + sound + sound
+    expect plain.unpack_body(bytes) == expected
+    for piece_size in [3 * count, rng.between(hold, 9 * hold)] {
+      expect played_in_pieces(bytes, 3 * count, piece_size) == expected
+    }
+  }
+}

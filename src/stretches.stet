@@ -9,23 +9,34 @@
 //   L - 1 bits  the taps, without the furthest one, which is always set
 //   L bits      the starting state
 //
+// A register with a hold of 2 or more has 96 + F in place of its length, where F is from 1 to 12.
+// Its count is of samples, and between that and its taps it has
+//
+//   F bits      L, less 1
+//   F bits      its hold, less 1
+//   F bits      how many samples are missing from its first tick, which is less than the hold
+//
 // Up to seven zeros fill the last byte. That's too few to be mistaken for a stretch.
 part proofs/stretches
 
 import ./bits { Count, Flags, Width, Writer, digits, number }
+import ./divider { Divider }
 import ./excerpt { Excerpt }
 import ./meaning { Parsed, Stored }
 import ./register { Register, max_length }
 
 const kind_width = 7
 const kept_kind = 127
+const held_kind = 96
+const max_field_width = 12
 const count_width_width = 6
 const fixed_width = kind_width + count_width_width
 
 // The number of bits that a stretch plays. No stretch is empty.
 pub type Length = Count where it >= 1
 
-pub data Played { register: Register, count: Length } where count >= register.length()
+pub data Played { register: Register, count: Length, divider: Divider = Divider {} }
+  where divider.hold == 1 or register.length() > 0, count >= register.length()
 
 // The `count` bits of the body that begin at `start`.
 pub data Kept { start: Count, count: Length }
@@ -39,7 +50,9 @@ pub fn Stretch.count(self) -> Length {
   }
 }
 
-pub spec fn Played.stored(self) -> Stored { :played(@register.taps, @register.state, @count) }
+pub spec fn Played.stored(self) -> Stored {
+  :played(@register.taps, @register.state, @count, @divider)
+}
 
 // What it stands for, in this body.
 pub spec fn Stretch.stored(self, body: Flags) -> Stored {
@@ -63,7 +76,17 @@ pub fn played_size(length: Width, count: Length) -> Int {
   header_size(count) + taps_width(length) + length
 }
 
-pub fn Played.packed_size(self) -> Int { played_size(@register.length(), @count) }
+pub fn Played.packed_size(self) -> Int {
+  played_size(@register.length(), @count) + 3 * field_width(@register.length(), @divider)
+}
+
+// The width of each of a held register's three fields. With a hold of 1, there are none.
+inline fn field_width(length: Width, divider: Divider) -> Width {
+  claim result <= max_field_width and (result == 0) == (divider.hold == 1)
+
+  if divider.hold == 1 { return 0 }
+  max(u64(taps_width(length)).bit_width(), u64(divider.hold - 1).bit_width())
+}
 
 // The number of bits that it takes to keep `count` bits as they are.
 pub spec fn kept_size(count: Count) -> Int {
@@ -86,7 +109,7 @@ pub inline fn put_played(edit body: Writer, played: Played) {
 
   Register { taps, state } = played.register
   length = played.register.length()
-  put_header(edit body, length, played.count)
+  put_played_header(edit body, played)
   if length <= 32 {
     proof bits.digits_join(taps, taps_width(length), state, length)
     body.put((taps << length) | state, taps_width(length) + length)
@@ -96,6 +119,18 @@ pub inline fn put_played(edit body: Writer, played: Played) {
   }
 
   proof a_register_parses(played)
+}
+
+inline fn put_played_header(edit body: Writer, played: Played) {
+  claim body.flags() == old body.flags() + played_header_flags(played)
+
+  length = played.register.length()
+  if played.divider.hold == 1 { return put_header(edit body, length, played.count) }
+  width = field_width(length, played.divider)
+  put_header(edit body, held_kind + width, played.count)
+  body.put(u64(length - 1), width)
+  body.put(u64(played.divider.hold - 1), width)
+  body.put(u64(played.divider.missed), width)
 }
 
 // Writes the recording's bits from `start` up to `end` as they are, if there are any.
@@ -142,22 +177,25 @@ inline fn put_header(edit body: Writer, kind: Size, count: Length) {
   }
 }
 
-// What a stretch's first fields say. The rest of it is the bits from `start` up to `end`.
+// What a stretch's first fields say. The rest of it is the bits from `start` up to `end`. A
+// register's `kind` is its length, whether it's held or not.
 pub type Header {
   pub readonly kind: Int,
   pub readonly count: Length,
   pub readonly start: Count,
   pub readonly end: Count,
+  pub readonly divider: Divider = Divider {},
 }
+  claim @divider.hold == 1 or 1 <= @kind <= max_length
   claim @kind == kept_kind or 0 <= @kind <= min(@count, max_length)
   claim @end == @start + if @kind == kept_kind { @count } else { max(2 * @kind - 1, 0) }
 
 // A count is less than 2^60, so at most 59 bits of it are written.
-pub const max_header_size = fixed_width + 59
+pub const max_header_size = fixed_width + 59 + 3 * max_field_width
 
 // Whether these are the fields at this bit of the body.
 pub spec fn Header.is_stated(self, body: Excerpt, at: Int) -> Bool {
-  states(body, at, @kind, @start - at - fixed_width, u64(@count))
+  @divider.hold == 1 and states(body, at, @kind, @start - at - fixed_width, u64(@count))
 }
 
 pub spec fn Header.stored(self, body: Excerpt, whole: Flags) -> Stored {
@@ -165,9 +203,9 @@ pub spec fn Header.stored(self, body: Excerpt, whole: Flags) -> Stored {
     return Stretch.kept(Kept { start: @start, count: @count }).stored(whole)
   }
 
-  if @kind == 0 { return :played(0, 0, @count) }
+  if @kind == 0 { return :played(0, 0, @count, @divider) }
   taps = number([true] + body.flags(@start, @end - @kind))
-  :played(taps, number(body.flags(@end - @kind, @end)), @count)
+  :played(taps, number(body.flags(@end - @kind, @end)), @count, @divider)
 }
 
 // Checks the stretch that begins at `at`, and returns its header, or none at the body's end.
@@ -245,7 +283,7 @@ inline fn checked_header(body: Excerpt, at: Count, kind: Size, width: Width, sta
   proved require states(body, at, kind, width, stated)
 
   claim if succeeds {
-    result.start == at + fixed_width + width and result.end <= body.size
+    at < result.start <= at + max_header_size and result.end <= body.size
   }
 
   claim every whole: Flags {
@@ -271,6 +309,11 @@ inline fn checked_header(body: Excerpt, at: Count, kind: Size, width: Width, sta
   start = at + fixed_width + width
   var end = start - 1 + 2 * kind
   if (kind == 0) | (kind > min(count, max_length)) {
+    if is_held(kind) {
+      proof a_held_stretch_begins(body, at, kind, width, stated)
+      return held_header(body, at, start, kind - held_kind, count)
+    }
+
     if kind != 0 and kind != kept_kind { fail Malformed { at } }
     end = if kind == 0 { start } else { start + count }
   }
@@ -287,6 +330,55 @@ inline fn checked_header(body: Excerpt, at: Count, kind: Size, width: Width, sta
   }
 
   header
+}
+
+inline fn is_held(kind: Int) -> Bool { held_kind < kind <= held_kind + max_field_width }
+
+// Checks the rest of a held register's header, which is three fields that begin at `fields`.
+inline fn held_header(body: Excerpt, at: Count, fields: Int, width: Width, count: Length) -> Header
+    fails Malformed {
+  proved require body.start <= at <= body.end and at < fields <= at + fixed_width + 59
+  proved require 1 <= width <= max_field_width
+
+  claim never panics
+  claim if succeeds {
+    result.start == fields + 3 * width and result.end <= body.size
+  }
+
+  claim every whole: Flags {
+    if body.shows(whole) {
+      if succeeds {
+        meaning.held_in(whole.all[at..], fields - at, width, count)
+          == Parsed { stored: result.stored(body, whole), size: result.end - at }
+      } else {
+        meaning.held_in(whole.all[at..], fields - at, width, count) is none
+      }
+    }
+  }
+
+  length = held_field(body, fields, width) + 1
+  hold = held_field(body, fields + width, width) + 1
+  missed = held_field(body, fields + 2 * width, width)
+  start = fields + 3 * width
+  end = start + 2 * length - 1
+  proof held_fields_parse(body, at, fields, width, count, length, hold, missed)
+  if hold == 1 or missed >= hold or length > min(count, max_length) or end > body.size {
+    fail Malformed { at }
+  }
+
+  header = Header { kind: length, count, start, end, divider: Divider { hold, missed } }
+  proof taps_and_state_parse(body, at, header)
+  header
+}
+
+inline fn held_field(body: Excerpt, at: Int, width: Width) -> Size {
+  proved require width <= max_field_width
+
+  claim result < divider.max_hold and result == number(body.flags(at, at + width))
+
+  field = body.field(at, width)
+  proof bits.is_the_number(body.flags(at, at + width), field)
+  Int(field)
 }
 
 pub inline fn Header.is_kept(self) -> Bool { @kind == kept_kind }
@@ -350,6 +442,7 @@ pub fn Header.stretch(self, body: Excerpt) -> Stretch {
   :played(Played {
     register: Register { taps, state: bits.top_bits(@opening(body), @kind) },
     count: @count,
+    divider: @divider,
   })
 }
 

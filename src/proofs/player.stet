@@ -43,17 +43,100 @@ proof fn state_comes_first(taps: u64, state: u64, count: Int) {
   }
 }
 
-proof fn a_jump_plays_on(played: Played, later: Register, offset: Int, count: Int) {
-  require 0 <= offset, 0 <= count, offset + count <= played.count
+proof fn a_jump_plays_on(from: Register, total: Int, later: Register, offset: Int, count: Int) {
+  require 0 <= offset, 0 <= count, offset + count <= total
 
-  spec (taps, state) = (played.register.taps, played.register.state)
+  spec (taps, state) = (from.taps, from.state)
   claim if later.taps == taps
       and later.state == bits.lowest(stepped(taps, state, offset), taps.bit_width()) {
-    register.sound(taps, later.state, count) == played.stored().sound()[offset..offset + count]
+    register.sound(taps, later.state, count)
+      == register.sound(taps, state, total)[offset..offset + count]
   } by {
-    prove every at in 0..count { later.bit(at) == played.register.bit(offset + at) } by {
-      register.plays_on(played.register, later, offset, at)
+    prove every at in 0..count { later.bit(at) == from.bit(offset + at) } by {
+      register.plays_on(from, later, offset, at)
     }
+  }
+}
+
+// The first `count` samples of these ticks.
+spec fn held(ticks: [u8], divider: Divider, count: Int) -> [Bool] {
+  opaque
+
+  claim result.size == max(count, 0)
+  claim every at in 0..result.size { result[at] == bits.bit_at(ticks, divider.tick_at(at)) }
+
+  range_list(0, count).map(at => bits.bit_at(ticks, divider.tick_at(at)))
+}
+
+proof fn ticks_are_fewer(clock: Divider, at: Int) {
+  require clock.hold > 1, 0 <= at
+
+  claim 0 <= clock.tick_at(at) <= at / 2 + 1
+
+  quotient_bound(at + clock.missed, clock.hold, at / 2 + 2)
+}
+
+proof fn ticks_are_in_order(clock: Divider, at: Int, later: Int) {
+  require 0 <= at <= later
+
+  claim 0 <= clock.tick_at(at) <= clock.tick_at(later)
+}
+
+proof fn a_tick_is_counted_on(clock: Divider, at: Int, tick: Int, more: Int) {
+  require 0 <= tick, 0 <= more, at + clock.missed == tick * clock.hold + more
+
+  claim clock.tick_at(at) == tick + more / clock.hold >= tick
+
+  division_is_unique(at + clock.missed, clock.hold, tick + more / clock.hold, more % clock.hold)
+}
+
+proof fn held_ticks_play_on(played: Played, later: Divider, ticks: [u8], offset: Int, count: Int) {
+  require 0 <= offset, 0 <= count, offset + count <= played.count
+  require later.hold == played.divider.hold,
+    later.missed == (offset + played.divider.missed) % later.hold
+
+  spec first = played.divider.tick_at(offset)
+
+  require every k in 0..later.tick_at(count) + 1 {
+    bits.bit_at(ticks, k) == played.register.bit(first + k)
+  }
+
+  claim held(ticks, later, count) == played.stored().sound()[offset..offset + count]
+
+  prove every at in 0..count {
+    held(ticks, later, count)[at] == played.stored().sound()[offset + at]
+  } by {
+    ticks_are_in_order(later, at, count)
+    a_tick_is_counted_on(played.divider, offset + at, first, at + later.missed)
+    divider.a_sample_is_its_tick(
+      played.divider,
+      played.register.taps,
+      played.register.state,
+      played.count,
+      offset + at,
+    )
+  }
+}
+
+proof fn more_is_put(
+  before: [u8],
+  middle: [u8],
+  after: [u8],
+  at: Int,
+  sound: [Bool],
+  done: Int,
+  end: Int,
+  word: u64,
+) {
+  require 0 <= at, 0 <= done <= end <= min(sound.size, done + 64)
+  require is_put(before, middle, at, sound[..done]),
+    is_put(middle, after, at + done, digits(word, 64))
+  require every k in 0..end - done { has_bit(word, 63 - k) == sound[done + k] }
+
+  claim is_put(before, after, at, sound[..end])
+
+  prove every k in done..end { bits.bit_at(after, at + k) == sound[k] } by {
+    prove bits.bit_at(after, at + done + (k - done)) == digits(word, 64)[k - done]
   }
 }
 

@@ -86,17 +86,142 @@ spec fn register_flags(register: Register) -> [Bool] {
   digits(register.taps, taps_width(register.length())) + digits(register.state, register.length())
 }
 
+spec fn field_flags(played: Played) -> [Bool] {
+  length = played.register.length()
+  width = field_width(length, played.divider)
+  digits(u64(taps_width(length)), width)
+    + digits(u64(played.divider.hold - 1), width)
+    + digits(u64(played.divider.missed), width)
+}
+
+spec fn played_header_flags(played: Played) -> [Bool] {
+  length = played.register.length()
+  if played.divider.hold == 1 { return header_flags(length, played.count) }
+  header_flags(held_kind + field_width(length, played.divider), played.count) + field_flags(played)
+}
+
 proof fn a_register_parses(played: Played) {
-  spec body = header_flags(played.register.length(), played.count) + register_flags(played.register)
+  spec body = played_header_flags(played) + register_flags(played.register)
   claim meaning.first_in(body) == Parsed { stored: played.stored(), size: body.size }
 
   length = played.register.length()
-  start = header_size(played.count)
-  a_header_reads_back(length, played.count, register_flags(played.register))
-  if length > 0 {
-    end = start + 2 * length - 1
-    bits.has_a_leading_one(body[start..end - length], played.register.taps)
-    bits.is_the_number(body[end - length..end], played.register.state)
+  if played.divider.hold == 1 {
+    a_header_reads_back(length, played.count, register_flags(played.register))
+    if length > 0 {
+      taps_and_state_read_back(header_flags(length, played.count), played)
+    }
+  } else {
+    kind = held_kind + field_width(length, played.divider)
+    rest = field_flags(played) + register_flags(played.register)
+    prove body == header_flags(kind, played.count) + rest
+    a_header_reads_back(kind, played.count, rest)
+    held_fields_read_back(header_flags(kind, played.count), played)
+  }
+}
+
+proof fn held_fields_read_back(lead: [Bool], played: Played) {
+  require played.divider.hold > 1
+
+  spec width = field_width(played.register.length(), played.divider)
+  spec body = lead + field_flags(played) + register_flags(played.register)
+  claim meaning.held_in(body, lead.size, width, played.count)
+    == Parsed { stored: played.stored(), size: body.size }
+
+  start = lead.size
+  bits.is_the_number(body[start..start + width], u64(played.register.length() - 1))
+  bits.is_the_number(body[start + width..start + 2 * width], u64(played.divider.hold - 1))
+  bits.is_the_number(body[start + 2 * width..start + 3 * width], u64(played.divider.missed))
+  taps_and_state_read_back(lead + field_flags(played), played)
+  unfold meaning.held_in(body, lead.size, width, played.count)
+}
+
+proof fn taps_and_state_read_back(lead: [Bool], played: Played) {
+  require played.register.length() > 0
+
+  spec length = played.register.length()
+  spec body = lead + register_flags(played.register)
+  claim meaning.register_in(body, lead.size, length, played.count, played.divider)
+    == Parsed { stored: played.stored(), size: body.size }
+
+  end = lead.size + 2 * length - 1
+  bits.has_a_leading_one(body[lead.size..end - length], played.register.taps)
+  bits.is_the_number(body[end - length..end], played.register.state)
+}
+
+proof fn a_held_stretch_begins(body: Excerpt, at: Int, kind: Int, width: Int, count: u64) {
+  require body.start <= at <= body.end, states(body, at, kind, width, count)
+  require is_held(kind), count <= bits.max_count
+
+  claim every whole: Flags {
+    if body.shows(whole) {
+      meaning.first_in(whole.all[at..])
+        == meaning.held_in(whole.all[at..], 13 + width, kind - held_kind, Int(count))
+    }
+  } by {
+    the_fields_parse(body, whole, at, kind, width, count)
+    unfold meaning.first_in(whole.all[at..])
+  }
+}
+
+proof fn held_fields_parse(
+  body: Excerpt,
+  at: Int,
+  fields: Int,
+  width: Int,
+  count: Int,
+  length: Int,
+  hold: Int,
+  missed: Int,
+) {
+  require body.start <= at <= body.end, at <= fields, 1 <= width <= max_field_width
+  require length == Int(number(body.flags(fields, fields + width))) + 1
+  require hold == Int(number(body.flags(fields + width, fields + 2 * width))) + 1,
+    hold <= divider.max_hold
+  require missed == number(body.flags(fields + 2 * width, fields + 3 * width))
+
+  spec start = fields - at
+  claim every whole: Flags {
+    if body.shows(whole) {
+      if hold == 1 or missed >= hold {
+        meaning.held_in(whole.all[at..], start, width, count) is none
+      } else {
+        meaning.held_in(whole.all[at..], start, width, count)
+          == meaning.register_in(whole.all[at..], start + 3 * width, length, count, Divider {
+            hold,
+            missed,
+          })
+      }
+    }
+  } by {
+    rest = whole.all[at..]
+    unfold meaning.held_in(rest, start, width, count)
+    if start + 3 * width <= rest.size {
+      prove rest[start..start + width] == body.flags(fields, fields + width)
+      prove rest[start + width..start + 2 * width] == body.flags(fields + width, fields + 2 * width)
+      prove rest[start + 2 * width..start + 3 * width]
+        == body.flags(fields + 2 * width, fields + 3 * width)
+    }
+  }
+}
+
+proof fn taps_and_state_parse(body: Excerpt, at: Int, header: Header) {
+  require body.start <= at <= body.end, at < header.start <= at + max_header_size
+  require 1 <= header.kind <= max_length, header.end <= body.size
+
+  claim every whole: Flags {
+    if body.shows(whole) {
+      meaning.register_in(
+        whole.all[at..],
+        header.start - at,
+        header.kind,
+        header.count,
+        header.divider,
+      ) == Parsed { stored: header.stored(body, whole), size: header.end - at }
+    }
+  } by {
+    (rest, state) = (whole.all[at..], header.end - header.kind)
+    prove rest[header.start - at..state - at] == body.flags(header.start, state)
+    prove rest[state - at..header.end - at] == body.flags(state, header.end)
   }
 }
 
@@ -166,7 +291,8 @@ spec fn is_allowed(kind: Int, count: u64, room: Int) -> Bool {
     and (if kind == kept_kind {
       count <= room
     } else {
-      kind <= min(Int(count), 64) and max(2 * kind - 1, 0) <= room
+      held_kind < kind <= held_kind + max_field_width
+        or kind <= min(Int(count), 64) and max(2 * kind - 1, 0) <= room
     })
 }
 
