@@ -1,10 +1,8 @@
 // Makes up the cabinet's sounds. Its sound board has a few shift registers, and a divider that
 // holds each of their bits for several samples to lower the pitch.
-//
-// A register of L bits whose output is held for H samples plays what some register of at most L * H
-// bits does. The notes here keep that within 64, so each packs into one stretch.
 import random
 import ./bits { Bits, Count, Writer }
+import ./divider { Hold }
 import ./register
 
 pub const sample_rate = 8000
@@ -37,7 +35,6 @@ table Circuit | taps: u64 {
   poly64      | 0xd800_0000_0000_0000
 }
 
-type Hold = Int where 1 <= it <= register.max_length
 type Milliseconds = Int where 0 <= it <= 10_000
 
 // Static comes from a noisy transistor, and no register explains it.

@@ -40,3 +40,10 @@ test "each note of a register packs into at most 20 bytes" {
 }
 
 test "static doesn't pack" { expect packed_size(performed(:static, 0, 4000)) > 500 }
+
+test "no sound packs larger than it did before there were holds" {
+  for k, size in [187, 200, 85, 138, 20, 39, 28, 513, 13, 1155] {
+    sound = Sound.all[k]
+    expect packed_size(performed(sound, 0, natural_size(sound, 0))) <= size
+  }
+}

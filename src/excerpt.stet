@@ -8,17 +8,22 @@ import ./source { Source }
 pub const margin_bytes = 512
 pub const margin_bits = 8 * margin_bytes
 
-// It's the bits from `start` up to `end`, of a sequence that has `size`.
+// It's the bits from `start` up to `end`, of a sequence that has `size`. It may have more of them
+// to look at, from `outer_start` up to `outer_end`, and its margins lie beyond those.
 pub type Excerpt {
   bytes: List<u8>,
   pub readonly start: Count,
   pub readonly end: Count,
   pub readonly size: Count,
-} where start <= end <= size, bytes.size == (end + 7) / 8 - start / 8 + 2 * margin_bytes
+  pub readonly outer_start: Count,
+  pub readonly outer_end: Count,
+}
+  where outer_start <= start <= end <= outer_end <= size,
+    bytes.size == (outer_end + 7) / 8 - outer_start / 8 + 2 * margin_bytes
 
 // The bit at this position, which may be in a margin.
 pub spec fn Excerpt.bit(self, at: Int) -> Bool {
-  bits.bit_at(@bytes, at - 8 * (@start / 8 - margin_bytes))
+  bits.bit_at(@bytes, at - 8 * (@outer_start / 8 - margin_bytes))
 }
 
 pub spec fn Excerpt.flags(self, start: Int, end: Int) -> [Bool] {
@@ -65,7 +70,14 @@ pub fn Excerpt.of_start(first: Bits, size: Count) -> Excerpt {
   claim result.flags(0, first.size) == first.flags()
 
   margin = [u8(0); margin_bytes]
-  Excerpt { bytes: concat([margin, first.bytes, margin]), start: 0, end: first.size, size }
+  Excerpt {
+    bytes: concat([margin, first.bytes, margin]),
+    start: 0,
+    end: first.size,
+    size,
+    outer_start: 0,
+    outer_end: first.size,
+  }
 }
 
 // A sequence of bits that's read from a source when it's needed.
@@ -87,7 +99,13 @@ pub fn Sequence.of(take source: Source) -> Sequence {
 // which parts that hands out, or in what order, so they check.
 pub fn parts_were_mixed_up() -> never { panic("the cores mixed up the parts of a file") }
 
-pub fn Sequence.excerpt(self, start: Count, end: Count) -> Excerpt {
+pub fn Sequence.excerpt(
+  self,
+  start: Count,
+  end: Count,
+  look_back: Count = 0,
+  look_ahead: Count = 0,
+) -> Excerpt {
   require start <= end <= @size
 
   claim if succeeds {
@@ -101,12 +119,13 @@ pub fn Sequence.excerpt(self, start: Count, end: Count) -> Excerpt {
     }
   }
 
-  first = start / 8 - margin_bytes
-  last = (end + 7) / 8 + margin_bytes
+  (outer_start, outer_end) = (max(start - look_back, 0), min(end + look_ahead, @size))
+  first = outer_start / 8 - margin_bytes
+  last = (outer_end + 7) / 8 + margin_bytes
   var bytes = @source.read(max(first, 0), min(last, @source.size))
   if first < 0 { bytes = List.filled(-first, u8(0)) + bytes }
   bytes.grow_to(last - first, 0)
-  Excerpt { bytes, start, end, size: @size }
+  Excerpt { bytes, start, end, size: @size, outer_start, outer_end }
 }
 
 // Returns `count` bytes, from the one that holds bit `at`.
@@ -114,14 +133,17 @@ pub inline fn Excerpt.bytes_at(self, at: Int, count: Size) -> [u8] {
   claim result.size == count
   claim every k in 0..8 * count { bits.bit_at(result, k) == @bit(8 * (at >> 3) + k) }
 
-  first = (at >> 3) - ((@start >> 3) - margin_bytes)
+  first = (at >> 3) - ((@outer_start >> 3) - margin_bytes)
   @bytes[first..first + count]
 }
 
 pub spec fn Excerpt.is_whole_bytes(self) -> Bool { @start % 8 == 0 and @end % 8 == 0 }
 
 // Returns the bytes that hold its bits, without the margins.
-pub fn Excerpt.own_bytes(self) -> [u8] { @bytes[margin_bytes..@bytes.size - margin_bytes] }
+pub fn Excerpt.own_bytes(self) -> [u8] {
+  first = @outer_start / 8 - margin_bytes
+  @bytes[@start / 8 - first..(@end + 7) / 8 - first]
+}
 
 // Returns the 64 bits that start at `at`, with the first on top.
 pub inline fn Excerpt.word(self, at: Int) -> u64 {

@@ -5,6 +5,7 @@
 // lanes go a bit at a time, in step.
 import ./bits { Count }
 import ./excerpt { Excerpt }
+import ./holds
 import ./massey { window }
 import ./search { min_evidence }
 
@@ -43,6 +44,7 @@ type Runs {
 // A match has to show in one of two ways. If its taps reach as far as the complexity, it's only
 // weighed once they've held for `min_evidence` bits more than twice that. If they don't, it can't
 // reach back, so it needs some 40 bits of evidence, and its furthest tap is far below the middle.
+// A held register shows in the run's first samples.
 pub inline fn quiet_lengths(recording: Excerpt, starts: [Count; lanes]) -> [i32; lanes] {
   proved require every start in starts { recording.start <= start < recording.end }
 
@@ -50,6 +52,7 @@ pub inline fn quiet_lengths(recording: Excerpt, starts: [Count; lanes]) -> [i32;
   claim every length in result { length <= window }
 
   var runs = Runs.new(recording, starts)
+  openings = runs.errors[0]
 
   // Fewer words are needed as the window is used up.
   runs.advance(min_evidence, 5)
@@ -76,7 +79,12 @@ pub inline fn quiet_lengths(recording: Excerpt, starts: [Count; lanes]) -> [i32;
 
     // The terms that `top` dropped may have spoiled its lowest `held` + 1 bits.
     is_short = runs.least_top[k] >> Int(max(held, 0) + 1) == 0
-    lengths[k] = if (held == min_evidence) | goes_on | is_short { 0 } else { lengths[k] }
+    may_have_hold = holds.looks_held(openings[k])
+    lengths[k] = if (held == min_evidence) | goes_on | is_short | may_have_hold {
+      0
+    } else {
+      lengths[k]
+    }
   }
 
   lengths

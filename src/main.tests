@@ -190,6 +190,27 @@ test "show lists each kind of stretch" with scenarios {
   })
 }
 
+test "show gives a held register's hold, and a first tick that's cut short" with scenarios {
+  (flags, line) = each(
+    (
+      copy plain.held(plain.play(0x1_2000, 0x1_5a3c, 421), 5)[3..2103],
+      "2100  17-bit register, taps 12000, state 15a3c, held for 5, the first for 2",
+    ),
+    (
+      plain.held(plain.play(0x6000, 0x4d2b, 420), 4),
+      "1680  15-bit register, taps 6000, state 4d2b, held for 4",
+    ),
+  )
+
+  text = flags.map(flag => if flag { "1" } else { "0" }).join("") + "\n"
+  with_tool(() => {
+    expect run_command("pack --text - -o packed", input: text) == CommandResult {}
+    expect run_command("show packed").stdout
+      == "     start       bits  played by\n         0       {line}\n"
+    expect run_command("unpack packed --format text -o -") == CommandResult { stdout: text }
+  })
+}
+
 // An archive has to stay readable, so this file is written out. It has each kind of stretch.
 test "a file that was packed earlier still plays" with scenarios {
   hex = "414e43311b803cab00000000000000002468acf13579bde0068820e5e47f07402142e678"

@@ -11,8 +11,10 @@ import ./bits { Count, Flags, Writer }
 import ./body { Body }
 import ./envelope
 import ./excerpt { Excerpt, Sequence, parts_were_mixed_up }
+import ./holds
 import ./meaning
 import ./output { Output }
+import ./register
 import ./sealer { Sealer, too_large_to_count }
 import ./search { Match, Memo }
 import ./section { Section }
@@ -45,7 +47,7 @@ fn estimated_body_size(recording: Sequence, count: Size, sample_size: Count) -> 
     // Samples at even steps could all fall on the same sound, in a recording that repeats.
     var rng = random.new(k)
     start = k * part_size + rng.between(0, part_size - sample_size)
-    sample = recording.excerpt(start, start + sample_size)
+    sample = excerpt_to_search(recording, start, start + sample_size)
     var survey = Survey.new()
     Cuts { section, left_out, .. } = cut(sample, start, edit survey, _ => false)
     section.body.size + max((left_out?.start else sample.end) - section.end, 0)
@@ -153,6 +155,12 @@ fn piece_size(recording: Sequence, sizes: Sizes) -> Count {
   min(max(recording.size.ceil_div(16), 8 << 18), sizes.piece)
 }
 
+inline fn excerpt_to_search(recording: Sequence, start: Count, end: Count) -> Excerpt {
+  require start <= end <= recording.size
+
+  recording.excerpt(start, end, holds.look_back, holds.look_ahead)
+}
+
 // What a search found in one excerpt. Its next run begins at `at`.
 data Cuts {
   section: Section,
@@ -219,7 +227,7 @@ fn Draft.new(recording: Sequence, start: Count, size: Count) -> Draft {
   }
 
   if start > recording.size { parts_were_mixed_up() }
-  piece = recording.excerpt(start, min(start + size, recording.size))
+  piece = excerpt_to_search(recording, start, min(start + size, recording.size))
   var survey = Survey.new()
   Cuts { section, at, .. } = cut(piece, piece.start, edit survey, _ => false)
   Draft { section, at, end: piece.end, survey }
@@ -308,7 +316,7 @@ fn Packer.search<E>(
     @follows(old self, recording) and @still_plays(old self, recording)
   }
 
-  part = recording.excerpt(@at, min(@at + sizes.step, end))
+  part = excerpt_to_search(recording, @at, min(@at + sizes.step, end))
   cuts = cut(part, @body.done, edit survey, is_enough)
   @body.add(cuts.section)
   @at = cuts.at
@@ -334,10 +342,11 @@ fn extended(found: Match, recording: Sequence, sizes: Sizes) -> Match {
       >= found.played.count - found.played.packed_size()
   }
 
+  look_back = register.max_length * found.played.divider.hold
   var end: Count = found.end(), step = sizes.step
   while end < recording.size {
-    part = recording.excerpt(end, min(end + step, recording.size))
-    end = search.holds_through(found.played.register.taps, part)
+    part = recording.excerpt(end, min(end + step, recording.size), look_back)
+    end = search.holds_through(found.played, part)
     if end < part.end { break }
     step = min(2 * step, max(sizes.piece / 8, 1))
   }

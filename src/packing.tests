@@ -105,5 +105,6 @@ test "samples give the size of a mixed body to within a tenth" {
   flags = samples.Kind.all.flat_map(kind => samples.of_kind(kind, 1, 100_000))
   recording = Sequence.of(Source.of(plain.to_bytes(flags)))
   actual = packed(flags).size
-  expect (estimated_body_size(recording, 40, 10_000) - actual).abs() < actual / 10
+  expect (estimated_body_size(recording, 5 * samples.Kind.all.size, 10_000) - actual).abs()
+    < actual / 10
 }

@@ -141,8 +141,28 @@ pub fn Massey.push(edit self, flag: Bool) {
   @seen += 1
 }
 
+// Returns the length and the hold of the shortest register that plays the bits, by trying every
+// hold. A tie goes to the smallest.
+pub fn shortest_at_any_hold(flags: [Bool]) -> (Int, Int) {
+  edges = List.filled_by(flags.size, at => at).filter(at => at > 0 and flags[at] != flags[at - 1])
+  first = edges.first() else 0
+  var best = (65, 0)
+  for hold in 1..=min(flags.size, 4096) {
+    if edges.any(edge => (edge - first) % hold != 0) { continue }
+    var massey = Massey {}
+    for at, flag in flags {
+      if at == 0 or (at - first) % hold == 0 { massey.push(flag) }
+      if massey.complexity >= best.0 { break }
+    }
+
+    if massey.complexity < best.0 { best = (massey.complexity, hold) }
+  }
+
+  best
+}
+
 // These taps play the bits from `start` up to `end`.
-data Found { taps: u64, start: Int, end: Int }
+data Found { taps: u64, start: Int, end: Int, hold: Int = 1, missed: Int = 0 }
 
 fn header(kind: Int, count: Int) -> List<Bool> {
   width = u64(count).bit_width() - 1
@@ -155,9 +175,13 @@ fn kept(flags: [Bool]) -> List<Bool> {
 
 fn played(flags: [Bool], found: Found) -> List<Bool> {
   length = found.taps.bit_width()
-  header(length, found.end - found.start)
-    + from_number(found.taps, max(length - 1, 0))
-    + flags[found.start..found.start + length]
+  Found { taps, start, end, hold, missed } = found
+  state = List.filled_by(length, tick => flags[max(start, start - missed + tick * hold)])
+  register = from_number(taps, max(length - 1, 0)) + state
+  if hold == 1 { return header(length, end - start) + register }
+  width = u64(max(length, hold) - 1).bit_width()
+  fields = [length - 1, hold - 1, missed].flat_map(field => from_number(u64(field), width))
+  header(96 + width, end - start) + fields + register
 }
 
 fn saving(flags: [Bool], found: Found, done: Int) -> Int {
@@ -165,10 +189,10 @@ fn saving(flags: [Bool], found: Found, done: Int) -> Int {
   found.end - found.start - played(flags, found).size - gap_header
 }
 
-fn predicts(flags: [Bool], taps: u64, at: Int) -> Bool {
+fn predicts(flags: [Bool], taps: u64, at: Int, hold: Int = 1) -> Bool {
   var next = false, left = taps
   while left != 0 {
-    next = next != flags[at - 1 - left.trailing_zeros()]
+    next = next != flags[at - (1 + left.trailing_zeros()) * hold]
     left &= left - 1
   }
 
@@ -190,22 +214,86 @@ fn weigh(flags: [Bool], done: Int, massey: Massey, at: Int, best: Found?) -> Fou
   if saving(flags, later, done) > to_beat { later } else { earlier }
 }
 
+// Finds the held register at `at`, as holds.stet describes.
+fn held_at(flags: [Bool], done: Int, at: Int) -> Found? {
+  if flags.size - at < 32 { return none }
+  for k in at + 1..at + 31 {
+    if flags[k] != flags[k - 1] and flags[k] != flags[k + 1] { return none }
+  }
+
+  var edge = 0, hold = 0, needed = 0, next = at + 1
+  while next < min(flags.size, at + 128 * 4096) and (hold == 0 or next < edge + 127 * hold) {
+    if flags[next] != flags[next - 1] {
+      if edge == 0 {
+        edge = next
+      } else if hold == 0 or (next - edge) % hold != 0 {
+        if with_hold(flags, done, at, hold, edge, next) is some(found) and found.end > needed {
+          return found
+        }
+
+        (hold, needed) = (hold.gcd(next - edge), next)
+      }
+    }
+
+    next += 1
+  }
+
+  found = try with_hold(flags, done, at, hold, edge, next)
+  if found.end > needed { found } else { none }
+}
+
+fn with_hold(flags: [Bool], done: Int, at: Int, hold: Int, edge: Int, stray: Int) -> Found? {
+  if hold < 2 or hold > 4096 { return none }
+  var ticks: List<Bool> = [flags[at]]
+  for next in at + hold - (at - edge).floor_mod(hold)..stray by hold { ticks.push(flags[next]) }
+  for count in [min(ticks.size, 128), 3] {
+    if count > ticks.size or (count != 3 and (stray - at).ceil_div(hold) < 56) { continue }
+    var massey = Massey {}
+    while massey.seen < count and not massey.is_settled() { massey.push(ticks[massey.seen]) }
+    (taps, length) = (massey.taps, massey.taps.bit_width())
+    if length < 2 or length < massey.complexity or at + length * hold > stray { continue }
+    if count == 3 and taps != 0b10 { continue }
+
+    var start = at, end = at + length * hold
+    while end < flags.size and predicts(flags, taps, end, hold) { end += 1 }
+    earliest = max(at - max(56 * hold, 2048), 0)
+    while start > earliest and predicts(flags, taps, start - 1 + length * hold, hold) { start -= 1 }
+    if (end - start).ceil_div(hold) < max(2 * length + 32, 56) { continue }
+    start = max(start, max(done, at - 2048))
+    found = Found { taps, start, end, hold, missed: (start - edge).floor_mod(hold) }
+    if saving(flags, found, done) > 0 { return found }
+  }
+
+  none
+}
+
+// Makes the run that begins at `at`, and moves `at` to where it settles.
+fn run_from(flags: [Bool], done: Int, edit at: Int) -> Found? {
+  var massey = Massey {}, best: Found? = none
+  while at < flags.size and not massey.is_settled() {
+    evidence = massey.seen - massey.complexity - massey.taps.bit_width()
+    if evidence >= 12 and massey.is_wrong(flags[at]) { best = weigh(flags, done, massey, at, best) }
+
+    massey.push(flags[at])
+    at += 1
+  }
+
+  weigh(flags, done, massey, at, best)
+}
+
+fn match_from(flags: [Bool], done: Int, edit at: Int) -> Found? {
+  began = at
+  if held_at(flags, done, at) is some(found) { return found }
+  found = try run_from(flags, done, edit at)
+  if found.start <= began { return found }
+  held_at(flags, done, found.start) else found
+}
+
 // Chooses the cuts that search.stet describes, and returns the body of the packed file.
 pub fn pack_body(flags: [Bool]) -> List<u8> {
   var body = List<Bool>(), done = 0, at = 0
   while at < flags.size {
-    var massey = Massey {}, best: Found? = none
-    while at < flags.size and not massey.is_settled() {
-      evidence = massey.seen - massey.complexity - massey.taps.bit_width()
-      if evidence >= 12 and massey.is_wrong(flags[at]) {
-        best = weigh(flags, done, massey, at, best)
-      }
-
-      massey.push(flags[at])
-      at += 1
-    }
-
-    if weigh(flags, done, massey, at, best) is some(found) {
+    if match_from(flags, done, edit at) is some(found) {
       body += kept(flags[done..found.start]) + played(flags, found)
       (done, at) = (found.end, found.end)
     }

@@ -412,7 +412,7 @@ inline fn put_ticks(ticks: [u8], divider: Divider, count: Count, edit output: [u
 
 // Returns `size` samples on top of a word, starting `used` samples after this tick does.
 inline fn samples_of(ticks: [u8], hold: Hold, tick: Int, used: Int, size: ProofOnly<Int>) -> u64 {
-  proved require 0 <= tick and tick / 8 + 9 <= ticks.size and 0 <= used and size > 0
+  proved require 0 <= tick and tick / 8 + 9 <= ticks.size and 0 <= used and 0 < size <= 64
   proved require used + size
     <= if hold <= spreading.max_tabled_hold { min(8 * hold, 64) } else { hold }
 

@@ -11,6 +11,7 @@ pub type Part =
   | noise(seed: u8, count: u8)
   | run(flag: Bool, count: u8)
   | register(taps: u64, state: u64, length: u8, count: u8)
+  | held(seed: u16, count: u8)
 
 pub fn recording_of(parts: [Part]) -> List<Bool> {
   parts.flat_map(part => match part {
@@ -21,6 +22,12 @@ pub fn recording_of(parts: [Part]) -> List<Bool> {
     :run(flag, count) => List.filled(count, flag)
     :register(taps, state, length, count) => {
       plain.play(with_length(taps, length % 65), state, 2 * Int(count))
+    }
+    :held(seed, count) => {
+      var rng = random.new(seed)
+      ticks = plain.play(with_length(rng.next(), rng.between(2, 20)), rng.next(), count / 2 + 2)
+      hold = rng.between(2, 6)
+      held_and_cut(edit rng, ticks, hold)
     }
   })
 }
@@ -35,6 +42,11 @@ pub fn noise(edit rng: random.Rng, count: Size) -> List<Bool> {
 
 pub fn drawn(edit rng: random.Rng, count: Size) -> List<Bool> {
   plain.play(with_length(rng.next(), rng.between(0, 64)), rng.next(), count)
+}
+
+// Holds each tick, and may cut the first and the last short.
+pub fn held_and_cut(edit rng: random.Rng, ticks: [Bool], hold: Int) -> List<Bool> {
+  plain.held(ticks, hold)[rng.below(hold)..ticks.size * hold - rng.below(hold)]
 }
 
 pub fn performed(sound: cabinet.Sound, seed: Int, count: Size) -> List<Bool> {
@@ -55,6 +67,7 @@ pub type Kind =
   | short_runs
   | barely_worth_it
   | long_notes
+  | held_notes
 
 // Returns `count` bits of one kind of recording.
 pub fn of_kind(kind: Kind, seed: Int, count: Size) -> List<Bool> {
@@ -69,6 +82,11 @@ pub fn of_kind(kind: Kind, seed: Int, count: Size) -> List<Bool> {
       :short_runs => List.filled(rng.between(10, 70), flags.last() != true)
       :barely_worth_it => noise(edit rng, rng.between(0, 4000)) + barely_worth_it(edit rng)
       :long_notes => drawn(edit rng, rng.between(2000, 12_000)) + noise(edit rng, rng.below(3))
+      :held_notes => {
+        (ticks, hold) =
+          (drawn(edit rng, rng.between(20, 300)), rng.between(2, 1 << rng.between(1, 7)))
+        held_and_cut(edit rng, ticks, hold)
+      }
     }
   }
 

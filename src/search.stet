@@ -5,10 +5,15 @@
 // If none saves anything, the algorithm starts afresh where it stopped. So noise is passed over
 // just once, and a register is found by any run that starts inside it, even if the run before
 // missed its opening.
+//
+// A held register comes first, since it's shorter than any other that plays its stretch. So
+// holds.stet is asked for one where each run begins, and where the run's match does if that's
+// later.
 part proofs/search
 
 import ./bits { Count, Width }
 import ./excerpt { Excerpt }
+import ./holds
 import ./massey { Massey, window }
 import ./prediction
 import ./register { Register, max_length }
@@ -41,12 +46,12 @@ pub spec fn is_worth_taking(found: Match, recording_size: Count, done: Count) ->
     and stretches.kept_size(found.start - done) + found.played.packed_size() < found.end() - done
 }
 
-// Whether no shorter register plays the bits that the match stands for.
+// Whether no shorter register plays the bits that the match stands for, through the same divider.
 pub spec fn is_shortest(found: Match, recording: Excerpt) -> Bool {
   opaque
   every other: Register {
     if other.length() < found.played.register.length() {
-      register.sound(other.taps, other.state, found.played.count)
+      found.played.divider.sound(other.taps, other.state, found.played.count)
         != recording.flags(found.start, found.end())
     }
   }
@@ -112,7 +117,7 @@ pub simd fn next_match(
   claim if result is some(found) {
     at - reach <= found.start <= at + max_length
       and at < limit
-      and found.end() <= horizon(recording)
+      and (found.end() <= horizon(recording) or found.played.divider.hold > 1)
   }
 
   claim old at <= at and (at == old at or at < limit + window)
@@ -121,6 +126,7 @@ pub simd fn next_match(
   while at < limit {
     invariant old at <= at and (at == old at or at < limit + window)
 
+    if holds.match_at(recording, done, at) is some(held) { return held }
     settled = memo.settle(recording, done, at)
     best = best_of_run(recording, done, at, settled) else {
       at = min(at + settled.complexity + max_length, recording.size)
@@ -128,6 +134,7 @@ pub simd fn next_match(
     }
 
     start = at + best.start
+    if start > at and holds.match_at(recording, done, start) is some(held) { return held }
     end = if best.end < reach {
       at + best.end
     } else {
@@ -146,16 +153,18 @@ pub simd fn next_match(
 
 pub inline fn horizon(recording: Excerpt) -> Count { min(recording.end + reach, recording.size) }
 
-// Whether the match ends only because there's no more of the recording in this excerpt.
+// Whether the match runs off the excerpt, so that it may not have been followed to its end.
 pub inline fn may_go_on(found: Match, recording: Excerpt) -> Bool {
-  found.end() == horizon(recording) and found.end() < recording.size
+  found.end() >= horizon(recording) and horizon(recording) < recording.size
 }
 
-// Returns the first position in the excerpt that the taps don't predict, or else its end.
-pub simd fn holds_through(taps: u64, recording: Excerpt) -> Count {
+// Returns the first position in the excerpt that the register doesn't predict, or else its end.
+pub simd fn holds_through(played: Played, recording: Excerpt) -> Count {
   claim never panics
   claim recording.start <= result <= recording.end
 
+  (taps, hold) = (played.register.taps, played.divider.hold)
+  if hold > 1 { return holds.holds_through(taps, hold, recording) }
   prediction.holds_until(taps, recording, recording.start, recording.end)
 }
 
@@ -168,6 +177,7 @@ pub simd fn quiet_length(recording: Excerpt, start: Count) -> Int? {
   claim if result is some(length) { 0 < length <= window }
 
   done = start - reach
+  if holds.match_at(recording, done, start) is not none { return none }
   (first, second) = (recording.word(start), recording.word(start + 64))
   settled = settle(recording, done, start, first, second)
   if best_of_run(recording, done, start, settled) is not none { return none }

@@ -12,7 +12,9 @@ fn matches_in(flags: [Bool]) -> List<Match> {
   while next_match(recording, done, edit at, flags.size, edit memo) is some(found) {
     Register { taps, state } = found.played.register
     expect found.start >= done
-    expect plain.play(taps, state, found.played.count) == flags[found.start..found.end()]
+    (clock, count) = (found.played.divider, found.played.count)
+    sound = plain.held(plain.play(taps, state, count / clock.hold + 2), clock.hold)
+    expect sound[clock.missed..][..count] == flags[found.start..found.end()]
     all.push(found)
     (done, at) = (found.end(), found.end())
   }
@@ -65,17 +67,25 @@ test "a long stretch is found, whatever comes before it" (
 }
 
 test "the register is the shortest that plays its stretch" (taps: u8, state: u8) {
-  flags = plain.play(u64(taps), u64(state), 100)
+  flags = plain.play(u64(taps), u64(state), 400)
   found = matches_in(flags)
-  expect found.size == 1 and found[0].played.count == 100
-  expect found[0].played.register.length() == plain.shortest_length(flags)
+  expect found.size == 1 and found[0].played.count == 400
+  expect (found[0].played.register.length(), found[0].played.divider.hold)
+    == plain.shortest_at_any_hold(flags)
 }
 
 test "a low square wave is one stretch, and not many silences" {
   half = each(20, 40, 63)
-  found = matches_in(List.filled_by(2000, at => at / half % 2 == 0))
-  expect found.size == 1 and found[0].played.count == 2000
-  expect found[0].played.register.length() == half + 1
+  wave = List.filled_by(4000, at => at / half % 2 == 0)
+
+  // With too few ticks to show its hold, it's played by a longer register.
+  short = matches_in(wave[..30 * half])
+  expect short.size == 1 and short[0].played.count == 30 * half
+  expect short[0].played.register.length() == half + 1
+
+  found = matches_in(wave)
+  expect found.size == 1 and found[0].played.count == 4000
+  expect found[0].played.register.length() == 2 and found[0].played.divider.hold == half
 }
 
 test "a short run is taken as well as the longer one that follows it" {

@@ -48,7 +48,8 @@ pub inline fn Survey.next_match(
   }
 
   claim if result is some(found) {
-    found.start <= recording.end + window and found.end() <= search.horizon(recording)
+    found.start <= recording.end + window
+      and (found.end() <= search.horizon(recording) or found.played.divider.hold > 1)
   }
 
   claim if result is some(found) { search.is_shortest(found, recording) }

@@ -51,13 +51,14 @@ proof fn the_match_is_shortest(best: Candidate, found: Match, recording: Excerpt
   require best.is_shortest_in(recording.flags(at, at + window)),
     found.played.register.taps == best.taps
   require found.start == at + best.start, found.end() >= at + best.end
+  require found.played.divider.hold == 1
 
   claim is_shortest(found, recording)
 
   flags = recording.flags(at, at + window)
   prove every other: Register {
     if other.length() < found.played.register.length() {
-      register.sound(other.taps, other.state, found.played.count)
+      found.played.divider.sound(other.taps, other.state, found.played.count)
         != recording.flags(found.start, found.end())
     }
   } by {

@@ -1,0 +1,411 @@
+// Finds the register behind a clock divider.
+//
+// An edge is a sample that differs from the one before, and a held register has them only where a
+// tick begins. So the first guess at the hold is the distance between two edges, and each edge that
+// strays from that beat brings it down to a common divisor. For each guess, Berlekamp-Massey runs
+// on one sample from each tick.
+//
+// The first guess that works is the best. At a hold that's M times smaller, the sound of a register
+// of L bits needs one of more than M * (L - 1).
+part proofs/holds
+
+import ./bits { Count, Width }
+import ./divider { Divider, Hold, max_hold }
+import ./excerpt { Excerpt }
+import ./massey { Massey, window }
+import ./register { Register, max_length }
+import ./search { Match, reach }
+import ./stretches { Played }
+
+// A held register is only taken if it plays this many more ticks than twice its length. Chance
+// hardly ever does that. And it has then predicted over 64 ticks of any smaller hold, so it can't
+// be a mere part of a longer register's stretch.
+const min_evidence = 32
+
+// It also needs this many in all, which is a little under a tune's shortest note. A hold's fields
+// can cost more than they save, so briefer notes are left to registers that have none.
+const fewest_ticks = 56
+const most_ticks = window + min_evidence
+
+const square_taps = 0b10
+
+// The search needs this many bits on either side of an excerpt, or its cuts would depend on where
+// that begins and ends.
+pub const look_back = max_length * max_hold
+pub const look_ahead = (most_ticks + 1) * max_hold
+
+// Whether none of these samples differs from both of its neighbours. Noise seldom passes.
+pub inline fn looks_held(samples: u32) -> Bool {
+  edges = samples ^ (samples <<% 1)
+  (edges & (edges <<% 1)) >> 2 == 0
+}
+
+spec fn is_good(found: Match, recording: Excerpt, done: Count, at: Count) -> Bool {
+  search.is_worth_taking(found, recording.size, done)
+    and search.is_shortest(found, recording)
+    and at - reach <= found.start <= at
+    and found.played.divider.hold > 1
+}
+
+// Returns the held stretch that has the sample at `at`, if there's one that's worth taking. It
+// reaches back no further than `done`, and is followed at least to the excerpt's horizon.
+pub inline fn match_at(recording: Excerpt, done: Count, at: Count) -> Match? {
+  proved require done <= at and recording.start <= at
+
+  claim never panics
+  claim if result is some(found) { is_good(found, recording, done, at) }
+
+  if recording.outer_end - at < 32 or not looks_held(u32(recording.short_word(at) >> 32)) {
+    return none
+  }
+
+  try_each_hold(recording, done, at)
+}
+
+simd fn try_each_hold(recording: Excerpt, done: Count, at: Count) -> Match? {
+  proved require done <= at and recording.start <= at < recording.outer_end
+
+  claim never panics
+  claim if result is some(found) { is_good(found, recording, done, at) }
+
+  furthest = min(at + window * max_hold, recording.outer_end)
+  edge = next_edge(recording, at, furthest)
+  var stray = next_edge(recording, edge, furthest)
+  if stray == furthest { return none }
+  var hold = stray - edge
+  while hold > 1 {
+    invariant hold <= window * max_hold and edge <= stray <= furthest
+
+    // A register that ends before the edge that led to this guess belongs to a larger hold.
+    needed = stray
+    limit = min(edge + (window - 1) * hold, furthest)
+    stray = next_stray(recording, edge, hold, limit)
+    if hold <= max_hold
+        and try_hold(recording, done, at, hold, edge, stray) is some(found)
+        and found.end() > needed {
+      return found
+    }
+
+    if stray == limit { break }
+    hold = hold.gcd(stray - edge)
+  }
+
+  none
+}
+
+// Looks for a register with this hold. A tick begins at `edge`, and no edge strays before `stray`.
+inline fn try_hold(
+  recording: Excerpt,
+  done: Count,
+  at: Count,
+  hold: Hold,
+  edge: Count,
+  stray: Count,
+) -> Match? {
+  proved require done <= at and recording.start <= at < edge <= stray <= recording.outer_end
+
+  claim never panics
+  claim if result is some(found) { is_good(found, recording, done, at) }
+
+  // Most guesses end here. With too few ticks ahead, it could only be the end of a square wave.
+  latest_start = stray - (fewest_ticks - 1) * hold - 1
+  is_brief = latest_start < at
+  if is_brief and not may_be_square(recording, hold, latest_start, at) { return none }
+
+  clock = Divider { hold, missed: hold - 1 - (edge - at - 1) % hold }
+  count = min((stray - 1 - at + clock.missed) / hold + 1, window)
+  proof the_last_tick_has_begun(clock, stray - 1 - at, count - 1)
+  if not is_brief and try_ticks(recording, done, at, clock, count, stray) is some(found) {
+    return found
+  }
+
+  // A note of a tune may be too short to settle a run, but three ticks give its square wave.
+  if count < 3 { return none }
+  proof the_last_tick_has_begun(clock, stray - 1 - at, 2)
+  found = try try_ticks(recording, done, at, clock, 3, stray)
+  if found.played.register.taps == square_taps { found } else { none }
+}
+
+// Whether the first few samples from `start` up to `end` each differ from the one a tick later.
+inline fn may_be_square(recording: Excerpt, hold: Hold, start: Int, end: Count) -> Bool {
+  proved require start < end and start + hold <= recording.outer_end
+
+  claim never panics
+
+  if start < recording.outer_start { return false }
+  alike = ~(recording.word(start) ^ recording.word(start + hold))
+  alike.leading_zeros() >= min(end - start, 64)
+}
+
+// Finds the shortest register that plays `count` ticks from `at`, and follows it both ways.
+inline fn try_ticks(
+  recording: Excerpt,
+  done: Count,
+  at: Count,
+  clock: Divider,
+  count: Int,
+  stray: Count,
+) -> Match? {
+  proved require done <= at and recording.start <= at and 1 <= count <= window
+  proved require sample_of(clock, at, count - 1) < stray <= recording.outer_end
+
+  claim never panics
+  claim if result is some(found) { is_good(found, recording, done, at) }
+
+  first = ticks_at(recording, at, clock, 0, min(count, 64), proof_only(count - 1))
+  second = ticks_at(recording, at, clock, 64, max(count - 64, 0), proof_only(count - 1))
+  var run = Massey.new(first, second)
+  while not run.is_settled() and run.next_error() < count {
+    invariant run.flags == massey.window_of(first, second) and run.seen() <= count
+
+    run.correct()
+  }
+
+  // A shorter register plays silence or a run of ones, which needs no hold.
+  (taps, length, hold) = (run.taps, run.taps.bit_width(), clock.hold)
+  if length < 2 or length != run.complexity or at + span(taps, hold) > stray { return none }
+  proof samples_are_in_order(clock, at, run.seen() - 1, count - 1)
+  known = max(at + span(taps, hold), sample_of(clock, at, run.seen() - 1) + 1)
+  limit =
+    max(max(min(at + most_ticks * hold, recording.outer_end), search.horizon(recording)), known)
+  end = holds_until(taps, hold, recording, known, limit)
+
+  // Ticks that the last match took count as evidence, so that what it left of a note is found.
+  earliest = max(at - max(fewest_ticks * hold, reach), recording.outer_start)
+  from = holds_from(taps, hold, recording, earliest, at)
+  if end - from <= (max(2 * length + min_evidence, fewest_ticks) - 1) * hold { return none }
+
+  start = max(from, max(done, at - reach))
+  lead = (at - start + hold - 1 - clock.missed) / hold
+  found = try weigh(recording, done, start, end, taps, rewound(clock, at - start, lead))
+  proof the_match_is_shortest(found, recording, at, clock, lead, run.flags, run.seen())
+  found
+}
+
+// Returns the divider as it was `count` samples earlier, which is `ticks` ticks.
+inline fn rewound(clock: Divider, count: Int, ticks: Int) -> Divider {
+  proved require 0 <= count <= reach
+    and ticks == (count + clock.hold - 1 - clock.missed) / clock.hold
+
+  claim never panics
+  claim result.hold == clock.hold and result.missed + count == ticks * clock.hold + clock.missed
+
+  Divider { hold: clock.hold, missed: ticks * clock.hold + clock.missed - count }
+}
+
+// Returns the match that these taps make from `start` up to `end`, if it saves at least a bit.
+inline fn weigh(
+  recording: Excerpt,
+  done: Count,
+  start: Count,
+  end: Count,
+  taps: u64,
+  clock: Divider,
+) -> Match? {
+  proved require max(done, recording.outer_start) <= start and taps.bit_width() >= 2
+  proved require start + span(taps, clock.hold) <= min(end, recording.outer_end)
+    and end <= recording.size
+
+  claim never panics
+  claim if result is some(found) {
+    search.is_worth_taking(found, recording.size, done)
+      and found.start == start
+      and found.end() == end
+      and found.played.register.taps == taps
+      and found.played.divider == clock
+  }
+
+  length = taps.bit_width()
+  proof the_state_is_in_the_span(clock, start, taps)
+  state =
+    bits.top_bits(ticks_at(recording, start, clock, 0, length, proof_only(length - 1)), length)
+  played = Played { register: Register { taps, state }, count: end - start, divider: clock }
+  gap_header = if start > done { stretches.header_size(start - done) } else { 0 }
+  if gap_header + played.packed_size() < played.count { Match { start, played } } else { none }
+}
+
+// The first sample of a tick, in a stretch that begins at `at`.
+inline fn sample_of(clock: Divider, at: Count, tick: Int) -> Int {
+  require 0 <= tick <= window
+
+  max(at, at - clock.missed + tick * clock.hold)
+}
+
+// The number of samples that a register's taps reach back over.
+inline fn span(taps: u64, hold: Hold) -> Int {
+  claim taps.bit_width() <= result <= look_back
+
+  taps.bit_width() * hold
+}
+
+// Returns `count` ticks on top of a word, from tick `first` of a stretch that begins at `at`. The
+// excerpt has those up to `last`.
+inline fn ticks_at(
+  recording: Excerpt,
+  at: Count,
+  clock: Divider,
+  first: Width,
+  count: Width,
+  last: ProofOnly<Int>,
+) -> u64 {
+  proved require 0 <= last < window and (count == 0 or first + count - 1 <= last)
+  proved require recording.outer_start <= at and sample_of(clock, at, last) < recording.outer_end
+
+  claim never panics
+  claim every tick in first..first + count {
+    has_bit(result, 63 - (tick - first)) == tick_of(recording, at, clock, tick)
+  }
+
+  var ticks = u64(0)
+  for k in 0..count {
+    invariant every tick in first..first + 64 {
+      has_bit(ticks, 63 - (tick - first))
+        == (tick < first + k and tick_of(recording, at, clock, tick))
+    }
+
+    proof samples_are_in_order(clock, at, first + k, last)
+    sample = recording.short_word(sample_of(clock, at, first + k))
+    prove has_bit(sample, 63) == tick_of(recording, at, clock, first + k) by {
+      unfold tick_of(recording, at, clock, first + k)
+    }
+
+    proof a_tick_is_added(ticks, sample, k)
+    ticks |= (sample & (1 << 63)) >> k
+  }
+
+  ticks
+}
+
+// Returns a 1 for each edge among the 64 samples that start at `at`.
+inline fn edges_at(recording: Excerpt, at: Int) -> u64 {
+  proved require recording.outer_start <= at <= recording.outer_end
+
+  claim never panics
+
+  recording.word(at) ^ recording.word(at - 1)
+}
+
+// Returns the first edge after `start`, or else `limit`.
+inline fn next_edge(recording: Excerpt, start: Count, limit: Count) -> Count {
+  proved require recording.outer_start <= start <= limit <= recording.outer_end
+
+  claim never panics
+  claim min(start + 1, limit) <= result <= limit
+
+  for at in start + 1..limit by 64 {
+    edges = edges_at(recording, at)
+    if edges != 0 { return min(at + edges.leading_zeros(), limit) }
+  }
+
+  limit
+}
+
+// Returns the first edge that isn't a whole number of ticks after `edge`, or else `limit`.
+inline fn next_stray(recording: Excerpt, edge: Count, hold: Int, limit: Count) -> Count {
+  proved require recording.outer_start <= edge <= limit <= recording.outer_end
+  proved require 1 <= hold <= window * max_hold
+
+  claim never panics
+  claim edge <= result <= limit
+
+  // A bar is one tick, or several that fit in a word. `beats` has a 1 where each begins.
+  var beats = u64(1) << 63, bar = hold
+  while bar <= 32 {
+    invariant 1 <= bar <= window * max_hold
+
+    beats |= beats >> bar
+    bar *= 2
+  }
+
+  var at: Int = edge, left = bar
+  while at < limit {
+    invariant edge <= at and 1 <= left <= bar
+
+    allowed = if left == bar { beats } else { 0 }
+    steady = (edges_at(recording, at) & ~allowed).leading_zeros()
+    size = min(left, 64)
+    if steady < size { return min(at + steady, limit) }
+    at += size
+    left = if left == size { bar } else { left - size }
+  }
+
+  limit
+}
+
+// Returns a 1 for each of the 64 samples from `at` on that the taps predict wrongly. Each tap
+// reaches back a whole number of ticks, so it doesn't matter where in a tick a sample is.
+inline fn errors_at(taps: u64, hold: Hold, recording: Excerpt, at: Int) -> u64 {
+  proved require recording.outer_start + span(taps, hold) - 64 <= at <= recording.outer_end + reach
+
+  claim never panics
+
+  var errors = recording.word(at), left = taps
+  while left != 0 {
+    invariant left.bit_width() <= taps.bit_width()
+
+    proof a_tap_is_in_the_span(taps, left, hold)
+    errors ^= recording.word(at - (left.trailing_zeros() + 1) * hold)
+    left &= left - 1
+  }
+
+  errors
+}
+
+// Returns the first position from `start` on that the taps don't predict, or else `limit`.
+inline fn holds_until(
+  taps: u64,
+  hold: Hold,
+  recording: Excerpt,
+  start: Count,
+  limit: Count,
+) -> Count {
+  proved require recording.outer_start + span(taps, hold)
+    <= start
+    <= limit
+    <= recording.outer_end + reach
+
+  claim never panics
+  claim start <= result <= limit
+
+  for at in start..limit by 64 {
+    errors = errors_at(taps, hold, recording, at)
+    if errors != 0 { return min(at + errors.leading_zeros(), limit) }
+  }
+
+  limit
+}
+
+// Returns where the register that plays from `start` on could have begun, but no less than `limit`.
+inline fn holds_from(
+  taps: u64,
+  hold: Hold,
+  recording: Excerpt,
+  limit: Count,
+  start: Count,
+) -> Count {
+  proved require recording.outer_start <= limit <= start <= recording.outer_end - span(taps, hold)
+
+  claim never panics
+  claim limit <= result <= start
+
+  var at: Int = start
+  while at > limit {
+    invariant at <= start
+
+    errors = errors_at(taps, hold, recording, at + span(taps, hold) - 64)
+    if errors != 0 { return max(at - errors.trailing_zeros(), limit) }
+    at -= 64
+  }
+
+  limit
+}
+
+// Returns the first position in the excerpt that a held register doesn't play, or else its end. The
+// register has played all of its state before the excerpt starts.
+pub inline fn holds_through(taps: u64, hold: Hold, recording: Excerpt) -> Count {
+  claim never panics
+  claim recording.start <= result <= recording.end
+
+  if recording.start < recording.outer_start + span(taps, hold) { return recording.start }
+  holds_until(taps, hold, recording, recording.start, recording.end)
+}

@@ -1,0 +1,143 @@
+// These check what's promised of held registers, without looking at how they're found.
+import random
+import ./packing { Sizes }
+import ./plain
+import ./samples
+import ./source { Source }
+import ./unpacking
+
+// A stretch of a packed file, which has no register if it's kept.
+data Cut { start: Int, end: Int, played: Played? }
+
+fn cuts_in(file: [u8]) -> List<Cut> {
+  var cuts = List<Cut>()
+  unpacking.open(Source.of(file)).each_stretch((start, stretch) => {
+    played: Played? = if stretch is :played(found) { found } else { none }
+    cuts.push(Cut { start, end: start + stretch.count(), played })
+  })
+
+  cuts
+}
+
+// Sparse taps and regular states open with what looks like a silence, a square wave or a larger
+// hold.
+fn awkward_ticks(edit rng: random.Rng, count: Int) -> List<Bool> {
+  length = if rng.chance(0.5) { rng.between(50, 64) } else { rng.between(2, 64) }
+  taps = if rng.chance(0.5) { rng.next() } else { u64(1) << rng.below(64) }
+  patterns = [rng.next(), 0, ~u64(0), 0x5555_5555_5555_5555, 0x3333_3333_3333_3333]
+  pattern = patterns[rng.below(patterns.size)]
+  plain.play(samples.with_length(taps, length), pattern ^ (u64(1) << rng.below(length)), count)
+}
+
+fn some_hold(edit rng: random.Rng) -> Int {
+  most = 1 << rng.between(1, 7)
+  rng.between(2, most)
+}
+
+test "a recording of 400 ticks is one stretch, with the shortest register at any hold" {
+  set_time_limit(120s)
+  var rng = random.new(1)
+  for hold in List.filled_by(200, k => 1 + k % 10)
+      + List.filled_by(70, k => k + 11)
+      + [1000, 4095, 4096] {
+    ticks = awkward_ticks(edit rng, 400)
+    flags = samples.held_and_cut(edit rng, ticks, hold)
+    file = samples.packed(flags)
+    cuts = cuts_in(file)
+    expect file.size <= 48 and cuts.size == 1
+    played = cuts[0].played else panic("it was kept")
+    expect (played.register.length(), played.divider.hold) == plain.shortest_at_any_hold(flags)
+  }
+}
+
+type Neighbour = noise | silence | ones | register | other_hold | held_noise
+
+fn Neighbour.flags(self, edit rng: random.Rng, ticks: [Bool], hold: Int) -> List<Bool> {
+  (count, other_hold) = (rng.between(1, 400), some_hold(edit rng) - 1)
+  match self {
+    :noise => samples.noise(edit rng, count)
+    :silence => List.filled(count, false)
+    :ones => List.filled(count, true)
+    :register => plain.held(awkward_ticks(edit rng, count), other_hold)
+    :other_hold => plain.held(ticks, other_hold)
+    :held_noise => plain.held(samples.noise(edit rng, count), hold)
+  }
+}
+
+// Checks that one stretch has the samples from `start` up to `end`, but for those that a register
+// on either side plays too.
+fn check_is_one_stretch(flags: [Bool], start: Int, end: Int) {
+  cuts = cuts_in(samples.packed(flags)).filter(cut => cut.end > start and cut.start < end)
+  for cut in cuts {
+    played = cut.played else panic("some of it was kept")
+    if cut.start <= (start + end) / 2 < cut.end {
+      expect (played.register.length(), played.divider.hold)
+        == plain.shortest_at_any_hold(flags[start..end])
+    } else {
+      expect cut.start < start or cut.end > end
+    }
+  }
+}
+
+test "400 ticks are one stretch, whatever is on either side" (
+  before: Neighbour,
+  after: Neighbour,
+  seed: u32,
+) {
+  var rng = random.new(seed)
+  (ticks, hold) = (awkward_ticks(edit rng, 400), some_hold(edit rng))
+
+  // One tick of a neighbour could take most of a silence or a run of ones.
+  if not ticks.has(not ticks[0]) { return }
+  lead = before.flags(edit rng, ticks, hold)
+  sound = samples.held_and_cut(edit rng, ticks, hold)
+  check_is_one_stretch(
+    lead + sound + after.flags(edit rng, ticks, hold),
+    lead.size,
+    lead.size + sound.size,
+  )
+}
+
+fn note(ticks: Int, hold: Int, first: Bool) -> List<Bool> {
+  plain.held(List.filled_by(ticks, tick => (tick % 2 == 0) == first), hold)
+}
+
+test "a tune takes at most one stretch a note" (seed: u32) {
+  var rng = random.new(seed), flags = List<Bool>(), hold = 2
+  for _ in 0..12 {
+    if rng.chance(0.5) { hold = some_hold(edit rng) }
+    ticks = if rng.chance(0.7) { rng.between(60, 62) } else { rng.between(60, 130) }
+    flags += note(ticks, hold, rng.chance(0.8))
+  }
+
+  expect cuts_in(samples.packed(flags)).size <= 12
+}
+
+test "so does one whose notes repeat, until a long register ends partway through the last" {
+  hold = each(2, 9, 20, 100)
+  for last in 60..100 {
+    flags = note(61, hold, true) + note(61, hold, true) + note(last, hold, true)
+    expect cuts_in(samples.packed(flags)).size <= 3
+  }
+}
+
+test "the longest ticks are cut the same in pieces that hold only a few" {
+  set_time_limit(120s)
+  var rng = random.new(2)
+  ticks = plain.play(0xd800_0000_0000_0000, rng.next(), 400)
+  flags = samples.noise(edit rng, 30_000)
+    + samples.held_and_cut(edit rng, ticks, 4096)
+    + note(60, 4095, true)
+  file = samples.packed(flags)
+  expect cuts_in(file).size <= 4
+  expect samples.packed(flags, Sizes { piece: 29_000, step: 5000 }) == file
+}
+
+test "a survey of long noise doesn't skip a held register" {
+  var rng = random.new(3)
+  for hold in 2..6 {
+    sound = plain.held(plain.play(0xd800_0000_0000_0000, rng.next(), 400), hold)
+    flags = samples.noise(edit rng, 300_000) + sound + samples.noise(edit rng, 100_000)
+    check_is_one_stretch(flags, 300_000, 300_000 + sound.size)
+  }
+}

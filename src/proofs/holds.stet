@@ -1,0 +1,112 @@
+// Why the samples that stand for the ticks are in the excerpt, and make a held match the shortest.
+part of holds
+
+spec fn tick_of(recording: Excerpt, at: Count, clock: Divider, tick: Int) -> Bool {
+  opaque
+  recording.bit(max(at, at - clock.missed + tick * clock.hold))
+}
+
+proof fn samples_are_in_order(clock: Divider, at: Count, tick: Int, later: Int) {
+  require 0 <= tick <= later <= window
+
+  claim sample_of(clock, at, tick) <= sample_of(clock, at, later)
+}
+
+proof fn the_last_tick_has_begun(clock: Divider, at: Int, tick: Int) {
+  require 0 <= at, tick <= clock.tick_at(at)
+
+  claim tick * clock.hold <= at + clock.missed
+
+  quotient_bound(at + clock.missed, clock.hold, tick)
+}
+
+proof fn the_state_is_in_the_span(clock: Divider, at: Count, taps: u64) {
+  require taps.bit_width() >= 1
+
+  claim sample_of(clock, at, taps.bit_width() - 1) < at + span(taps, clock.hold)
+}
+
+proof fn a_tap_is_in_the_span(taps: u64, left: u64, hold: Hold) {
+  require left != 0, left.bit_width() <= taps.bit_width()
+
+  claim 0 <= (left.trailing_zeros() + 1) * hold <= span(taps, hold)
+  claim (left & (left - 1)).bit_width() <= left.bit_width() by bits
+
+  prove left.trailing_zeros() < left.bit_width() by bits
+}
+
+proof fn a_tick_is_added(ticks: u64, sample: u64, k: Int) {
+  require 0 <= k < 64
+
+  claim every place in 0..64 {
+    has_bit(ticks | ((sample & (1 << 63)) >> k), place)
+      == (has_bit(ticks, place) or place == 63 - k and has_bit(sample, 63))
+  }
+}
+
+// A shorter register that played the match would play the ticks that the run saw, too. The first of
+// those is the match's tick number `lead`.
+proof fn the_match_is_shortest(
+  found: Match,
+  recording: Excerpt,
+  at: Count,
+  clock: Divider,
+  lead: Int,
+  flags: [Bool],
+  seen: Int,
+) {
+  require 1 <= seen <= flags.size == window,
+    massey.needs(flags, found.played.register.length(), seen)
+  require every tick in 0..seen { flags[tick] == tick_of(recording, at, clock, tick) }
+  require found.start <= at, sample_of(clock, at, seen - 1) < found.end(), 0 <= lead
+  require found.played.divider.hold == clock.hold
+  require found.played.divider.missed + (at - found.start) == lead * clock.hold + clock.missed
+
+  claim search.is_shortest(found, recording)
+
+  played = found.played
+  prove every other: Register {
+    if other.length() < played.register.length() {
+      played.divider.sound(other.taps, other.state, played.count)
+        != recording.flags(found.start, found.end())
+    }
+  } by {
+    if played.divider.sound(other.taps, other.state, played.count)
+        == recording.flags(found.start, found.end()) {
+      prove every tick in 0..seen { flags[tick] == other.bit(tick + lead) } by {
+        sample = sample_of(clock, at, tick) - found.start
+        samples_are_in_order(clock, at, tick, seen - 1)
+        a_sample_is_in_its_tick(played.divider, found.start, clock, at, lead, tick)
+        divider.a_sample_is_its_tick(played.divider, other.taps, other.state, played.count, sample)
+        unfold tick_of(recording, at, clock, tick)
+      }
+
+      massey.what_plays_follows(other, flags, -lead, 0, seen)
+      unfold massey.needs(flags, played.register.length(), seen)
+    }
+  }
+
+  unfold search.is_shortest(found, recording)
+}
+
+proof fn a_sample_is_in_its_tick(
+  earlier: Divider,
+  start: Count,
+  clock: Divider,
+  at: Count,
+  lead: Int,
+  tick: Int,
+) {
+  require 0 <= lead, 0 <= tick <= window, earlier.hold == clock.hold
+  require earlier.missed + (at - start) == lead * clock.hold + clock.missed
+
+  spec sample = sample_of(clock, at, tick) - start
+  claim earlier.tick_at(sample) == tick + lead
+
+  division_is_unique(
+    sample + earlier.missed,
+    clock.hold,
+    tick + lead,
+    if tick == 0 { clock.missed } else { 0 },
+  )
+}
