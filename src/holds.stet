@@ -27,12 +27,17 @@ const min_evidence = 32
 const fewest_ticks = 56
 const most_ticks = window + min_evidence
 
+const opening_ticks = 32
 const square_taps = 0b10
 
 // The search needs this many bits on either side of an excerpt, or its cuts would depend on where
 // that begins and ends.
 pub const look_back = max_length * max_hold
 pub const look_ahead = (most_ticks + 1) * max_hold
+
+// The scans take this many samples at a time, which one load can give.
+const stride = excerpt.short_word_size - 1
+const stride_mask = ~u64(0) <<% (64 - stride)
 
 // Whether none of these samples differs from both of its neighbours. Noise seldom passes.
 pub inline fn looks_held(samples: u32) -> Bool {
@@ -115,8 +120,16 @@ inline fn try_hold(
   clock = Divider { hold, missed: hold - 1 - (edge - at - 1) % hold }
   count = min((stray - 1 - at + clock.missed) / hold + 1, window)
   proof the_last_tick_has_begun(clock, stray - 1 - at, count - 1)
-  if not is_brief and try_ticks(recording, done, at, clock, count, stray) is some(found) {
-    return found
+  if not is_brief {
+    // Most registers are short, and a few ticks give the same answer if it holds until a run
+    // settles.
+    proof the_last_tick_has_begun(clock, stray - 1 - at, min(count, opening_ticks) - 1)
+    if try_ticks(recording, done, at, clock, min(count, opening_ticks), stray) is some(found)
+        and found.end() >= min(stray, at + (opening_ticks + max_length) * hold) {
+      return found
+    }
+
+    if try_ticks(recording, done, at, clock, count, stray) is some(found) { return found }
   }
 
   // A note of a tune may be too short to settle a run, but three ticks give its square wave.
@@ -276,13 +289,14 @@ inline fn ticks_at(
   ticks
 }
 
-// Returns a 1 for each edge among the 64 samples that start at `at`.
+// Returns a 1 for each edge among the `stride` samples that start at `at`.
 inline fn edges_at(recording: Excerpt, at: Int) -> u64 {
   proved require recording.outer_start <= at <= recording.outer_end
 
   claim never panics
 
-  recording.word(at) ^ recording.word(at - 1)
+  samples = recording.short_word(at - 1)
+  (samples ^ (samples <<% 1)) & stride_mask
 }
 
 // Returns the first edge after `start`, or else `limit`.
@@ -292,7 +306,7 @@ inline fn next_edge(recording: Excerpt, start: Count, limit: Count) -> Count {
   claim never panics
   claim min(start + 1, limit) <= result <= limit
 
-  for at in start + 1..limit by 64 {
+  for at in start + 1..limit by stride {
     edges = edges_at(recording, at)
     if edges != 0 { return min(at + edges.leading_zeros(), limit) }
   }
@@ -308,9 +322,9 @@ inline fn next_stray(recording: Excerpt, edge: Count, hold: Int, limit: Count) -
   claim never panics
   claim edge <= result <= limit
 
-  // A bar is one tick, or several that fit in a word. `beats` has a 1 where each begins.
+  // A bar is one tick, or several that fit in a stride. `beats` has a 1 where each begins.
   var beats = u64(1) << 63, bar = hold
-  while bar <= 32 {
+  while 2 * bar <= stride {
     invariant 1 <= bar <= window * max_hold
 
     beats |= beats >> bar
@@ -323,7 +337,7 @@ inline fn next_stray(recording: Excerpt, edge: Count, hold: Int, limit: Count) -
 
     allowed = if left == bar { beats } else { 0 }
     steady = (edges_at(recording, at) & ~allowed).leading_zeros()
-    size = min(left, 64)
+    size = min(left, stride)
     if steady < size { return min(at + steady, limit) }
     at += size
     left = if left == size { bar } else { left - size }
@@ -332,23 +346,25 @@ inline fn next_stray(recording: Excerpt, edge: Count, hold: Int, limit: Count) -
   limit
 }
 
-// Returns a 1 for each of the 64 samples from `at` on that the taps predict wrongly. Each tap
+// Returns a 1 for each of the `stride` samples from `at` on that the taps predict wrongly. Each tap
 // reaches back a whole number of ticks, so it doesn't matter where in a tick a sample is.
 inline fn errors_at(taps: u64, hold: Hold, recording: Excerpt, at: Int) -> u64 {
-  proved require recording.outer_start + span(taps, hold) - 64 <= at <= recording.outer_end + reach
+  proved require recording.outer_start + span(taps, hold) - stride
+    <= at
+    <= recording.outer_end + reach
 
   claim never panics
 
-  var errors = recording.word(at), left = taps
+  var errors = recording.short_word(at), left = taps
   while left != 0 {
     invariant left.bit_width() <= taps.bit_width()
 
     proof a_tap_is_in_the_span(taps, left, hold)
-    errors ^= recording.word(at - (left.trailing_zeros() + 1) * hold)
+    errors ^= recording.short_word(at - (left.trailing_zeros() + 1) * hold)
     left &= left - 1
   }
 
-  errors
+  errors & stride_mask
 }
 
 // Returns the first position from `start` on that the taps don't predict, or else `limit`.
@@ -367,7 +383,7 @@ inline fn holds_until(
   claim never panics
   claim start <= result <= limit
 
-  for at in start..limit by 64 {
+  for at in start..limit by stride {
     errors = errors_at(taps, hold, recording, at)
     if errors != 0 { return min(at + errors.leading_zeros(), limit) }
   }
@@ -392,9 +408,9 @@ inline fn holds_from(
   while at > limit {
     invariant at <= start
 
-    errors = errors_at(taps, hold, recording, at + span(taps, hold) - 64)
+    errors = errors_at(taps, hold, recording, at + span(taps, hold) - stride) >> (64 - stride)
     if errors != 0 { return max(at - errors.trailing_zeros(), limit) }
-    at -= 64
+    at -= stride
   }
 
   limit
