@@ -85,7 +85,7 @@ test "400 ticks are one stretch, whatever is on either side" (
   seed: u32,
 ) {
   var rng = random.new(seed)
-  (ticks, hold) = (awkward_ticks(edit rng, 400), some_hold(edit rng))
+  (ticks, hold) = (awkward_ticks(edit rng, 400), some_hold(edit rng) - 1)
 
   // One tick of a neighbour could take most of a silence or a run of ones.
   if not ticks.has(not ticks[0]) { return }
@@ -96,6 +96,14 @@ test "400 ticks are one stretch, whatever is on either side" (
     lead.size,
     lead.size + sound.size,
   )
+}
+
+test "so are 400 with a hold of 1, even if a run from the noise first finds a silence in them" {
+  var rng = random.new(4)
+  sound = plain.play(0xd800_0000_0000_0000, 0xb000_0000_0000_0001, 400)
+  for lead in 0..300 {
+    check_is_one_stretch(samples.noise(edit rng, lead) + sound, lead, lead + 400)
+  }
 }
 
 fn note(ticks: Int, hold: Int, first: Bool) -> List<Bool> {

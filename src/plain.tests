@@ -286,7 +286,16 @@ fn match_from(flags: [Bool], done: Int, edit at: Int) -> Found? {
   if held_at(flags, done, at) is some(found) { return found }
   found = try run_from(flags, done, edit at)
   if found.start <= began { return found }
-  held_at(flags, done, found.start) else found
+  if held_at(flags, done, found.start) is some(with_a_hold) { return with_a_hold }
+  var again = found.start
+  if found.end - found.start < 128
+      and run_from(flags, done, edit again) is some(long)
+      and long.start <= found.start
+      and long.end - long.start >= 400 {
+    return long
+  }
+
+  found
 }
 
 // Chooses the cuts that search.stet describes, and returns the body of the packed file.

@@ -28,6 +28,9 @@ pub const min_evidence = 12
 // since an earlier run would have found it.
 pub const reach = 2048
 
+// A stretch of this many ticks is never missed.
+const long_stretch = 400
+
 // A register that plays the recording's bits from `start` on.
 pub data Match { start: Count, played: Played }
 
@@ -134,7 +137,14 @@ pub simd fn next_match(
     }
 
     start = at + best.start
-    if start > at and holds.match_at(recording, done, start) is some(held) { return held }
+    if start > at {
+      if holds.match_at(recording, done, start) is some(held) { return held }
+      if best.end - best.start < window and is_in_a_long_stretch(recording, done, start) {
+        at = start
+        continue
+      }
+    }
+
     end = if best.end < reach {
       at + best.end
     } else {
@@ -149,6 +159,20 @@ pub simd fn next_match(
   }
 
   none
+}
+
+// A run that begins just before a long stretch may find only a short one that's inside it, such as
+// a silence in its starting state. This tells whether a run from `start` would find the long one.
+simd fn is_in_a_long_stretch(recording: Excerpt, done: Count, start: Count) -> Bool {
+  proved require done <= start and recording.start <= start < recording.end + max_length
+  proved require start < recording.size
+
+  claim never panics
+
+  (first, second) = (recording.word(start), recording.word(start + 64))
+  settled = settle(recording, done, start, first, second)
+  best = best_of_run(recording, done, start, settled) else return false
+  best.start <= 0 and best.end - best.start >= long_stretch
 }
 
 pub inline fn horizon(recording: Excerpt) -> Count { min(recording.end + reach, recording.size) }
@@ -187,7 +211,8 @@ pub simd fn quiet_length(recording: Excerpt, start: Count) -> Int? {
 // Runs Berlekamp-Massey from `at` until it settles, or the recording ends.
 inline fn settle(recording: Excerpt, done: Count, at: Count, first: u64, second: u64) -> Settled {
   proved require massey.window_of(first, second) == recording.flags(at, at + window)
-  proved require done <= at and recording.start <= at < recording.end
+  proved require done <= at and recording.start <= at < recording.end + max_length
+  proved require at < recording.size
 
   claim never panics
   claim result.is_sound(recording.flags(at, at + window), at - done, recording.size - at)
@@ -227,7 +252,7 @@ inline fn settle(recording: Excerpt, done: Count, at: Count, first: u64, second:
 
 // Follows a run's last taps as far as `reach`, and returns its best candidate.
 inline fn best_of_run(recording: Excerpt, done: Count, at: Count, settled: Settled) -> Candidate? {
-  proved require done <= at and recording.start <= at < recording.end
+  proved require done <= at and recording.start <= at < recording.end + max_length
   proved require settled.is_sound(recording.flags(at, at + window), at - done, recording.size - at)
 
   claim never panics
@@ -261,7 +286,7 @@ inline fn candidate(
   complexity: Int,
   end: Int,
 ) -> Candidate {
-  proved require done <= at and recording.start <= at < recording.end
+  proved require done <= at and recording.start <= at < recording.end + max_length
   proved require taps.bit_width() <= complexity <= max_length
   proved require complexity < end <= min(recording.size - at, reach)
 
