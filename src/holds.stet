@@ -13,6 +13,7 @@ import ./bits { Count, Width }
 import ./divider { Divider, Hold, max_hold }
 import ./excerpt { Excerpt }
 import ./massey { Massey, window }
+import ./prediction
 import ./register { Register, max_length }
 import ./search { Match, reach }
 import ./stretches { Played }
@@ -78,7 +79,9 @@ simd fn try_each_hold(recording: Excerpt, done: Count, at: Count) -> Match? {
   var stray = next_edge(recording, edge, furthest)
   if stray == furthest { return none }
   var hold = stray - edge
-  while hold > 1 {
+
+  // A register that changes at all does so within as many ticks as it has bits.
+  while hold > 1 and edge - at <= max_length * hold {
     invariant hold <= window * max_hold and edge <= stray <= furthest
 
     // A register that ends before the edge that led to this guess belongs to a larger hold.
@@ -86,28 +89,31 @@ simd fn try_each_hold(recording: Excerpt, done: Count, at: Count) -> Match? {
     limit = min(edge + (window - 1) * hold, furthest)
     stray = next_stray(recording, edge, hold, limit)
     if hold <= max_hold
-        and try_hold(recording, done, at, hold, edge, stray) is some(found)
+        and try_hold(recording, done, at, hold, edge, needed, stray) is some(found)
         and found.end() > needed {
       return found
     }
 
     if stray == limit { break }
-    hold = hold.gcd(stray - edge)
+    hold = (stray - edge).gcd(hold)
   }
 
   none
 }
 
-// Looks for a register with this hold. A tick begins at `edge`, and no edge strays before `stray`.
+// Looks for a register with this hold. Ticks begin at `edge` and at `needed`, and no edge strays
+// before `stray`.
 inline fn try_hold(
   recording: Excerpt,
   done: Count,
   at: Count,
   hold: Hold,
   edge: Count,
+  needed: Count,
   stray: Count,
 ) -> Match? {
   proved require done <= at and recording.start <= at < edge <= stray <= recording.outer_end
+  proved require hold > 1
 
   claim never panics
   claim if result is some(found) { is_good(found, recording, done, at) }
@@ -118,23 +124,19 @@ inline fn try_hold(
   if is_brief and not may_be_square(recording, hold, latest_start, at) { return none }
 
   clock = Divider { hold, missed: hold - 1 - (edge - at - 1) % hold }
-  count = min((stray - 1 - at + clock.missed) / hold + 1, window)
-  proof the_last_tick_has_begun(clock, stray - 1 - at, count - 1)
-  if not is_brief {
-    // Most registers are short, and a few ticks give the same answer if it holds until a run
-    // settles.
-    proof the_last_tick_has_begun(clock, stray - 1 - at, min(count, opening_ticks) - 1)
-    if try_ticks(recording, done, at, clock, min(count, opening_ticks), stray) is some(found)
-        and found.end() >= min(stray, at + (opening_ticks + max_length) * hold) {
-      return found
-    }
 
-    if try_ticks(recording, done, at, clock, count, stray) is some(found) { return found }
+  // Most registers are short, and show in a few ticks. If one holds for long enough to settle a
+  // run, a whole window would give the same answer.
+  is_early = not is_brief and needed <= at + opening_ticks * hold
+  short = if is_early { try_ticks(recording, done, at, clock, opening_ticks, stray) } else { none }
+  if short is some(found) and found.end() >= at + (opening_ticks + max_length) * hold {
+    return found
   }
 
-  // A note of a tune may be too short to settle a run, but three ticks give its square wave.
-  if count < 3 { return none }
-  proof the_last_tick_has_begun(clock, stray - 1 - at, 2)
+  if try_ticks(recording, done, at, clock, window, stray) is some(found) { return found }
+  if short is not none or needed != edge + hold { return short }
+
+  // However little is left of a tune's note, three ticks give its square wave.
   found = try try_ticks(recording, done, at, clock, 3, stray)
   if found.played.register.taps == square_taps { found } else { none }
 }
@@ -150,7 +152,8 @@ inline fn may_be_square(recording: Excerpt, hold: Hold, start: Int, end: Count) 
   alike.leading_zeros() >= min(end - start, 64)
 }
 
-// Finds the shortest register that plays `count` ticks from `at`, and follows it both ways.
+// Finds the shortest register that plays `count` ticks from `at`, if there are that many before
+// `stray`, and follows it both ways.
 inline fn try_ticks(
   recording: Excerpt,
   done: Count,
@@ -160,11 +163,12 @@ inline fn try_ticks(
   stray: Count,
 ) -> Match? {
   proved require done <= at and recording.start <= at and 1 <= count <= window
-  proved require sample_of(clock, at, count - 1) < stray <= recording.outer_end
+  proved require clock.hold > 1 and stray <= recording.outer_end
 
   claim never panics
   claim if result is some(found) { is_good(found, recording, done, at) }
 
+  if sample_of(clock, at, count - 1) >= stray { return none }
   first = ticks_at(recording, at, clock, 0, min(count, 64), proof_only(count - 1))
   second = ticks_at(recording, at, clock, 64, max(count - 64, 0), proof_only(count - 1))
   var run = Massey.new(first, second)
@@ -383,12 +387,35 @@ inline fn holds_until(
   claim never panics
   claim start <= result <= limit
 
+  // Taps that fit in a word once they're spread out can be checked a block at a time.
+  if span(taps, hold) <= max_length {
+    return prediction.holds_until(spread_taps(taps, hold), recording, start, limit)
+  }
+
   for at in start..limit by stride {
     errors = errors_at(taps, hold, recording, at)
     if errors != 0 { return min(at + errors.leading_zeros(), limit) }
   }
 
   limit
+}
+
+// Returns the taps that play the same samples with a hold of 1.
+inline fn spread_taps(taps: u64, hold: Hold) -> u64 {
+  proved require span(taps, hold) <= max_length
+
+  claim never panics
+
+  var spread = u64(0), left = taps
+  while left != 0 {
+    invariant left.bit_width() <= taps.bit_width()
+
+    proof a_tap_is_in_the_span(taps, left, hold)
+    spread |= u64(1) << ((left.trailing_zeros() + 1) * hold - 1)
+    left &= left - 1
+  }
+
+  spread
 }
 
 // Returns where the register that plays from `start` on could have begun, but no less than `limit`.

@@ -227,7 +227,7 @@ fn held_at(flags: [Bool], done: Int, at: Int) -> Found? {
       if edge == 0 {
         edge = next
       } else if hold == 0 or (next - edge) % hold != 0 {
-        if with_hold(flags, done, at, hold, edge, next) is some(found) and found.end > needed {
+        if with_hold(flags, done, at, hold, needed, next) is some(found) and found.end > needed {
           return found
         }
 
@@ -238,16 +238,17 @@ fn held_at(flags: [Bool], done: Int, at: Int) -> Found? {
     next += 1
   }
 
-  found = try with_hold(flags, done, at, hold, edge, next)
+  found = try with_hold(flags, done, at, hold, needed, next)
   if found.end > needed { found } else { none }
 }
 
-fn with_hold(flags: [Bool], done: Int, at: Int, hold: Int, edge: Int, stray: Int) -> Found? {
+fn with_hold(flags: [Bool], done: Int, at: Int, hold: Int, needed: Int, stray: Int) -> Found? {
   if hold < 2 or hold > 4096 { return none }
   var ticks: List<Bool> = [flags[at]]
-  for next in at + hold - (at - edge).floor_mod(hold)..stray by hold { ticks.push(flags[next]) }
-  for count in [min(ticks.size, 128), 3] {
-    if count > ticks.size or (count != 3 and (stray - at).ceil_div(hold) < 56) { continue }
+  for next in at + hold - (at - needed).floor_mod(hold)..stray by hold { ticks.push(flags[next]) }
+  for count in [128, 32, 3] {
+    if count > ticks.size { continue }
+    if count == 32 and ((stray - at).ceil_div(hold) < 56 or needed > at + 32 * hold) { continue }
     var massey = Massey {}
     while massey.seen < count and not massey.is_settled() { massey.push(ticks[massey.seen]) }
     (taps, length) = (massey.taps, massey.taps.bit_width())
@@ -260,7 +261,7 @@ fn with_hold(flags: [Bool], done: Int, at: Int, hold: Int, edge: Int, stray: Int
     while start > earliest and predicts(flags, taps, start - 1 + length * hold, hold) { start -= 1 }
     if (end - start).ceil_div(hold) < max(2 * length + 32, 56) { continue }
     start = max(start, max(done, at - 2048))
-    found = Found { taps, start, end, hold, missed: (start - edge).floor_mod(hold) }
+    found = Found { taps, start, end, hold, missed: (start - needed).floor_mod(hold) }
     if saving(flags, found, done) > 0 { return found }
   }
 

@@ -12,14 +12,6 @@ proof fn samples_are_in_order(clock: Divider, at: Count, tick: Int, later: Int) 
   claim sample_of(clock, at, tick) <= sample_of(clock, at, later)
 }
 
-proof fn the_last_tick_has_begun(clock: Divider, at: Int, tick: Int) {
-  require 0 <= at, tick <= clock.tick_at(at)
-
-  claim tick * clock.hold <= at + clock.missed
-
-  quotient_bound(at + clock.missed, clock.hold, tick)
-}
-
 proof fn the_state_is_in_the_span(clock: Divider, at: Count, taps: u64) {
   require taps.bit_width() >= 1
 
@@ -29,7 +21,7 @@ proof fn the_state_is_in_the_span(clock: Divider, at: Count, taps: u64) {
 proof fn a_tap_is_in_the_span(taps: u64, left: u64, hold: Hold) {
   require left != 0, left.bit_width() <= taps.bit_width()
 
-  claim 0 <= (left.trailing_zeros() + 1) * hold <= span(taps, hold)
+  claim 1 <= (left.trailing_zeros() + 1) * hold <= span(taps, hold)
   claim (left & (left - 1)).bit_width() <= left.bit_width() by bits
 
   prove left.trailing_zeros() < left.bit_width() by bits
