@@ -46,6 +46,8 @@ pub simd fn guess_leaps(part: Excerpt) -> List<Leap> {
 
     var end: Count = start, count = 0, passed = 0
     while passed < max_leap_stretches and end < part.end {
+      invariant start + passed <= end and 0 <= count <= passed * max_likely_count
+
       header = (stretches.read_header(part, end) catch _ { none }) else break
       if header.count > max_likely_count { break }
       proof skips_one_more(part, header, start, end, count)

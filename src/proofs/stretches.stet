@@ -173,7 +173,8 @@ proof fn held_fields_parse(
   hold: Int,
   missed: Int,
 ) {
-  require body.start <= at <= body.end, at <= fields, 1 <= width <= max_field_width
+  require body.start <= at <= body.end, at <= fields <= at + max_header_size
+  require 1 <= width <= max_field_width
   require length == Int(number(body.flags(fields, fields + width))) + 1
   require hold == Int(number(body.flags(fields + width, fields + 2 * width))) + 1,
     hold <= divider.max_hold
