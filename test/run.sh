@@ -34,18 +34,36 @@ round_trip silence 14
 "$PROGRAM" make attract --bits 80000000 -o attract
 round_trip attract 800000
 
-# The first version of the program packed this dump to a file with the same checksum.
+# Static has the beat of a hold and no register, so it's the slowest to search.
+for hold in 2 5 20 4096; do
+  "$PROGRAM" make static --hold "$hold" --bits 80000000 -o slow_static
+  round_trip slow_static 10000017
+done
+
+# The wind's register starts afresh after 32,000 bits, and each playing is one stretch.
+for hold in 2 5 333 1024; do
+  "$PROGRAM" make wind --hold "$hold" --bits 80000000 -o slow_wind
+  round_trip slow_wind $((10 + 14 * (2500 / hold + 1)))
+  "$PROGRAM" show slow_wind.anc > listed
+  [ "$(grep -vc "15-bit register, taps 6000, .* held for $((4 * hold))" listed)" = 1 ] ||
+    fail "the wind's register wasn't found at $hold times its hold"
+done
+
+# The first version that found holds packed this dump to a file with the same checksum.
 for sound in attract static laser silence wind static; do
   "$PROGRAM" make "$sound" --bits 40000008 -o -
 done > dump
 round_trip dump 12000000
-[ "$(cksum < dump.anc)" = "4000869510 11456625" ] || fail "the dump was cut in other places"
+[ "$(cksum < dump.anc)" = "3972955122 11385250" ] || fail "the dump was cut in other places"
+for cores in 1 3; do
+  STET_CORES=$cores "$PROGRAM" pack dump -o - | cmp - dump.anc
+done
 
 # Past 256 MB, the packed size has to be estimated. The silence at the end takes no room on the disk.
 cp dump long
 truncate -s 300000000 long
 timeout 20 "$PROGRAM" pack long -o long.anc
-[ "$(cksum < long.anc)" = "979801207 11456631" ] || fail "the long dump was packed differently"
+[ "$(cksum < long.anc)" = "338073349 11385255" ] || fail "the long dump was packed differently"
 "$PROGRAM" unpack long.anc -o - | cmp - long
 rm long
 
