@@ -1,7 +1,7 @@
 # Notes
 
 ## Open questions about the spec
-- At a hold of several hundred, one tick is itself a silence or a run of ones of 400 samples, which the ticket would also have stored as a stretch of its own. Here the held register wins once it has played 56 ticks, and 32 more than twice its length. So 56 equal runs are one square wave, and 55 are 55 stretches.
+- At a hold of several hundred, one tick is itself a silence or a run of ones of 400 samples, which the ticket would also have stored as a stretch of its own. Here the held register wins wherever it's found, which takes at least 56 ticks. So 56 equal runs are one square wave, and 55 are 55 stretches.
 
 ## Rules that must always hold
 1. I get back exactly the bits that I packed, however many there were, whatever they held, and wherever in a tick a stretch begins or ends.
