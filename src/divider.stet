@@ -24,15 +24,6 @@ pub spec fn Divider.sound(self, taps: u64, state: u64, count: Int) -> [Bool] {
   range_list(0, count).map(at => has_bit(stepped(taps, state, @tick_at(at)), taps.bit_width() - 1))
 }
 
-pub proof fn a_sample_is_its_tick(divider: Divider, taps: u64, state: u64, count: Int, at: Int) {
-  require 0 <= at < count
-
-  claim divider.sound(taps, state, count)[at]
-    == has_bit(stepped(taps, state, divider.tick_at(at)), taps.bit_width() - 1)
-
-  unfold divider.sound(taps, state, count)
-}
-
 // Passes `emit` the first `size` samples of a sound, with each of its bits held. `play` is asked
 // for as many bits as that takes.
 pub fn slow<E>(

@@ -82,8 +82,6 @@ simd fn try_each_hold(recording: Excerpt, done: Count, at: Count) -> Match? {
 
   // A register that changes at all does so within as many ticks as it has bits.
   while hold > 1 and edge - at <= max_length * hold {
-    invariant hold <= window * max_hold and edge <= stray <= furthest
-
     // A register that ends before the edge that led to this guess belongs to a larger hold.
     needed = stray
     limit = min(edge + (window - 1) * hold, furthest)
@@ -233,7 +231,6 @@ inline fn weigh(
   }
 
   length = taps.bit_width()
-  proof the_state_is_in_the_span(clock, start, taps)
   state =
     bits.top_bits(ticks_at(recording, start, clock, 0, length, proof_only(length - 1)), length)
   played = Played { register: Register { taps, state }, count: end - start, divider: clock }
@@ -280,11 +277,7 @@ inline fn ticks_at(
         == (tick < first + k and tick_of(recording, at, clock, tick))
     }
 
-    proof samples_are_in_order(clock, at, first + k, last)
     sample = recording.short_word(sample_of(clock, at, first + k))
-    prove has_bit(sample, 63) == tick_of(recording, at, clock, first + k) by {
-      unfold tick_of(recording, at, clock, first + k)
-    }
 
     proof a_tick_is_added(ticks, sample, k)
     ticks |= (sample & (1 << 63)) >> k
@@ -329,8 +322,6 @@ inline fn next_stray(recording: Excerpt, edge: Count, hold: Int, limit: Count) -
   // A bar is one tick, or several that fit in a stride. `beats` has a 1 where each begins.
   var beats = u64(1) << 63, bar = hold
   while 2 * bar <= stride {
-    invariant 1 <= bar <= window * max_hold
-
     beats |= beats >> bar
     bar *= 2
   }
@@ -433,8 +424,6 @@ inline fn holds_from(
 
   var at: Int = start
   while at > limit {
-    invariant at <= start
-
     errors = errors_at(taps, hold, recording, at + span(taps, hold) - stride) >> (64 - stride)
     if errors != 0 { return max(at - errors.trailing_zeros(), limit) }
     at -= stride

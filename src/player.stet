@@ -338,8 +338,6 @@ simd fn put_held(
 
   Divider { hold, missed } = played.divider
   later = Divider { hold, missed: (offset + missed) % hold }
-  proof ticks_are_fewer(played.divider, offset)
-  proof ticks_are_fewer(later, count)
   ticks = ticks_of(
     edit steppers,
     played.register,
@@ -394,16 +392,13 @@ inline fn put_ticks(ticks: [u8], divider: Divider, count: Count, edit output: [u
     decreases count - done
 
     size = min(group_size - used, 64)
-    proof ticks_are_in_order(divider, done, count)
     proof a_tick_is_counted_on(divider, done, tick, used)
     word = samples_of(ticks, hold, tick, used, proof_only(size))
-    spec before = output
     put_word(edit output, at + done, word)
     prove every k in 0..min(size, count - done) { has_bit(word, 63 - k) == sound[done + k] } by {
       a_tick_is_counted_on(divider, done + k, tick, used + k)
     }
 
-    proof more_is_put(old output, before, output, at, sound, done, min(done + size, count), word)
     done += size
     used += size
     if used == group_size { (tick, used) = (tick + group, 0) }
@@ -424,7 +419,6 @@ inline fn samples_of(ticks: [u8], hold: Hold, tick: Int, used: Int, size: ProofO
   eight = u8(bits.top_bits(bits.shifted_word(ticks[tick >> 3..][..9], tick & 7), 8))
   prove every k in 0..8 { has_bit(eight, 7 - k) == bits.bit_at(ticks, tick + k) }
   if hold > spreading.max_tabled_hold {
-    prove every k in 0..size { (used + k) / hold == 0 }
     return if eight >> 7 == 1 { ~u64(0) } else { 0 }
   }
 

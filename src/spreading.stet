@@ -34,11 +34,7 @@ fn row_for(hold: Hold) -> [u64; 256] {
   claim is_row(result, hold)
 
   var row = [u64(0); 256]
-  for ticks in 0..256 {
-    invariant every built in 0..ticks { is_spread(row[built], u8(built), hold) }
-
-    row[ticks] = spread_slowly(u8(ticks), hold)
-  }
+  for ticks in 0..256 { row[ticks] = spread_slowly(u8(ticks), hold) }
 
   row
 }
@@ -48,10 +44,6 @@ fn spread_slowly(ticks: u8, hold: Hold) -> u64 {
 
   var word = u64(0)
   for at in 0..64 {
-    invariant every k in 0..64 {
-      has_bit(word, 63 - k) == (k < at and has_bit(ticks, 7 - k / hold))
-    }
-
     tick = at / hold
     if tick < 8 and (ticks >> (7 - tick)) & 1 == 1 { word |= u64(1) << (63 - at) }
   }

@@ -12,19 +12,11 @@ proof fn samples_are_in_order(clock: Divider, at: Count, tick: Int, later: Int) 
   claim sample_of(clock, at, tick) <= sample_of(clock, at, later)
 }
 
-proof fn the_state_is_in_the_span(clock: Divider, at: Count, taps: u64) {
-  require taps.bit_width() >= 1
-
-  claim sample_of(clock, at, taps.bit_width() - 1) < at + span(taps, clock.hold)
-}
-
 proof fn a_tap_is_in_the_span(taps: u64, left: u64, hold: Hold) {
   require left != 0, left.bit_width() <= taps.bit_width()
 
   claim 1 <= (left.trailing_zeros() + 1) * hold <= span(taps, hold)
   claim (left & (left - 1)).bit_width() <= left.bit_width() by bits
-
-  prove left.trailing_zeros() < left.bit_width() by bits
 }
 
 proof fn a_tick_is_added(ticks: u64, sample: u64, k: Int) {
@@ -66,19 +58,12 @@ proof fn the_match_is_shortest(
     if played.divider.sound(other.taps, other.state, played.count)
         == recording.flags(found.start, found.end()) {
       prove every tick in 0..seen { flags[tick] == other.bit(tick + lead) } by {
-        sample = sample_of(clock, at, tick) - found.start
-        samples_are_in_order(clock, at, tick, seen - 1)
         a_sample_is_in_its_tick(played.divider, found.start, clock, at, lead, tick)
-        divider.a_sample_is_its_tick(played.divider, other.taps, other.state, played.count, sample)
-        unfold tick_of(recording, at, clock, tick)
       }
 
       massey.what_plays_follows(other, flags, -lead, 0, seen)
-      unfold massey.needs(flags, played.register.length(), seen)
     }
   }
-
-  unfold search.is_shortest(found, recording)
 }
 
 proof fn a_sample_is_in_its_tick(
@@ -94,11 +79,4 @@ proof fn a_sample_is_in_its_tick(
 
   spec sample = sample_of(clock, at, tick) - start
   claim earlier.tick_at(sample) == tick + lead
-
-  division_is_unique(
-    sample + earlier.missed,
-    clock.hold,
-    tick + lead,
-    if tick == 0 { clock.missed } else { 0 },
-  )
 }

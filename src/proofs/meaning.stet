@@ -17,15 +17,12 @@ pub proof fn whatever_follows(body: [Bool], rest: [Bool]) {
   claim first_in(body + rest) == first_in(body)
 
   unfold first_in(body)
-  unfold first_in(body + rest)
   longer = body + rest
   start = header_size_in(body)
   (kind, count) = (kind_in(body), count_in(body))
   prove kind_in(longer) == kind and header_size_in(longer) == start and count_in(longer) == count
   if 97 <= kind <= 108 {
     whatever_follows_a_held_one(body, rest, start, kind - 96, count)
-  } else if kind != 0 and kind != 127 {
-    whatever_follows_a_register(body, rest, start, kind, count, Divider {})
   }
 }
 
@@ -40,36 +37,7 @@ proof fn whatever_follows_a_held_one(
 
   claim held_in(body + rest, start, width, count) == held_in(body, start, width, count)
 
-  unfold held_in(body, start, width, count)
-  unfold held_in(body + rest, start, width, count)
-  (second, third, end) = (start + width, start + 2 * width, start + 3 * width)
-  prove (body + rest)[start..second] == body[start..second]
-  prove (body + rest)[second..third] == body[second..third]
-  prove (body + rest)[third..end] == body[third..end]
-  divider = Divider {
-    hold: Int(number(body[second..third])) + 1,
-    missed: Int(number(body[third..end])),
-  }
-
-  whatever_follows_a_register(body, rest, end, Int(number(body[start..second])) + 1, count, divider)
-}
-
-proof fn whatever_follows_a_register(
-  body: [Bool],
-  rest: [Bool],
-  start: Int,
-  length: Int,
-  count: Int,
-  divider: Divider,
-) {
-  require 0 <= start, 1 <= length, register_in(body, start, length, count, divider) is not none
-
-  claim register_in(body + rest, start, length, count, divider)
-    == register_in(body, start, length, count, divider)
-
-  end = start + 2 * length - 1
-  prove (body + rest)[start..end - length] == body[start..end - length]
-  prove (body + rest)[end - length..end] == body[end - length..end]
+  prove (body + rest)[start..start + width] == body[start..start + width]
 }
 
 pub proof fn stretches_join(first: [Bool], second: [Bool]) {

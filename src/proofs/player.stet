@@ -68,14 +68,6 @@ spec fn held(ticks: [u8], divider: Divider, count: Int) -> [Bool] {
   range_list(0, count).map(at => bits.bit_at(ticks, divider.tick_at(at)))
 }
 
-proof fn ticks_are_fewer(clock: Divider, at: Int) {
-  require clock.hold > 1, 0 <= at
-
-  claim 0 <= clock.tick_at(at) <= at / 2 + 1
-
-  quotient_bound(at + clock.missed, clock.hold, at / 2 + 2)
-}
-
 proof fn ticks_are_in_order(clock: Divider, at: Int, later: Int) {
   require 0 <= at <= later
 
@@ -86,8 +78,6 @@ proof fn a_tick_is_counted_on(clock: Divider, at: Int, tick: Int, more: Int) {
   require 0 <= tick, 0 <= more, at + clock.missed == tick * clock.hold + more
 
   claim clock.tick_at(at) == tick + more / clock.hold >= tick
-
-  division_is_unique(at + clock.missed, clock.hold, tick + more / clock.hold, more % clock.hold)
 }
 
 proof fn held_ticks_play_on(played: Played, later: Divider, ticks: [u8], offset: Int, count: Int) {
@@ -108,35 +98,6 @@ proof fn held_ticks_play_on(played: Played, later: Divider, ticks: [u8], offset:
   } by {
     ticks_are_in_order(later, at, count)
     a_tick_is_counted_on(played.divider, offset + at, first, at + later.missed)
-    divider.a_sample_is_its_tick(
-      played.divider,
-      played.register.taps,
-      played.register.state,
-      played.count,
-      offset + at,
-    )
-  }
-}
-
-proof fn more_is_put(
-  before: [u8],
-  middle: [u8],
-  after: [u8],
-  at: Int,
-  sound: [Bool],
-  done: Int,
-  end: Int,
-  word: u64,
-) {
-  require 0 <= at, 0 <= done <= end <= min(sound.size, done + 64)
-  require is_put(before, middle, at, sound[..done]),
-    is_put(middle, after, at + done, digits(word, 64))
-  require every k in 0..end - done { has_bit(word, 63 - k) == sound[done + k] }
-
-  claim is_put(before, after, at, sound[..end])
-
-  prove every k in done..end { bits.bit_at(after, at + k) == sound[k] } by {
-    prove bits.bit_at(after, at + done + (k - done)) == digits(word, 64)[k - done]
   }
 }
 

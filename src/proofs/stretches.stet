@@ -113,7 +113,6 @@ proof fn a_register_parses(played: Played) {
   } else {
     kind = held_kind + field_width(length, played.divider)
     rest = field_flags(played) + register_flags(played.register)
-    prove body == header_flags(kind, played.count) + rest
     a_header_reads_back(kind, played.count, rest)
     held_fields_read_back(header_flags(kind, played.count), played)
   }
@@ -132,7 +131,6 @@ proof fn held_fields_read_back(lead: [Bool], played: Played) {
   bits.is_the_number(body[start + width..start + 2 * width], u64(played.divider.hold - 1))
   bits.is_the_number(body[start + 2 * width..start + 3 * width], u64(played.divider.missed))
   taps_and_state_read_back(lead + field_flags(played), played)
-  unfold meaning.held_in(body, lead.size, width, played.count)
 }
 
 proof fn taps_and_state_read_back(lead: [Bool], played: Played) {
@@ -159,7 +157,6 @@ proof fn a_held_stretch_begins(body: Excerpt, at: Int, kind: Int, width: Int, co
     }
   } by {
     the_fields_parse(body, whole, at, kind, width, count)
-    unfold meaning.first_in(whole.all[at..])
   }
 }
 
@@ -195,7 +192,6 @@ proof fn held_fields_parse(
     }
   } by {
     rest = whole.all[at..]
-    unfold meaning.held_in(rest, start, width, count)
     if start + 3 * width <= rest.size {
       prove rest[start..start + width] == body.flags(fields, fields + width)
       prove rest[start + width..start + 2 * width] == body.flags(fields + width, fields + 2 * width)
