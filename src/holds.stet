@@ -432,8 +432,8 @@ inline fn holds_from(
   limit
 }
 
-// Returns the first position in the excerpt that a held register doesn't play, or else its end. The
-// register has played all of its state before the excerpt starts.
+// Returns the first position in the excerpt that a held register doesn't play, or else its end. Its
+// taps predict nothing unless the excerpt looks back as far as they reach.
 pub inline fn holds_through(taps: u64, hold: Hold, recording: Excerpt) -> Count {
   claim never panics
   claim recording.start <= result <= recording.end
