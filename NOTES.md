@@ -1,7 +1,8 @@
 # Notes
 
 ## Open questions about the spec
-- At a hold of several hundred, one tick is itself a silence or a run of ones of 400 samples, which the ticket would also have stored as a stretch of its own. Here the held register wins wherever it's found, which takes at least 56 ticks. So 56 equal runs are one square wave, and 55 are 55 stretches.
+- `--remove` refuses more than the ticket lists: an OUT that's a pipe or a device, where no packed file would be left, and a FILE that some program still has open for writing, whose later samples would be lost. Is the second wanted?
+- If FILE can't be removed once OUT is saved, rule 7 has the old OUT put back, and the packing is wasted. Would you rather keep both files?
 
 ## Rules that must always hold
 1. I get back exactly the bits that I packed, however many there were, whatever they held, and wherever in a tick a stretch begins or ends.
@@ -13,9 +14,12 @@
 7. A command that fails leaves my files as they were.
 8. No command writes to the file that it's reading.
 9. The files that I've already packed still play, and show as they did.
+10. When `pack --remove` exits with 0, the packed file is there and FILE is gone.
+11. Without `--remove`, no command removes its input.
 
 ## Other rules
-- A stretch of at least 400 ticks is stored as one stretch, wherever it lies. A neighbouring register or silence may take samples at its ends that it also plays. A recording that's nothing else packs to one stretch, in at most 48 bytes.
+- A stretch of at least 400 ticks is stored as one stretch, wherever it lies. Its ticks are counted at the hold of its shortest register. A neighbouring register or silence may take samples at its ends that it also plays. A recording that's nothing else packs to one stretch, in at most 48 bytes.
+- Where a held register is found, it wins over the silences and runs of ones inside it, however long a tick is. Finding it takes at least 56 ticks, so 56 equal runs of several hundred samples are one square wave, and 55 are 55 stretches.
 - A tune of square-wave notes, each of at least 60 ticks and with a hold of 2 or more, takes at most one stretch a note.
 - With seed 0, no sound packs larger than it did before there were holds. Ten megabytes at any hold pack within about two seconds, and unpack faster.
 - `make --hold` refuses anything but 1 to 4,096, with exit code 2. Without `--bits`, it writes the whole sound, which is that many times as long.
@@ -28,7 +32,11 @@
 - A few bytes can stand for an enormous recording, and `unpack` writes all of it, with no limit. `show` gives the lengths without playing them.
 - `-o` is required, and replaces an existing file. A `-` means standard input or output.
 - If the output is the input, the command stops with exit code 2, whether the file is named, linked to or redirected. That includes `show`. It can't undo a shell's `>`, which empties the file first, or see through a pipe.
-- A command that's killed, as by Ctrl-C, leaves the old output, and may leave a hidden file beside it whose name ends in `.saving~`. The next save to that output removes it.
+- A command that's killed, as by Ctrl-C, leaves the old output, and may leave a hidden file beside it whose name ends in `.saving~`. The next save to that output removes it, unless it's that command's input.
+- `--remove` removes FILE only once the packed file is synced. A kill or a power cut in between leaves both.
+- With `--remove`, OUT has to be an ordinary file or a new one, or a symbolic link to either. An old OUT has to be readable, so that it can be put back. Anything else is refused with exit code 2 before packing, and so is a FILE that the system says can't be removed.
+- With `--remove`, a FILE of any size that's written to, replaced or has its metadata changed during the pack is kept, with exit code 2. So is one that's open for writing, which only Linux tells, and only to its owner or root. A change in the instant between the last look and the removal is missed.
+- If FILE turns out to have to stay after OUT was saved, a new OUT is removed, and an old one is put back as a copy, with its permissions and modification time. If that fails too, the message says so.
 - An input file of over 64 KB is read in pieces, so it shouldn't be written to meanwhile. If it's written to or added to during `pack`, or `unpack` or `show` finds that a part has changed, the command stops with exit code 2. An output file is then left as it was, but `unpack` may already have sent the earlier part down a pipe.
 - `pack` goes by the file's size and modification time. So it misses a write that changes neither, such as one through a memory mapping, or one that was already under way when it opened the file. It may then save a mix of old and new, or stop with exit code 101 and save nothing.
 - A text, a smaller file and a file on standard input are read whole, and read again if they're rewritten meanwhile.
