@@ -11,19 +11,22 @@ import ./excerpt { Sequence }
 import ./formats { Format }
 import ./listing
 import ./packing
+import ./removal { Removal }
 import ./sealer
 import ./section
 import ./source { Source }
 import ./stretches
 import ./unpacking
 
-// A file is only written by the calls that put a finished one in place of the old.
+// A file is only written by the calls that put a finished one in place of the old, and only
+// removed for --remove.
 claim never uses files except [
   files.read,
   io.save_or_print,
   file_changes.save_by_writer,
   file_changes.Writer.add,
   file_changes.Writer.rewrite,
+  file_changes.remove_file,
 ]
 
 // No command opens an input until it has seen that its output is another file.
@@ -43,6 +46,7 @@ data Pack {
   out: cli.FileOrDash,  // where to write
   bits: Count?,         // the recording's length, if it ends partway through its last byte
   text: Bool,           // read a text of 0s and 1s
+  remove: Bool,         // remove the recording once it's packed
 } where not (text and bits is not none), "a text gives its own length, so leave out --bits"
 
 data Unpack {
@@ -136,6 +140,7 @@ fn warn_of_padding(format: Format, size: Count) {
 }
 
 fn pack(file: cli.FileOrDash, options: Pack) {
+  planned = if options.remove { Removal.plan(file.path(), options.out.path()) } else { none }
   check_distinct(file.path(), options.out.path())
   recording = open_recording(file, options)
   write_packed(recording, options.out) catch section.Mismatch(_) {
@@ -143,6 +148,8 @@ fn pack(file: cli.FileOrDash, options: Pack) {
     recording.source.check_unchanged()
     panic("the packed file doesn't play the recording back")
   }
+
+  if planned is some(plan) { plan.finish() }
 }
 
 fn write_packed(recording: Sequence, out: cli.FileOrDash) {
@@ -238,6 +245,7 @@ fn main() -> u8 {
       formats.NotADigit(found) => report(1, "byte {found.at} of the text isn't 0, 1 or white space")
       formats.TooLongForWav(_) => report(2, "the recording is too long for a WAV file")
       source.Changed(_) => report(2, "the input changed while it was being read")
+      removal.Refusal(refusal) => report(2, refusal.message)
       Misuse(misuse) => report(2, misuse.message)
       io.Error(error) => report(2, "{error}")
     }

@@ -1,0 +1,48 @@
+#!/bin/sh
+# Tries `pack --remove` on a real disk, and under the built program's limits on what it may edit.
+set -eu
+
+fail() {
+  echo "$1"
+  exit 1
+}
+
+# Takes a part of the message, and then pack's arguments.
+expect_refusal() {
+  message=$1 code=0
+  shift
+  timeout 20 "$PROGRAM" pack --remove "$@" > printed 2> err || code=$?
+  [ "$code" = 2 ] || fail "$*: expected exit code 2, but got $code"
+  grep -qF -e "$message" err || fail "$*: expected '$message', but got: $(cat err)"
+  { [ ! -s printed ] && [ ! -e refused ]; } || fail "$*: something was written"
+  cmp original captures/raw
+}
+
+mkdir captures archive
+"$PROGRAM" make attract --bits 80000000 -o original
+"$PROGRAM" pack original -o expected
+ln -s archive/packed link
+
+for arguments in \
+  "captures/raw -o archive/packed --remove" \
+  "--remove captures/raw --out=archive/packed" \
+  "--bits 80000000 -o link --remove captures/raw" \
+  "--remove -o archive/packed -- archive/../captures/raw"; do
+  ln original captures/raw
+  printed=$("$PROGRAM" pack $arguments 2>&1) || fail "$arguments: $printed"
+  [ -z "$printed" ] || fail "$arguments: it printed $printed"
+  [ -z "$(ls -A captures)" ] || fail "$arguments: the recording is still there"
+  cmp expected archive/packed
+  rm archive/packed
+done
+
+cp original captures/raw
+ln -s captures/raw soft
+mkfifo fifo
+for input in soft fifo /dev/null /dev/stdin -; do
+  expect_refusal --remove "$input" -o refused < captures/raw
+done
+
+for output in fifo /dev/null /dev/stdout /dev/stderr /dev/fd/1 -; do
+  expect_refusal --remove captures/raw -o "$output"
+done
