@@ -26,7 +26,7 @@ claim never uses files except [
   file_changes.save_by_writer,
   file_changes.Writer.add,
   file_changes.Writer.rewrite,
-  file_changes.remove_file,
+  Removal.finish,
 ]
 
 // No command opens an input until it has seen that its output is another file.
@@ -143,7 +143,7 @@ fn pack(file: cli.FileOrDash, options: Pack) {
   planned = if options.remove { Removal.plan(file.path(), options.out.path()) } else { none }
   check_distinct(file.path(), options.out.path())
   recording = open_recording(file, options)
-  write_packed(recording, options.out) catch section.Mismatch(_) {
+  write_packed(recording, options.out, planned) catch section.Mismatch(_) {
     // Parts of the input are read more than once, so the fault may not be ours.
     recording.source.check_unchanged()
     panic("the packed file doesn't play the recording back")
@@ -152,25 +152,30 @@ fn pack(file: cli.FileOrDash, options: Pack) {
   if planned is some(plan) { plan.finish() }
 }
 
-fn write_packed(recording: Sequence, out: cli.FileOrDash) {
-  path = ordinary_path(out) else {
+fn write_packed(recording: Sequence, out: cli.FileOrDash, planned: Removal?) {
+  path = planned?.output else ordinary_path(out) else {
     packed = packing.pack_in_memory(recording)
     return io.save_or_print(out.path(), add => packed.write_held(add))
   }
 
-  save_packed(recording, path, packing.likely_body_size(recording))
+  save_packed(recording, path, packing.likely_body_size(recording), planned)
 }
 
 // If the guess at the body's size turns out wrong, it starts again with the right one.
-fn save_packed(recording: Sequence, path: Path, likely_size: Size) {
-  try_to_save(recording, path, likely_size) catch sealer.WrongGuess(actual) {
-    try_to_save(recording, path, actual.size) catch sealer.WrongGuess(_) { fail source.Changed {} }
+fn save_packed(recording: Sequence, path: Path, likely_size: Size, planned: Removal?) {
+  try_to_save(recording, path, likely_size, planned) catch sealer.WrongGuess(actual) {
+    try_to_save(recording, path, actual.size, planned) catch sealer.WrongGuess(_) {
+      fail source.Changed {}
+    }
   }
 }
 
-fn try_to_save(recording: Sequence, path: Path, likely_size: Size) {
+fn try_to_save(recording: Sequence, path: Path, likely_size: Size, planned: Removal?) {
   file_changes.save_by_writer(path, (edit writer) => {
     writer = packing.pack_onto(recording, writer.take(), likely_size).into_writer()
+
+    // It's best to find a change while the old output is still in place.
+    if planned is some(plan) { plan.check_unchanged() }
   })
 }
 

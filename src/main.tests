@@ -259,7 +259,7 @@ test "packing starts again if it guessed the body's size wrongly"
     with Fs, Disk, FileInfo, FileControl = system.FakeDisk.new() {
   var rng = random.new(1)
   bytes = rng.bytes(300)
-  save_packed(Sequence.of(Source.of(bytes)), "packed", 10)
+  save_packed(Sequence.of(Source.of(bytes)), "packed", 10, none)
   expect io.read("packed") == samples.packed_bytes(bytes, 8 * bytes.size)
 }
 
@@ -378,5 +378,61 @@ test "only pack has --remove, and without it the input stays" with scenarios {
     }
 
     expect read_file("in") == sample and read_file_bytes("packed") == packed_sample()
+  })
+}
+
+type Meddling = add_to | overwrite | replace
+
+// Returns what the recording then holds, or none if it had been removed already. Only an addition
+// changes its size or its modification time.
+fn meddle(how: Meddling) -> List<u8>? {
+  scenarios.main_host().run_function(() => {
+    before = file_details.metadata("in", follow: false) else return none
+    match how {
+      :add_to => io.open_to_write("in").add("1")
+      :overwrite => io.open_to_write("in").write_at(0, "1")
+      :replace => io.save("in", "1".repeat(before.size))
+    }
+
+    if how is not :add_to {
+      file_details.set_times("in", before.modified, before.accessed)
+    }
+
+    io.read("in")
+  })
+}
+
+test "--remove keeps a recording that changes after it was read" with scenarios {
+  how = each(Meddling.all)
+  (size, option) = each((10, ""), (10, "--text"), (70_000, ""))
+  with_tool(() => {
+    var missed = List<Int>()
+    for operation in 1..200 {
+      write_file("in", "0".repeat(size))
+      write_file("old", "precious")
+      scenarios.wait(1s)
+      (ended, meddled) = sim.pause_at_file_operation(
+        operation,
+        1m,
+        () => run_command("pack in -o old --remove {option}"),
+        _ => meddle(how),
+      )
+
+      some(some(latest)) = meddled else {
+        // No system call looks and removes in one step, so the last operations can't be covered.
+        expect missed == [operation - 1]
+        return
+      }
+
+      if ended.exit_code == 0 {
+        expect run_command("pack - -o latest {option}", input: latest) == CommandResult {}
+        if read_file_bytes("old") != read_file_bytes("latest") { missed.push(operation) }
+      } else {
+        expect ended == failure(2, "the input changed while it was being read")
+        expect read_file_bytes("in") == latest
+      }
+    }
+
+    panic("some of its file operations weren't tried")
   })
 }

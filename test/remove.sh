@@ -46,3 +46,8 @@ done
 for output in fifo /dev/null /dev/stdout /dev/stderr /dev/fd/1 -; do
   expect_refusal --remove captures/raw -o "$output"
 done
+
+# A recorder still has the file open.
+exec 3>> captures/raw
+expect_refusal "open for writing" captures/raw -o refused 3>&-
+exec 3>&-
