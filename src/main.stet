@@ -26,6 +26,7 @@ claim never uses files except [
   file_changes.save_by_writer,
   file_changes.Writer.add,
   file_changes.Writer.rewrite,
+  removal.check_removable,
   Removal.finish,
 ]
 
@@ -251,6 +252,9 @@ fn main() -> u8 {
       formats.TooLongForWav(_) => report(2, "the recording is too long for a WAV file")
       source.Changed(_) => report(2, "the input changed while it was being read")
       removal.Refusal(refusal) => report(2, refusal.message)
+      removal.NotUndone(failed) => {
+        report(2, "the input wasn't removed, and the output couldn't be put back: {failed.cause}")
+      }
       Misuse(misuse) => report(2, misuse.message)
       io.Error(error) => report(2, "{error}")
     }

@@ -429,8 +429,64 @@ test "--remove keeps a recording that changes after it was read" with scenarios 
         if read_file_bytes("old") != read_file_bytes("latest") { missed.push(operation) }
       } else {
         expect ended == failure(2, "the input changed while it was being read")
-        expect read_file_bytes("in") == latest
+        expect read_file_bytes("in") == latest and read_file("old") == "precious"
       }
+    }
+
+    panic("some of its file operations weren't tried")
+  })
+}
+
+test "a recording that can't be removed leaves the output as it was" with scenarios {
+  out = each("old", "new")
+  with_tool(() => {
+    write_file("locked/in", sample)
+    scenarios.main_host().run_function(() => file_details.chmod("locked", 0o555))
+    expect run_command("pack locked/in -o {out} --remove")
+      == failure(2, "\"locked/in\": access is denied")
+    expect read_file("locked/in") == sample
+    expect read_file("old") == "precious" and read_file("new") is none
+    expect scenarios.count_writes_containing("ANC1") == 0
+  })
+}
+
+// /tmp is another disk, so a sync of one file's folder does nothing for the other's.
+test "whatever fails, --remove leaves the recording or its packed file" with scenarios {
+  out = each("old", "/tmp/new")
+  with_tool(() => {
+    earlier = read_file_bytes(out)
+    ended = simulate(() => run_command("pack in -o {out} --remove"))
+    if ended.exit_code == 2 { expect read_file("in") == sample }
+
+    scenarios.power_loss()
+    is_packed = read_file_bytes(out) == packed_sample()
+    expect is_packed or (read_file("in") == sample and read_file_bytes(out) == earlier)
+    if ended.exit_code == 0 {
+      // It warns if the recording may come back, though a second fault can lose the warning.
+      has_warned = Stderr.write.calls.size > 0
+      expect sim.had_generated_fault() or not has_warned
+      expect is_packed and (read_file("in") is none or has_warned)
+    }
+  })
+}
+
+test "two runs that remove one recording don't lose it" with scenarios {
+  out = each("old", "new")
+  with_tool(() => {
+    for operation in 1..200 {
+      write_file("in", sample)
+      for name in ["old", "new"] { write_file(name, "precious") }
+      (first, paused) = sim.pause_at_file_operation(
+        operation,
+        1m,
+        () => run_command("pack in -o old --remove"),
+        _ => run_command("pack in -o {out} --remove"),
+      )
+
+      second = paused else return
+      expect read_file("in") is none and (first.exit_code == 0 or second.exit_code == 0)
+      if first.exit_code == 0 { expect read_file_bytes("old") == packed_sample() }
+      if second.exit_code == 0 { expect read_file_bytes(out) == packed_sample() }
     }
 
     panic("some of its file operations weren't tried")

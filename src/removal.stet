@@ -1,7 +1,7 @@
 // Removes a recording once it's packed. The packed file is then the only copy.
 import file_details
 import io
-import unix { Metadata }
+import unix { FileControl, FileInfo, Metadata }
 import ./source
 
 pub table Refusal | message: Str {
@@ -11,9 +11,15 @@ pub table Refusal | message: Str {
   being_written   | "--remove won't remove a file that's open for writing"
 }
 
-// `output` is where the packed file goes, after any symbolic links. `seen` is how the input was
-// before it was read.
-pub type Removal { pub readonly input: Path, pub readonly output: Path, seen: Metadata }
+// The input wasn't removed, but the output may be the packed file.
+pub data NotUndone { cause: io.Error }
+
+pub type Removal {
+  pub readonly input: Path,
+  pub readonly output: Path,  // after any symbolic links
+  seen: Metadata,             // the input's, from before it was read
+  old_output: io.File?,       // kept open, so that it can be read after it's replaced
+}
 
 // Call this before the recording is read. It changes nothing.
 pub fn Removal.plan(from: Path?, to: Path?) -> Removal {
@@ -22,7 +28,24 @@ pub fn Removal.plan(from: Path?, to: Path?) -> Removal {
   seen = file_details.metadata(input, follow: false) else fail io.error(input, :missing)
   if seen.kind is not :file { fail Refusal.odd_input }
   check_no_writer(input)
-  Removal { input, output, seen }
+  check_removable(input)
+  old_output = if io.exists(output) { io.open(output) } else { none }
+  Removal { input, output, seen, old_output }
+}
+
+// Removing a file as if it were a folder always fails. But Linux first makes the checks that a real
+// removal would, so this finds a read-only folder or disk, a sticky folder and an immutable file.
+fn check_removable(input: Path) {
+  name = input.name() else fail Refusal.odd_input
+  match FileInfo.open_parent(input, :manage) {
+    :ok(folder) => {
+      answer = FileControl.remove_folder_in(folder, name.bytes)
+      if answer is :failed(reason) and reason is :denied | :read_only {
+        fail io.error(input, reason)
+      }
+    }
+    :failed(reason) => fail io.error(input, reason)
+  }
 }
 
 // A pipe or a device takes the packed file without keeping it, and a standard stream isn't synced.
@@ -56,11 +79,37 @@ pub fn Removal.check_unchanged(self) {
   if not is_same { fail source.Changed {} }
 }
 
-// Call this once the packed file has been saved and synced.
+// Call this once the packed file has been saved and synced. If the input has to stay, the output is
+// put back as it was. Once the input has gone, nothing counts as a failure.
 pub fn Removal.finish(self) {
+  @remove_input() catch e {
+    is_undone = @undo_unless_gone() catch cause { fail NotUndone { cause } }
+    if is_undone { fail e }
+  }
+
+  io.sync_parent(@input) catch e {
+    io.print_error("anc: a power cut may bring the recording back: {e}")
+  }
+}
+
+fn Removal.remove_input(self) {
   @check_unchanged()
 
   // A durable removal would open the folder first, which leaves longer for a change to be missed.
   io.remove(@input, durable: false)
-  io.sync_parent(@input)
+}
+
+// If something else has removed the input, such as a second run, the packed file has to stay.
+fn Removal.undo_unless_gone(self) -> Bool {
+  if io.stat_no_follow(@input) is none { return false }
+
+  if @old_output is some(file) {
+    was = file_details.metadata_of(file)
+    io.save_with(@output, add => file.read_with(add))
+    file_details.set_times(@output, was.modified, was.accessed)
+  } else {
+    io.remove(@output)
+  }
+
+  true
 }

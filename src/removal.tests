@@ -1,0 +1,55 @@
+import system { FakeDisk }
+import tasks
+
+with Fs, Disk, FileInfo, FileControl = FakeDisk.new()
+
+// Returns a removal whose packed file has been saved.
+fn saved_to(output: Path) -> Removal {
+  io.save("in", "recording")
+  plan = Removal.plan("in", output)
+  _ = tasks.sleep(1s)
+  io.save(plan.output, "packed")
+  plan
+}
+
+test "if the removal fails, the old output is put back with its mode and time" {
+  io.save_private("out", "precious")
+  was = io.stat("out")?.modified
+  plan = saved_to("out")
+  Fs.remove.answer_next(:failed(:denied))
+  expect plan.finish() fails io.Error { reason: :denied, .. }
+  expect io.read_text("in") == "recording" and io.read_text("out") == "precious"
+  now = file_details.metadata_of(io.open("out"))
+  expect now.mode == 0o600 and now.modified == was
+}
+
+test "if the removal fails, a new output is removed, but not a link to it" {
+  file_details.make_symlink("out", "link")
+  plan = saved_to("link")
+  Fs.remove.answer_next(:failed(:denied))
+  expect plan.finish() fails io.Error { reason: :denied, .. }
+  expect io.list_names(".") == ["in", "link"]
+}
+
+test "an output that can't be put back is reported" {
+  io.save("out", "precious")
+  plan = saved_to("out")
+  io.save("in", "another")
+  Fs.free_bytes = 0
+  expect plan.finish() fails NotUndone { .. }
+  expect io.read_text("in") == "another" and io.read_text("out") == "packed"
+}
+
+test "the packed file stays if something else has removed the recording" {
+  plan = saved_to("out")
+  io.remove("in")
+  plan.finish()
+  expect io.read_text("out") == "packed"
+}
+
+test "the packed file stays if the removal can't be synced" {
+  plan = saved_to("out")
+  Fs.failing_syncs = 1
+  plan.finish()
+  expect Fs.failing_syncs == 0 and not io.exists("in") and io.read_text("out") == "packed"
+}
