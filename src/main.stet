@@ -28,6 +28,7 @@ claim never uses files except [
   file_changes.Writer.rewrite,
   removal.check_removable,
   Removal.finish,
+  system.Disk.lock,
 ]
 
 // No command opens an input until it has seen that its output is another file.
@@ -143,6 +144,7 @@ fn warn_of_padding(format: Format, size: Count) {
 fn pack(file: cli.FileOrDash, options: Pack) {
   planned = if options.remove { Removal.plan(file.path(), options.out.path()) } else { none }
   check_distinct(file.path(), options.out.path())
+  _protection = source.protect_leftover(file.path())
   recording = open_recording(file, options)
   write_packed(recording, options.out, planned) catch section.Mismatch(_) {
     // Parts of the input are read more than once, so the fault may not be ours.
@@ -192,6 +194,7 @@ fn unpack(file: cli.FileOrDash, options: Unpack) {
   claim before file_changes.save_by_writer(_, _, _) { unpacking.open returned _ }
 
   check_distinct(file.path(), options.out.path())
+  _protection = source.protect_leftover(file.path())
   packed = open_packed(file)
   format = options.format
   path = ordinary_path(options.out)

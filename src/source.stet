@@ -1,5 +1,8 @@
 // An input that can be read a piece at a time, in any order and from several cores.
+import file_details
+import file_trees
 import io
+import system { Disk }
 import ./bits
 
 type Store = in_memory(List<u8>) | in_file(io.File, opened: io.Stat)
@@ -40,6 +43,27 @@ pub spec fn Source.holds(self, contents: [u8]) -> Bool {
 pub fn read_whole(path: Path?) -> List<u8> {
   if path is some(name) { return io.open(name).read_all() }
   if io.open_stdin() is some(file) { file.read_all() } else { io.read_stdin() }
+}
+
+// A save removes the hidden file that a killed one left, unless that has a lock on this byte.
+const in_use_byte = 1 << 62
+
+// If the input is such a file, no save removes it until the result is dropped.
+pub fn protect_leftover(path: Path?) -> io.File? {
+  input: Path = path else "/dev/stdin"
+
+  // A pipe has no real path. If a file can't be looked at, opening it will say why.
+  real_path = io.real_path(input) catch _ { return none }
+  (_, name) = real_path.cut_last('/')
+  if not file_trees.is_unfinished(system.raw_name_bytes(try name)) { return none }
+
+  file = file_details.open_regular_file(input)
+  if Disk.lock(file.handle, in_use_byte, 1, :shared) is :failed(reason) {
+    // On a disk with no locks, a save removes nothing.
+    if reason is not :unsupported { fail file.error(reason) }
+  }
+
+  file
 }
 
 // Opens a file, or else standard input. A stream can only be read once, so it's held in memory.

@@ -67,6 +67,19 @@ try_all "unpack --format wav" packed wav "$outputs"
 try_all show packed listing '>> @
 1<> @'
 
+# A save to b removes what a killed one left under this name, but not if that's its input.
+leftover=.b.af63df4c8601f1a5.saving~
+ln -s $leftover leftover.soft
+for command in pack unpack; do
+  for input in $leftover leftover.soft - /dev/stdin; do
+    cp packed $leftover
+    "$PROGRAM" $command $input -o b < $leftover
+    cmp -s packed $leftover || fail "$command $input: the input was removed"
+  done
+done
+"$PROGRAM" pack raw -o b
+[ ! -e $leftover ] || fail "a leftover that wasn't the input stayed"
+
 # A device, such as a terminal, may be both streams.
 "$PROGRAM" pack - -o - < /dev/null > /dev/null || fail "one device was refused as both streams"
 
