@@ -142,6 +142,15 @@ fn warn_of_padding(format: Format, size: Count) {
 }
 
 fn pack(file: cli.FileOrDash, options: Pack) {
+  // A removal is planned before its input is read, and finished after its output is synced.
+  claim before Removal.plan(_, _) { open_recording never called }
+  claim before Removal.finish(plan) {
+    file_changes.save_by_writer(path: plan.output, durable: true) returned _
+  }
+
+  claim before Removal.finish(plan) { file.path() is some(path) and plan.input.bytes == path.bytes }
+  claim if succeeds and options.remove { Removal.finish returned _ }
+
   planned = if options.remove { Removal.plan(file.path(), options.out.path()) } else { none }
   check_distinct(file.path(), options.out.path())
   _protection = source.protect_leftover(file.path())
@@ -231,6 +240,9 @@ fn make(sound: cabinet.Sound, options: Make) {
 }
 
 fn run(command: Command) {
+  claim before Removal.finish(_) { command is :pack(_, options) and options.remove }
+  claim before removal.check_removable(_) { command is :pack(_, options) and options.remove }
+
   match command {
     :pack(file, options) => pack(file, options)
     :unpack(file, options) => unpack(file, options)

@@ -82,6 +82,21 @@ pub fn Removal.check_unchanged(self) {
 // Call this once the packed file has been saved and synced. If the input has to stay, the output is
 // put back as it was. Once the input has gone, nothing counts as a failure.
 pub fn Removal.finish(self) {
+  claim never uses files except [
+    files.read,
+    io.remove,
+    io.sync_parent,
+    io.save_with,
+    file_details.set_times,
+  ]
+
+  // The packed file is only given up in a run that fails, and that has just seen the input.
+  claim before Removal.put_back(_) { last io.stat_no_follow(@input) returned some(_) }
+  claim if succeeds { Removal.put_back never called }
+  claim if succeeds {
+    io.remove(@input) returned _ or io.stat_no_follow(@input) returned none
+  }
+
   @remove_input() catch e {
     is_undone = @undo_unless_gone() catch cause { fail NotUndone { cause } }
     if is_undone { fail e }
@@ -93,6 +108,15 @@ pub fn Removal.finish(self) {
 }
 
 fn Removal.remove_input(self) {
+  claim before io.remove(_, _) {
+    any file_details.metadata(path, _) returned some(now) {
+      path.bytes == @input.bytes
+        and now.inode == @seen.inode
+        and now.size == @seen.size
+        and now.modified == @seen.modified
+    }
+  }
+
   @check_unchanged()
 
   // A durable removal would open the folder first, which leaves longer for a change to be missed.
@@ -102,7 +126,11 @@ fn Removal.remove_input(self) {
 // If something else has removed the input, such as a second run, the packed file has to stay.
 fn Removal.undo_unless_gone(self) -> Bool {
   if io.stat_no_follow(@input) is none { return false }
+  @put_back()
+  true
+}
 
+fn Removal.put_back(self) {
   if @old_output is some(file) {
     was = file_details.metadata_of(file)
     io.save_with(@output, add => file.read_with(add))
@@ -110,6 +138,4 @@ fn Removal.undo_unless_gone(self) -> Bool {
   } else {
     io.remove(@output)
   }
-
-  true
 }
