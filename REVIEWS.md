@@ -28,3 +28,35 @@ NOTES.md or README.md already allows the first six. Each was tried, and could hu
 6. **A plain `pack` of a file that's being written through a memory mapping** saved a mix of old and new with exit code 0, five times out of five. `--remove` refused it.
 7. **A private recording becomes readable by all.** With a umask of 022, `--remove` on a FILE of mode 600 leaves a new OUT of mode 644. The capture's date goes too.
 8. **Is three seconds "about two"?** Ten megabytes of the 65 bits `0d7c6f4e2ec1e07d7`, held for 2 and repeated, pack in 2.9 s on four cores and 9.4 s on one. What README.md calls the slowest found took 0.5 s here, against its 0.24 s. So this machine is slower, and it isn't counted as a bug, but that row is far from the slowest.
+
+## 2027-01-07, of 129791b
+
+The code hasn't changed since the review above, so its bug and its questions stand. This one looked elsewhere, and found no way to lose a packed bit.
+
+### Tried
+- About 270,000 long stretches, mostly from awkward registers: sparse taps, repeated factors, and states that look like a silence, a square wave or a larger hold. They lay among neighbours of related holds, and most were in recordings of 30 million bits. Each was stored as the rules say, and moving a recording along didn't change its cuts. Runs like those of the bug above were left out.
+- 115,000 tunes whose neighbouring holds are equal, multiples or one apart, and 55 and 56 equal runs at 1,300 lengths. Packed files inside packed files.
+- Every sound, slowed, cut and as WAV, against a model, which found the bug below. A WAV on either side of its limit, a text of 4.4 GB, and 4.5 GB through pipes.
+- 1,080 files packed by d1b370d, from before there were holds. All play and show as they did.
+- 12,000 patterns meant to be slow. None was slower than item 8 above, and unpacking was far faster on the slowest.
+- Real permissions, as root without its capabilities: read-only, unreadable and other owners' files, and read-only, unlistable and sticky folders. Item 2 above is real: another owner's file was removed while it was open for writing, with exit code 0.
+- Plain `pack` and `unpack` with failing reads and writes, and with the input cut, added to, overwritten, replaced or removed. Closed, full and non-blocking streams, standard input partway through a file, limits on open files and file size, and 16 saves to one name at once. Power cuts still weren't tried.
+
+### Bugs
+**1. `make --bits` changes the end of static when it cuts it.** This is minor: it only affects made-up sounds, and they still pack and unpack exactly.
+
+    anc make static --format text -o - | head -c 16    # 1001100111101100
+    anc make static --format text --bits 16 -o -       # 1111001010110100
+    anc make static --format text --bits 8 -o -        # 10110100
+
+- **The right answer** is the start of the whole sound, so `1001100111101100` and `10011001`. README.md says that `--bits` cuts a sound to a length, and NOTES.md that a sound and a seed always give the same bits.
+- **The program** exits with 0, and up to 63 of the last bits aren't the sound's. That happens at 3,882 of the 4,001 lengths from 0 to 4,000. It happens with `--hold` too, and when `attract` is cut during its static, as by `--bits 135423`. The other eight sounds were cut correctly at 1,000 lengths each.
+
+### For the owner to decide
+NOTES.md or README.md already allows the first four.
+1. **A pipe whose first command fails replaces the output with an empty recording.** If x.anc has lost its last byte, `anc unpack x.anc -o - | anc pack - -o x.anc` says that it's truncated, but exits with 0 and leaves 9 bytes that play nothing. The damaged file still had all of its stretches. That's the natural way to repack an old file now that there are holds.
+2. **A file of 18 bytes can fill the disk, and Ctrl-C doesn't give the room back.** `414e43310901d800000000000000a751e9da` is 2^59 bits of silence. Interrupting its `unpack` after two seconds left a hidden `.saving~` file of 4.1 GB, which only another save to the same output removes.
+3. **`--remove` gives no warning when the output's folder can't be synced.** With OUT in another folder, of mode 333, that sync failed, and FILE was removed with exit code 0. The packed file itself was synced. It does warn of the harmless case, where the removal can't be synced.
+4. **Notes of under 56 ticks fall apart once they're slowed.** `laser --hold 20` is 22 square waves and a rest, but packs to 227 stretches in 632 bytes, against 23 in 138 unslowed.
+5. **`--remove` removes a write-protected FILE** (mode 444) without a word, though a write-protected OUT is refused. An archivist may have protected the originals against just that.
+6. **Does "no sound packs larger than it did" cover a repeated sound?** It holds at each sound's own length, for seeds 0 to 99. But `make coin --bits 10000000` packs to 20,007 bytes, against 19,548 before there were holds.
