@@ -3,6 +3,7 @@ import codec
 import file_details
 import random
 import sim
+import unix
 import server/scenarios {
   CommandResult, check_all_or_nothing, check_concurrent, read_file, read_file_bytes, run_command,
   write_file,
@@ -490,5 +491,26 @@ test "two runs that remove one recording don't lose it" with scenarios {
     }
 
     panic("some of its file operations weren't tried")
+  })
+}
+
+// The first instant of 2001, and a bit.
+const long_ago = system.FileTime { seconds: 978_307_200, subsecond_nanos: 123 }
+
+fn metadata_of(path: Path) -> unix.Metadata {
+  scenarios.main_host().run_function(() => {
+    file_details.metadata(path, follow: false) else panic("{path} is missing")
+  })
+}
+
+test "--remove keeps a private recording private, and keeps its date" with scenarios {
+  with_tool(() => {
+    scenarios.main_host().run_function(() => {
+      file_details.chmod("in", 0o600)
+      file_details.set_times("in", long_ago, long_ago)
+    })
+
+    expect run_command("pack in -o packed --remove") == CommandResult {}
+    expect metadata_of("packed").mode == 0o600 and metadata_of("packed").modified == long_ago
   })
 }
