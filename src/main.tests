@@ -453,8 +453,11 @@ test "a recording that can't be removed leaves the output as it was" with scenar
 
 // /tmp is another disk, so a sync of one file's folder does nothing for the other's.
 test "whatever fails, --remove leaves the recording or its packed file" with scenarios {
-  out = each("old", "/tmp/new")
+  path: Path = if each(true, false) { "old" } else { "/tmp/new" }
+  out = path.display()
   with_tool(() => {
+    set_details("in", private_capture)
+    scenarios.main_host().run_function(() => io.sync("in"))
     earlier = read_file_bytes(out)
     ended = simulate(() => run_command("pack in -o {out} --remove"))
     if ended.exit_code == 2 { expect read_file("in") == sample }
@@ -462,6 +465,7 @@ test "whatever fails, --remove leaves the recording or its packed file" with sce
     scenarios.power_loss()
     is_packed = read_file_bytes(out) == packed_sample()
     expect is_packed or (read_file("in") == sample and read_file_bytes(out) == earlier)
+    if is_packed { expect details_of(path) == private_capture }
     if ended.exit_code == 0 {
       // It warns if the recording may come back, though a second fault can lose the warning.
       has_warned = Stderr.write.calls.size > 0
@@ -497,20 +501,110 @@ test "two runs that remove one recording don't lose it" with scenarios {
 // The first instant of 2001, and a bit.
 const long_ago = system.FileTime { seconds: 978_307_200, subsecond_nanos: 123 }
 
-fn metadata_of(path: Path) -> unix.Metadata {
+// What a file has besides its bytes.
+data Details { mode: Int, modified: system.FileTime, user: Int = 0, group: Int = 0 }
+
+const private_capture = Details { mode: 0o600, modified: long_ago }
+
+fn details_of(path: Path) -> Details? {
+  found = try scenarios.main_host().run_function(() => file_details.metadata(path, follow: false))
+  Details { mode: found.mode, modified: found.modified, user: found.user, group: found.group }
+}
+
+fn set_details(path: Path, details: Details) {
   scenarios.main_host().run_function(() => {
-    file_details.metadata(path, follow: false) else panic("{path} is missing")
+    file_details.chown(path, details.user, details.group)
+    file_details.chmod(path, details.mode)
+    file_details.set_times(path, details.modified, details.modified)
   })
 }
 
 test "--remove keeps a private recording private, and keeps its date" with scenarios {
   with_tool(() => {
-    scenarios.main_host().run_function(() => {
-      file_details.chmod("in", 0o600)
-      file_details.set_times("in", long_ago, long_ago)
+    set_details("in", private_capture)
+    expect run_command("pack in -o packed --remove") == CommandResult {}
+    expect details_of("packed") == private_capture
+  })
+}
+
+// Root can give a file any group. This user is in group 0 alone.
+const ordinary_user = 1000
+
+test "the packed file takes the recording's permissions, date and group" (
+  drawn_mode: u16,
+  seconds: u32,
+  old_mode: u16?,
+) with scenarios {
+  (user, group) = (each(0, ordinary_user), each(0, 50))
+  (mode, modified) = ((Int(drawn_mode) & 0o7777) | 0o400, system.FileTime.from_seconds(seconds, 5))
+  with_tool(() => {
+    set_details("in", Details { mode, modified, user: ordinary_user, group })
+    if old_mode is some(drawn) {
+      write_file("out", "precious")
+      set_details("out", Details { mode: (Int(drawn) & 0o777) | 0o600, modified: long_ago, user })
+    }
+
+    scenarios.main_host().edit_disk((edit disk) => { disk.user = user })
+    expect run_command("pack in -o out --remove") == CommandResult {}
+    expect details_of("out")
+      == if user == 0 or group == 0 {
+        Details { mode: mode & 0o777, modified, user, group }
+      } else {
+        Details { mode: mode & (0o707 | ((mode & 7) << 3)), modified, user }
+      }
+  })
+}
+
+test "nobody else can read any of a private recording while it's packed" with scenarios {
+  out = each("old", "new")
+  for operation in 1..200 {
+    var is_over = false
+    with_tool(() => {
+      set_details("in", private_capture)
+      (_, paused) = sim.pause_at_file_operation(
+        operation,
+        1m,
+        () => run_command("pack in -o {out} --remove"),
+        _ => for name in scenarios.main_host().run_function(() => io.list_names(".")) {
+          if read_file_bytes(name) is some(bytes) and bytes.starts_with("ANC1") {
+            expect details_of("./{name}")?.mode == 0o600
+          }
+        },
+      )
+
+      is_over = paused is none
     })
 
-    expect run_command("pack in -o packed --remove") == CommandResult {}
-    expect metadata_of("packed").mode == 0o600 and metadata_of("packed").modified == long_ago
+    if is_over { return }
+  }
+
+  panic("some of its file operations weren't tried")
+}
+
+test "if the permissions or the date can't be set, both files stay as they were" with scenarios {
+  out = each("old", "new")
+  with_tool(() => {
+    set_details("in", private_capture)
+    earlier = (read_file_bytes(out), details_of("./{out}"))
+    match each(0..3) {
+      0 => scenarios.main_host().edit_disk((edit disk) => { disk.fixed_mode = 0o644 })
+      1 => for _ in 0..9 { unix.FileControl.chmod_in.answer_next(:failed(:denied)) }
+      else => unix.FileControl.set_times_in.answer_next(:failed(:denied))
+    }
+
+    expect run_command("pack in -o {out} --remove").exit_code == 2
+    expect (read_file_bytes(out), details_of("./{out}")) == earlier
+    expect read_file("in") == sample and details_of("in") == private_capture
+  })
+}
+
+test "without --remove, and in unpack, the output takes nothing from the input" with scenarios {
+  with_tool(() => {
+    set_details("in", private_capture)
+    expect run_command("pack in -o packed") == CommandResult {}
+    expect details_of("packed") is some(out) and out.mode == 0o644 and out.modified != long_ago
+    set_details("packed", private_capture)
+    expect run_command("unpack packed -o back") == CommandResult {}
+    expect details_of("back") is some(back) and back.mode == 0o644 and back.modified != long_ago
   })
 }
