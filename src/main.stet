@@ -9,6 +9,7 @@ import ./divider { Hold }
 import ./envelope
 import ./excerpt { Sequence }
 import ./formats { Format }
+import ./heir
 import ./listing
 import ./packing
 import ./removal { Removal }
@@ -26,6 +27,7 @@ claim never uses files except [
   file_changes.save_by_writer,
   file_changes.Writer.add,
   file_changes.Writer.rewrite,
+  heir.save,
   removal.check_removable,
   Removal.finish,
   system.Disk.lock,
@@ -144,10 +146,7 @@ fn warn_of_padding(format: Format, size: Count) {
 fn pack(file: cli.FileOrDash, options: Pack) {
   // A removal is planned before its input is read, and finished after its output is synced.
   claim before Removal.plan(_, _) { open_recording never called }
-  claim before Removal.finish(plan) {
-    file_changes.save_by_writer(path: plan.output, durable: true) returned _
-  }
-
+  claim before Removal.finish(plan) { heir.save(path: plan.output) returned _ }
   claim before Removal.finish(plan) { file.path() is some(path) and plan.input.bytes == path.bytes }
   claim if succeeds and options.remove { Removal.finish returned _ }
 
@@ -183,12 +182,18 @@ fn save_packed(recording: Sequence, path: Path, likely_size: Size, planned: Remo
 }
 
 fn try_to_save(recording: Sequence, path: Path, likely_size: Size, planned: Removal?) {
-  file_changes.save_by_writer(path, (edit writer) => {
-    writer = packing.pack_onto(recording, writer.take(), likely_size).into_writer()
+  if planned is some(plan) {
+    plan.save((edit writer) => pack_onto(recording, edit writer, likely_size))
+  } else {
+    file_changes.save_by_writer(
+      path,
+      (edit writer) => pack_onto(recording, edit writer, likely_size),
+    )
+  }
+}
 
-    // It's best to find a change while the old output is still in place.
-    if planned is some(plan) { plan.check_unchanged() }
-  })
+fn pack_onto(recording: Sequence, edit writer: file_changes.Writer, likely_size: Size) {
+  writer = packing.pack_onto(recording, writer.take(), likely_size).into_writer()
 }
 
 fn open_packed(file: cli.FileOrDash) -> unpacking.Packed {

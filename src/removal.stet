@@ -1,7 +1,9 @@
 // Removes a recording once it's packed. The packed file is then the only copy.
+import file_changes { Writer }
 import file_details
 import io
 import unix { FileControl, FileInfo, Metadata }
+import ./heir
 import ./source
 
 pub table Refusal | message: Str {
@@ -68,7 +70,7 @@ fn check_no_writer(input: Path) {
 
 // Fails unless the input's name still leads to what was packed. A Source can't tell, since it goes
 // by the open file, and lets go of one that it has read whole.
-pub fn Removal.check_unchanged(self) {
+fn Removal.check_unchanged(self) {
   check_no_writer(@input)
   now = file_details.metadata(@input, follow: false) else fail source.Changed {}
   is_same = now.device == @seen.device
@@ -79,16 +81,20 @@ pub fn Removal.check_unchanged(self) {
   if not is_same { fail source.Changed {} }
 }
 
+// Saves the packed file that `fill` writes, with the recording's permissions and date.
+pub fn Removal.save<E>(self, fill: fn(edit Writer) fails E | io.Error) {
+  heir.save(@output, :writable, file_details.open_regular_file(@input), (edit writer) => {
+    fill(edit writer)
+
+    // It's best to find a change while the old output is still in place.
+    @check_unchanged()
+  })
+}
+
 // Call this once the packed file has been saved and synced. If the input has to stay, the output is
 // put back as it was. Once the input has gone, nothing counts as a failure.
 pub fn Removal.finish(self) {
-  claim never uses files except [
-    files.read,
-    io.remove,
-    io.sync_parent,
-    io.save_with,
-    file_details.set_times,
-  ]
+  claim never uses files except [files.read, io.remove, io.sync_parent, heir.save, Writer.add]
 
   // The packed file is only given up in a run that fails, and that has just seen the input.
   claim before Removal.put_back(_) { last io.stat_no_follow(@input) returned some(_) }
@@ -132,9 +138,8 @@ fn Removal.undo_unless_gone(self) -> Bool {
 
 fn Removal.put_back(self) {
   if @old_output is some(file) {
-    was = file_details.metadata_of(file)
-    io.save_with(@output, add => file.read_with(add))
-    file_details.set_times(@output, was.modified, was.accessed)
+    // The packed file is write-protected if the recording is.
+    heir.save(@output, :read_only, file, (edit writer) => file.read_with(part => writer.add(part)))
   } else {
     io.remove(@output)
   }

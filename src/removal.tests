@@ -6,21 +6,24 @@ with Fs, Disk, FileInfo, FileControl = FakeDisk.new()
 // Returns a removal whose packed file has been saved.
 fn saved_to(output: Path) -> Removal {
   io.save("in", "recording")
+  file_details.chmod("in", 0o444)
   plan = Removal.plan("in", output)
   _ = tasks.sleep(1s)
-  io.save(plan.output, "packed")
+  plan.save((edit writer) => writer.add("packed"))
   plan
 }
 
-test "if the removal fails, the old output is put back with its mode and time" {
+test "if the removal fails, the old output is put back with its mode, group and time" {
   io.save_private("out", "precious")
+  file_details.chown("out", none, 50)
   was = io.stat("out")?.modified
+  _ = tasks.sleep(1s)
   plan = saved_to("out")
   Fs.remove.answer_next(:failed(:denied))
   expect plan.finish() fails io.Error { reason: :denied, .. }
   expect io.read_text("in") == "recording" and io.read_text("out") == "precious"
   now = file_details.metadata_of(io.open("out"))
-  expect now.mode == 0o600 and now.modified == was
+  expect now.mode == 0o600 and now.group == 50 and now.modified == was
 }
 
 test "if the removal fails, a new output is removed, but not a link to it" {
@@ -34,6 +37,7 @@ test "if the removal fails, a new output is removed, but not a link to it" {
 test "an output that can't be put back is reported" {
   io.save("out", "precious")
   plan = saved_to("out")
+  file_details.chmod("in", 0o644)
   io.save("in", "another")
   Fs.free_bytes = 0
   expect plan.finish() fails NotUndone { .. }

@@ -51,3 +51,14 @@ done
 exec 3>> captures/raw
 expect_refusal "open for writing" captures/raw -o refused 3>&-
 exec 3>&-
+
+# The packed file takes the recording's permissions and date, whatever the umask and the old output.
+umask 027
+for mode in 600 666 444; do
+  cp original dated
+  chmod "$mode" dated
+  touch -t 200101020304 dated stamp
+  "$PROGRAM" pack dated -o heir --remove
+  [ -n "$(find heir -perm "$mode" ! -newer stamp)" ] || fail "mode $mode: $(ls -l heir)"
+  [ -z "$(find stamp -newer heir)" ] || fail "mode $mode: the packed file is too old"
+done

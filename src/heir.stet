@@ -1,0 +1,94 @@
+// Saves a file that stands in for another, with that one's permissions, group and date.
+//
+// std's saves can't set those until the file has its name, and by then anyone may have read it. So
+// this takes the steps of a save itself.
+import file_changes { Writer }
+import file_details
+import io
+import system { Disk, OpenFile, Overwrite }
+import unix { Metadata }
+
+// FAT keeps a time to the nearest two seconds, and other disks are finer.
+const coarsest_seconds = 2
+
+// The file is durable when this returns. `fill` writes its contents.
+pub fn save<E>(
+  path: Path,
+  overwrite: Overwrite,
+  model: io.File,
+  fill: fn(edit Writer) fails E | io.Error,
+) {
+  // Nothing is written until the permissions are set, and the file takes its name only when it's
+  // complete.
+  claim before file_changes.write_from(_, _, _) { give_permissions returned _ }
+  claim before give_date(_, _) { file_changes.write_from returned _ }
+  claim before Disk.sync(_, _) { give_date returned _ }
+  claim before Disk.publish(_, _, _) { last Disk.sync(_, true) returned :done }
+  claim before io.sync_parent(_) { Disk.publish returned :done }
+  claim if succeeds { io.sync_parent(path) returned _ }
+
+  was = file_details.metadata_of(model)
+  folder = folder_of(path)
+  draft = draft_in(folder, path, overwrite)
+  {
+    give_permissions(draft, model, was)
+    file_changes.write_from(draft, 0, fill)
+    give_date(draft, was)
+    if Disk.sync(draft.handle, true) is :failed(reason) { fail draft.error(reason) }
+    match Disk.publish(draft.handle, false, false) {
+      :done => {}
+      :failed(reason) => fail draft.error(reason)
+      else => fail draft.error(:other)
+    }
+  } catch e {
+    _ = Disk.unlink(draft.handle)
+    fail e
+  }
+
+  io.sync_parent(path)
+}
+
+// The handle is good for this one name, so the program's limits needn't list the folder.
+fn folder_of(path: Path) -> OpenFile {
+  match Disk.open_to_change(:path(path)) {
+    :ok(folder) => folder
+    :failed(reason) => fail io.error(path, reason)
+  }
+}
+
+fn draft_in(folder: OpenFile, path: Path, overwrite: Overwrite) -> io.File {
+  name = path.name() else fail io.error(path, :invalid)
+  match Disk.draft(folder, name.bytes, overwrite, 0o600) {
+    :ok(handle) => io.File.of(handle, path.display())
+    :failed(reason) => fail io.error(path, reason)
+  }
+}
+
+fn give_permissions(draft: io.File, model: io.File, was: Metadata) {
+  owner = file_details.metadata_of(draft).user
+
+  // This copies any access list too, without which the group's bits would mean something else. For
+  // root it also copies the owner, which is taken back.
+  _ = file_details.copy_permissions(model, draft)
+  now = file_details.metadata_of(draft)
+  if now.user != owner { file_details.set_metadata(draft, user: owner) }
+
+  mode = if now.group == was.group { was.mode & 0o777 } else { for_another_group(was.mode) }
+  file_details.set_metadata(draft, mode: mode)
+
+  // Some disks ignore what they can't store.
+  if file_details.metadata_of(draft).mode != mode { fail draft.error(:unsupported) }
+}
+
+// The group gets no more rights than everyone else.
+fn for_another_group(mode: Int) -> Int { mode & (0o707 | ((mode & 0o007) << 3)) }
+
+fn give_date(draft: io.File, was: Metadata) {
+  file_details.set_metadata(draft, modified: was.modified, accessed: was.accessed)
+
+  // A disk keeps the nearest time that it can, which may be years off.
+  kept = file_details.metadata_of(draft).modified
+  if (i128(kept.seconds) - i128(was.modified.seconds)).abs() > coarsest_seconds {
+    fail draft.error(:unsupported)
+  }
+}
