@@ -608,3 +608,31 @@ test "without --remove, and in unpack, the output takes nothing from the input" 
     expect details_of("back") is some(back) and back.mode == 0o644 and back.modified != long_ago
   })
 }
+
+test "a run that fails doesn't take away the packed file of one that succeeded" with scenarios {
+  out = each("old", "new")
+  for operation in 1..200 {
+    var is_over = false
+    with_tool(() => {
+      (first, paused) = sim.pause_at_file_operation(
+        operation,
+        1m,
+        () => run_command("pack in -o {out} --remove"),
+        _ => {
+          second = run_command("pack in -o {out} --remove")
+          if second.exit_code == 0 { write_file("in", "another capture") }
+          second
+        },
+      )
+
+      is_over = paused is none
+      if paused?.exit_code == 0 and first.exit_code != 0 {
+        expect read_file_bytes(out) == packed_sample()
+      }
+    })
+
+    if is_over { return }
+  }
+
+  panic("some of its file operations weren't tried")
+}
