@@ -3,6 +3,7 @@ import codec
 import file_details
 import random
 import sim
+import tasks
 import unix
 import server/scenarios {
   CommandResult, check_all_or_nothing, check_concurrent, read_file, read_file_bytes, run_command,
@@ -555,30 +556,40 @@ test "the packed file takes the recording's permissions, date and group" (
   })
 }
 
-test "nobody else can read any of a private recording while it's packed" with scenarios {
-  out = each("old", "new")
-  for operation in 1..200 {
-    var is_over = false
-    with_tool(() => {
-      set_details("in", private_capture)
-      (_, paused) = sim.pause_at_file_operation(
-        operation,
-        1m,
-        () => run_command("pack in -o {out} --remove"),
-        _ => for name in scenarios.main_host().run_function(() => io.list_names(".")) {
-          if read_file_bytes(name) is some(bytes) and bytes.starts_with("ANC1") {
-            expect details_of("./{name}")?.mode == 0o600
-          }
-        },
-      )
-
-      is_over = paused is none
-    })
-
-    if is_over { return }
+// Tries a scene on a new machine with each step's number in turn, until it says that the command
+// has no such step.
+fn at_each_step(scene: fn(Int) -> Bool) {
+  for step in 1..200 {
+    var was_reached = false
+    with_tool(() => { was_reached = scene(step) })
+    if not was_reached { return }
   }
 
   panic("some of its file operations weren't tried")
+}
+
+// Every simulated machine has a folder called data.
+fn names() -> List<Text> {
+  scenarios.main_host().run_function(() => io.list_names(".")).filter(name => name != "data")
+}
+
+test "nobody else can read any of a private recording while it's packed" with scenarios {
+  out = each("old", "new")
+  at_each_step(step => {
+    set_details("in", private_capture)
+    (_, paused) = sim.pause_at_file_operation(
+      step,
+      1m,
+      () => run_command("pack in -o {out} --remove"),
+      _ => for name in names() {
+        if read_file_bytes(name) is some(bytes) and bytes.starts_with("ANC1") {
+          expect details_of("./{name}")?.mode == 0o600
+        }
+      },
+    )
+
+    paused is not none
+  })
 }
 
 test "if the permissions or the date can't be set, both files stay as they were" with scenarios {
@@ -611,28 +622,114 @@ test "without --remove, and in unpack, the output takes nothing from the input" 
 
 test "a run that fails doesn't take away the packed file of one that succeeded" with scenarios {
   out = each("old", "new")
-  for operation in 1..200 {
-    var is_over = false
-    with_tool(() => {
-      (first, paused) = sim.pause_at_file_operation(
-        operation,
-        1m,
-        () => run_command("pack in -o {out} --remove"),
-        _ => {
-          second = run_command("pack in -o {out} --remove")
-          if second.exit_code == 0 { write_file("in", "another capture") }
-          second
-        },
-      )
+  at_each_step(step => {
+    (first, paused) = sim.pause_at_file_operation(
+      step,
+      1m,
+      () => run_command("pack in -o {out} --remove"),
+      _ => {
+        second = run_command("pack in -o {out} --remove")
+        if second.exit_code == 0 { write_file("in", "another capture") }
+        second
+      },
+    )
 
-      is_over = paused is none
-      if paused?.exit_code == 0 and first.exit_code != 0 {
-        expect read_file_bytes(out) == packed_sample()
-      }
+    if paused?.exit_code == 0 and first.exit_code != 0 {
+      expect read_file_bytes(out) == packed_sample()
+    }
+
+    paused is not none
+  })
+}
+
+// Each way for a run to share a name with `pack in -o out`.
+table Rival    | input: Str | output: Str {
+  same_names   | "in"       | "out"
+  same_input   | "in"       | "elsewhere"
+  same_output  | "other"    | "out"
+  linked       | "other"    | "link"
+  to_its_input | "other"    | "in"
+  from_its_out | "out"      | "elsewhere"
+  reversed     | "out"      | "in"
+}
+
+fn every_file() -> List<(Text, List<u8>?)> { names().map(name => (name, read_file_bytes(name))) }
+
+// Whether a recording is still in its own file, or is packed in another, perhaps more than once.
+fn is_kept(recording: [u8]) -> Bool {
+  once = samples.packed_bytes(recording, 8 * recording.size)
+  forms = [copy recording, samples.packed_bytes(once, 8 * once.size), once]
+  every_file().any(((_, bytes)) => bytes is some(found) and forms.has(found))
+}
+
+test "whenever a second run comes, it's refused and changes nothing, or nothing of it is lost"
+    with scenarios {
+  set_time_limit(120s)
+  (rival, has_old_output) = (each(Rival.all), each(true, false))
+  at_each_step(step => {
+    write_file("other", "another recording")
+    if has_old_output { write_file("out", "an older recording") }
+    scenarios.main_host().run_function(() => file_details.make_symlink("out", "link"))
+    (first, paused) = sim.pause_at_file_operation(
+      step,
+      1m,
+      () => run_command("pack in -o out --remove"),
+      _ => {
+        (earlier, recording) = (every_file(), read_file_bytes(rival.input))
+        second = run_command("pack {rival.input} -o {rival.output} --remove")
+        if second.exit_code != 0 {
+          expect second.exit_code == 2 and every_file() == earlier
+          return none
+        }
+
+        if rival.output != "in" { write_file("in", "a new capture") }
+        recording
+      },
+    )
+
+    if paused is some(some(recording)) {
+      // A first run that hadn't looked at anything yet replaces its output, as any later run does.
+      is_replaced = first.exit_code == 0 and rival.output is "out" | "link"
+      expect is_replaced or is_kept(recording)
+      if rival.output != "in" { expect is_kept("a new capture") }
+    } else {
+      expect first == CommandResult {} and read_file_bytes("out") == packed_sample()
+    }
+
+    paused is not none
+  })
+}
+
+test "of three runs at once, just one removes the recording" with scenarios {
+  with_tool(() => {
+    ended = simulate(only: [:slow], () => {
+      tasks.map([1, 2, 3], _ => run_command("pack in -o old --remove").exit_code)
     })
 
-    if is_over { return }
-  }
+    expect ended.sorted() == [0, 2, 2]
+    expect names() == ["old"] and read_file_bytes("old") == packed_sample()
+  })
+}
 
-  panic("some of its file operations weren't tried")
+test "a run doesn't hold up one with other names, or any run once it's killed" with scenarios {
+  at_each_step(step => {
+    write_file("other", sample)
+    (_, paused) = sim.pause_at_file_operation(
+      step,
+      1m,
+      () => run_command("pack in -o out --remove"),
+      caller => {
+        began = Clock.monotonic()
+        expect run_command("pack other -o elsewhere --remove") == CommandResult {}
+        expect Clock.monotonic() - began < 1s
+        sim.kill(caller)
+      },
+    )
+
+    if paused is none { return false }
+    write_file("in", sample)
+    expect run_command("pack in -o out --remove") == CommandResult {}
+    expect names() == ["elsewhere", "old", "out"]
+    true
+  })
 }
