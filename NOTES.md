@@ -16,6 +16,7 @@
 9. The files that I've already packed still play, and show as they did.
 10. When `pack --remove` exits with 0, the packed file is there and FILE is gone.
 11. Without `--remove`, no command removes its input.
+12. Once a `--remove` run exits with 0, no failing run removes its packed file or puts an older file in its place, whatever the timing.
 
 ## Other rules
 - A stretch of at least 400 ticks is stored as one stretch, wherever it lies. Its ticks are counted at the hold of its shortest register. A neighbouring register or silence may take samples at its ends that it also plays. A recording that's nothing else packs to one stretch, in at most 48 bytes.
@@ -39,7 +40,9 @@
 - If those permissions or times can't be set, the command stops with exit code 2. So it does on a disk that keeps another mode instead, as exFAT may, or a date that's over two seconds off.
 - With `--remove`, a FILE of any size that's written to, replaced or has its metadata changed during the pack is kept, with exit code 2. So is one that's open for writing, which only Linux tells, and only to its owner or root. A change in the instant between the last look and the removal is missed.
 - If FILE turns out to have to stay after OUT was saved, a new OUT is removed, and an old one is put back as a copy, with its permissions, group and modification time. If that fails too, the message says so.
-- Two runs of `--remove` with the same FILE and OUT don't take turns. Either may stop with exit code 2, and nothing is lost unless FILE also changes meanwhile, or just one of them is refused the removal. Then one could replace the other's packed file.
+- While a `--remove` run is using a name as its FILE or its OUT, another that would use it as either is refused with exit code 2, and changes nothing. Runs on other names go ahead, even in the same folder, and a killed run holds nothing.
+- That's for runs on one machine, and goes by how the last part of the name is spelled, once links are followed. Commands without `--remove` neither wait nor are refused.
+- A name can't be held in a folder that the user may not read. So there `--remove` saves only to a new OUT, and exits with 2 if the name is taken.
 - An input file of over 64 KB is read in pieces, so it shouldn't be written to meanwhile. If it's written to or added to during `pack`, or `unpack` or `show` finds that a part has changed, the command stops with exit code 2. An output file is then left as it was, but `unpack` may already have sent the earlier part down a pipe.
 - `pack` goes by the file's size and modification time. So it misses a write that changes neither, such as one through a memory mapping, or one that was already under way when it opened the file. It may then save a mix of old and new, or stop with exit code 101 and save nothing.
 - A text, a smaller file and a file on standard input are read whole, and read again if they're rewritten meanwhile.

@@ -49,7 +49,7 @@ pub fn save<E>(
 }
 
 // The handle is good for this one name, so the program's limits needn't list the folder.
-fn folder_of(path: Path) -> OpenFile {
+pub fn folder_of(path: Path) -> OpenFile {
   match Disk.open_to_change(:path(path)) {
     :ok(folder) => folder
     :failed(reason) => fail io.error(path, reason)

@@ -13,6 +13,7 @@ import ./heir
 import ./listing
 import ./packing
 import ./removal { Removal }
+import ./reservation
 import ./sealer
 import ./section
 import ./source { Source }
@@ -27,6 +28,7 @@ claim never uses files except [
   file_changes.save_by_writer,
   file_changes.Writer.add,
   file_changes.Writer.rewrite,
+  heir.folder_of,
   heir.save,
   removal.check_removable,
   Removal.finish,
@@ -150,8 +152,8 @@ fn pack(file: cli.FileOrDash, options: Pack) {
   claim before Removal.finish(plan) { file.path() is some(path) and plan.input.bytes == path.bytes }
   claim if succeeds and options.remove { Removal.finish returned _ }
 
-  planned = if options.remove { Removal.plan(file.path(), options.out.path()) } else { none }
   check_distinct(file.path(), options.out.path())
+  planned = if options.remove { Removal.plan(file.path(), options.out.path()) } else { none }
   _protection = source.protect_leftover(file.path())
   recording = open_recording(file, options)
   write_packed(recording, options.out, planned) catch section.Mismatch(_) {
@@ -275,6 +277,7 @@ fn main() -> u8 {
       removal.NotUndone(failed) => {
         report(2, "the input wasn't removed, and the output couldn't be put back: {failed.cause}")
       }
+      reservation.Taken(taken) => report(2, "another run of --remove is using {taken.name}")
       Misuse(misuse) => report(2, misuse.message)
       io.Error(error) => report(2, "{error}")
     }

@@ -702,7 +702,7 @@ test "whenever a second run comes, it's refused and changes nothing, or nothing 
 
 test "of three runs at once, just one removes the recording" with scenarios {
   with_tool(() => {
-    ended = simulate(only: [:slow], () => {
+    ended = simulate(only: [], () => {
       tasks.map([1, 2, 3], _ => run_command("pack in -o old --remove").exit_code)
     })
 
@@ -731,5 +731,25 @@ test "a run doesn't hold up one with other names, or any run once it's killed" w
     expect run_command("pack in -o out --remove") == CommandResult {}
     expect names() == ["elsewhere", "old", "out"]
     true
+  })
+}
+
+test "in a folder that can't be read, --remove saves only to a name that's still free"
+    with scenarios {
+  at_each_step(step => {
+    write_file("other", "another recording")
+    scenarios.main_host().run_function(() => file_details.make_folder("drop", 0o333))
+    (first, paused) = sim.pause_at_file_operation(
+      step,
+      1m,
+      () => run_command("pack in -o drop/out --remove"),
+      _ => run_command("pack other -o drop/out --remove"),
+    )
+
+    second = paused else run_command("pack other -o drop/out --remove")
+    expect [first.exit_code, second.exit_code].sorted() == [0, 2]
+    expect read_file("in") == sample or read_file_bytes("drop/out") == packed_sample()
+    expect (read_file("other") is none) == (second.exit_code == 0)
+    paused is not none
   })
 }

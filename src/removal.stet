@@ -2,8 +2,10 @@
 import file_changes { Writer }
 import file_details
 import io
+import system
 import unix { FileControl, FileInfo, Metadata }
 import ./heir
+import ./reservation { Reservation }
 import ./source
 
 pub table Refusal | message: Str {
@@ -11,6 +13,7 @@ pub table Refusal | message: Str {
   odd_input       | "--remove needs FILE to be an ordinary file"
   odd_output      | "--remove needs the output to be an ordinary file"
   being_written   | "--remove won't remove a file that's open for writing"
+  drop_folder     | "--remove won't replace a file in a folder that it can't lock"
 }
 
 // The input wasn't removed, but the output may be the packed file.
@@ -21,18 +24,30 @@ pub type Removal {
   pub readonly output: Path,  // after any symbolic links
   seen: Metadata,             // the input's, from before it was read
   old_output: io.File?,       // kept open, so that it can be read after it's replaced
+
+  // No other run of --remove can use either name until this one ends.
+  input_name: Reservation?,
+  output_name: Reservation?,
 }
 
 // Call this before the recording is read. It changes nothing.
 pub fn Removal.plan(from: Path?, to: Path?) -> Removal {
+  // The file that a failure would put back is never older than another run's packed file.
+  claim before io.exists(path) { reservation.reserve(path) returned _ }
+  claim if succeeds {
+    reservation.reserve(result.input) returned _ and reservation.reserve(result.output) returned _
+  }
+
   input = from else fail Refusal.standard_stream
   output = ordinary_output(to else fail Refusal.standard_stream)
   seen = file_details.metadata(input, follow: false) else fail io.error(input, :missing)
   if seen.kind is not :file { fail Refusal.odd_input }
   check_no_writer(input)
   check_removable(input)
+  (input_name, output_name) = (reservation.reserve(input), reservation.reserve(output))
   old_output = if io.exists(output) { io.open(output) } else { none }
-  Removal { input, output, seen, old_output }
+  if output_name is none and old_output is not none { fail Refusal.drop_folder }
+  Removal { input, output, seen, old_output, input_name, output_name }
 }
 
 // Removing a file as if it were a folder always fails. But Linux first makes the checks that a real
@@ -83,7 +98,9 @@ fn Removal.check_unchanged(self) {
 
 // Saves the packed file that `fill` writes, with the recording's permissions and date.
 pub fn Removal.save<E>(self, fill: fn(edit Writer) fails E | io.Error) {
-  heir.save(@output, :writable, file_details.open_regular_file(@input), (edit writer) => {
+  // A name that isn't reserved may have been given to another run's packed file by now.
+  overwrite: system.Overwrite = if @output_name is none { :nothing } else { :writable }
+  heir.save(@output, overwrite, file_details.open_regular_file(@input), (edit writer) => {
     fill(edit writer)
 
     // It's best to find a change while the old output is still in place.
@@ -129,7 +146,7 @@ fn Removal.remove_input(self) {
   io.remove(@input, durable: false)
 }
 
-// If something else has removed the input, such as a second run, the packed file has to stay.
+// If something else has removed the input, the packed file has to stay.
 fn Removal.undo_unless_gone(self) -> Bool {
   if io.stat_no_follow(@input) is none { return false }
   @put_back()

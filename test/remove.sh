@@ -62,3 +62,23 @@ for mode in 600 666 444; do
   [ -n "$(find heir -perm "$mode" ! -newer stamp)" ] || fail "mode $mode: $(ls -l heir)"
   [ -z "$(find stamp -newer heir)" ] || fail "mode $mode: the packed file is too old"
 done
+
+# Of several runs at once, one succeeds, and the others change nothing.
+for _ in 1 2 3 4 5; do
+  cp original captures/raw
+  runs= codes=
+  for _ in 1 2 3 4; do
+    "$PROGRAM" pack captures/raw -o archive/packed --remove 2> /dev/null &
+    runs="$runs $!"
+  done
+
+  for run in $runs; do
+    code=0
+    wait "$run" || code=$?
+    codes="$codes $code"
+  done
+
+  [ "$(printf '%s\n' $codes | sort | tr -d '\n')" = 0222 ] || fail "the runs exited with$codes"
+  [ "$(ls -A captures)$(ls -A archive)" = packed ] || fail "other files were left"
+  cmp expected archive/packed
+done
