@@ -753,3 +753,14 @@ test "in a folder that can't be read, --remove saves only to a name that's still
     paused is not none
   })
 }
+
+test "--remove refuses a --bits that would drop a set bit" with scenarios {
+  with_tool(() => {
+    write_file("hum.raw", "UUUQ")
+    refused = run_command("pack hum.raw --bits 28 --remove -o hum.anc")
+    expect refused.exit_code == 2 and refused.stdout == "" and refused.stderr.contains("--remove")
+    expect read_file("hum.raw") == "UUUQ" and read_file("hum.anc") is none
+    expect run_command("pack hum.raw --bits 32 --remove -o hum.anc") == CommandResult {}
+    expect run_command("unpack hum.anc -o -") == CommandResult { stdout: "UUUQ" }
+  })
+}
