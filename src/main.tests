@@ -764,3 +764,27 @@ test "--remove refuses a --bits that would drop a set bit" with scenarios {
     expect run_command("unpack hum.anc -o -") == CommandResult { stdout: "UUUQ" }
   })
 }
+
+// A recording of over 64 KB is read in pieces.
+test "a recording that's removed unpacks to the very same bytes, whatever --bits says" (
+  ending: List<u8>,
+  last: u8,
+) with scenarios {
+  bytes = List.filled(each(0, 70_000), u8(0xff)) + ending + [last]
+  with_tool(() => {
+    for size in 8 * bytes.size - 7..=8 * bytes.size {
+      write_file("in", bytes)
+      expect run_command("pack in --bits {size} -o plain") == CommandResult {}
+      expect run_command("unpack plain -o back").exit_code == 0
+      earlier = every_file()
+      ended = run_command("pack in --bits {size} -o old --remove")
+      if read_file_bytes("back") == bytes {
+        expect ended == CommandResult {} and read_file_bytes("in") is none
+        expect read_file_bytes("old") == read_file_bytes("plain")
+      } else {
+        expect ended.exit_code == 2 and ended.stderr.contains("--remove")
+        expect every_file() == earlier
+      }
+    }
+  })
+}
