@@ -17,6 +17,7 @@
 10. When `pack --remove` exits with 0, the packed file is there and FILE is gone.
 11. Without `--remove`, no command removes its input.
 12. Once a `--remove` run exits with 0, no failing run removes its packed file or puts an older file in its place, whatever the timing.
+13. `--remove` never costs me a set bit of my recording, even when two runs overlap.
 
 ## Other rules
 - A stretch of at least 400 ticks is stored as one stretch, wherever it lies. Its ticks are counted at the hold of its shortest register. A neighbouring register or silence may take samples at its ends that it also plays. A recording that's nothing else packs to one stretch, in at most 48 bytes.
@@ -26,7 +27,7 @@
 - `make --hold` refuses anything but 1 to 4,096, with exit code 2. Without `--bits`, it writes the whole sound, which is that many times as long.
 - A recording that ends partway through a byte is given by `--bits` or `--text`. The packed file keeps the exact length.
 - Raw output fills a last partial byte with zeros, and says on standard error how many bits there are. To pack it again, give that number as `--bits`.
-- `pack --bits N` has to end in the input's last byte, so that a mistyped length can't drop the rest. The bits after it in that byte aren't kept. It can't be given with `--text`.
+- `pack --bits N` has to end in the input's last byte, so that a mistyped length can't drop the rest. The bits after it in that byte aren't kept, so with `--remove` it's refused with exit code 2 if any of them is 1. It can't be given with `--text`.
 - A text may have ASCII white space anywhere, which isn't kept. It's written as one line.
 - A register, held or not, is used only if it saves at least a bit, counting the header of any kept stretch before it. The cuts are chosen greedily, so they aren't always the best, and a stretch of under 400 ticks can be missed, or stored as a longer register with a hold of 1.
 - A packed file is also refused if anything follows its checksum, or if a stretch breaks the format, as by a hold or a first tick that's out of range. A recording has at most 2^59 bits, and an input file of over 2^55 bytes is refused with exit code 2.

@@ -150,12 +150,14 @@ fn pack(file: cli.FileOrDash, options: Pack) {
   claim before Removal.plan(_, _) { open_recording never called }
   claim before Removal.finish(plan) { heir.save(path: plan.output) returned _ }
   claim before Removal.finish(plan) { file.path() is some(path) and plan.input.bytes == path.bytes }
+  claim before Removal.finish(_) { removal.check_padding returned _ }
   claim if succeeds and options.remove { Removal.finish returned _ }
 
   check_distinct(file.path(), options.out.path())
   planned = if options.remove { Removal.plan(file.path(), options.out.path()) } else { none }
   _protection = source.protect_leftover(file.path())
   recording = open_recording(file, options)
+  if options.remove { removal.check_padding(recording) }
   write_packed(recording, options.out, planned) catch section.Mismatch(_) {
     // Parts of the input are read more than once, so the fault may not be ours.
     recording.source.check_unchanged()

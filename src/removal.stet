@@ -4,6 +4,8 @@ import file_details
 import io
 import system
 import unix { FileControl, FileInfo, Metadata }
+import ./bits
+import ./excerpt { Sequence }
 import ./heir
 import ./reservation { Reservation }
 import ./source
@@ -13,6 +15,7 @@ pub table Refusal | message: Str {
   odd_input       | "--remove needs FILE to be an ordinary file"
   odd_output      | "--remove needs the output to be an ordinary file"
   being_written   | "--remove won't remove a file that's open for writing"
+  dropped_bits    | "--remove would lose a bit that's set after the length that --bits gives"
   drop_folder     | "--remove won't replace a file in a folder that it can't lock"
 }
 
@@ -81,6 +84,22 @@ fn is_odd(stat: io.Stat?) -> Bool { stat is some(found) and found.kind is not :f
 // mapping, or one that's already under way, needn't change the file's times.
 fn check_no_writer(input: Path) {
   if io.is_open_for_writing(input) == true { fail Refusal.being_written }
+}
+
+// The bits after the recording's length aren't packed, and come back as zeros.
+pub fn check_padding(recording: Sequence) {
+  claim every contents: List<u8> {
+    if succeeds and source.reads_agree_with(contents) {
+      every at in recording.size..8 * recording.source.size {
+        not bits.bit_at(contents, 8 * recording.source.offset + at)
+      }
+    }
+  }
+
+  used = recording.size % 8
+  if used == 0 { return }
+  last = recording.source.read(recording.source.size - 1, recording.source.size)[0]
+  if last <<% used != 0 { fail Refusal.dropped_bits }
 }
 
 // Fails unless the input's name still leads to what was packed. A Source can't tell, since it goes
