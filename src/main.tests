@@ -788,3 +788,24 @@ test "a recording that's removed unpacks to the very same bytes, whatever --bits
     }
   })
 }
+
+test "a register whose runs are longer than any hold is one stretch" with scenarios {
+  heading = "     start       bits  played by\n"
+  with_tool(() => {
+    expect run_command("make wind --hold 2048 -o wind.raw") == CommandResult {}
+    expect run_command("pack wind.raw -o wind.anc") == CommandResult {}
+    expect read_file_bytes("wind.anc") is some(packed) and packed.size <= 48
+    expect run_command("show wind.anc").stdout
+      == "{heading}         0   65536000  30-bit register, taps 28000000, state 033ff3ff, held for 4096\n"
+
+    write_file("wave.raw", List.filled_by(204_800, at => if at % 2048 < 1024 {
+      u8(0)
+    } else {
+      0xff
+    }))
+
+    expect run_command("pack wave.raw -o wave.anc") == CommandResult {}
+    expect run_command("show wave.anc").stdout
+      == "{heading}         0    1638400  3-bit register, taps 7, state 1, held for 4096\n"
+  })
+}
