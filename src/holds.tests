@@ -34,6 +34,14 @@ fn some_hold(edit rng: random.Rng) -> Int {
   rng.between(2, most)
 }
 
+fn check_packs_to_one_stretch(flags: [Bool]) {
+  file = samples.packed(flags)
+  cuts = cuts_in(file)
+  expect file.size <= 48 and cuts.size == 1
+  played = cuts[0].played else panic("it was kept")
+  expect (played.register.length(), played.divider.hold) == plain.shortest_at_any_hold(flags)
+}
+
 test "a recording of 400 ticks is one stretch, with the shortest register at any hold" {
   set_time_limit(120s)
   var rng = random.new(1)
@@ -41,12 +49,7 @@ test "a recording of 400 ticks is one stretch, with the shortest register at any
       + List.filled_by(70, k => k + 11)
       + [1000, 4095, 4096] {
     ticks = awkward_ticks(edit rng, 400)
-    flags = samples.held_and_cut(edit rng, ticks, hold)
-    file = samples.packed(flags)
-    cuts = cuts_in(file)
-    expect file.size <= 48 and cuts.size == 1
-    played = cuts[0].played else panic("it was kept")
-    expect (played.register.length(), played.divider.hold) == plain.shortest_at_any_hold(flags)
+    check_packs_to_one_stretch(samples.held_and_cut(edit rng, ticks, hold))
   }
 }
 
@@ -106,6 +109,60 @@ test "so are 400 with a hold of 1, even if a run from the noise first finds a si
   }
 }
 
+// Returns a sound whose runs are all multiples of a `beat` of over 4,096 samples, and that beat.
+// Its shortest register takes several ticks to a beat, and it lasts for a little over 400.
+fn slow_sound(edit rng: random.Rng) -> (List<Bool>, Int) {
+  loop {
+    parts = rng.between(2, 1 << rng.between(1, 5))
+    beat = parts * rng.between(4096 / parts + 1, 4096)
+    var hold = 4096
+    while beat % hold != 0 { hold -= 1 }
+    taps = samples.with_length(rng.next(), rng.between(2, 64 * hold / beat + 1))
+    beats = plain.play(taps, rng.next(), 400 * hold / beat + 3)
+    if not beats.has(not beats[0]) { continue }
+    flags = samples.held_and_cut(edit rng, beats, beat)
+    if plain.shortest_at_any_hold(flags).0 <= 64 { return (flags, beat) }
+  }
+}
+
+test "400 ticks are one stretch however long their runs are, alone or among other sounds" {
+  set_time_limit(120s)
+  var rng = random.new(5)
+  for before in Neighbour.all {
+    for after in [Neighbour.noise, :silence, :register] {
+      (sound, beat) = slow_sound(edit rng)
+      check_packs_to_one_stretch(sound)
+      lead = before.flags(edit rng, [true, false, false], min(beat, 9000))
+      tail = after.flags(edit rng, [], 1)
+      check_is_one_stretch(lead + sound + tail, lead.size, lead.size + sound.size)
+    }
+  }
+}
+
+test "a square wave is one stretch at any pitch that 64 bits can play" {
+  set_time_limit(120s)
+  (half, hold) = each((4097, 241), (4098, 2049), (12_288, 4096), (63 * 67, 1407), (63 * 4096, 4096))
+  flags = note(400 * hold / half + 1, half, true)
+  expect plain.shortest_at_any_hold(flags) == (half / hold + 1, hold)
+  check_packs_to_one_stretch(flags)
+}
+
+// Its first runs have 16 ticks of 3,840 samples, which are also 15 ticks of 4,096.
+test "a register that opens like a sound with a slightly larger hold isn't split there" {
+  set_time_limit(120s)
+  var rng = random.new(7), massey = plain.Massey {}
+  wave = note(5, 16, true)
+  alike = each(70, 75, 79)
+  opening = wave[..alike] + [not wave[alike]]
+  for flag in opening { massey.push(flag) }
+
+  // Many registers open so. This draws one that has a tap on its last bit.
+  while massey.taps.bit_width() < massey.complexity { massey.push(rng.chance(0.5)) }
+  ticks = plain.play(massey.taps, plain.to_number(opening[..massey.complexity]), 400)
+  expect ticks[..opening.size] == opening
+  check_packs_to_one_stretch(plain.held(ticks, 3840))
+}
+
 fn note(ticks: Int, hold: Int, first: Bool) -> List<Bool> {
   plain.held(List.filled_by(ticks, tick => (tick % 2 == 0) == first), hold)
 }
@@ -119,6 +176,16 @@ test "a tune takes at most one stretch a note" (seed: u32) {
   }
 
   expect cuts_in(samples.packed(flags)).size <= 12
+}
+
+test "so does one whose notes are too low for a hold" {
+  set_time_limit(120s)
+  var rng = random.new(6), flags = List<Bool>()
+  for half in [4100, 8192, 8192, 3000, 6000, 9000, 4500, 4096, 12_288, 5000] {
+    flags += note(rng.between(60, 62), half, rng.chance(0.5))
+  }
+
+  expect cuts_in(samples.packed(flags)).size <= 10
 }
 
 test "so does one whose notes repeat, until a long register ends partway through the last" {

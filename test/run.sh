@@ -49,6 +49,19 @@ for hold in 2 5 333 1024; do
     fail "the wind's register wasn't found at $hold times its hold"
 done
 
+# Slower still, a tick of the circuit's is several of the register's. Each note is one stretch.
+while read -r sound hold count; do
+  "$PROGRAM" make "$sound" --hold "$hold" -o slower
+  round_trip slower $((10 + 25 * count))
+  [ "$("$PROGRAM" show slower.anc | wc -l)" = $((1 + count)) ] || fail "$sound fell apart at $hold"
+done << EOF
+wind 1025 1
+wind 2048 1
+wind 4096 1
+siren 1000 6
+coin 2000 3
+EOF
+
 # The first version that found holds packed this dump to a file with the same checksum.
 for sound in attract static laser silence wind static; do
   "$PROGRAM" make "$sound" --bits 40000008 -o -
