@@ -9,7 +9,7 @@
 2. A packed file that's cut short, or fails its checksum, is refused, and no part of it is played.
 3. No file, however it was made, crashes the unpacker.
 4. A recording with no pattern grows by only a few bytes.
-5. A long stretch from a register of up to 64 bits is stored as the shortest register that plays it, at whatever hold it was played. A tie goes to the smallest hold.
+5. A long stretch from a register of up to 64 bits is stored as the shortest register that plays it, at whatever hold it was played, and however long its runs are. A tie goes to the smallest hold.
 6. Tens of millions of bits pack in seconds, and unpack faster.
 7. A command that fails leaves my files as they were.
 8. No command writes to the file that it's reading.
@@ -22,6 +22,7 @@
 ## Other rules
 - A stretch of at least 400 ticks is stored as one stretch, wherever it lies. Its ticks are counted at the hold of its shortest register. A neighbouring register or silence may take samples at its ends that it also plays. A recording that's nothing else packs to one stretch, in at most 48 bytes.
 - Where a held register is found, it wins over the silences and runs of ones inside it, however long a tick is. Finding it takes at least 56 ticks, so 56 equal runs of several hundred samples are one square wave, and 55 are 55 stretches.
+- A sound whose runs are all multiples of a length over 4,096 is played at the largest hold that divides that length, by a register that's longer to match. Under 400 ticks, it can take more than 56 to be found.
 - A tune of square-wave notes, each of at least 60 ticks and with a hold of 2 or more, takes at most one stretch a note.
 - With seed 0, no sound packs larger than it did before there were holds. Ten megabytes at any hold pack within about two seconds, and unpack faster.
 - `make --hold` refuses anything but 1 to 4,096, with exit code 2. Without `--bits`, it writes the whole sound, which is that many times as long.

@@ -1,9 +1,10 @@
 // Finds the register behind a clock divider.
 //
 // An edge is a sample that differs from the one before, and a held register has them only where a
-// tick begins. So the first guess at the hold is the distance between two edges, and each edge that
-// strays from that beat brings it down to a common divisor. For each guess, Berlekamp-Massey runs
-// on one sample from each tick.
+// tick begins. So the hold divides the distance between any two edges. The first guess is the
+// largest hold that divides the first such distance, and each edge that strays from a guess brings
+// that down to a common divisor. For each guess, Berlekamp-Massey runs on one sample from each
+// tick.
 //
 // The first guess that works is the best. At a hold that's M times smaller, the sound of a register
 // of L bits needs one of more than M * (L - 1).
@@ -19,14 +20,16 @@ import ./search { Match, reach }
 import ./stretches { Played }
 
 // A held register is only taken if it plays this many more ticks than twice its length. Chance
-// hardly ever does that. And it has then predicted over 64 ticks of any smaller hold, so it can't
-// be a mere part of a longer register's stretch.
+// hardly ever does that. And it has then predicted over 64 ticks of any hold that divides its own,
+// so it can't be a mere part of a longer register's stretch.
 const min_evidence = 32
 
 // It also needs this many in all, which is a little under a tune's shortest note. A hold's fields
 // can cost more than they save, so briefer notes are left to registers that have none.
 const fewest_ticks = 56
-const most_ticks = window + min_evidence
+
+// A register is followed for at least this many samples before it's judged.
+const sight = (window + min_evidence) * max_hold
 
 const opening_ticks = 32
 const square_taps = 0b10
@@ -34,7 +37,7 @@ const square_taps = 0b10
 // The search needs this many bits on either side of an excerpt, or its cuts would depend on where
 // that begins and ends.
 pub const look_back = max_length * max_hold
-pub const look_ahead = (most_ticks + 1) * max_hold
+pub const look_ahead = sight + max_hold
 
 // The scans take this many samples at a time, which one load can give.
 const stride = excerpt.short_word_size - 1
@@ -78,25 +81,57 @@ simd fn try_each_hold(recording: Excerpt, done: Count, at: Count) -> Match? {
   edge = next_edge(recording, at, furthest)
   var stray = next_edge(recording, edge, furthest)
   if stray == furthest { return none }
-  var hold = stray - edge
+  var distance = stray - edge
 
   // A register that changes at all does so within as many ticks as it has bits.
-  while hold > 1 and edge - at <= max_length * hold {
+  while largest_hold(distance) is some(hold) and edge - at <= max_length * hold {
     // A register that ends before the edge that led to this guess belongs to a larger hold.
     needed = stray
     limit = min(edge + (window - 1) * hold, furthest)
     stray = next_stray(recording, edge, hold, limit)
-    if hold <= max_hold
-        and try_hold(recording, done, at, hold, edge, needed, stray) is some(found)
-        and found.end() > needed {
+    if try_hold(recording, done, at, hold, edge, needed, stray) is some(found)
+        and found.end() > needed
+        and (hold == distance or lasts_long_enough(found, at, distance)) {
       return found
     }
 
     if stray == limit { break }
-    hold = (stray - edge).gcd(hold)
+    distance = (stray - edge).gcd(distance)
   }
 
   none
+}
+
+// Returns the largest hold above 1 that divides the distance, unless no register has a run of that
+// many ticks.
+inline fn largest_hold(distance: Count) -> Hold? {
+  claim never panics
+  claim if result is some(hold) { hold > 1 }
+
+  if distance <= max_hold {
+    return if distance > 1 { distance } else { none }
+  }
+
+  for ticks in distance.ceil_div(max_hold)..=max_length {
+    if distance % ticks == 0 { return distance / ticks }
+  }
+
+  none
+}
+
+// Whether to believe in a register that takes several ticks to the distance between two edges.
+inline fn lasts_long_enough(found: Match, at: Count, distance: Count) -> Bool {
+  claim never panics
+
+  (hold, size) = (found.played.divider.hold, found.end() - at)
+
+  // The next hold that divides the distance may be only a little smaller, and then `min_evidence`
+  // isn't 64 of its ticks.
+  next_hold = distance / (distance / hold + 1)
+  is_not_a_part = size > span(found.played.register.taps, hold) + max_length * next_hold
+
+  // Any three runs of about one length would pass for a square wave.
+  is_not_a_part and (size > 3 * distance or size >= sight)
 }
 
 // Looks for a register with this hold. Ticks begin at `edge` and at `needed`, and no edge strays
@@ -181,8 +216,7 @@ inline fn try_ticks(
   if length < 2 or length != run.complexity or at + span(taps, hold) > stray { return none }
   proof samples_are_in_order(clock, at, run.seen() - 1, count - 1)
   known = max(at + span(taps, hold), sample_of(clock, at, run.seen() - 1) + 1)
-  limit =
-    max(max(min(at + most_ticks * hold, recording.outer_end), search.horizon(recording)), known)
+  limit = max(max(min(at + sight, recording.outer_end), search.horizon(recording)), known)
   end = holds_until(taps, hold, recording, known, limit)
 
   // Ticks that the last match took count as evidence, so that what it left of a note is found.
@@ -312,9 +346,8 @@ inline fn next_edge(recording: Excerpt, start: Count, limit: Count) -> Count {
 }
 
 // Returns the first edge that isn't a whole number of ticks after `edge`, or else `limit`.
-inline fn next_stray(recording: Excerpt, edge: Count, hold: Int, limit: Count) -> Count {
+inline fn next_stray(recording: Excerpt, edge: Count, hold: Hold, limit: Count) -> Count {
   proved require recording.outer_start <= edge <= limit <= recording.outer_end
-  proved require 1 <= hold <= window * max_hold
 
   claim never panics
   claim edge <= result <= limit

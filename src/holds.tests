@@ -1,5 +1,6 @@
 // These check what's promised of held registers, without looking at how they're found.
 import random
+import ./envelope
 import ./packing { Sizes }
 import ./plain
 import ./samples
@@ -147,12 +148,20 @@ test "a square wave is one stretch at any pitch that 64 bits can play" {
   check_packs_to_one_stretch(flags)
 }
 
-// Its first runs have 16 ticks of 3,840 samples, which are also 15 ticks of 4,096.
-test "a register that opens like a sound with a slightly larger hold isn't split there" {
+// The first runs of one have 16 ticks of 3,840 samples, which are also 15 ticks of 4,096. The
+// others open like a shorter register with the same hold.
+test "a register that opens like a slow square wave isn't split there" {
   set_time_limit(120s)
   var rng = random.new(7), massey = plain.Massey {}
-  wave = note(5, 16, true)
-  alike = each(70, 75, 79)
+  (half, hold, alike) = each(
+    (16, 3840, 70),
+    (16, 3840, 75),
+    (16, 3840, 79),
+    (2, 4096, 57),
+    (2, 4095, 61),
+    (3, 4096, 65),
+  )
+  wave = note(40, half, true)
   opening = wave[..alike] + [not wave[alike]]
   for flag in opening { massey.push(flag) }
 
@@ -160,7 +169,7 @@ test "a register that opens like a sound with a slightly larger hold isn't split
   while massey.taps.bit_width() < massey.complexity { massey.push(rng.chance(0.5)) }
   ticks = plain.play(massey.taps, plain.to_number(opening[..massey.complexity]), 400)
   expect ticks[..opening.size] == opening
-  check_packs_to_one_stretch(plain.held(ticks, 3840))
+  check_packs_to_one_stretch(plain.held(ticks, hold))
 }
 
 fn note(ticks: Int, hold: Int, first: Bool) -> List<Bool> {
@@ -206,6 +215,25 @@ test "the longest ticks are cut the same in pieces that hold only a few" {
   file = samples.packed(flags)
   expect cuts_in(file).size <= 4
   expect samples.packed(flags, Sizes { piece: 29_000, step: 5000 }) == file
+}
+
+test "slow sounds that are too short to be sure of are cut as the plain search cuts them" {
+  set_time_limit(120s)
+  var rng = random.new(8), flags = List<Bool>()
+  for _ in 0..12 {
+    (sound, beat) = slow_sound(edit rng)
+    flags += sound[..min(sound.size, rng.between(5, 40) * beat)]
+    flags += note(rng.between(26, 34), 2 * rng.between(2049, 2200), true)
+  }
+
+  file = samples.packed(flags, Sizes { piece: 300_000, step: 50_000 })
+  expect envelope.open(file) == plain.pack_body(flags)
+}
+
+test "long runs of unrelated lengths aren't taken for a register" {
+  var rng = random.new(9), flags = List<Bool>()
+  for run in 0..300 { flags += List.filled(rng.between(4097, 9000), run % 2 == 0) }
+  expect cuts_in(samples.packed(flags)).size == 300
 }
 
 test "a survey of long noise doesn't skip a held register" {

@@ -221,29 +221,37 @@ fn held_at(flags: [Bool], done: Int, at: Int) -> Found? {
     if flags[k] != flags[k - 1] and flags[k] != flags[k + 1] { return none }
   }
 
-  var edge = 0, hold = 0, needed = 0, next = at + 1
-  while next < min(flags.size, at + 128 * 4096) and (hold == 0 or next < edge + 127 * hold) {
-    if flags[next] != flags[next - 1] {
-      if edge == 0 {
-        edge = next
-      } else if hold == 0 or (next - edge) % hold != 0 {
-        if with_hold(flags, done, at, hold, needed, next) is some(found) and found.end > needed {
-          return found
-        }
-
-        (hold, needed) = (hold.gcd(next - edge), next)
-      }
+  furthest = min(flags.size, at + 128 * 4096)
+  edge = next_edge(flags, at, furthest, _ => true)
+  var needed = next_edge(flags, edge, furthest, _ => true), distance = needed - edge
+  if needed == furthest { return none }
+  loop {
+    var hold = min(distance, 4096)
+    while distance % hold != 0 { hold -= 1 }
+    if hold == 1 { return none }
+    limit = min(edge + 127 * hold, furthest)
+    stray = next_edge(flags, edge, limit, next => (next - edge) % hold != 0)
+    if with_hold(flags, done, at, hold, needed, stray) is some(found) and found.end > needed {
+      as_a_part = found.taps.bit_width() * hold + 64 * (distance / (distance / hold + 1))
+      by_chance = min(3 * distance, 160 * 4096 - 1)
+      if hold == distance or found.end - at > max(as_a_part, by_chance) { return found }
     }
 
-    next += 1
+    if stray == limit { return none }
+    (distance, needed) = (distance.gcd(stray - edge), stray)
+  }
+}
+
+// Returns the first edge after `start` that's wanted, or else `limit`.
+fn next_edge(flags: [Bool], start: Int, limit: Int, is_wanted: fn(Int) -> Bool) -> Int {
+  for at in start + 1..limit {
+    if flags[at] != flags[at - 1] and is_wanted(at) { return at }
   }
 
-  found = try with_hold(flags, done, at, hold, needed, next)
-  if found.end > needed { found } else { none }
+  limit
 }
 
 fn with_hold(flags: [Bool], done: Int, at: Int, hold: Int, needed: Int, stray: Int) -> Found? {
-  if hold < 2 or hold > 4096 { return none }
   var ticks: List<Bool> = [flags[at]]
   for next in at + hold - (at - needed).floor_mod(hold)..stray by hold { ticks.push(flags[next]) }
   for count in [128, 32, 3] {
