@@ -809,3 +809,13 @@ test "a register whose runs are longer than any hold is one stretch" with scenar
       == "{heading}         0    1638400  3-bit register, taps 7, state 1, held for 4096\n"
   })
 }
+
+test "--bits gives the start of static" with scenarios {
+  with_tool(() => {
+    expect run_command("make static --format text -o -").stdout.starts_with("1001100111101100")
+    expect run_command("make static --bits 16 --format text -o -")
+      == CommandResult { stdout: "1001100111101100\n" }
+    expect run_command("make static --hold 3 --bits 20 --format text -o -")
+      == CommandResult { stdout: "11100000011111100000\n" }
+  })
+}
