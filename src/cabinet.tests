@@ -1,3 +1,4 @@
+import crc
 import ./plain
 import ./samples { performed }
 
@@ -20,6 +21,48 @@ test "a sound is repeated or cut to the size that's asked for" (
   var total = 0
   perform(sound, seed, size, piece => { total += piece.size })
   expect total == size
+}
+
+fn slowed(sound: Sound, seed: Int, hold: Hold, size: Count) -> List<u8> {
+  var bytes = List<u8>()
+  divider.slow(
+    hold,
+    size,
+    (count, add) => perform(sound, seed, count, add),
+    piece => bytes.extend(piece.bytes),
+  )
+
+  bytes
+}
+
+test "a sound that's cut in any note, or in a later playing, is the start of a longer one" (
+  seed: Int,
+  offset: u16,
+) {
+  (sound, hold) = (each(Sound.all), each(1, 3))
+  var rng = random.new(seed), cuts = List<Int>(), start = 0
+  for next in score(sound, edit rng) {
+    cuts.push(start + offset % (hold * next.size()))
+    start += hold * next.size()
+  }
+
+  longer = slowed(sound, seed, hold, start + (1 << 16))
+  for cut in cuts + [start, start + offset] {
+    var expected = copy longer[..(cut + 7) / 8]
+    if cut % 8 != 0 { expected[cut / 8] &= ~(u8(0xff) >> (cut % 8)) }
+    expect slowed(sound, seed, hold, cut) == expected
+  }
+}
+
+test "the whole sounds have the bits that they've always had" {
+  var checksum: u32 = 0
+  for sound in Sound.all {
+    for seed in 0..2 {
+      checksum = crc.crc32(checksum, slowed(sound, seed, 1, natural_size(sound, seed)))
+    }
+  }
+
+  expect checksum == 0x70ba_b539
 }
 
 test "the short circuits go through every state but zero" {
