@@ -18,6 +18,7 @@
 11. Without `--remove`, no command removes its input.
 12. Once a `--remove` run exits with 0, no failing run removes its packed file or puts an older file in its place, whatever the timing.
 13. `--remove` never costs me a set bit of my recording, even when two runs overlap.
+14. A sound that's cut short is the start of the whole sound, for any seed and hold.
 
 ## Other rules
 - A stretch of at least 400 ticks is stored as one stretch, wherever it lies. Its ticks are counted at the hold of its shortest register. A neighbouring register or silence may take samples at its ends that it also plays. A recording that's nothing else packs to one stretch, in at most 48 bytes.

@@ -128,21 +128,24 @@ pub fn natural_size(sound: Sound, seed: Int) -> Count {
 // Passes `emit` the first `size` bits of the sound, played as many times as that takes.
 pub fn perform<E>(sound: Sound, seed: Int, size: Count, emit: fn(Bits) fails E) {
   var rng = random.new(seed), output = Writer.new(), left = size
-  while left > 0 {
-    for next in score(sound, edit rng) {
-      count = min(next.size(), left)
-      play(next.voice, count, edit rng, edit output)
-      left -= count
-    }
+  while output.size() < left {
+    output.drain_if_full(piece => {
+      left -= piece.size
+      emit(piece)
+    })
 
-    output.drain_if_full(emit)
+    for next in score(sound, edit rng) { play(next, edit rng, edit output) }
   }
 
-  output.drain(emit)
+  // Each playing is whole until it's cut here, so its bits can't depend on `size`.
+  var last = Writer.new()
+  last.put_range(Bits.of(output.finish()), 0, left)
+  last.drain(emit)
 }
 
-fn play(voice: Voice, count: Count, edit rng: random.Rng, edit output: Writer) {
-  match voice {
+fn play(played: Note, edit rng: random.Rng, edit output: Writer) {
+  count = played.size()
+  match played.voice {
     :transistor => for at in 0..count by 64 { output.put(rng.next(), min(count - at, 64)) }
     :clocked(circuit, hold) => {
       // A state of all zeros would be silent, and the square wave's two bits have to differ.

@@ -62,12 +62,12 @@ siren 1000 6
 coin 2000 3
 EOF
 
-# The first version that found holds packed this dump to a file with the same checksum.
+# Earlier versions packed this dump to a file with the same checksum.
 for sound in attract static laser silence wind static; do
   "$PROGRAM" make "$sound" --bits 40000008 -o -
 done > dump
 round_trip dump 12000000
-[ "$(cksum < dump.anc)" = "3972955122 11385250" ] || fail "the dump was cut in other places"
+[ "$(cksum < dump.anc)" = "1067338332 11385249" ] || fail "the dump was cut in other places"
 for cores in 1 3; do
   STET_CORES=$cores "$PROGRAM" pack dump -o - | cmp - dump.anc
 done
@@ -76,7 +76,7 @@ done
 cp dump long
 truncate -s 300000000 long
 timeout 20 "$PROGRAM" pack long -o long.anc
-[ "$(cksum < long.anc)" = "338073349 11385255" ] || fail "the long dump was packed differently"
+[ "$(cksum < long.anc)" = "776610597 11385254" ] || fail "the long dump was packed differently"
 "$PROGRAM" unpack long.anc -o - | cmp - long
 rm long
 
