@@ -1,8 +1,8 @@
 # Notes
 
 ## Open questions about the spec
-- `--remove` refuses more than the ticket lists: an OUT that's a pipe or a device, where no packed file would be left, and a FILE that some program still has open for writing, whose later samples would be lost. Is the second wanted?
-- If FILE can't be removed once OUT is saved, rule 7 has the old OUT put back, and the packing is wasted. Would you rather keep both files?
+- Should OUT take FILE's owner too? It doesn't, so when root packs someone's private recording with `--remove`, they may no longer be able to read it.
+- A `--remove` run that starts after another has ended still replaces its packed file, as any `-o` does, though that may be the only copy. Should it refuse?
 
 ## Rules that must always hold
 1. I get back exactly the bits that I packed, however many there were, whatever they held, and wherever in a tick a stretch begins or ends.
@@ -11,7 +11,7 @@
 4. A recording with no pattern grows by only a few bytes.
 5. A long stretch from a register of up to 64 bits is stored as the shortest register that plays it, at whatever hold it was played, and however long its runs are. A tie goes to the smallest hold.
 6. Tens of millions of bits pack in seconds, and unpack faster.
-7. A command that fails leaves my files as they were.
+7. A command that fails leaves my files as they were. The one limit is that a disk error just after the output takes its name may leave the whole new output, with exit code 2. The input stays.
 8. No command writes to the file that it's reading.
 9. The files that I've already packed still play, and show as they did.
 10. When `pack --remove` exits with 0, the packed file is there and FILE is gone.
@@ -41,11 +41,12 @@
 - With `--remove`, OUT has to be an ordinary file or a new one, or a symbolic link to either. An old OUT has to be readable, so that it can be put back. Anything else is refused with exit code 2 before packing, and so is a FILE that the system says can't be removed.
 - With `--remove`, OUT takes FILE's nine permission bits, times, group and any access list before it takes its name, whether it's new or replaced. Where it can't take the group, its group gets no more rights than everyone else. Its owner is the same as without `--remove`.
 - If those permissions or times can't be set, the command stops with exit code 2. So it does on a disk that keeps another mode instead, as exFAT may, or a date that's over two seconds off.
-- With `--remove`, a FILE of any size that's written to, replaced or has its metadata changed during the pack is kept, with exit code 2. So is one that's open for writing, which only Linux tells, and only to its owner or root. A change in the instant between the last look and the removal is missed.
-- If FILE turns out to have to stay after OUT was saved, a new OUT is removed, and an old one is put back as a copy, with its permissions, group and modification time. If that fails too, the message says so.
-- While a `--remove` run is using a name as its FILE or its OUT, another that would use it as either is refused with exit code 2, and changes nothing. Runs on other names go ahead, even in the same folder, and a killed run holds nothing.
-- That's for runs on one machine, and goes by how the last part of the name is spelled, once links are followed. Commands without `--remove` neither wait nor are refused.
-- A name can't be held in a folder that the user may not read. So there `--remove` saves only to a new OUT, and exits with 2 if the name is taken.
+- With `--remove`, a FILE of any size that's written to, replaced or has its metadata changed during the pack is kept, with exit code 2. A change in the instant between the last look and the removal is missed.
+- `--remove` refuses a FILE that's open for writing, with exit code 2. Only Linux tells that, and only to the file's owner or root.
+- If the removal fails, or FILE turns out to have to stay after OUT was saved, a new OUT is removed, and an old one is put back as a copy, with its permissions, group and modification time. If that fails too, the message says so.
+- While a `--remove` run is using a name as its FILE or its OUT, another that would use it as either is refused with exit code 2, and changes nothing. Runs on other names go ahead, even in the same folder, and a killed run blocks nothing.
+- Only runs on one machine see each other, and on a disk that ignores case they have to spell the name alike. Commands without `--remove` neither wait nor are refused.
+- In a folder that the user may not read, a run can't tell whether another is using a name. So there `--remove` saves only to a new OUT, and exits with 2 if the name is taken.
 - An input file of over 64 KB is read in pieces, so it shouldn't be written to meanwhile. If it's written to or added to during `pack`, or `unpack` or `show` finds that a part has changed, the command stops with exit code 2. An output file is then left as it was, but `unpack` may already have sent the earlier part down a pipe.
 - `pack` goes by the file's size and modification time. So it misses a write that changes neither, such as one through a memory mapping, or one that was already under way when it opened the file. It may then save a mix of old and new, or stop with exit code 101 and save nothing.
 - A text, a smaller file and a file on standard input are read whole, and read again if they're rewritten meanwhile.
