@@ -819,3 +819,17 @@ test "--bits gives the start of static" with scenarios {
       == CommandResult { stdout: "11100000011111100000\n" }
   })
 }
+
+test "--remove doesn't make a file of a missing folder" with scenarios {
+  with_tool(() => {
+    write_file("take.raw", "UUUQ")
+    for out in ["archive/", "take.raw/"] {
+      refused = run_command("pack take.raw -o {out} --remove")
+      expect refused.exit_code == 2 and refused.stdout == "" and refused.stderr.contains(out)
+      expect run_command("show archive") == failure(2, "\"archive\": no such file or folder")
+    }
+
+    expect run_command("pack take.raw -o archive --remove") == CommandResult {}
+    expect run_command("unpack archive -o -") == CommandResult { stdout: "UUUQ" }
+  })
+}
