@@ -833,3 +833,67 @@ test "--remove doesn't make a file of a missing folder" with scenarios {
     expect run_command("unpack archive -o -") == CommandResult { stdout: "UUUQ" }
   })
 }
+
+// Returns the output to name, which leads to `target` through that many symbolic links.
+fn linked_to(target: Str, link_count: Int) -> Text {
+  var out: Text = target
+  for number in 0..link_count {
+    link = "link{number}"
+    scenarios.main_host()
+      .run_function(() => { file_details.make_symlink(system.any_path(out), "./{link}") })
+
+    out = link
+  }
+
+  out
+}
+
+// In any folder.
+fn all_files() -> Map<Text, List<u8>> { scenarios.main_host().edit_disk(disk => copy disk.files) }
+
+test "any output that pack refuses is refused with --remove too, and no file changes"
+    with scenarios {
+  name = each(
+    "new",
+    "old",
+    "in",
+    "protected",
+    "shared",
+    "folder",
+    "folder/new",
+    "nowhere/new",
+    "/dev/new",
+    "/sys/new",
+  )
+
+  (ending, link_count) = (each("", "/", "//", "/.", "/.."), each(0..3))
+  with_tool(() => {
+    for path in ["protected", "shared", "folder/old", "/dev/old", "/sys/old"] {
+      write_file(path, "precious")
+    }
+
+    // This user can't write the first, or keep the second one's group.
+    set_details("protected", Details { mode: 0o444, modified: long_ago, user: ordinary_user })
+    set_details("shared", Details {
+      mode: 0o660,
+      modified: long_ago,
+      user: ordinary_user,
+      group: 50,
+    })
+
+    if name is "protected" | "shared" {
+      scenarios.main_host().edit_disk((edit disk) => { disk.user = ordinary_user })
+    }
+
+    out = linked_to(name + ending, link_count)
+    if run_command("pack in -o {out}").exit_code == 0 {
+      expect ending == "" and name is "new" | "old" | "folder/new"
+      return
+    }
+
+    earlier = all_files()
+    refused = run_command("pack in -o {out} --remove")
+    expect refused.exit_code == 2 and all_files() == earlier
+    if ending.ends_with("/") { expect refused.stderr.contains(out) }
+  })
+}

@@ -47,6 +47,12 @@ for output in fifo /dev/null /dev/stdout /dev/stderr /dev/fd/1 -; do
   expect_refusal --remove captures/raw -o "$output"
 done
 
+ln -s refused/ to_missing
+ln -s archive/ to_folder
+for output in refused/ archive/ captures/raw/ to_missing to_folder; do
+  expect_refusal "$output" captures/raw -o "$output"
+done
+
 # A recorder still has the file open.
 exec 3>> captures/raw
 expect_refusal "open for writing" captures/raw -o refused 3>&-
