@@ -19,6 +19,7 @@
 12. Once a `--remove` run exits with 0, no failing run removes its packed file or puts an older file in its place, whatever the timing.
 13. `--remove` never costs me a set bit of my recording, even when two runs overlap.
 14. A sound that's cut short is the start of the whole sound, for any seed and hold.
+15. Any OUT that `pack` refuses is refused with `--remove` too, and my files stay as they were.
 
 ## Other rules
 - A stretch of at least 400 ticks is stored as one stretch, wherever it lies. Its ticks are counted at the hold of its shortest register. A neighbouring register or silence may take samples at its ends that it also plays. A recording that's nothing else packs to one stretch, in at most 48 bytes.
@@ -39,6 +40,7 @@
 - A command that's killed, as by Ctrl-C, leaves the old output, and may leave a hidden file beside it whose name ends in `.saving~`. The next save to that output removes it, unless it's that command's input.
 - `--remove` removes FILE only once the packed file is synced. A kill or a power cut in between leaves both. If the removal itself can't be synced, it warns that a power cut may bring FILE back, and exits with 0.
 - With `--remove`, OUT has to be an ordinary file or a new one, or a symbolic link to either. An old OUT has to be readable, so that it can be put back. Anything else is refused with exit code 2 before packing, and so is a FILE that the system says can't be removed.
+- An OUT that ends in `/`, or a symbolic link that leads to such a name, is refused with exit code 2, whether or not there's such a folder. With `--remove`, the message names both the link and its target. No command makes a folder, or chooses a name inside one.
 - With `--remove`, OUT takes FILE's nine permission bits, times, group and any access list before it takes its name, whether it's new or replaced. Where it can't take the group, its group gets no more rights than everyone else. Its owner is the same as without `--remove`.
 - If those permissions or times can't be set, the command stops with exit code 2. So it does on a disk that keeps another mode instead, as exFAT may, or a date that's over two seconds off.
 - With `--remove`, a FILE of any size that's written to, replaced or has its metadata changed during the pack is kept, with exit code 2. A change in the instant between the last look and the removal is missed.

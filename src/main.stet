@@ -276,6 +276,9 @@ fn main() -> u8 {
       formats.TooLongForWav(_) => report(2, "the recording is too long for a WAV file")
       source.Changed(_) => report(2, "the input changed while it was being read")
       removal.Refusal(refusal) => report(2, refusal.message)
+      removal.NamesFolder(named) => {
+        report(2, "the output has to be a file, but {named.output} names a folder")
+      }
       removal.NotUndone(failed) => {
         report(2, "the input wasn't removed, and the output couldn't be put back: {failed.cause}")
       }

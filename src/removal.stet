@@ -19,6 +19,9 @@ pub table Refusal | message: Str {
   drop_folder     | "--remove won't replace a file in a folder that it can't lock"
 }
 
+// The output ends in a slash, or is a symbolic link to a name that does.
+pub data NamesFolder { output: Text }
+
 // The input wasn't removed, but the output may be the packed file.
 pub data NotUndone { cause: io.Error }
 
@@ -70,13 +73,19 @@ fn check_removable(input: Path) {
 
 // A pipe or a device takes the packed file without keeping it, and a standard stream isn't synced.
 fn ordinary_output(named: Path) -> Path {
-  if is_odd(io.stat(named)) { fail Refusal.odd_output }
+  if names_folder(named) { fail NamesFolder { output: named.display() } }
 
   // This leaves a link in /dev as it is, so /dev/stdout is refused even if it leads to a file.
   output = file_details.resolve_link(named)
-  if is_odd(io.stat_no_follow(output)) { fail Refusal.odd_output }
+  if names_folder(output) {
+    fail NamesFolder { output: "{named.display()} (a link to {output.display()})" }
+  }
+
+  if is_odd(io.stat(named)) or is_odd(io.stat_no_follow(output)) { fail Refusal.odd_output }
   output
 }
+
+fn names_folder(path: Path) -> Bool { path.display().ends_with("/") }
 
 fn is_odd(stat: io.Stat?) -> Bool { stat is some(found) and found.kind is not :file }
 
@@ -115,8 +124,20 @@ fn Removal.check_unchanged(self) {
   if not is_same { fail source.Changed {} }
 }
 
+data Abandoned {}
+
+// Fails where a plain pack couldn't save, as in /dev. Only std knows all such places, so this
+// begins one of its saves, and abandons it.
+fn check_savable(output: Path) {
+  file_changes.save_by_writer(output, (edit _) => fail Abandoned {}) catch Abandoned(_) {}
+}
+
 // Saves the packed file that `fill` writes, with the recording's permissions and date.
 pub fn Removal.save<E>(self, fill: fn(edit Writer) fails E | io.Error) {
+  claim before heir.save(path) { check_savable(path) returned _ }
+
+  check_savable(@output)
+
   // A name that isn't reserved may have been given to another run's packed file by now.
   overwrite: system.Overwrite = if @output_name is none { :nothing } else { :writable }
   heir.save(@output, overwrite, file_details.open_regular_file(@input), (edit writer) => {
