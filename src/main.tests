@@ -897,3 +897,16 @@ test "any output that pack refuses is refused with --remove too, and no file cha
     if ending.ends_with("/") { expect refused.stderr.contains(out) }
   })
 }
+
+const second_user = 1001
+
+test "when root packs a user's private recording, the packed file is that user's" with scenarios {
+  out = each("new", "old")
+  capture = Details { ..private_capture, user: ordinary_user }
+  with_tool(() => {
+    set_details("in", capture)
+    set_details("old", Details { mode: 0o644, modified: long_ago, user: second_user })
+    expect run_command("pack in -o {out} --remove") == CommandResult {}
+    expect details_of("./{out}") == capture
+  })
+}
