@@ -505,7 +505,11 @@ const long_ago = system.FileTime { seconds: 978_307_200, subsecond_nanos: 123 }
 // What a file has besides its bytes.
 data Details { mode: Int, modified: system.FileTime, user: Int = 0, group: Int = 0 }
 
-const private_capture = Details { mode: 0o600, modified: long_ago }
+// Root can give a file any owner and group. These users are in group 0 alone.
+const ordinary_user = 1000
+const second_user = 1001
+
+const private_capture = Details { mode: 0o600, modified: long_ago, user: ordinary_user }
 
 fn details_of(path: Path) -> Details? {
   found = try scenarios.main_host().run_function(() => file_details.metadata(path, follow: false))
@@ -528,28 +532,30 @@ test "--remove keeps a private recording private, and keeps its date" with scena
   })
 }
 
-// Root can give a file any group. This user is in group 0 alone.
-const ordinary_user = 1000
-
-test "the packed file takes the recording's permissions, date and group" (
+test "the packed file takes the recording's permissions, date, owner and group" (
   drawn_mode: u16,
   seconds: u32,
   old_mode: u16?,
 ) with scenarios {
   (user, group) = (each(0, ordinary_user), each(0, 50))
+  (owner, old_owner) = (each(0, ordinary_user), each(user, second_user))
   (mode, modified) = ((Int(drawn_mode) & 0o7777) | 0o400, system.FileTime.from_seconds(seconds, 5))
   with_tool(() => {
-    set_details("in", Details { mode, modified, user: ordinary_user, group })
+    set_details("in", Details { mode, modified, user: owner, group })
     if old_mode is some(drawn) {
       write_file("out", "precious")
-      set_details("out", Details { mode: (Int(drawn) & 0o777) | 0o600, modified: long_ago, user })
+      set_details("out", Details {
+        mode: (Int(drawn) & 0o777) | 0o600,
+        modified: long_ago,
+        user: old_owner,
+      })
     }
 
     scenarios.main_host().edit_disk((edit disk) => { disk.user = user })
     expect run_command("pack in -o out --remove") == CommandResult {}
     expect details_of("out")
       == if user == 0 or group == 0 {
-        Details { mode: mode & 0o777, modified, user, group }
+        Details { mode: mode & 0o777, modified, user: if user == 0 { owner } else { user }, group }
       } else {
         Details { mode: mode & (0o707 | ((mode & 7) << 3)), modified, user }
       }
@@ -592,6 +598,41 @@ test "nobody else can read any of a private recording while it's packed" with sc
   })
 }
 
+test "the packed file is the recording's owner's from the moment that it has its name"
+    with scenarios {
+  out = each("old", "new")
+  at_each_step(step => {
+    set_details("in", private_capture)
+    set_details("old", Details { mode: 0o644, modified: long_ago, user: second_user })
+    (_, paused) = sim.pause_at_file_operation(
+      step,
+      1m,
+      () => run_command("pack in -o {out} --remove"),
+      _ => if read_file_bytes(out) == packed_sample() {
+        expect details_of("./{out}") == private_capture
+      },
+    )
+
+    paused is not none
+  })
+}
+
+test "it's no failure if the system won't give the packed file away, but a disk error is"
+    with scenarios {
+  reason: system.FsError = each(:denied, :invalid, :unsupported, :other, :full)
+  with_tool(() => {
+    set_details("in", private_capture)
+    for _ in 0..9 { unix.FileControl.chown_in.answer_next(:failed(reason)) }
+    ended = run_command("pack in -o new --remove")
+    if reason is :other | :full {
+      expect ended.exit_code == 2 and names() == ["in", "old"]
+    } else {
+      expect ended == CommandResult {} and names() == ["new", "old"]
+      expect details_of("new") == Details { ..private_capture, user: 0 }
+    }
+  })
+}
+
 test "if the permissions or the date can't be set, both files stay as they were" with scenarios {
   out = each("old", "new")
   with_tool(() => {
@@ -614,9 +655,11 @@ test "without --remove, and in unpack, the output takes nothing from the input" 
     set_details("in", private_capture)
     expect run_command("pack in -o packed") == CommandResult {}
     expect details_of("packed") is some(out) and out.mode == 0o644 and out.modified != long_ago
+    expect details_of("packed")?.user == 0
     set_details("packed", private_capture)
     expect run_command("unpack packed -o back") == CommandResult {}
     expect details_of("back") is some(back) and back.mode == 0o644 and back.modified != long_ago
+    expect details_of("back")?.user == 0
   })
 }
 
@@ -898,15 +941,12 @@ test "any output that pack refuses is refused with --remove too, and no file cha
   })
 }
 
-const second_user = 1001
-
 test "when root packs a user's private recording, the packed file is that user's" with scenarios {
   out = each("new", "old")
-  capture = Details { ..private_capture, user: ordinary_user }
   with_tool(() => {
-    set_details("in", capture)
+    set_details("in", private_capture)
     set_details("old", Details { mode: 0o644, modified: long_ago, user: second_user })
     expect run_command("pack in -o {out} --remove") == CommandResult {}
-    expect details_of("./{out}") == capture
+    expect details_of("./{out}") == private_capture
   })
 }

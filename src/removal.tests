@@ -7,15 +7,17 @@ with Fs, Disk, FileInfo, FileControl = FakeDisk.new()
 fn saved_to(output: Path) -> Removal {
   io.save("in", "recording")
   file_details.chmod("in", 0o444)
+  file_details.chown("in", 1000, none)
   plan = Removal.plan("in", output)
   _ = tasks.sleep(1s)
   plan.save((edit writer) => writer.add("packed"))
   plan
 }
 
-test "if the removal fails, the old output is put back with its mode, group and time" {
+test "if the removal fails, the old output is put back with its mode, owner, group and time" {
+  owner = each(0, 1000, 1001)
   io.save_private("out", "precious")
-  file_details.chown("out", none, 50)
+  file_details.chown("out", owner, 50)
   was = io.stat("out")?.modified
   _ = tasks.sleep(1s)
   plan = saved_to("out")
@@ -23,7 +25,7 @@ test "if the removal fails, the old output is put back with its mode, group and 
   expect plan.finish() fails io.Error { reason: :denied, .. }
   expect io.read_text("in") == "recording" and io.read_text("out") == "precious"
   now = file_details.metadata_of(io.open("out"))
-  expect now.mode == 0o600 and now.group == 50 and now.modified == was
+  expect now.mode == 0o600 and now.user == owner and now.group == 50 and now.modified == was
 }
 
 test "if the removal fails, a new output is removed, but not a link to it" {

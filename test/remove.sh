@@ -69,6 +69,20 @@ for mode in 600 666 444; do
   [ -z "$(find stamp -newer heir)" ] || fail "mode $mode: the packed file is too old"
 done
 
+# Where this user may give a file away, the packed file is the recording's owner's, whether it's new
+# or a second user's.
+cp original owned
+if chown 1000 owned 2> /dev/null; then
+  chmod 644 heir
+  for output in new_heir heir; do
+    cp original owned
+    chown 1000 owned
+    chown 1001 heir
+    "$PROGRAM" pack owned -o "$output" --remove
+    [ -n "$(find "$output" -user 1000)" ] || fail "the wrong owner: $(ls -ln "$output")"
+  done
+fi
+
 # Of several runs at once, one succeeds, and the others change nothing.
 for _ in 1 2 3 4 5; do
   cp original captures/raw
