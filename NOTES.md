@@ -1,7 +1,6 @@
 # Notes
 
 ## Open questions about the spec
-- Should OUT take FILE's owner too? It doesn't, so when root packs someone's private recording with `--remove`, they may no longer be able to read it.
 - A `--remove` run that starts after another has ended still replaces its packed file, as any `-o` does, though that may be the only copy. Should it refuse?
 
 ## Rules that must always hold
@@ -20,6 +19,7 @@
 13. `--remove` never costs me a set bit of my recording, even when two runs overlap.
 14. A sound that's cut short is the start of the whole sound, for any seed and hold.
 15. Any OUT that `pack` refuses is refused with `--remove` too, and my files stay as they were.
+16. When root packs my recording with `--remove`, the packed file is mine.
 
 ## Other rules
 - A stretch of at least 400 ticks is stored as one stretch, wherever it lies. Its ticks are counted at the hold of its shortest register. A neighbouring register or silence may take samples at its ends that it also plays. A recording that's nothing else packs to one stretch, in at most 48 bytes.
@@ -41,11 +41,11 @@
 - `--remove` removes FILE only once the packed file is synced. A kill or a power cut in between leaves both. If the removal itself can't be synced, it warns that a power cut may bring FILE back, and exits with 0.
 - With `--remove`, OUT has to be an ordinary file or a new one, or a symbolic link to either. An old OUT has to be readable, so that it can be put back. Anything else is refused with exit code 2 before packing, and so is a FILE that the system says can't be removed.
 - An OUT that ends in `/`, or a symbolic link that leads to such a name, is refused with exit code 2, whether or not there's such a folder. With `--remove`, the message names both the link and its target. No command makes a folder, or chooses a name inside one.
-- With `--remove`, OUT takes FILE's nine permission bits, times, group and any access list before it takes its name, whether it's new or replaced. Where it can't take the group, its group gets no more rights than everyone else. Its owner is the same as without `--remove`.
-- If those permissions or times can't be set, the command stops with exit code 2. So it does on a disk that keeps another mode instead, as exFAT may, or a date that's over two seconds off.
+- With `--remove`, OUT takes FILE's nine permission bits, times, owner, group and any access list before it takes its name, whether it's new or replaced. Where it can't take the group, its group gets no more rights than everyone else. Where the system won't let it take the owner, as for an ordinary user, its owner is the same as without `--remove`, and that's no failure.
+- If those permissions or times can't be set, or a disk error or a lack of room keeps it from taking the owner, the command stops with exit code 2. So it does on a disk that keeps another mode instead, as exFAT may, or a date that's over two seconds off.
 - With `--remove`, a FILE of any size that's written to, replaced or has its metadata changed during the pack is kept, with exit code 2. A change in the instant between the last look and the removal is missed.
 - `--remove` refuses a FILE that's open for writing, with exit code 2. Only Linux tells that, and only to the file's owner or root.
-- If the removal fails, or FILE turns out to have to stay after OUT was saved, a new OUT is removed, and an old one is put back as a copy, with its permissions, group and modification time. If that fails too, the message says so.
+- If the removal fails, or FILE turns out to have to stay after OUT was saved, a new OUT is removed, and an old one is put back as a copy, with its permissions, group and modification time, and its owner wherever the system allows. If that fails too, the message says so.
 - While a `--remove` run is using a name as its FILE or its OUT, another that would use it as either is refused with exit code 2, and changes nothing. Runs on other names go ahead, even in the same folder, and a killed run blocks nothing.
 - Only runs on one machine see each other, and on a disk that ignores case they have to spell the name alike. Commands without `--remove` neither wait nor are refused.
 - In a folder that the user may not read, a run can't tell whether another is using a name. So there `--remove` saves only to a new OUT, and exits with 2 if the name is taken.

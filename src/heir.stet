@@ -1,4 +1,4 @@
-// Saves a file that stands in for another, with that one's permissions, group and date.
+// Saves a file that stands in for another, with that one's permissions, owner, group and date.
 //
 // std's saves can't set those until the file has its name, and by then anyone may have read it. So
 // this takes the steps of a save itself.
@@ -22,7 +22,7 @@ pub fn save<E>(
   // complete.
   claim before file_changes.write_from(_, _, _) { give_permissions returned _ }
   claim before give_date(_, _) { file_changes.write_from returned _ }
-  claim before Disk.sync(_, _) { give_date returned _ }
+  claim before Disk.sync(_, _) { give_date returned _ and give_owner returned _ }
   claim before Disk.publish(_, _, _) { last Disk.sync(_, true) returned :done }
   claim before io.sync_parent(_) { Disk.publish returned :done }
   claim if succeeds { io.sync_parent(path) returned _ }
@@ -34,6 +34,7 @@ pub fn save<E>(
     give_permissions(draft, model, was)
     file_changes.write_from(draft, 0, fill)
     give_date(draft, was)
+    give_owner(draft, was)
     if Disk.sync(draft.handle, true) is :failed(reason) { fail draft.error(reason) }
     match Disk.publish(draft.handle, false, false) {
       :done => {}
@@ -68,7 +69,7 @@ fn give_permissions(draft: io.File, model: io.File, was: Metadata) {
   owner = file_details.metadata_of(draft).user
 
   // This copies any access list too, without which the group's bits would mean something else. For
-  // root it also copies the owner, which is taken back.
+  // root it also copies the owner, which is taken back until the end.
   _ = file_details.copy_permissions(model, draft)
   now = file_details.metadata_of(draft)
   if now.user != owner { file_details.set_metadata(draft, user: owner) }
@@ -90,5 +91,15 @@ fn give_date(draft: io.File, was: Metadata) {
   kept = file_details.metadata_of(draft).modified
   if (i128(kept.seconds) - i128(was.modified.seconds)).abs() > coarsest_seconds {
     fail draft.error(:unsupported)
+  }
+}
+
+// Does nothing if the system won't allow it. This comes last, since a user who may give a file away
+// needn't be allowed to change it afterward.
+fn give_owner(draft: io.File, was: Metadata) {
+  if file_details.metadata_of(draft).user == was.user { return }
+  file_details.set_metadata(draft, user: was.user) catch io.Error(error) {
+    // It's invalid for a user who's unknown here, as in a container.
+    if error.reason is not :denied | :invalid | :unsupported { fail error }
   }
 }

@@ -622,7 +622,9 @@ test "it's no failure if the system won't give the packed file away, but a disk 
   reason: system.FsError = each(:denied, :invalid, :unsupported, :other, :full)
   with_tool(() => {
     set_details("in", private_capture)
-    for _ in 0..9 { unix.FileControl.chown_in.answer_next(:failed(reason)) }
+
+    // The owner and the group are tried together, and then each alone.
+    for _ in 0..3 { unix.FileControl.chown_in.answer_next(:failed(reason)) }
     ended = run_command("pack in -o new --remove")
     if reason is :other | :full {
       expect ended.exit_code == 2 and names() == ["in", "old"]

@@ -132,7 +132,7 @@ fn check_savable(output: Path) {
   file_changes.save_by_writer(output, (edit _) => fail Abandoned {}) catch Abandoned(_) {}
 }
 
-// Saves the packed file that `fill` writes, with the recording's permissions and date.
+// Saves the packed file that `fill` writes, with the recording's permissions, owner and date.
 pub fn Removal.save<E>(self, fill: fn(edit Writer) fails E | io.Error) {
   claim before heir.save(path) { check_savable(path) returned _ }
 
