@@ -511,8 +511,12 @@ const second_user = 1001
 
 const private_capture = Details { mode: 0o600, modified: long_ago, user: ordinary_user }
 
+fn metadata_of(path: Path) -> unix.Metadata? {
+  scenarios.main_host().run_function(() => file_details.metadata(path, follow: false))
+}
+
 fn details_of(path: Path) -> Details? {
-  found = try scenarios.main_host().run_function(() => file_details.metadata(path, follow: false))
+  found = try metadata_of(path)
   Details { mode: found.mode, modified: found.modified, user: found.user, group: found.group }
 }
 
@@ -595,6 +599,29 @@ test "nobody else can read any of a private recording while it's packed" with sc
     )
 
     paused is not none
+  })
+}
+
+// Whoever opens a file while it's empty can go on reading it, whatever its permissions become.
+test "nobody else can open a private recording's packed file before it's written" with scenarios {
+  (old_owner, old_mode) = each((0, 0o644), (second_user, 0o600), (ordinary_user, 0o666))
+  at_each_step(step => {
+    set_details("in", private_capture)
+    set_details("old", Details { mode: old_mode, modified: long_ago, user: old_owner })
+    (ended, paused) = sim.pause_at_file_operation(
+      step,
+      1m,
+      () => run_command("pack in -o old --remove"),
+      _ => names()
+        .filter_map(name => metadata_of("./{name}"))
+        .filter(file => file.user == second_user or file.mode & 0o077 != 0),
+    )
+
+    open_to_others = paused else return false
+    expect ended == CommandResult {}
+    expect metadata_of("old") is some(packed)
+      and not open_to_others.any(file => file.is_same_file(packed))
+    true
   })
 }
 
