@@ -18,6 +18,9 @@ pub fn save<E>(
   model: io.File,
   fill: fn(edit Writer) fails E | io.Error,
 ) {
+  // The file begins private, whatever it replaces.
+  claim before Disk.draft(_, _, how, mode) { how is :any_file | :nothing and mode == 0o600 }
+
   // Nothing is written until the permissions are set, and the file takes its name only when it's
   // complete.
   claim before file_changes.write_from(_, _, _) { give_permissions returned _ }

@@ -28,6 +28,36 @@ test "if the removal fails, the old output is put back with its mode, owner, gro
   expect now.mode == 0o600 and now.user == owner and now.group == 50 and now.modified == was
 }
 
+test "an old output's attributes stay, whether it's replaced or put back" {
+  io.save("out", "precious")
+  expect FileControl.set_attribute(io.open_to_write("out").handle, "user.cabinet", "7") is :done
+  plan = saved_to("out")
+  if each(false, true) {
+    Fs.remove.answer_next(:failed(:denied))
+    expect plan.finish() fails io.Error { reason: :denied, .. }
+  }
+
+  expect FileInfo.get_attribute(io.open("out").handle, "user.cabinet") is :ok(value)
+    and value == "7".bytes
+}
+
+test "a packed file that can't take the recording's group keeps the old output's" {
+  io.save("in", "recording")
+  file_details.chown("in", 1000, 50)
+
+  // A new file in this folder gets the folder's group.
+  io.make_folders("team")
+  file_details.chown("team", 1000, 70)
+  file_details.chmod("team", 0o2755)
+  io.save("team/out", "precious")
+  expect file_details.metadata_of(io.open("team/out")).group == 70
+  file_details.chown("team/out", 1000, 0)
+
+  Fs.user = 1000
+  Removal.plan("in", "team/out").save((edit writer) => writer.add("packed"))
+  expect file_details.metadata_of(io.open("team/out")).group == 0
+}
+
 test "if the removal fails, a new output is removed, but not a link to it" {
   file_details.make_symlink("out", "link")
   plan = saved_to("link")
