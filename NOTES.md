@@ -43,6 +43,7 @@
 - An OUT that ends in `/`, or a symbolic link that leads to such a name, is refused with exit code 2, whether or not there's such a folder. With `--remove`, the message names both the link and its target. No command makes a folder, or chooses a name inside one.
 - With `--remove`, OUT takes FILE's nine permission bits, times, owner, group and any access list before it takes its name, whether it's new or replaced. Where it can't take the group, its group gets no more rights than everyone else. Where the system won't let it take the owner, as for an ordinary user, its owner is the same as without `--remove`, and that's no failure.
 - If those permissions or times can't be set, or a disk error or a lack of room keeps it from taking the owner, the command stops with exit code 2. So it does on a disk that keeps another mode instead, as exFAT may, or a date that's over two seconds off.
+- With `--remove`, the packed file is private until it has FILE's permissions, whoever could open the old OUT.
 - With `--remove`, a FILE of any size that's written to, replaced or has its metadata changed during the pack is kept, with exit code 2. A change in the instant between the last look and the removal is missed.
 - `--remove` refuses a FILE that's open for writing, with exit code 2. Only Linux tells that, and only to the file's owner or root.
 - If the removal fails, or FILE turns out to have to stay after OUT was saved, a new OUT is removed, and an old one is put back as a copy, with its permissions, group and modification time, and its owner wherever the system allows. If that fails too, the message says so.

@@ -6,19 +6,21 @@ import file_changes { Writer }
 import file_details
 import io
 import system { Disk, OpenFile, Overwrite }
-import unix { Metadata }
+import unix { FileControl, FileInfo, Metadata }
 
 // FAT keeps a time to the nearest two seconds, and other disks are finer.
 const coarsest_seconds = 2
 
-// The file is durable when this returns. `fill` writes its contents.
+// The file is durable when this returns. `fill` writes its contents. Unless its name has to be new,
+// it replaces any file, even one that's write-protected. `earlier` is the one that had the name.
 pub fn save<E>(
   path: Path,
-  overwrite: Overwrite,
+  must_be_new: Bool,
   model: io.File,
+  earlier: io.File?,
   fill: fn(edit Writer) fails E | io.Error,
 ) {
-  // The file begins private, whatever it replaces.
+  // The file begins private, whatever it replaces, since anyone who opened it could go on reading.
   claim before Disk.draft(_, _, how, mode) { how is :any_file | :nothing and mode == 0o600 }
 
   // Nothing is written until the permissions are set, and the file takes its name only when it's
@@ -32,12 +34,13 @@ pub fn save<E>(
 
   was = file_details.metadata_of(model)
   folder = folder_of(path)
-  draft = draft_in(folder, path, overwrite)
+  draft = draft_in(folder, path, if must_be_new { :nothing } else { :any_file })
   {
+    if earlier is some(file) { take_after(draft, file) }
     give_permissions(draft, model, was)
     file_changes.write_from(draft, 0, fill)
     give_date(draft, was)
-    give_owner(draft, was)
+    give_owner(draft, was, earlier)
     if Disk.sync(draft.handle, true) is :failed(reason) { fail draft.error(reason) }
     match Disk.publish(draft.handle, false, false) {
       :done => {}
@@ -65,6 +68,21 @@ fn draft_in(folder: OpenFile, path: Path, overwrite: Overwrite) -> io.File {
   match Disk.draft(folder, name.bytes, overwrite, 0o600) {
     :ok(handle) => io.File.of(handle, path.display())
     :failed(reason) => fail io.error(path, reason)
+  }
+}
+
+// Keeps what a plain save would of the earlier file, as far as that lets nobody in.
+fn take_after(draft: io.File, earlier: io.File) {
+  _ = give_away(draft, group: file_details.metadata_of(earlier).group)
+
+  // An attribute that can't be copied doesn't stop a save. The system's own hold access lists.
+  :ok(names) = FileInfo.read_attributes(earlier.handle) else return
+  for bytes in names {
+    if bytes.utf8() is some(name) and not name.starts_with("system.") {
+      if FileInfo.get_attribute(earlier.handle, name) is :ok(value) {
+        _ = FileControl.set_attribute(draft.handle, name, value)
+      }
+    }
   }
 }
 
@@ -97,12 +115,21 @@ fn give_date(draft: io.File, was: Metadata) {
   }
 }
 
-// Does nothing if the system won't allow it. This comes last, since a user who may give a file away
-// needn't be allowed to change it afterward.
-fn give_owner(draft: io.File, was: Metadata) {
-  if file_details.metadata_of(draft).user == was.user { return }
-  file_details.set_metadata(draft, user: was.user) catch io.Error(error) {
-    // It's invalid for a user who's unknown here, as in a container.
-    if error.reason is not :denied | :invalid | :unsupported { fail error }
+// This comes last, since a user who may give a file away needn't be allowed to change it afterward.
+fn give_owner(draft: io.File, was: Metadata, earlier: io.File?) {
+  if give_away(draft, user: was.user) { return }
+  if earlier is some(file) { _ = give_away(draft, user: file_details.metadata_of(file).user) }
+}
+
+// Returns false if the system won't allow it.
+fn give_away(draft: io.File, user: Int? = none, group: Int? = none) -> Bool {
+  now = file_details.metadata_of(draft)
+  if (user else now.user) == now.user and (group else now.group) == now.group { return true }
+  file_details.set_metadata(draft, user: user, group: group) catch io.Error(error) {
+    // It's invalid for a user or a group that's unknown here, as in a container.
+    if error.reason is :denied | :invalid | :unsupported { return false }
+    fail error
   }
+
+  true
 }

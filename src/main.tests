@@ -511,12 +511,8 @@ const second_user = 1001
 
 const private_capture = Details { mode: 0o600, modified: long_ago, user: ordinary_user }
 
-fn metadata_of(path: Path) -> unix.Metadata? {
-  scenarios.main_host().run_function(() => file_details.metadata(path, follow: false))
-}
-
 fn details_of(path: Path) -> Details? {
-  found = try metadata_of(path)
+  found = try scenarios.main_host().run_function(() => file_details.metadata(path, follow: false))
   Details { mode: found.mode, modified: found.modified, user: found.user, group: found.group }
 }
 
@@ -602,6 +598,12 @@ test "nobody else can read any of a private recording while it's packed" with sc
   })
 }
 
+fn open_as_second_user(path: Path) -> io.File? {
+  details = try details_of(path)
+  if details.user != second_user and details.mode & 0o077 == 0 { return none }
+  scenarios.main_host().run_function(() => io.open(path))
+}
+
 // Whoever opens a file while it's empty can go on reading it, whatever its permissions become.
 test "nobody else can open a private recording's packed file before it's written" with scenarios {
   (old_owner, old_mode) = each((0, 0o644), (second_user, 0o600), (ordinary_user, 0o666))
@@ -612,15 +614,15 @@ test "nobody else can open a private recording's packed file before it's written
       step,
       1m,
       () => run_command("pack in -o old --remove"),
-      _ => names()
-        .filter_map(name => metadata_of("./{name}"))
-        .filter(file => file.user == second_user or file.mode & 0o077 != 0),
+      _ => names().filter_map(name => open_as_second_user("./{name}")),
     )
 
-    open_to_others = paused else return false
+    opened = paused else return false
     expect ended == CommandResult {}
-    expect metadata_of("old") is some(packed)
-      and not open_to_others.any(file => file.is_same_file(packed))
+    for file in opened {
+      expect not scenarios.main_host().run_function(() => file.read_all()).starts_with("ANC1")
+    }
+
     true
   })
 }

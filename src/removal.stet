@@ -2,7 +2,6 @@
 import file_changes { Writer }
 import file_details
 import io
-import system
 import unix { FileControl, FileInfo, Metadata }
 import ./bits
 import ./excerpt { Sequence }
@@ -126,8 +125,8 @@ fn Removal.check_unchanged(self) {
 
 data Abandoned {}
 
-// Fails where a plain pack couldn't save, as in /dev. Only std knows all such places, so this
-// begins one of its saves, and abandons it.
+// Fails where a plain pack couldn't save, as in /dev or over a write-protected file. Only std knows
+// all such places, so this begins one of its saves, and abandons it.
 fn check_savable(output: Path) {
   file_changes.save_by_writer(output, (edit _) => fail Abandoned {}) catch Abandoned(_) {}
 }
@@ -139,8 +138,9 @@ pub fn Removal.save<E>(self, fill: fn(edit Writer) fails E | io.Error) {
   check_savable(@output)
 
   // A name that isn't reserved may have been given to another run's packed file by now.
-  overwrite: system.Overwrite = if @output_name is none { :nothing } else { :writable }
-  heir.save(@output, overwrite, file_details.open_regular_file(@input), (edit writer) => {
+  must_be_new = @output_name is none
+  recording = file_details.open_regular_file(@input)
+  heir.save(@output, must_be_new, recording, @old_output, (edit writer) => {
     fill(edit writer)
 
     // It's best to find a change while the old output is still in place.
@@ -195,8 +195,13 @@ fn Removal.undo_unless_gone(self) -> Bool {
 
 fn Removal.put_back(self) {
   if @old_output is some(file) {
-    // The packed file is write-protected if the recording is.
-    heir.save(@output, :read_only, file, (edit writer) => file.read_with(part => writer.add(part)))
+    heir.save(
+      @output,
+      must_be_new: false,
+      model: file,
+      earlier: @old_output,
+      fill: (edit writer) => file.read_with(part => writer.add(part)),
+    )
   } else {
     io.remove(@output)
   }
