@@ -981,3 +981,14 @@ test "when root packs a user's private recording, the packed file is that user's
     expect details_of("./{out}") == private_capture
   })
 }
+
+// These two names have the same CRC-32.
+test "a run that's alone isn't refused because of another" with scenarios {
+  with_tool(() => {
+    write_file("plumless", "a take")
+    expect run_command("pack plumless -o buckeroo --remove") == CommandResult {}
+    expect run_command("unpack buckeroo -o -") == CommandResult { stdout: "a take" }
+    expect run_command("pack plumless -o again.anc")
+      == failure(2, "\"plumless\": no such file or folder")
+  })
+}
