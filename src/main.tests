@@ -992,3 +992,18 @@ test "a run that's alone isn't refused because of another" with scenarios {
       == failure(2, "\"plumless\": no such file or folder")
   })
 }
+
+test "another program's lock on the whole folder isn't called another run" with scenarios {
+  with_tool(() => {
+    _folder = scenarios.main_host().run_function(() => {
+      folder = heir.folder_of("in")
+      expect Disk.lock(folder, 0, 1 << 61, :shared) is :done
+      folder
+    })
+
+    // It hides any run's lock, so it isn't safe to go on.
+    expect run_command("pack in -o old --remove")
+      == failure(2, "another program has locked the folder of in")
+    expect read_file("in") == sample and read_file("old") == "precious"
+  })
+}

@@ -89,3 +89,30 @@ test "the packed file stays if the removal can't be synced" {
   plan.finish()
   expect Fs.failing_syncs == 0 and not io.exists("in") and io.read_text("out") == "packed"
 }
+
+// Names with plumless and with buckeroo have the same CRC-32, whatever is put around those.
+test "a run is never in its own way, and keeps others from both of its names" (
+  before: u32,
+  after: u32,
+) {
+  folder = each("", "sub/../", "here/", "sub/")
+  middle = each("buckeroo", "plumless", "another")
+  io.make_folders("sub")
+  file_details.make_symlink(".", "here")
+  input = system.any_path("{before}plumless{after}")
+  output = system.any_path("{folder}{before}{middle}{after}")
+  io.save(input, "recording")
+  io.save("other", "another recording")
+  if io.is_same_file(input, output) { return }
+
+  {
+    _plan = Removal.plan(input, output)
+    for taken in [input, output] {
+      expect Removal.plan("other", taken) fails reservation.Taken { .. }
+    }
+
+    expect Removal.plan(input, "elsewhere") fails reservation.Taken { .. }
+  }
+
+  for freed in [input, output] { _ = Removal.plan("other", freed) }
+}
