@@ -20,6 +20,7 @@
 14. A sound that's cut short is the start of the whole sound, for any seed and hold.
 15. Any OUT that `pack` refuses is refused with `--remove` too, and my files stay as they were.
 16. When root packs my recording with `--remove`, the packed file is mine.
+17. `--remove` is only refused because of another run when there is one.
 
 ## Other rules
 - A stretch of at least 400 ticks is stored as one stretch, wherever it lies. Its ticks are counted at the hold of its shortest register. A neighbouring register or silence may take samples at its ends that it also plays. A recording that's nothing else packs to one stretch, in at most 48 bytes.
@@ -47,7 +48,8 @@
 - With `--remove`, a FILE of any size that's written to, replaced or has its metadata changed during the pack is kept, with exit code 2. A change in the instant between the last look and the removal is missed.
 - `--remove` refuses a FILE that's open for writing, with exit code 2. Only Linux tells that, and only to the file's owner or root.
 - If the removal fails, or FILE turns out to have to stay after OUT was saved, a new OUT is removed, and an old one is put back as a copy, with its permissions, group and modification time, and its owner wherever the system allows. If that fails too, the message says so.
-- While a `--remove` run is using a name as its FILE or its OUT, another that would use it as either is refused with exit code 2, and changes nothing. Runs on other names go ahead, even in the same folder, and a killed run blocks nothing.
+- While a `--remove` run is using a name as its FILE or its OUT, another that would use it as either is refused with exit code 2, and changes nothing. Runs on other names go ahead, even in the same folder, within the limit that README.md gives. A killed run blocks nothing.
+- If another program has a byte-range lock on all of FILE's or OUT's folder, no run can be seen there, so `--remove` is refused with exit code 2, and says that the folder is locked.
 - Only runs on one machine see each other, and on a disk that ignores case they have to spell the name alike. Commands without `--remove` neither wait nor are refused.
 - In a folder that the user may not read, a run can't tell whether another is using a name. So there `--remove` saves only to a new OUT, and exits with 2 if the name is taken.
 - An input file of over 64 KB is read in pieces, so it shouldn't be written to meanwhile. If it's written to or added to during `pack`, or `unpack` or `show` finds that a part has changed, the command stops with exit code 2. An output file is then left as it was, but `unpack` may already have sent the earlier part down a pipe.

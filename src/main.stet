@@ -283,6 +283,9 @@ fn main() -> u8 {
         report(2, "the input wasn't removed, and the output couldn't be put back: {failed.cause}")
       }
       reservation.Taken(taken) => report(2, "another run of --remove is using {taken.name}")
+      reservation.FolderLocked(locked) => {
+        report(2, "another program has locked the folder of {locked.name}")
+      }
       Misuse(misuse) => report(2, misuse.message)
       io.Error(error) => report(2, "{error}")
     }

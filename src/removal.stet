@@ -49,7 +49,8 @@ pub fn Removal.plan(from: Path?, to: Path?) -> Removal {
   if seen.kind is not :file { fail Refusal.odd_input }
   check_no_writer(input)
   check_removable(input)
-  (input_name, output_name) = (reservation.reserve(input), reservation.reserve(output))
+  input_name = reservation.reserve(input)
+  output_name = reservation.reserve(output, held: input_name)
   old_output = if io.exists(output) { io.open(output) } else { none }
   if output_name is none and old_output is not none { fail Refusal.drop_folder }
   Removal { input, output, seen, old_output, input_name, output_name }

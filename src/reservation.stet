@@ -2,27 +2,47 @@
 //
 // A lock on the file wouldn't do, since a save puts a new file in its place. So each name stands
 // for one byte of its folder, and a run locks that. Nothing is written, and a kill ends the lock.
+// Two names can stand for the same byte.
 import crc
+import file_details
 import io
 import system { Disk, OpenFile }
 import ./heir
 
 // It lasts until it's dropped.
-pub type Reservation { folder: OpenFile }
+pub type Reservation { folder: OpenFile, at: u32 }
 
 // Another run has reserved this name.
 pub data Taken { name: Text }
 
-// Returns none if the folder can't be locked, as when this user may not read it.
-pub fn reserve(path: Path) -> Reservation? {
+// Another program has locked this name's whole folder, which hides any run's lock.
+pub data FolderLocked { name: Text }
+
+// No name stands for this byte.
+const unused_byte = 1 << 32
+
+// Returns none if the folder can't be locked, as when this user may not read it. `held` is the
+// run's other reservation.
+pub fn reserve(path: Path, held: Reservation? = none) -> Reservation? {
   name = path.name() else fail io.error(path, :invalid)
-  folder = heir.folder_of(path)
-  lock_byte(folder, crc.crc32(0, name.bytes), path) catch io.Error(error) {
+  (folder, at) = (heir.folder_of(path), crc.crc32(0, name.bytes))
+  {
+    if held is some(own) and own.is_on(folder, at) {
+      // The run has already won this byte, and would take its own lock for another's.
+      set_lock(folder, at, :shared, path)
+    } else {
+      lock_byte(folder, at, path)
+    }
+  } catch io.Error(error) {
     if error.reason is :denied | :unsupported { return none }
     fail error
   }
 
-  Reservation { folder }
+  Reservation { folder, at }
+}
+
+fn Reservation.is_on(self, folder: OpenFile, at: u32) -> Bool {
+  @at == at and file_details.metadata_of(@folder).is_same_file(file_details.metadata_of(folder))
 }
 
 // A folder can only have shared locks. So a run takes one, and then looks for anyone else's. If two
@@ -39,6 +59,7 @@ fn lock_byte(folder: OpenFile, at: u32, path: Path) {
     set_lock(folder, at, :unlock, path)
   }
 
+  if is_locked(folder, unused_byte, path) { fail FolderLocked { name: path.display() } }
   fail Taken { name: path.display() }
 }
 
@@ -46,7 +67,7 @@ fn set_lock(folder: OpenFile, at: u32, mode: system.Lock, path: Path) {
   if Disk.lock(folder, at, 1, mode) is :failed(reason) { fail io.error(path, reason) }
 }
 
-fn is_locked(folder: OpenFile, at: u32, path: Path) -> Bool {
+fn is_locked(folder: OpenFile, at: Size, path: Path) -> Bool {
   match Disk.is_locked(folder, at, 1) {
     :locked => true
     :unlocked => false

@@ -83,6 +83,12 @@ if chown 1000 owned 2> /dev/null; then
   done
 fi
 
+# These two names stand for the same byte of their folder.
+cp original captures/plumless
+"$PROGRAM" pack captures/plumless -o archive/../captures/buckeroo --remove
+cmp expected captures/buckeroo
+rm captures/buckeroo
+
 # Of several runs at once, one succeeds, and the others change nothing.
 for _ in 1 2 3 4 5; do
   cp original captures/raw
