@@ -58,6 +58,18 @@ test "a packed file that can't take the recording's group keeps the old output's
   expect file_details.metadata_of(io.open("team/out")).group == 0
 }
 
+test "a packed file that can't take the recording's owner keeps the old output's" {
+  for (path, owner) in [("in", 1000), ("out", 1001)] {
+    io.save("./{path}", "something")
+    file_details.chown("./{path}", owner, none)
+  }
+
+  // The recording's owner and group are tried together, and then each alone.
+  for _ in 0..3 { FileControl.chown_in.answer_next(:failed(:invalid)) }
+  heir.save("out", false, io.open("in"), io.open("out"), (edit writer) => writer.add("packed"))
+  expect file_details.metadata_of(io.open("out")).user == 1001
+}
+
 test "if the removal fails, a new output is removed, but not a link to it" {
   file_details.make_symlink("out", "link")
   plan = saved_to("link")
