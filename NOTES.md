@@ -1,7 +1,7 @@
 # Notes
 
 ## Open questions about the spec
-- A `--remove` run that starts after another has ended still replaces its packed file, as any `-o` does, though that may be the only copy. Should it refuse?
+None.
 
 ## Rules that must always hold
 1. I get back exactly the bits that I packed, however many there were, whatever they held, and wherever in a tick a stretch begins or ends.
@@ -38,10 +38,10 @@
 - A few bytes can stand for an enormous recording, and `unpack` writes all of it, with no limit. `show` gives the lengths without playing them.
 - `-o` is required, and replaces an existing file. A `-` means standard input or output.
 - If the output is the input, the command stops with exit code 2, whether the file is named, linked to or redirected. That includes `show`. It can't undo a shell's `>`, which empties the file first, or see through a pipe.
-- A command that's killed, as by Ctrl-C, leaves the old output, and may leave a hidden file beside it whose name ends in `.saving~`. The next save to that output removes it, unless it's that command's input.
+- A command that's killed, as by Ctrl-C, leaves the old output, and may leave a hidden file beside it whose name ends in `.saving~`. So may one whose disk won't remove that file. The next save to that output removes it, unless it's that command's input.
 - `--remove` removes FILE only once the packed file is synced. A kill or a power cut in between leaves both. If the removal itself can't be synced, it warns that a power cut may bring FILE back, and exits with 0.
 - With `--remove`, OUT has to be an ordinary file or a new one, or a symbolic link to either. An old OUT has to be readable, so that it can be put back. Anything else is refused with exit code 2 before packing, and so is a FILE that the system says can't be removed.
-- An OUT that ends in `/`, or a symbolic link that leads to such a name, is refused with exit code 2, whether or not there's such a folder. With `--remove`, the message names both the link and its target. No command makes a folder, or chooses a name inside one.
+- An OUT that ends in `/`, or a symbolic link that leads to such a name, is refused with exit code 2, whether or not there's such a folder. The message names it, or the link's target. No command makes a folder, or chooses a name inside one.
 - With `--remove`, OUT takes FILE's nine permission bits, times, owner, group and any access list before it takes its name, whether it's new or replaced. Where it can't take the group, its group gets no more rights than everyone else. Where the system won't let it take the owner, as for an ordinary user, its owner is the same as without `--remove`, and that's no failure.
 - If those permissions or times can't be set, or a disk error or a lack of room keeps it from taking the owner, the command stops with exit code 2. So it does on a disk that keeps another mode instead, as exFAT may, or a date that's over two seconds off.
 - With `--remove`, the packed file is private until it has FILE's permissions, whoever could open the old OUT.
@@ -50,6 +50,7 @@
 - If the removal fails, or FILE turns out to have to stay after OUT was saved, a new OUT is removed, and an old one is put back as a copy, with its permissions, group and modification time, and its owner wherever the system allows. If that fails too, the message says so.
 - While a `--remove` run is using a name as its FILE or its OUT, another that would use it as either is refused with exit code 2, and changes nothing. Runs on other names go ahead, even in the same folder, within the limit that README.md gives. A killed run blocks nothing.
 - If another program has a byte-range lock on all of FILE's or OUT's folder, no run can be seen there, so `--remove` is refused with exit code 2, and says that the folder is locked.
+- A `--remove` run that starts after another has ended replaces that one's packed file, as any `-o` does, though that may be the only copy.
 - Only runs on one machine see each other, and on a disk that ignores case they have to spell the name alike. Commands without `--remove` neither wait nor are refused.
 - In a folder that the user may not read, a run can't tell whether another is using a name. So there `--remove` saves only to a new OUT, and exits with 2 if the name is taken.
 - An input file of over 64 KB is read in pieces, so it shouldn't be written to meanwhile. If it's written to or added to during `pack`, or `unpack` or `show` finds that a part has changed, the command stops with exit code 2. An output file is then left as it was, but `unpack` may already have sent the earlier part down a pipe.
