@@ -38,7 +38,7 @@ None.
 - A few bytes can stand for an enormous recording, and `unpack` writes all of it, with no limit. `show` gives the lengths without playing them.
 - `-o` is required, and replaces an existing file. A `-` means standard input or output.
 - If the output is the input, the command stops with exit code 2, whether the file is named, linked to or redirected. That includes `show`. It can't undo a shell's `>`, which empties the file first, or see through a pipe.
-- A command that's killed, as by Ctrl-C, leaves the old output, and may leave a hidden file beside it whose name ends in `.saving~`. So may one whose disk won't remove that file. The next save to that output removes it, unless it's that command's input.
+- A command that's killed, as by Ctrl-C, leaves the old output, and may leave a hidden file beside it whose name ends in `.saving~`. Any command may leave one on a disk that won't remove it. The next save to that output removes it, unless it's that command's input.
 - `--remove` removes FILE only once the packed file is synced. A kill or a power cut in between leaves both. If the removal itself can't be synced, it warns that a power cut may bring FILE back, and exits with 0.
 - With `--remove`, OUT has to be an ordinary file or a new one, or a symbolic link to either. An old OUT has to be readable, so that it can be put back. Anything else is refused with exit code 2 before packing, and so is a FILE that the system says can't be removed.
 - An OUT that ends in `/`, or a symbolic link that leads to such a name, is refused with exit code 2, whether or not there's such a folder. The message names it, or the link's target. No command makes a folder, or chooses a name inside one.

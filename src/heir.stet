@@ -118,7 +118,9 @@ fn give_date(draft: io.File, was: Metadata) {
 // This comes last, since a user who may give a file away needn't be allowed to change it afterward.
 fn give_owner(draft: io.File, was: Metadata, earlier: io.File?) {
   if give_away(draft, user: was.user) { return }
-  if earlier is some(file) { _ = give_away(draft, user: file_details.metadata_of(file).user) }
+  if earlier is some(file) {
+    _ = give_away(draft, user: file_details.metadata_of(file).user)
+  }
 }
 
 // Returns false if the system won't allow it.

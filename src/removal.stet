@@ -134,7 +134,9 @@ fn check_savable(output: Path) {
 
 // Saves the packed file that `fill` writes, with the recording's permissions, owner and date.
 pub fn Removal.save<E>(self, fill: fn(edit Writer) fails E | io.Error) {
-  claim before heir.save(path) { check_savable(path) returned _ }
+  claim before heir.save(path) {
+    check_savable(path) returned _ and file_changes.save_by_writer(path) called
+  }
 
   check_savable(@output)
 
