@@ -27,7 +27,7 @@ None.
 - Where a held register is found, it wins over the silences and runs of ones inside it, however long a tick is. Finding it takes at least 56 ticks, so 56 equal runs of several hundred samples are one square wave, and 55 are 55 stretches.
 - A sound whose runs are all multiples of a length over 4,096 is played at the largest hold that divides that length, by a register that's longer to match. Under 400 ticks, it can take more than 56 to be found.
 - A tune of square-wave notes, each of at least 60 ticks and with a hold of 2 or more, takes at most one stretch a note.
-- With seed 0, no sound packs larger than it did before there were holds. Ten megabytes at any hold pack within about two seconds, and unpack faster.
+- With seed 0, no sound packs larger than it did before there were holds. That's at the sound's own length, and one that `--bits` repeats may pack larger. Ten megabytes at any hold pack within about two seconds, and unpack faster.
 - `make --hold` refuses anything but 1 to 4,096, with exit code 2. Without `--bits`, it writes the whole sound, which is that many times as long.
 - A recording that ends partway through a byte is given by `--bits` or `--text`. The packed file keeps the exact length.
 - Raw output fills a last partial byte with zeros, and says on standard error how many bits there are. To pack it again, give that number as `--bits`.
@@ -36,10 +36,12 @@ None.
 - A register, held or not, is used only if it saves at least a bit, counting the header of any kept stretch before it. The cuts are chosen greedily, so they aren't always the best, and a stretch of under 400 ticks can be missed, or stored as a longer register with a hold of 1.
 - A packed file is also refused if anything follows its checksum, or if a stretch breaks the format, as by a hold or a first tick that's out of range. A recording has at most 2^59 bits, and an input file of over 2^55 bytes is refused with exit code 2.
 - A few bytes can stand for an enormous recording, and `unpack` writes all of it, with no limit. `show` gives the lengths without playing them.
+- An empty input is a recording. So a pipe whose first command fails replaces OUT with an empty one, and exits with 0.
 - `-o` is required, and replaces an existing file. A `-` means standard input or output.
 - If the output is the input, the command stops with exit code 2, whether the file is named, linked to or redirected. That includes `show`. It can't undo a shell's `>`, which empties the file first, or see through a pipe.
 - A command that's killed, as by Ctrl-C, leaves the old output, and may leave a hidden file beside it whose name ends in `.saving~`. Any command may leave one on a disk that won't remove it. The next save to that output removes it, unless it's that command's input.
 - `--remove` removes FILE only once the packed file is synced. A kill or a power cut in between leaves both. If the removal itself can't be synced, it warns that a power cut may bring FILE back, and exits with 0.
+- `--remove` removes a write-protected FILE.
 - With `--remove`, OUT has to be an ordinary file or a new one, or a symbolic link to either. An old OUT has to be readable, so that it can be put back. Anything else is refused with exit code 2 before packing, and so is a FILE that the system says can't be removed.
 - An OUT that ends in `/`, or a symbolic link that leads to such a name, is refused with exit code 2, whether or not there's such a folder. The message names it, or the link's target. No command makes a folder, or chooses a name inside one.
 - With `--remove`, OUT takes FILE's nine permission bits, times, owner, group and any access list before it takes its name, whether it's new or replaced. Where it can't take the group, its group gets no more rights than everyone else. Where the system won't let it take the owner, as for an ordinary user, its owner is the same as without `--remove`, and that's no failure.
