@@ -9,21 +9,17 @@ import server/scenarios {
   CommandResult, check_all_or_nothing, check_concurrent, read_file, read_file_bytes, run_command,
   write_file,
 }
+import ./machine {
+  Details, at_each_step, details_of, failure, long_ago, names, ordinary_user, packed_sample,
+  private_capture, run_paused, sample, second_user, set_details, snapshot,
+}
 import ./plain
 import ./samples
 
-// Its first 40 bytes repeat, and the rest have no pattern.
-const sample = "abababababababababababababababababababab, and then some words"
-
-fn with_tool(scene: fn()) {
+// The machine has a recording called `in`, and another file called `old`.
+pub fn with_tool(scene: fn()) {
   scenarios.run(main, autostart: false, files: [("in", sample), ("old", "precious")], scene)
 }
-
-fn failure(exit_code: Int, message: Str) -> CommandResult {
-  CommandResult { exit_code, stderr: "anc: {message}\n" }
-}
-
-fn packed_sample() -> List<u8> { samples.packed_bytes(sample.bytes, 8 * sample.size) }
 
 test "a file is packed and unpacked" with scenarios {
   with_tool(() => {
@@ -279,30 +275,21 @@ test "an input that's overwritten during a pack is never saved half old and half
   var rng = random.new(1)
   middle = List.filled_by(each(1, 3000), _ => "0".repeat(rng.between(50, 150)) + "1").join("")
   (earlier, later) = ("0{middle}0", "1{middle}1")
-  with_tool(() => {
-    var whole_versions = List<(CommandResult, List<u8>?)>()
-    for text in [earlier, later] {
+  var whole_versions = List<(CommandResult, List<u8>?)>()
+  with_tool(
+    () => for text in [earlier, later] {
       write_file("changing", text)
       whole_versions.push((run_command(command.arguments), read_file_bytes("old")))
     }
+  )
 
-    refusal = (failure(2, "the input changed while it was being read"), copy "precious".bytes)
-    for operation in 1..100 {
-      write_file("changing", earlier)
-      write_file("old", "precious")
-      (ended, writing) = sim.pause_at_file_operation(
-        operation,
-        1m,
-        () => run_command(command.arguments),
-        _ => write_file("changing", later),
-      )
-
-      outcome = (ended, read_file_bytes("old"))
-      expect whole_versions.has(outcome) or outcome == refusal
-      if writing is none { return }
-    }
-
-    panic("some of its file operations weren't tried")
+  refusal = (failure(2, "the input changed while it was being read"), copy "precious".bytes)
+  at_each_step(step => {
+    write_file("changing", earlier)
+    (ended, paused) = run_paused(command.arguments, step, _ => write_file("changing", later))
+    outcome = (ended, read_file_bytes("old"))
+    expect whole_versions.has(outcome) or outcome == refusal
+    paused is not none
   })
 }
 
@@ -407,36 +394,26 @@ fn meddle(how: Meddling) -> List<u8>? {
 test "--remove keeps a recording that changes after it was read" with scenarios {
   how = each(Meddling.all)
   (size, option) = each((10, ""), (10, "--text"), (70_000, ""))
-  with_tool(() => {
-    var missed = List<Int>()
-    for operation in 1..200 {
-      write_file("in", "0".repeat(size))
-      write_file("old", "precious")
-      scenarios.wait(1s)
-      (ended, meddled) = sim.pause_at_file_operation(
-        operation,
-        1m,
-        () => run_command("pack in -o old --remove {option}"),
-        _ => meddle(how),
-      )
-
-      some(some(latest)) = meddled else {
-        // No system call looks and removes in one step, so the last operations can't be covered.
-        expect missed == [operation - 1]
-        return
-      }
-
-      if ended.exit_code == 0 {
-        expect run_command("pack - -o latest {option}", input: latest) == CommandResult {}
-        if read_file_bytes("old") != read_file_bytes("latest") { missed.push(operation) }
-      } else {
-        expect ended == failure(2, "the input changed while it was being read")
-        expect read_file_bytes("in") == latest and read_file("old") == "precious"
-      }
+  var missed = List<Int>(), last_step = 0
+  at_each_step(step => {
+    write_file("in", "0".repeat(size))
+    scenarios.wait(1s)
+    (ended, meddled) = run_paused("pack in -o old --remove {option}", step, _ => meddle(how))
+    some(some(latest)) = meddled else return false
+    last_step = step
+    if ended.exit_code == 0 {
+      expect run_command("pack - -o latest {option}", input: latest) == CommandResult {}
+      if read_file_bytes("old") != read_file_bytes("latest") { missed.push(step) }
+    } else {
+      expect ended == failure(2, "the input changed while it was being read")
+      expect read_file_bytes("in") == latest and read_file("old") == "precious"
     }
 
-    panic("some of its file operations weren't tried")
+    true
   })
+
+  // No system call looks and removes in one step, so the last one can't be covered.
+  expect missed == [last_step]
 }
 
 test "a recording that can't be removed leaves the output as it was" with scenarios {
@@ -478,49 +455,15 @@ test "whatever fails, --remove leaves the recording or its packed file" with sce
 
 test "two runs that remove one recording don't lose it" with scenarios {
   out = each("old", "new")
-  with_tool(() => {
-    for operation in 1..200 {
-      write_file("in", sample)
-      for name in ["old", "new"] { write_file(name, "precious") }
-      (first, paused) = sim.pause_at_file_operation(
-        operation,
-        1m,
-        () => run_command("pack in -o old --remove"),
-        _ => run_command("pack in -o {out} --remove"),
-      )
-
-      second = paused else return
-      expect read_file("in") is none and (first.exit_code == 0 or second.exit_code == 0)
-      if first.exit_code == 0 { expect read_file_bytes("old") == packed_sample() }
-      if second.exit_code == 0 { expect read_file_bytes(out) == packed_sample() }
-    }
-
-    panic("some of its file operations weren't tried")
-  })
-}
-
-// The first instant of 2001, and a bit.
-const long_ago = system.FileTime { seconds: 978_307_200, subsecond_nanos: 123 }
-
-// What a file has besides its bytes.
-data Details { mode: Int, modified: system.FileTime, user: Int = 0, group: Int = 0 }
-
-// Root can give a file any owner and group. These users are in group 0 alone.
-const ordinary_user = 1000
-const second_user = 1001
-
-const private_capture = Details { mode: 0o600, modified: long_ago, user: ordinary_user }
-
-fn details_of(path: Path) -> Details? {
-  found = try scenarios.main_host().run_function(() => file_details.metadata(path, follow: false))
-  Details { mode: found.mode, modified: found.modified, user: found.user, group: found.group }
-}
-
-fn set_details(path: Path, details: Details) {
-  scenarios.main_host().run_function(() => {
-    file_details.chown(path, details.user, details.group)
-    file_details.chmod(path, details.mode)
-    file_details.set_times(path, details.modified, details.modified)
+  at_each_step(step => {
+    write_file("new", "precious")
+    (first, paused) =
+      run_paused("pack in -o old --remove", step, _ => run_command("pack in -o {out} --remove"))
+    second = paused else return false
+    expect read_file("in") is none and (first.exit_code == 0 or second.exit_code == 0)
+    if first.exit_code == 0 { expect read_file_bytes("old") == packed_sample() }
+    if second.exit_code == 0 { expect read_file_bytes(out) == packed_sample() }
+    true
   })
 }
 
@@ -562,31 +505,13 @@ test "the packed file takes the recording's permissions, date, owner and group" 
   })
 }
 
-// Tries a scene on a new machine with each step's number in turn, until it says that the command
-// has no such step.
-fn at_each_step(scene: fn(Int) -> Bool) {
-  for step in 1..200 {
-    var was_reached = false
-    with_tool(() => { was_reached = scene(step) })
-    if not was_reached { return }
-  }
-
-  panic("some of its file operations weren't tried")
-}
-
-// Every simulated machine has a folder called data.
-fn names() -> List<Text> {
-  scenarios.main_host().run_function(() => io.list_names(".")).filter(name => name != "data")
-}
-
 test "nobody else can read any of a private recording while it's packed" with scenarios {
   out = each("old", "new")
   at_each_step(step => {
     set_details("in", private_capture)
-    (_, paused) = sim.pause_at_file_operation(
+    (_, paused) = run_paused(
+      "pack in -o {out} --remove",
       step,
-      1m,
-      () => run_command("pack in -o {out} --remove"),
       _ => for name in names() {
         if read_file_bytes(name) is some(bytes) and bytes.starts_with("ANC1") {
           expect details_of("./{name}")?.mode == 0o600
@@ -610,10 +535,9 @@ test "nobody else can open a private recording's packed file before it's written
   at_each_step(step => {
     set_details("in", private_capture)
     set_details("old", Details { mode: old_mode, modified: long_ago, user: old_owner })
-    (ended, paused) = sim.pause_at_file_operation(
+    (ended, paused) = run_paused(
+      "pack in -o old --remove",
       step,
-      1m,
-      () => run_command("pack in -o old --remove"),
       _ => names().filter_map(name => open_as_second_user("./{name}")),
     )
 
@@ -633,10 +557,9 @@ test "the packed file is the recording's owner's from the moment that it has its
   at_each_step(step => {
     set_details("in", private_capture)
     set_details("old", Details { mode: 0o644, modified: long_ago, user: second_user })
-    (_, paused) = sim.pause_at_file_operation(
+    (_, paused) = run_paused(
+      "pack in -o {out} --remove",
       step,
-      1m,
-      () => run_command("pack in -o {out} --remove"),
       _ => if read_file_bytes(out) == packed_sample() {
         expect details_of("./{out}") == private_capture
       },
@@ -697,16 +620,11 @@ test "without --remove, and in unpack, the output takes nothing from the input" 
 test "a run that fails doesn't take away the packed file of one that succeeded" with scenarios {
   out = each("old", "new")
   at_each_step(step => {
-    (first, paused) = sim.pause_at_file_operation(
-      step,
-      1m,
-      () => run_command("pack in -o {out} --remove"),
-      _ => {
-        second = run_command("pack in -o {out} --remove")
-        if second.exit_code == 0 { write_file("in", "another capture") }
-        second
-      },
-    )
+    (first, paused) = run_paused("pack in -o {out} --remove", step, _ => {
+      second = run_command("pack in -o {out} --remove")
+      if second.exit_code == 0 { write_file("in", "another capture") }
+      second
+    })
 
     if paused?.exit_code == 0 and first.exit_code != 0 {
       expect read_file_bytes(out) == packed_sample()
@@ -727,13 +645,11 @@ table Rival    | input: Str | output: Str {
   reversed     | "out"      | "in"
 }
 
-fn every_file() -> List<(Text, List<u8>?)> { names().map(name => (name, read_file_bytes(name))) }
-
 // Whether a recording is still in its own file, or is packed in another, perhaps more than once.
 fn is_kept(recording: [u8]) -> Bool {
   once = samples.packed_bytes(recording, 8 * recording.size)
   forms = [copy recording, samples.packed_bytes(once, 8 * once.size), once]
-  every_file().any(((_, bytes)) => bytes is some(found) and forms.has(found))
+  names().any(name => read_file_bytes(name) is some(found) and forms.has(found))
 }
 
 test "whenever a second run comes, it's refused and changes nothing, or nothing of it is lost"
@@ -744,22 +660,17 @@ test "whenever a second run comes, it's refused and changes nothing, or nothing 
     write_file("other", "another recording")
     if has_old_output { write_file("out", "an older recording") }
     scenarios.main_host().run_function(() => file_details.make_symlink("out", "link"))
-    (first, paused) = sim.pause_at_file_operation(
-      step,
-      1m,
-      () => run_command("pack in -o out --remove"),
-      _ => {
-        (earlier, recording) = (every_file(), read_file_bytes(rival.input))
-        second = run_command("pack {rival.input} -o {rival.output} --remove")
-        if second.exit_code != 0 {
-          expect second.exit_code == 2 and every_file() == earlier
-          return none
-        }
+    (first, paused) = run_paused("pack in -o out --remove", step, _ => {
+      (earlier, recording) = (snapshot(), read_file_bytes(rival.input))
+      second = run_command("pack {rival.input} -o {rival.output} --remove")
+      if second.exit_code != 0 {
+        expect second.exit_code == 2 and snapshot() == earlier
+        return none
+      }
 
-        if rival.output != "in" { write_file("in", "a new capture") }
-        recording
-      },
-    )
+      if rival.output != "in" { write_file("in", "a new capture") }
+      recording
+    })
 
     if paused is some(some(recording)) {
       // A first run that hadn't looked at anything yet replaces its output, as any later run does.
@@ -788,17 +699,12 @@ test "of three runs at once, just one removes the recording" with scenarios {
 test "a run doesn't hold up one with other names, or any run once it's killed" with scenarios {
   at_each_step(step => {
     write_file("other", sample)
-    (_, paused) = sim.pause_at_file_operation(
-      step,
-      1m,
-      () => run_command("pack in -o out --remove"),
-      caller => {
-        began = Clock.monotonic()
-        expect run_command("pack other -o elsewhere --remove") == CommandResult {}
-        expect Clock.monotonic() - began < 1s
-        sim.kill(caller)
-      },
-    )
+    (_, paused) = run_paused("pack in -o out --remove", step, caller => {
+      began = Clock.monotonic()
+      expect run_command("pack other -o elsewhere --remove") == CommandResult {}
+      expect Clock.monotonic() - began < 1s
+      sim.kill(caller)
+    })
 
     if paused is none { return false }
     write_file("in", sample)
@@ -813,10 +719,9 @@ test "in a folder that can't be read, --remove saves only to a name that's still
   at_each_step(step => {
     write_file("other", "another recording")
     scenarios.main_host().run_function(() => file_details.make_folder("drop", 0o333))
-    (first, paused) = sim.pause_at_file_operation(
+    (first, paused) = run_paused(
+      "pack in -o drop/out --remove",
       step,
-      1m,
-      () => run_command("pack in -o drop/out --remove"),
       _ => run_command("pack other -o drop/out --remove"),
     )
 
@@ -850,14 +755,14 @@ test "a recording that's removed unpacks to the very same bytes, whatever --bits
       write_file("in", bytes)
       expect run_command("pack in --bits {size} -o plain") == CommandResult {}
       expect run_command("unpack plain -o back").exit_code == 0
-      earlier = every_file()
+      earlier = snapshot()
       ended = run_command("pack in --bits {size} -o old --remove")
       if read_file_bytes("back") == bytes {
         expect ended == CommandResult {} and read_file_bytes("in") is none
         expect read_file_bytes("old") == read_file_bytes("plain")
       } else {
         expect ended.exit_code == 2 and ended.stderr.contains("--remove")
-        expect every_file() == earlier
+        expect snapshot() == earlier
       }
     }
   })
@@ -922,9 +827,6 @@ fn linked_to(target: Str, link_count: Int) -> Text {
   out
 }
 
-// In any folder.
-fn all_files() -> Map<Text, List<u8>> { scenarios.main_host().edit_disk(disk => copy disk.files) }
-
 test "any output that pack refuses is refused with --remove too, and no file changes"
     with scenarios {
   name = each(
@@ -965,9 +867,9 @@ test "any output that pack refuses is refused with --remove too, and no file cha
       return
     }
 
-    earlier = all_files()
+    earlier = snapshot()
     refused = run_command("pack in -o {out} --remove")
-    expect refused.exit_code == 2 and all_files() == earlier
+    expect refused.exit_code == 2 and snapshot() == earlier
     if ending.ends_with("/") { expect refused.stderr.contains(out) }
   })
 }
