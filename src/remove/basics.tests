@@ -15,13 +15,15 @@ test "--remove packs a text from another folder over an older file" with scenari
 }
 
 test "--remove works with --bits, and gives the same packed file" with scenarios {
+  (recording, size, ending) = each(("UUUP", 28, ""), ("UUUQ", 32, "0001"))
   with_tool(() => {
-    write_file("hum.raw", "UUUP")
-    expect run_command("pack hum.raw --bits 28 -o first.anc") == CommandResult {}
-    expect run_command("pack hum.raw --bits 28 --remove -o hum.anc") == CommandResult {}
+    write_file("hum.raw", recording)
+    expect run_command("pack hum.raw --bits {size} -o first.anc") == CommandResult {}
+    expect run_command("pack hum.raw --bits {size} --remove -o hum.anc") == CommandResult {}
     expect read_file("hum.raw") is none
     expect read_file_bytes("hum.anc") == read_file_bytes("first.anc")
-    expect run_command("unpack hum.anc --format text -o -").stdout == "01".repeat(14) + "\n"
+    expect run_command("unpack hum.anc --format text -o -")
+      == CommandResult { stdout: "01".repeat(14) + ending + "\n" }
   })
 }
 

@@ -9,24 +9,6 @@ import /src/machine {
 }
 import /src/main { with_tool }
 
-test "--remove keeps a private recording private, and keeps its date" with scenarios {
-  with_tool(() => {
-    set_details("in", private_capture)
-    expect run_command("pack in -o packed --remove") == CommandResult {}
-    expect details_of("packed") == private_capture
-  })
-}
-
-test "when root packs a user's private recording, the packed file is that user's" with scenarios {
-  out = each("new", "old")
-  with_tool(() => {
-    set_details("in", private_capture)
-    set_details("old", Details { mode: 0o644, modified: long_ago, user: second_user })
-    expect run_command("pack in -o {out} --remove") == CommandResult {}
-    expect details_of("./{out}") == private_capture
-  })
-}
-
 test "the packed file takes the recording's permissions, date, owner and group" (
   drawn_mode: u16,
   seconds: u32,
@@ -57,20 +39,17 @@ test "the packed file takes the recording's permissions, date, owner and group" 
   })
 }
 
-test "the packed file is the recording's owner's from the moment that it has its name"
+test "a private recording's packed file is private, dated and its owner's as soon as it has a name"
     with scenarios {
   out = each("old", "new")
   at_each_step(step => {
     set_details("in", private_capture)
     set_details("old", Details { mode: 0o644, modified: long_ago, user: second_user })
-    (_, paused) = run_paused(
-      "pack in -o {out} --remove",
-      step,
-      _ => if read_file_bytes(out) == packed_sample() {
-        expect details_of("./{out}") == private_capture
-      },
-    )
+    (ended, paused) = run_paused("pack in -o {out} --remove", step, _ => {
+      if read_file_bytes(out) == packed_sample() { expect details_of("./{out}") == private_capture }
+    })
 
+    expect ended == CommandResult {} and details_of("./{out}") == private_capture
     paused is not none
   })
 }

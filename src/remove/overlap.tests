@@ -23,38 +23,22 @@ test "two runs that remove one recording don't lose it" with scenarios {
   })
 }
 
-test "a run that fails doesn't take away the packed file of one that succeeded" with scenarios {
-  out = each("old", "new")
-  at_each_step(step => {
-    (first, paused) = run_paused("pack in -o {out} --remove", step, _ => {
-      second = run_command("pack in -o {out} --remove")
-      if second.exit_code == 0 { write_file("in", "another capture") }
-      second
-    })
-
-    if paused?.exit_code == 0 and first.exit_code != 0 {
-      expect read_file_bytes(out) == packed_sample()
-    }
-
-    paused is not none
-  })
-}
-
 // Each way for a run to share a name with `pack in -o out`.
-table Rival    | input: Str | output: Str {
-  same_names   | "in"       | "out"
-  same_input   | "in"       | "elsewhere"
-  same_output  | "other"    | "out"
-  linked       | "other"    | "link"
-  to_its_input | "other"    | "in"
-  from_its_out | "out"      | "elsewhere"
-  reversed     | "out"      | "in"
+table Rival    | input: Str | output: Str | saves_to: Str {
+  same_names   | "in"       | "out"       | "out"
+  same_input   | "in"       | "elsewhere" | "elsewhere"
+  same_output  | "other"    | "out"       | "out"
+  linked       | "other"    | "link"      | "out"
+  to_its_input | "other"    | "in"        | "in"
+  from_its_out | "out"      | "elsewhere" | "elsewhere"
+  reversed     | "out"      | "in"        | "in"
 }
+
+fn packed(recording: [u8]) -> List<u8> { samples.packed_bytes(recording, 8 * recording.size) }
 
 // Whether a recording is still in its own file, or is packed in another, perhaps more than once.
 fn is_kept(recording: [u8]) -> Bool {
-  once = samples.packed_bytes(recording, 8 * recording.size)
-  forms = [copy recording, samples.packed_bytes(once, 8 * once.size), once]
+  forms = [copy recording, packed(recording), packed(packed(recording))]
   names().any(name => read_file_bytes(name) is some(found) and forms.has(found))
 }
 
@@ -80,9 +64,10 @@ test "whenever a second run comes, it's refused and changes nothing, or nothing 
 
     if paused is some(some(recording)) {
       // A first run that hadn't looked at anything yet replaces its output, as any later run does.
-      is_replaced = first.exit_code == 0 and rival.output is "out" | "link"
+      is_replaced = first.exit_code == 0 and rival.saves_to == "out"
       expect is_replaced or is_kept(recording)
       if rival.output != "in" { expect is_kept("a new capture") }
+      if first.exit_code != 0 { expect read_file_bytes(rival.saves_to) == packed(recording) }
     } else {
       expect first == CommandResult {} and read_file_bytes("out") == packed_sample()
     }

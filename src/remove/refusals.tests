@@ -15,21 +15,29 @@ test "what --remove refuses" with scenarios {
     ("pack . -o old", "--remove needs FILE to be an ordinary file"),
     ("pack in -o pipe", "--remove needs the output to be an ordinary file"),
     ("pack in -o /dev/null", "--remove needs the output to be an ordinary file"),
+    ("pack take.raw -o archive/", "the output has to be a file, but archive/ names a folder"),
+    ("pack take.raw -o take.raw/", "the output has to be a file, but take.raw/ names a folder"),
     ("pack in -o in", "the output would replace the input"),
     ("pack in -o link", "the output would replace the input"),
     ("pack x -o old", "\"x\": no such file or folder"),
     ("pack in -o x/y", "\"x/y\": no such file or folder"),
     ("pack in --bits 8 -o old", "--bits 8 needs 1 byte, but the input has 61"),
+    (
+      "pack take.raw --bits 28 -o new",
+      "--remove would lose a bit that's set after the length that --bits gives",
+    ),
   )
 
   with_tool(() => {
+    write_file("take.raw", "UUUQ")
     scenarios.main_host().run_function(() => {
       file_details.make_symlink("in", "link")
       file_details.make_pipe("pipe", 0o600)
     })
 
+    earlier = snapshot()
     expect run_command("{arguments} --remove") == failure(2, message)
-    expect read_file("in") == sample and read_file("old") == "precious"
+    expect snapshot() == earlier
   })
 }
 
@@ -43,17 +51,6 @@ test "a recording that can't be removed leaves the output as it was" with scenar
     expect read_file("locked/in") == sample
     expect read_file("old") == "precious" and read_file("new") is none
     expect scenarios.count_writes_containing("ANC1") == 0
-  })
-}
-
-test "--remove refuses a --bits that would drop a set bit" with scenarios {
-  with_tool(() => {
-    write_file("hum.raw", "UUUQ")
-    refused = run_command("pack hum.raw --bits 28 --remove -o hum.anc")
-    expect refused.exit_code == 2 and refused.stdout == "" and refused.stderr.contains("--remove")
-    expect read_file("hum.raw") == "UUUQ" and read_file("hum.anc") is none
-    expect run_command("pack hum.raw --bits 32 --remove -o hum.anc") == CommandResult {}
-    expect run_command("unpack hum.anc -o -") == CommandResult { stdout: "UUUQ" }
   })
 }
 
@@ -78,20 +75,6 @@ test "a recording that's removed unpacks to the very same bytes, whatever --bits
         expect snapshot() == earlier
       }
     }
-  })
-}
-
-test "--remove doesn't make a file of a missing folder" with scenarios {
-  with_tool(() => {
-    write_file("take.raw", "UUUQ")
-    for out in ["archive/", "take.raw/"] {
-      refused = run_command("pack take.raw -o {out} --remove")
-      expect refused.exit_code == 2 and refused.stdout == "" and refused.stderr.contains(out)
-      expect run_command("show archive") == failure(2, "\"archive\": no such file or folder")
-    }
-
-    expect run_command("pack take.raw -o archive --remove") == CommandResult {}
-    expect run_command("unpack archive -o -") == CommandResult { stdout: "UUUQ" }
   })
 }
 
