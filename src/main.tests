@@ -5,7 +5,7 @@ import server/scenarios {
   CommandResult, check_all_or_nothing, check_concurrent, read_file, read_file_bytes, run_command,
   write_file,
 }
-import ./machine { at_each_step, failure, packed_sample, run_paused, sample }
+import ./machine { at_each_step, failure, packed_sample, run_paused, sample, snapshot }
 import ./plain
 import ./samples
 
@@ -13,6 +13,8 @@ import ./samples
 pub fn with_tool(scene: fn()) {
   scenarios.run(main, autostart: false, files: [("in", sample), ("old", "precious")], scene)
 }
+
+fn from_hex(hex: Str) -> List<u8> { codec.from_hex(hex) else panic("it's hex") }
 
 // Packing and unpacking
 
@@ -77,8 +79,7 @@ test "a text of any length comes back the same" (flags: List<Bool>) with scenari
 
 // An archive has to stay readable, so this file is written out. It has each kind of stretch.
 test "a file that was packed earlier still plays" with scenarios {
-  hex = "414e43311b803cab00000000000000002468acf13579bde0068820e5e47f07402142e678"
-  file = codec.from_hex(hex) else panic("it's hex")
+  file = from_hex("414e43311b803cab00000000000000002468acf13579bde0068820e5e47f07402142e678")
   flags = plain.play(0xd800_0000_0000_0000, 0x0123_4567_89ab_cdef, 200)
   opening = flags.map(flag => if flag { "1" } else { "0" }).join("")
   text = opening + "0".repeat(100) + "100010011010111".repeat(10) + "1101\n"
@@ -102,6 +103,22 @@ test "show lists each kind of stretch" with scenarios {
   with_tool(() => {
     expect run_command("pack --text - -o packed", input: text) == CommandResult {}
     expect run_command("show packed") == CommandResult { stdout: listed }
+  })
+}
+
+test "show lists a run of ones as a register of one bit" with scenarios {
+  listed = """
+         start       bits  played by
+             0         40  1-bit register, taps 1, state 1
+            40        100  silence
+           140          4  no register: kept as it is
+
+    """
+
+  with_tool(() => {
+    write_file("blip.txt", "1".repeat(40) + "\n" + "0".repeat(100) + "\n1011\n")
+    expect run_command("pack --text blip.txt -o blip.anc") == CommandResult {}
+    expect run_command("show blip.anc") == CommandResult { stdout: listed }
   })
 }
 
@@ -148,7 +165,7 @@ test "a register whose runs are longer than any hold is one stretch" with scenar
 }
 
 test "a file from before there were holds is shown as it was" with scenarios {
-  file = codec.from_hex("414e4331071e5556080000705d736f5b") else panic("it's hex")
+  file = from_hex("414e4331071e5556080000705d736f5b")
   with_tool(() => {
     expect run_command("show -", input: file).stdout
       == "     start       bits  played by\n         0       1707  15-bit register, taps 4100, state 0007\n"
@@ -195,6 +212,15 @@ test "--bits gives the start of static" with scenarios {
   })
 }
 
+test "a sound that ends partway through a byte is filled out, with a warning" with scenarios {
+  with_tool(() => {
+    expect run_command("make silence --bits 11 -o -") == CommandResult {
+      stdout: "\u{0}\u{0}",
+      stderr: "anc: the recording has 11 bits, so zeros fill its last byte\n",
+    }
+  })
+}
+
 test "a hold that's out of range is refused" with scenarios {
   hold = each("0", "-1", "4097", "1.5")
   with_tool(() => {
@@ -204,6 +230,26 @@ test "a hold that's out of range is refused" with scenarios {
 }
 
 // Refusals
+
+test "a command that's refused writes nothing, and leaves every file as it was" with scenarios {
+  (arguments, exit_code, message) = each(
+    ("unpack tone.anc -o ./tone.anc", 2, "the output would replace the input"),
+    ("unpack cut.anc --format text -o -", 1, "the file is truncated"),
+    ("show worn.anc", 1, "the file fails its checksum"),
+    ("pack - --text -o typo.anc", 1, "byte 5 of the text isn't 0, 1 or white space"),
+    ("pack hum.raw --bits 24 -o hum.anc", 2, "--bits 24 needs 3 bytes, but the input has 4"),
+  )
+
+  with_tool(() => {
+    write_file("tone.anc", from_hex("414e4331071e5556080000705d736f5b"))
+    write_file("cut.anc", from_hex("414e4331071e5556080000705d736f"))
+    write_file("worn.anc", from_hex("414e4331071e5557080000705d736f5b"))
+    write_file("hum.raw", "UUUP")
+    earlier = snapshot()
+    expect run_command(arguments, input: "0110 2\n") == failure(exit_code, message)
+    expect snapshot() == earlier
+  })
+}
 
 test "a damaged file is refused, and nothing is written" with scenarios {
   intact = packed_sample()
