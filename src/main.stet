@@ -1,6 +1,6 @@
 // The command line.
 import cli
-import file_changes
+import file_changes { Writer }
 import io
 import system
 import ./bits { Bits, Count }
@@ -14,9 +14,9 @@ import ./listing
 import ./packing
 import ./removal { Removal }
 import ./reservation
-import ./sealer
-import ./section
-import ./source { Source }
+import ./sealer { WrongGuess }
+import ./section { Mismatch }
+import ./source { Changed, Source }
 import ./stretches
 import ./unpacking
 
@@ -111,9 +111,9 @@ fn open_recording(file: cli.FileOrDash, options: Pack) -> Sequence {
   Sequence { source: input, size }
 }
 
-// Returns the output's path if it's an ordinary file or a new one. Only such a file can be written
-// out of order, or without waiting.
-fn ordinary_path(out: cli.FileOrDash) -> Path? {
+// Returns the output's path if that very name is an ordinary file or a new one, and not a link to
+// one. Only such a file can be written out of order, or without waiting.
+fn direct_path(out: cli.FileOrDash) -> Path? {
   path = try out.path()
 
   // If the path can't be looked at, saving to it will say why.
@@ -146,58 +146,63 @@ fn warn_of_padding(format: Format, size: Count) {
 }
 
 fn pack(file: cli.FileOrDash, options: Pack) {
+  check_distinct(file.path(), options.out.path())
+  _protection = source.protect_leftover(file.path())
+  recording = open_recording(file, options)
+  if direct_path(options.out) is some(path) {
+    save_packed(recording, fill => file_changes.save_by_writer(path, fill))
+  } else {
+    packed = packing.pack_in_memory(recording) catch Mismatch(_) { stop_at_mismatch(recording) }
+    io.save_or_print(options.out.path(), add => packed.write_held(add))
+  }
+}
+
+fn pack_and_remove(file: cli.FileOrDash, options: Pack) {
   // A removal is planned before its input is read, and finished after its output is synced.
   claim before Removal.plan(_, _) { open_recording never called }
   claim before Removal.finish(plan) { heir.save(path: plan.output) returned _ }
   claim before Removal.finish(plan) { file.path() is some(path) and plan.input.bytes == path.bytes }
   claim before Removal.finish(_) { removal.check_padding returned _ }
-  claim if succeeds and options.remove { Removal.finish returned _ }
+  claim if succeeds { Removal.finish returned _ }
 
   check_distinct(file.path(), options.out.path())
-  planned = if options.remove { Removal.plan(file.path(), options.out.path()) } else { none }
+  plan = Removal.plan(file.path(), options.out.path())
   _protection = source.protect_leftover(file.path())
   recording = open_recording(file, options)
-  if options.remove { removal.check_padding(recording) }
-  write_packed(recording, options.out, planned) catch section.Mismatch(_) {
-    // Parts of the input are read more than once, so the fault may not be ours.
-    recording.source.check_unchanged()
-    panic("the packed file doesn't play the recording back")
-  }
-
-  if planned is some(plan) { plan.finish() }
+  removal.check_padding(recording)
+  save_packed(recording, fill => plan.save(fill))
+  plan.finish()
 }
 
-fn write_packed(recording: Sequence, out: cli.FileOrDash, planned: Removal?) {
-  path = planned?.output else ordinary_path(out) else {
-    packed = packing.pack_in_memory(recording)
-    return io.save_or_print(out.path(), add => packed.write_held(add))
-  }
-
-  save_packed(recording, path, packing.likely_body_size(recording), planned)
-}
-
-// If the guess at the body's size turns out wrong, it starts again with the right one.
-fn save_packed(recording: Sequence, path: Path, likely_size: Size, planned: Removal?) {
-  try_to_save(recording, path, likely_size, planned) catch sealer.WrongGuess(actual) {
-    try_to_save(recording, path, actual.size, planned) catch sealer.WrongGuess(_) {
-      fail source.Changed {}
-    }
+// Packs the recording straight into a file. `save` makes that file, and has its argument fill it.
+// The tests give their own guess at the size of its body.
+fn save_packed<E>(
+  recording: Sequence,
+  save: fn(
+    fn(edit Writer) fails WrongGuess | Mismatch | Changed | io.Error,
+  ) fails E | WrongGuess | Mismatch,
+  guess: Size? = none,
+) {
+  retry_wrong_guess(guess else packing.likely_body_size(recording), body_size => {
+    save((edit writer) => {
+      writer = packing.pack_onto(recording, writer.take(), body_size).into_writer()
+    })
+  }) catch Mismatch(_) {
+    stop_at_mismatch(recording)
   }
 }
 
-fn try_to_save(recording: Sequence, path: Path, likely_size: Size, planned: Removal?) {
-  if planned is some(plan) {
-    plan.save((edit writer) => pack_onto(recording, edit writer, likely_size))
-  } else {
-    file_changes.save_by_writer(
-      path,
-      (edit writer) => pack_onto(recording, edit writer, likely_size),
-    )
+// A wrong guess at the body's size gives the right one, unless the recording has changed.
+fn retry_wrong_guess<E>(guess: Size, attempt: fn(Size) fails E | WrongGuess) {
+  attempt(guess) catch WrongGuess(actual) {
+    attempt(actual.size) catch WrongGuess(_) { fail Changed {} }
   }
 }
 
-fn pack_onto(recording: Sequence, edit writer: file_changes.Writer, likely_size: Size) {
-  writer = packing.pack_onto(recording, writer.take(), likely_size).into_writer()
+// Parts of the input are read more than once, so the fault may not be ours.
+fn stop_at_mismatch(recording: Sequence) -> never {
+  recording.source.check_unchanged()
+  panic("the packed file doesn't play the recording back")
 }
 
 fn open_packed(file: cli.FileOrDash) -> unpacking.Packed {
@@ -215,7 +220,7 @@ fn unpack(file: cli.FileOrDash, options: Unpack) {
   _protection = source.protect_leftover(file.path())
   packed = open_packed(file)
   format = options.format
-  path = ordinary_path(options.out)
+  path = direct_path(options.out)
     else return write_recording(options.out, format, packed.size(), emit => packed.play(emit))
 
   header = format.header(packed.size())
@@ -251,8 +256,12 @@ fn make(sound: cabinet.Sound, options: Make) {
 fn run(command: Command) {
   claim before Removal.finish(_) { command is :pack(_, options) and options.remove }
   claim before removal.check_removable(_) { command is :pack(_, options) and options.remove }
+  claim if succeeds and command is :pack(_, options) and options.remove {
+    Removal.finish returned _
+  }
 
   match command {
+    :pack(file, options) if options.remove => pack_and_remove(file, options)
     :pack(file, options) => pack(file, options)
     :unpack(file, options) => unpack(file, options)
     :show(file) => show(file)
@@ -274,7 +283,7 @@ fn main() -> u8 {
       }
       formats.NotADigit(found) => report(1, "byte {found.at} of the text isn't 0, 1 or white space")
       formats.TooLongForWav(_) => report(2, "the recording is too long for a WAV file")
-      source.Changed(_) => report(2, "the input changed while it was being read")
+      Changed(_) => report(2, "the input changed while it was being read")
       removal.Refusal(refusal) => report(2, refusal.message)
       removal.NamesFolder(named) => {
         report(2, "the output has to be a file, but {named.output} names a folder")

@@ -337,7 +337,11 @@ test "packing starts again if it guessed the body's size wrongly"
     with Fs, Disk, FileInfo, FileControl = system.FakeDisk.new() {
   var rng = random.new(1)
   bytes = rng.bytes(300)
-  save_packed(Sequence.of(Source.of(bytes)), "packed", 10, none)
+  save_packed(
+    Sequence.of(Source.of(bytes)),
+    fill => file_changes.save_by_writer("packed", fill),
+    guess: 10,
+  )
   expect io.read("packed") == samples.packed_bytes(bytes, 8 * bytes.size)
 }
 
