@@ -121,28 +121,40 @@ fn direct_path(out: cli.FileOrDash) -> Path? {
   if stat is some(found) and found.kind is not :file { none } else { path }
 }
 
-// Writes the `size` bits that `play` emits.
+// Has `write` put a recording of `size` bits between its format's header and trailer. A recording
+// that's too long for the format is refused before the output is opened.
+fn write_framed<E>(format: Format, size: Count, write: fn([u8], [u8]) fails E) {
+  write(format.header(size), format.trailer(size))
+  if format is :raw and size % 8 != 0 {
+    bit_count = size.with_noun("bit", "bits")
+    io.print_error("anc: the recording has {bit_count}, so zeros fill its last byte")
+  }
+}
+
+// Writes the `size` bits that `play` emits, to an output of any kind.
 fn write_recording<E>(
   out: cli.FileOrDash,
   format: Format,
   size: Count,
   play: fn(fn(Bits) fails io.Error) fails E | io.Error,
 ) {
-  header = format.header(size)
-  io.save_or_print(out.path(), add => {
+  write_framed(format, size, (header, trailer) => io.save_or_print(out.path(), add => {
     add(header)
     play(piece => format.write(piece, add))
-    add(format.trailer(size))
-  })
-
-  warn_of_padding(format, size)
+    add(trailer)
+  }))
 }
 
-fn warn_of_padding(format: Format, size: Count) {
-  if format is :raw and size % 8 != 0 {
-    bit_count = size.with_noun("bit", "bits")
-    io.print_error("anc: the recording has {bit_count}, so zeros fill its last byte")
-  }
+// Writes to a file while the other cores go on playing. That takes a write that's known not to
+// wait, so it can't go through the closures of `write_recording`.
+fn write_overlapped(path: Path, format: Format, packed: unpacking.Packed) {
+  write_framed(format, packed.size(), (header, trailer) => {
+    file_changes.save_by_writer(path, (edit writer) => {
+      writer.add(header)
+      packed.play_overlapped(piece => format.write(piece, bytes => writer.add(bytes)))
+      writer.add(trailer)
+    })
+  })
 }
 
 fn pack(file: cli.FileOrDash, options: Pack) {
@@ -219,18 +231,11 @@ fn unpack(file: cli.FileOrDash, options: Unpack) {
   check_distinct(file.path(), options.out.path())
   _protection = source.protect_leftover(file.path())
   packed = open_packed(file)
-  format = options.format
-  path = direct_path(options.out)
-    else return write_recording(options.out, format, packed.size(), emit => packed.play(emit))
-
-  header = format.header(packed.size())
-  file_changes.save_by_writer(path, (edit writer) => {
-    writer.add(header)
-    packed.play_overlapped(piece => format.write(piece, bytes => writer.add(bytes)))
-    writer.add(format.trailer(packed.size()))
-  })
-
-  warn_of_padding(format, packed.size())
+  if direct_path(options.out) is some(path) {
+    write_overlapped(path, options.format, packed)
+  } else {
+    write_recording(options.out, options.format, packed.size(), emit => packed.play(emit))
+  }
 }
 
 fn show(file: cli.FileOrDash) {
