@@ -7,6 +7,7 @@ import file_details
 import io
 import system { Disk, OpenFile, Overwrite }
 import unix { FileControl, FileInfo, Metadata }
+import ./folders
 
 // FAT keeps a time to the nearest two seconds, and other disks are finer.
 const coarsest_seconds = 2
@@ -33,7 +34,7 @@ pub fn save<E>(
   claim if succeeds { io.sync_parent(path) returned _ }
 
   was = file_details.metadata_of(model)
-  folder = folder_of(path)
+  folder = folders.open_parent(path)
   draft = draft_in(folder, path, if must_be_new { :nothing } else { :any_file })
   {
     if earlier is some(file) { take_after(draft, file) }
@@ -53,14 +54,6 @@ pub fn save<E>(
   }
 
   io.sync_parent(path)
-}
-
-// The handle is good for this one name, so the program's limits needn't list the folder.
-pub fn folder_of(path: Path) -> OpenFile {
-  match Disk.open_to_change(:path(path)) {
-    :ok(folder) => folder
-    :failed(reason) => fail io.error(path, reason)
-  }
 }
 
 fn draft_in(folder: OpenFile, path: Path, overwrite: Overwrite) -> io.File {

@@ -8,6 +8,7 @@ import ./cabinet
 import ./divider { Hold }
 import ./envelope
 import ./excerpt { Sequence }
+import ./folders
 import ./formats { Format }
 import ./heir
 import ./listing
@@ -28,7 +29,7 @@ claim never uses files except [
   file_changes.save_by_writer,
   file_changes.Writer.add,
   file_changes.Writer.rewrite,
-  heir.folder_of,
+  folders.open_parent,
   heir.save,
   removal.check_removable,
   Removal.finish,

@@ -7,7 +7,7 @@ import crc
 import file_details
 import io
 import system { Disk, OpenFile }
-import ./heir
+import ./folders
 
 // It lasts until it's dropped.
 pub type Reservation { folder: OpenFile, at: u32 }
@@ -25,7 +25,7 @@ const unused_byte = 1 << 32
 // run's other reservation.
 pub fn reserve(path: Path, held: Reservation? = none) -> Reservation? {
   name = path.name() else fail io.error(path, :invalid)
-  (folder, at) = (heir.folder_of(path), crc.crc32(0, name.bytes))
+  (folder, at) = (folders.open_parent(path), crc.crc32(0, name.bytes))
   {
     if held is some(own) and own.is_on(folder, at) {
       // The run has already won this byte, and would take its own lock for another's.

@@ -4,7 +4,7 @@ import sim
 import system { Disk }
 import tasks
 import server/scenarios { CommandResult, read_file, read_file_bytes, run_command, write_file }
-import /src/heir
+import /src/folders
 import /src/machine { at_each_step, failure, names, packed_sample, run_paused, sample, snapshot }
 import /src/main { with_tool }
 import /src/samples
@@ -138,7 +138,7 @@ test "a run that's alone isn't refused because of another" with scenarios {
 test "another program's lock on the whole folder isn't called another run" with scenarios {
   with_tool(() => {
     _folder = scenarios.main_host().run_function(() => {
-      folder = heir.folder_of("in")
+      folder = folders.open_parent("in")
       expect Disk.lock(folder, 0, 1 << 61, :shared) is :done
       folder
     })
