@@ -12,13 +12,17 @@ import ./folders
 // FAT keeps a time to the nearest two seconds, and other disks are finer.
 const coarsest_seconds = 2
 
-// The file is durable when this returns. `fill` writes its contents. Unless its name has to be new,
-// it replaces any file, even one that's write-protected. `earlier` is the one that had the name.
+// What had the name that a file is saved to.
+pub type Earlier =
+  | file(io.File)  // It's replaced, even if it's write-protected.
+  | nothing        // Any file that has taken the name since is replaced.
+  | must_be_new    // Nothing had it, and the save fails if anything has taken it since.
+
+// The file is durable when this returns. `fill` writes its contents.
 pub fn save<E>(
   path: Path,
-  must_be_new: Bool,
+  earlier: Earlier,
   model: io.File,
-  earlier: io.File?,
   fill: fn(edit Writer) fails E | io.Error,
 ) {
   // The file begins private, whatever it replaces, since anyone who opened it could go on reading.
@@ -35,9 +39,9 @@ pub fn save<E>(
 
   was = file_details.metadata_of(model)
   folder = folders.open_parent(path)
-  draft = draft_in(folder, path, if must_be_new { :nothing } else { :any_file })
+  draft = draft_in(folder, path, if earlier is :must_be_new { :nothing } else { :any_file })
   {
-    if earlier is some(file) { take_after(draft, file) }
+    if earlier is :file(file) { take_after(draft, file) }
     give_permissions(draft, model, was)
     file_changes.write_from(draft, 0, fill)
     give_date(draft, was)
@@ -54,6 +58,17 @@ pub fn save<E>(
   }
 
   io.sync_parent(path)
+}
+
+// Gives the name back to what had it before a save. A file comes back as a copy, which stands in
+// for the original.
+pub fn undo_save(path: Path, earlier: Earlier) {
+  match earlier {
+    :file(original) => {
+      save(path, earlier, original, (edit copied) => original.read_with(part => copied.add(part)))
+    }
+    :nothing | :must_be_new => io.remove(path)
+  }
 }
 
 fn draft_in(folder: OpenFile, path: Path, overwrite: Overwrite) -> io.File {
@@ -109,9 +124,9 @@ fn give_date(draft: io.File, was: Metadata) {
 }
 
 // This comes last, since a user who may give a file away needn't be allowed to change it afterward.
-fn give_owner(draft: io.File, was: Metadata, earlier: io.File?) {
+fn give_owner(draft: io.File, was: Metadata, earlier: Earlier) {
   if give_away(draft, user: was.user) { return }
-  if earlier is some(file) {
+  if earlier is :file(file) {
     _ = give_away(draft, user: file_details.metadata_of(file).user)
   }
 }

@@ -15,7 +15,7 @@ pub table Refusal | message: Str {
   odd_output      | "--remove needs the output to be an ordinary file"
   being_written   | "--remove won't remove a file that's open for writing"
   dropped_bits    | "--remove would lose a bit that's set after the length that --bits gives"
-  drop_folder     | "--remove won't replace a file in a folder that it can't lock"
+  unlockable      | "--remove won't replace a file in a folder that it can't lock"
 }
 
 // The output ends in a slash, or is a symbolic link to a name that does.
@@ -28,11 +28,11 @@ pub type Removal {
   pub readonly input: Path,
   pub readonly output: Path,  // after any symbolic links
   seen: Metadata,             // the input's, from before it was read
-  old_output: io.File?,       // kept open, so that it can be read after it's replaced
+  old_output: heir.Earlier,   // kept open, so that it can be read after it's replaced
 
   // No other run of --remove can use either name until this one ends.
-  input_name: Reservation?,
-  output_name: Reservation?,
+  input_name: Reservation,
+  output_name: Reservation,
 }
 
 // Call this before the recording is read. It changes nothing.
@@ -50,10 +50,21 @@ pub fn Removal.plan(from: Path?, to: Path?) -> Removal {
   check_no_writer(input)
   check_removable(input)
   input_name = reservation.reserve(input)
-  output_name = reservation.reserve(output, held: input_name)
-  old_output = if io.exists(output) { io.open(output) } else { none }
-  if output_name is none and old_output is not none { fail Refusal.drop_folder }
+  output_name = reservation.reserve(output, other: input_name)
+  old_output = open_old_output(output, output_name)
   Removal { input, output, seen, old_output, input_name, output_name }
+}
+
+// Without a lock, any file with the output's name may be another run's packed file. So the name has
+// to be free now, and still free when it's saved to.
+fn open_old_output(output: Path, reserved: Reservation) -> heir.Earlier {
+  found = if io.exists(output) { io.open(output) } else { none }
+  match (reserved, take found) {
+    (:locked(_), some(file)) => :file(file)
+    (:locked(_), none) => :nothing
+    (:unlockable, some(_)) => fail Refusal.unlockable
+    (:unlockable, none) => :must_be_new
+  }
 }
 
 // Removing a file as if it were a folder always fails. But Linux first makes the checks that a real
@@ -139,11 +150,8 @@ pub fn Removal.save<E>(self, fill: fn(edit Writer) fails E | io.Error) {
   }
 
   check_savable(@output)
-
-  // A name that isn't reserved may have been given to another run's packed file by now.
-  must_be_new = @output_name is none
   recording = file_details.open_regular_file(@input)
-  heir.save(@output, must_be_new, recording, @old_output, (edit writer) => {
+  heir.save(@output, @old_output, recording, (edit writer) => {
     fill(edit writer)
 
     // It's best to find a change while the old output is still in place.
@@ -157,8 +165,8 @@ pub fn Removal.finish(self) {
   claim never uses files except [files.read, io.remove, io.sync_parent, heir.save, Writer.add]
 
   // The packed file is only given up in a run that fails, and that has just seen the input.
-  claim before Removal.put_back(_) { last io.stat_no_follow(@input) returned some(_) }
-  claim if succeeds { Removal.put_back never called }
+  claim before heir.undo_save(_, _) { last io.stat_no_follow(@input) returned some(_) }
+  claim if succeeds { heir.undo_save never called }
   claim if succeeds {
     io.remove(@input) returned _ or io.stat_no_follow(@input) returned none
   }
@@ -192,20 +200,6 @@ fn Removal.remove_input(self) {
 // If something else has removed the input, the packed file has to stay.
 fn Removal.undo_unless_gone(self) -> Bool {
   if io.stat_no_follow(@input) is none { return false }
-  @put_back()
+  heir.undo_save(@output, @old_output)
   true
-}
-
-fn Removal.put_back(self) {
-  if @old_output is some(file) {
-    heir.save(
-      @output,
-      must_be_new: false,
-      model: file,
-      earlier: @old_output,
-      fill: (edit writer) => file.read_with(part => writer.add(part)),
-    )
-  } else {
-    io.remove(@output)
-  }
 }

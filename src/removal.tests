@@ -66,7 +66,7 @@ test "a packed file that can't take the recording's owner keeps the old output's
 
   // The recording's owner and group are tried together, and then each alone.
   for _ in 0..3 { FileControl.chown_in.answer_next(:failed(:invalid)) }
-  heir.save("out", false, io.open("in"), io.open("out"), (edit writer) => writer.add("packed"))
+  heir.save("out", :file(io.open("out")), io.open("in"), (edit writer) => writer.add("packed"))
   expect file_details.metadata_of(io.open("out")).user == 1001
 }
 

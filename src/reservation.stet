@@ -9,8 +9,11 @@ import io
 import system { Disk, OpenFile }
 import ./folders
 
-// It lasts until it's dropped.
-pub type Reservation { folder: OpenFile, at: u32 }
+pub type Reservation =
+  | locked(Lock)  // It lasts until it's dropped.
+  | unlockable    // The folder can't be locked, as when this user may not read it.
+
+pub type Lock { folder: OpenFile, at: u32 }
 
 // Another run has reserved this name.
 pub data Taken { name: Text }
@@ -21,27 +24,26 @@ pub data FolderLocked { name: Text }
 // No name stands for this byte.
 const unused_byte = 1 << 32
 
-// Returns none if the folder can't be locked, as when this user may not read it. `held` is the
-// run's other reservation.
-pub fn reserve(path: Path, held: Reservation? = none) -> Reservation? {
+// `other` is the reservation that the run already has.
+pub fn reserve(path: Path, other: read Reservation? = none) -> Reservation {
   name = path.name() else fail io.error(path, :invalid)
   (folder, at) = (folders.open_parent(path), crc.crc32(0, name.bytes))
   {
-    if held is some(own) and own.is_on(folder, at) {
+    if other is some(:locked(own)) and own.is_on(folder, at) {
       // The run has already won this byte, and would take its own lock for another's.
       set_lock(folder, at, :shared, path)
     } else {
       lock_byte(folder, at, path)
     }
   } catch io.Error(error) {
-    if error.reason is :denied | :unsupported { return none }
+    if error.reason is :denied | :unsupported { return :unlockable }
     fail error
   }
 
-  Reservation { folder, at }
+  :locked(Lock { folder, at })
 }
 
-fn Reservation.is_on(self, folder: OpenFile, at: u32) -> Bool {
+fn Lock.is_on(self, folder: OpenFile, at: u32) -> Bool {
   @at == at and file_details.metadata_of(@folder).is_same_file(file_details.metadata_of(folder))
 }
 
