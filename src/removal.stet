@@ -1,4 +1,14 @@
 // Removes a recording once it's packed. The packed file is then the only copy.
+//
+// A removal has three steps. `plan` refuses what it can before the recording is read, and reserves
+// both names. `save` writes the packed file. `finish` removes the recording, or else undoes the
+// save.
+//
+// The output is checked three times, each as early as it can be:
+// - `resolve_output` follows its links, which have to lead to an ordinary file or a new one.
+// - `open_old_output` looks for a file with that name, once no other run can save one there.
+// - `check_savable` asks whether a plain pack could save there. That clears away a killed save's
+//   leftover, which may be the input, so it's left until `save`, when the input is protected.
 import file_changes { Writer }
 import file_details
 import io
@@ -44,103 +54,12 @@ pub fn Removal.plan(from: Path?, to: Path?) -> Removal {
   }
 
   input = from else fail Refusal.standard_stream
-  output = ordinary_output(to else fail Refusal.standard_stream)
-  seen = file_details.metadata(input, follow: false) else fail io.error(input, :missing)
-  if seen.kind is not :file { fail Refusal.odd_input }
-  check_no_writer(input)
-  check_removable(input)
+  output = resolve_output(to else fail Refusal.standard_stream)
+  seen = look_at_input(input)
   input_name = reservation.reserve(input)
   output_name = reservation.reserve(output, other: input_name)
   old_output = open_old_output(output, output_name)
   Removal { input, output, seen, old_output, input_name, output_name }
-}
-
-// Without a lock, any file with the output's name may be another run's packed file. So the name has
-// to be free now, and still free when it's saved to.
-fn open_old_output(output: Path, reserved: Reservation) -> heir.Earlier {
-  found = if io.exists(output) { io.open(output) } else { none }
-  match (reserved, take found) {
-    (:locked(_), some(file)) => :file(file)
-    (:locked(_), none) => :nothing
-    (:unlockable, some(_)) => fail Refusal.unlockable
-    (:unlockable, none) => :must_be_new
-  }
-}
-
-// Removing a file as if it were a folder always fails. But Linux first makes the checks that a real
-// removal would, so this finds a read-only folder or disk, a sticky folder and an immutable file.
-fn check_removable(input: Path) {
-  name = input.name() else fail Refusal.odd_input
-  match FileInfo.open_parent(input, :manage) {
-    :ok(folder) => {
-      answer = FileControl.remove_folder_in(folder, name.bytes)
-      if answer is :failed(reason) and reason is :denied | :read_only {
-        fail io.error(input, reason)
-      }
-    }
-    :failed(reason) => fail io.error(input, reason)
-  }
-}
-
-// A pipe or a device takes the packed file without keeping it, and a standard stream isn't synced.
-fn ordinary_output(named: Path) -> Path {
-  if names_folder(named) { fail NamesFolder { output: named.display() } }
-
-  // This leaves a link in /dev as it is, so /dev/stdout is refused even if it leads to a file.
-  output = file_details.resolve_link(named)
-  if names_folder(output) {
-    fail NamesFolder { output: "{named.display()} (a link to {output.display()})" }
-  }
-
-  if is_odd(io.stat(named)) or is_odd(io.stat_no_follow(output)) { fail Refusal.odd_output }
-  output
-}
-
-fn names_folder(path: Path) -> Bool { path.display().ends_with("/") }
-
-fn is_odd(stat: io.Stat?) -> Bool { stat is some(found) and found.kind is not :file }
-
-// A recorder that has paused would write the rest to a file with no name. And a write through a
-// mapping, or one that's already under way, needn't change the file's times.
-fn check_no_writer(input: Path) {
-  if io.is_open_for_writing(input) == true { fail Refusal.being_written }
-}
-
-// The bits after the recording's length aren't packed, and come back as zeros.
-pub fn check_padding(recording: Sequence) {
-  claim every contents: List<u8> {
-    if succeeds and source.reads_agree_with(contents) {
-      every at in recording.size..8 * recording.source.size {
-        not bits.bit_at(contents, 8 * recording.source.offset + at)
-      }
-    }
-  }
-
-  used = recording.size % 8
-  if used == 0 { return }
-  last = recording.source.read(recording.source.size - 1, recording.source.size)[0]
-  if last <<% used != 0 { fail Refusal.dropped_bits }
-}
-
-// Fails unless the input's name still leads to what was packed. A Source can't tell, since it goes
-// by the open file, and lets go of one that it has read whole.
-fn Removal.check_unchanged(self) {
-  check_no_writer(@input)
-  now = file_details.metadata(@input, follow: false) else fail source.Changed {}
-  is_same = now.device == @seen.device
-    and now.inode == @seen.inode
-    and now.size == @seen.size
-    and now.modified == @seen.modified
-    and now.changed == @seen.changed
-  if not is_same { fail source.Changed {} }
-}
-
-data Abandoned {}
-
-// Fails where a plain pack couldn't save, as in /dev or over a write-protected file. Only std knows
-// all such places, so this begins one of its saves, and abandons it.
-fn check_savable(output: Path) {
-  file_changes.save_by_writer(output, (edit _) => fail Abandoned {}) catch Abandoned(_) {}
 }
 
 // Saves the packed file that `fill` writes, with the recording's permissions, owner and date.
@@ -202,4 +121,106 @@ fn Removal.undo_unless_gone(self) -> Bool {
   if io.stat_no_follow(@input) is none { return false }
   heir.undo_save(@output, @old_output)
   true
+}
+
+// Checks of the input
+
+// The input's own name has to be an ordinary file that's finished with, and can be removed.
+fn look_at_input(input: Path) -> Metadata {
+  seen = file_details.metadata(input, follow: false) else fail io.error(input, :missing)
+  if seen.kind is not :file { fail Refusal.odd_input }
+  check_no_writer(input)
+  check_removable(input)
+  seen
+}
+
+// A recorder that has paused would write the rest to a file with no name. And a write through a
+// mapping, or one that's already under way, needn't change the file's times.
+fn check_no_writer(input: Path) {
+  if io.is_open_for_writing(input) == true { fail Refusal.being_written }
+}
+
+// Removing a file as if it were a folder always fails. But Linux first makes the checks that a real
+// removal would, so this finds a read-only folder or disk, a sticky folder and an immutable file.
+fn check_removable(input: Path) {
+  name = input.name() else fail Refusal.odd_input
+  match FileInfo.open_parent(input, :manage) {
+    :ok(folder) => {
+      answer = FileControl.remove_folder_in(folder, name.bytes)
+      if answer is :failed(reason) and reason is :denied | :read_only {
+        fail io.error(input, reason)
+      }
+    }
+    :failed(reason) => fail io.error(input, reason)
+  }
+}
+
+// The bits after the recording's length aren't packed, and come back as zeros.
+pub fn check_padding(recording: Sequence) {
+  claim every contents: List<u8> {
+    if succeeds and source.reads_agree_with(contents) {
+      every at in recording.size..8 * recording.source.size {
+        not bits.bit_at(contents, 8 * recording.source.offset + at)
+      }
+    }
+  }
+
+  used = recording.size % 8
+  if used == 0 { return }
+  last = recording.source.read(recording.source.size - 1, recording.source.size)[0]
+  if last <<% used != 0 { fail Refusal.dropped_bits }
+}
+
+// Fails unless the input's name still leads to what was packed. A Source can't tell, since it goes
+// by the open file, and lets go of one that it has read whole.
+fn Removal.check_unchanged(self) {
+  check_no_writer(@input)
+  now = file_details.metadata(@input, follow: false) else fail source.Changed {}
+  is_same = now.device == @seen.device
+    and now.inode == @seen.inode
+    and now.size == @seen.size
+    and now.modified == @seen.modified
+    and now.changed == @seen.changed
+  if not is_same { fail source.Changed {} }
+}
+
+// Checks of the output
+
+// Returns the file that the output's links lead to. It has to be ordinary or new, since a pipe or a
+// device takes the packed file without keeping it, and a standard stream isn't synced.
+fn resolve_output(named: Path) -> Path {
+  if names_folder(named) { fail NamesFolder { output: named.display() } }
+
+  // This leaves a link in /dev as it is, so /dev/stdout is refused even if it leads to a file.
+  output = file_details.resolve_link(named)
+  if names_folder(output) {
+    fail NamesFolder { output: "{named.display()} (a link to {output.display()})" }
+  }
+
+  if is_odd(io.stat(named)) or is_odd(io.stat_no_follow(output)) { fail Refusal.odd_output }
+  output
+}
+
+fn names_folder(path: Path) -> Bool { path.display().ends_with("/") }
+
+fn is_odd(stat: io.Stat?) -> Bool { stat is some(found) and found.kind is not :file }
+
+// Without a lock, any file with the output's name may be another run's packed file. So the name has
+// to be free now, and still free when it's saved to.
+fn open_old_output(output: Path, reserved: Reservation) -> heir.Earlier {
+  found = if io.exists(output) { io.open(output) } else { none }
+  match (reserved, take found) {
+    (:locked(_), some(file)) => :file(file)
+    (:locked(_), none) => :nothing
+    (:unlockable, some(_)) => fail Refusal.unlockable
+    (:unlockable, none) => :must_be_new
+  }
+}
+
+data Abandoned {}
+
+// Fails where a plain pack couldn't save, as in /dev or over a write-protected file. Only std knows
+// all such places, so this begins one of its saves, and abandons it.
+fn check_savable(output: Path) {
+  file_changes.save_by_writer(output, (edit _) => fail Abandoned {}) catch Abandoned(_) {}
 }
