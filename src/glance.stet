@@ -42,7 +42,7 @@ type Runs {
 // noise in a hundred.
 //
 // A match has to show in one of two ways. If its taps reach as far as the complexity, it's only
-// weighed once they've held for `min_evidence` bits more than twice that. If they don't, it can't
+// weighed once they've predicted `min_evidence` bits more than twice that. If they don't, it can't
 // reach back, so it needs some 40 bits of evidence, and its furthest tap is far below the middle.
 // A held register shows in the run's first samples.
 pub inline fn quiet_lengths(recording: Excerpt, starts: [Count; lanes]) -> [i32; lanes] {
@@ -73,14 +73,14 @@ pub inline fn quiet_lengths(recording: Excerpt, starts: [Count; lanes]) -> [i32;
   }
 
   for k in 0..lanes {
-    held = min(~runs.least_balance[k], min_evidence)
+    evidence = min(~runs.least_balance[k], min_evidence)
     still_needed = min_evidence - (~runs.balance[k]).clamp(0, min_evidence - 1)
     goes_on = runs.errors[0][k] >> Int(32 - still_needed) == 0
 
-    // The terms that `top` dropped may have spoiled its lowest `held` + 1 bits.
-    is_short = runs.least_top[k] >> Int(max(held, 0) + 1) == 0
+    // The terms that `top` dropped may have spoiled its lowest `evidence` + 1 bits.
+    is_short = runs.least_top[k] >> Int(max(evidence, 0) + 1) == 0
     may_have_hold = holds.looks_held(openings[k])
-    lengths[k] = if (held == min_evidence) | goes_on | is_short | may_have_hold {
+    lengths[k] = if (evidence == min_evidence) | goes_on | is_short | may_have_hold {
       0
     } else {
       lengths[k]

@@ -22,14 +22,14 @@ import ./stretches { Played }
 // A held register is only taken if it plays this many more ticks than twice its length. Chance
 // hardly ever does that. And it has then predicted over 64 ticks of any hold that divides its own,
 // so it can't be a mere part of a longer register's stretch.
-const min_evidence = 32
+const min_spare_ticks = 32
 
 // It also needs this many in all, which is a little under a tune's shortest note. A hold's fields
 // can cost more than they save, so briefer notes are left to registers that have none.
 const fewest_ticks = 56
 
 // A register is followed for at least this many samples before it's judged.
-const sight = (window + min_evidence) * max_hold
+const sight = (window + min_spare_ticks) * max_hold
 
 const opening_ticks = 32
 const square_taps = 0b10
@@ -125,8 +125,8 @@ inline fn lasts_long_enough(found: Match, at: Count, distance: Count) -> Bool {
 
   (hold, size) = (found.played.divider.hold, found.end() - at)
 
-  // The next hold that divides the distance may be only a little smaller, and then `min_evidence`
-  // isn't 64 of its ticks.
+  // The next hold that divides the distance may be only a little smaller, and then
+  // `min_spare_ticks` isn't 64 of its ticks.
   next_hold = distance / (distance / hold + 1)
   is_not_a_part = size > span(found.played.register.taps, hold) + max_length * next_hold
 
@@ -156,21 +156,26 @@ inline fn try_hold(
   is_brief = latest_start < at
   if is_brief and not may_be_square(recording, hold, latest_start, at) { return none }
 
-  clock = Divider { hold, missed: hold - 1 - (edge - at - 1) % hold }
+  divider = Divider { hold, missed: hold - 1 - (edge - at - 1) % hold }
 
-  // Most registers are short, and show in a few ticks. If one holds for long enough to settle a
+  // Most registers are short, and show in a few ticks. If one predicts for long enough to settle a
   // run, a whole window would give the same answer.
   is_early = not is_brief and needed <= at + opening_ticks * hold
-  short = if is_early { try_ticks(recording, done, at, clock, opening_ticks, stray) } else { none }
+  short = if is_early {
+    try_ticks(recording, done, at, divider, opening_ticks, stray)
+  } else {
+    none
+  }
+
   if short is some(found) and found.end() >= at + (opening_ticks + max_length) * hold {
     return found
   }
 
-  if try_ticks(recording, done, at, clock, window, stray) is some(found) { return found }
+  if try_ticks(recording, done, at, divider, window, stray) is some(found) { return found }
   if short is not none or needed != edge + hold { return short }
 
   // However little is left of a tune's note, three ticks give its square wave.
-  found = try try_ticks(recording, done, at, clock, 3, stray)
+  found = try try_ticks(recording, done, at, divider, 3, stray)
   if found.played.register.taps == square_taps { found } else { none }
 }
 
@@ -191,19 +196,19 @@ inline fn try_ticks(
   recording: Excerpt,
   done: Count,
   at: Count,
-  clock: Divider,
+  divider: Divider,
   count: Int,
   stray: Count,
 ) -> Match? {
   proved require done <= at and recording.start <= at and 1 <= count <= window
-  proved require clock.hold > 1 and stray <= recording.outer_end
+  proved require divider.hold > 1 and stray <= recording.outer_end
 
   claim never panics
   claim if result is some(found) { is_good(found, recording, done, at) }
 
-  if sample_of(clock, at, count - 1) >= stray { return none }
-  first = ticks_at(recording, at, clock, 0, min(count, 64), proof_only(count - 1))
-  second = ticks_at(recording, at, clock, 64, max(count - 64, 0), proof_only(count - 1))
+  if sample_of(divider, at, count - 1) >= stray { return none }
+  first = ticks_at(recording, at, divider, 0, min(count, 64), proof_only(count - 1))
+  second = ticks_at(recording, at, divider, 64, max(count - 64, 0), proof_only(count - 1))
   var run = Massey.new(first, second)
   while not run.is_settled() and run.next_error() < count {
     invariant run.flags == massey.window_of(first, second) and run.seen() <= count
@@ -212,34 +217,35 @@ inline fn try_ticks(
   }
 
   // A shorter register plays silence or a run of ones, which needs no hold.
-  (taps, length, hold) = (run.taps, run.taps.bit_width(), clock.hold)
+  (taps, length, hold) = (run.taps, run.taps.bit_width(), divider.hold)
   if length < 2 or length != run.complexity or at + span(taps, hold) > stray { return none }
-  proof samples_are_in_order(clock, at, run.seen() - 1, count - 1)
-  known = max(at + span(taps, hold), sample_of(clock, at, run.seen() - 1) + 1)
+  proof samples_are_in_order(divider, at, run.seen() - 1, count - 1)
+  known = max(at + span(taps, hold), sample_of(divider, at, run.seen() - 1) + 1)
   limit = max(max(min(at + sight, recording.outer_end), search.horizon(recording)), known)
-  end = holds_until(taps, hold, recording, known, limit)
+  end = predicts_until(taps, hold, recording, known, limit)
 
   // Ticks that the last match took count as evidence, so that what it left of a note is found.
   earliest = max(at - max(fewest_ticks * hold, reach), recording.outer_start)
-  from = holds_from(taps, hold, recording, earliest, at)
-  if end - from <= (max(2 * length + min_evidence, fewest_ticks) - 1) * hold { return none }
+  from = earliest_start(taps, hold, recording, earliest, at)
+  if end - from <= (max(2 * length + min_spare_ticks, fewest_ticks) - 1) * hold { return none }
 
   start = max(from, max(done, at - reach))
-  lead = (at - start + hold - 1 - clock.missed) / hold
-  found = try weigh(recording, done, start, end, taps, rewound(clock, at - start, lead))
-  proof the_match_is_shortest(found, recording, at, clock, lead, run.flags, run.seen())
+  lead = (at - start + hold - 1 - divider.missed) / hold
+  found = try weigh(recording, done, start, end, taps, rewound(divider, at - start, lead))
+  proof the_match_is_shortest(found, recording, at, divider, lead, run.flags, run.seen())
   found
 }
 
 // Returns the divider as it was `count` samples earlier, which is `ticks` ticks.
-inline fn rewound(clock: Divider, count: Int, ticks: Int) -> Divider {
+inline fn rewound(divider: Divider, count: Int, ticks: Int) -> Divider {
   proved require 0 <= count <= reach
-    and ticks == (count + clock.hold - 1 - clock.missed) / clock.hold
+    and ticks == (count + divider.hold - 1 - divider.missed) / divider.hold
 
   claim never panics
-  claim result.hold == clock.hold and result.missed + count == ticks * clock.hold + clock.missed
+  claim result.hold == divider.hold
+    and result.missed + count == ticks * divider.hold + divider.missed
 
-  Divider { hold: clock.hold, missed: ticks * clock.hold + clock.missed - count }
+  Divider { hold: divider.hold, missed: ticks * divider.hold + divider.missed - count }
 }
 
 // Returns the match that these taps make from `start` up to `end`, if it saves at least a bit.
@@ -249,10 +255,10 @@ inline fn weigh(
   start: Count,
   end: Count,
   taps: u64,
-  clock: Divider,
+  divider: Divider,
 ) -> Match? {
   proved require max(done, recording.outer_start) <= start and taps.bit_width() >= 2
-  proved require start + span(taps, clock.hold) <= min(end, recording.outer_end)
+  proved require start + span(taps, divider.hold) <= min(end, recording.outer_end)
     and end <= recording.size
 
   claim never panics
@@ -261,22 +267,22 @@ inline fn weigh(
       and found.start == start
       and found.end() == end
       and found.played.register.taps == taps
-      and found.played.divider == clock
+      and found.played.divider == divider
   }
 
   length = taps.bit_width()
   state =
-    bits.top_bits(ticks_at(recording, start, clock, 0, length, proof_only(length - 1)), length)
-  played = Played { register: Register { taps, state }, count: end - start, divider: clock }
+    bits.top_bits(ticks_at(recording, start, divider, 0, length, proof_only(length - 1)), length)
+  played = Played { register: Register { taps, state }, count: end - start, divider }
   gap_header = if start > done { stretches.header_size(start - done) } else { 0 }
   if gap_header + played.packed_size() < played.count { Match { start, played } } else { none }
 }
 
 // The first sample of a tick, in a stretch that begins at `at`.
-inline fn sample_of(clock: Divider, at: Count, tick: Int) -> Int {
+inline fn sample_of(divider: Divider, at: Count, tick: Int) -> Int {
   require 0 <= tick <= window
 
-  max(at, at - clock.missed + tick * clock.hold)
+  max(at, at - divider.missed + tick * divider.hold)
 }
 
 // The number of samples that a register's taps reach back over.
@@ -291,27 +297,27 @@ inline fn span(taps: u64, hold: Hold) -> Int {
 inline fn ticks_at(
   recording: Excerpt,
   at: Count,
-  clock: Divider,
+  divider: Divider,
   first: Width,
   count: Width,
   last: ProofOnly<Int>,
 ) -> u64 {
   proved require 0 <= last < window and (count == 0 or first + count - 1 <= last)
-  proved require recording.outer_start <= at and sample_of(clock, at, last) < recording.outer_end
+  proved require recording.outer_start <= at and sample_of(divider, at, last) < recording.outer_end
 
   claim never panics
   claim every tick in first..first + count {
-    has_bit(result, 63 - (tick - first)) == tick_of(recording, at, clock, tick)
+    has_bit(result, 63 - (tick - first)) == tick_of(recording, at, divider, tick)
   }
 
   var ticks = u64(0)
   for k in 0..count {
     invariant every tick in first..first + 64 {
       has_bit(ticks, 63 - (tick - first))
-        == (tick < first + k and tick_of(recording, at, clock, tick))
+        == (tick < first + k and tick_of(recording, at, divider, tick))
     }
 
-    sample = recording.short_word(sample_of(clock, at, first + k))
+    sample = recording.short_word(sample_of(divider, at, first + k))
 
     proof a_tick_is_added(ticks, sample, k)
     ticks |= (sample & (1 << 63)) >> k
@@ -396,7 +402,7 @@ inline fn errors_at(taps: u64, hold: Hold, recording: Excerpt, at: Int) -> u64 {
 }
 
 // Returns the first position from `start` on that the taps don't predict, or else `limit`.
-inline fn holds_until(
+inline fn predicts_until(
   taps: u64,
   hold: Hold,
   recording: Excerpt,
@@ -413,7 +419,7 @@ inline fn holds_until(
 
   // Taps that fit in a word once they're spread out can be checked a block at a time.
   if span(taps, hold) <= max_length {
-    return prediction.holds_until(spread_taps(taps, hold), recording, start, limit)
+    return prediction.predicts_until(spread_taps(taps, hold), recording, start, limit)
   }
 
   for at in start..limit by stride {
@@ -443,7 +449,8 @@ inline fn spread_taps(taps: u64, hold: Hold) -> u64 {
 }
 
 // Returns where the register that plays from `start` on could have begun, but no less than `limit`.
-inline fn holds_from(
+// That's the first sample of its state, which is a span before the first that it predicts.
+inline fn earliest_start(
   taps: u64,
   hold: Hold,
   recording: Excerpt,
@@ -467,10 +474,10 @@ inline fn holds_from(
 
 // Returns the first position in the excerpt that a held register doesn't play, or else its end. Its
 // taps predict nothing unless the excerpt looks back as far as they reach.
-pub inline fn holds_through(taps: u64, hold: Hold, recording: Excerpt) -> Count {
+pub inline fn predicts_through(taps: u64, hold: Hold, recording: Excerpt) -> Count {
   claim never panics
   claim recording.start <= result <= recording.end
 
   if recording.start < recording.outer_start + span(taps, hold) { return recording.start }
-  holds_until(taps, hold, recording, recording.start, recording.end)
+  predicts_until(taps, hold, recording, recording.start, recording.end)
 }

@@ -104,10 +104,10 @@ pub inline fn Massey.seen(self) -> Int { @complexity + @predicted }
 inline fn Massey.streak(self) -> Int { @predicted + @errors.near.leading_zeros() }
 
 // Whether the next wrong prediction would need a register that's too long for a word. If so the
-// taps can't change, and all that's left is to see how far they hold.
+// taps can't change, and all that's left is to see how far they predict.
 pub inline fn Massey.is_settled(self) -> Bool { @streak() >= max_length }
 
-// The bit of the window from which that's so, if the taps hold that far.
+// The bit of the window from which that's so, if the taps predict that far.
 pub inline fn Massey.settles_at(self) -> Int { @complexity + max_length }
 
 // Returns the next bit of the window that the taps get wrong. It's only known if it's before

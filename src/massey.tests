@@ -46,7 +46,7 @@ test "its register plays whatever it has seen" (bytes: [u8; 16]) {
   expect plain.follows(flags[..massey.settles_at()], massey.taps, massey.complexity)
 }
 
-test "it holds the same taps as the textbook's version, at every bit" (bytes: [u8; 16], seen: u8) {
+test "it has the same taps as the textbook's version, at every bit" (bytes: [u8; 16], seen: u8) {
   flags = plain.from_bytes(bytes).first_items(seen % 129)
   var expected = plain.Massey {}
   for flag in flags {

@@ -328,7 +328,7 @@ fn Packer.search<E>(
   }
 }
 
-// Follows a match for as long as it holds, reading more at a time as it goes.
+// Follows a match for as long as it predicts, reading more at a time as it goes.
 fn extended(found: Match, recording: Sequence, sizes: Sizes) -> Match {
   proved require found.end() <= recording.size
 
@@ -346,7 +346,7 @@ fn extended(found: Match, recording: Sequence, sizes: Sizes) -> Match {
   var end: Count = found.end(), step = sizes.step
   while end < recording.size {
     part = recording.excerpt(end, min(end + step, recording.size), look_back)
-    end = search.holds_through(found.played, part)
+    end = search.predicts_through(found.played, part)
     if end < part.end { break }
     step = min(2 * step, max(sizes.piece / 8, 1))
   }

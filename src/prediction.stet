@@ -30,7 +30,7 @@ spec fn history_at(recording: Excerpt, at: Int, count: Int) -> u64 {
 }
 
 // Returns the first position from `start` on that the taps don't predict, or else `limit`.
-pub inline fn holds_until(taps: u64, recording: Excerpt, start: Count, limit: Count) -> Count {
+pub inline fn predicts_until(taps: u64, recording: Excerpt, start: Count, limit: Count) -> Count {
   require start <= limit
 
   claim start <= result <= limit
@@ -155,7 +155,7 @@ inline fn block_errors(taps: u64, recording: Excerpt, at: Int, wanted: u64) -> [
 
 // Returns the first position from which the taps predict every bit up to `end`, but no less than
 // `limit`.
-pub inline fn holds_from(taps: u64, recording: Excerpt, limit: Count, end: Count) -> Count {
+pub inline fn predicts_from(taps: u64, recording: Excerpt, limit: Count, end: Count) -> Count {
   require limit <= end
 
   claim limit <= result <= end

@@ -1,7 +1,7 @@
 // Decides where to cut a recording into stretches.
 //
 // Berlekamp-Massey runs from some position until it settles, which takes at most 128 bits. Each
-// register that it holds on the way is a candidate, for as far as it predicts in both directions.
+// register that it has on the way is a candidate, for as far as it predicts in both directions.
 // If none saves anything, the algorithm starts afresh where it stopped. So noise is passed over
 // just once, and a register is found by any run that starts inside it, even if the run before
 // missed its opening.
@@ -23,7 +23,7 @@ import ./stretches { Length, Played }
 // seldom happens in noise, and it's still fewer bits than a stretch's header takes.
 pub const min_evidence = 12
 
-// A register that holds for this many bits saves far more than any that ends within a run, so
+// A register that predicts this many bits saves far more than any that ends within a run, so
 // there's no need to follow it further to choose between them. Nor does one ever reach back so far,
 // since an earlier run would have found it.
 pub const reach = 2048
@@ -63,7 +63,7 @@ pub spec fn is_shortest(found: Match, recording: Excerpt) -> Bool {
 // Taps that play the bits from `start` up to `end`, counting from where their run began.
 data Candidate { taps: u64, start: Int, end: Int, saving: Int }
 
-// How a run stands once it has settled, and the best of the taps that it held on the way.
+// How a run stands once it has settled, and the best of the taps that it had on the way.
 data Settled { taps: u64, complexity: Int, next_error: Int, known_until: Int, best: Candidate? }
 
 // A cabinet plays the same few sounds again and again. A run that directly follows a match can't
@@ -148,7 +148,7 @@ pub simd fn next_match(
     end = if best.end < reach {
       at + best.end
     } else {
-      prediction.holds_until(best.taps, recording, at + reach, horizon(recording))
+      prediction.predicts_until(best.taps, recording, at + reach, horizon(recording))
     }
 
     proof a_longer_stretch_saves_more(best.end - best.start, end - start)
@@ -183,13 +183,13 @@ pub inline fn may_go_on(found: Match, recording: Excerpt) -> Bool {
 }
 
 // Returns the first position in the excerpt that the register doesn't predict, or else its end.
-pub simd fn holds_through(played: Played, recording: Excerpt) -> Count {
+pub simd fn predicts_through(played: Played, recording: Excerpt) -> Count {
   claim never panics
   claim recording.start <= result <= recording.end
 
   (taps, hold) = (played.register.taps, played.divider.hold)
-  if hold > 1 { return holds.holds_through(taps, hold, recording) }
-  prediction.holds_until(taps, recording, recording.start, recording.end)
+  if hold > 1 { return holds.predicts_through(taps, hold, recording) }
+  prediction.predicts_until(taps, recording, recording.start, recording.end)
 }
 
 // Returns how many bits the run from `start` takes, if it finds nothing when the last match is at
@@ -263,7 +263,7 @@ inline fn best_of_run(recording: Excerpt, done: Count, at: Count, settled: Settl
   end = if next_error < known_until or known_until >= left {
     min(next_error, left)
   } else {
-    prediction.holds_until(taps, recording, at + known_until, at + left) - at
+    prediction.predicts_until(taps, recording, at + known_until, at + left) - at
   }
 
   if end - complexity - taps.bit_width() < min_evidence { return best }
@@ -276,7 +276,7 @@ inline fn best_of_run(recording: Excerpt, done: Count, at: Count, settled: Settl
   better(best, candidate(recording, done, at, taps, complexity, end))
 }
 
-// Weighs taps that the run from `at` held, which are known to predict up to its bit `end`. They
+// Weighs taps that the run from `at` had, which are known to predict up to its bit `end`. They
 // reach back as far as they predict, but not past `done`.
 inline fn candidate(
   recording: Excerpt,
@@ -299,7 +299,7 @@ inline fn candidate(
   // If the taps predicted the last of the opening bits, the complexity would be less.
   var start = complexity - length
   if (start == 0) & (at > done) {
-    start = prediction.holds_from(taps, recording, max(done, at - reach) + length, at + length)
+    start = prediction.predicts_from(taps, recording, max(done, at - reach) + length, at + length)
       - length
       - at
   }

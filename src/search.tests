@@ -12,9 +12,9 @@ fn matches_in(flags: [Bool]) -> List<Match> {
   while next_match(recording, done, edit at, flags.size, edit memo) is some(found) {
     Register { taps, state } = found.played.register
     expect found.start >= done
-    (clock, count) = (found.played.divider, found.played.count)
-    sound = plain.held(plain.play(taps, state, count / clock.hold + 2), clock.hold)
-    expect sound[clock.missed..][..count] == flags[found.start..found.end()]
+    (divider, count) = (found.played.divider, found.played.count)
+    sound = plain.held(plain.play(taps, state, count / divider.hold + 2), divider.hold)
+    expect sound[divider.missed..][..count] == flags[found.start..found.end()]
     all.push(found)
     (done, at) = (found.end(), found.end())
   }
@@ -50,7 +50,7 @@ test "a register of any length is found whole, wherever it begins in noise" {
   }
 }
 
-// A match that began earlier may hold for a while, and one run may then be spent on the join.
+// A match that began earlier may go on for a while, and one run may then be spent on the join.
 test "a long stretch is found, whatever comes before it" (
   parts: List<samples.Part>,
   taps: u64,

@@ -1,15 +1,15 @@
 // Why the samples that stand for the ticks are in the excerpt, and make a held match the shortest.
 part of holds
 
-spec fn tick_of(recording: Excerpt, at: Count, clock: Divider, tick: Int) -> Bool {
+spec fn tick_of(recording: Excerpt, at: Count, divider: Divider, tick: Int) -> Bool {
   opaque
-  recording.bit(max(at, at - clock.missed + tick * clock.hold))
+  recording.bit(max(at, at - divider.missed + tick * divider.hold))
 }
 
-proof fn samples_are_in_order(clock: Divider, at: Count, tick: Int, later: Int) {
+proof fn samples_are_in_order(divider: Divider, at: Count, tick: Int, later: Int) {
   require 0 <= tick <= later <= window
 
-  claim sample_of(clock, at, tick) <= sample_of(clock, at, later)
+  claim sample_of(divider, at, tick) <= sample_of(divider, at, later)
 }
 
 proof fn a_tap_is_in_the_span(taps: u64, left: u64, hold: Hold) {
@@ -34,17 +34,17 @@ proof fn the_match_is_shortest(
   found: Match,
   recording: Excerpt,
   at: Count,
-  clock: Divider,
+  divider: Divider,
   lead: Int,
   flags: [Bool],
   seen: Int,
 ) {
   require 1 <= seen <= flags.size == window,
     massey.needs(flags, found.played.register.length(), seen)
-  require every tick in 0..seen { flags[tick] == tick_of(recording, at, clock, tick) }
-  require found.start <= at, sample_of(clock, at, seen - 1) < found.end(), 0 <= lead
-  require found.played.divider.hold == clock.hold
-  require found.played.divider.missed + (at - found.start) == lead * clock.hold + clock.missed
+  require every tick in 0..seen { flags[tick] == tick_of(recording, at, divider, tick) }
+  require found.start <= at, sample_of(divider, at, seen - 1) < found.end(), 0 <= lead
+  require found.played.divider.hold == divider.hold
+  require found.played.divider.missed + (at - found.start) == lead * divider.hold + divider.missed
 
   claim search.is_shortest(found, recording)
 
@@ -58,7 +58,7 @@ proof fn the_match_is_shortest(
     if played.divider.sound(other.taps, other.state, played.count)
         == recording.flags(found.start, found.end()) {
       prove every tick in 0..seen { flags[tick] == other.bit(tick + lead) } by {
-        a_sample_is_in_its_tick(played.divider, found.start, clock, at, lead, tick)
+        a_sample_is_in_its_tick(played.divider, found.start, divider, at, lead, tick)
       }
 
       massey.what_plays_follows(other, flags, -lead, 0, seen)
@@ -69,14 +69,14 @@ proof fn the_match_is_shortest(
 proof fn a_sample_is_in_its_tick(
   earlier: Divider,
   start: Count,
-  clock: Divider,
+  divider: Divider,
   at: Count,
   lead: Int,
   tick: Int,
 ) {
-  require 0 <= lead, 0 <= tick <= window, earlier.hold == clock.hold
-  require earlier.missed + (at - start) == lead * clock.hold + clock.missed
+  require 0 <= lead, 0 <= tick <= window, earlier.hold == divider.hold
+  require earlier.missed + (at - start) == lead * divider.hold + divider.missed
 
-  spec sample = sample_of(clock, at, tick) - start
+  spec sample = sample_of(divider, at, tick) - start
   claim earlier.tick_at(sample) == tick + lead
 }

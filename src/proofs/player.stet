@@ -68,16 +68,16 @@ spec fn held(ticks: [u8], divider: Divider, count: Int) -> [Bool] {
   range_list(0, count).map(at => bits.bit_at(ticks, divider.tick_at(at)))
 }
 
-proof fn ticks_are_in_order(clock: Divider, at: Int, later: Int) {
+proof fn ticks_are_in_order(divider: Divider, at: Int, later: Int) {
   require 0 <= at <= later
 
-  claim 0 <= clock.tick_at(at) <= clock.tick_at(later)
+  claim 0 <= divider.tick_at(at) <= divider.tick_at(later)
 }
 
-proof fn a_tick_is_counted_on(clock: Divider, at: Int, tick: Int, more: Int) {
-  require 0 <= tick, 0 <= more, at + clock.missed == tick * clock.hold + more
+proof fn a_tick_is_counted_on(divider: Divider, at: Int, tick: Int, more: Int) {
+  require 0 <= tick, 0 <= more, at + divider.missed == tick * divider.hold + more
 
-  claim clock.tick_at(at) == tick + more / clock.hold >= tick
+  claim divider.tick_at(at) == tick + more / divider.hold >= tick
 }
 
 proof fn held_ticks_play_on(played: Played, later: Divider, ticks: [u8], offset: Int, count: Int) {
