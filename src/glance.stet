@@ -5,8 +5,8 @@
 // lanes go a bit at a time, in step.
 import ./bits { Count }
 import ./excerpt { Excerpt }
-import ./holds
 import ./massey { window }
+import ./scans
 import ./search { min_evidence }
 
 pub const lanes = 16
@@ -79,7 +79,7 @@ pub inline fn quiet_lengths(recording: Excerpt, starts: [Count; lanes]) -> [i32;
 
     // The terms that `top` dropped may have spoiled its lowest `evidence` + 1 bits.
     is_short = runs.least_top[k] >> Int(max(evidence, 0) + 1) == 0
-    may_have_hold = holds.looks_held(openings[k])
+    may_have_hold = scans.looks_held(openings[k])
     lengths[k] = if (evidence == min_evidence) | goes_on | is_short | may_have_hold {
       0
     } else {

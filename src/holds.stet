@@ -10,12 +10,12 @@
 // of L bits needs one of more than M * (L - 1).
 part proofs/holds
 
-import ./bits { Count, Width }
+import ./bits { Count }
 import ./divider { Divider, Hold, max_hold }
 import ./excerpt { Excerpt }
 import ./massey { Massey, window }
-import ./prediction
 import ./register { Register, max_length }
+import ./scans { sample_of, span, ticks_at }
 import ./search { Match, reach }
 import ./stretches { Played }
 
@@ -36,18 +36,8 @@ const square_taps = 0b10
 
 // The search needs this many bits on either side of an excerpt, or its cuts would depend on where
 // that begins and ends.
-pub const look_back = max_length * max_hold
+pub const look_back = scans.max_span
 pub const look_ahead = sight + max_hold
-
-// The scans take this many samples at a time, which one load can give.
-const stride = excerpt.short_word_size - 1
-const stride_mask = ~u64(0) <<% (64 - stride)
-
-// Whether none of these samples differs from both of its neighbours. Noise seldom passes.
-pub inline fn looks_held(samples: u32) -> Bool {
-  edges = samples ^ (samples <<% 1)
-  (edges & (edges <<% 1)) >> 2 == 0
-}
 
 spec fn is_good(found: Match, recording: Excerpt, done: Count, at: Count) -> Bool {
   search.is_worth_taking(found, recording.size, done)
@@ -64,7 +54,7 @@ pub inline fn match_at(recording: Excerpt, done: Count, at: Count) -> Match? {
   claim never panics
   claim if result is some(found) { is_good(found, recording, done, at) }
 
-  if recording.outer_end - at < 32 or not looks_held(u32(recording.short_word(at) >> 32)) {
+  if recording.outer_end - at < 32 or not scans.looks_held(u32(recording.short_word(at) >> 32)) {
     return none
   }
 
@@ -78,8 +68,8 @@ simd fn try_each_hold(recording: Excerpt, done: Count, at: Count) -> Match? {
   claim if result is some(found) { is_good(found, recording, done, at) }
 
   furthest = min(at + window * max_hold, recording.outer_end)
-  edge = next_edge(recording, at, furthest)
-  var stray = next_edge(recording, edge, furthest)
+  edge = scans.next_edge(recording, at, furthest)
+  var stray = scans.next_edge(recording, edge, furthest)
   if stray == furthest { return none }
   var distance = stray - edge
 
@@ -88,7 +78,7 @@ simd fn try_each_hold(recording: Excerpt, done: Count, at: Count) -> Match? {
     // A register that ends before the edge that led to this guess belongs to a larger hold.
     needed = stray
     limit = min(edge + (window - 1) * hold, furthest)
-    stray = next_stray(recording, edge, hold, limit)
+    stray = scans.next_stray(recording, edge, hold, limit)
     if try_hold(recording, done, at, hold, edge, needed, stray) is some(found)
         and found.end() > needed
         and (hold == distance or lasts_long_enough(found, at, distance)) {
@@ -154,7 +144,7 @@ inline fn try_hold(
   // Most guesses end here. With too few ticks ahead, it could only be the end of a square wave.
   latest_start = stray - (fewest_ticks - 1) * hold - 1
   is_brief = latest_start < at
-  if is_brief and not may_be_square(recording, hold, latest_start, at) { return none }
+  if is_brief and not scans.may_be_square(recording, hold, latest_start, at) { return none }
 
   divider = Divider { hold, missed: hold - 1 - (edge - at - 1) % hold }
 
@@ -177,17 +167,6 @@ inline fn try_hold(
   // However little is left of a tune's note, three ticks give its square wave.
   found = try try_ticks(recording, done, at, divider, 3, stray)
   if found.played.register.taps == square_taps { found } else { none }
-}
-
-// Whether the first few samples from `start` up to `end` each differ from the one a tick later.
-inline fn may_be_square(recording: Excerpt, hold: Hold, start: Int, end: Count) -> Bool {
-  proved require start < end and start + hold <= recording.outer_end
-
-  claim never panics
-
-  if start < recording.outer_start { return false }
-  alike = ~(recording.word(start) ^ recording.word(start + hold))
-  alike.leading_zeros() >= min(end - start, 64)
 }
 
 // Finds the shortest register that plays `count` ticks from `at`, if there are that many before
@@ -219,14 +198,14 @@ inline fn try_ticks(
   // A shorter register plays silence or a run of ones, which needs no hold.
   (taps, length, hold) = (run.taps, run.taps.bit_width(), divider.hold)
   if length < 2 or length != run.complexity or at + span(taps, hold) > stray { return none }
-  proof samples_are_in_order(divider, at, run.seen() - 1, count - 1)
+  proof scans.samples_are_in_order(divider, at, run.seen() - 1, count - 1)
   known = max(at + span(taps, hold), sample_of(divider, at, run.seen() - 1) + 1)
   limit = max(max(min(at + sight, recording.outer_end), search.horizon(recording)), known)
-  end = predicts_until(taps, hold, recording, known, limit)
+  end = scans.predicts_until(taps, hold, recording, known, limit)
 
   // Ticks that the last match took count as evidence, so that what it left of a note is found.
   earliest = max(at - max(fewest_ticks * hold, reach), recording.outer_start)
-  from = earliest_start(taps, hold, recording, earliest, at)
+  from = scans.earliest_start(taps, hold, recording, earliest, at)
   if end - from <= (max(2 * length + min_spare_ticks, fewest_ticks) - 1) * hold { return none }
 
   start = max(from, max(done, at - reach))
@@ -276,208 +255,4 @@ inline fn weigh(
   played = Played { register: Register { taps, state }, count: end - start, divider }
   gap_header = if start > done { stretches.header_size(start - done) } else { 0 }
   if gap_header + played.packed_size() < played.count { Match { start, played } } else { none }
-}
-
-// The first sample of a tick, in a stretch that begins at `at`.
-inline fn sample_of(divider: Divider, at: Count, tick: Int) -> Int {
-  require 0 <= tick <= window
-
-  max(at, at - divider.missed + tick * divider.hold)
-}
-
-// The number of samples that a register's taps reach back over.
-inline fn span(taps: u64, hold: Hold) -> Int {
-  claim taps.bit_width() <= result <= look_back
-
-  taps.bit_width() * hold
-}
-
-// Returns `count` ticks on top of a word, from tick `first` of a stretch that begins at `at`. The
-// excerpt has those up to `last`.
-inline fn ticks_at(
-  recording: Excerpt,
-  at: Count,
-  divider: Divider,
-  first: Width,
-  count: Width,
-  last: ProofOnly<Int>,
-) -> u64 {
-  proved require 0 <= last < window and (count == 0 or first + count - 1 <= last)
-  proved require recording.outer_start <= at and sample_of(divider, at, last) < recording.outer_end
-
-  claim never panics
-  claim every tick in first..first + count {
-    has_bit(result, 63 - (tick - first)) == tick_of(recording, at, divider, tick)
-  }
-
-  var ticks = u64(0)
-  for k in 0..count {
-    invariant every tick in first..first + 64 {
-      has_bit(ticks, 63 - (tick - first))
-        == (tick < first + k and tick_of(recording, at, divider, tick))
-    }
-
-    sample = recording.short_word(sample_of(divider, at, first + k))
-
-    proof a_tick_is_added(ticks, sample, k)
-    ticks |= (sample & (1 << 63)) >> k
-  }
-
-  ticks
-}
-
-// Returns a 1 for each edge among the `stride` samples that start at `at`.
-inline fn edges_at(recording: Excerpt, at: Int) -> u64 {
-  proved require recording.outer_start <= at <= recording.outer_end
-
-  claim never panics
-
-  samples = recording.short_word(at - 1)
-  (samples ^ (samples <<% 1)) & stride_mask
-}
-
-// Returns the first edge after `start`, or else `limit`.
-inline fn next_edge(recording: Excerpt, start: Count, limit: Count) -> Count {
-  proved require recording.outer_start <= start <= limit <= recording.outer_end
-
-  claim never panics
-  claim min(start + 1, limit) <= result <= limit
-
-  for at in start + 1..limit by stride {
-    edges = edges_at(recording, at)
-    if edges != 0 { return min(at + edges.leading_zeros(), limit) }
-  }
-
-  limit
-}
-
-// Returns the first edge that isn't a whole number of ticks after `edge`, or else `limit`.
-inline fn next_stray(recording: Excerpt, edge: Count, hold: Hold, limit: Count) -> Count {
-  proved require recording.outer_start <= edge <= limit <= recording.outer_end
-
-  claim never panics
-  claim edge <= result <= limit
-
-  // A bar is one tick, or several that fit in a stride. `beats` has a 1 where each begins.
-  var beats = u64(1) << 63, bar = hold
-  while 2 * bar <= stride {
-    beats |= beats >> bar
-    bar *= 2
-  }
-
-  var at: Int = edge, left = bar
-  while at < limit {
-    invariant edge <= at and 1 <= left <= bar
-
-    allowed = if left == bar { beats } else { 0 }
-    steady = (edges_at(recording, at) & ~allowed).leading_zeros()
-    size = min(left, stride)
-    if steady < size { return min(at + steady, limit) }
-    at += size
-    left = if left == size { bar } else { left - size }
-  }
-
-  limit
-}
-
-// Returns a 1 for each of the `stride` samples from `at` on that the taps predict wrongly. Each tap
-// reaches back a whole number of ticks, so it doesn't matter where in a tick a sample is.
-inline fn errors_at(taps: u64, hold: Hold, recording: Excerpt, at: Int) -> u64 {
-  proved require recording.outer_start + span(taps, hold) - stride
-    <= at
-    <= recording.outer_end + reach
-
-  claim never panics
-
-  var errors = recording.short_word(at), left = taps
-  while left != 0 {
-    invariant left.bit_width() <= taps.bit_width()
-
-    proof a_tap_is_in_the_span(taps, left, hold)
-    errors ^= recording.short_word(at - (left.trailing_zeros() + 1) * hold)
-    left &= left - 1
-  }
-
-  errors & stride_mask
-}
-
-// Returns the first position from `start` on that the taps don't predict, or else `limit`.
-inline fn predicts_until(
-  taps: u64,
-  hold: Hold,
-  recording: Excerpt,
-  start: Count,
-  limit: Count,
-) -> Count {
-  proved require recording.outer_start + span(taps, hold)
-    <= start
-    <= limit
-    <= recording.outer_end + reach
-
-  claim never panics
-  claim start <= result <= limit
-
-  // Taps that fit in a word once they're spread out can be checked a block at a time.
-  if span(taps, hold) <= max_length {
-    return prediction.predicts_until(spread_taps(taps, hold), recording, start, limit)
-  }
-
-  for at in start..limit by stride {
-    errors = errors_at(taps, hold, recording, at)
-    if errors != 0 { return min(at + errors.leading_zeros(), limit) }
-  }
-
-  limit
-}
-
-// Returns the taps that play the same samples with a hold of 1.
-inline fn spread_taps(taps: u64, hold: Hold) -> u64 {
-  proved require span(taps, hold) <= max_length
-
-  claim never panics
-
-  var spread = u64(0), left = taps
-  while left != 0 {
-    invariant left.bit_width() <= taps.bit_width()
-
-    proof a_tap_is_in_the_span(taps, left, hold)
-    spread |= u64(1) << ((left.trailing_zeros() + 1) * hold - 1)
-    left &= left - 1
-  }
-
-  spread
-}
-
-// Returns where the register that plays from `start` on could have begun, but no less than `limit`.
-// That's the first sample of its state, which is a span before the first that it predicts.
-inline fn earliest_start(
-  taps: u64,
-  hold: Hold,
-  recording: Excerpt,
-  limit: Count,
-  start: Count,
-) -> Count {
-  proved require recording.outer_start <= limit <= start <= recording.outer_end - span(taps, hold)
-
-  claim never panics
-  claim limit <= result <= start
-
-  var at: Int = start
-  while at > limit {
-    errors = errors_at(taps, hold, recording, at + span(taps, hold) - stride) >> (64 - stride)
-    if errors != 0 { return max(at - errors.trailing_zeros(), limit) }
-    at -= stride
-  }
-
-  limit
-}
-
-// Returns the first position in the excerpt that a held register doesn't play, or else its end. Its
-// taps predict nothing unless the excerpt looks back as far as they reach.
-pub inline fn predicts_through(taps: u64, hold: Hold, recording: Excerpt) -> Count {
-  claim never panics
-  claim recording.start <= result <= recording.end
-
-  if recording.start < recording.outer_start + span(taps, hold) { return recording.start }
-  predicts_until(taps, hold, recording, recording.start, recording.end)
 }

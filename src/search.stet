@@ -17,6 +17,7 @@ import ./holds
 import ./massey { Massey, window }
 import ./prediction
 import ./register { Register, max_length }
+import ./scans
 import ./stretches { Length, Played }
 
 // A register is only weighed once it has predicted this many more bits than it has taps. That
@@ -188,7 +189,7 @@ pub simd fn predicts_through(played: Played, recording: Excerpt) -> Count {
   claim recording.start <= result <= recording.end
 
   (taps, hold) = (played.register.taps, played.divider.hold)
-  if hold > 1 { return holds.predicts_through(taps, hold, recording) }
+  if hold > 1 { return scans.predicts_through(taps, hold, recording) }
   prediction.predicts_until(taps, recording, recording.start, recording.end)
 }
 

@@ -1,32 +1,5 @@
-// Why the samples that stand for the ticks are in the excerpt, and make a held match the shortest.
+// Why the samples that stand for the ticks make a held match the shortest.
 part of holds
-
-spec fn tick_of(recording: Excerpt, at: Count, divider: Divider, tick: Int) -> Bool {
-  opaque
-  recording.bit(max(at, at - divider.missed + tick * divider.hold))
-}
-
-proof fn samples_are_in_order(divider: Divider, at: Count, tick: Int, later: Int) {
-  require 0 <= tick <= later <= window
-
-  claim sample_of(divider, at, tick) <= sample_of(divider, at, later)
-}
-
-proof fn a_tap_is_in_the_span(taps: u64, left: u64, hold: Hold) {
-  require left != 0, left.bit_width() <= taps.bit_width()
-
-  claim 1 <= (left.trailing_zeros() + 1) * hold <= span(taps, hold)
-  claim (left & (left - 1)).bit_width() <= left.bit_width() by bits
-}
-
-proof fn a_tick_is_added(ticks: u64, sample: u64, k: Int) {
-  require 0 <= k < 64
-
-  claim every place in 0..64 {
-    has_bit(ticks | ((sample & (1 << 63)) >> k), place)
-      == (has_bit(ticks, place) or place == 63 - k and has_bit(sample, 63))
-  }
-}
 
 // A shorter register that played the match would play the ticks that the run saw, too. The first of
 // those is the match's tick number `lead`.
@@ -41,7 +14,7 @@ proof fn the_match_is_shortest(
 ) {
   require 1 <= seen <= flags.size == window,
     massey.needs(flags, found.played.register.length(), seen)
-  require every tick in 0..seen { flags[tick] == tick_of(recording, at, divider, tick) }
+  require every tick in 0..seen { flags[tick] == scans.tick_of(recording, at, divider, tick) }
   require found.start <= at, sample_of(divider, at, seen - 1) < found.end(), 0 <= lead
   require found.played.divider.hold == divider.hold
   require found.played.divider.missed + (at - found.start) == lead * divider.hold + divider.missed
