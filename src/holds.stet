@@ -8,6 +8,11 @@
 //
 // The first guess that works is the best. At a hold that's M times smaller, the sound of a register
 // of L bits needs one of more than M * (L - 1).
+//
+// But a guess that works can still be turned down. Its register has to play past the edge that led
+// to the guess. And if the distance is too long to be a hold, so that it takes several ticks, the
+// register has to pass `outlasts_next_hold` and `outlasts_chance`. Otherwise the next guess is
+// tried.
 part proofs/holds
 
 import ./bits { Count }
@@ -81,7 +86,8 @@ simd fn try_each_hold(recording: Excerpt, done: Count, at: Count) -> Match? {
     stray = scans.next_stray(recording, edge, hold, limit)
     if try_hold(recording, done, at, hold, edge, needed, stray) is some(found)
         and found.end() > needed
-        and (hold == distance or lasts_long_enough(found, at, distance)) {
+        and (hold == distance
+          or outlasts_next_hold(found, at, distance) and outlasts_chance(found, at, distance)) {
       return found
     }
 
@@ -109,19 +115,24 @@ inline fn largest_hold(distance: Count) -> Hold? {
   none
 }
 
-// Whether to believe in a register that takes several ticks to the distance between two edges.
-inline fn lasts_long_enough(found: Match, at: Count, distance: Count) -> Bool {
+// Whether the match goes on too long to be a mere part of a register's stretch at the next smaller
+// hold that could divide the distance. That hold may be only a little smaller, and then
+// `min_spare_ticks` isn't 64 of its ticks.
+inline fn outlasts_next_hold(found: Match, at: Count, distance: Count) -> Bool {
   claim never panics
 
-  (hold, size) = (found.played.divider.hold, found.end() - at)
-
-  // The next hold that divides the distance may be only a little smaller, and then
-  // `min_spare_ticks` isn't 64 of its ticks.
+  hold = found.played.divider.hold
   next_hold = distance / (distance / hold + 1)
-  is_not_a_part = size > span(found.played.register.taps, hold) + max_length * next_hold
+  found.end() - at > span(found.played.register.taps, hold) + max_length * next_hold
+}
 
-  // Any three runs of about one length would pass for a square wave.
-  is_not_a_part and (size > 3 * distance or size >= sight)
+// Any three runs of about one length would pass for a square wave. So the match has to last longer
+// than that, or as far as the search can see.
+inline fn outlasts_chance(found: Match, at: Count, distance: Count) -> Bool {
+  claim never panics
+
+  size = found.end() - at
+  size > 3 * distance or size >= sight
 }
 
 // Looks for a register with this hold. Ticks begin at `edge` and at `needed`, and no edge strays
@@ -253,6 +264,6 @@ inline fn weigh(
   state =
     bits.top_bits(ticks_at(recording, start, divider, 0, length, proof_only(length - 1)), length)
   played = Played { register: Register { taps, state }, count: end - start, divider }
-  gap_header = if start > done { stretches.header_size(start - done) } else { 0 }
-  if gap_header + played.packed_size() < played.count { Match { start, played } } else { none }
+  cost = search.gap_cost(start - done) + played.packed_size()
+  if cost < played.count { Match { start, played } } else { none }
 }

@@ -37,11 +37,15 @@ pub data Match { start: Count, played: Played }
 
 pub fn Match.end(self) -> Int { @start + @played.count }
 
-// Returns how many bits a register of this length saves by playing `count`. If it leaves a gap
-// after the last match, it also pays for the header of the stretch that keeps the gap.
+// Returns how many bits a register of this length saves by playing `count`, after a gap.
 inline fn saving(length: Width, count: Length, gap: Count) -> Int {
-  gap_header = if gap > 0 { stretches.header_size(gap) } else { 0 }
-  count - stretches.played_size(length, count) - gap_header
+  count - stretches.played_size(length, count) - gap_cost(gap)
+}
+
+// A match that leaves a gap after the last one pays for the header of the stretch that keeps the
+// gap.
+pub inline fn gap_cost(gap: Count) -> Int {
+  if gap > 0 { stretches.header_size(gap) } else { 0 }
 }
 
 pub spec fn is_worth_taking(found: Match, recording_size: Count, done: Count) -> Bool {
