@@ -258,7 +258,7 @@ pub fn Writer.finish(take self) -> List<u8> {
 }
 
 // A stream is passed on in pieces of about this many bytes, so that it never has to fit in memory.
-pub const piece_bytes = 1 << 16
+const piece_bytes = 1 << 16
 
 // Passes on the whole words that have been written and forgets them, if they make up a piece.
 pub inline fn Writer.drain_if_full<E>(edit self, emit: fn(Bits) fails E) {

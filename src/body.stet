@@ -38,8 +38,7 @@ pub fn Body.new(take empty: Sealer) -> Body {
   claim result.size() == 0 and result.done == 0 and result.sealer.goes_where(empty)
   claim every recording: Flags { result.is_of(recording) }
 
-  body = Body { sealer: empty }
-  body
+  Body { sealer: empty }
 }
 
 // Stretches that play the next part of the recording have been added.

@@ -162,8 +162,7 @@ pub fn Index.cursor_at(self, position: Count) -> Cursor {
   }
 
   mark = @marks[@mark_at(position)]
-  cursor = Cursor { ..mark.cursor, offset: position - mark.start }
-  cursor
+  Cursor { ..mark.cursor, offset: position - mark.start }
 }
 
 // Returns the index of the mark whose stretch has this position, which is the start of a piece.

@@ -107,9 +107,6 @@ inline fn Massey.streak(self) -> Int { @predicted + @errors.near.leading_zeros()
 // taps can't change, and all that's left is to see how far they predict.
 pub inline fn Massey.is_settled(self) -> Bool { @streak() >= max_length }
 
-// The bit of the window from which that's so, if the taps predict that far.
-pub inline fn Massey.settles_at(self) -> Int { @complexity + max_length }
-
 // Returns the next bit of the window that the taps get wrong. It's only known if it's before
 // `known_until`.
 pub inline fn Massey.next_error(self) -> Int { @complexity + @streak() }

@@ -1,6 +1,9 @@
 import random
 import ./plain
 
+// The bit of the window from which the taps can't change, if they predict that far.
+fn Massey.settles_at(self) -> Int { @complexity + max_length }
+
 // Returns the algorithm once it has settled, or has seen all of the bits.
 fn fed(flags: [Bool]) -> Massey {
   padded = flags + List.filled(window, false)

@@ -53,11 +53,12 @@ test "a recording of several pieces comes back exactly" {
   file = packed_bytes(bytes, 8 * bytes.size)
   expect file.size < 200_040
 
+  piece_bytes = 1 << 16
   var pieces = List<List<u8>>()
-  sizes = unpacking.Sizes { piece: 8 * bits.piece_bytes }
+  sizes = unpacking.Sizes { piece: 8 * piece_bytes }
   unpacking.open(Source.of(file), sizes).play(piece => pieces.push(piece.bytes))
   expect pieces.join([]) == bytes
-  expect pieces.all(piece => piece.size <= 2 * bits.piece_bytes)
+  expect pieces.all(piece => piece.size <= 2 * piece_bytes)
 }
 
 test "a long stretch of a full word's register takes 29 bytes" {

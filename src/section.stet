@@ -72,9 +72,7 @@ pub fn Section.checked(
     at = next
   }
 
-  section = playback.finish(start, end, proof_only(recording.flags(start, end)))
-
-  section
+  playback.finish(start, end, proof_only(recording.flags(start, end)))
 }
 
 // Checks stretches that may play any amount, reading the recording a piece at a time.

@@ -34,7 +34,7 @@ round_trip silence 14
 "$PROGRAM" make attract --bits 80000000 -o attract
 round_trip attract 800000
 
-# Static has the beat of a hold and no register, so it's the slowest to search.
+# Static has the beat of a hold and no register, so every guess at a hold is tried in vain.
 for hold in 2 5 20 4096; do
   "$PROGRAM" make static --hold "$hold" --bits 80000000 -o slow_static
   round_trip slow_static 10000017

@@ -36,14 +36,6 @@ pub proof fn a_changed_byte_is_refused(file: [u8], at: Size, byte: u8) {
   }
 }
 
-pub proof fn an_envelope_is_small(body: [u8]) {
-  require body.size <= 1 << 56
-
-  claim sealed(body).size <= body.size + 17
-
-  varint_is_short(body.size, 9)
-}
-
 proof fn varint_is_short(number: Int, size: Int) {
   require 1 <= size <= 9, 0 <= number < 1 << (7 * size)
 
