@@ -102,7 +102,7 @@ test "400 ticks are one stretch, whatever is on either side" (
   )
 }
 
-test "so are 400 with a hold of 1, even if a run from the noise first finds a silence in them" {
+test "400 ticks with a hold of 1 are one stretch, even if a run first finds a silence in them" {
   var rng = random.new(4)
   sound = plain.play(0xd800_0000_0000_0000, 0xb000_0000_0000_0001, 400)
   for lead in 0..300 {
@@ -187,7 +187,7 @@ test "a tune takes at most one stretch a note" (seed: u32) {
   expect cuts_in(samples.packed(flags)).size <= 12
 }
 
-test "so does one whose notes are too low for a hold" {
+test "a tune whose notes are too low for a hold takes at most one stretch a note" {
   set_time_limit(120s)
   var rng = random.new(6), flags = List<Bool>()
   for half in [4100, 8192, 8192, 3000, 6000, 9000, 4500, 4096, 12_288, 5000] {
@@ -197,7 +197,7 @@ test "so does one whose notes are too low for a hold" {
   expect cuts_in(samples.packed(flags)).size <= 10
 }
 
-test "so does one whose notes repeat, until a long register ends partway through the last" {
+test "repeated notes take at most one stretch each, even if a long register ends in the last" {
   hold = each(2, 9, 20, 100)
   for last in 60..100 {
     flags = note(61, hold, true) + note(61, hold, true) + note(last, hold, true)

@@ -70,7 +70,7 @@ test "a recording can end partway through a byte" with scenarios {
 }
 
 test "a text of any length comes back the same" (flags: List<Bool>) with scenarios {
-  text = flags.map(flag => if flag { "1" } else { "0" }).join("") + "\n"
+  text = plain.to_digits(flags) + "\n"
   with_tool(() => {
     expect run_command("pack --text - -o packed", input: text) == CommandResult {}
     expect run_command("unpack packed --format text -o -") == CommandResult { stdout: text }
@@ -81,7 +81,7 @@ test "a text of any length comes back the same" (flags: List<Bool>) with scenari
 test "a file that was packed earlier still plays" with scenarios {
   file = from_hex("414e43311b803cab00000000000000002468acf13579bde0068820e5e47f07402142e678")
   flags = plain.play(0xd800_0000_0000_0000, 0x0123_4567_89ab_cdef, 200)
-  opening = flags.map(flag => if flag { "1" } else { "0" }).join("")
+  opening = plain.to_digits(flags)
   text = opening + "0".repeat(100) + "100010011010111".repeat(10) + "1101\n"
   with_tool(() => {
     expect run_command("unpack - --format text -o -", input: file) == CommandResult { stdout: text }
@@ -134,7 +134,7 @@ test "show gives a held register's hold, and a first tick that's cut short" with
     ),
   )
 
-  text = flags.map(flag => if flag { "1" } else { "0" }).join("") + "\n"
+  text = plain.to_digits(flags) + "\n"
   with_tool(() => {
     expect run_command("pack --text - -o packed", input: text) == CommandResult {}
     expect run_command("show packed").stdout

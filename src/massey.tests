@@ -1,5 +1,6 @@
 import random
 import ./plain
+import ./samples
 
 // The bit of the window from which the taps can't change, if they predict that far.
 fn Massey.settles_at(self) -> Int { @complexity + max_length }
@@ -26,7 +27,7 @@ test "it finds the shortest register for every sequence of up to 10 bits" {
 test "it recovers a register of any length, or a shorter one that plays the same" {
   var rng = random.new(1)
   for length in 1..=max_length {
-    taps = (rng.next() | (1 << 63)) >> (64 - length)
+    taps = samples.with_length(rng.next(), length)
     flags = plain.play(taps, rng.next() >> (64 - length), 300)
     massey = fed(flags)
     expect massey.next_error() >= massey.settles_at() and massey.complexity <= length

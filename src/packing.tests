@@ -1,16 +1,10 @@
 import random
 import ./envelope
 import ./plain
-import ./samples { packed, packed_bytes }
+import ./samples { packed, packed_bytes, unpacked }
 import ./unpacking
 
 fn open(file: [u8]) -> unpacking.Packed { unpacking.open(Source.of(file)) }
-
-fn unpacked(file: [u8]) -> List<Bool> {
-  var flags = List<Bool>()
-  open(file).play(piece => { flags += plain.from_bytes(piece.bytes)[..piece.size] })
-  flags
-}
 
 test "a mix of registers, runs and noise comes back exactly" (parts: List<samples.Part>) {
   flags = samples.recording_of(parts)
@@ -36,7 +30,7 @@ test "silence and noise of every small size come back exactly" {
   var rng = random.new(1)
   for size in 0..300 {
     silence = List.filled(size, false)
-    noise = List.filled_by(size, _ => rng.chance(0.5))
+    noise = samples.noise(edit rng, size)
     expect unpacked(packed(silence)) == silence
     expect unpacked(packed(noise)) == noise
     expect packed(noise).size <= (size + 7) / 8 + 12
@@ -76,7 +70,11 @@ test "the cuts don't depend on the size of the pieces" (
   expect packed(flags, Sizes { piece: 100 + piece % 8000, step: 50 + step % 3000 }) == packed(flags)
 }
 
-test "nor do they with tiny pieces" (parts: List<samples.Part>, piece: u8, step: u8) {
+test "with tiny pieces, the cuts are still those of the plain version" (
+  parts: List<samples.Part>,
+  piece: u8,
+  step: u8,
+) {
   flags = samples.recording_of(parts)
   sizes = Sizes { piece: 1 + Int(piece), step: 1 + Int(step) }
   expect envelope.open(packed(flags, sizes)) == plain.pack_body(flags)

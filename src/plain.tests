@@ -77,6 +77,10 @@ pub fn from_digits(digits: Str) -> List<Bool> {
   digits.bytes.filter(digit => digit != ' ').map(digit => digit == '1')
 }
 
+pub fn to_digits(flags: [Bool]) -> Text {
+  flags.map(flag => if flag { "1" } else { "0" }).join("")
+}
+
 // Unpacks a well-formed body, following the description at the top of stretches.stet.
 pub fn unpack_body(body: [u8]) -> List<Bool> {
   flags = from_bytes(body)

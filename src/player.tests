@@ -42,7 +42,7 @@ test "no taps play silence, and one tap holds its bit" {
 test "a register of every length plays what the plain version does" {
   var rng = random.new(1)
   for length in 1..=max_length {
-    taps = (rng.next() | (1 << 63)) >> (64 - length)
+    taps = samples.with_length(rng.next(), length)
     state = rng.next() >> (64 - length)
 
     // These lie on either side of a word's end.

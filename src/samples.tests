@@ -6,6 +6,7 @@ import ./excerpt { Excerpt, Sequence }
 import ./packing
 import ./plain
 import ./source { Source }
+import ./unpacking
 
 pub type Part =
   | noise(seed: u8, count: u8)
@@ -49,12 +50,11 @@ pub fn held_and_cut(edit rng: random.Rng, ticks: [Bool], hold: Int) -> List<Bool
   plain.held(ticks, hold)[rng.below(hold)..ticks.size * hold - rng.below(hold)]
 }
 
+pub fn flags_of(piece: Bits) -> List<Bool> { plain.from_bytes(piece.bytes)[..piece.size] }
+
 pub fn performed(sound: cabinet.Sound, seed: Int, count: Size) -> List<Bool> {
   var flags = List<Bool>()
-  cabinet.perform(sound, seed, count, piece => {
-    flags += plain.from_bytes(piece.bytes)[..piece.size]
-  })
-
+  cabinet.perform(sound, seed, count, piece => { flags += flags_of(piece) })
   flags
 }
 
@@ -116,4 +116,10 @@ pub fn packed_bytes(
 
 pub fn packed(flags: [Bool], sizes: packing.Sizes = packing.Sizes {}) -> List<u8> {
   packed_bytes(plain.to_bytes(flags), flags.size, sizes)
+}
+
+pub fn unpacked(file: [u8], sizes: unpacking.Sizes = unpacking.Sizes {}) -> List<Bool> {
+  var flags = List<Bool>()
+  unpacking.open(Source.of(file), sizes).play(piece => { flags += flags_of(piece) })
+  flags
 }

@@ -17,7 +17,7 @@ test "a guess that's too high does no harm to a small body" (body: List<u8>, spa
   expect saved(body, body.size + spare) == envelope.seal(body)
 }
 
-test "otherwise a wrong guess saves nothing, and gives the right size" {
+test "a guess that's too low, or too high for a large body, saves nothing and gives the right size" {
   (size, guess) = each((128, 127), (20_000, 200), (max_held, 1 << 28))
   body = List.filled(size, u8(7))
   expect saved(body, guess) fails WrongGuess { .. }

@@ -2,7 +2,7 @@ import random
 import ./bits { Bits }
 import ./envelope
 import ./plain
-import ./samples
+import ./samples { noise }
 
 // Returns every match in the recording, having checked that each plays the bits that it replaces.
 fn matches_in(flags: [Bool]) -> List<Match> {
@@ -22,10 +22,6 @@ fn matches_in(flags: [Bool]) -> List<Match> {
   all
 }
 
-fn noise(edit rng: random.Rng, count: Size) -> List<Bool> {
-  List.filled_by(count, _ => rng.chance(0.5))
-}
-
 fn run_of(flag: Bool, count: Size) -> List<Bool> { List.filled(count, flag) }
 
 test "noise has no matches" {
@@ -38,7 +34,7 @@ test "a register of any length is found whole, wherever it begins in noise" {
   var rng = random.new(2)
   for length in 1..=64 {
     for lead in [0, 1, 30, 63, 64, 100, 127, 128, 200] {
-      taps = (rng.next() | (1 << 63)) >> (64 - length)
+      taps = samples.with_length(rng.next(), length)
       sound = plain.play(taps, rng.next() >> (64 - length), 400)
       flags = noise(edit rng, lead) + sound + noise(edit rng, 50)
       expect matches_in(flags).any(found => {

@@ -29,7 +29,7 @@ test "the impulse is what a register plays from a single 1" (drawn: u64) {
   expect impulse(taps) == expected
 }
 
-test "so is one step with any two taps" (history: u64) {
+test "with any two taps, one step of a word is 64 steps of a bit" (history: u64) {
   for far in 1..64 {
     for near in 0..far {
       taps = (u64(1) << near) | (u64(1) << far)

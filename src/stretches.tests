@@ -1,5 +1,6 @@
 import ./bits { Bits }
 import ./plain
+import ./samples
 
 fn body_of(digits: Str) -> List<u8> { plain.to_bytes(plain.from_digits(digits)) }
 
@@ -45,7 +46,7 @@ test "registers read back as they were written" (drawn: List<(u64, u64, Width, L
   var writer = Writer.new(), expected = List<Stretch>(), size = 0
   for (taps, state, length, count) in drawn {
     register = Register {
-      taps: bits.top_bits(taps | (1 << 63), length),
+      taps: samples.with_length(taps, length),
       state: bits.top_bits(state, length),
     }
 

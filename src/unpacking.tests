@@ -4,18 +4,11 @@ import tasks
 import ./bits { Writer }
 import ./plain
 import ./register { Register }
-import ./samples
+import ./samples { flags_of, unpacked }
 import ./stretches { Played }
 
 fn small(piece: u8, block: u8) -> Sizes {
   Sizes { piece: 8 * (1 + Int(piece)), block: 8 * (1 + block % 8) }
-}
-
-fn unpacked(file: [u8], sizes: Sizes = Sizes {}) -> List<Bool> {
-  var flags = List<Bool>()
-  open(Source.of(file), sizes)
-    .play(piece => { flags += plain.from_bytes(piece.bytes)[..piece.size] })
-  flags
 }
 
 test "a recording comes back the same in pieces of any size" (
@@ -29,7 +22,7 @@ test "a recording comes back the same in pieces of any size" (
 
   packed = open(Source.of(file), small(piece, block))
   var collected = List<Bool>()
-  packed.play_overlapped(played => { collected += plain.from_bytes(played.bytes)[..played.size] })
+  packed.play_overlapped(played => { collected += flags_of(played) })
   expect collected == flags
 
   var size = 0
@@ -131,7 +124,7 @@ test "a forged body is refused, or played as the plain version plays it, in piec
   for number in [0, packed.piece_count() - 1] { expect packed.play_piece(number) is not none }
   if packed.size() > 20_000 { return }
   var collected = List<Bool>()
-  packed.play_overlapped(played => { collected += plain.from_bytes(played.bytes)[..played.size] })
+  packed.play_overlapped(played => { collected += flags_of(played) })
   expect collected == plain.unpack_body(body)
 }
 
