@@ -1,20 +1,13 @@
 #!/bin/sh
 # Tries `pack --remove` on a real disk, and under the built program's limits on what it may edit.
 set -eu
+. "$(dirname "$0")/helpers.sh"
 
-fail() {
-  echo "$1"
-  exit 1
-}
-
-# Takes a part of the message, and then pack's arguments.
-expect_refusal() {
-  message=$1 code=0
+# Takes a part of the refusal's message, and then pack's arguments.
+expect_kept() {
+  reason=$1
   shift
-  timeout 20 "$PROGRAM" pack --remove "$@" > printed 2> err || code=$?
-  [ "$code" = 2 ] || fail "$*: expected exit code 2, but got $code"
-  grep -qF -e "$message" err || fail "$*: expected '$message', but got: $(cat err)"
-  { [ ! -s printed ] && [ ! -e refused ]; } || fail "$*: something was written"
+  expect_refusal 2 "$reason" pack --remove "$@"
   cmp original captures/raw
 }
 
@@ -40,22 +33,22 @@ cp original captures/raw
 ln -s captures/raw soft
 mkfifo fifo
 for input in soft fifo /dev/null /dev/stdin -; do
-  expect_refusal --remove "$input" -o refused < captures/raw
+  expect_kept --remove "$input" -o refused < captures/raw
 done
 
 for output in fifo /dev/null /dev/stdout /dev/stderr /dev/fd/1 -; do
-  expect_refusal --remove captures/raw -o "$output"
+  expect_kept --remove captures/raw -o "$output"
 done
 
 ln -s refused/ to_missing
 ln -s archive/ to_folder
 for output in refused/ archive/ captures/raw/ to_missing to_folder; do
-  expect_refusal "$output" captures/raw -o "$output"
+  expect_kept "$output" captures/raw -o "$output"
 done
 
 # A recorder still has the file open.
 exec 3>> captures/raw
-expect_refusal "open for writing" captures/raw -o refused 3>&-
+expect_kept "open for writing" captures/raw -o refused 3>&-
 exec 3>&-
 
 # The packed file takes the recording's permissions and date, whatever the umask and the old output.

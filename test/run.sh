@@ -1,11 +1,7 @@
 #!/bin/sh
 # Runs the built program, $PROGRAM, on recordings of 80 million bits. It starts in an empty folder.
 set -eu
-
-fail() {
-  echo "$1"
-  exit 1
-}
+. "$(dirname "$0")/helpers.sh"
 
 size_of() { wc -c < "$1"; }
 
@@ -15,14 +11,6 @@ round_trip() {
   timeout 10 "$PROGRAM" unpack "$1.anc" -o "$1.back"
   cmp "$1" "$1.back"
   [ "$(size_of "$1.anc")" -le "$2" ] || fail "$1 packed to $(size_of "$1.anc") bytes, not $2"
-}
-
-expect_refusal() {
-  code=0
-  "$PROGRAM" unpack "$1" -o refused 2> err || code=$?
-  [ "$code" = 1 ] || fail "$1: expected exit code 1, but got $code"
-  grep -qF "$2" err || fail "$1: expected '$2', but got: $(cat err)"
-  [ ! -e refused ] || fail "$1: something was written"
 }
 
 head -c 10000000 /dev/urandom > noise
@@ -94,10 +82,10 @@ for _ in 1 2 3 4 5 6 7 8 9 10; do cat tenth; done | head -c 10000000 > runs
 round_trip runs 9000000
 
 head -c 5000000 noise.anc > short.anc
-expect_refusal short.anc truncated
+expect_refusal 1 truncated unpack short.anc -o refused
 
 { head -c 5000000 noise.anc; head -c 100 silence; tail -c +5000101 noise.anc; } > changed.anc
-expect_refusal changed.anc checksum
+expect_refusal 1 checksum unpack changed.anc -o refused
 
 cat noise silence | "$PROGRAM" pack - -o - | "$PROGRAM" unpack - -o - > piped
 cat noise silence | cmp - piped

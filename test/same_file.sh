@@ -2,12 +2,7 @@
 # $PROGRAM mustn't write to the file that it's reading, however each of them reaches it. It takes a
 # real shell to redirect a stream.
 set -eu
-
-failures=0
-fail() {
-  echo "$1"
-  failures=$((failures + 1))
-}
+. "$(dirname "$0")/helpers.sh"
 
 "$PROGRAM" make thunder -o raw
 "$PROGRAM" make thunder --format text -o text
@@ -82,5 +77,3 @@ done
 
 # A device, such as a terminal, may be both streams.
 "$PROGRAM" pack - -o - < /dev/null > /dev/null || fail "one device was refused as both streams"
-
-[ $failures = 0 ] || { echo "$failures failures"; exit 1; }
